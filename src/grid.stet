@@ -1,0 +1,111 @@
+// The contents of a table. Rows are found by key, and columns by name, and never by position.
+import csv
+import unicode
+import ./number { Number }
+
+pub const max_columns = 500
+pub const max_rows = 50_000
+pub const max_cells = 500_000
+
+// The longest name of a column or key of a row, in bytes.
+pub const max_name_size = 1000
+
+pub type Value = blank | number(Number) | words
+pub data Cell { text: Text, value: Value }
+
+// `rows` has each row's cells under its key, in the file's order.
+pub type Grid {
+  pub readonly columns: List<Text>,
+  pub readonly key_columns: List<Text>,
+  pub readonly rows: Map<Text, List<Cell>>,
+}
+
+// Returns none if there's no such row or column.
+pub fn Grid.cell(self, row: Str, column: Str) -> read Cell? {
+  cells = try @rows.get(row)
+  cells.get(try @columns.find(column))
+}
+
+// Two names or keys are taken for the same one if they differ only in case, in spacing, or in
+// whether underscores stand for spaces.
+pub fn fold(name: Str) -> Text {
+  spaced = unicode.name_key(name).replace("_", " ").replace("\u{a0}", " ")
+  spaced.words().list().join(" ")
+}
+
+// Says what's wrong with a file, to the person who uploaded it.
+pub data Unreadable { reason: Text }
+
+// A file whose rows have no keys yet.
+pub type Sheet { pub readonly columns: List<Text>, pub readonly lines: List<Line> }
+pub data Line { number: Int, cells: List<Text> }
+
+// Reads CSV whose first row names the columns. Cells are trimmed, and empty rows are skipped.
+pub fn read_sheet(text: Str) -> Sheet {
+  parse_sheet(text) catch csv.ParseError(e) {
+    fail Unreadable { reason: "The CSV is invalid: {e}" }
+  }
+}
+
+fn parse_sheet(text: Str) -> Sheet {
+  var reader = csv.named_reader(text, ',', max_cells: max_columns)
+  columns = trim_all(reader.names)
+  var seen = Set<Text>()
+  for at, name in columns {
+    if name.size > max_name_size or not seen.add(fold(name)) {
+      fail Unreadable { reason: "Column {at + 1} has a repeated name, or one that's too long." }
+    }
+  }
+
+  var lines = List<Line>()
+  while reader.next() {
+    cells = trim_all(reader.row)
+    if cells.all(cell => cell.is_empty()) { continue }
+    lines.push(Line { number: reader.line, cells })
+    if lines.size > max_rows or lines.size * columns.size > max_cells {
+      fail Unreadable { reason: "A table may have {max_rows} rows and {max_cells} cells at most." }
+    }
+  }
+
+  if lines.is_empty() { fail Unreadable { reason: "The table has no rows." } }
+  Sheet { columns, lines }
+}
+
+fn trim_all(cells: [Text]) -> List<Text> { cells.map(cell => copy unicode.trim(cell)) }
+
+// A row's key is its cells in `key_columns`, joined as in "North / 2026".
+pub fn Sheet.keyed_by(take self, key_columns: [Text]) -> Grid {
+  require not key_columns.is_empty()
+
+  var positions = List<Int>()
+  for name in key_columns {
+    at = @columns.find(name) else fail Unreadable { reason: "There's no key column \"{name}\"." }
+    if positions.has(at) { fail Unreadable { reason: "The key has \"{name}\" twice." } }
+    positions.push(at)
+  }
+
+  var rows = Map<Text, List<Cell>>(), seen = Set<Text>()
+  for line in take @lines {
+    parts = positions.map(at => copy line.cells[at])
+    key = parts.join(" / ")
+    if parts.all(part => part.is_empty()) or key.size > max_name_size {
+      fail Unreadable { reason: "Line {line.number} has no key, or one that's too long." }
+    }
+
+    if not seen.add(fold(key)) {
+      fail Unreadable { reason: "Line {line.number} repeats the key \"{key}\"." }
+    }
+
+    rows[key] = line.cells.map(text => Cell { text, value: read_value(text) })
+  }
+
+  Grid { columns: @columns, key_columns: copy key_columns, rows }
+}
+
+fn read_value(text: Str) -> Value {
+  if number.read(text) is some(figure) { return :number(figure) }
+  match text.lower_ascii() {
+    "" | "na" | "n/a" | "-" | "–" | "—" | ".." => :blank
+    else => :words
+  }
+}

@@ -1,0 +1,48 @@
+fn read(text: Str, key_columns: [Text] = ["Region"]) -> Grid {
+  read_sheet(text).keyed_by(key_columns)
+}
+
+fn refusal(text: Str, key_columns: [Text] = ["Region"]) -> Text {
+  _ = read(text, key_columns) catch e { return e.reason }
+  "accepted"
+}
+
+test "a cell is found by its row's key and its column's name" {
+  grid = read("\u{feff}Rate, Region\r\n4.5, North \r\n,\r\n7,\"South, rural\"\r\n")
+  expect grid.rows.keys() == ["North", "South, rural"]
+  expect grid.cell("South, rural", "Rate")?.text == "7"
+  expect grid.cell("West", "Rate") is none and grid.cell("North", "Count") is none
+}
+
+test "a key may span several columns" {
+  grid = read("Year,Region,Rate\n2025,North,4\n2026,North,5\n", ["Region", "Year"])
+  expect grid.cell("North / 2026", "Rate")?.text == "5"
+}
+
+test "a cell is blank, a number or words" {
+  expect read_value(each("", "NA", "n/a", "-", "–", "..")) is :blank
+  expect read_value(each("0", "-1.5")) is :number(_)
+  expect read_value(each("<5", "1,234", "North")) is :words
+}
+
+expect fold(" Jobless_Rate  (%)") == "jobless rate (%)"
+expect fold("ÎLE\u{a0}de France") == fold("I\u{302}le de france")
+expect fold("Change (%)") != fold("Change ($)")
+
+test "a table is refused if a reference to it could be ambiguous" {
+  expect refusal("Region,Rate\nNorth,1\nnorth ,2\n") == `Line 3 repeats the key "north".`
+  expect refusal("Region,Rate\n,1\n").starts_with("Line 2 has no key")
+  expect refusal("Region,Rate,RATE\nNorth,1,2\n").starts_with("Column 3 has a repeated name")
+  expect refusal("Area,Rate\nNorth,1\n") == `There's no key column "Region".`
+  expect refusal("Region\nNorth\n", ["Region", "Region"]) == `The key has "Region" twice.`
+}
+
+test "a damaged, empty or oversized file is refused" {
+  expect refusal(each("Region,Rate\nNorth\n", "Region\n\"North\n"))
+    .starts_with("The CSV is invalid")
+  expect refusal(each("", "Region,Rate\n")) == "The table has no rows."
+  expect refusal("Region\n" + "a\n".repeat(max_rows + 1)).starts_with("A table may have")
+  expect refusal("Region\n" + "a".repeat(max_name_size + 1)).contains("too long")
+}
+
+test "no text makes it panic" (text: Text) { _ = refusal("Region,Rate\n{text}") }
