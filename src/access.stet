@@ -61,3 +61,17 @@ pub Datasets is row_ids.Table {
 
 // The whole desk shares its data.
 pub fn datasets(_: SignedIn<Text>) -> sql.Writable<Datasets, sql.Everyone> { Datasets.rows() }
+
+pub type Tables {}
+
+Tables is tables.Shared {
+  name = "data_table"
+  fixed = ["dataset_id", "columns", "key_columns", "row_count", "csv"]
+}
+
+pub Tables is row_ids.Table {
+  Key = Int
+  fn column() -> row_ids.Column { Tables.whole().ids_in("id") }
+}
+
+pub fn data_tables(_: SignedIn<Text>) -> sql.Writable<Tables, sql.Everyone> { Tables.rows() }

@@ -25,5 +25,19 @@ pub Migrations is db.Schema {
       "create_dataset",
       "create table dataset (id bigserial primary key, name text not null unique)",
     ),
+    db.step(
+      "create_data_table",
+      """
+        create table data_table (
+          id bigserial primary key,
+          dataset_id bigint not null references dataset,
+          columns text[] not null,
+          key_columns text[] not null,
+          row_count bigint not null,
+          csv text not null,
+          uploaded_at timestamptz not null default now(),
+          unique (dataset_id, id))
+        """,
+    ),
   ]
 }

@@ -2,13 +2,18 @@
 import error
 import json { Json }
 import sql { Row }
-import server/db { Tx }
+import server/db { Page, Tx }
 import server/http { Created, SignedIn }
+import server/owned
 import server/row_ids { Id }
 import server/verbs { Verbs }
 import ./access { Datasets }
 
-pub fn add_routes(edit router: http.Router<Text>) { router.change("POST /datasets", add_dataset) }
+pub fn add_routes(edit router: http.Router<Text>) {
+  router.change("POST /datasets", add_dataset)
+  router.read("GET /datasets", list_datasets)
+  router.change("DELETE /datasets/:id", delete_dataset)
+}
 
 type Name = Text where 1 <= it.char_count() <= 200
 
@@ -21,4 +26,22 @@ fn add_dataset(caller: SignedIn<Text>, edit tx: Tx, new: NewDataset) -> Created<
     on conflict (name) do nothing returning *
     """)
   Created(added else fail error.conflict("Another dataset has that name.", code: "name_taken"))
+}
+
+fn list_datasets(caller: SignedIn<Text>, paging: owned.Wanted<100>) -> Page<Dataset> {
+  db.page<Dataset>(access.datasets(caller), "id", paging.page())
+}
+
+fn delete_dataset(caller: SignedIn<Text>, edit tx: Tx, id: Int) {
+  tables = access.data_tables(caller)
+  if tx.one<Int>("select id from {tables} where dataset_id = {id} limit 1") is not none {
+    fail error.conflict("The dataset still has tables.", code: "dataset_in_use")
+  }
+
+  tx.must_change("delete from {access.datasets(caller)} where id = {id}")
+}
+
+// Fails with 404 if there's no such dataset.
+pub fn check_exists(caller: SignedIn<Text>, edit tx: Tx, id: Int) {
+  _ = error.found(tx.find<Dataset>(access.datasets(caller), id))
 }

@@ -12,10 +12,13 @@ import ./access { Role }
 import ./accounts
 import ./database
 import ./datasets
+import ./refusals
+import ./uploads
 
 fn add_routes(edit router: http.Router<Text>) {
   accounts.add_routes(edit router)
   datasets.add_routes(edit router)
+  uploads.add_routes(edit router)
   router.health("/healthz", () => true)
 }
 
@@ -29,7 +32,8 @@ fn main() {
     fail config.invalid("ADMIN_TOKEN", "it's under 16 bytes, so it could be guessed")
   }
 
-  http_config = http.Config { max_body: 65_536, staff_role: Int(Role.editor) }
+  // Most routes read a table or two, and the largest takes longer than the usual CPU limit.
+  http_config = http.Config { max_body: 500_000, cpu: 10s, staff_role: Int(Role.editor) }
 
   // Check the settings first, since a migration can't be undone.
   http_config.validate(host)
@@ -46,7 +50,7 @@ fn main() {
         port,
         http_config,
         request => access.sign_in(request, admin_token),
-        http.json_errors,
+        refusals.respond,
         add_routes,
       )
     }

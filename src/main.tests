@@ -49,3 +49,68 @@ test "two datasets can't share a name" {
     expect editor().post("/datasets", `{"name":"Jobs"}`).text_at("code") == "name_taken"
   })
 }
+
+const january: Str = """
+  Region,Rate,Claimants
+  North,7.1,41000
+  South,4.0,38000
+  East,5.2,22000
+  West,4.4,19500
+  Islands,3.1,900
+  """
+
+fn upload(client: TestClient, file: Str, query: Str = "") -> Reply {
+  client.with_header("content-type", "text/csv").post("/datasets/1/tables{query}", file)
+}
+
+// Runs a scene in which dataset 1 has January's figures as table 1. It's given a reporter.
+fn with_january(scene: fn(TestClient)) {
+  with_server(() => {
+    ann = add_reporter()
+    expect ann.post("/datasets", `{"name":"Jobs"}`).int_at("id") == 1
+    expect upload(ann, january).int_at("id") == 1
+    scene(ann)
+  })
+}
+
+test "a table is keyed by its first column, or by those that are named" {
+  with_january(ann => {
+    expect ann.get("/tables/1").json_at("rows.1")
+      == `{"key":"South","cells":["South","4.0","38000"]}`
+    expect upload(ann, "Year,Area\n2026,North", "?key=Area&key=Year").status() == 201
+    expect ann.get("/tables/2").text_at("rows.0.key") == "North / 2026"
+
+    listed = ann.get("/datasets/1/tables")
+    expect listed.int_at("items.0.id") == 2 and listed.int_at("items.1.row_count") == 5
+  })
+}
+
+test "a file that can't be read is refused with the reason, and isn't kept" {
+  with_january(ann => {
+    refused = upload(ann, "Region,Rate\nNorth,1\nNorth,2")
+    expect refused.status() == 400
+    expect refused.text_at("reason") == `Line 3 repeats the key "North".`
+    expect ann.call_with_bytes("POST", "/datasets/1/tables", [0xff, '\n', 'a']).status() == 400
+    expect upload(ann, "Region\nNo\u{0}rth").status() == 400
+    expect ann.post("/datasets/2/tables", january, :text).status() == 404
+    expect ann.get("/datasets/1/tables").int_at("items.size") == 1
+  })
+}
+
+test "a dataset can be deleted once its tables have been" {
+  with_january(ann => {
+    expect ann.delete("/datasets/1").text_at("code") == "dataset_in_use"
+    expect ann.delete("/tables/1").status() == 204 and ann.get("/tables/1").status() == 404
+    expect ann.delete("/datasets/1").status() == 204
+    expect ann.get("/datasets").int_at("items.size") == 0
+  })
+}
+
+test "an upload that's retried under one key is stored once, even if a reply is lost" {
+  with_january(ann => {
+    retrying = ann.with_header("idempotency-key", "k")
+    _ = simulate(only: [:lost_reply], () => upload(retrying, january))
+    expect upload(retrying, january).status() == 201
+    expect ann.get("/datasets/1/tables").int_at("items.size") == 2
+  })
+}

@@ -1,0 +1,122 @@
+// The tables that reporters upload. A table's contents never change, and a dataset's newest table
+// is the one that its charts are to move to.
+import error
+import json { Json }
+import sql { Row }
+import server/db { Page, Tx }
+import server/http { Created, SignedIn }
+import server/owned
+import server/row
+import server/row_ids { Id }
+import server/verbs { Verbs }
+import ./access { Tables }
+import ./datasets
+import ./grid { Grid }
+import ./refusals
+
+const max_file_size = 5_000_000
+
+pub fn add_routes(edit router: http.Router<Text>) {
+  router.with(http.Options { max_body: max_file_size }, group => {
+    group.change("POST /datasets/:id/tables", upload)
+  })
+
+  router.query("GET /datasets/:id/tables", list_tables)
+  router.query("GET /tables/:id", show_table)
+  router.change("DELETE /tables/:id", delete_table)
+}
+
+// ## Loading
+
+pub type Table { pub readonly id: Int, pub readonly dataset_id: Int, pub readonly grid: Grid }
+
+data Stored is Row { id: Int, dataset_id: Int, key_columns: List<Text>, csv: Text }
+
+// Fails with 404 if there's no such table.
+pub fn load(caller: SignedIn<Text>, edit tx: Tx, id: Int) -> Table {
+  stored = error.found(tx.find<Stored>(access.data_tables(caller), id))
+  contents = grid.read_sheet(stored.csv).keyed_by(stored.key_columns) catch _ {
+    panic("a stored table was read when it was uploaded")
+  }
+
+  Table { id, dataset_id: stored.dataset_id, grid: contents }
+}
+
+// ## Routes
+
+data Summary is Json, Row {
+  id: Id<Tables>,
+  dataset_id: Int,
+  columns: List<Text>,
+  key_columns: List<Text>,
+  row_count: Int,
+  uploaded_at: Moment,
+}
+
+data KeyChoice is http.Query { key: List<Text> = [] }
+
+fn upload(
+  caller: SignedIn<Text>,
+  edit tx: Tx,
+  id: Int,
+  choice: KeyChoice,
+  file: http.Body,
+) -> Created<Summary> {
+  datasets.check_exists(caller, edit tx, id)
+  text = file.bytes.utf8() else fail unreadable("The file isn't in UTF-8.")
+  contents = read_upload(text, choice.key) catch grid.Unreadable(e) { fail unreadable(e.reason) }
+  Created(row.required(tx.execute_one<Summary>("""
+    insert into {access.data_tables(caller)} (dataset_id, columns, key_columns, row_count, csv)
+    values ({id}, {contents.columns}::text[], {contents.key_columns}::text[], {contents.rows.size}, {text})
+    returning id, dataset_id, columns, key_columns, row_count, uploaded_at
+    """)))
+}
+
+fn read_upload(text: Str, chosen_key: [Text]) -> Grid {
+  sheet = grid.read_sheet(text)
+  key_columns = if chosen_key.is_empty() { copy sheet.columns[..1] } else { copy chosen_key }
+  sheet.keyed_by(key_columns)
+}
+
+fn unreadable(reason: Str) -> error.Error {
+  refusal = error.bad_request("The table can't be read.", code: "unreadable_table")
+  refusals.with_detail(refusal, "reason", Text(reason))
+}
+
+fn list_tables(
+  caller: SignedIn<Text>,
+  edit tx: Tx,
+  id: Int,
+  paging: owned.Wanted<20>,
+) -> Page<Summary> {
+  datasets.check_exists(caller, edit tx, id)
+  tx.page<Summary>(access.data_tables(caller).where("dataset_id = {id}"), "id desc", paging.page())
+}
+
+data Contents is Json {
+  id: Int,
+  dataset_id: Int,
+  columns: List<Text>,
+  key_columns: List<Text>,
+  rows: List<KeyedRow>,
+}
+
+data KeyedRow { key: Text, cells: List<Text> }
+
+fn show_table(caller: SignedIn<Text>, edit tx: Tx, id: Int) -> Contents {
+  found = load(caller, edit tx, id)
+  Contents {
+    id,
+    dataset_id: found.dataset_id,
+    columns: found.grid.columns,
+    key_columns: found.grid.key_columns,
+    rows: found.grid.rows.map((key, cells) => KeyedRow {
+      key,
+      cells: cells.map(cell => cell.text),
+    }),
+  }
+}
+
+fn delete_table(caller: SignedIn<Text>, edit tx: Tx, id: Int) {
+  tx.must_change("delete from {access.data_tables(caller)} where id = {id}")
+}
