@@ -18,12 +18,23 @@ pub type Grid {
   pub readonly columns: List<Text>,
   pub readonly key_columns: List<Text>,
   pub readonly rows: Map<Text, List<Cell>>,
-}
+} where every _, cells in rows { cells.size == columns.size }
 
 // Returns none if there's no such row or column.
 pub fn Grid.cell(self, row: Str, column: Str) -> read Cell? {
   cells = try @rows.get(row)
   cells.get(try @columns.find(column))
+}
+
+// Which of a table's rows a chart shows.
+pub type Selection = all | only(Set<Text>) | except(Set<Text>)
+
+pub fn Selection.has(self, key: Str) -> Bool {
+  match self {
+    :all => true
+    :only(keys) => keys.has(key)
+    :except(keys) => not keys.has(key)
+  }
 }
 
 // Two names or keys are taken for the same one if they differ only in case, in spacing, or in
