@@ -7,4 +7,5 @@ limits src/main.stet
 
   // One file says which rows a statement can reach. Plain SQL can reach any.
   only src/access may use server/tables
+  only src/charts may use src/access.charts_to_change, src/access.charts_for_editor
   nobody may use db.unchecked

@@ -1,16 +1,18 @@
 // Who is calling, and which rows they may reach. A statement takes each table from one of these
 // functions, so a handler can't forget a rule.
 
+import error
 import json { Json }
 import keys
 import sql { Row }
 import server/auth
-import server/http { SignedIn, Staff }
+import server/http { MaybeStaff, SignedIn, Staff }
 import server/row_ids
 import server/tables
 
 // ## Callers
-// A handler takes a SignedIn if anyone on the desk may call it, and a Staff if only editors may.
+// A handler takes a SignedIn if anyone on the desk may call it, a Staff if only editors may, and a
+// MaybeStaff if that depends on whether a chart is published.
 
 // In order of rank, since the library knows a role by its number.
 pub type Role = reporter | editor
@@ -75,3 +77,26 @@ pub Tables is row_ids.Table {
 }
 
 pub fn data_tables(_: SignedIn<Text>) -> sql.Writable<Tables, sql.Everyone> { Tables.rows() }
+
+pub type Charts {}
+Charts is tables.Shared { name = "chart" }
+
+pub Charts is row_ids.Table {
+  Key = Int
+  fn column() -> row_ids.Column { Charts.whole().ids_in("id") }
+}
+
+pub fn charts(_: SignedIn<Text>) -> sql.Rows<Charts> { Charts.rows().read_only() }
+
+pub fn charts_for_editor(_: Staff<Text>) -> sql.Writable<Charts, sql.Everyone> { Charts.rows() }
+
+// A reporter's write can't reach a published chart, even if a handler forgets `check_may_change`.
+pub fn charts_to_change(user: MaybeStaff<Text>) -> sql.Writable<Charts, sql.Everyone> {
+  if user.staff is none { Charts.rows().restrict_to("not is_published") } else { Charts.rows() }
+}
+
+pub fn check_may_change(user: MaybeStaff<Text>, is_published: Bool) {
+  if is_published and user.staff is none {
+    fail error.forbidden("Only an editor may change a published chart.")
+  }
+}

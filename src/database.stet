@@ -39,5 +39,18 @@ pub Migrations is db.Schema {
           unique (dataset_id, id))
         """,
     ),
+    db.step(
+      "create_chart",
+      """
+        create table chart (
+          id bigserial primary key,
+          title text not null,
+          table_id bigint not null references data_table on delete restrict,
+          definition text not null,
+          is_published boolean not null default false,
+          revision bigint not null default 1);
+        create index chart_by_table on chart (table_id, id)
+        """,
+    ),
   ]
 }

@@ -10,6 +10,7 @@ import server/db { Db, Tx }
 import server/http
 import ./access { Role }
 import ./accounts
+import ./charts
 import ./database
 import ./datasets
 import ./refusals
@@ -19,6 +20,7 @@ fn add_routes(edit router: http.Router<Text>) {
   accounts.add_routes(edit router)
   datasets.add_routes(edit router)
   uploads.add_routes(edit router)
+  charts.add_routes(edit router)
   router.health("/healthz", () => true)
 }
 

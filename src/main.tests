@@ -1,6 +1,8 @@
 // These tests run the real server beside an empty database, on a simulated network and clock.
+import error
 import json
 import keys { FakeKeys }
+import tasks
 import server/db { Schema }
 import server/scenarios { Reply, TestClient, anonymous, as_user }
 import server/test_db
@@ -112,5 +114,99 @@ test "an upload that's retried under one key is stored once, even if a reply is 
     _ = simulate(only: [:lost_reply], () => upload(retrying, january))
     expect upload(retrying, january).status() == 201
     expect ann.get("/datasets/1/tables").int_at("items.size") == 2
+  })
+}
+
+// ## Charts
+
+const rate_chart: Str = `
+  {"kind":"bar","series":["Rate"],"highlights":[{"row":"East"}],
+  "annotations":[{"row":"North","column":"Rate","text":"North leads, at {value}%"}],
+  "claims":[{"row":"North","column":"Rate","is":"highest"}]}
+  `
+
+fn chart_body(chart: Str, table_id: Int, revision: Int? = none) -> Text {
+  var body = json.object().put("title", "Out of work").put("table_id", table_id)
+  if revision is some(seen) { body = body.put("revision", seen) }
+  body.raw("definition", chart).finish()
+}
+
+fn add_draft(client: TestClient, chart: Str = rate_chart) -> Reply {
+  client.post("/charts", chart_body(chart, table_id: 1))
+}
+
+// Adds a chart on table 1. It's at revision 2 once it's published.
+fn add_published(chart: Str = rate_chart) {
+  id = add_draft(editor(), chart).int_at("id")
+  expect editor().post("/charts/{id}/publish", `{"revision":1}`).status() == 200
+}
+
+test "a chart is only saved if it fits its table" {
+  with_january(ann => {
+    wrong = rate_chart.replace("highest", "lowest").replace("East", "Atlantis")
+    refused = add_draft(ann, wrong)
+    expect refused.status() == 409 and refused.text_at("problems.0.row") == "Atlantis"
+    expect refused.text_at("problems.1.problem") == "false_claim"
+    expect ann.get("/charts").int_at("items.size") == 0
+
+    expect add_draft(ann).status() == 201
+    expect ann.put("/charts/1", chart_body(wrong, 1, revision: 1)).status() == 409
+    expect ann.get("/charts/1").text_at("definition.claims.0.is") == "highest"
+  })
+}
+
+test "a reporter may change a draft, but only an editor what is published" {
+  with_january(ann => {
+    _ = add_draft(editor())
+    expect ann.put("/charts/1", chart_body(rate_chart, 1, revision: 1)).int_at("revision") == 2
+    expect ann.post("/charts/1/publish", `{"revision":2}`).status() == 403
+    expect editor().post("/charts/1/publish", `{"revision":1}`).text_at("code") == "stale_revision"
+    expect editor().post("/charts/1/publish", `{"revision":2}`).status() == 200
+    expect ann.get("/charts?is_published=true&table_id=1").int_at("items.size") == 1
+    expect ann.get("/charts?is_published=false").int_at("items.size") == 0
+
+    expect ann.put("/charts/1", chart_body(rate_chart, 1, revision: 3)).status() == 403
+    expect ann.post("/charts/1/unpublish", `{"revision":3}`).status() == 403
+    expect ann.delete("/charts/1").status() == 403
+    expect editor().post("/charts/1/unpublish", `{"revision":3}`).status() == 200
+    expect ann.delete("/charts/1").status() == 204
+  })
+}
+
+test "an edit that races with publishing never goes out unseen" {
+  with_january(ann => {
+    _ = add_draft(ann)
+    statuses = tasks.map_index(2, i => {
+      if i == 0 {
+        return editor().post("/charts/1/publish", `{"revision":1}`).status()
+      }
+
+      ann.put("/charts/1", chart_body(rate_chart, 1, revision: 1)).status()
+    })
+
+    expect statuses == [200, 403] or statuses == [409, 200]
+  })
+}
+
+test "a table can't be deleted while a chart uses it, even by plain SQL" {
+  with_january(ann => {
+    _ = add_draft(ann)
+    refused = editor().delete("/tables/1")
+    expect refused.status() == 409 and refused.json_at("chart_ids") == "[1]"
+    with db.Pool = db.new_pool(), db.Db = test_db.of_scene() {
+      expect db.execute("delete from data_table") fails error.Error { cause: :foreign_key(_), .. }
+    }
+
+    expect ann.delete("/charts/1").status() == 204 and ann.delete("/tables/1").status() == 204
+  })
+}
+
+test "when a table is deleted as a chart is put on it, only one of those happens" {
+  with_january(ann => {
+    statuses = tasks.map_index(2, i => {
+      if i == 0 { add_draft(ann).status() } else { editor().delete("/tables/1").status() }
+    })
+
+    expect statuses == [201, 409] or statuses == [404, 204]
   })
 }

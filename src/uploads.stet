@@ -117,6 +117,13 @@ fn show_table(caller: SignedIn<Text>, edit tx: Tx, id: Int) -> Contents {
   }
 }
 
+// The foreign key would refuse this too, but without saying why.
 fn delete_table(caller: SignedIn<Text>, edit tx: Tx, id: Int) {
+  users = tx.all<Int>("select id from {access.charts(caller)} where table_id = {id} order by id")
+  if not users.is_empty() {
+    refusal = error.conflict("Charts still use that table.", code: "table_in_use")
+    fail refusals.with_detail(refusal, "chart_ids", users)
+  }
+
   tx.must_change("delete from {access.data_tables(caller)} where id = {id}")
 }
