@@ -1,0 +1,133 @@
+// Which row and column of a new table stands for each of an old table's.
+import json { Json }
+import ./grid { Grid }
+
+// A row's name is its key.
+pub type Basis = name | hand
+pub data Match { to: Text, by: Basis }
+
+// Matches, under their old names.
+pub type Pairs { pub readonly matches: Map<Text, Match> = Map(), taken: Set<Text> = Set() }
+  claim every _, found in @matches { @taken.has(found.to) }
+
+  // Two rows or columns never become one.
+  claim every a, first in @matches {
+    every b, second in @matches {
+      if first.to == second.to { a == b }
+    }
+  }
+
+// The first match for a name wins, on either side, so add the surest first.
+fn Pairs.offer(edit self, from: Str, to: Str, by: Basis) {
+  if @matches.has(from) or @taken.has(to) { return }
+  @matches[from] = Match { to, by }
+  @taken.add(to)
+}
+
+pub fn Pairs.target(self, from: Str) -> Str? { @matches.get(from)?.to }
+
+spec fn Pairs.keeps(self, earlier: Pairs) -> Bool {
+  every name, found in earlier.matches { @matches.get(name) == some(found) }
+}
+
+// What a reporter says an old table's rows and columns are now called. None means that a column is
+// gone, whatever seems to match it.
+pub data Corrections is Json { rows: Map<Text, Text> = Map(), columns: Map<Text, Text?> = Map() }
+
+pub type Matching { pub readonly rows: Pairs, pub readonly columns: Pairs }
+
+pub fn between(before: Grid, after: Grid, corrections: Corrections) -> Matching {
+  claim every key: Text {
+    if before.rows.has(key) and after.rows.has(key) { result.rows.target(key) == some(key) }
+  }
+
+  rows = match_rows(before, after, corrections.rows)
+  Matching { rows, columns: match_columns(before, after, corrections.columns) }
+}
+
+// Keys come before corrections, so that nobody can move a note off a row that's still there.
+fn match_rows(before: Grid, after: Grid, corrections: Map<Text, Text>) -> Pairs {
+  // A row whose key is in the new table goes to that key, wherever it is.
+  claim every key: Text {
+    if before.rows.has(key) and after.rows.has(key) { result.target(key) == some(key) }
+  }
+
+  // No row is matched by its position or its values.
+  claim every key, found in result.matches {
+    if found.to != key and corrections.get(key) != some(found.to) {
+      if grid.fold(key) returns was {
+        if grid.fold(found.to) returns now { was == now }
+      }
+    }
+  }
+
+  var pairs = same_keys(before, after)
+  lost = before.rows.keys().filter(key => not after.rows.has(key))
+  offer_respellings(edit pairs, lost, after.rows.keys().filter(key => not before.rows.has(key)))
+  offer_corrections(edit pairs, corrections, before, after)
+  pairs
+}
+
+fn same_keys(before: Grid, after: Grid) -> Pairs {
+  claim every key: Text {
+    result.matches.has(key) == (before.rows.has(key) and after.rows.has(key))
+  }
+
+  claim every key, found in result.matches { found.to == key }
+
+  var pairs = Pairs {}
+  for key, _ in before.rows {
+    invariant every from, found in pairs.matches { found.to == from }
+    invariant every name: Text { pairs.taken.has(name) == pairs.matches.has(name) }
+    invariant every name: Text {
+      pairs.matches.has(name)
+        == (before.rows.has(name) and after.rows.has(name) and not _rest.has(name))
+    }
+
+    if after.rows.has(key) { pairs.offer(key, key, :name) }
+  }
+
+  pairs
+}
+
+fn offer_respellings(edit pairs: Pairs, old_names: [Text], new_names: [Text]) {
+  claim pairs.keeps(old pairs)
+  claim every name, found in pairs.matches {
+    if not (old pairs).matches.has(name) {
+      if grid.fold(name) returns was {
+        if grid.fold(found.to) returns now { was == now }
+      }
+    }
+  }
+
+  by_folded = Map.of(new_names, name => (grid.fold(name), copy name))
+  for name in old_names {
+    if by_folded.get(grid.fold(name)) is some(to) { pairs.offer(name, to, :name) }
+  }
+}
+
+fn offer_corrections(edit pairs: Pairs, corrections: Map<Text, Text>, before: Grid, after: Grid) {
+  claim pairs.keeps(old pairs)
+  claim every key, found in pairs.matches {
+    (old pairs).matches.has(key) or corrections.get(key) == some(found.to)
+  }
+
+  for from, to in corrections {
+    if before.rows.has(from) and after.rows.has(to) { pairs.offer(from, to, :hand) }
+  }
+}
+
+// Corrections come first here, since a name may have been reused for another measure. For the same
+// reason, a corrected column is left unmatched if a later table drops the one that it was given.
+fn match_columns(before: Grid, after: Grid, corrections: Map<Text, Text?>) -> Pairs {
+  var pairs = Pairs {}
+  for from, correction in corrections {
+    if correction is some(to) and before.columns.has(from) and after.columns.has(to) {
+      pairs.offer(from, to, :hand)
+    }
+  }
+
+  uncorrected = before.columns.filter(name => not corrections.has(name))
+  offer_respellings(edit pairs, uncorrected, after.columns)
+  pairs
+}
