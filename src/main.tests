@@ -87,6 +87,16 @@ test "a table is keyed by its first column, or by those that are named" {
   })
 }
 
+test "a replacement is keyed like the last table, even if that column was renamed and moved" {
+  with_january(ann => {
+    expect upload(ann, "Rate,region\n1,North\n2,South\n3,East").text_at("key_columns.0") == "region"
+    expect upload(ann, "Rate,Area\n1,East\n2,North\n3,Wales").text_at("key_columns.0") == "Area"
+    for unclear in ["From,To\nEast,North\nNorth,East", "Code\nE1\nN1"] {
+      expect upload(ann, unclear).text_at("reason").contains("?key=")
+    }
+  })
+}
+
 test "a file that can't be read is refused with the reason, and isn't kept" {
   with_january(ann => {
     refused = upload(ann, "Region,Rate\nNorth,1\nNorth,2")

@@ -1,9 +1,10 @@
 // Which row and column of a new table stands for each of an old table's.
 import json { Json }
 import ./grid { Grid }
+import ./renames { SharedRow }
 
 // A row's name is its key.
-pub type Basis = name | hand
+pub type Basis = name | values | hand
 pub data Match { to: Text, by: Basis }
 
 // Matches, under their old names.
@@ -42,7 +43,8 @@ pub fn between(before: Grid, after: Grid, corrections: Corrections) -> Matching 
   }
 
   rows = match_rows(before, after, corrections.rows)
-  Matching { rows, columns: match_columns(before, after, corrections.columns) }
+  columns = match_columns(before, after, corrections.columns, rows)
+  Matching { rows, columns }
 }
 
 // Keys come before corrections, so that nobody can move a note off a row that's still there.
@@ -119,7 +121,7 @@ fn offer_corrections(edit pairs: Pairs, corrections: Map<Text, Text>, before: Gr
 
 // Corrections come first here, since a name may have been reused for another measure. For the same
 // reason, a corrected column is left unmatched if a later table drops the one that it was given.
-fn match_columns(before: Grid, after: Grid, corrections: Map<Text, Text?>) -> Pairs {
+fn match_columns(before: Grid, after: Grid, corrections: Map<Text, Text?>, rows: Pairs) -> Pairs {
   var pairs = Pairs {}
   for from, correction in corrections {
     if correction is some(to) and before.columns.has(from) and after.columns.has(to) {
@@ -129,5 +131,23 @@ fn match_columns(before: Grid, after: Grid, corrections: Map<Text, Text?>) -> Pa
 
   uncorrected = before.columns.filter(name => not corrections.has(name))
   offer_respellings(edit pairs, uncorrected, after.columns)
+
+  lost = positions(before, name => uncorrected.has(name) and not pairs.matches.has(name))
+  gained = positions(after, name => not pairs.taken.has(name))
+  shared = rows.matches.map((key, found) => SharedRow {
+    before: before.rows[key],
+    after: after.rows[found.to],
+  })
+
+  for (from, to) in renames.find(lost, gained, shared) { pairs.offer(from, to, :values) }
   pairs
+}
+
+fn positions(data: Grid, is_wanted: fn(Text) -> Bool) -> List<(Text, Int)> {
+  var found = List<(Text, Int)>()
+  for at, name in data.columns {
+    if is_wanted(name) { found.push((name, at)) }
+  }
+
+  found
 }

@@ -46,3 +46,43 @@ test "a corrected column isn't matched by its name" {
   ).columns
   expect columns_left.target("Rate") is none
 }
+
+// Returns what became of the old column Rate, which held 1 to 4 in the rows a to d.
+fn rate_in(after: Str) -> Text? {
+  matched("Area,Rate|a,1|b,2|c,3|d,4", after).columns.target("Rate")
+}
+
+test "a renamed column is recognized by its values, though rows move and some are revised" {
+  expect rate_in("Area,Other,Jobless|d,1,4.0|c,2,3.0|b,3,2.5|a,4,1.0|e,5,9") == "Jobless"
+  columns = matched("Area|a|b|c", "Region|C|B|A").columns
+  expect columns.summary() == "Area>Region by values"
+}
+
+test "a column that keeps its name isn't given up for one with its old values" {
+  expect rate_in("Area,Rate,Last year|a,5,1|b,6,2|c,7,3|d,8,4") == "Rate"
+}
+
+test "a rename isn't guessed from half of the rows, or from two values" {
+  expect rate_in("Area,Jobless|a,1|b,2|c,5|d,6") is none
+  expect rate_in("Area,Jobless|a,1|b,2") is none
+  before = "Area,Rate|a,1|b,2|c,3|d,3|e,3|f,3"
+  expect matched(before, "Area,N|a,1|b,2|c,3|d,9|e,9|f,9").columns.target("Rate") is none
+}
+
+test "a rename isn't guessed between columns that are mainly zeros" {
+  before = "Area,Deaths|a,0|b,0|c,0|d,0|e,0|f,1|g,2|h,3"
+  after = "Area,Fires|a,0|b,0|c,0|d,0|e,0|f,1|g,7|h,8"
+  expect matched(before, after).columns.target("Deaths") is none
+}
+
+test "a rename isn't guessed if either side has a rival" {
+  expect rate_in("Area,Men,Women|a,1,1|b,2,2|c,3,3|d,4,5") is none
+  columns = matched("Area,Men,Women|a,1,1|b,2,2|c,3,3", "Area,People|a,1|b,2|c,3").columns
+  expect columns.summary() == "Area>Area by name"
+}
+
+test "another year's column isn't a rename" {
+  before = "Area,Seats 2024|a,1|b,2|c,3"
+  expect matched(before, "Area,Seats 2026|a,1|b,2|c,3").columns.target("Seats 2024") is none
+  expect matched(before, "Area,Won in 2024|a,1|b,2|c,3").columns.target("Seats 2024") is not none
+}

@@ -13,6 +13,7 @@ import ./access { Tables }
 import ./datasets
 import ./grid { Grid }
 import ./refusals
+import ./renames
 
 const max_file_size = 5_000_000
 
@@ -42,6 +43,14 @@ pub fn load(caller: SignedIn<Text>, edit tx: Tx, id: Int) -> Table {
   Table { id, dataset_id: stored.dataset_id, grid: contents }
 }
 
+pub fn load_newest(caller: SignedIn<Text>, edit tx: Tx, dataset_id: Int) -> Table? {
+  tables = access.data_tables(caller)
+  id = try tx.one<Int>(
+    "select id from {tables} where dataset_id = {dataset_id} order by id desc limit 1"
+  )
+  load(caller, edit tx, id)
+}
+
 // ## Routes
 
 data Summary is Json, Row {
@@ -64,7 +73,11 @@ fn upload(
 ) -> Created<Summary> {
   datasets.check_exists(caller, edit tx, id)
   text = file.bytes.utf8() else fail unreadable("The file isn't in UTF-8.")
-  contents = read_upload(text, choice.key) catch grid.Unreadable(e) { fail unreadable(e.reason) }
+  previous = load_newest(caller, edit tx, id)
+  contents = read_upload(text, choice.key, previous) catch grid.Unreadable(e) {
+    fail unreadable(e.reason)
+  }
+
   Created(row.required(tx.execute_one<Summary>("""
     insert into {access.data_tables(caller)} (dataset_id, columns, key_columns, row_count, csv)
     values ({id}, {contents.columns}::text[], {contents.key_columns}::text[], {contents.rows.size}, {text})
@@ -72,9 +85,18 @@ fn upload(
     """)))
 }
 
-fn read_upload(text: Str, chosen_key: [Text]) -> Grid {
+fn read_upload(text: Str, chosen_key: [Text], previous: Table?) -> Grid {
   sheet = grid.read_sheet(text)
-  key_columns = if chosen_key.is_empty() { copy sheet.columns[..1] } else { copy chosen_key }
+  key_columns = if not chosen_key.is_empty() {
+    copy chosen_key
+  } else if previous is some(replaced) {
+    renames.find_key(replaced.grid, sheet) else fail grid.Unreadable {
+      reason: "It's unclear which column is the key. Name it with ?key=.",
+    }
+  } else {
+    copy sheet.columns[..1]
+  }
+
   sheet.keyed_by(key_columns)
 }
 

@@ -1,0 +1,113 @@
+// Recognizes a renamed column by what it holds. A wrong guess would put another measure under a
+// chart, and no guess only asks a reporter, so any doubt means no match.
+import ./grid { Cell, Grid, Sheet }
+import ./number { Number }
+
+// Fewer different values than this could agree by chance, as in two columns of yes and no.
+const least_evidence = 3
+
+// One row's cells in the old table and in the new.
+pub data SharedRow { before: read List<Cell>, after: read List<Cell> }
+
+// A column's values in the shared rows, each as a code that's the same for equal values.
+type Coded { name: Text, codes: List<Int> }
+type Content = number(Number) | words(Text)
+const blank = -1
+
+// Returns the pairs of an old name and a new one whose columns resemble each other and no others.
+pub fn find(
+  old_columns: [(Text, Int)],
+  new_columns: [(Text, Int)],
+  rows: [SharedRow],
+) -> List<(Text, Text)> {
+  if old_columns.is_empty() or new_columns.is_empty() { return [] }
+
+  var known = Map<Content, Int>()
+  candidates = new_columns.map(((name, at)) => {
+    Coded { name, codes: rows.map(row => code_of(row.after[at], edit known)) }
+  })
+
+  var alike = List<(Text, Text)>(), old_counts = Map<Text, Int>(), new_counts = Map<Text, Int>()
+  for (name, at) in old_columns {
+    codes = rows.map(row => code_of(row.before[at], edit known))
+    samples = first_of_each(codes)
+    for candidate in candidates {
+      if is_another_period(name, candidate.name) { continue }
+      if not resembles(codes, samples, candidate.codes) { continue }
+      if not old_counts.has(name) { alike.push((name, candidate.name)) }
+      old_counts.increment(name)
+      new_counts.increment(candidate.name)
+    }
+  }
+
+  alike.filter(((from, to)) => old_counts[from] == 1 and new_counts[to] == 1)
+}
+
+fn code_of(cell: Cell, edit known: Map<Content, Int>) -> Int {
+  content: Content = match cell.value {
+    :blank => return blank
+    :number(figure) => :number(figure)
+    :words => :words(grid.fold(cell.text))
+  }
+
+  next = known.size
+  known.get_or_insert(content, next)
+}
+
+// The position of each different value's first row.
+fn first_of_each(codes: [Int]) -> List<Int> {
+  var seen = Set<Int>(), positions = List<Int>()
+  for at, code in codes {
+    if code != blank and seen.add(code) { positions.push(at) }
+  }
+
+  positions
+}
+
+// Most rows have to be unchanged. So do most of the different values, or any two columns that are
+// mainly zeros would pass.
+fn resembles(before: [Int], samples: [Int], after: [Int]) -> Bool {
+  kept = samples.count(at => before[at] == after[at])
+  if kept < least_evidence or 2 * kept <= samples.size { return false }
+
+  var lead = 0
+  for at, code in before {
+    if code != blank {
+      lead += if code == after[at] { 1 } else { -1 }
+    }
+  }
+
+  lead > 0
+}
+
+// "Seats 2026" isn't a new name for "Seats 2024", however few of them changed hands.
+fn is_another_period(before: Str, after: Str) -> Bool {
+  (was, now) = (before.bytes.filter(b => b.is_digit()), after.bytes.filter(b => b.is_digit()))
+  not was.is_empty() and not now.is_empty() and was != now
+}
+
+// Returns the sheet's columns that stand for the previous table's key, or none if that's unclear.
+pub fn find_key(previous: Grid, sheet: Sheet) -> List<Text>? {
+  var found = List<Text>()
+  for name in previous.key_columns {
+    same_name = sheet.columns.first_where(column => grid.fold(column) == grid.fold(name))
+    found.push(
+      if same_name is some(column) { column } else { try holder_of(name, previous, sheet) }
+    )
+  }
+
+  found
+}
+
+// The only column of the sheet that has most of the values of the previous table's column `name`.
+fn holder_of(name: Str, previous: Grid, sheet: Sheet) -> Text? {
+  old_at = previous.columns.find(name) else panic("a key column is one of the columns")
+  old_values = Set.of(previous.rows.map((_, cells) => grid.fold(cells[old_at].text)))
+  var holders = List<Text>()
+  for at, column in sheet.columns {
+    values = Set.of(sheet.lines.map(line => grid.fold(line.cells[at])))
+    if 2 * values.count(value => old_values.has(value)) > old_values.size { holders.push(column) }
+  }
+
+  if holders.size == 1 { holders.pop() } else { none }
+}
