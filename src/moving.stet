@@ -1,0 +1,150 @@
+// Moves a chart's references to a new table, and decides whether it's safe there.
+import ./claims { Claim }
+import ./definition { Annotation, Definition, Highlight }
+import ./fit { Problem }
+import ./grid { Grid, Selection }
+import ./matching { Corrections, Matching, Pairs }
+
+// The chart is safe to update if there are no problems. Otherwise `definition` is a start for
+// mending it by hand, in which what's unmatched has its old name, so that no note is dropped.
+pub data Move { definition: Definition, problems: List<Problem> }
+
+pub fn plan(chart: Definition, to: Grid, matches: Matching) -> Move {
+  claim is_carried_over(chart, result.definition, matches)
+  claim result.problems.is_empty()
+    == (is_all_matched(chart, matches)
+      and fit.fits(result.definition, to)
+      and fit.can_be_drawn(result.definition, to))
+
+  moved = reattach(chart, matches)
+  problems = unmatched_references(chart, matches) + fit.problems(moved, to)
+  Move { definition: moved, problems: without_repeats(problems) }
+}
+
+// This can't be left to `fit.problems`, since an unmatched name may be in the new table with
+// another meaning.
+fn unmatched_references(chart: Definition, matches: Matching) -> List<Problem> {
+  claim result.is_empty() == is_all_matched(chart, matches)
+
+  rows = chart.named_rows().filter(row => not matches.rows.matches.has(row))
+  columns = chart.named_columns().filter(column => not matches.columns.matches.has(column))
+  fit.unmatched(rows, columns)
+}
+
+fn without_repeats(problems: [Problem]) -> List<Problem> { Set.of(problems).keys() }
+
+fn reattach(chart: Definition, matches: Matching) -> Definition {
+  claim is_carried_over(chart, result, matches)
+
+  Definition {
+    kind: chart.kind,
+    series: chart.series.map(column => new_name(column, matches.columns)),
+    label: chart.label.map(column => new_name(column, matches.columns)),
+    rows: reattach_selection(chart.rows, matches.rows),
+    highlights: chart.highlights.map(highlight => match highlight {
+      :row(key) => Highlight.row(new_name(key, matches.rows))
+      :column(name) => Highlight.column(new_name(name, matches.columns))
+    }),
+    annotations: chart.annotations.map(note => Annotation {
+      row: new_name(note.row, matches.rows),
+      column: new_name(note.column, matches.columns),
+      text: note.text,
+    }),
+    claims: chart.claims.map(said => Claim {
+      row: new_name(said.row, matches.rows),
+      column: new_name(said.column, matches.columns),
+      relation: said.relation,
+    }),
+  }
+}
+
+fn reattach_selection(shown: Selection, rows: Pairs) -> Selection {
+  claim is_same_selection(shown, result, rows)
+
+  match shown {
+    :all => :all
+    :only(keys) => :only(Set.of(keys.map(key => new_name(key, rows))))
+    :except(keys) => :except(Set.of(keys.map(key => new_name(key, rows))))
+  }
+}
+
+fn new_name(name: Text, pairs: Pairs) -> Text { pairs.target(name) else name }
+
+// ## What a move has to do
+
+pub spec fn is_all_matched(chart: Definition, matches: Matching) -> Bool {
+  (every key: Text {
+    if chart.names_row(key) { matches.rows.matches.has(key) }
+  })
+    and (every name: Text {
+      if chart.names_column(name) { matches.columns.matches.has(name) }
+    })
+}
+
+spec fn follows(was: Text, now: Text, pairs: Pairs) -> Bool {
+  if pairs.matches.get(was) is some(found) { now == found.to } else { now == was }
+}
+
+spec fn is_same_selection(before: Selection, after: Selection, rows: Pairs) -> Bool {
+  match before {
+    :all => after is :all
+    :only(was) => after is :only(now) and has_same_rows(was, now, rows)
+    :except(was) => after is :except(now) and has_same_rows(was, now, rows)
+  }
+}
+
+spec fn has_same_rows(was: Set<Text>, now: Set<Text>, rows: Pairs) -> Bool {
+  every key: Text {
+    now.has(key) == any earlier in was { follows(earlier, key, rows) }
+  }
+}
+
+// Nothing is lost or reworded, and each reference points to its match.
+spec fn is_carried_over(before: Definition, after: Definition, matches: Matching) -> Bool {
+  after.kind == before.kind
+    and is_same_selection(before.rows, after.rows, matches.rows)
+    and (if before.label is some(was) {
+      after.label is some(now) and follows(was, now, matches.columns)
+    } else {
+      after.label is none
+    })
+    and after.series.size == before.series.size
+    and after.highlights.size == before.highlights.size
+    and after.annotations.size == before.annotations.size
+    and after.claims.size == before.claims.size
+    and (every at, name in before.series { follows(name, after.series[at], matches.columns) })
+    and (every at, highlight in before.highlights {
+      match highlight {
+        :row(was) => after.highlights[at] is :row(now) and follows(was, now, matches.rows)
+        :column(was) => after.highlights[at] is :column(now) and follows(was, now, matches.columns)
+      }
+    })
+    and (every at, note in before.annotations {
+      follows(note.row, after.annotations[at].row, matches.rows)
+        and follows(note.column, after.annotations[at].column, matches.columns)
+        and after.annotations[at].text == note.text
+    })
+    and (every at, said in before.claims {
+      follows(said.row, after.claims[at].row, matches.rows)
+        and follows(said.column, after.claims[at].column, matches.columns)
+        and after.claims[at].relation == said.relation
+    })
+}
+
+// A note about a region that's in both tables is still about that region, whatever the order of the
+// rows and whatever corrections were made.
+pub proof fn a_note_keeps_its_row(
+  chart: Definition,
+  from: Grid,
+  to: Grid,
+  fixes: Corrections,
+  at: Size,
+) {
+  require at < chart.annotations.size
+  require from.rows.has(chart.annotations[at].row) and to.rows.has(chart.annotations[at].row)
+  claim if matching.between(from, to, fixes) returns matches {
+    if plan(chart, to, matches) returns move {
+      move.definition.annotations[at].row == chart.annotations[at].row
+    }
+  }
+}
