@@ -3,7 +3,7 @@
 ## Open questions
 - **Does an upload move charts by itself?** We assume not. An upload changes no chart. The review shows each chart with its references moved, and a person applies that: an editor for a published chart, and anyone for a draft.
 - **Is a tie still "highest"?** We assume not, since the sentence in print would then mislead.
-- **Does a missing region hold back a chart that never names it?** We assume not. The chart is safe, and the review lists the rows that it gains and loses.
+- **Does a missing region hold back a chart that never names it?** We assume not. The chart is safe, and the review counts the rows that it gains and loses.
 
 ## Rules that must always hold
 1. A note stays with its row's key, wherever that row has moved.

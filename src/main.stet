@@ -14,6 +14,7 @@ import ./charts
 import ./database
 import ./datasets
 import ./refusals
+import ./review
 import ./uploads
 
 fn add_routes(edit router: http.Router<Text>) {
@@ -21,6 +22,7 @@ fn add_routes(edit router: http.Router<Text>) {
   datasets.add_routes(edit router)
   uploads.add_routes(edit router)
   charts.add_routes(edit router)
+  review.add_routes(edit router)
   router.health("/healthz", () => true)
 }
 

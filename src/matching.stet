@@ -27,6 +27,18 @@ fn Pairs.offer(edit self, from: Str, to: Str, by: Basis) {
 
 pub fn Pairs.target(self, from: Str) -> Str? { @matches.get(from)?.to }
 
+// Whether a name in the new table stands for nothing in the old.
+pub fn Pairs.is_new(self, name: Str) -> Bool { not @taken.has(name) }
+
+pub data Rename { from: Text, to: Text, by: Basis }
+
+pub fn Pairs.renames_among(self, old_names: [Text]) -> List<Rename> {
+  Set.of(old_names).keys().filter_map(from => {
+    found = try @matches.get(from)
+    if found.to == from { none } else { Rename { from, to: found.to, by: found.by } }
+  })
+}
+
 spec fn Pairs.keeps(self, earlier: Pairs) -> Bool {
   every name, found in earlier.matches { @matches.get(name) == some(found) }
 }

@@ -51,6 +51,16 @@ pub fn load_newest(caller: SignedIn<Text>, edit tx: Tx, dataset_id: Int) -> Tabl
   load(caller, edit tx, id)
 }
 
+// Returns the newest table in `older`'s dataset, and fails if that's `older` itself.
+pub fn load_replacement(caller: SignedIn<Text>, edit tx: Tx, older: Table) -> Table {
+  newest = load_newest(caller, edit tx, older.dataset_id) else panic("it has at least `older`")
+  if newest.id == older.id {
+    fail error.conflict("There's no newer table.", code: "up_to_date")
+  }
+
+  newest
+}
+
 // ## Routes
 
 data Summary is Json, Row {

@@ -1,0 +1,149 @@
+// The editor's view of the charts that are still on old data, and the update that moves one.
+import error
+import json { Json }
+import server/db { Tx }
+import server/http { MaybeStaff, SignedIn }
+import server/owned
+import server/verbs { Verbs }
+import ./access
+import ./charts { Chart }
+import ./datasets
+import ./definition { Definition }
+import ./fit { Problem }
+import ./grid { Grid }
+import ./matching { Corrections, Matching, Rename }
+import ./moving
+import ./uploads
+
+pub fn add_routes(edit router: http.Router<Text>) {
+  router.query("GET /datasets/:id/review", review_dataset)
+  router.change("POST /charts/:id/update", update_chart)
+}
+
+// ## Reviewing
+
+// `table_id` is the dataset's newest table.
+data Review is Json { table_id: Int?, items: List<Finding>, next: Text? }
+
+type Status = safe | needs_attention
+
+// What would become of one chart on the newest table.
+data Finding {
+  id: Int,
+  title: Text,
+  is_published: Bool,
+  revision: Int,
+  on_table_id: Int,
+  status: Status,
+  problems: List<Problem>,
+  renamed_columns: List<Rename>,
+  renamed_rows: List<Rename>,
+  rows_lost: Int,
+  rows_gained: Int,
+  changed_values: List<ChangedValue>,
+  definition: Definition,
+}
+
+data ChangedValue { row: Text, column: Text, before: Text, after: Text }
+data Filter is http.Query { is_published: Bool? = none }
+
+fn review_dataset(
+  caller: SignedIn<Text>,
+  edit tx: Tx,
+  id: Int,
+  filter: Filter,
+  paging: owned.Wanted<20>,
+) -> Review {
+  datasets.check_exists(caller, edit tx, id)
+  newest = uploads.load_newest(caller, edit tx, id)
+    else return Review { table_id: none, items: [], next: none }
+
+  var behind = access.charts(caller).where("""
+    table_id in (select older.id from {access.data_tables(caller)} older
+      where older.dataset_id = {id} and older.id < {newest.id})
+    """)
+  if filter.is_published is some(wanted) { behind = behind.where("is_published = {wanted}") }
+  page = tx.page<Chart>(behind, "table_id, id", paging.page())
+
+  var items = List<Finding>()
+  for group in page.items.chunks_by(chart => chart.table_id) {
+    older = uploads.load(caller, edit tx, group[0].table_id)
+    matches = matching.between(older.grid, newest.grid, Corrections {})
+    for chart in group { items.push(examine(chart, older.grid, newest.grid, matches)) }
+  }
+
+  Review { table_id: newest.id, items, next: page.next }
+}
+
+fn examine(chart: Chart, before: Grid, after: Grid, matches: Matching) -> Finding {
+  claim (result.status is :safe)
+    == (moving.is_all_matched(chart.definition.value, matches)
+      and fit.fits(result.definition, after)
+      and fit.can_be_drawn(result.definition, after))
+
+  current = chart.definition.value
+  move = moving.plan(current, after, matches)
+  Finding {
+    id: chart.id.value,
+    title: chart.title,
+    is_published: chart.is_published,
+    revision: chart.revision,
+    on_table_id: chart.table_id,
+    status: if move.problems.is_empty() { :safe } else { :needs_attention },
+    problems: move.problems,
+    renamed_columns: matches.columns.renames_among(current.named_columns()),
+    renamed_rows: matches.rows.renames_among(current.named_rows()),
+    rows_lost: before.rows.count(
+      (key, _) => current.rows.has(key) and not matches.rows.matches.has(key)
+    ),
+    rows_gained: after.rows.count(
+      (key, _) => move.definition.rows.has(key) and matches.rows.is_new(key)
+    ),
+    changed_values: changed_values(current, before, after, matches),
+    definition: move.definition,
+  }
+}
+
+// The cells that notes and claims are about, and that now read differently. A note's own words may
+// have gone stale with them, which only a person can tell.
+fn changed_values(
+  chart: Definition,
+  before: Grid,
+  after: Grid,
+  matches: Matching,
+) -> List<ChangedValue> {
+  cells = chart.annotations.map(note => (copy note.row, copy note.column))
+    + chart.claims.map(said => (copy said.row, copy said.column))
+  Set.of(cells).keys().filter_map(((old_row, old_column)) => {
+    row = try matches.rows.target(old_row)
+    column = try matches.columns.target(old_column)
+    was = before.cell(old_row, old_column) else panic("a chart fits its table")
+    now = after.cell(row, column) else panic("a match is in the new table")
+    if was.text == now.text { return none }
+    ChangedValue { row, column, before: was.text, after: now.text }
+  })
+}
+
+// ## Updating
+
+// The chart's revision and the newest table, as the review showed them.
+data Approval is Json { revision: Int, table_id: Int }
+
+fn update_chart(user: MaybeStaff<Text>, edit tx: Tx, id: Int, seen: Approval) -> Chart {
+  // All that's saved is a move that has no problems.
+  claim before charts.save(_, _, _, _, _, saved) {
+    any moving.plan(_, _, _) returned move { move.problems.is_empty() and move.definition == saved }
+  }
+
+  chart = charts.find_to_change(user, edit tx, id, seen.revision)
+  older = uploads.load(user.caller, edit tx, chart.table_id)
+  newest = uploads.load_replacement(user.caller, edit tx, older)
+  if newest.id != seen.table_id {
+    fail error.conflict("That isn't the newest table. Review the chart again.", code: "stale_table")
+  }
+
+  matches = matching.between(older.grid, newest.grid, Corrections {})
+  move = moving.plan(chart.definition.value, newest.grid, matches)
+  charts.refuse_if_any(move.problems)
+  charts.save(user, edit tx, id, chart.title, newest, move.definition)
+}
