@@ -6,6 +6,7 @@ import json { Json }
 import keys
 import sql { Row }
 import server/auth
+import server/db { Tx }
 import server/http { MaybeStaff, SignedIn, Staff }
 import server/row_ids
 import server/tables
@@ -93,6 +94,12 @@ pub fn charts_for_editor(_: Staff<Text>) -> sql.Writable<Charts, sql.Everyone> {
 // A reporter's write can't reach a published chart, even if a handler forgets `check_may_change`.
 pub fn charts_to_change(user: MaybeStaff<Text>) -> sql.Writable<Charts, sql.Everyone> {
   if user.staff is none { Charts.rows().restrict_to("not is_published") } else { Charts.rows() }
+}
+
+// A correction changes where a table's charts would move, so it ends any review of them. This is
+// the one write to a published chart that a reporter can cause.
+pub fn raise_revisions(edit tx: Tx, table_id: Int) {
+  tx.execute("update {Charts.rows()} set revision = revision + 1 where table_id = {table_id}")
 }
 
 pub fn check_may_change(user: MaybeStaff<Text>, is_published: Bool) {

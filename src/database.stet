@@ -52,5 +52,9 @@ pub Migrations is db.Schema {
         create index chart_by_table on chart (table_id, id)
         """,
     ),
+    db.step(
+      "add_corrections",
+      "alter table data_table add column corrections text not null default '\{}'",
+    ),
   ]
 }

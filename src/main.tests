@@ -328,3 +328,78 @@ test "two updates and a deletion at once leave the chart on a table that exists"
     expect table_under(1) == if statuses[2] == 204 { 1 } else { 2 }
   })
 }
+
+// ## Corrections
+
+// East has a new name, and so has Rate, whose values have all been revised.
+const rebased: Str = """
+  Region,Share
+  South,4.1
+  Eastern,5.3
+  North,7.2
+  """
+
+const corrections: Str = `{"rows":{"East":"Eastern"},"columns":{"Rate":"Share"}}`
+
+test "a reporter matches what the service couldn't, and that lasts through later uploads" {
+  with_january(ann => {
+    add_published()
+    _ = upload(ann, rebased)
+    expect reviewed().int_at("items.0.problems.size") == 2
+    expect ann.get("/tables/1/matches").json_at("rows")
+      == `{"renamed":[],"unmatched":["East","West","Islands"],"added":["Eastern"]}`
+
+    expect ann.put("/tables/1/corrections", corrections).status() == 204
+    expect ann.get("/tables/1/matches").json_at("columns.renamed")
+      == `[{"from":"Rate","to":"Share","by":"hand"}]`
+
+    _ = upload(ann, rebased.replace("7.2", "7.3"))
+    expect ann.delete("/tables/2").status() == 204
+    updated = update(editor(), 1, revision: 3, table_id: 3)
+    expect updated.text_at("definition.highlights.0.row") == "Eastern"
+  })
+}
+
+test "a reporter can reject a guess, and an editor's earlier review then lapses" {
+  with_january(ann => {
+    add_published()
+    _ = upload(ann, february)
+    expect reviewed().int_at("items.0.revision") == 2
+    expect ann.put("/tables/1/corrections", `{"columns":{"Rate":null}}`).status() == 204
+    expect ann.get("/tables/1/matches").json_at("corrections.columns") == `{"Rate":null}`
+    expect update(editor(), 1, revision: 2).text_at("code") == "stale_revision"
+    expect update(editor(), 1, revision: 3).text_at("problems.0.problem") == "unmatched_column"
+  })
+}
+
+test "a correction that races with an update never changes what the editor approved" {
+  with_january(ann => {
+    add_published()
+    _ = upload(ann, "Region,Rate,Share\nNorth,7,9\nEast,5,1")
+    statuses = tasks.map_index(2, i => {
+      if i == 0 { return update(editor(), 1).status() }
+      ann.put("/tables/1/corrections", `{"columns":{"Rate":"Share"}}`).status()
+    })
+
+    expect statuses[1] == 204 and (statuses[0], table_under(1)) is (200, 2) | (409, 1)
+    expect ann.get("/charts/1").text_at("definition.series.0") == "Rate"
+  })
+}
+
+test "a correction that can't take effect is refused" {
+  with_january(ann => {
+    _ = upload(ann, rebased)
+    for sent in [
+      `{"rows":{"North":"Eastern"}}`,
+      `{"rows":{"East":"North"}}`,
+      `{"rows":{"East":"Eastern","West":"Eastern"}}`,
+      `{"rows":{"Atlantis":"Eastern"}}`,
+      `{"columns":{"Rate":"Missing"}}`,
+      `{"columns":{"Missing":null}}`,
+    ] {
+      expect ann.put("/tables/1/corrections", sent).text_at("code") == "bad_correction"
+    }
+
+    expect ann.get("/tables/1/matches").json_at("corrections") == `{"rows":{},"columns":{}}`
+  })
+}

@@ -11,7 +11,7 @@ import ./datasets
 import ./definition { Definition }
 import ./fit { Problem }
 import ./grid { Grid }
-import ./matching { Corrections, Matching, Rename }
+import ./matching { Matching, Rename }
 import ./moving
 import ./uploads
 
@@ -68,7 +68,7 @@ fn review_dataset(
   var items = List<Finding>()
   for group in page.items.chunks_by(chart => chart.table_id) {
     older = uploads.load(caller, edit tx, group[0].table_id)
-    matches = matching.between(older.grid, newest.grid, Corrections {})
+    matches = older.match_to(newest)
     for chart in group { items.push(examine(chart, older.grid, newest.grid, matches)) }
   }
 
@@ -142,7 +142,7 @@ fn update_chart(user: MaybeStaff<Text>, edit tx: Tx, id: Int, seen: Approval) ->
     fail error.conflict("That isn't the newest table. Review the chart again.", code: "stale_table")
   }
 
-  matches = matching.between(older.grid, newest.grid, Corrections {})
+  matches = older.match_to(newest)
   move = moving.plan(chart.definition.value, newest.grid, matches)
   charts.refuse_if_any(move.problems)
   charts.save(user, edit tx, id, chart.title, newest, move.definition)

@@ -12,6 +12,7 @@ import server/verbs { Verbs }
 import ./access { Tables }
 import ./datasets
 import ./grid { Grid }
+import ./matching { Corrections, Matching }
 import ./refusals
 import ./renames
 
@@ -29,9 +30,24 @@ pub fn add_routes(edit router: http.Router<Text>) {
 
 // ## Loading
 
-pub type Table { pub readonly id: Int, pub readonly dataset_id: Int, pub readonly grid: Grid }
+pub type Table {
+  pub readonly id: Int,
+  pub readonly dataset_id: Int,
+  pub readonly grid: Grid,
+  pub readonly corrections: Corrections,
+}
 
-data Stored is Row { id: Int, dataset_id: Int, key_columns: List<Text>, csv: Text }
+pub fn Table.match_to(self, newer: Table) -> Matching {
+  matching.between(@grid, newer.grid, @corrections)
+}
+
+data Stored is Row {
+  id: Int,
+  dataset_id: Int,
+  key_columns: List<Text>,
+  csv: Text,
+  corrections: json.AsText<Corrections>,
+}
 
 // Fails with 404 if there's no such table.
 pub fn load(caller: SignedIn<Text>, edit tx: Tx, id: Int) -> Table {
@@ -40,7 +56,7 @@ pub fn load(caller: SignedIn<Text>, edit tx: Tx, id: Int) -> Table {
     panic("a stored table was read when it was uploaded")
   }
 
-  Table { id, dataset_id: stored.dataset_id, grid: contents }
+  Table { id, dataset_id: stored.dataset_id, grid: contents, corrections: stored.corrections.value }
 }
 
 pub fn load_newest(caller: SignedIn<Text>, edit tx: Tx, dataset_id: Int) -> Table? {

@@ -1,0 +1,68 @@
+// Shows how an old table matches its dataset's newest, and lets a reporter correct that.
+import error
+import json { Json }
+import server/db { Tx }
+import server/http { SignedIn }
+import server/verbs { Verbs }
+import ./access
+import ./matching { Corrections, Matching, Pairs, Rename }
+import ./refusals
+import ./uploads { Table }
+
+pub fn add_routes(edit router: http.Router<Text>) {
+  router.query("GET /tables/:id/matches", show_matches)
+  router.change("PUT /tables/:id/corrections", correct)
+}
+
+// `table_id` is the newest table. A row or column that kept its name isn't listed.
+data Comparison is Json { table_id: Int, columns: Changes, rows: Changes, corrections: Corrections }
+data Changes { renamed: List<Rename>, unmatched: List<Text>, added: List<Text> }
+
+fn show_matches(caller: SignedIn<Text>, edit tx: Tx, id: Int) -> Comparison {
+  older = uploads.load(caller, edit tx, id)
+  newest = uploads.load_replacement(caller, edit tx, older)
+  matches = older.match_to(newest)
+  Comparison {
+    table_id: newest.id,
+    columns: changes(matches.columns, older.grid.columns, newest.grid.columns),
+    rows: changes(matches.rows, older.grid.rows.keys(), newest.grid.rows.keys()),
+    corrections: older.corrections,
+  }
+}
+
+fn changes(pairs: Pairs, old_names: [Text], new_names: [Text]) -> Changes {
+  Changes {
+    renamed: pairs.renames_among(old_names),
+    unmatched: old_names.filter(name => pairs.target(name) is none),
+    added: new_names.filter(name => pairs.is_new(name)),
+  }
+}
+
+// Replaces all of the table's corrections.
+fn correct(caller: SignedIn<Text>, edit tx: Tx, id: Int, corrections: Corrections) {
+  older = uploads.load(caller, edit tx, id)
+  newest = uploads.load_replacement(caller, edit tx, older)
+  matches = matching.between(older.grid, newest.grid, corrections)
+  ignored = without_effect(corrections, older, matches)
+  if not ignored.rows.is_empty() or not ignored.columns.is_empty() {
+    refusal = error.conflict(
+      "A correction names something that's missing, or that has another match.",
+      code: "bad_correction",
+    )
+    fail refusals.with_detail(refusal, "refused", ignored)
+  }
+
+  tx.must_change(
+    "update {access.data_tables(caller)} set corrections = {json.AsText(corrections)} where id = {id}"
+  )
+  access.raise_revisions(edit tx, table_id: id)
+}
+
+fn without_effect(corrections: Corrections, older: Table, matches: Matching) -> Corrections {
+  var ignored = copy corrections
+  ignored.rows.retain((from, to) => matches.rows.target(from) != some(to))
+  ignored.columns.retain(
+    (from, to) => not older.grid.columns.has(from) or matches.columns.target(from) != to
+  )
+  ignored
+}
