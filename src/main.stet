@@ -13,6 +13,7 @@ import ./accounts
 import ./charts
 import ./database
 import ./datasets
+import ./drawing
 import ./matches
 import ./refusals
 import ./review
@@ -23,6 +24,7 @@ fn add_routes(edit router: http.Router<Text>) {
   datasets.add_routes(edit router)
   uploads.add_routes(edit router)
   charts.add_routes(edit router)
+  drawing.add_routes(edit router)
   matches.add_routes(edit router)
   review.add_routes(edit router)
   router.health("/healthz", () => true)

@@ -403,3 +403,38 @@ test "a correction that can't take effect is refused" {
     expect ann.get("/tables/1/matches").json_at("corrections") == `{"rows":{},"columns":{}}`
   })
 }
+
+// ## Drawing
+
+test "a note is drawn on its own row, with the old value until the chart is updated" {
+  with_january(ann => {
+    add_published()
+    drawn = ann.get("/charts/1/drawing")
+    expect drawn.text_at("rows.0.notes.0.text") == "North leads, at 7.1%"
+    _ = upload(ann, february)
+    expect ann.get("/charts/1/drawing").body == drawn.body
+
+    _ = update(editor(), 1)
+    redrawn = ann.get("/charts/1/drawing")
+    expect redrawn.int_at("rows.0.notes.size") == 0 and redrawn.text_at("rows.2.key") == "North"
+    expect redrawn.text_at("rows.2.notes.0.text") == "North leads, at 7.4%"
+    expect redrawn.text_at("rows.1.key") == "East"
+      and redrawn.json_at("rows.1.is_highlighted") == "true"
+  })
+}
+
+test "a drawing has the chart's rows, labels and gaps" {
+  with_january(ann => {
+    _ = upload(ann, "Code,Name,Men,Women\nN,North,n/a,3\nS,South,2,1\nT,Total,2,4", "?key=Code")
+    chart = `
+      {"kind":"line","series":["Women","Men"],"label":"Name","rows":{"except":["T"]},
+      "highlights":[{"column":"Men"}]}
+      `
+    _ = ann.post("/charts", chart_body(chart, table_id: 2))
+    drawn = ann.get("/charts/1/drawing")
+    expect drawn.json_at("series.1") == `{"column":"Men","is_highlighted":true}`
+    expect drawn.int_at("rows.size") == 2
+    expect drawn.json_at("rows.0")
+      == `{"key":"N","label":"North","values":["3",null],"is_highlighted":false,"notes":[]}`
+  })
+}

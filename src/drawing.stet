@@ -1,0 +1,83 @@
+// A chart with its table's values filled in, for a page to draw.
+import json { Json }
+import server/db { Tx }
+import server/http { SignedIn }
+import server/verbs { Verbs }
+import ./charts
+import ./definition { Annotation, Definition, Kind }
+import ./grid { Cell, Grid }
+import ./uploads
+
+pub fn add_routes(edit router: http.Router<Text>) { router.query("GET /charts/:id/drawing", draw) }
+
+data Drawing is Json {
+  title: Text,
+  kind: Kind,
+  table_id: Int,
+  series: List<Series>,
+  rows: List<DrawnRow>,
+}
+
+data Series { column: Text, is_highlighted: Bool }
+
+// `values` has one item for each series, which is the cell as it was written, or none for a gap.
+data DrawnRow {
+  key: Text,
+  label: Text,
+  values: List<Text?>,
+  is_highlighted: Bool,
+  notes: List<Note>,
+}
+
+data Note { column: Text, text: Text }
+
+fn draw(caller: SignedIn<Text>, edit tx: Tx, id: Int) -> Drawing {
+  stored = charts.find(caller, edit tx, id)
+  on = uploads.load(caller, edit tx, stored.table_id)
+  chart = stored.definition.value
+  columns = Set.of(chart.series).keys()
+  Drawing {
+    title: stored.title,
+    kind: chart.kind,
+    table_id: on.id,
+    series: columns.map(column => Series {
+      column,
+      is_highlighted: chart.highlights.has(:column(column)),
+    }),
+    rows: draw_rows(chart, columns, on.grid),
+  }
+}
+
+fn draw_rows(chart: Definition, columns: [Text], data: Grid) -> List<DrawnRow> {
+  positions = columns.map(column => position_of(column, data))
+  label_at = chart.label.map(column => position_of(column, data))
+  highlights = Set.of(chart.highlights)
+  annotations = chart.annotations.group_by(note => copy note.row)
+  data.rows.filter_map((key, cells) => {
+    if not chart.rows.has(key) { return none }
+    DrawnRow {
+      key,
+      label: if label_at is some(at) { cells[at].text } else { key },
+      values: positions.map(at => if cells[at].value is :blank {
+        none
+      } else {
+        some(cells[at].text)
+      }),
+      is_highlighted: highlights.has(:row(key)),
+      notes: if annotations.get(key) is some(notes) {
+        notes.map(note => fill_in(note, cells, data))
+      } else {
+        []
+      },
+    }
+  })
+}
+
+fn fill_in(note: Annotation, cells: [Cell], data: Grid) -> Note {
+  value = cells[position_of(note.column, data)].text
+  Note { column: note.column, text: note.text.replace(`{value}`, value) }
+}
+
+fn position_of(column: Str, data: Grid) -> Int {
+  data.columns.find(column) else panic("a chart fits its table")
+}
