@@ -40,8 +40,13 @@ fn main() {
     fail config.invalid("ADMIN_TOKEN", "it's under 16 bytes, so it could be guessed")
   }
 
-  // Most routes read a table or two, and the largest takes longer than the usual CPU limit.
-  http_config = http.Config { max_body: 500_000, cpu: 10s, staff_role: Int(Role.editor) }
+  // Most routes read a table or two, and the largest come too near the usual limits.
+  http_config = http.Config {
+    max_body: 500_000,
+    cpu: 20s,
+    memory: 512 << 20,
+    staff_role: Int(Role.editor),
+  }
 
   // Check the settings first, since a migration can't be undone.
   http_config.validate(host)

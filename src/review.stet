@@ -62,8 +62,10 @@ fn review_dataset(
     table_id in (select older.id from {access.data_tables(caller)} older
       where older.dataset_id = {id} and older.id < {newest.id})
     """)
-  if filter.is_published is some(wanted) { behind = behind.where("is_published = {wanted}") }
-  page = tx.page<Chart>(behind, "table_id, id", paging.page())
+  if filter.is_published is some(state) { behind = behind.where("is_published = {state}") }
+  var wanted = paging.page()
+  wanted.limit = min(wanted.limit, charts_per_page(caller, edit tx, id))
+  page = tx.page<Chart>(behind, "table_id, id", wanted)
 
   var items = List<Finding>()
   for group in page.items.chunks_by(chart => chart.table_id) {
@@ -73,6 +75,20 @@ fn review_dataset(
   }
 
   Review { table_id: newest.id, items, next: page.next }
+}
+
+// The work that one page may take, in units of about a microsecond.
+const work_per_page = 3_000_000
+
+// Each chart may need another table to be read and matched, which takes over a second for the
+// largest. So a page of charts on large tables is shorter, to stay within a request's CPU limit.
+fn charts_per_page(caller: SignedIn<Text>, edit tx: Tx, dataset_id: Int) -> Int {
+  work_per_chart = tx.one<Int>("""
+    select row_count * (cardinality(columns) + 10) + octet_length(csv) / 10 as work
+    from {access.data_tables(caller)} where dataset_id = {dataset_id} order by work desc limit 1
+    """)
+    else panic("the dataset has a table")
+  max(1, work_per_page / work_per_chart)
 }
 
 fn examine(chart: Chart, before: Grid, after: Grid, matches: Matching) -> Finding {

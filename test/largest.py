@@ -1,0 +1,110 @@
+#!/usr/bin/env python3
+"""Runs the largest tables and charts that are allowed through the built server."""
+import json
+import os
+import random
+import subprocess
+import time
+import urllib.error
+import urllib.request
+
+TOKEN = "a token for the largest tables"
+
+
+def call(method, path, body=None, expect=200):
+    is_csv = isinstance(body, str)
+    data = None if body is None else (body if is_csv else json.dumps(body)).encode()
+    headers = {
+        "authorization": f"Bearer {TOKEN}",
+        "content-type": "text/csv" if is_csv else "application/json",
+    }
+    request = urllib.request.Request(os.environ["URL"] + path, data, headers, method=method)
+    started = time.monotonic()
+    try:
+        reply = urllib.request.urlopen(request, timeout=60)
+    except urllib.error.HTTPError as refusal:
+        reply = refusal
+    text = reply.read()
+    print(f"{time.monotonic() - started:6.2f} s  {method} {path}")
+    assert reply.status == expect, (reply.status, text[:500])
+    return json.loads(text) if text else None
+
+
+def wait_until_up():
+    for _ in range(300):
+        try:
+            return urllib.request.urlopen(os.environ["URL"] + "/healthz", timeout=5)
+        except OSError:
+            time.sleep(0.1)
+    raise SystemExit("the server didn't start")
+
+
+def as_csv(header, rows):
+    return "\n".join(",".join(cells) for cells in [header, *rows])
+
+
+def chart_on(table, columns, row_count):
+    return {
+        "title": "Everything",
+        "table_id": table,
+        "definition": {
+            "kind": "line",
+            "series": columns,
+            "annotations": [
+                {"row": f"r{at}", "column": columns[0], "text": "{value}"}
+                for at in range(row_count - 500, row_count)
+            ],
+            "claims": [{"row": "r0", "column": columns[-1], "is": "above_average"}] * 50,
+        },
+    }
+
+
+def replace_table(row_count, column_count, chart_count):
+    """Each chart starts on a table of its own. The last table renames and reorders everything."""
+    rng = random.Random(1)
+    dataset = call("POST", "/datasets", {"name": f"{row_count} rows"}, 201)["id"]
+    tables = f"/datasets/{dataset}/tables"
+    old_names = [f"old {at}" for at in range(1, column_count)]
+    new_names = [f"new {at}" for at in range(1, column_count)]
+    rows = [
+        [f"r{at}", *(f"{rng.uniform(0, 9999):.3f}" for _ in old_names)] for at in range(row_count)
+    ]
+    rows[0][-1] = "10000"
+
+    for _ in range(chart_count):
+        old = call("POST", tables, as_csv(["key", *old_names], rows), 201)["id"]
+        chart = call("POST", "/charts", chart_on(old, old_names, row_count), 201)["id"]
+    call("POST", f"/charts/{chart}/publish", {"revision": 1})
+    call("POST", tables, as_csv(["key", *old_names], rows + [["extra", *rows[0][1:]]]), 400)
+
+    last = rows[-1]
+    rng.shuffle(rows)
+    new = call("POST", tables, as_csv([*new_names, "id"], (r[1:] + r[:1] for r in rows)), 201)["id"]
+    assert len(call("GET", f"/tables/{new}")["rows"]) == row_count
+    assert len(call("GET", f"/tables/{old}/matches")["columns"]["renamed"]) == column_count
+    call("PUT", f"/tables/{old}/corrections", {"columns": {"key": "id"}}, 204)
+
+    statuses, query = [], ""
+    while True:
+        page = call("GET", f"/datasets/{dataset}/review{query}")
+        assert row_count < 50_000 or len(page["items"]) <= 2, "a page of these has to be short"
+        statuses += [item["status"] for item in page["items"]]
+        if "next" not in page:
+            break
+        query = f"?after={page['next']}"
+    assert statuses == ["safe"] * chart_count, statuses
+
+    call("POST", f"/charts/{chart}/update", {"revision": 3, "table_id": new})
+    drawn = {row["key"]: row for row in call("GET", f"/charts/{chart}/drawing")["rows"]}
+    assert drawn[last[0]]["notes"] == [{"column": "new 1", "text": last[1]}]
+    call("DELETE", f"/tables/{old}", expect=204)
+
+
+server = subprocess.Popen([os.environ["PROGRAM"]], env={**os.environ, "ADMIN_TOKEN": TOKEN})
+try:
+    wait_until_up()
+    replace_table(row_count=50_000, column_count=10, chart_count=3)
+    replace_table(row_count=1_000, column_count=500, chart_count=1)
+finally:
+    server.terminate()
+    server.wait(30)
