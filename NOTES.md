@@ -11,3 +11,19 @@
 3. A published chart stays on the old data while any of its claims would be false on the new.
 4. A table can't be deleted while a chart uses it.
 5. Only an editor changes what is published, and only to what they have seen.
+
+## Other rules
+- Everyone who's signed in sees everything, and may upload, correct, change any draft and delete any table that no chart uses. Deleting the newest table undoes its upload.
+- No chart is saved unless it fits its table, so even a draft can't hold a false claim.
+- A chart is matched straight from its own table to the newest, whatever came between.
+- A dataset's first table is keyed by its first column. A later one is keyed by the columns with the last key's names, or else the only one that has most of the same keys. If that's unclear, the upload is refused. A key of several columns is written as "North / 2026".
+- Names and keys match if they differ only in case, spacing or underscores. A table with two such names or keys is refused.
+- A column whose name is gone is taken for a renamed one if more than half of its rows and of its different values, and at least three values, are unchanged, and neither column has another such match. Names with different digits, such as two years, never match that way.
+- A correction can't move a row whose key is still there. A column's correction overrides its name, and that column is then never matched automatically.
+- Corrections carry over to later uploads. Changing them raises the revision of each chart on that table.
+- An editor who rewrites a chart onto a new table names its rows and columns directly, so corrections don't apply.
+- A number is written plainly, as in -4.5 or 1.2e6, with up to 40 digits on each side of the point. "1,234", "4%" and "<5" are words, which can't be plotted, and which make any claim that compares with them false.
+- An empty cell, NA, n/a, a dash and ".." are blank. Comparisons leave blanks out, and a drawing shows a gap.
+- Highest, lowest and average go by the rows that the chart shows. The average is the unweighted mean, and includes the claim's own row.
+- A chart also needs attention if a note's cell is blank, or a series has no numbers. A highlight, a note or a claim has to be on a row that the chart shows.
+- A page of the review has up to 20 charts, and fewer if the tables are large.

@@ -1,3 +1,75 @@
 # New Data Under Old Charts
 
-An HTTP service for a graphics desk, on Postgres. It replaces a dataset's table, and reattaches the charts that pointed to its rows and columns.
+An HTTP service for a graphics desk, on Postgres. A reporter uploads a revised table, and the service matches its columns and row keys to the old one's, moves each chart's highlights and notes, and rechecks claims such as "highest". An editor sees which published charts are safe to update, and which need attention.
+
+## Running it
+It needs Postgres 14 or later. `stet build` writes the program to tmp/main.
+
+    export ADMIN_TOKEN=$(openssl rand -hex 16)    # signs in the first editor
+    DATABASE_URL=postgres://localhost/charts tmp/main
+
+It listens on 127.0.0.1:8080, unless HOST or PORT is set. HOSTS lists the names that it answers to. With that token in another shell, and an empty database:
+
+    api() { path=$1; shift; curl -s -H "Authorization: Bearer $ADMIN_TOKEN" "$@" "127.0.0.1:8080$path"; echo; }
+    upload() { api /datasets/1/tables -H 'Content-Type: text/csv' --data-binary @-; }
+
+    api /datasets --json '{"name": "Unemployment"}'
+    printf 'Region,Rate\nNorth,7.1\nSouth,4.0\nEast,5.2\nWest,4.4\n' | upload
+    api /charts --json '{"title": "Out of work", "table_id": 1, "definition": {
+      "kind": "bar", "series": ["Rate"], "highlights": [{"row": "North"}],
+      "annotations": [{"row": "North", "column": "Rate", "text": "The North leads, at {value}%"}],
+      "claims": [{"row": "North", "column": "Rate", "is": "highest"}]}}'
+    api /charts/1/publish --json '{"revision": 1}'
+
+    # The revision renames both columns, and reorders the rows.
+    printf 'Area,Jobless rate\nEast,5.2\nWest,4.4\nNorth,7.4\nSouth,4.0\n' | upload
+    api /datasets/1/review
+    api /charts/1/update --json '{"revision": 2, "table_id": 2}'
+    api /charts/1/drawing
+
+## Routes
+Each needs a bearer token, apart from `GET /healthz`. Lists take `after` and `limit`, and have a `next` until the last page. A write may have an `Idempotency-Key`.
+
+| Route | What it does |
+|-|-|
+| `POST /accounts` | An editor adds a `name` with the `role` of `reporter` or `editor` |
+| `POST /accounts/:id/token` | An editor gets the account a new token, which ends its last |
+| `POST /datasets`, `GET /datasets`, `DELETE /datasets/:id` | Adds one by `name`, lists them, or deletes an empty one |
+| `POST /datasets/:id/tables` | Uploads CSV in UTF-8. `?key=` names the key column, and may be repeated |
+| `GET /datasets/:id/tables`, `GET /tables/:id` | Lists tables, newest first, or shows one's rows |
+| `DELETE /tables/:id` | Deletes a table, or gives 409 with the `chart_ids` that use it |
+| `GET /tables/:id/matches` | What was renamed, unmatched and added between this table and the newest |
+| `PUT /tables/:id/corrections` | Matches by hand, as in `{"rows": {"East": "Eastern"}, "columns": {"Rate": "Share", "Count": null}}`. Null means that a column is gone |
+| `POST /charts`, `PUT /charts/:id` | Saves a `title`, `table_id` and `definition`. PUT also takes the `revision` |
+| `GET /charts`, `GET /charts/:id`, `DELETE /charts/:id` | The list takes `table_id` and `is_published` |
+| `POST /charts/:id/publish`, `POST /charts/:id/unpublish` | For editors. Each takes the `revision` |
+| `GET /datasets/:id/review` | Each chart on an older table, as `safe` or `needs_attention`, with its `problems`, renames, changed values and moved `definition`. It takes `is_published` |
+| `POST /charts/:id/update` | Moves a safe chart. It takes the `revision` and the newest `table_id`, from the review |
+| `GET /charts/:id/drawing` | The chart's rows, with their labels, values, highlights and notes |
+
+Only editors may change, update or delete a published chart. A chart that doesn't fit a table gets 409, with `problems`. To mend one, correct the matches, upload a better table, or edit the review's `definition` and PUT it with the new `table_id`.
+
+| A definition's field | What it holds |
+|-|-|
+| `kind` | `bar`, `line`, `scatter` or `map` |
+| `series` | The columns to plot. The other fields are optional |
+| `label` | The column that labels each row, in place of its key |
+| `rows` | `"all"`, `{"only": [keys]}` or `{"except": [keys]}` |
+| `highlights` | A list of `{"row": key}` and `{"column": name}` |
+| `annotations` | A list of `{"row", "column", "text"}`. `{value}` in the text stands for the cell |
+| `claims` | A list of `{"row", "column", "is"}`, where `is` is `"highest"`, `"lowest"`, `"above_average"`, `"below_average"`, `{"above": n}`, `{"below": n}` or `{"equals": n}` |
+
+A table may have 5 MB, 50,000 rows, 500 columns and 500,000 cells, and a name or a key 1,000 bytes. A chart may have 500 KB, 500 annotations and 50 claims. At those sizes a request takes a few seconds, and others on its core wait for it.
+
+## How sure it is
+**Proved**
+- A note whose row's key is in both tables stays on that key, whatever the order of the rows and whatever corrections were made.
+- A row is only matched to the same key, to a respelling of it or by a correction, and two rows or columns never become one.
+- A move loses and rewords nothing, and each reference goes to its match.
+- The review calls a chart safe exactly when every reference has a match, every claim is true on the new table, and it can be drawn. An update only saves such a move.
+- Claims are judged by exact arithmetic, and two rows that a chart shows are never both highest, or both lowest.
+- A definition is only saved with a table that has every row and column that it names, and on which its claims are true.
+
+**Kept by the database,** and tested: a table can't be deleted while a chart uses it.
+
+**Only tested:** reading CSV and numbers, what counts as a respelling, which column is matched with which, finding a renamed key, that the SQL loads and saves the right rows, roles and revisions, requests that race, and the drawing. Nothing checks the words of a title or a note, so state what they rely on as a claim.
