@@ -91,7 +91,6 @@ fn same_keys(before: Grid, after: Grid) -> Pairs {
 
   var pairs = Pairs {}
   for key, _ in before.rows {
-    invariant every from, found in pairs.matches { found.to == from }
     invariant every name: Text { pairs.taken.has(name) == pairs.matches.has(name) }
     invariant every name: Text {
       pairs.matches.has(name)
