@@ -72,4 +72,4 @@ A table may have 5 MB, 50,000 rows, 500 columns and 500,000 cells, and a name or
 
 **Kept by the database,** and tested: a table can't be deleted while a chart uses it.
 
-**Only tested:** reading CSV and numbers, what counts as a respelling, which column is matched with which, finding a renamed key, that the SQL loads and saves the right rows, roles and revisions, requests that race, and the drawing. Nothing checks the words of a title or a note, so state what they rely on as a claim.
+**Only tested:** reading CSV and numbers, what counts as a respelling, which column is matched with which, finding a renamed key, which rows `only` and `except` show, that each route loads and saves the right chart and tables, roles and revisions, requests that race, and the drawing. Nothing checks the words of a title or a note, so state what they rely on as a claim.
