@@ -65,11 +65,18 @@ fn upload(client: TestClient, file: Str, query: Str = "") -> Reply {
   client.with_header("content-type", "text/csv").post("/datasets/1/tables{query}", file)
 }
 
-// Runs a scene in which dataset 1 has January's figures as table 1. It's given a reporter.
-fn with_january(scene: fn(TestClient)) {
+// Runs a scene in which dataset 1 has no tables. It's given a reporter.
+fn with_dataset(scene: fn(TestClient)) {
   with_server(() => {
     ann = add_reporter()
     expect ann.post("/datasets", `{"name":"Jobs"}`).int_at("id") == 1
+    scene(ann)
+  })
+}
+
+// The same, with January's figures as table 1.
+fn with_january(scene: fn(TestClient)) {
+  with_dataset(ann => {
     expect upload(ann, january).int_at("id") == 1
     scene(ann)
   })
@@ -436,5 +443,37 @@ test "a drawing has the chart's rows, labels and gaps" {
     expect drawn.int_at("rows.size") == 2
     expect drawn.json_at("rows.0")
       == `{"key":"N","label":"North","values":["3",null],"is_highlighted":false,"notes":[]}`
+  })
+}
+
+// ## Row numbers
+
+const numbered: Str = ",Region,Rate\n0,North,7.1\n1,South,4.0\n2,East,5.2"
+
+fn table_count() -> Int { editor().get("/datasets/1/tables").int_at("items.size") }
+
+fn expect_row_numbers_refused(reply: Reply) {
+  expect reply.status() == 400 and reply.text_at("code") == "unreadable_table"
+  expect reply.text_at("reason").contains("looks like row numbers")
+  expect reply.text_at("reason").contains("?key=")
+}
+
+test "a first table that begins with row numbers or a rank is refused" {
+  with_dataset(ann => {
+    for file in [numbered, "Rank,Region,Rate\n2,East,5.2\n1,North,7.1\n3,South,4.0"] {
+      expect_row_numbers_refused(upload(ann, file))
+      expect table_count() == 0
+    }
+  })
+}
+
+test "row numbers are a key if they're named, or keep the key's name, but not for their values" {
+  with_dataset(ann => {
+    expect upload(ann, "Ward,Turnout\n1,61\n2,55\n3,48", "?key=Ward").status() == 201
+    revised = upload(ann, "Turnout,ward\n48,3\n62,1\n55,2")
+    expect revised.status() == 201 and revised.json_at("key_columns") == `["ward"]`
+
+    expect_row_numbers_refused(upload(ann, "No,Name,Turnout\n1,Quay,48\n2,Abbey,62\n3,Mill,55"))
+    expect table_count() == 2
   })
 }
