@@ -2,6 +2,7 @@
 import error
 import json
 import keys { FakeKeys }
+import random
 import tasks
 import server/db { Schema }
 import server/scenarios { Reply, TestClient, anonymous, as_user }
@@ -475,5 +476,57 @@ test "row numbers are a key if they're named, or keep the key's name, but not fo
 
     expect_row_numbers_refused(upload(ann, "No,Name,Turnout\n1,Quay,48\n2,Abbey,62\n3,Mill,55"))
     expect table_count() == 2
+  })
+}
+
+type RegionCount = Int where 2 <= it <= 12
+
+// A file of regions in a random order, whose first column numbers them in another.
+fn numbered_file(heading: Str, regions: Int, first: Int, edit rng: random.Rng) -> Text {
+  var lines = List.filled_by(regions, at => "Region {at},{at}.5")
+  rng.shuffle(edit lines)
+  for at, edit line in lines { line = "{first + at},{line}" }
+  rng.shuffle(edit lines)
+  "{heading},Region,Rate\n{lines.join("\n")}"
+}
+
+// Uploads as a reporter would who only names the regions as the key when asked for one.
+fn upload_until_accepted(client: TestClient, file: Str, query: Str = "") {
+  if upload(client, file, query).status() == 201 { return }
+  expect upload(client, file, "?key=Region").status() == 201
+}
+
+fn publish_note_on(row: Str) {
+  note = json.object().put("row", row).put("column", "Rate").put("text", "The mills closed here")
+  add_published(
+    `{"kind":"bar","series":["Rate"],"label":"Region","annotations":[` + note.finish() + "]}"
+  )
+}
+
+// The labels of the rows on which chart 1 has a note.
+fn noted_labels() -> List<Text> {
+  drawn = editor().get("/charts/1/drawing")
+  List
+    .filled_by(drawn.int_at("rows.size"), at => "rows.{at}")
+    .filter(row => drawn.int_at("{row}.notes.size") > 0)
+    .map(row => drawn.text_at("{row}.label"))
+}
+
+test "a note never changes region, however a revision numbers its rows" (
+  regions: RegionCount,
+  seed: u64,
+) {
+  // The first file's numbers are either positions too, or real wards that the reporter names.
+  (heading, query) = each(("", ""), ("No", ""), ("Ward", "?key=Ward"))
+  var rng = random.new(seed)
+  before = numbered_file(heading, regions, first: rng.below(2), edit rng)
+  after = numbered_file(["", "No"][rng.below(2)], regions, first: rng.below(2), edit rng)
+  with_dataset(ann => {
+    upload_until_accepted(ann, before, query)
+    stored = ann.get("/tables/1")
+    publish_note_on(stored.text_at("rows.0.key"))
+    upload_until_accepted(ann, after)
+    _ = update(editor(), 1)
+    expect noted_labels() == [stored.text_at("rows.0.cells.1")]
   })
 }

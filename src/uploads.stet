@@ -112,6 +112,16 @@ fn upload(
 }
 
 fn read_upload(text: Str, chosen_key: [Text], previous: Table?) -> Grid {
+  // However the key is found, row numbers are only part of it if the reporter named them, or if
+  // they have the name of one of the last table's key columns.
+  claim if succeeds {
+    every name in result.key_columns {
+      if result.counts_rows(name) {
+        chosen_key.has(name) or (previous is some(last) and last.grid.has_key_column(name))
+      }
+    }
+  }
+
   sheet = grid.read_sheet(text)
   key_columns = if not chosen_key.is_empty() {
     copy chosen_key
