@@ -1,9 +1,7 @@
 # Notes
 
 ## Open questions
-- **Does an upload move charts by itself?** We assume not. An upload changes no chart. The review shows each chart with its references moved, and a person applies that: an editor for a published chart, and anyone for a draft.
-- **Is a tie still "highest"?** We assume not, since the sentence in print would then mislead.
-- **Does a missing region hold back a chart that never names it?** We assume not. The chart is safe, and the review counts the rows that it gains and loses.
+- **Should row numbers be accepted under the last key's name, if no reporter ever chose that key?** We assume so, as the rule is worded, and we don't record who chose a key. So if a dataset's newest table is already keyed by row numbers, a revision with the same heading is keyed by them too, and a note can still change region. To mend such a dataset, upload with `?key=` and put its charts on that table. A dataset can also get there if its key had no heading, and a revision's row numbers have none either.
 
 ## Rules that must always hold
 1. A note stays with its row's key, wherever that row has moved.
@@ -11,12 +9,16 @@
 3. A published chart stays on the old data while any of its claims would be false on the new.
 4. A table can't be deleted while a chart uses it.
 5. Only an editor changes what is published, and only to what they have seen.
+6. Row numbers are never taken for a key unless a reporter chose that column. The one exception is a column with the name of one of the last table's key columns.
 
 ## Other rules
+- An upload moves no chart. A person applies each update: an editor for a published chart, and anyone for a draft.
+- A tie isn't highest or lowest.
+- A missing region doesn't hold back a chart that never names it. The review counts the rows that the chart gains and loses.
 - Everyone who's signed in sees everything, and may upload, correct, change any draft and delete any table that no chart uses. Deleting the newest table undoes its upload.
 - No chart is saved unless it fits its table, so even a draft can't hold a false claim.
 - A chart is matched straight from its own table to the newest, whatever came between.
-- A dataset's first table is keyed by its first column. A later one is keyed by the columns with the last key's names, or else the only one that has most of the same keys. If that's unclear, the upload is refused. A key of several columns is written as "North / 2026".
+- A dataset's first table is keyed by its first column. A later one is keyed by the columns with the last key's names, or else the only one that has most of the same keys. If that's unclear, or the column counts the rows as README.md describes, the upload is refused. A key of several columns is written as "North / 2026", and each of them is checked for row numbers.
 - Names and keys match if they differ only in case, spacing or underscores. A table with two such names or keys is refused.
 - A column whose name is gone is taken for a renamed one if more than half of its rows and of its different values, and at least three values, are unchanged, and neither column has another such match. Names with different digits, such as two years, never match that way.
 - A correction can't move a row whose key is still there. A column's correction overrides its name, and that column is then never matched automatically.

@@ -61,6 +61,11 @@ Only editors may change, update or delete a published chart. A chart that doesn'
 
 A table may have 5 MB, 50,000 rows, 500 columns and 500,000 cells, and a name or a key 1,000 bytes. A chart may have 500 KB, 500 annotations and 50 claims. At those sizes a request takes a few seconds, and others on its core wait for it.
 
+## Row numbers
+A column counts the rows if, in a table of n rows, its cells are exactly 1 to n, or exactly 0 to n − 1, in any order, in plain digits with no leading zeros. An upload that would be keyed by such a column gets 400 `unreadable_table`, with a `reason` that asks for `?key=`. Nothing is stored, and no other column is tried. The column is accepted if `?key=` names it, or if it has the name of one of the last table's key columns, apart from case, spacing and underscores. An empty `?key=` names a column that has no heading.
+
+The rule has a limit: numbers with gaps, and a key that the reporter names, are taken at their word. So is the last key's name, whoever chose it, and a stored table keeps its key. If such a key is really a position or a rank, a note follows the number and not the region.
+
 ## How sure it is
 **Proved**
 - A note whose row's key is in both tables stays on that key, whatever the order of the rows and whatever corrections were made.
@@ -70,6 +75,8 @@ A table may have 5 MB, 50,000 rows, 500 columns and 500,000 cells, and a name or
 - Claims are judged by exact arithmetic, and two rows that a chart shows are never both highest, or both lowest.
 - A definition is only saved with a table that has every row and column that it names, and on which its claims are true.
 
+**Checked on every upload,** with a proof that no way of finding the key skips the check: a column that counts the rows is only part of the key if `?key=` names it, or it has the name of one of the last table's key columns.
+
 **Kept by the database,** and tested: a table can't be deleted while a chart uses it.
 
-**Only tested:** reading CSV and numbers, what counts as a respelling, which column is matched with which, finding a renamed key, which rows `only` and `except` show, that each route loads and saves the right chart and tables, roles and revisions, requests that race, and the drawing. Nothing checks the words of a title or a note, so state what they rely on as a claim.
+**Only tested:** reading CSV and numbers, what counts as a respelling, which column is matched with which, finding a renamed key, which columns count the rows or have the last key's name, that other uploads are accepted, which rows `only` and `except` show, that each route loads and saves the right chart and tables, roles and revisions, requests that race, and the drawing. Nothing checks the words of a title or a note, so state what they rely on as a claim.

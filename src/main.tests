@@ -479,21 +479,32 @@ test "row numbers are a key if they're named, or keep the key's name, but not fo
   })
 }
 
-type RegionCount = Int where 2 <= it <= 12
-
-// A file of regions in a random order, whose first column numbers them in another.
-fn numbered_file(heading: Str, regions: Int, first: Int, edit rng: random.Rng) -> Text {
-  var lines = List.filled_by(regions, at => "Region {at},{at}.5")
-  rng.shuffle(edit lines)
-  for at, edit line in lines { line = "{first + at},{line}" }
-  rng.shuffle(edit lines)
-  "{heading},Region,Rate\n{lines.join("\n")}"
+test "each column of a key is checked for row numbers, and no other column is" {
+  with_dataset(ann => {
+    expect upload(ann, "Region,Ward\nNorth,1\nSouth,2", "?key=Region&key=Ward").status() == 201
+    expect_row_numbers_refused(upload(ann, "Region,No\nSouth,1\nNorth,2"))
+    revised = upload(ann, "Rank,Area,WARD\n1,South,2\n2,North,1")
+    expect revised.json_at("key_columns") == `["Area","WARD"]`
+  })
 }
 
-// Uploads as a reporter would who only names the regions as the key when asked for one.
-fn upload_until_accepted(client: TestClient, file: Str, query: Str = "") {
-  if upload(client, file, query).status() == 201 { return }
-  expect upload(client, file, "?key=Region").status() == 201
+test "a first column that doesn't count the rows is the key" {
+  (file, key_columns) = each(
+    ("Year,Rate\n2024,4.1\n2025,4.4", `["Year"]`),
+    (",Rate\nNorth,7.1\nSouth,4.0", `[""]`),
+    ("Code,Rate\n01,7.1\n02,4.0", `["Code"]`),
+    ("Code,Rate\n1,7.1\n2,4.0\n4,5.2", `["Code"]`),
+  )
+  with_dataset(ann => {
+    stored = upload(ann, file)
+    expect stored.status() == 201 and stored.json_at("key_columns") == key_columns
+  })
+}
+
+test "a reporter can name a key that has no heading" {
+  with_dataset(ann => {
+    expect upload(ann, numbered, "?key=").json_at("key_columns") == `[""]`
+  })
 }
 
 fn publish_note_on(row: Str) {
@@ -510,6 +521,53 @@ fn noted_labels() -> List<Text> {
     .filled_by(drawn.int_at("rows.size"), at => "rows.{at}")
     .filter(row => drawn.int_at("{row}.notes.size") > 0)
     .map(row => drawn.text_at("{row}.label"))
+}
+
+test "a note follows its region through numbered files, once the key has been named" {
+  with_dataset(ann => {
+    expect upload(ann, numbered, "?key=Region").status() == 201
+    publish_note_on("North")
+    revised = upload(ann, ",Region,Rate\n0,East,5.2\n1,South,4.0\n2,North,7.1")
+    expect revised.status() == 201 and revised.json_at("key_columns") == `["Region"]`
+    expect reviewed().text_at("items.0.status") == "safe" and update(editor(), 1).status() == 200
+    expect noted_labels() == ["North"]
+    expect ann.get("/charts/1/drawing").text_at("rows.2.label") == "North"
+  })
+}
+
+test "a stored table that's keyed by its row numbers is still shown and drawn" {
+  with_dataset(ann => {
+    with db.Pool = db.new_pool(), db.Db = test_db.of_scene() {
+      _ = db.execute("""
+        insert into data_table (dataset_id, columns, key_columns, row_count, csv)
+        values (1, array['', 'Region', 'Rate'], array[''], 3, {numbered})
+        """)
+    }
+
+    publish_note_on("0")
+    expect ann.get("/tables/1").json_at("rows.0") == `{"key":"0","cells":["0","North","7.1"]}`
+    expect noted_labels() == ["North"]
+
+    // Its key's name is taken at its word. NOTES.md asks whether it should be.
+    expect upload(ann, numbered).json_at("key_columns") == `[""]`
+  })
+}
+
+type RegionCount = Int where 2 <= it <= 12
+
+// A file of regions in a random order, whose first column numbers them in another.
+fn numbered_file(heading: Str, regions: Int, first: Int, edit rng: random.Rng) -> Text {
+  var lines = List.filled_by(regions, at => "Region {at},{at}.5")
+  rng.shuffle(edit lines)
+  for at, edit line in lines { line = "{first + at},{line}" }
+  rng.shuffle(edit lines)
+  "{heading},Region,Rate\n{lines.join("\n")}"
+}
+
+// Uploads as a reporter would who only names the regions as the key when asked for one.
+fn upload_until_accepted(client: TestClient, file: Str, query: Str = "") {
+  if upload(client, file, query).status() == 201 { return }
+  expect upload(client, file, "?key=Region").status() == 201
 }
 
 test "a note never changes region, however a revision numbers its rows" (

@@ -133,7 +133,22 @@ fn read_upload(text: Str, chosen_key: [Text], previous: Table?) -> Grid {
     copy sheet.columns[..1]
   }
 
-  sheet.keyed_by(key_columns)
+  contents = sheet.keyed_by(key_columns)
+  if chosen_key.is_empty() { refuse_row_numbers(contents, previous) }
+  contents
+}
+
+// A file can't show whether 1, 2, 3 are positions or real ward numbers, so the reporter has to say.
+// This isn't a rule of Grid, since a table that's already stored keeps whatever key it has.
+fn refuse_row_numbers(contents: Grid, previous: Table?) {
+  for name in contents.key_columns {
+    if previous is some(last) and last.grid.has_key_column(name) { continue }
+    if contents.counts_rows(name) {
+      fail grid.Unreadable {
+        reason: "The column \"{name}\" looks like row numbers. Name the key with ?key=.",
+      }
+    }
+  }
 }
 
 fn unreadable(reason: Str) -> error.Error {

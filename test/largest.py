@@ -71,6 +71,10 @@ def replace_table(row_count, column_count, chart_count):
     ]
     rows[0][-1] = "10000"
 
+    numbered = ([str(at), *row[1:]] for at, row in enumerate(rows))
+    refusal = call("POST", tables, as_csv(["", *old_names], numbered), 400)
+    assert "looks like row numbers" in refusal["reason"], refusal
+
     for _ in range(chart_count):
         old = call("POST", tables, as_csv(["key", *old_names], rows), 201)["id"]
         chart = call("POST", "/charts", chart_on(old, old_names, row_count), 201)["id"]
