@@ -7,28 +7,12 @@ import tasks
 import server/db { Schema }
 import server/scenarios { Reply, TestClient, anonymous, as_user }
 import server/test_db
-
-with scenarios
-
-const admin_token: Str = "the admin's token for tests"
-
-// The test database accepts any client, so its password is empty.
-with Keys, KeyChecks =
-  FakeKeys.with_keys([("DATABASE_URL", "".bytes), ("ADMIN_TOKEN", admin_token.bytes)])
-
-fn with_server(scene: fn()) { test_db.run(main, database.Migrations.steps, scene) }
-
-fn with_token(name: Str, token: Str) -> TestClient {
-  as_user(name).with_header("authorization", "Bearer {token}")
+import ./desk {
+  add_draft, add_published, add_reporter, chart_body, editor, february, january, rate_chart,
+  reviewed, table_under, update, upload, with_dataset, with_january, with_server,
 }
 
-fn editor() -> TestClient { with_token("admin", admin_token) }
-
-fn add_reporter(name: Str = "ann") -> TestClient {
-  body = json.object().text("name", name).text("role", "reporter").finish()
-  id = editor().post("/accounts", body).int_at("id")
-  with_token(name, editor().post("/accounts/{id}/token", "").text_at("token"))
-}
+with scenarios, Keys, KeyChecks = desk.test_keys()
 
 // ## Accounts
 
@@ -50,36 +34,6 @@ test "two datasets can't share a name" {
   with_server(() => {
     expect editor().post("/datasets", `{"name":"Jobs"}`).text_at("name") == "Jobs"
     expect editor().post("/datasets", `{"name":"Jobs"}`).text_at("code") == "name_taken"
-  })
-}
-
-const january: Str = """
-  Region,Rate,Claimants
-  North,7.1,41000
-  South,4.0,38000
-  East,5.2,22000
-  West,4.4,19500
-  Islands,3.1,900
-  """
-
-fn upload(client: TestClient, file: Str, query: Str = "") -> Reply {
-  client.with_header("content-type", "text/csv").post("/datasets/1/tables{query}", file)
-}
-
-// Runs a scene in which dataset 1 has no tables. It's given a reporter.
-fn with_dataset(scene: fn(TestClient)) {
-  with_server(() => {
-    ann = add_reporter()
-    expect ann.post("/datasets", `{"name":"Jobs"}`).int_at("id") == 1
-    scene(ann)
-  })
-}
-
-// The same, with January's figures as table 1.
-fn with_january(scene: fn(TestClient)) {
-  with_dataset(ann => {
-    expect upload(ann, january).int_at("id") == 1
-    scene(ann)
   })
 }
 
@@ -136,28 +90,6 @@ test "an upload that's retried under one key is stored once, even if a reply is 
 }
 
 // ## Charts
-
-const rate_chart: Str = `
-  {"kind":"bar","series":["Rate"],"highlights":[{"row":"East"}],
-  "annotations":[{"row":"North","column":"Rate","text":"North leads, at {value}%"}],
-  "claims":[{"row":"North","column":"Rate","is":"highest"}]}
-  `
-
-fn chart_body(chart: Str, table_id: Int, revision: Int? = none) -> Text {
-  var body = json.object().put("title", "Out of work").put("table_id", table_id)
-  if revision is some(seen) { body = body.put("revision", seen) }
-  body.raw("definition", chart).finish()
-}
-
-fn add_draft(client: TestClient, chart: Str = rate_chart) -> Reply {
-  client.post("/charts", chart_body(chart, table_id: 1))
-}
-
-// Adds a chart on table 1. It's at revision 2 once it's published.
-fn add_published(chart: Str = rate_chart) {
-  id = add_draft(editor(), chart).int_at("id")
-  expect editor().post("/charts/{id}/publish", `{"revision":1}`).status() == 200
-}
 
 test "a chart is only saved if it fits its table" {
   with_january(ann => {
@@ -230,23 +162,6 @@ test "when a table is deleted as a chart is put on it, only one of those happens
 }
 
 // ## Replacing a table
-
-// Rate is renamed, the rows are reordered, North is revised, and Islands is missing.
-const february: Str = """
-  Claimants,Area,Jobless rate
-  19500,West,4.4
-  22000,East,5.2
-  43000,North,7.4
-  38000,South,4.0
-  """
-
-fn update(client: TestClient, chart_id: Int, revision: Int = 2, table_id: Int = 2) -> Reply {
-  body = json.object().put("revision", revision).put("table_id", table_id).finish()
-  client.post("/charts/{chart_id}/update", body)
-}
-
-fn reviewed(query: Str = "") -> Reply { editor().get("/datasets/1/review{query}") }
-fn table_under(chart_id: Int) -> Int { editor().get("/charts/{chart_id}").int_at("table_id") }
 
 test "an editor sees that a chart is safe, and updates it" {
   with_january(ann => {

@@ -1,0 +1,98 @@
+// What the scenes share: a server beside an empty database, its people, and some tables and charts.
+import json
+import keys { FakeKeys }
+import server/db { Schema }
+import server/scenarios { Reply, TestClient, as_user }
+import server/test_db
+import ./database
+import ./main
+
+const admin_token: Str = "the admin's token for tests"
+
+// The test database accepts any client, so its password is empty.
+pub fn test_keys() -> FakeKeys {
+  FakeKeys.with_keys([("DATABASE_URL", "".bytes), ("ADMIN_TOKEN", admin_token.bytes)])
+}
+
+pub fn with_server(scene: fn()) { test_db.run(main.main, database.Migrations.steps, scene) }
+
+pub fn with_token(name: Str, token: Str) -> TestClient {
+  as_user(name).with_header("authorization", "Bearer {token}")
+}
+
+pub fn editor() -> TestClient { with_token("admin", admin_token) }
+
+pub fn add_reporter(name: Str = "ann") -> TestClient {
+  body = json.object().text("name", name).text("role", "reporter").finish()
+  id = editor().post("/accounts", body).int_at("id")
+  with_token(name, editor().post("/accounts/{id}/token", "").text_at("token"))
+}
+
+pub const january: Str = """
+  Region,Rate,Claimants
+  North,7.1,41000
+  South,4.0,38000
+  East,5.2,22000
+  West,4.4,19500
+  Islands,3.1,900
+  """
+
+pub fn upload(client: TestClient, file: Str, query: Str = "") -> Reply {
+  client.with_header("content-type", "text/csv").post("/datasets/1/tables{query}", file)
+}
+
+// Runs a scene in which dataset 1 has no tables. It's given a reporter.
+pub fn with_dataset(scene: fn(TestClient)) {
+  with_server(() => {
+    ann = add_reporter()
+    expect ann.post("/datasets", `{"name":"Jobs"}`).int_at("id") == 1
+    scene(ann)
+  })
+}
+
+// The same, with January's figures as table 1.
+pub fn with_january(scene: fn(TestClient)) {
+  with_dataset(ann => {
+    expect upload(ann, january).int_at("id") == 1
+    scene(ann)
+  })
+}
+
+pub const rate_chart: Str = `
+  {"kind":"bar","series":["Rate"],"highlights":[{"row":"East"}],
+  "annotations":[{"row":"North","column":"Rate","text":"North leads, at {value}%"}],
+  "claims":[{"row":"North","column":"Rate","is":"highest"}]}
+  `
+
+pub fn chart_body(chart: Str, table_id: Int, revision: Int? = none) -> Text {
+  var body = json.object().put("title", "Out of work").put("table_id", table_id)
+  if revision is some(seen) { body = body.put("revision", seen) }
+  body.raw("definition", chart).finish()
+}
+
+pub fn add_draft(client: TestClient, chart: Str = rate_chart) -> Reply {
+  client.post("/charts", chart_body(chart, table_id: 1))
+}
+
+// Adds a chart on table 1. It's at revision 2 once it's published.
+pub fn add_published(chart: Str = rate_chart) {
+  id = add_draft(editor(), chart).int_at("id")
+  expect editor().post("/charts/{id}/publish", `{"revision":1}`).status() == 200
+}
+
+// Rate is renamed, the rows are reordered, North is revised, and Islands is missing.
+pub const february: Str = """
+  Claimants,Area,Jobless rate
+  19500,West,4.4
+  22000,East,5.2
+  43000,North,7.4
+  38000,South,4.0
+  """
+
+pub fn update(client: TestClient, chart_id: Int, revision: Int = 2, table_id: Int = 2) -> Reply {
+  body = json.object().put("revision", revision).put("table_id", table_id).finish()
+  client.post("/charts/{chart_id}/update", body)
+}
+
+pub fn reviewed(query: Str = "") -> Reply { editor().get("/datasets/1/review{query}") }
+pub fn table_under(chart_id: Int) -> Int { editor().get("/charts/{chart_id}").int_at("table_id") }
