@@ -2,6 +2,7 @@
 
 ## Open questions
 - **Should row numbers be accepted under the last key's name, if no reporter ever chose that key?** We assume so, as the rule is worded, and we don't record who chose a key. So if a dataset's newest table is already keyed by row numbers, a revision with the same heading is keyed by them too, and a note can still change region. To mend such a dataset, upload with `?key=` and put its charts on that table. A dataset can also get there if its key had no heading, and a revision's row numbers have none either.
+- **Should deleting a published chart take the revision that the editor saw?** We assume not, since README.md gives that route no revision, and needing one would break its callers. So an editor who saw a draft can delete it after another has published it. Every other change to a published chart takes one.
 
 ## Rules that must always hold
 1. A note stays with its row's key, wherever that row has moved.
