@@ -1,5 +1,6 @@
 // The SQL schema.
 import server/db
+import server/db_rules
 import server/idempotency_sql
 
 pub type Migrations {}
@@ -56,5 +57,7 @@ pub Migrations is db.Schema {
       "add_corrections",
       "alter table data_table add column corrections text not null default '\{}'",
     ),
+    // An editor's approval names a revision, so no two states of a chart may share one.
+    db_rules.on_update("revision_rises", "chart", "new.revision > old.revision"),
   ]
 }

@@ -123,6 +123,19 @@ test "a reporter may change a draft, but only an editor what is published" {
   })
 }
 
+test "a chart can't change without a new revision, even by plain SQL" {
+  with_january(_ => {
+    add_published()
+    with db.Pool = db.new_pool(), db.Db = test_db.of_scene() {
+      expect db.execute("update chart set title = 'Unseen'") fails error.Error { .. }
+      expect db.execute("update chart set revision = 1") fails error.Error { .. }
+      _ = db.execute("update chart set title = 'Seen', revision = 3")
+    }
+
+    expect editor().get("/charts/1").text_at("title") == "Seen"
+  })
+}
+
 test "an edit that races with publishing never goes out unseen" {
   with_january(ann => {
     _ = add_draft(ann)
