@@ -42,6 +42,10 @@ pub fn find(caller: SignedIn<Text>, edit tx: Tx, id: Int) -> Chart {
   error.found(tx.find<Chart>(access.charts(caller), id))
 }
 
+pub spec fn may_change(user: MaybeStaff<Text>, chart: Chart) -> Bool {
+  not chart.is_published or user.staff is not none
+}
+
 // Fails if the caller may not change the chart, or it has changed since they saw it.
 pub fn find_to_change(user: MaybeStaff<Text>, edit tx: Tx, id: Int, revision_seen: Int) -> Chart {
   chart = find(user.caller, edit tx, id)
@@ -115,6 +119,18 @@ fn add_chart(user: MaybeStaff<Text>, edit tx: Tx, new: NewChart) -> Created<Char
 data Rewrite is Json { revision: Int, title: Title, table_id: Int, definition: Definition }
 
 fn rewrite_chart(user: MaybeStaff<Text>, edit tx: Tx, id: Int, new: Rewrite) -> Chart {
+  // The caller may change this chart, and has seen it as it now is.
+  claim before save(_, _, saved_id, _, _, _) {
+    saved_id == id and any find(_, _, found_id) returned chart {
+      found_id == id and may_change(user, chart) and chart.revision == new.revision
+    }
+  }
+
+  // What's saved is what they sent.
+  claim before save(_, _, _, title, on, saved) {
+    title == new.title and on.id == new.table_id and identical(saved, new.definition)
+  }
+
   _ = find_to_change(user, edit tx, id, new.revision)
   on = uploads.load(user.caller, edit tx, new.table_id)
   refuse_if_any(fit.problems(new.definition, on.grid))
@@ -122,6 +138,10 @@ fn rewrite_chart(user: MaybeStaff<Text>, edit tx: Tx, id: Int, new: Rewrite) -> 
 }
 
 fn delete_chart(user: MaybeStaff<Text>, edit tx: Tx, id: Int) {
+  claim before Tx.must_change(_, _) {
+    any find(_, _, found_id) returned chart { found_id == id and may_change(user, chart) }
+  }
+
   access.check_may_change(user, find(user.caller, edit tx, id).is_published)
   tx.must_change("delete from {access.charts_to_change(user)} where id = {id}")
 }
@@ -145,6 +165,11 @@ fn set_published(
   seen: Seen,
   is_published: Bool,
 ) -> Chart {
+  // The editor has seen the chart as it now is.
+  claim before Tx.execute_one<Chart>(_, _) {
+    any Tx.find<Chart>(_, _, _) returned some(chart) { chart.revision == seen.revision }
+  }
+
   rows = access.charts_for_editor(editor)
   check_revision(error.found(tx.find<Chart>(rows, id)), seen.revision)
   row.required(tx.execute_one<Chart>("""

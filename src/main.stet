@@ -19,6 +19,11 @@ import ./refusals
 import ./review
 import ./uploads
 
+// A chart is only changed by the functions whose claims say who may do that, and to what.
+claim never uses charts.save except [charts.rewrite_chart, review.update_chart]
+claim never uses access.charts_to_change except [charts.insert, charts.save, charts.delete_chart]
+claim never uses access.charts_for_editor except [charts.set_published]
+
 fn add_routes(edit router: http.Router<Text>) {
   accounts.add_routes(edit router)
   datasets.add_routes(edit router)

@@ -40,6 +40,9 @@ fn changes(pairs: Pairs, old_names: [Text], new_names: [Text]) -> Changes {
 
 // Replaces all of the table's corrections.
 fn correct(caller: SignedIn<Text>, edit tx: Tx, id: Int, corrections: Corrections) {
+  // An editor's earlier review of the table's charts lapses.
+  claim if succeeds { access.raise_revisions(table_id: id) returned _ }
+
   older = uploads.load(caller, edit tx, id)
   newest = uploads.load_replacement(caller, edit tx, older)
   matches = matching.between(older.grid, newest.grid, corrections)

@@ -146,6 +146,13 @@ fn changed_values(
 data Approval is Json { revision: Int, table_id: Int }
 
 fn update_chart(user: MaybeStaff<Text>, edit tx: Tx, id: Int, seen: Approval) -> Chart {
+  // The caller may change this chart, and has seen both it and the table that it's saved with.
+  claim before charts.save(_, _, saved_id, _, on, _) {
+    saved_id == id and on.id == seen.table_id and any charts.find(_, _, found_id) returned chart {
+      found_id == id and charts.may_change(user, chart) and chart.revision == seen.revision
+    }
+  }
+
   // All that's saved is a move that has no problems.
   claim before charts.save(_, _, _, _, _, saved) {
     any moving.plan(_, _, _) returned move { move.problems.is_empty() and move.definition == saved }
