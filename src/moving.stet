@@ -81,6 +81,19 @@ pub spec fn is_all_matched(chart: Definition, matches: Matching) -> Bool {
     })
 }
 
+// `after` is `before` carried over, with nothing unmatched, and it holds up on the new table.
+pub spec fn is_safe_move(
+  before: Definition,
+  after: Definition,
+  to: Grid,
+  matches: Matching,
+) -> Bool {
+  is_carried_over(before, after, matches)
+    and is_all_matched(before, matches)
+    and fit.fits(after, to)
+    and fit.can_be_drawn(after, to)
+}
+
 spec fn follows(was: Text, now: Text, pairs: Pairs) -> Bool {
   if pairs.matches.get(was) is some(found) { now == found.to } else { now == was }
 }
@@ -100,7 +113,7 @@ spec fn has_same_rows(was: Set<Text>, now: Set<Text>, rows: Pairs) -> Bool {
 }
 
 // Nothing is lost or reworded, and each reference points to its match.
-spec fn is_carried_over(before: Definition, after: Definition, matches: Matching) -> Bool {
+pub spec fn is_carried_over(before: Definition, after: Definition, matches: Matching) -> Bool {
   after.kind == before.kind
     and is_same_selection(before.rows, after.rows, matches.rows)
     and (if before.label is some(was) {

@@ -54,6 +54,17 @@ fn review_dataset(
   filter: Filter,
   paging: owned.Wanted<20>,
 ) -> Review {
+  // Each chart is judged as its update would be, from its own table to the dataset's newest.
+  claim before examine(chart, from, to, matches) {
+    any uploads.load_newest(_, _, dataset_id) returned some(newest) {
+      dataset_id == id and identical(to, newest.grid) and any uploads.load(_, _, _) returned older {
+        older.id == chart.table_id
+          and identical(from, older.grid)
+          and identical(matches, matching.between(from, to, older.corrections))
+      }
+    }
+  }
+
   datasets.check_exists(caller, edit tx, id)
   newest = uploads.load_newest(caller, edit tx, id)
     else return Review { table_id: none, items: [], next: none }
@@ -92,6 +103,11 @@ fn charts_per_page(caller: SignedIn<Text>, edit tx: Tx, dataset_id: Int) -> Int 
 }
 
 fn examine(chart: Chart, before: Grid, after: Grid, matches: Matching) -> Finding {
+  // The editor is shown this chart's move, and the revision that approves it.
+  claim moving.is_carried_over(chart.definition.value, result.definition, matches)
+  claim result.id == chart.id.value and result.revision == chart.revision
+
+  claim (result.status is :safe) == result.problems.is_empty()
   claim (result.status is :safe)
     == (moving.is_all_matched(chart.definition.value, matches)
       and fit.fits(result.definition, after)
@@ -153,9 +169,33 @@ fn update_chart(user: MaybeStaff<Text>, edit tx: Tx, id: Int, seen: Approval) ->
     }
   }
 
-  // All that's saved is a move that has no problems.
-  claim before charts.save(_, _, _, _, _, saved) {
-    any moving.plan(_, _, _) returned move { move.problems.is_empty() and move.definition == saved }
+  // What's saved is this chart's safe move, from its own table to the one that it's saved with.
+  claim before charts.save(_, _, _, title, on, saved) {
+    any charts.find(_, _, found_id) returned chart {
+      found_id == id and title == chart.title and any uploads.load(_, _, _) returned older {
+        older.id == chart.table_id
+          and if matching.between(older.grid, on.grid, older.corrections) returns matches {
+            moving.is_safe_move(chart.definition.value, saved, on.grid, matches)
+          }
+      }
+    }
+  }
+
+  // That table is the newest of the old one's dataset.
+  claim before charts.save(_, _, _, _, on, _) {
+    any charts.find(_, _, _) returned chart {
+      any uploads.load(_, _, _) returned older {
+        older.id == chart.table_id
+          and any uploads.load_newest(_, _, dataset_id) returned some(newest) {
+            dataset_id == older.dataset_id and identical(newest, on)
+          }
+      }
+    }
+  }
+
+  // A move that has no problems is never held back.
+  claim after moving.plan(_, _, _) returned move {
+    if move.problems.is_empty() { charts.save called }
   }
 
   chart = charts.find_to_change(user, edit tx, id, seen.revision)
