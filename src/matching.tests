@@ -86,3 +86,15 @@ test "another year's column isn't a rename" {
   expect matched(before, "Area,Seats 2026|a,1|b,2|c,3").columns.target("Seats 2024") is none
   expect matched(before, "Area,Won in 2024|a,1|b,2|c,3").columns.target("Seats 2024") is not none
 }
+
+test "a rename doesn't depend on which of a value's rows comes first" {
+  // Fires only agrees with Deaths on the zeros, and on one each of the three 1s and the three 2s.
+  deaths = each("a,1|b,1|c,1|d,2|e,2|f,2|g,0|h,0|i,0", "b,1|a,1|c,1|e,2|d,2|f,2|g,0|h,0|i,0")
+  before = "Area,Deaths|{deaths}"
+  fires = "Area,Fires|a,1|b,5|c,6|d,2|e,7|f,8|g,0|h,0|i,0"
+  expect matched(before, fires).columns.target("Deaths") is none
+
+  // Here only one of the 1s and one of the 2s were revised.
+  revised = "Area,Died|a,5|b,1|c,1|d,7|e,2|f,2|g,0|h,0|i,0"
+  expect matched(before, revised).columns.target("Deaths") == some("Died")
+}

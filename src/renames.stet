@@ -30,10 +30,10 @@ pub fn find(
   var alike = List<(Text, Text)>(), old_counts = Map<Text, Int>(), new_counts = Map<Text, Int>()
   for (name, at) in old_columns {
     codes = rows.map(row => code_of(row.before[at], edit known))
-    samples = first_of_each(codes)
+    groups = rows_by_value(codes)
     for candidate in candidates {
       if is_another_period(name, candidate.name) { continue }
-      if not resembles(codes, samples, candidate.codes) { continue }
+      if not resembles(codes, groups, candidate.codes) { continue }
       if not old_counts.has(name) { alike.push((name, candidate.name)) }
       old_counts.increment(name)
       new_counts.increment(candidate.name)
@@ -54,22 +54,19 @@ fn code_of(cell: Cell, edit known: Map<Content, Int>) -> Int {
   known.get_or_insert(content, next)
 }
 
-// The position of each different value's first row.
-fn first_of_each(codes: [Int]) -> List<Int> {
-  var seen = Set<Int>(), positions = List<Int>()
+// The positions of the rows that hold each different value.
+fn rows_by_value(codes: [Int]) -> List<List<Int>> {
+  var positions = Map<Int, List<Int>>()
   for at, code in codes {
-    if code != blank and seen.add(code) { positions.push(at) }
+    if code != blank { positions.get_or_insert(code, []).push(at) }
   }
 
-  positions
+  positions.values()
 }
 
 // Most rows have to be unchanged. So do most of the different values, or any two columns that are
-// mainly zeros would pass.
-fn resembles(before: [Int], samples: [Int], after: [Int]) -> Bool {
-  kept = samples.count(at => before[at] == after[at])
-  if kept < least_evidence or 2 * kept <= samples.size { return false }
-
+// mainly zeros would pass. A value is unchanged if most of its rows are, whichever comes first.
+fn resembles(before: [Int], groups: [List<Int>], after: [Int]) -> Bool {
   var lead = 0
   for at, code in before {
     if code != blank {
@@ -77,7 +74,9 @@ fn resembles(before: [Int], samples: [Int], after: [Int]) -> Bool {
     }
   }
 
-  lead > 0
+  if lead <= 0 { return false }
+  kept = groups.count(rows => 2 * rows.count(at => before[at] == after[at]) > rows.size)
+  kept >= least_evidence and 2 * kept > groups.size
 }
 
 // "Seats 2026" isn't a new name for "Seats 2024", however few of them changed hands.
