@@ -1,3 +1,6 @@
+import random { Rng }
+import ./samples { Sample, one_of, spelled_in }
+
 // Each table's lines are separated by bars, and its first column is the key.
 fn read(lines: Str) -> Grid {
   sheet = grid.read_sheet(lines.replace("|", "\n"))
@@ -97,4 +100,90 @@ test "a rename doesn't depend on which of a value's rows comes first" {
   // Here only one of the 1s and one of the 2s were revised.
   revised = "Area,Died|a,5|b,1|c,1|d,7|e,2|f,2|g,0|h,0|i,0"
   expect matched(before, revised).columns.target("Deaths") == some("Died")
+}
+
+// ## A plain model of the rules in NOTES.md
+
+const cells: List<Text> = ["0", "0", "1", "1.0", "2", "3", "4", "5", "6", "yes", "YES", "", "NA"]
+
+fn meaning(cell: Str) -> Text {
+  match cell {
+    "1.0" => "1"
+    "NA" => ""
+    else => cell.lower_ascii()
+  }
+}
+
+fn is_mostly_unchanged(pairs: [(Text, Text)]) -> Bool {
+  2 * pairs.count(((was, now)) => was == now) > pairs.size
+}
+
+fn looks_renamed(before: Sample, from: Str, after: Sample, to: Str) -> Bool {
+  if from.ends_with("2024") and to.ends_with("2026") { return false }
+  pairs = before.keys()
+    .filter_map(key => {
+      new_key = try spelled_in(after.keys(), key)
+      (meaning(before.cell(key, from)), meaning(after.cell(new_key, to)))
+    })
+    .filter(((was, _)) => was != "")
+  values = Set.of(pairs.map(((was, _)) => was))
+  kept = values.count(value => is_mostly_unchanged(pairs.filter(((was, _)) => was == value)))
+  is_mostly_unchanged(pairs) and kept >= 3 and 2 * kept > values.size
+}
+
+fn plain_columns(before: Sample, after: Sample, fixes: Map<Text, Text?>) -> Map<Text, Match> {
+  var found = Map<Text, Match>(), free = after.columns
+  for from, fix in fixes {
+    if fix is some(to) and free.find(to) is some(at) {
+      found[from] = Match { to: free.remove(at), by: :hand }
+    }
+  }
+
+  var lost = List<Text>()
+  for from in before.columns.filter(name => not fixes.has(name)) {
+    if spelled_in(free, from) is some(to) {
+      found[from] = Match { to, by: :name }
+      free.retain(name => name != to)
+    } else {
+      lost.push(from)
+    }
+  }
+
+  for from in lost {
+    if free.filter(to => looks_renamed(before, from, after, to)) is [only]
+        and lost.count(rival => looks_renamed(before, rival, after, only)) == 1 {
+      found[from] = Match { to: only, by: :values }
+    }
+  }
+
+  found
+}
+
+// Some of these name a column that the new table lacks, or one that another correction names.
+fn random_fixes(before: Sample, names: [Text], edit rng: Rng) -> Map<Text, Text?> {
+  var fixes = Map<Text, Text?>()
+  for name in before.columns[1..] {
+    match rng.below(10) {
+      0 => fixes[name] = none
+      1 | 2 => fixes[name] = one_of(names, edit rng)
+      else => {}
+    }
+  }
+
+  fixes
+}
+
+test "columns are matched as the model says, in any order of rows and columns" (seed: u64) {
+  new_names: List<Text> = ["Rate", "COUNT", "Share", "Seats 2026", "Won 2024"]
+  var rng = random.new(seed), bases = Set<Basis>()
+  for _ in 0..300 {
+    before = samples.first_table(["Rate", "Count", "Total", "Seats 2024"], cells, edit rng)
+    after = samples.revision_of(before, new_names, cells, edit rng)
+    fixes = random_fixes(before, new_names, edit rng)
+    found = between(before.grid(), after.grid(), Corrections { columns: fixes }).columns.matches
+    expect found == plain_columns(before, after, fixes)
+    bases.extend(found.map((_, each_match) => each_match.by))
+  }
+
+  expect bases.size == Basis.all.size
 }

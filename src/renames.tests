@@ -1,0 +1,40 @@
+import random
+import ./samples { Sample, one_of, some_of, spelled_in }
+
+// The column that has the key column's name, or else the only one that has most of its values.
+fn plain_key(name: Str, before: Sample, after: Sample) -> Text? {
+  if spelled_in(after.columns, name) is some(column) { return column }
+  wanted = Set.of(before.keys().map(key => before.cell(key, name)))
+  holders = after.columns.filter(column => {
+    at = after.columns.find(column) else panic("it's one of them")
+    held = after.rows.map(cells => cells[at])
+    2 * wanted.count(value => spelled_in(held, value) is not none) > wanted.size
+  })
+
+  if holders is [only] { only } else { none }
+}
+
+test "a key is found as the model says, whether it has one column or two" (seed: u64) {
+  values: List<Text> = ["a", "A", "b", "B", "c", "d", "e", "f", "2025", "2026"]
+  var rng = random.new(seed), found_by_values = 0, unclear = 0
+  for _ in 0..400 {
+    before = samples.first_table(["Year"], ["2024", "2025", "2026"], edit rng)
+    key_columns = before.columns[..1 + rng.below(2)]
+    columns = some_of(["AREA", "year", "Region", "Period"], 2, edit rng)
+    rows = List.filled_by(1 + rng.below(12), _ => columns.map(_ => one_of(values, edit rng)))
+    after = Sample { columns, rows }
+
+    previous = grid.read_sheet(before.csv()).keyed_by(key_columns)
+    found = find_key(previous, grid.read_sheet(after.csv()))
+    expected = key_columns.filter_map(name => plain_key(name, before, after))
+    if expected.size < key_columns.size {
+      expect found is none
+      unclear += 1
+    } else {
+      expect found == some(expected)
+      if expected.has("Region") or expected.has("Period") { found_by_values += 1 }
+    }
+  }
+
+  expect found_by_values > 0 and unclear > 0
+}

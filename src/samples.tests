@@ -1,0 +1,70 @@
+// Small random tables for the tests that compare the code with a plain model. Their names and cells
+// come from short lists, so that ties, blanks and near misses are common.
+import random { Rng }
+import ./grid { Grid }
+
+// A table as plain text. Its first column is the key.
+pub data Sample { columns: List<Text>, rows: List<List<Text>> }
+
+pub fn Sample.csv(self) -> Text {
+  ([@columns] + @rows).map(cells => cells.join(",")).join("\n")
+}
+
+pub fn Sample.grid(self) -> Grid { grid.read_sheet(@csv()).keyed_by(@columns[..1]) }
+pub fn Sample.keys(self) -> List<Text> { @rows.map(cells => cells[0]) }
+
+pub fn Sample.cell(self, key: Str, column: Str) -> Text {
+  cells = @rows.first_where(row => row[0] == key) else panic("the sample has that row")
+  cells[@columns.find(column) else panic("the sample has that column")]
+}
+
+// Returns the item that differs from `name` by case at most. Samples have no other respellings.
+pub fn spelled_in(names: [Text], name: Str) -> Text? {
+  names.first_where(other => other.lower_ascii() == name.lower_ascii())
+}
+
+pub fn one_of(items: [Text], edit rng: Rng) -> Text { items[rng.below(items.size)] }
+
+// Returns at least one of the items, in any order. Each is left out one time in `odds`.
+pub fn some_of(items: [Text], odds: Int, edit rng: Rng) -> List<Text> {
+  var shuffled = copy items
+  rng.shuffle(edit shuffled)
+  [shuffled[0]] + shuffled[1..].filter(_ => rng.below(odds) > 0)
+}
+
+const regions: List<Text> = ["a", "b", "c", "d", "e", "f", "g", "h", "i"]
+
+// Some columns are twins of the one before.
+pub fn first_table(names: [Text], values: [Text], edit rng: Rng) -> Sample {
+  columns: List<Text> = ["Area"] + some_of(names, 4, edit rng)
+  var rows: List<List<Text>> = some_of(regions, 6, edit rng).map(key => [key])
+  for at in 1..columns.size {
+    is_twin = at > 1 and rng.below(6) == 0
+    for edit row in rows {
+      row.push(if is_twin { row[at - 1] } else { one_of(values, edit rng) })
+    }
+  }
+
+  Sample { columns, rows }
+}
+
+// Rows are lost, gained, respelled and reordered. Each column is a copy of any old one, with a few
+// or many of its cells revised.
+pub fn revision_of(before: Sample, names: [Text], values: [Text], edit rng: Rng) -> Sample {
+  columns: List<Text> = ["Area"] + some_of(names, 3, edit rng)
+  var rows: List<List<Text>> = some_of(regions, 6, edit rng).map(key => [key])
+  for _ in 1..columns.size {
+    source = one_of(before.columns[1..], edit rng)
+    odds = 2 + rng.below(6)
+    for edit row in rows {
+      is_kept = before.keys().has(row[0]) and rng.below(odds) > 0
+      row.push(if is_kept { before.cell(row[0], source) } else { one_of(values, edit rng) })
+    }
+  }
+
+  for edit row in rows {
+    if rng.below(4) == 0 { row[0] = row[0].upper_ascii() }
+  }
+
+  Sample { columns, rows }
+}
