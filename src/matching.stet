@@ -43,6 +43,33 @@ spec fn Pairs.keeps(self, earlier: Pairs) -> Bool {
   every name, found in earlier.matches { @matches.get(name) == some(found) }
 }
 
+// No earlier match has changed, and each new one is between those names.
+spec fn Pairs.adds_to(self, earlier: Pairs, old_names: [Text], new_names: [Text]) -> Bool {
+  @keeps(earlier) and every name, found in @matches {
+    earlier.matches.has(name) or (old_names.has(name) and new_names.has(found.to))
+  }
+}
+
+spec fn Pairs.links(self, old_names: [Text], new_names: [Text]) -> Bool {
+  every name, found in @matches { old_names.has(name) and new_names.has(found.to) }
+}
+
+// A corrected column goes where the reporter said, or nowhere.
+spec fn Pairs.obeys(self, corrections: Map<Text, Text?>) -> Bool {
+  every name, found in @matches {
+    if corrections.get(name) is some(correction) { correction == some(found.to) }
+  }
+}
+
+// Any other column whose name is still there keeps it, unless a correction gave that name away.
+spec fn Pairs.keeps_names(self, before: Grid, after: Grid, corrections: Map<Text, Text?>) -> Bool {
+  every name in before.columns {
+    if after.columns.has(name) and not corrections.has(name) {
+      @target(name) == some(name) or any _, correction in corrections { correction == some(name) }
+    }
+  }
+}
+
 // What a reporter says an old table's rows and columns are now called. None means that a column is
 // gone, whatever seems to match it.
 pub data Corrections is Json { rows: Map<Text, Text> = Map(), columns: Map<Text, Text?> = Map() }
@@ -53,6 +80,13 @@ pub fn between(before: Grid, after: Grid, corrections: Corrections) -> Matching 
   claim every key: Text {
     if before.rows.has(key) and after.rows.has(key) { result.rows.target(key) == some(key) }
   }
+
+  // A match is between something that the old table has and something that the new one has.
+  claim result.rows.links(before.rows.keys(), after.rows.keys())
+  claim result.columns.links(before.columns, after.columns)
+
+  claim result.columns.obeys(corrections.columns)
+  claim result.columns.keeps_names(before, after, corrections.columns)
 
   rows = match_rows(before, after, corrections.rows)
   columns = match_columns(before, after, corrections.columns, rows)
@@ -65,6 +99,8 @@ fn match_rows(before: Grid, after: Grid, corrections: Map<Text, Text>) -> Pairs 
   claim every key: Text {
     if before.rows.has(key) and after.rows.has(key) { result.target(key) == some(key) }
   }
+
+  claim result.links(before.rows.keys(), after.rows.keys())
 
   // No row is matched by its position or its values.
   claim every key, found in result.matches {
@@ -104,7 +140,7 @@ fn same_keys(before: Grid, after: Grid) -> Pairs {
 }
 
 fn offer_respellings(edit pairs: Pairs, old_names: [Text], new_names: [Text]) {
-  claim pairs.keeps(old pairs)
+  claim pairs.adds_to(old pairs, old_names, new_names)
   claim every name, found in pairs.matches {
     if not (old pairs).matches.has(name) {
       if grid.fold(name) returns was {
@@ -120,7 +156,7 @@ fn offer_respellings(edit pairs: Pairs, old_names: [Text], new_names: [Text]) {
 }
 
 fn offer_corrections(edit pairs: Pairs, corrections: Map<Text, Text>, before: Grid, after: Grid) {
-  claim pairs.keeps(old pairs)
+  claim pairs.adds_to(old pairs, before.rows.keys(), after.rows.keys())
   claim every key, found in pairs.matches {
     (old pairs).matches.has(key) or corrections.get(key) == some(found.to)
   }
@@ -133,14 +169,12 @@ fn offer_corrections(edit pairs: Pairs, corrections: Map<Text, Text>, before: Gr
 // Corrections come first here, since a name may have been reused for another measure. For the same
 // reason, a corrected column is left unmatched if a later table drops the one that it was given.
 fn match_columns(before: Grid, after: Grid, corrections: Map<Text, Text?>, rows: Pairs) -> Pairs {
-  var pairs = Pairs {}
-  for from, correction in corrections {
-    if correction is some(to) and before.columns.has(from) and after.columns.has(to) {
-      pairs.offer(from, to, :hand)
-    }
-  }
+  claim result.links(before.columns, after.columns)
+  claim result.obeys(corrections) and result.keeps_names(before, after, corrections)
 
+  var pairs = corrected_columns(before, after, corrections)
   uncorrected = before.columns.filter(name => not corrections.has(name))
+  offer_same_names(edit pairs, uncorrected, after.columns)
   offer_respellings(edit pairs, uncorrected, after.columns)
 
   lost = positions(before, name => uncorrected.has(name) and not pairs.matches.has(name))
@@ -150,11 +184,65 @@ fn match_columns(before: Grid, after: Grid, corrections: Map<Text, Text?>, rows:
     after: after.rows[found.to],
   })
 
-  for (from, to) in renames.find(lost, gained, shared) { pairs.offer(from, to, :values) }
+  prove every column in lost { uncorrected.has(column.0) }
+  prove pairs.links(before.columns, after.columns)
+  offer_renames(edit pairs, lost, gained, shared)
   pairs
 }
 
-fn positions(data: Grid, is_wanted: fn(Text) -> Bool) -> List<(Text, Int)> {
+fn corrected_columns(before: Grid, after: Grid, corrections: Map<Text, Text?>) -> Pairs {
+  claim result.links(before.columns, after.columns)
+  claim every name, found in result.matches { corrections.get(name) == some(some(found.to)) }
+  claim every name in result.taken {
+    any _, correction in corrections { correction == some(name) }
+  }
+
+  var pairs = Pairs {}
+  for from, correction in corrections {
+    if correction is some(to) and before.columns.has(from) and after.columns.has(to) {
+      pairs.offer(from, to, :hand)
+    }
+  }
+
+  pairs
+}
+
+fn offer_same_names(edit pairs: Pairs, old_names: [Text], new_names: [Text]) {
+  proved require every name in old_names { not pairs.matches.has(name) }
+  claim pairs.adds_to(old pairs, old_names, new_names)
+  claim every name in old_names {
+    if new_names.has(name) and not (old pairs).taken.has(name) { pairs.target(name) == some(name) }
+  }
+
+  for at, name in old_names {
+    invariant pairs.adds_to(old pairs, old_names, new_names)
+    invariant every key, found in pairs.matches { (old pairs).matches.has(key) or found.to == key }
+    invariant every key in pairs.taken {
+      (old pairs).taken.has(key) or pairs.target(key) == some(key)
+    }
+
+    invariant every key in old_names[..at] {
+      if new_names.has(key) and not (old pairs).taken.has(key) { pairs.target(key) == some(key) }
+    }
+
+    if new_names.has(name) { pairs.offer(name, name, :name) }
+  }
+}
+
+fn offer_renames(edit pairs: Pairs, lost: [(Text, Int)], gained: [(Text, Int)], rows: [SharedRow]) {
+  claim pairs.keeps(old pairs)
+  claim every name, found in pairs.matches {
+    (old pairs).matches.has(name)
+      or ((any column in lost { column.0 == name })
+        and (any column in gained { column.0 == found.to }))
+  }
+
+  for (from, to) in renames.find(lost, gained, rows) { pairs.offer(from, to, :values) }
+}
+
+fn positions(data: Grid, is_wanted: pure fn(Text) -> Bool) -> List<(Text, Int)> {
+  claim every column in result { data.columns.has(column.0) and is_wanted(column.0) }
+
   var found = List<(Text, Int)>()
   for at, name in data.columns {
     if is_wanted(name) { found.push((name, at)) }

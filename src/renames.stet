@@ -20,6 +20,11 @@ pub fn find(
   new_columns: [(Text, Int)],
   rows: [SharedRow],
 ) -> List<(Text, Text)> {
+  claim every pair in result {
+    (any column in old_columns { column.0 == pair.0 })
+      and (any column in new_columns { column.0 == pair.1 })
+  }
+
   if old_columns.is_empty() or new_columns.is_empty() { return [] }
 
   var known = Map<Content, Int>()
@@ -27,8 +32,17 @@ pub fn find(
     Coded { name, codes: rows.map(row => code_of(row.after[at], edit known)) }
   })
 
+  prove every candidate in candidates {
+    any column in new_columns { column.0 == candidate.name }
+  }
+
   var alike = List<(Text, Text)>(), old_counts = Map<Text, Int>(), new_counts = Map<Text, Int>()
   for (name, at) in old_columns {
+    invariant every pair in alike {
+      (any column in old_columns { column.0 == pair.0 })
+        and (any candidate in candidates { candidate.name == pair.1 })
+    }
+
     codes = rows.map(row => code_of(row.before[at], edit known))
     groups = rows_by_value(codes)
     for candidate in candidates {
@@ -87,8 +101,21 @@ fn is_another_period(before: Str, after: Str) -> Bool {
 
 // Returns the sheet's columns that stand for the previous table's key, or none if that's unclear.
 pub fn find_key(previous: Grid, sheet: Sheet) -> List<Text>? {
+  // Each of the key's columns is found, and its values only count if its name is gone.
+  claim if result is some(key) {
+    key.size == previous.key_columns.size and every at, name in previous.key_columns {
+      sheet.columns.has(key[at])
+        and if sheet.columns.has(name) { grid.fold(key[at]) == grid.fold(name) }
+    }
+  }
+
   var found = List<Text>()
-  for name in previous.key_columns {
+  for done, name in previous.key_columns {
+    invariant found.size == done and every at, earlier in previous.key_columns[..done] {
+      sheet.columns.has(found[at])
+        and if sheet.columns.has(earlier) { grid.fold(found[at]) == grid.fold(earlier) }
+    }
+
     same_name = sheet.columns.first_where(column => grid.fold(column) == grid.fold(name))
     found.push(
       if same_name is some(column) { column } else { try holder_of(name, previous, sheet) }
@@ -100,6 +127,8 @@ pub fn find_key(previous: Grid, sheet: Sheet) -> List<Text>? {
 
 // The only column of the sheet that has most of the values of the previous table's column `name`.
 fn holder_of(name: Str, previous: Grid, sheet: Sheet) -> Text? {
+  claim if result is some(column) { sheet.columns.has(column) }
+
   old_at = previous.columns.find(name) else panic("a key column is one of the columns")
   old_values = Set.of(previous.rows.map((_, cells) => grid.fold(cells[old_at].text)))
   var holders = List<Text>()
