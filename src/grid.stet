@@ -22,6 +22,11 @@ pub type Grid {
 
 // Returns none if there's no such row or column.
 pub fn Grid.cell(self, row: Str, column: Str) -> read Cell? {
+  claim (result is not none) == (@rows.has(row) and @columns.has(column))
+  claim if result is some(found) {
+    any at, name in @columns { name == column and identical(found, @rows[row][at]) }
+  }
+
   cells = try @rows.get(row)
   cells.get(try @columns.find(column))
 }
@@ -47,6 +52,11 @@ pub fn Grid.has_key_column(self, name: Str) -> Bool {
 pub type Selection = all | only(Set<Text>) | except(Set<Text>)
 
 pub fn Selection.has(self, key: Str) -> Bool {
+  // The claims about charts call this, so it needs its own.
+  claim result
+    == not ((self is :only(listed) and not listed.has(key))
+      or (self is :except(hidden) and hidden.has(key)))
+
   match self {
     :all => true
     :only(keys) => keys.has(key)

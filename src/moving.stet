@@ -161,3 +161,22 @@ pub proof fn a_note_keeps_its_row(
     }
   }
 }
+
+// An update never hides a row that the chart showed, or shows one that it left out. A row that's
+// new is shown unless the chart lists its rows with `only`.
+pub proof fn a_move_shows_the_same_rows(chart: Definition, to: Grid, matches: Matching) {
+  require is_all_matched(chart, matches)
+  claim if plan(chart, to, matches) returns move {
+    every key, found in matches.rows.matches {
+      move.definition.rows.has(found.to) == chart.rows.has(key)
+    }
+  }
+
+  claim if plan(chart, to, matches) returns move {
+    every key: Text {
+      if matches.rows.is_new(key) {
+        move.definition.rows.has(key) == (chart.rows is not :only(_))
+      }
+    }
+  }
+}
