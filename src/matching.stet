@@ -10,6 +10,9 @@ pub data Match { to: Text, by: Basis }
 // Matches, under their old names.
 pub type Pairs { pub readonly matches: Map<Text, Match> = Map(), taken: Set<Text> = Set() }
   claim every _, found in @matches { @taken.has(found.to) }
+  claim every name in @taken {
+    any _, found in @matches { found.to == name }
+  }
 
   // Two rows or columns never become one.
   claim every a, first in @matches {
@@ -28,15 +31,37 @@ fn Pairs.offer(edit self, from: Str, to: Str, by: Basis) {
 pub fn Pairs.target(self, from: Str) -> Str? { @matches.get(from)?.to }
 
 // Whether a name in the new table stands for nothing in the old.
-pub fn Pairs.is_new(self, name: Str) -> Bool { not @taken.has(name) }
+pub fn Pairs.is_new(self, name: Str) -> Bool {
+  claim result == every _, found in @matches { found.to != name }
+
+  not @taken.has(name)
+}
 
 pub data Rename { from: Text, to: Text, by: Basis }
 
 pub fn Pairs.renames_among(self, old_names: [Text]) -> List<Rename> {
+  claim @are_renames(result, old_names)
+
   Set.of(old_names).keys().filter_map(from => {
     found = try @matches.get(from)
     if found.to == from { none } else { Rename { from, to: found.to, by: found.by } }
   })
+}
+
+// Each of those names that has changed is listed, and all that's listed is such a change.
+pub spec fn Pairs.are_renames(self, listed: [Rename], old_names: [Text]) -> Bool {
+  (every name in old_names {
+    if @matches.get(name) is some(found) and found.to != name {
+      any rename in listed { rename.from == name }
+    }
+  })
+    and (every rename in listed {
+      old_names.has(rename.from)
+        and rename.to != rename.from
+        and @matches.get(rename.from) is some(found)
+        and found.to == rename.to
+        and found.by == rename.by
+    })
 }
 
 spec fn Pairs.keeps(self, earlier: Pairs) -> Bool {

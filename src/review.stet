@@ -113,6 +113,16 @@ fn examine(chart: Chart, before: Grid, after: Grid, matches: Matching) -> Findin
       and fit.fits(result.definition, after)
       and fit.can_be_drawn(result.definition, after))
 
+  // The rows that the chart shows and that have no match, and those that it would newly show.
+  claim result.rows_lost == before.rows.keys()
+    .count(key => chart.definition.value.rows.has(key) and matches.rows.target(key) is none)
+  claim result.rows_gained
+    == after.rows.keys().count(key => result.definition.rows.has(key) and matches.rows.is_new(key))
+
+  claim matches.columns.are_renames(result.renamed_columns, chart.definition.value.named_columns())
+  claim matches.rows.are_renames(result.renamed_rows, chart.definition.value.named_rows())
+  claim has_every_change(result.changed_values, chart.definition.value, before, after, matches)
+
   current = chart.definition.value
   move = moving.plan(current, after, matches)
   Finding {
@@ -144,6 +154,8 @@ fn changed_values(
   after: Grid,
   matches: Matching,
 ) -> List<ChangedValue> {
+  claim has_every_change(result, chart, before, after, matches)
+
   cells = chart.annotations.map(note => (copy note.row, copy note.column))
     + chart.claims.map(said => (copy said.row, copy said.column))
   Set.of(cells).keys().filter_map(((old_row, old_column)) => {
@@ -154,6 +166,42 @@ fn changed_values(
     if was.text == now.text { return none }
     ChangedValue { row, column, before: was.text, after: now.text }
   })
+}
+
+// No value changes under a note or a claim without the editor being told, from what and to what.
+spec fn has_every_change(
+  listed: [ChangedValue],
+  chart: Definition,
+  before: Grid,
+  after: Grid,
+  matches: Matching,
+) -> Bool {
+  (every note in chart.annotations {
+    is_told(listed, note.row, note.column, before, after, matches)
+  })
+    and (every said in chart.claims {
+      is_told(listed, said.row, said.column, before, after, matches)
+    })
+}
+
+spec fn is_told(
+  listed: [ChangedValue],
+  old_row: Text,
+  old_column: Text,
+  before: Grid,
+  after: Grid,
+  matches: Matching,
+) -> Bool {
+  row = matches.rows.target(old_row) else return true
+  column = matches.columns.target(old_column) else return true
+  was = before.cell(old_row, old_column) else return false
+  now = after.cell(row, column) else return false
+  was.text == now.text or any change in listed {
+    change.row == row
+      and change.column == column
+      and change.before == was.text
+      and change.after == now.text
+  }
 }
 
 // ## Updating

@@ -1,7 +1,9 @@
 // Small random tables for the tests that compare the code with a plain model. Their names and cells
 // come from short lists, so that ties, blanks and near misses are common.
 import random { Rng }
-import ./grid { Grid }
+import ./claims { Claim }
+import ./definition { Annotation, Definition, Highlight }
+import ./grid { Grid, Selection }
 
 // A table as plain text. Its first column is the key.
 pub data Sample { columns: List<Text>, rows: List<List<Text>> }
@@ -67,4 +69,40 @@ pub fn revision_of(before: Sample, names: [Text], values: [Text], edit rng: Rng)
   }
 
   Sample { columns, rows }
+}
+
+// A chart whose references are all in the table. Its claims may be false, and its marks hidden.
+pub fn chart_on(data: Sample, edit rng: Rng) -> Definition {
+  (keys, measures) = (data.keys(), copy data.columns[1..])
+  listed = Set.of(keys.filter(_ => rng.below(3) == 0))
+  Definition {
+    kind: :bar,
+    series: List.filled_by(1 + rng.below(2), _ => one_of(measures, edit rng)),
+    label: if rng.below(2) == 0 { one_of(data.columns, edit rng) } else { none },
+    rows: [Selection.all, :only(listed), :except(listed)][rng.below(3)],
+    highlights: List.filled_by(rng.below(3), _ => if rng.below(2) == 0 {
+      Highlight.row(one_of(keys, edit rng))
+    } else {
+      Highlight.column(one_of(measures, edit rng))
+    }),
+    annotations: List.filled_by(rng.below(4), at => Annotation {
+      row: one_of(keys, edit rng),
+      column: one_of(measures, edit rng),
+      text: "Note {at}: \{value}, yes \{value}",
+    }),
+    claims: List.filled_by(rng.below(3), _ => Claim {
+      row: one_of(keys, edit rng),
+      column: one_of(measures, edit rng),
+      relation: :highest,
+    }),
+  }
+}
+
+// The keys of the rows that the chart shows, in the table's order.
+pub fn Sample.shown_by(self, chart: Definition) -> List<Text> {
+  match chart.rows {
+    :all => @keys()
+    :only(listed) => @keys().filter(key => listed.has(key))
+    :except(listed) => @keys().filter(key => not listed.has(key))
+  }
 }

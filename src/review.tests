@@ -1,0 +1,75 @@
+import random
+import server/row_ids { Id }
+import ./access { Charts }
+import ./matching { Corrections }
+import ./samples { Sample, spelled_in }
+
+fn examined(chart: Definition, before: Sample, after: Sample, fixes: Corrections) -> Finding {
+  stored = Chart {
+    id: Id<Charts>(7),
+    title: "Out of work",
+    table_id: 1,
+    is_published: true,
+    revision: 2,
+    definition: json.AsText(chart),
+  }
+
+  (from, to) = (before.grid(), after.grid())
+  examine(stored, from, to, matching.between(from, to, fixes))
+}
+
+// The cells under notes and claims whose text differs, each once.
+fn plain_changes(chart: Definition, before: Sample, after: Sample) -> List<ChangedValue> {
+  var changes = List<ChangedValue>()
+  for old_row in before.keys() {
+    for old_column in before.columns {
+      is_cited = chart.annotations.any(note => note.row == old_row and note.column == old_column)
+        or chart.claims.any(said => said.row == old_row and said.column == old_column)
+      row = spelled_in(after.keys(), old_row) else continue
+      column = spelled_in(after.columns, old_column) else continue
+      (was, now) = (before.cell(old_row, old_column), after.cell(row, column))
+      if is_cited and was != now {
+        changes.push(ChangedValue { row, column, before: was, after: now })
+      }
+    }
+  }
+
+  changes
+}
+
+test "the review's counts and changed values are what a reader of both tables would find" (
+  seed: u64,
+) {
+  // With only two different values, no column is matched by its values.
+  values: List<Text> = ["1", "1.0", "2", ""]
+  var rng = random.new(seed)
+  for _ in 0..100 {
+    before = samples.first_table(["Rate", "Count", "Total"], values, edit rng)
+    after = samples.revision_of(before, ["Rate", "COUNT", "Share"], values, edit rng)
+    chart = samples.chart_on(before, edit rng)
+    found = examined(chart, before, after, Corrections {})
+
+    (was, now) = (before.shown_by(chart), after.shown_by(found.definition))
+    expect found.rows_lost == was.count(key => spelled_in(now, key) is none)
+    expect found.rows_gained == now.count(key => spelled_in(was, key) is none)
+
+    changes = plain_changes(chart, before, after)
+    expect found.changed_values.size == changes.size
+    expect Set.of(found.changed_values) == Set.of(changes)
+  }
+}
+
+test "a row that's matched by hand is neither lost nor gained, and its change is shown" {
+  before = Sample { columns: ["Area", "Rate"], rows: [["East", "5"], ["West", "4"]] }
+  after = Sample { columns: ["Area", "Share"], rows: [["Wales", "4"], ["Eastern", "6"]] }
+  chart = json.decode<Definition>(
+    `{"kind":"bar","series":["Rate"],"claims":[{"row":"East","column":"Rate","is":"highest"}]}`
+  )
+  fixes = json.decode<Corrections>(`{"rows":{"East":"Eastern"},"columns":{"Rate":"Share"}}`)
+
+  found = examined(chart, before, after, fixes)
+  expect found.status is :safe and found.rows_lost == 1 and found.rows_gained == 1
+  expect found.renamed_rows == [Rename { from: "East", to: "Eastern", by: :hand }]
+  expect found.changed_values
+    == [ChangedValue { row: "Eastern", column: "Share", before: "5", after: "6" }]
+}
