@@ -32,6 +32,17 @@ data DrawnRow {
 data Note { column: Text, text: Text }
 
 fn draw(caller: SignedIn<Text>, edit tx: Tx, id: Int) -> Drawing {
+  // A chart is drawn from the table that it's on, whatever has been uploaded since.
+  claim before draw_rows(drawn, _, data) {
+    any charts.find(_, _, found_id) returned found {
+      found_id == id
+        and identical(drawn, found.definition.value)
+        and any uploads.load(_, _, _) returned own {
+          own.id == found.table_id and identical(data, own.grid)
+        }
+    }
+  }
+
   stored = charts.find(caller, edit tx, id)
   on = uploads.load(caller, edit tx, stored.table_id)
   chart = stored.definition.value
@@ -49,6 +60,14 @@ fn draw(caller: SignedIn<Text>, edit tx: Tx, id: Int) -> Drawing {
 }
 
 fn draw_rows(chart: Definition, columns: [Text], data: Grid) -> List<DrawnRow> {
+  claim every key, _ in data.rows {
+    chart.rows.has(key) == any row in result { row.key == key }
+  }
+
+  claim every row in result { has_own_values(row, columns, data) }
+  claim every row in result { row.is_highlighted == chart.highlights.has(:row(row.key)) }
+  claim every row in result { has_own_notes(row, chart, data) }
+
   positions = columns.map(column => position_of(column, data))
   label_at = chart.label.map(column => position_of(column, data))
   highlights = Set.of(chart.highlights)
@@ -80,4 +99,28 @@ fn fill_in(note: Annotation, cells: [Cell], data: Grid) -> Note {
 
 fn position_of(column: Str, data: Grid) -> Int {
   data.columns.find(column) else panic("a chart fits its table")
+}
+
+// ## What a drawing has to show
+
+// Each value is the row's own cell in that series, or a gap if that's blank.
+spec fn has_own_values(row: DrawnRow, columns: [Text], data: Grid) -> Bool {
+  row.values.size == columns.size and every at, column in columns {
+    data.cell(row.key, column) is some(cell)
+      and if cell.value is :blank {
+        row.values[at] is none
+      } else {
+        row.values[at] == some(cell.text)
+      }
+  }
+}
+
+// The row has the notes that name its key, in order, and no others.
+spec fn has_own_notes(row: DrawnRow, chart: Definition, data: Grid) -> Bool {
+  own = chart.annotations.filter(note => note.row == row.key)
+  row.notes.size == own.size and every at, note in own {
+    row.notes[at].column == note.column
+      and data.cell(row.key, note.column) is some(cell)
+      and row.notes[at].text == note.text.replace(`{value}`, cell.text)
+  }
 }

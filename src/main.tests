@@ -375,6 +375,18 @@ test "a drawing has the chart's rows, labels and gaps" {
   })
 }
 
+test "a series that's named twice is drawn once" {
+  with_january(ann => {
+    chart = `{"kind":"map","series":["Rate","Claimants","Rate"],"rows":{"only":["West"]}}`
+    expect add_draft(ann, chart).status() == 201
+    drawn = ann.get("/charts/1/drawing")
+    expect drawn.text_at("title") == "Out of work" and drawn.text_at("kind") == "map"
+    expect drawn.json_at("series")
+      == `[{"column":"Rate","is_highlighted":false},{"column":"Claimants","is_highlighted":false}]`
+    expect drawn.json_at("rows.0.values") == `["4.4","19500"]`
+  })
+}
+
 // ## Row numbers
 
 const numbered: Str = ",Region,Rate\n0,North,7.1\n1,South,4.0\n2,East,5.2"
