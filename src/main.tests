@@ -1,10 +1,9 @@
 // These tests run the real server beside an empty database, on a simulated network and clock.
 import error
 import json
-import keys { FakeKeys }
 import random
 import tasks
-import server/db { Schema }
+import server/db
 import server/scenarios { Reply, TestClient, anonymous, as_user }
 import server/test_db
 import ./desk {

@@ -1,0 +1,224 @@
+// Runs random requests on the server and on a plain model of NOTES.md, and compares them after
+// each. A proof can't see which rows a statement reads or writes, so this is what checks the SQL.
+import json
+import keys
+import random { Rng }
+import server/scenarios { TestClient }
+import ./desk { chart_body, editor, with_dataset }
+import ./samples { one_of, some_of }
+
+with scenarios, Keys, keys.KeyChecks = desk.test_keys()
+
+const regions: List<Text> = ["North", "South", "East"]
+
+// It has one column of figures. They have two values at most, so only a correction can rename it.
+data Table { dataset: Int, column: Text, rates: Map<Text, Int>, renamed_to: Text? = none }
+
+// It plots its table's column, has a note on one region, and claims that North is the highest.
+data Chart { table_id: Int, noted: Text, revision: Int = 1, is_published: Bool = false }
+
+// Both Maps are by id, oldest first.
+data Desk { tables: Map<Int, Table> = Map(), charts: Map<Int, Chart> = Map() }
+
+fn Table.can_hold(self, noted: Str) -> Bool {
+  north = @rates.get("North") else return false
+  @rates.has(noted) and @rates.all((region, rate) => region == "North" or rate < north)
+}
+
+fn Desk.newest_beside(self, table_id: Int) -> Int {
+  dataset = @tables[table_id].dataset
+  @tables.keys().last_where(id => @tables[id].dataset == dataset) else table_id
+}
+
+fn Desk.is_safe(self, chart: Chart) -> Bool {
+  (older, newest) = (@tables[chart.table_id], @tables[@newest_beside(chart.table_id)])
+  (older.renamed_to else older.column) == newest.column and newest.can_hold(chart.noted)
+}
+
+const template: Str = `
+  {"kind":"bar","series":["COLUMN"],"claims":[{"row":"North","column":"COLUMN","is":"highest"}],
+  "annotations":[{"row":"NOTED","column":"COLUMN","text":"{value}"}]}
+  `
+
+fn definition(column: Str, noted: Str) -> Text {
+  template.replace("COLUMN", column).replace("NOTED", noted)
+}
+
+fn any_of(ids: [Int], edit rng: Rng) -> Int { ids[rng.below(ids.size)] }
+
+// ## Steps
+// Each sends one request, checks its status against the model's, and returns that.
+
+type TableStep = upload | correct | delete | add_chart
+type ChartStep = rewrite | publish | unpublish | update | delete
+
+// Updates are the most common, since most of them are refused.
+const chart_steps: List<ChartStep> = ChartStep.all + [:publish, :update, :update, :update, :update]
+
+fn Desk.upload(edit self, client: TestClient, edit rng: Rng) -> Int {
+  var rates = Map<Text, Int>()
+  for region in some_of(regions, 8, edit rng) {
+    rates[region] = if (region == "North") == (rng.below(8) > 0) { 9 } else { 4 }
+  }
+
+  (dataset, column) = (any_of([1, 1, 2], edit rng), one_of(["Rate", "Rate", "Share"], edit rng))
+  file = (["Region,{column}"] + rates.map((region, rate) => "{region},{rate}")).join("\n")
+  reply = client.post("/datasets/{dataset}/tables", file, :text)
+  @tables[reply.int_at("id")] = Table { dataset, column, rates }
+  201
+}
+
+fn Desk.use_table(edit self, step: TableStep, client: TestClient, edit rng: Rng) -> Int {
+  if @tables.is_empty() { return @upload(client, edit rng) }
+  id = any_of(@tables.keys(), edit rng)
+  match step {
+    :upload => @upload(client, edit rng)
+    :correct => {
+      to = @tables[@newest_beside(id)].column
+      fixes = json.object().object("columns", json.object().put(@tables[id].column, to)).finish()
+      status = client.put("/tables/{id}/corrections", fixes).status()
+      expect status == if @newest_beside(id) == id { 409 } else { 204 }
+      if status == 204 {
+        @tables[id].renamed_to = to
+        for _, edit chart in @charts {
+          if chart.table_id == id { chart.revision += 1 }
+        }
+      }
+
+      status
+    }
+    :delete => {
+      status = client.delete("/tables/{id}").status()
+      expect status == if @charts.any((_, chart) => chart.table_id == id) { 409 } else { 204 }
+      if status == 204 { @tables.retain((other, _) => other != id) }
+      status
+    }
+    :add_chart => {
+      noted = one_of(regions, edit rng)
+      reply = client.post("/charts", chart_body(definition(@tables[id].column, noted), id))
+      expect reply.status() == if @tables[id].can_hold(noted) { 201 } else { 409 }
+      if reply.status() == 201 { @charts[reply.int_at("id")] = Chart { table_id: id, noted } }
+      reply.status()
+    }
+  }
+}
+
+fn Desk.change_chart(edit self, step: ChartStep, reporter: TestClient, edit rng: Rng) -> Int {
+  id = any_of(@charts.keys(), edit rng)
+  var chart = @charts[id]
+  is_editor = rng.below(2) > 0
+  client = if is_editor { editor() } else { reporter }
+  seen = if rng.below(6) == 0 { chart.revision - 1 } else { chart.revision }
+  newest = @newest_beside(chart.table_id)
+  onto = if rng.below(4) == 0 { any_of(@tables.keys(), edit rng) } else { newest }
+
+  var is_allowed = is_editor or not chart.is_published, is_valid = seen == chart.revision
+  reply = match step {
+    :rewrite => {
+      chart.noted = one_of(regions, edit rng)
+      chart.table_id = onto
+      is_valid = is_valid and @tables[onto].can_hold(chart.noted)
+      body = chart_body(definition(@tables[onto].column, chart.noted), onto, revision: seen)
+      client.put("/charts/{id}", body)
+    }
+    :publish | :unpublish => {
+      is_allowed = is_editor
+      chart.is_published = step is :publish
+      client.post("/charts/{id}/{step.name}", json.object().put("revision", seen).finish())
+    }
+    :update => {
+      is_valid = is_valid and onto == newest and chart.table_id != newest and @is_safe(chart)
+      chart.table_id = onto
+      desk.update(client, id, revision: seen, table_id: onto)
+    }
+    :delete => {
+      is_valid = true
+      client.delete("/charts/{id}")
+    }
+  }
+
+  success = if step is :delete { 204 } else { 200 }
+  expect reply.status() == if not is_allowed { 403 } else if is_valid { success } else { 409 }
+  chart.revision += 1
+  if reply.status() == 200 { @charts[id] = chart }
+  if reply.status() == 204 { @charts.retain((other, _) => other != id) }
+  reply.status()
+}
+
+// ## Comparing
+
+fn Desk.expect_same_charts(self) {
+  listed = editor().get("/charts")
+  expect listed.int_at("items.size") == @charts.size
+  for at, id in @charts.keys() {
+    chart = @charts[id]
+    expect listed.int_at("items.{at}.id") == id
+    expect listed.int_at("items.{at}.revision") == chart.revision
+    expect listed.json_at("items.{at}.is_published") == "{chart.is_published}"
+
+    drawn = editor().get("/charts/{id}/drawing")
+    rates = @tables[chart.table_id].rates
+    expect drawn.int_at("table_id") == chart.table_id and drawn.int_at("rows.size") == rates.size
+    for place, region in rates.keys() {
+      expect drawn.text_at("rows.{place}.key") == region
+      expect drawn.int_at("rows.{place}.notes.size") == if region == chart.noted { 1 } else { 0 }
+      if region == chart.noted {
+        expect drawn.text_at("rows.{place}.notes.0.text") == "{rates[region]}"
+      }
+    }
+  }
+}
+
+fn Desk.expect_same_review(self, dataset: Int) {
+  behind = @charts.keys().filter(id => {
+    on = @charts[id].table_id
+    @tables[on].dataset == dataset and @newest_beside(on) != on
+  })
+
+  found = editor().get("/datasets/{dataset}/review")
+  expect found.int_at("items.size") == behind.size
+  for at, id in behind.sorted_by(id => @charts[id].table_id) {
+    chart = @charts[id]
+    expect found.int_at("table_id") == @newest_beside(chart.table_id)
+    expect found.int_at("items.{at}.id") == id
+    expect found.int_at("items.{at}.on_table_id") == chart.table_id
+    expect found.int_at("items.{at}.revision") == chart.revision
+    expect found.json_at("items.{at}.is_published") == "{chart.is_published}"
+    expect (found.text_at("items.{at}.status") == "safe") == @is_safe(chart)
+  }
+}
+
+// Adds each step and its status to `outcomes`.
+fn compare_with_model(seed: u64, edit outcomes: Set<Text>) {
+  var rng = random.new(seed), model = Desk {}
+  with_dataset(ann => {
+    expect ann.post("/datasets", `{"name":"Rents"}`).int_at("id") == 2
+    for _ in 0..150 {
+      if model.charts.is_empty() or rng.below(5) < 2 {
+        step = TableStep.all[rng.below(TableStep.all.size)]
+        outcomes.add("table {step.name} {model.use_table(step, ann, edit rng)}")
+      } else {
+        step = chart_steps[rng.below(chart_steps.size)]
+        outcomes.add("chart {step.name} {model.change_chart(step, ann, edit rng)}")
+      }
+
+      model.expect_same_charts()
+      for dataset in 1..=2 { model.expect_same_review(dataset) }
+    }
+  })
+}
+
+test "the server agrees with a plain model of its tables and charts" {
+  set_time_limit(5m)
+  var outcomes = Set<Text>()
+  for seed in 1..=4 { compare_with_model(u64(seed), edit outcomes) }
+
+  // Runs in which a step always worked, or never did, would show little.
+  for step in ["rewrite", "publish", "unpublish", "update"] {
+    for status in [200, 403, 409] { expect outcomes.has("chart {step} {status}") }
+  }
+
+  for step in ["correct", "delete"] {
+    for status in [204, 409] { expect outcomes.has("table {step} {status}") }
+  }
+}
