@@ -3,7 +3,7 @@ import error
 import json
 import random
 import tasks
-import server/db
+import server/db { Schema }
 import server/scenarios { Reply, TestClient, anonymous, as_user }
 import server/test_db
 import ./desk {
@@ -13,7 +13,19 @@ import ./desk {
 
 with scenarios, Keys, KeyChecks = desk.test_keys()
 
+// Sends the requests together. The test is run again for other orders of the server's tasks.
+fn at_once(count: Size, send: concurrent fn(Int) -> Int) -> List<Int> {
+  simulate(only: [], () => tasks.map_index(count, i => send(i)))
+}
+
 // ## Accounts
+
+test "the server won't start with an admin's token that could be guessed"
+    with Keys, KeyChecks = desk.test_keys(admin: "fifteen bytes..") {
+  test_db.run(main, database.Migrations.steps, autostart: false, scene: () => {
+    expect scenarios.run_command("").stderr.contains("it's under 16 bytes")
+  })
+}
 
 test "only editors hand out tokens, and a new token ends the last one" {
   with_server(() => {
@@ -138,7 +150,7 @@ test "a chart can't change without a new revision, even by plain SQL" {
 test "an edit that races with publishing never goes out unseen" {
   with_january(ann => {
     _ = add_draft(ann)
-    statuses = tasks.map_index(2, i => {
+    statuses = at_once(2, i => {
       if i == 0 {
         return editor().post("/charts/1/publish", `{"revision":1}`).status()
       }
@@ -165,7 +177,7 @@ test "a table can't be deleted while a chart uses it, even by plain SQL" {
 
 test "when a table is deleted as a chart is put on it, only one of those happens" {
   with_january(ann => {
-    statuses = tasks.map_index(2, i => {
+    statuses = at_once(2, i => {
       if i == 0 { add_draft(ann).status() } else { editor().delete("/tables/1").status() }
     })
 
@@ -255,12 +267,25 @@ test "two updates and a deletion at once leave the chart on a table that exists"
   with_january(ann => {
     add_published()
     _ = upload(ann, february)
-    statuses = tasks.map_index(3, i => {
+    statuses = at_once(3, i => {
       if i < 2 { update(editor(), 1).status() } else { ann.delete("/tables/2").status() }
     })
 
     expect statuses == [200, 409, 409] or statuses == [409, 200, 409] or statuses == [409, 409, 204]
     expect table_under(1) == if statuses[2] == 204 { 1 } else { 2 }
+  })
+}
+
+test "an upload that races with an update never puts unseen figures under the chart" {
+  with_january(ann => {
+    add_published()
+    _ = upload(ann, february)
+    statuses = at_once(2, i => {
+      if i == 0 { return update(editor(), 1).status() }
+      upload(ann, february.replace("7.4", "9.9")).status()
+    })
+
+    expect statuses[1] == 201 and (statuses[0], table_under(1)) is (200, 2) | (409, 1)
   })
 }
 
@@ -311,7 +336,7 @@ test "a correction that races with an update never changes what the editor appro
   with_january(ann => {
     add_published()
     _ = upload(ann, "Region,Rate,Share\nNorth,7,9\nEast,5,1")
-    statuses = tasks.map_index(2, i => {
+    statuses = at_once(2, i => {
       if i == 0 { return update(editor(), 1).status() }
       ann.put("/tables/1/corrections", `{"columns":{"Rate":"Share"}}`).status()
     })
