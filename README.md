@@ -67,16 +67,37 @@ A column counts the rows if, in a table of n rows, its cells are exactly 1 to n,
 The rule has a limit: numbers with gaps, and a key that the reporter names, are taken at their word. So is the last key's name, whoever chose it, and a stored table keeps its key. If such a key is really a position or a rank, a note follows the number and not the region.
 
 ## How sure it is
-**Proved**
+The proofs cover calls that return. They know which functions are called, and with what, but not which rows a SQL statement reads or writes.
+
+**Proved, of matching**
 - A note whose row's key is in both tables stays on that key, whatever the order of the rows and whatever corrections were made.
-- A row is only matched to the same key, to a respelling of it or by a correction, and two rows or columns never become one.
+- A row is only matched to the same key, to a respelling of it or by a correction, and two rows or columns never become one. Every match is to something that the new table has.
+- A corrected column goes where the reporter said, or stays unmatched. Any other column whose exact name is still there keeps it, unless a correction points to that name.
 - A move loses and rewords nothing, and each reference goes to its match.
-- The review calls a chart safe exactly when every reference has a match, every claim is true on the new table, and it can be drawn. An update only saves such a move.
+- `only` shows just the rows that it lists, and `except` all the others. If every reference has a match, a move neither hides nor reveals a matched row, and shows a new row unless the chart uses `only`.
+
+**Proved, of the review and the update**
+- The review judges each chart from its own table, with that table's corrections, to the one that was loaded as the dataset's newest. It calls a chart safe exactly when every reference has a match, every claim is true on the new table, and it can be drawn.
+- An update only saves that same safe move of that chart, with its title, onto the table that the move was checked against. That's the one that was loaded as the newest, and the one that the caller named.
+- `rows_lost` counts the rows that the chart shows and that have no match, and `rows_gained` those that it would show and that are nothing's match. The renames are just those of the rows and columns that it names. `changed_values` has every matched cell under a note or a claim whose text has changed.
 - Claims are judged by exact arithmetic, and two rows that a chart shows are never both highest, or both lowest.
 - A definition is only saved with a table that has every row and column that it names, and on which its claims are true.
 
+**Proved, of who changes a chart**
+- A chart is only rewritten, updated or deleted after it has been read and found to be a draft, or the caller to be an editor. A rewrite saves what was sent.
+- It's only rewritten, updated, published or unpublished after its revision has been found to be the one that the caller sent. Deleting takes no revision.
+- A correction always goes on to the statement that raises the revisions of its table's charts.
+- The compiler lets no other code write to a chart, apart from adding a draft, and src/access.stet itself.
+
+**Proved, of the drawing:** its rows are made from the chart's own table, and are just those that the chart shows. Each has its own cells as values, a gap for a blank, a highlight only if it's named in one, and exactly the notes that name its key, with its own cell for `{value}`.
+
 **Checked on every upload,** with a proof that no way of finding the key skips the check: a column that counts the rows is only part of the key if `?key=` names it, or it has the name of one of the last table's key columns.
 
-**Kept by the database,** and tested: a table can't be deleted while a chart uses it.
+**Kept by the database,** and tested: a table can't be deleted while a chart uses it, and a chart can't change unless its revision rises.
 
-**Only tested:** reading CSV and numbers, what counts as a respelling, which column is matched with which, finding a renamed key, which columns count the rows or have the last key's name, that other uploads are accepted, which rows `only` and `except` show, that each route loads and saves the right chart and tables, roles and revisions, requests that race, and the drawing. Nothing checks the words of a title or a note, so state what they rely on as a claim.
+**Only tested**
+- *On every route, including new ones:* that a token is needed, which writes a reporter is refused, and that the others leave published charts alone. A new route that writes fails the tests until src/access.tests lists it.
+- *Against plain models, on random cases:* matching a column by a respelling or by its values, finding a revision's key, that `changed_values` has nothing extra, and a drawing's labels and order. The whole server is compared with one too, which checks that the SQL loads and saves the right charts and tables, that the review lists the right charts, and that valid requests are accepted.
+- *By examples and generated inputs:* reading CSV and numbers, what counts as a respelling, which columns count the rows or have the last key's name, that other uploads are accepted, which `problems` are listed, a drawing's list of series, and requests that race. So is that tokens aren't stored or logged, and that a refusal doesn't log the data that it quotes.
+
+Nothing checks the words of a title or a note, so state what they rely on as a claim.
