@@ -106,6 +106,15 @@ pub fn between(before: Grid, after: Grid, corrections: Corrections) -> Matching 
     if before.rows.has(key) and after.rows.has(key) { result.rows.target(key) == some(key) }
   }
 
+  // No row is matched by its position or its values.
+  claim every key, found in result.rows.matches {
+    if found.to != key and corrections.rows.get(key) != some(found.to) {
+      if grid.fold(key) returns was {
+        if grid.fold(found.to) returns now { was == now }
+      }
+    }
+  }
+
   // A match is between something that the old table has and something that the new one has.
   claim result.rows.links(before.rows.keys(), after.rows.keys())
   claim result.columns.links(before.columns, after.columns)
