@@ -552,3 +552,20 @@ test "a note never changes region, however a revision numbers its rows" (
     expect noted_labels() == [stored.text_at("rows.0.cells.1")]
   })
 }
+
+// ## Keys
+
+test "a note stays on its route when a revision names the key's columns in another order" {
+  with_dataset(ann => {
+    _ = upload(ann, "From,To,Trips\nLeeds,Hull,90\nHull,Leeds,40", "?key=From&key=To")
+    add_published(`
+      {"kind":"bar","series":["Trips"],
+      "annotations":[{"row":"Leeds / Hull","column":"Trips","text":"{value} to Hull"}]}
+      `)
+    _ = upload(ann, "To,From,Trips\nHull,Leeds,91\nLeeds,Hull,40", "?key=To&key=From")
+    expect update(editor(), 1).status() == 200
+    drawn = ann.get("/charts/1/drawing")
+    expect drawn.text_at("rows.0.key") == "Leeds / Hull"
+    expect drawn.text_at("rows.0.notes.0.text") == "91 to Hull"
+  })
+}
