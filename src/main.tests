@@ -569,3 +569,42 @@ test "a note stays on its route when a revision names the key's columns in anoth
     expect drawn.text_at("rows.0.notes.0.text") == "91 to Hull"
   })
 }
+
+// Every route between three towns, with its own number of trips. The rows and columns are shuffled.
+fn routes_file(from: Str, to: Str, edit rng: random.Rng) -> Text {
+  var rows = List<List<Text>>(), order: List<Int> = [0, 1, 2, 3]
+  for start in 1..=3 {
+    for end in 1..=3 {
+      rows.push(["Town {start}", "Town {end}", "r{start}{end}", "{start}{end}"])
+    }
+  }
+
+  rng.shuffle(edit rows)
+  rng.shuffle(edit order)
+  rows.insert(0, [from, to, "Code", "Trips"])
+  rows.map(cells => order.map(at => copy cells[at]).join(",")).join("\n")
+}
+
+test "a note never changes route, whatever order each revision's key is named in" (seed: u64) {
+  var rng = random.new(seed)
+  with_dataset(ann => {
+    _ = upload(ann, routes_file("From", "To", edit rng), "?key=From&key=To")
+    add_published(`
+      {"kind":"bar","series":["Trips"],
+      "annotations":[{"row":"Town 1 / Town 2","column":"Trips","text":"{value}"}],
+      "rows":{"only":["Town 1 / Town 2"]}}
+      `)
+
+    // A revision may rename one of the two columns, or follow a table that has another key.
+    for _ in 0..3 {
+      (from, to) = [("From", "To"), ("FROM", "to"), ("Origin", "To"), ("From", "End")][rng.below(4)]
+      file = routes_file(from, to, edit rng)
+      if rng.below(3) == 0 { expect upload(ann, file, "?key=Code").status() == 201 }
+      query = if rng.below(2) == 0 { "?key={from}&key={to}" } else { "?key={to}&key={from}" }
+      newest = upload(ann, file, query).int_at("id")
+      revision = ann.get("/charts/1").int_at("revision")
+      expect update(editor(), 1, revision, newest).status() == 200
+      expect ann.get("/charts/1/drawing").text_at("rows.0.notes.0.text") == "12"
+    }
+  })
+}
