@@ -139,3 +139,21 @@ fn holder_of(name: Str, previous: Grid, sheet: Sheet) -> Text? {
 
   if holders.size == 1 { holders.pop() } else { none }
 }
+
+// A row's key is its cells in order, so "Leeds / Hull" is another route if the columns change
+// places. This gives each chosen column the place that it had in the earlier key that's most like
+// this one, and fills the other places in the order given. `earlier` has the newest key first.
+pub fn in_earlier_order(chosen: [Text], earlier: [List<Text>]) -> List<Text> {
+  claim every name in result { chosen.has(name) }
+
+  folded = chosen.map(name => grid.fold(name))
+  alike =
+    earlier.filter(key => key.size == chosen.size).map(key => key.map(name => grid.fold(name)))
+  closest = alike.max_by(key => key.count(name => folded.has(name))) else return copy chosen
+
+  kept = folded.map(name => closest.find(name))
+  var free = List.filled_by(chosen.size, at => at).filter(at => not kept.has(at))
+  var places = Map<Text, Int>()
+  for at, name in chosen { places[name] = kept[at] else free.remove(0) }
+  chosen.sorted_by(name => places[name])
+}

@@ -38,3 +38,18 @@ test "a key is found as the model says, whether it has one column or two" (seed:
 
   expect found_by_values > 0 and unclear > 0
 }
+
+test "a chosen key's columns keep their earlier places, and new ones fill the rest in order" {
+  expect in_earlier_order(["To", "From"], []) == ["To", "From"]
+  expect in_earlier_order(["To", "From"], [["From", "To", "Year"]]) == ["To", "From"]
+  expect in_earlier_order(["A", "B", "year"], [["Year", "From", "To"]]) == ["year", "A", "B"]
+  expect in_earlier_order(["To", "From"], [["To", "Year"], ["From", "To"]]) == ["From", "To"]
+  expect in_earlier_order(["To", "From"], [["From", "To"], ["To", "From"]]) == ["From", "To"]
+}
+
+test "ordering a key loses no column, even one that's named twice" (seed: u64) {
+  names: List<Text> = ["From", "from", "To", "Year", ""]
+  var rng = random.new(seed)
+  keys = List.filled_by(4, _ => List.filled_by(rng.below(4), _ => one_of(names, edit rng)))
+  expect in_earlier_order(keys[0], keys[1..]).sorted() == keys[0].sorted()
+}

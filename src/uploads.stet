@@ -100,7 +100,8 @@ fn upload(
   datasets.check_exists(caller, edit tx, id)
   text = file.bytes.utf8() else fail unreadable("The file isn't in UTF-8.")
   previous = load_newest(caller, edit tx, id)
-  contents = read_upload(text, choice.key, previous) catch grid.Unreadable(e) {
+  chosen_key = renames.in_earlier_order(choice.key, earlier_keys(caller, edit tx, id))
+  contents = read_upload(text, chosen_key, previous) catch grid.Unreadable(e) {
     fail unreadable(e.reason)
   }
 
@@ -109,6 +110,17 @@ fn upload(
     values ({id}, {contents.columns}::text[], {contents.key_columns}::text[], {contents.rows.size}, {text})
     returning id, dataset_id, columns, key_columns, row_count, uploaded_at
     """)))
+}
+
+data StoredKey is Row { key_columns: List<Text> }
+
+// The different keys that the dataset's tables have, newest first.
+fn earlier_keys(caller: SignedIn<Text>, edit tx: Tx, dataset_id: Int) -> List<List<Text>> {
+  stored = tx.all<StoredKey>("""
+    select key_columns from {access.data_tables(caller)} where dataset_id = {dataset_id}
+    group by key_columns order by max(id) desc
+    """)
+  stored.map(key => key.key_columns)
 }
 
 fn read_upload(text: Str, chosen_key: [Text], previous: Table?) -> Grid {
