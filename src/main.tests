@@ -608,3 +608,12 @@ test "a note never changes route, whatever order each revision's key is named in
     }
   })
 }
+
+test "a revision whose key is reworded isn't keyed by another column that has the old keys" {
+  with_dataset(ann => {
+    _ = upload(ann, "Team,Opponent,Goals\nLeeds,Hull,3\nHull,Leeds,0")
+    refused = upload(ann, "Club,Opponent,Goals\nLeeds United,Hull,3\nHull City,Leeds,0")
+    expect refused.status() == 400 and refused.text_at("reason").contains("?key=")
+    expect table_count() == 1
+  })
+}
