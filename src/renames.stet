@@ -109,6 +109,13 @@ pub fn find_key(previous: Grid, sheet: Sheet) -> List<Text>? {
     }
   }
 
+  // None of the last table's other columns is taken for it.
+  claim if result is some(key) {
+    every at, name in previous.key_columns {
+      if previous.columns.has(key[at]) { grid.fold(key[at]) == grid.fold(name) }
+    }
+  }
+
   var found = List<Text>()
   for done, name in previous.key_columns {
     invariant found.size == done and every at, earlier in previous.key_columns[..done] {

@@ -53,3 +53,33 @@ test "ordering a key loses no column, even one that's named twice" (seed: u64) {
   keys = List.filled_by(4, _ => List.filled_by(rng.below(4), _ => one_of(names, edit rng)))
   expect in_earlier_order(keys[0], keys[1..]).sorted() == keys[0].sorted()
 }
+
+// Each team's row names another, which may or may not have a row of its own.
+test "a revision is keyed by its teams or refused, and never by their opponents" (seed: u64) {
+  teams: List<Text> = ["a", "b", "c", "d", "e", "f"]
+  var rng = random.new(seed), accepted = 0
+  for _ in 0..200 {
+    (own, other) = (some_of(teams, 2, edit rng), one_of(["Opponent", "Versus"], edit rng))
+    before = Sample {
+      columns: ["Team", "Opponent"],
+      rows: own.map(team => [team, one_of(teams, edit rng)]),
+    }
+
+    // The teams may be reworded. If Opponent is renamed, only its values show what it is.
+    suffix = one_of(["", " United"], edit rng)
+    after = Sample {
+      columns: [other, "Club"],
+      rows: before.rows.map(cells => [
+        if other == "Versus" { cells[1] } else { one_of(teams, edit rng) },
+        cells[0] + suffix,
+      ]),
+    }
+
+    if find_key(before.grid(), grid.read_sheet(after.csv())) is some(key) {
+      expect key == ["Club"]
+      accepted += 1
+    }
+  }
+
+  expect accepted > 0
+}
