@@ -120,7 +120,9 @@ pub fn find_key(previous: Grid, sheet: Sheet) -> List<Text>? {
   for done, name in previous.key_columns {
     invariant found.size == done and every at, earlier in previous.key_columns[..done] {
       sheet.columns.has(found[at])
-        and if sheet.columns.has(earlier) { grid.fold(found[at]) == grid.fold(earlier) }
+        and if sheet.columns.has(earlier) or previous.columns.has(found[at]) {
+          grid.fold(found[at]) == grid.fold(earlier)
+        }
     }
 
     same_name = sheet.columns.first_where(column => grid.fold(column) == grid.fold(name))
@@ -133,18 +135,32 @@ pub fn find_key(previous: Grid, sheet: Sheet) -> List<Text>? {
 }
 
 // The only column of the sheet that has most of the values of the previous table's column `name`.
+// Opponent has the same values as Team, so this is none if that column may be another old one: if
+// it has one's name, or one had those values too.
 fn holder_of(name: Str, previous: Grid, sheet: Sheet) -> Text? {
-  claim if result is some(column) { sheet.columns.has(column) }
+  claim if result is some(column) {
+    sheet.columns.has(column) and not previous.columns.has(column)
+  }
 
   old_at = previous.columns.find(name) else panic("a key column is one of the columns")
   old_values = Set.of(previous.rows.map((_, cells) => grid.fold(cells[old_at].text)))
+  for at in 0..previous.columns.size {
+    values = Set.of(previous.rows.map((_, cells) => grid.fold(cells[at].text)))
+    if at != old_at and has_most(values, old_values) { return none }
+  }
+
   var holders = List<Text>()
   for at, column in sheet.columns {
     values = Set.of(sheet.lines.map(line => grid.fold(line.cells[at])))
-    if 2 * values.count(value => old_values.has(value)) > old_values.size { holders.push(column) }
+    if has_most(values, old_values) { holders.push(column) }
   }
 
-  if holders.size == 1 { holders.pop() } else { none }
+  [holder] = holders else return none
+  if previous.columns.any(column => grid.fold(column) == grid.fold(holder)) { none } else { holder }
+}
+
+fn has_most(values: Set<Text>, wanted: Set<Text>) -> Bool {
+  2 * wanted.count(value => values.has(value)) > wanted.size
 }
 
 // A row's key is its cells in order, so "Leeds / Hull" is another route if the columns change

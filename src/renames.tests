@@ -1,17 +1,23 @@
 import random
 import ./samples { Sample, one_of, some_of, spelled_in }
 
-// The column that has the key column's name, or else the only one that has most of its values.
+// The table's columns that have more than half of those values.
+fn Sample.holders_of(self, wanted: Set<Text>) -> List<Text> {
+  @columns.filter(column => {
+    at = @columns.find(column) else panic("it's one of them")
+    held = @rows.map(cells => cells[at])
+    2 * wanted.count(value => spelled_in(held, value) is not none) > wanted.size
+  })
+}
+
+// The column that has the key column's name, or else a new one, if in each table just one column
+// has most of its values.
 fn plain_key(name: Str, before: Sample, after: Sample) -> Text? {
   if spelled_in(after.columns, name) is some(column) { return column }
   wanted = Set.of(before.keys().map(key => before.cell(key, name)))
-  holders = after.columns.filter(column => {
-    at = after.columns.find(column) else panic("it's one of them")
-    held = after.rows.map(cells => cells[at])
-    2 * wanted.count(value => spelled_in(held, value) is not none) > wanted.size
-  })
-
-  if holders is [only] { only } else { none }
+  [only] = after.holders_of(wanted) else return none
+  is_new = spelled_in(before.columns, only) is none
+  if is_new and before.holders_of(wanted).size == 1 { only } else { none }
 }
 
 test "a key is found as the model says, whether it has one column or two" (seed: u64) {
