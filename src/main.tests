@@ -320,6 +320,26 @@ test "a reporter matches what the service couldn't, and that lasts through later
   })
 }
 
+test "a correction still holds when a later upload respells what it points to" {
+  with_january(ann => {
+    add_published()
+    add_published(`{"kind":"bar","series":["Claimants"]}`)
+
+    // The rates are now under the heading that the counts had.
+    revised = rebased.replace("Share", "Claimants")
+    _ = upload(ann, revised)
+    fixes = corrections.replace("Share", "Claimants")
+    expect ann.put("/tables/1/corrections", fixes).status() == 204
+
+    _ = upload(ann, revised.upper_ascii())
+    expect reviewed().text_at("items.1.status") == "needs_attention"
+    expect ann.put("/tables/1/corrections", fixes).status() == 204
+    updated = update(editor(), 1, revision: 4, table_id: 3)
+    expect updated.text_at("definition.series.0") == "CLAIMANTS"
+    expect updated.text_at("definition.highlights.0.row") == "EASTERN"
+  })
+}
+
 test "a reporter can reject a guess, and an editor's earlier review then lapses" {
   with_january(ann => {
     add_published()
