@@ -187,3 +187,27 @@ test "columns are matched as the model says, in any order of rows and columns" (
 
   expect bases.size == Basis.all.size
 }
+
+fn Pairs.in_capitals(self) -> Map<Text, Match> {
+  Map.of_pairs(
+    @matches.map((from, found) => (copy from, Match { to: found.to.upper_ascii(), by: found.by }))
+  )
+}
+
+test "respelling the new table changes no match, whatever corrections were made" (seed: u64) {
+  names: List<Text> = ["Rate", "Count", "Share", "Total"]
+  var rng = random.new(seed)
+  for _ in 0..100 {
+    before = samples.first_table(names, cells, edit rng)
+    after = samples.revision_of(before, names, cells, edit rng)
+    fixes = Corrections {
+      rows: Map.of(before.keys(), key => (copy key, one_of(after.keys(), edit rng))),
+      columns: random_fixes(before, names, edit rng),
+    }
+
+    found = between(before.grid(), after.grid(), fixes)
+    respelled = between(before.grid(), read(after.csv().upper_ascii()), fixes)
+    expect respelled.rows.matches == found.rows.in_capitals()
+    expect respelled.columns.matches == found.columns.in_capitals()
+  }
+}
