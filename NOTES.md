@@ -25,7 +25,7 @@
 - Names and keys match if they differ only in case, spacing or underscores. A table with two such names or keys is refused.
 - A column whose name is gone is taken for a renamed one if more than half of its rows and of its different values, and at least three values, are unchanged, and neither column has another such match. That goes by the rows that are in both tables and weren't blank, and a value is unchanged if more than half of its rows are. Two names that both have digits, such as two years, only match that way if the digits are the same.
 - A correction can't move a row whose key is still there. A column's correction overrides its name, and that column is then never matched automatically.
-- Corrections carry over to later uploads. Changing them raises the revision of each chart on that table.
+- Corrections carry over to later uploads, even if one respells what they point to. Changing them raises the revision of each chart on that table.
 - An editor who rewrites a chart onto a new table names its rows and columns directly, so corrections don't apply.
 - A number is written plainly, as in -4.5 or 1.2e6, with up to 40 digits on each side of the point. "1,234", "4%" and "<5" are words, which can't be plotted, and which make any claim that compares with them false.
 - An empty cell, NA, n/a, a dash and ".." are blank. Comparisons leave blanks out, and a drawing shows a gap.

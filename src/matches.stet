@@ -5,6 +5,7 @@ import server/db { Tx }
 import server/http { SignedIn }
 import server/verbs { Verbs }
 import ./access
+import ./grid
 import ./matching { Corrections, Matching, Pairs, Rename }
 import ./refusals
 import ./uploads { Table }
@@ -63,9 +64,14 @@ fn correct(caller: SignedIn<Text>, edit tx: Tx, id: Int, corrections: Correction
 
 fn without_effect(corrections: Corrections, older: Table, matches: Matching) -> Corrections {
   var ignored = copy corrections
-  ignored.rows.retain((from, to) => matches.rows.target(from) != some(to))
+  ignored.rows.retain((from, to) => not leads_to(matches.rows, from, to))
   ignored.columns.retain(
-    (from, to) => not older.grid.columns.has(from) or matches.columns.target(from) != to
+    (from, to) => not older.grid.columns.has(from) or not leads_to(matches.columns, from, to)
   )
   ignored
+}
+
+// None stands for no match.
+fn leads_to(pairs: Pairs, from: Str, to: Text?) -> Bool {
+  pairs.target(from).map(name => grid.fold(name)) == to.map(name => grid.fold(name))
 }

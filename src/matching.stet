@@ -79,10 +79,21 @@ spec fn Pairs.links(self, old_names: [Text], new_names: [Text]) -> Bool {
   every name, found in @matches { old_names.has(name) and new_names.has(found.to) }
 }
 
+spec fn is_spelling(name: Str, of: Str) -> Bool {
+  if grid.fold(name) returns one {
+    if grid.fold(of) returns other { one == other }
+  }
+}
+
+// A correction may be older than the table, so it points to a name however that's now spelled.
+spec fn points_to(correction: Text?, name: Str) -> Bool {
+  correction is some(said) and is_spelling(said, name)
+}
+
 // A corrected column goes where the reporter said, or nowhere.
 spec fn Pairs.obeys(self, corrections: Map<Text, Text?>) -> Bool {
   every name, found in @matches {
-    if corrections.get(name) is some(correction) { correction == some(found.to) }
+    if corrections.get(name) is some(correction) { points_to(correction, found.to) }
   }
 }
 
@@ -90,7 +101,8 @@ spec fn Pairs.obeys(self, corrections: Map<Text, Text?>) -> Bool {
 spec fn Pairs.keeps_names(self, before: Grid, after: Grid, corrections: Map<Text, Text?>) -> Bool {
   every name in before.columns {
     if after.columns.has(name) and not corrections.has(name) {
-      @target(name) == some(name) or any _, correction in corrections { correction == some(name) }
+      @target(name) == some(name)
+        or any _, correction in corrections { points_to(correction, name) }
     }
   }
 }
@@ -108,11 +120,7 @@ pub fn between(before: Grid, after: Grid, corrections: Corrections) -> Matching 
 
   // No row is matched by its position or its values.
   claim every key, found in result.rows.matches {
-    if found.to != key and corrections.rows.get(key) != some(found.to) {
-      if grid.fold(key) returns was {
-        if grid.fold(found.to) returns now { was == now }
-      }
-    }
+    is_spelling(key, found.to) or points_to(corrections.rows.get(key), found.to)
   }
 
   // A match is between something that the old table has and something that the new one has.
@@ -138,17 +146,14 @@ fn match_rows(before: Grid, after: Grid, corrections: Map<Text, Text>) -> Pairs 
 
   // No row is matched by its position or its values.
   claim every key, found in result.matches {
-    if found.to != key and corrections.get(key) != some(found.to) {
-      if grid.fold(key) returns was {
-        if grid.fold(found.to) returns now { was == now }
-      }
-    }
+    is_spelling(key, found.to) or points_to(corrections.get(key), found.to)
   }
 
   var pairs = same_keys(before, after)
   lost = before.rows.keys().filter(key => not after.rows.has(key))
-  offer_respellings(edit pairs, lost, after.rows.keys().filter(key => not before.rows.has(key)))
-  offer_corrections(edit pairs, corrections, before, after)
+  gained = after.rows.keys().filter(key => not before.rows.has(key))
+  offer_respellings(edit pairs, lost, gained)
+  offer_corrections(edit pairs, corrections, before, gained)
   pairs
 }
 
@@ -176,27 +181,35 @@ fn same_keys(before: Grid, after: Grid) -> Pairs {
 fn offer_respellings(edit pairs: Pairs, old_names: [Text], new_names: [Text]) {
   claim pairs.adds_to(old pairs, old_names, new_names)
   claim every name, found in pairs.matches {
-    if not (old pairs).matches.has(name) {
-      if grid.fold(name) returns was {
-        if grid.fold(found.to) returns now { was == now }
-      }
-    }
+    (old pairs).matches.has(name) or is_spelling(name, found.to)
   }
 
-  by_folded = Map.of(new_names, name => (grid.fold(name), copy name))
+  spellings = by_folded(new_names)
   for name in old_names {
-    if by_folded.get(grid.fold(name)) is some(to) { pairs.offer(name, to, :name) }
+    if spellings.get(grid.fold(name)) is some(to) { pairs.offer(name, to, :name) }
   }
 }
 
-fn offer_corrections(edit pairs: Pairs, corrections: Map<Text, Text>, before: Grid, after: Grid) {
-  claim pairs.adds_to(old pairs, before.rows.keys(), after.rows.keys())
+fn by_folded(names: [Text]) -> Map<Text, Text> {
+  Map.of(names, name => (grid.fold(name), copy name))
+}
+
+fn offer_corrections(
+  edit pairs: Pairs,
+  corrections: Map<Text, Text>,
+  before: Grid,
+  new_keys: [Text],
+) {
+  claim pairs.adds_to(old pairs, before.rows.keys(), new_keys)
   claim every key, found in pairs.matches {
-    (old pairs).matches.has(key) or corrections.get(key) == some(found.to)
+    (old pairs).matches.has(key) or points_to(corrections.get(key), found.to)
   }
 
-  for from, to in corrections {
-    if before.rows.has(from) and after.rows.has(to) { pairs.offer(from, to, :hand) }
+  spellings = by_folded(new_keys)
+  for from, said in corrections {
+    if before.rows.has(from) and spellings.get(grid.fold(said)) is some(to) {
+      pairs.offer(from, to, :hand)
+    }
   }
 }
 
@@ -226,14 +239,20 @@ fn match_columns(before: Grid, after: Grid, corrections: Map<Text, Text?>, rows:
 
 fn corrected_columns(before: Grid, after: Grid, corrections: Map<Text, Text?>) -> Pairs {
   claim result.links(before.columns, after.columns)
-  claim every name, found in result.matches { corrections.get(name) == some(some(found.to)) }
-  claim every name in result.taken {
-    any _, correction in corrections { correction == some(name) }
+  claim every name, found in result.matches {
+    corrections.get(name) is some(correction) and points_to(correction, found.to)
   }
 
+  claim every name in result.taken {
+    any _, correction in corrections { points_to(correction, name) }
+  }
+
+  spellings = by_folded(after.columns)
   var pairs = Pairs {}
   for from, correction in corrections {
-    if correction is some(to) and before.columns.has(from) and after.columns.has(to) {
+    if correction is some(said)
+        and before.columns.has(from)
+        and spellings.get(grid.fold(said)) is some(to) {
       pairs.offer(from, to, :hand)
     }
   }
