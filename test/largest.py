@@ -104,11 +104,23 @@ def replace_table(row_count, column_count, chart_count):
     call("DELETE", f"/tables/{old}", expect=204)
 
 
+def rename_key(key_count, row_count, column_count):
+    """Each of the key's columns has to be found by its values."""
+    dataset = call("POST", "/datasets", {"name": f"{key_count} key columns"}, 201)["id"]
+    tables = f"/datasets/{dataset}/tables"
+    old_names, new_names = ([f"{word}{at}" for at in range(column_count)] for word in "ab")
+    rows = [[f"r{at}", *(f"{n}" for n in range(1, column_count))] for at in range(row_count)]
+    query = "&".join(f"key={name}" for name in old_names[:key_count])
+    call("POST", f"{tables}?{query}", as_csv(old_names, rows), 201)
+    assert call("POST", tables, as_csv(new_names, rows), 201)["key_columns"] == new_names[:key_count]
+
+
 server = subprocess.Popen([os.environ["PROGRAM"]], env={**os.environ, "ADMIN_TOKEN": TOKEN})
 try:
     wait_until_up()
     replace_table(row_count=50_000, column_count=10, chart_count=3)
     replace_table(row_count=1_000, column_count=500, chart_count=1)
+    rename_key(key_count=15, row_count=5_000, column_count=100)
 finally:
     server.terminate()
     server.wait(30)
