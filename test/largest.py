@@ -1,9 +1,12 @@
 #!/usr/bin/env python3
 """Runs the largest tables and charts that are allowed through the built server."""
+import contextlib
 import json
 import os
 import random
+import signal
 import subprocess
+import threading
 import time
 import urllib.error
 import urllib.request
@@ -37,6 +40,24 @@ def wait_until_up():
         except OSError:
             time.sleep(0.1)
     raise SystemExit("the server didn't start")
+
+
+@contextlib.contextmanager
+def held_up():
+    """Stops the server partway through a request, as a slow machine or a busy core would."""
+
+    def hold():
+        time.sleep(0.2)
+        server.send_signal(signal.SIGSTOP)
+        time.sleep(4)
+        server.send_signal(signal.SIGCONT)
+
+    holder = threading.Thread(target=hold)
+    holder.start()
+    try:
+        yield
+    finally:
+        holder.join()
 
 
 def as_csv(header, rows):
@@ -98,7 +119,8 @@ def replace_table(row_count, column_count, chart_count):
         query = f"?after={page['next']}"
     assert statuses == ["safe"] * chart_count, statuses
 
-    call("POST", f"/charts/{chart}/update", {"revision": 3, "table_id": new})
+    with held_up():
+        call("POST", f"/charts/{chart}/update", {"revision": 3, "table_id": new})
     drawn = {row["key"]: row for row in call("GET", f"/charts/{chart}/drawing")["rows"]}
     assert drawn[last[0]]["notes"] == [{"column": "new 1", "text": last[1]}]
     call("DELETE", f"/tables/{old}", expect=204)
