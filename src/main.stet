@@ -59,6 +59,9 @@ fn main() {
   // Transactions behave as if they ran one at a time, across all copies of the server. So what a
   // handler has checked is still true when it commits.
   var opened = db.open_from_settings(db.all_serializable())
+
+  // A request reads and matches tables between its statements, and waits for others on its core.
+  opened.idle_transaction_timeout = http_config.time_limit
   opened.migrate<database.Migrations>()
 
   cores.each(config.core_count(port), _ => {
