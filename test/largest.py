@@ -28,7 +28,7 @@ def call(method, path, body=None, expect=200):
     except urllib.error.HTTPError as refusal:
         reply = refusal
     text = reply.read()
-    print(f"{time.monotonic() - started:6.2f} s  {method} {path}")
+    print(f"{time.monotonic() - started:6.2f} s  {method} {path[:60]}")
     assert reply.status == expect, (reply.status, text[:500])
     return json.loads(text) if text else None
 
@@ -137,12 +137,34 @@ def rename_key(key_count, row_count, column_count):
     assert call("POST", tables, as_csv(new_names, rows), 201)["key_columns"] == new_names[:key_count]
 
 
+def reword_headings(table_count):
+    """A full page of charts, each on its own table of the longest headings, which all change."""
+    dataset = call("POST", "/datasets", {"name": "a survey"}, 201)["id"]
+    tables = f"/datasets/{dataset}/tables"
+    old_names, new_names = (
+        [f"{word} {at} ".ljust(1000, "?") for at in range(499)] for word in ["Ask", "Say"]
+    )
+    rows = [[f"r{at}", *[f"{at}"] * 499] for at in range(3)]
+    for _ in range(table_count):
+        old = call("POST", tables, as_csv(["key", *old_names], rows), 201)["id"]
+        definition = {"kind": "bar", "series": old_names[:1]}
+        call("POST", "/charts", {"title": "Asked", "table_id": old, "definition": definition}, 201)
+    call("POST", tables, as_csv(["key", *new_names], rows), 201)
+
+    started = time.monotonic()
+    page = call("GET", f"/datasets/{dataset}/review")
+    assert time.monotonic() - started < 10
+    assert [item["status"] for item in page["items"]] == ["safe"] * table_count
+
+
 server = subprocess.Popen([os.environ["PROGRAM"]], env={**os.environ, "ADMIN_TOKEN": TOKEN})
 try:
     wait_until_up()
     replace_table(row_count=50_000, column_count=10, chart_count=3)
     replace_table(row_count=1_000, column_count=500, chart_count=1)
     rename_key(key_count=15, row_count=5_000, column_count=100)
+    rename_key(key_count=150, row_count=1_000, column_count=500)
+    reword_headings(table_count=20)
 finally:
     server.terminate()
     server.wait(30)
