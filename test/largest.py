@@ -13,6 +13,9 @@ import urllib.request
 
 TOKEN = "a token for the largest tables"
 
+# README.md promises a few seconds. This leaves room for a slow machine.
+MAX_SECONDS = 15
+
 
 def call(method, path, body=None, expect=200):
     is_csv = isinstance(body, str)
@@ -28,8 +31,10 @@ def call(method, path, body=None, expect=200):
     except urllib.error.HTTPError as refusal:
         reply = refusal
     text = reply.read()
-    print(f"{time.monotonic() - started:6.2f} s  {method} {path[:60]}")
+    seconds = time.monotonic() - started
+    print(f"{seconds:6.2f} s  {method} {path[:60]}")
     assert reply.status == expect, (reply.status, text[:500])
+    assert seconds < MAX_SECONDS, "that holds up its core for too long"
     return json.loads(text) if text else None
 
 
@@ -151,9 +156,7 @@ def reword_headings(table_count):
         call("POST", "/charts", {"title": "Asked", "table_id": old, "definition": definition}, 201)
     call("POST", tables, as_csv(["key", *new_names], rows), 201)
 
-    started = time.monotonic()
     page = call("GET", f"/datasets/{dataset}/review")
-    assert time.monotonic() - started < 10
     assert [item["status"] for item in page["items"]] == ["safe"] * table_count
 
 
