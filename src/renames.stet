@@ -10,7 +10,7 @@ const least_evidence = 3
 pub data SharedRow { before: read List<Cell>, after: read List<Cell> }
 
 // A column's values in the shared rows, each as a code that's the same for equal values.
-type Coded { name: Text, codes: List<Int> }
+type Coded { name: Text, digits: List<u8>, codes: List<Int> }
 type Content = number(Number) | words(Text)
 const blank = -1
 
@@ -29,7 +29,11 @@ pub fn find(
 
   var known = Map<Content, Int>()
   candidates = new_columns.map(((name, at)) => {
-    Coded { name, codes: rows.map(row => code_of(row.after[at], edit known)) }
+    Coded {
+      name,
+      digits: digits_in(name),
+      codes: rows.map(row => code_of(row.after[at], edit known)),
+    }
   })
 
   prove every candidate in candidates {
@@ -45,8 +49,9 @@ pub fn find(
 
     codes = rows.map(row => code_of(row.before[at], edit known))
     groups = rows_by_value(codes)
+    digits = digits_in(name)
     for candidate in candidates {
-      if is_another_period(name, candidate.name) { continue }
+      if is_another_period(digits, candidate.digits) { continue }
       if not resembles(codes, groups, candidate.codes) { continue }
       if not old_counts.has(name) { alike.push((name, candidate.name)) }
       old_counts.increment(name)
@@ -93,9 +98,10 @@ fn resembles(before: [Int], groups: [List<Int>], after: [Int]) -> Bool {
   kept >= least_evidence and 2 * kept > groups.size
 }
 
+fn digits_in(name: Str) -> List<u8> { name.bytes.filter(b => b.is_digit()) }
+
 // "Seats 2026" isn't a new name for "Seats 2024", however few of them changed hands.
-fn is_another_period(before: Str, after: Str) -> Bool {
-  (was, now) = (before.bytes.filter(b => b.is_digit()), after.bytes.filter(b => b.is_digit()))
+fn is_another_period(was: [u8], now: [u8]) -> Bool {
   not was.is_empty() and not now.is_empty() and was != now
 }
 
@@ -116,7 +122,7 @@ pub fn find_key(previous: Grid, sheet: Sheet) -> List<Text>? {
     }
   }
 
-  var found = List<Text>()
+  var found = List<Text>(), values: Values? = none
   for done, name in previous.key_columns {
     invariant found.size == done and every at, earlier in previous.key_columns[..done] {
       sheet.columns.has(found[at])
@@ -125,34 +131,48 @@ pub fn find_key(previous: Grid, sheet: Sheet) -> List<Text>? {
         }
     }
 
-    same_name = sheet.columns.first_where(column => grid.fold(column) == grid.fold(name))
-    found.push(
-      if same_name is some(column) { column } else { try holder_of(name, previous, sheet) }
-    )
+    if sheet.columns.first_where(column => grid.fold(column) == grid.fold(name)) is some(column) {
+      found.push(column)
+    } else {
+      known = values.take() else values_of(previous, sheet)
+      found.push(try holder_of(name, previous, sheet, known))
+      values = known
+    }
   }
 
   found
 }
 
+// The different values in each column of the two tables. This reads every cell, so it's only done
+// if a name is gone, and then just once.
+type Values { before: List<Set<Text>>, after: List<Set<Text>> }
+
+fn values_of(previous: Grid, sheet: Sheet) -> Values {
+  Values {
+    before: List.filled_by(previous.columns.size, at => {
+      Set.of(previous.rows.map((_, cells) => grid.fold(cells[at].text)))
+    }),
+    after: List.filled_by(sheet.columns.size, at => {
+      Set.of(sheet.lines.map(line => grid.fold(line.cells[at])))
+    }),
+  }
+}
+
 // The only column of the sheet that has most of the values of the previous table's column `name`.
 // Opponent has the same values as Team, so this is none if that column may be another old one: if
 // it has one's name, or one had those values too.
-fn holder_of(name: Str, previous: Grid, sheet: Sheet) -> Text? {
+fn holder_of(name: Str, previous: Grid, sheet: Sheet, values: Values) -> Text? {
   claim if result is some(column) {
     sheet.columns.has(column) and not previous.columns.has(column)
   }
 
   old_at = previous.columns.find(name) else panic("a key column is one of the columns")
-  old_values = Set.of(previous.rows.map((_, cells) => grid.fold(cells[old_at].text)))
-  for at in 0..previous.columns.size {
-    values = Set.of(previous.rows.map((_, cells) => grid.fold(cells[at].text)))
-    if at != old_at and has_most(values, old_values) { return none }
-  }
+  wanted = values.before[old_at]
+  if values.before.count(held => has_most(held, wanted)) > 1 { return none }
 
   var holders = List<Text>()
   for at, column in sheet.columns {
-    values = Set.of(sheet.lines.map(line => grid.fold(line.cells[at])))
-    if has_most(values, old_values) { holders.push(column) }
+    if has_most(values.after[at], wanted) { holders.push(column) }
   }
 
   [holder] = holders else return none
