@@ -22,7 +22,7 @@
 - A chart is matched straight from its own table to the newest, whatever came between.
 - A dataset's first table is keyed by its first column. A later one is keyed by the columns with the last key's names, or else the only one that has more than half of the last table's keys. That one mustn't have the name of another of the last table's columns, and none of those may have had more than half of the keys too. If the key is unclear, or the column counts the rows as README.md describes, the upload is refused. A key of several columns is written as "North / 2026", and each of them is checked for row numbers.
 - The columns that `?key=` names keep the places that they had in the dataset's earlier key of that many columns. If there are several, that's the one that shares the most names, and then the newest. New names fill the other places in the order given, so a reporter who renames two of them has to list those in their old order.
-- Names and keys match if they differ only in case, spacing or underscores. A table with two such names or keys is refused.
+- Names and keys match if they differ only in case, spacing or underscores. Any run of spaces is the same as any other, but "NorthEast" isn't "North East". A table with two such names or keys is refused.
 - A column whose name is gone is taken for a renamed one if more than half of its rows and of its different values, and at least three values, are unchanged, and neither column has another such match. That goes by the rows that are in both tables and weren't blank, and a value is unchanged if more than half of its rows are. Two names that both have digits, such as two years, only match that way if the digits are the same.
 - A correction can't move a row whose key is still there. A column's correction overrides its name, and that column is then never matched automatically.
 - Corrections carry over to later uploads, even if one respells what they point to. Changing them raises the revision of each chart on that table.

@@ -67,8 +67,8 @@ pub fn Selection.has(self, key: Str) -> Bool {
 // Two names or keys are taken for the same one if they differ only in case, in spacing, or in
 // whether underscores stand for spaces.
 pub fn fold(name: Str) -> Text {
-  spaced = unicode.name_key(name).replace("_", " ").replace("\u{a0}", " ")
-  spaced.words().list().join(" ")
+  spaced = unicode.name_key(name).replace("_", " ")
+  unicode.words(spaced).join(" ")
 }
 
 // Says what's wrong with a file, to the person who uploaded it.
@@ -80,21 +80,29 @@ pub data Line { number: Int, cells: List<Text> }
 
 // Reads CSV whose first row names the columns. Cells are trimmed, and empty rows are skipped.
 pub fn read_sheet(text: Str) -> Sheet {
-  parse_sheet(text) catch csv.ParseError(e) {
+  sheet = parse_sheet(text) catch csv.ParseError(e) {
     fail Unreadable { reason: "The CSV is invalid: {e}" }
   }
-}
 
-fn parse_sheet(text: Str) -> Sheet {
-  var reader = csv.named_reader(text, ',', max_cells: max_columns)
-  columns = trim_all(reader.names)
   var seen = Set<Text>()
-  for at, name in columns {
+  for at, name in sheet.columns {
     if name.size > max_name_size or not seen.add(fold(name)) {
       fail Unreadable { reason: "Column {at + 1} has a repeated name, or one that's too long." }
     }
   }
 
+  sheet
+}
+
+// Reads a table that was accepted before. Its names and keys aren't checked again, since two of
+// them may have counted as different then.
+pub fn read_stored(text: Str, key_columns: [Text]) -> Grid {
+  parse_sheet(text).into_grid(key_columns)
+}
+
+fn parse_sheet(text: Str) -> Sheet {
+  var reader = csv.named_reader(text, ',', max_cells: max_columns)
+  columns = trim_all(reader.names)
   var lines = List<Line>()
   while reader.next() {
     cells = trim_all(reader.row)
@@ -111,10 +119,37 @@ fn parse_sheet(text: Str) -> Sheet {
 
 fn trim_all(cells: [Text]) -> List<Text> { cells.map(cell => copy unicode.trim(cell)) }
 
-// A row's key is its cells in `key_columns`, joined as in "North / 2026".
+// Fails unless those columns give each row a key of its own.
 pub fn Sheet.keyed_by(take self, key_columns: [Text]) -> Grid {
   require not key_columns.is_empty()
 
+  positions = @positions_of(key_columns)
+  var seen = Set<Text>()
+  for line in @lines {
+    key = line.key(positions)
+    if positions.all(at => line.cells[at].is_empty()) or key.size > max_name_size {
+      fail Unreadable { reason: "Line {line.number} has no key, or one that's too long." }
+    }
+
+    if not seen.add(fold(key)) {
+      fail Unreadable { reason: "Line {line.number} repeats the key \"{key}\"." }
+    }
+  }
+
+  @into_grid(key_columns)
+}
+
+fn Sheet.into_grid(take self, key_columns: [Text]) -> Grid {
+  positions = @positions_of(key_columns)
+  var rows = Map<Text, List<Cell>>()
+  for line in take @lines {
+    rows[line.key(positions)] = line.cells.map(text => Cell { text, value: read_value(text) })
+  }
+
+  Grid { columns: @columns, key_columns: copy key_columns, rows }
+}
+
+fn Sheet.positions_of(self, key_columns: [Text]) -> List<Int> {
   var positions = List<Int>()
   for name in key_columns {
     at = @columns.find(name) else fail Unreadable { reason: "There's no key column \"{name}\"." }
@@ -122,23 +157,11 @@ pub fn Sheet.keyed_by(take self, key_columns: [Text]) -> Grid {
     positions.push(at)
   }
 
-  var rows = Map<Text, List<Cell>>(), seen = Set<Text>()
-  for line in take @lines {
-    parts = positions.map(at => copy line.cells[at])
-    key = parts.join(" / ")
-    if parts.all(part => part.is_empty()) or key.size > max_name_size {
-      fail Unreadable { reason: "Line {line.number} has no key, or one that's too long." }
-    }
-
-    if not seen.add(fold(key)) {
-      fail Unreadable { reason: "Line {line.number} repeats the key \"{key}\"." }
-    }
-
-    rows[key] = line.cells.map(text => Cell { text, value: read_value(text) })
-  }
-
-  Grid { columns: @columns, key_columns: copy key_columns, rows }
+  positions
 }
+
+// A row's key is its cells in the key's columns, joined as in "North / 2026".
+fn Line.key(self, positions: [Int]) -> Text { positions.map(at => copy @cells[at]).join(" / ") }
 
 fn read_value(text: Str) -> Value {
   if number.read(text) is some(figure) { return :number(figure) }

@@ -82,6 +82,23 @@ test "a file that can't be read is refused with the reason, and isn't kept" {
   })
 }
 
+test "a stored table is still read if its names or keys would now be refused as repeats" {
+  file = "Area,In work,In\u{202f}work\nLe Mans,1,2\nLe\u{202f}Mans,3,4"
+  with_dataset(ann => {
+    expect upload(ann, file).status() == 400
+    with db.Pool = db.new_pool(), db.Db = test_db.of_scene() {
+      _ = db.execute("""
+        insert into data_table (dataset_id, columns, key_columns, row_count, csv)
+        values (1, array['Area', 'In work', {"In\u{202f}work"}], array['Area'], 2, {file})
+        """)
+    }
+
+    expect ann.get("/tables/1").text_at("rows.1.cells.2") == "4"
+    expect upload(ann, "Area,In work\nLe Mans,5").status() == 201
+    expect ann.get("/tables/1/matches").int_at("rows.unmatched.size") == 1
+  })
+}
+
 test "a dataset can be deleted once its tables have been" {
   with_january(ann => {
     expect ann.delete("/datasets/1").text_at("code") == "dataset_in_use"

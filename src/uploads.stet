@@ -52,7 +52,7 @@ data Stored is Row {
 // Fails with 404 if there's no such table.
 pub fn load(caller: SignedIn<Text>, edit tx: Tx, id: Int) -> Table {
   stored = error.found(tx.find<Stored>(access.data_tables(caller), id))
-  contents = grid.read_sheet(stored.csv).keyed_by(stored.key_columns) catch _ {
+  contents = grid.read_stored(stored.csv, stored.key_columns) catch _ {
     panic("a stored table was read when it was uploaded")
   }
 
