@@ -187,7 +187,7 @@ fn has_most(values: Set<Text>, wanted: Set<Text>) -> Bool {
 // places. This gives each chosen column the place that it had in the earlier key that's most like
 // this one, and fills the other places in the order given. `earlier` has the newest key first.
 pub fn in_earlier_order(chosen: [Text], earlier: [List<Text>]) -> List<Text> {
-  claim every name in result { chosen.has(name) }
+  claim is_permutation(result, chosen)
 
   folded = chosen.map(name => grid.fold(name))
   alike =
