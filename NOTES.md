@@ -3,6 +3,9 @@
 ## Open questions
 - **Should row numbers be accepted under the last key's name, if no reporter ever chose that key?** We assume so, as the rule is worded, and we don't record who chose a key. So if a dataset's newest table is already keyed by row numbers, a revision with the same heading is keyed by them too, and a note can still change region. To mend such a dataset, upload with `?key=` and put its charts on that table. A dataset can also get there if its key had no heading, and a revision's row numbers have none either.
 - **Should deleting a published chart take the revision that the editor saw?** We assume not, since README.md gives that route no revision, and needing one would break its callers. So an editor who saw a draft can delete it after another has published it. Every other change to a published chart takes one.
+- **Should a chart need attention if a marked row's label changes, or none of its rows has a match?** We assume not, since a label can be reworded, and a missing region doesn't hold a chart back. But that's often the only sign that a key now means something else. A table keyed by ranks with a Total row, or by row numbers with gaps, moves a note to another region, and so does a `?key=` that names another column with the same values. The review says `safe`, and shows nothing if the noted value is the same.
+- **Should a column that was matched by its values need a person's word?** We assume not, and the review lists the rename. Only digits mark another period, so "January" is taken for "February" if most values are unchanged, and "1/12/21" for "11/2/21".
+- **Should a cell have a size limit?** We assume not, since a map's table may hold outlines. But a cell of megabytes that's quoted by 50 claims makes that page of the review fail with 507, until the chart or the table is deleted. So does the drawing of a note that repeats it.
 
 ## Rules that must always hold
 1. A note stays with its row's key, wherever that row has moved.

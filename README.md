@@ -33,9 +33,9 @@ Each needs a bearer token, apart from `GET /healthz`. Lists take `after` and `li
 | Route | What it does |
 |-|-|
 | `POST /accounts` | An editor adds a `name` with the `role` of `reporter` or `editor` |
-| `POST /accounts/:id/token` | An editor gets the account a new token, which ends its last |
+| `POST /accounts/:id/token` | An editor gets the account a new token, which ends its last. `ADMIN_TOKEN` is only ended by changing that setting, which doesn't end a token that account 1 got here |
 | `POST /datasets`, `GET /datasets`, `DELETE /datasets/:id` | Adds one by `name`, lists them, or deletes an empty one |
-| `POST /datasets/:id/tables` | Uploads CSV in UTF-8. `?key=` names the key column, and may be repeated |
+| `POST /datasets/:id/tables` | Uploads CSV in UTF-8. `?key=` names the key column, and may be repeated. Columns that an earlier key had keep their order |
 | `GET /datasets/:id/tables`, `GET /tables/:id` | Lists tables, newest first, or shows one's rows |
 | `DELETE /tables/:id` | Deletes a table, or gives 409 with the `chart_ids` that use it |
 | `GET /tables/:id/matches` | What was renamed, unmatched and added between this table and the newest |
@@ -59,7 +59,7 @@ Only editors may change, update or delete a published chart. A chart that doesn'
 | `annotations` | A list of `{"row", "column", "text"}`. `{value}` in the text stands for the cell |
 | `claims` | A list of `{"row", "column", "is"}`, where `is` is `"highest"`, `"lowest"`, `"above_average"`, `"below_average"`, `{"above": n}`, `{"below": n}` or `{"equals": n}` |
 
-A table may have 5 MB, 50,000 rows, 500 columns and 500,000 cells, and a name or a key 1,000 bytes. A chart may have 500 KB, 500 annotations and 50 claims. At those sizes a request takes a few seconds, and others on its core wait for it.
+A table may have 5 MB, 50,000 rows, 500 columns and 500,000 cells, and a name or a key 1,000 bytes. A chart may have 500 KB, 500 annotations and 50 claims. At those sizes a request takes a few seconds, and others on its core wait for it. Send updates of such charts one at a time, since ten at once can get 503, with nothing saved.
 
 ## Row numbers
 A column counts the rows if, in a table of n rows, its cells are exactly 1 to n, or exactly 0 to n − 1, in any order, in plain digits with no leading zeros. An upload that would be keyed by such a column gets 400 `unreadable_table`, with a `reason` that asks for `?key=`. Nothing is stored, and no other column is tried. The column is accepted if `?key=` names it, or if it has the name of one of the last table's key columns, apart from case, spacing and underscores. An empty `?key=` names a column that has no heading.
@@ -69,10 +69,10 @@ The rule has a limit: numbers with gaps, and a key that the reporter names, are 
 ## How sure it is
 The proofs cover calls that return. They know which functions are called, and with what, but not which rows a SQL statement reads or writes.
 
-**Proved, of matching**
+**Proved, of matching.** A key here is a row's text, such as "North / 2026". That it means the same row in both tables depends on which columns make up each key, and in what order, and that's only tested.
 - A note whose row's key is in both tables stays on that key, whatever the order of the rows and whatever corrections were made.
 - A row is only matched to the same key, to a respelling of it or by a correction, and two rows or columns never become one. Every match is to something that the new table has.
-- A corrected column goes where the reporter said, or stays unmatched. Any other column whose exact name is still there keeps it, unless a correction points to that name.
+- A corrected column goes where the reporter said, in any spelling, or stays unmatched. Any other column whose exact name is still there keeps it, unless a correction points to that name.
 - A move loses and rewords nothing, and each reference goes to its match.
 - `only` shows just the rows that it lists, and `except` all the others. If every reference has a match, a move neither hides nor reveals a matched row, and shows a new row unless the chart uses `only`.
 
@@ -97,7 +97,7 @@ The proofs cover calls that return. They know which functions are called, and wi
 
 **Only tested**
 - *On every route, including new ones:* that a token is needed, which writes a reporter is refused, and that the others leave published charts alone. A new route that writes fails the tests until src/access.tests lists it.
-- *Against plain models, on random cases:* matching a column by a respelling or by its values, finding a revision's key, that `changed_values` has nothing extra, and a drawing's labels and order. The whole server is compared with one too, which checks that the SQL loads and saves the right charts and tables, that the review lists the right charts, and that valid requests are accepted.
-- *By examples and generated inputs:* reading CSV and numbers, what counts as a respelling, which columns count the rows or have the last key's name, that other uploads are accepted, which `problems` are listed, a drawing's list of series, and requests that race. So is that tokens aren't stored or logged, and that a refusal doesn't log the data that it quotes.
+- *Against plain models, on random cases:* matching a column by a correction, a respelling or its values, finding a revision's key, that `changed_values` has nothing extra, and a drawing's labels and order. The whole server is compared with one too, which checks that the SQL loads and saves the right charts and tables, that the review lists the right charts, and that valid requests are accepted.
+- *By examples and generated inputs:* reading CSV and numbers, what counts as a respelling, that a respelled or corrected row gets its match, the order of a key's columns, which columns count the rows or have the last key's name, that other uploads are accepted, which `problems` are listed, a drawing's list of series, and requests that race. So is that tokens aren't stored or logged, and that a refusal doesn't log the data that it quotes.
 
 Nothing checks the words of a title or a note, so state what they rely on as a claim.
