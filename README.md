@@ -59,7 +59,7 @@ Only editors may change, update or delete a published chart. A chart that doesn'
 | `annotations` | A list of `{"row", "column", "text"}`. `{value}` in the text stands for the cell |
 | `claims` | A list of `{"row", "column", "is"}`, where `is` is `"highest"`, `"lowest"`, `"above_average"`, `"below_average"`, `{"above": n}`, `{"below": n}` or `{"equals": n}` |
 
-A table may have 5 MB, 50,000 rows, 500 columns and 500,000 cells, and a name or a key 1,000 bytes. A chart may have 500 KB, 500 annotations and 50 claims. At those sizes a request takes a few seconds, and others on its core wait for it. Send updates of such charts one at a time, since ten at once can get 503, with nothing saved.
+A table may have 5 MB, 50,000 rows, 500 columns and 500,000 cells, and a name or a key 1,000 bytes. A chart may have 500 KB, 500 annotations and 50 claims. At those sizes a request takes a few seconds, and others on its core wait for it. Send updates of such charts one at a time, since a dozen at once can get 503, with nothing saved.
 
 ## Row numbers
 A column counts the rows if, in a table of n rows, its cells are exactly 1 to n, or exactly 0 to n − 1, in any order, in plain digits with no leading zeros. An upload that would be keyed by such a column gets 400 `unreadable_table`, with a `reason` that asks for `?key=`. Nothing is stored, and no other column is tried. The column is accepted if `?key=` names it, or if it has the name of one of the last table's key columns, apart from case, spacing and underscores. An empty `?key=` names a column that has no heading.
