@@ -654,3 +654,100 @@ test "a revision whose key is reworded isn't keyed by another column that has th
     expect table_count() == 1
   })
 }
+
+// ## Keys that now mean other rows
+
+// Uploads a file in which "; " ends each line.
+fn upload_lines(client: TestClient, lines: Str, query: Str = "") -> Reply {
+  upload(client, lines.replace("; ", "\n"), query)
+}
+
+fn row_changed(row: Str, column: Str, before: Str, after: Str) -> Text {
+  problem = json.object().put("problem", "row_changed").put("row", row).put("column", column)
+  problem.put("before", before).put("after", after).finish()
+}
+
+// The review has just those problems for the chart, and its update is refused with them.
+fn expect_held_back(chart_id: Int, problems: [Text]) {
+  (found, item) = (reviewed(), "items.{chart_id - 1}")
+  expect found.text_at("{item}.status") == "needs_attention"
+  expect found.json_at("{item}.problems") == "[{problems.join(",")}]"
+
+  refused = update(editor(), chart_id, found.int_at("{item}.revision"), found.int_at("table_id"))
+  expect refused.status() == 409 and refused.text_at("code") == "needs_attention"
+  expect refused.json_at("problems") == found.json_at("{item}.problems")
+  expect table_under(chart_id) == 1
+}
+
+test "a chart is held back, even as a draft, when a rank that it names passes to another region" {
+  chart = `
+    {"kind":"bar","series":["Rate"],"label":"Region","highlights":[{"row":"1"}],
+    "annotations":[{"row":"1","column":"Rate","text":"The mills closed here"}]}
+    `
+  with_dataset(ann => {
+    _ = upload_lines(ann, "Rank,Region,Rate; 1,North,7.1; 2,East,5.2; 3,South,4.0; Total,All,5.4")
+    add_published(chart)
+    _ = add_draft(ann, chart)
+    _ = upload_lines(ann, "Rank,Region,Rate; 1,East,7.1; 2,North,5.2; 3,South,4.0; Total,All,5.4")
+    for id in 1..=2 {
+      expect_held_back(id, [row_changed("1", "Region", "North", "East")])
+    }
+
+    expect noted_labels() == ["North"]
+
+    _ = upload_lines(ann, "Rank,Region,Rate; 1,NORTH,7.1; 2,South,5.2; 3,East,4.0; Total,All,5.4")
+    expect reviewed().text_at("items.0.status") == "safe"
+    expect update(editor(), 1, table_id: 3).status() == 200 and noted_labels() == ["NORTH"]
+  })
+}
+
+test "a chart is held back when another column with the same values becomes the key" {
+  games = "Team,Opponent,Goals; Leeds,Hull,2; Hull,York,1; York,Leeds,0"
+  with_dataset(ann => {
+    _ = upload_lines(ann, games)
+    add_published(`
+      {"kind":"bar","series":["Goals"],"annotations":[{"row":"Leeds","column":"Goals","text":"Won"}]}
+      `)
+    _ = upload_lines(ann, games, "?key=Opponent")
+    expect_held_back(1, [row_changed("Leeds", "Team", "Leeds", "York")])
+  })
+}
+
+test "a chart is held back when a key that it names is made of other parts" {
+  (routes, key) = ("From,To,Rate; Leeds / Bradford,Hull,5; York,Hull,2", "Leeds / Bradford / Hull")
+  with_dataset(ann => {
+    _ = upload_lines(ann, routes, "?key=From&key=To")
+    add_published(`
+      {"kind":"bar","series":["Rate"],
+      "annotations":[{"row":"Leeds / Bradford / Hull","column":"Rate","text":"Busiest"}]}
+      `)
+    _ = upload_lines(ann, "From,To,Rate; Leeds,Bradford / Hull,9; York,Hull,2")
+    expect_held_back(1, [
+      row_changed(key, "From", "Leeds / Bradford", "Leeds"),
+      row_changed(key, "To", "Hull", "Bradford / Hull"),
+    ])
+
+    _ = upload_lines(ann, routes.replace("5", "6"))
+    expect reviewed().text_at("items.0.status") == "safe"
+  })
+}
+
+test "a row's label may change if a person matches the row, or puts the chart on the new table" {
+  chart = `{"kind":"bar","series":["Rate"],"label":"Name","highlights":[{"row":"N"}]}`
+  with_dataset(ann => {
+    _ = upload_lines(ann, "Code,Name,Rate; N,North,7.1; S,South,4.0")
+    add_published(chart)
+    add_published(chart.replace(`"N"`, `"S"`))
+    _ = upload_lines(ann, "Code,Name,Rate; N1,Northern,7.1; S,Southern,4.0")
+    expect_held_back(1, [`{"problem":"unmatched_row","row":"N"}`])
+    expect_held_back(2, [row_changed("S", "Name", "South", "Southern")])
+
+    // S is still matched by its key, whatever a correction says of it.
+    expect ann.put("/tables/1/corrections", `{"rows":{"N":"N1","S":"S"}}`).status() == 204
+    expect reviewed().text_at("items.0.status") == "safe"
+    expect_held_back(2, [row_changed("S", "Name", "South", "Southern")])
+
+    rewrite = chart_body(reviewed().json_at("items.1.definition"), table_id: 2, revision: 3)
+    expect editor().put("/charts/2", rewrite).status() == 200 and table_under(2) == 2
+  })
+}
