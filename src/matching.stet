@@ -79,7 +79,7 @@ spec fn Pairs.links(self, old_names: [Text], new_names: [Text]) -> Bool {
   every name, found in @matches { old_names.has(name) and new_names.has(found.to) }
 }
 
-spec fn is_spelling(name: Str, of: Str) -> Bool {
+pub spec fn is_spelling(name: Str, of: Str) -> Bool {
   if grid.fold(name) returns one {
     if grid.fold(of) returns other { one == other }
   }
@@ -88,6 +88,15 @@ spec fn is_spelling(name: Str, of: Str) -> Bool {
 // A correction may be older than the table, so it points to a name however that's now spelled.
 spec fn points_to(correction: Text?, name: Str) -> Bool {
   correction is some(said) and is_spelling(said, name)
+}
+
+// A row only counts as matched by hand if a correction says so.
+spec fn is_row_match(key: Text, found: Match, corrections: Map<Text, Text>) -> Bool {
+  if found.by is :hand {
+    points_to(corrections.get(key), found.to)
+  } else {
+    is_spelling(key, found.to)
+  }
 }
 
 // A corrected column goes where the reporter said, or nowhere.
@@ -119,9 +128,7 @@ pub fn between(before: Grid, after: Grid, corrections: Corrections) -> Matching 
   }
 
   // No row is matched by its position or its values.
-  claim every key, found in result.rows.matches {
-    is_spelling(key, found.to) or points_to(corrections.rows.get(key), found.to)
-  }
+  claim every key, found in result.rows.matches { is_row_match(key, found, corrections.rows) }
 
   // A match is between something that the old table has and something that the new one has.
   claim result.rows.links(before.rows.keys(), after.rows.keys())
@@ -145,9 +152,7 @@ fn match_rows(before: Grid, after: Grid, corrections: Map<Text, Text>) -> Pairs 
   claim result.links(before.rows.keys(), after.rows.keys())
 
   // No row is matched by its position or its values.
-  claim every key, found in result.matches {
-    is_spelling(key, found.to) or points_to(corrections.get(key), found.to)
-  }
+  claim every key, found in result.matches { is_row_match(key, found, corrections) }
 
   var pairs = same_keys(before, after)
   lost = before.rows.keys().filter(key => not after.rows.has(key))
@@ -162,7 +167,7 @@ fn same_keys(before: Grid, after: Grid) -> Pairs {
     result.matches.has(key) == (before.rows.has(key) and after.rows.has(key))
   }
 
-  claim every key, found in result.matches { found.to == key }
+  claim every key, found in result.matches { found.to == key and found.by is :name }
 
   var pairs = Pairs {}
   for key, _ in before.rows {
@@ -181,7 +186,7 @@ fn same_keys(before: Grid, after: Grid) -> Pairs {
 fn offer_respellings(edit pairs: Pairs, old_names: [Text], new_names: [Text]) {
   claim pairs.adds_to(old pairs, old_names, new_names)
   claim every name, found in pairs.matches {
-    (old pairs).matches.has(name) or is_spelling(name, found.to)
+    (old pairs).matches.has(name) or (found.by is :name and is_spelling(name, found.to))
   }
 
   spellings = by_folded(new_names)
@@ -202,7 +207,8 @@ fn offer_corrections(
 ) {
   claim pairs.adds_to(old pairs, before.rows.keys(), new_keys)
   claim every key, found in pairs.matches {
-    (old pairs).matches.has(key) or points_to(corrections.get(key), found.to)
+    (old pairs).matches.has(key)
+      or (found.by is :hand and points_to(corrections.get(key), found.to))
   }
 
   spellings = by_folded(new_keys)

@@ -81,15 +81,44 @@ pub spec fn is_all_matched(chart: Definition, matches: Matching) -> Bool {
     })
 }
 
-// `after` is `before` carried over, with nothing unmatched, and it holds up on the new table.
+// Each row that the chart names reads as it did in the chart's label and the old key's columns,
+// unless a person matched it.
+pub spec fn names_the_same_rows(
+  chart: Definition,
+  from: Grid,
+  to: Grid,
+  matches: Matching,
+) -> Bool {
+  every key: Text {
+    every name: Text {
+      if chart.names_row(key) and (chart.label == some(name) or from.key_columns.has(name)) {
+        reads_the_same(key, name, from, to, matches)
+      }
+    }
+  }
+}
+
+spec fn reads_the_same(key: Text, name: Text, from: Grid, to: Grid, matches: Matching) -> Bool {
+  row = matches.rows.matches.get(key) else return true
+  column = matches.columns.target(name) else return true
+  if row.by is :hand { return true }
+  was = from.cell(key, name) else return false
+  now = to.cell(row.to, column) else return false
+  matching.is_spelling(was.text, now.text)
+}
+
+// `after` is `before` carried over to the same rows, with nothing unmatched, and it holds up on the
+// new table.
 pub spec fn is_safe_move(
   before: Definition,
   after: Definition,
+  from: Grid,
   to: Grid,
   matches: Matching,
 ) -> Bool {
   is_carried_over(before, after, matches)
     and is_all_matched(before, matches)
+    and names_the_same_rows(before, from, to, matches)
     and fit.fits(after, to)
     and fit.can_be_drawn(after, to)
 }
@@ -158,6 +187,33 @@ pub proof fn a_note_keeps_its_row(
   claim if matching.between(from, to, fixes) returns matches {
     if plan(chart, to, matches) returns move {
       move.definition.annotations[at].row == chart.annotations[at].row
+    }
+  }
+}
+
+// What a reader sees beside a row.
+spec fn label_of(key: Text, chart: Definition, data: Grid) -> Text? {
+  column = chart.label else return key
+  data.cell(key, column)?.text
+}
+
+// An update never moves a note, a highlight or a claim to a row with another label, unless a person
+// matched those rows.
+pub proof fn a_mark_keeps_its_label(
+  before: Definition,
+  after: Definition,
+  from: Grid,
+  to: Grid,
+  fixes: Corrections,
+  key: Text,
+) {
+  require before.marks_row(key) and not fixes.rows.has(key)
+  claim if matching.between(from, to, fixes) returns matches {
+    if is_safe_move(before, after, from, to, matches) {
+      matches.rows.target(key) is some(row)
+        and label_of(key, before, from) is some(was)
+        and label_of(row, after, to) is some(now)
+        and matching.is_spelling(was, now)
     }
   }
 }

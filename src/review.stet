@@ -109,9 +109,7 @@ fn examine(chart: Chart, before: Grid, after: Grid, matches: Matching) -> Findin
 
   claim (result.status is :safe) == result.problems.is_empty()
   claim (result.status is :safe)
-    == (moving.is_all_matched(chart.definition.value, matches)
-      and fit.fits(result.definition, after)
-      and fit.can_be_drawn(result.definition, after))
+    == moving.is_safe_move(chart.definition.value, result.definition, before, after, matches)
 
   // The rows that the chart shows and that have no match, and those that it would newly show.
   claim result.rows_lost == before.rows.keys()
@@ -223,7 +221,7 @@ fn update_chart(user: MaybeStaff<Text>, edit tx: Tx, id: Int, seen: Approval) ->
       found_id == id and title == chart.title and any uploads.load(_, _, _) returned older {
         older.id == chart.table_id
           and if matching.between(older.grid, on.grid, older.corrections) returns matches {
-            moving.is_safe_move(chart.definition.value, saved, on.grid, matches)
+            moving.is_safe_move(chart.definition.value, saved, older.grid, on.grid, matches)
           }
       }
     }
