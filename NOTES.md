@@ -3,7 +3,7 @@
 ## Open questions
 - **Should row numbers be accepted under the last key's name, if no reporter ever chose that key?** We assume so, as the rule is worded, and we don't record who chose a key. So if a dataset's newest table is already keyed by row numbers, a revision with the same heading is keyed by them too, and a note can still change region. To mend such a dataset, upload with `?key=` and put its charts on that table. A dataset can also get there if its key had no heading, and a revision's row numbers have none either.
 - **Should deleting a published chart take the revision that the editor saw?** We assume not, since README.md gives that route no revision, and needing one would break its callers. So an editor who saw a draft can delete it after another has published it. Every other change to a published chart takes one.
-- **Should a chart need attention if a marked row's label changes, or none of its rows has a match?** We assume not, since a label can be reworded, and a missing region doesn't hold a chart back. But that's often the only sign that a key now means something else. A table keyed by ranks with a Total row, or by row numbers with gaps, moves a note to another region, and so does a `?key=` that names another column with the same values. The review says `safe`, and shows nothing if the noted value is the same.
+- **Should a chart need attention if none of its rows has a match?** We assume not, since a missing region doesn't hold a chart back.
 - **Should a column that was matched by its values need a person's word?** We assume not, and the review lists the rename. Only digits mark another period, so "January" is taken for "February" if most values are unchanged, and "1/12/21" for "11/2/21".
 - **Should a cell have a size limit?** We assume not, since a map's table may hold outlines. But a cell of megabytes that's quoted by 50 claims makes that page of the review fail with 507, until the chart or the table is deleted. So does the drawing of a note that repeats it.
 
@@ -14,6 +14,7 @@
 4. A table can't be deleted while a chart uses it.
 5. Only an editor changes what is published, and only to what they have seen.
 6. Row numbers are never taken for a key unless a reporter chose that column. The one exception is a column with the name of one of the last table's key columns.
+7. An update never moves a note, a highlight or a claim to a row with another label, unless a person matched those rows.
 
 ## Other rules
 - An upload moves no chart. A person applies each update: an editor for a published chart, and anyone for a draft.
@@ -27,7 +28,7 @@
 - The columns that `?key=` names keep the places that they had in the dataset's earlier key of that many columns. If there are several, that's the one that shares the most names, and then the newest. New names fill the other places in the order given, so a reporter who renames two of them has to list those in their old order.
 - Names and keys match if they differ only in case, spacing or underscores. Any run of spaces is the same as any other, but "NorthEast" isn't "North East". A table with two such names or keys is refused.
 - A column whose name is gone is taken for a renamed one if more than half of its rows and of its different values, and at least three values, are unchanged, and neither column has another such match. That goes by the rows that are in both tables and weren't blank, and a value is unchanged if more than half of its rows are. Two names that both have digits, such as two years, only match that way if the digits are the same.
-- A correction can't move a row whose key is still there. A column's correction overrides its name, and that column is then never matched automatically.
+- A correction can't move a row whose key is still there. Such a row is matched by its key, so correcting it to itself doesn't clear `row_changed`. A column's correction overrides its name, and that column is then never matched automatically.
 - Corrections carry over to later uploads, even if one respells what they point to. Changing them raises the revision of each chart on that table.
 - An editor who rewrites a chart onto a new table names its rows and columns directly, so corrections don't apply.
 - A number is written plainly, as in -4.5 or 1.2e6, with up to 40 digits on each side of the point. "1,234", "4%" and "<5" are words, which can't be plotted, and which make any claim that compares with them false.

@@ -61,15 +61,27 @@ Only editors may change, update or delete a published chart. A chart that doesn'
 
 A table may have 5 MB, 50,000 rows, 500 columns and 500,000 cells, and a name or a key 1,000 bytes. A chart may have 500 KB, 500 annotations and 50 claims. At those sizes a request takes a few seconds, and others on its core wait for it. Send updates of such charts one at a time, since a dozen at once can get 503, with nothing saved.
 
+## When a key means another row
+A file can't show what a key means. So each row that a chart names, in a highlight, a note, a claim, `only` or `except`, has its old and new cells compared, in the chart's `label` column and in each of the old table's key columns. Each cell that differs in more than case, spacing and underscores is a `row_changed` problem, with its `row` and `column` as the new table names them, `before` and `after`. A row or a column that has no match is skipped, and so is a row that a correction matched.
+
+That blocks the update, for drafts too. Someone who has looked can PUT the review's `definition` with the new `table_id`.
+
+The rule can't see:
+- A change in any other column. If a chart on a table of ranks has no `label`, or its label is the rank, its note follows the rank to another region, and the review says `safe`.
+- A move between two rows that have the same label and key cells, such as two towns called Newport that swap ranks.
+- A change in an old key column that has no match, as when Team is dropped or renamed, and `?key=` names Opponent.
+- A change in a row that the chart shows but doesn't name.
+- A change in a row that a correction matched, even in an upload that came after the correction.
+
 ## Row numbers
 A column counts the rows if, in a table of n rows, its cells are exactly 1 to n, or exactly 0 to n − 1, in any order, in plain digits with no leading zeros. An upload that would be keyed by such a column gets 400 `unreadable_table`, with a `reason` that asks for `?key=`. Nothing is stored, and no other column is tried. The column is accepted if `?key=` names it, or if it has the name of one of the last table's key columns, apart from case, spacing and underscores. An empty `?key=` names a column that has no heading.
 
-The rule has a limit: numbers with gaps, and a key that the reporter names, are taken at their word. So is the last key's name, whoever chose it, and a stored table keeps its key. If such a key is really a position or a rank, a note follows the number and not the region.
+The rule has a limit: numbers with gaps, and a key that the reporter names, are taken at their word. So is the last key's name, whoever chose it, and a stored table keeps its key. If such a key is really a position or a rank, a note follows the number and not the region, unless the chart is held back by `row_changed`.
 
 ## How sure it is
 The proofs cover calls that return. They know which functions are called, and with what, but not which rows a SQL statement reads or writes.
 
-**Proved, of matching.** A key here is a row's text, such as "North / 2026". That it means the same row in both tables depends on which columns make up each key, and in what order, and that's only tested.
+**Proved, of matching.** A key here is a row's text, such as "North / 2026". Which columns make up each key, and in what order, is only tested.
 - A note whose row's key is in both tables stays on that key, whatever the order of the rows and whatever corrections were made.
 - A row is only matched to the same key, to a respelling of it or by a correction, and two rows or columns never become one. Every match is to something that the new table has.
 - A corrected column goes where the reporter said, in any spelling, or stays unmatched. Any other column whose exact name is still there keeps it, unless a correction points to that name.
@@ -77,8 +89,9 @@ The proofs cover calls that return. They know which functions are called, and wi
 - `only` shows just the rows that it lists, and `except` all the others. If every reference has a match, a move neither hides nor reveals a matched row, and shows a new row unless the chart uses `only`.
 
 **Proved, of the review and the update**
-- The review judges each chart from its own table, with that table's corrections, to the one that was loaded as the dataset's newest. It calls a chart safe exactly when every reference has a match, every claim is true on the new table, and it can be drawn.
+- The review judges each chart from its own table, with that table's corrections, to the one that was loaded as the dataset's newest. It calls a chart safe exactly when every reference has a match, no row that it names has changed as described above, every claim is true on the new table, and it can be drawn.
 - An update only saves that same safe move of that chart, with its title, onto the table that the move was checked against. That's the one that was loaded as the newest, and the one that the caller named.
+- So an update never moves a note, a highlight or a claim to a row whose label differs by more than a respelling, unless a correction names its row. A row's label is its cell in the `label` column, or else its key.
 - `rows_lost` counts the rows that the chart shows and that have no match, and `rows_gained` those that it would show and that are nothing's match. The renames are just those of the rows and columns that it names. `changed_values` has every matched cell under a note or a claim whose text has changed.
 - Claims are judged by exact arithmetic, and two rows that a chart shows are never both highest, or both lowest.
 - A definition is only saved with a table that has every row and column that it names, and on which its claims are true.
@@ -97,7 +110,7 @@ The proofs cover calls that return. They know which functions are called, and wi
 
 **Only tested**
 - *On every route, including new ones:* that a token is needed, which writes a reporter is refused, and that the others leave published charts alone. A new route that writes fails the tests until src/access.tests lists it.
-- *Against plain models, on random cases:* matching a column by a correction, a respelling or its values, finding a revision's key, that `changed_values` has nothing extra, and a drawing's labels and order. The whole server is compared with one too, which checks that the SQL loads and saves the right charts and tables, that the review lists the right charts, and that valid requests are accepted.
-- *By examples and generated inputs:* reading CSV and numbers, what counts as a respelling, that a respelled or corrected row gets its match, the order of a key's columns, which columns count the rows or have the last key's name, that other uploads are accepted, which `problems` are listed, a drawing's list of series, and requests that race. So is that tokens aren't stored or logged, and that a refusal doesn't log the data that it quotes.
+- *Against plain models, on random cases:* matching a column by a correction, a respelling or its values, finding a revision's key, which cells are listed as `row_changed`, that `changed_values` has nothing extra, and a drawing's labels and order. The whole server is compared with one too, which checks that the SQL loads and saves the right charts and tables, that the review lists the right charts, and that valid requests are accepted.
+- *By examples and generated inputs:* reading CSV and numbers, what counts as a respelling, that a respelled or corrected row gets its match, the order of a key's columns, which columns count the rows or have the last key's name, that other uploads are accepted, which other `problems` are listed, a drawing's list of series, and requests that race. So is that tokens aren't stored or logged, and that a refusal doesn't log the data that it quotes.
 
 Nothing checks the words of a title or a note, so state what they rely on as a claim.

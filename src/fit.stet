@@ -8,6 +8,7 @@ import ./grid { Grid, Selection }
 pub type Problem =
   | unmatched_row(InRow)
   | unmatched_column(InColumn)
+  | row_changed(ChangedCell)
   | false_claim(FalseClaim)
   | row_not_shown(InRow)
   | no_value(InCell)
@@ -19,6 +20,9 @@ pub Problem is Json { tag = :member("problem") }
 pub data InRow { row: Text }
 pub data InColumn { column: Text }
 pub data InCell { row: Text, column: Text }
+
+// `row` and `column` are as the new table names them.
+pub data ChangedCell { row: Text, column: Text, before: Text, after: Text }
 pub data FalseClaim { said: format.Flat<Claim>, value: Text }
 
 // Every row and column that the chart points to is in the table, and every claim is true.

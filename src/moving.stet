@@ -1,7 +1,7 @@
 // Moves a chart's references to a new table, and decides whether it's safe there.
 import ./claims { Claim }
 import ./definition { Annotation, Definition, Highlight }
-import ./fit { Problem }
+import ./fit { ChangedCell, Problem }
 import ./grid { Grid, Selection }
 import ./matching { Corrections, Matching, Pairs }
 
@@ -9,15 +9,14 @@ import ./matching { Corrections, Matching, Pairs }
 // mending it by hand, in which what's unmatched has its old name, so that no note is dropped.
 pub data Move { definition: Definition, problems: List<Problem> }
 
-pub fn plan(chart: Definition, to: Grid, matches: Matching) -> Move {
+pub fn plan(chart: Definition, from: Grid, to: Grid, matches: Matching) -> Move {
   claim is_carried_over(chart, result.definition, matches)
-  claim result.problems.is_empty()
-    == (is_all_matched(chart, matches)
-      and fit.fits(result.definition, to)
-      and fit.can_be_drawn(result.definition, to))
+  claim result.problems.is_empty() == is_safe_move(chart, result.definition, from, to, matches)
 
   moved = reattach(chart, matches)
-  problems = unmatched_references(chart, matches) + fit.problems(moved, to)
+  problems = unmatched_references(chart, matches)
+    + changed_rows(chart, from, to, matches)
+    + fit.problems(moved, to)
   Move { definition: moved, problems: without_repeats(problems) }
 }
 
@@ -29,6 +28,46 @@ fn unmatched_references(chart: Definition, matches: Matching) -> List<Problem> {
   rows = chart.named_rows().filter(row => not matches.rows.matches.has(row))
   columns = chart.named_columns().filter(column => not matches.columns.matches.has(column))
   fit.unmatched(rows, columns)
+}
+
+// A file can't show what a key means, and a rank, say, may have passed to another region. The sign
+// of that is a change in the row's label, or in one of the cells that its key was made of.
+fn changed_rows(chart: Definition, from: Grid, to: Grid, matches: Matching) -> List<Problem> {
+  claim result.is_empty() == names_the_same_rows(chart, from, to, matches)
+
+  var columns = Set.of(from.key_columns)
+  if chart.label is some(name) { columns.add(name) }
+  keys = Set.of(chart.named_rows()).keys()
+  prove every key: Text { keys.has(key) == chart.names_row(key) }
+  prove every name: Text {
+    columns.has(name) == (chart.label == some(name) or from.key_columns.has(name))
+  }
+
+  var found = List<Problem>()
+  for name in columns {
+    invariant found.is_empty() == every done in columns {
+      _rest.has(done) or every key in keys { reads_the_same(key, done, from, to, matches) }
+    }
+
+    found.append(changes_in(name, keys, from, to, matches))
+  }
+
+  found
+}
+
+fn changes_in(name: Text, keys: [Text], from: Grid, to: Grid, matches: Matching) -> List<Problem> {
+  claim result.is_empty() == every key in keys { reads_the_same(key, name, from, to, matches) }
+
+  column = matches.columns.target(name) else return []
+  old_at = from.columns.find(name) else panic("a match is from the old table")
+  new_at = to.columns.find(column) else panic("a match is in the new table")
+  keys.filter_map(key => {
+    row = try matches.rows.matches.get(key)
+    if row.by is :hand { return none }
+    (was, now) = (from.rows[key][old_at], to.rows[row.to][new_at])
+    if was.text == now.text or grid.fold(was.text) == grid.fold(now.text) { return none }
+    Problem.row_changed(ChangedCell { row: row.to, column, before: was.text, after: now.text })
+  })
 }
 
 fn without_repeats(problems: [Problem]) -> List<Problem> { Set.of(problems).keys() }
@@ -185,7 +224,7 @@ pub proof fn a_note_keeps_its_row(
   require at < chart.annotations.size
   require from.rows.has(chart.annotations[at].row) and to.rows.has(chart.annotations[at].row)
   claim if matching.between(from, to, fixes) returns matches {
-    if plan(chart, to, matches) returns move {
+    if plan(chart, from, to, matches) returns move {
       move.definition.annotations[at].row == chart.annotations[at].row
     }
   }
@@ -220,15 +259,20 @@ pub proof fn a_mark_keeps_its_label(
 
 // An update never hides a row that the chart showed, or shows one that it left out. A row that's
 // new is shown unless the chart lists its rows with `only`.
-pub proof fn a_move_shows_the_same_rows(chart: Definition, to: Grid, matches: Matching) {
+pub proof fn a_move_shows_the_same_rows(
+  chart: Definition,
+  from: Grid,
+  to: Grid,
+  matches: Matching,
+) {
   require is_all_matched(chart, matches)
-  claim if plan(chart, to, matches) returns move {
+  claim if plan(chart, from, to, matches) returns move {
     every key, found in matches.rows.matches {
       move.definition.rows.has(found.to) == chart.rows.has(key)
     }
   }
 
-  claim if plan(chart, to, matches) returns move {
+  claim if plan(chart, from, to, matches) returns move {
     every key: Text {
       if matches.rows.is_new(key) {
         move.definition.rows.has(key) == (chart.rows is not :only(_))

@@ -9,7 +9,7 @@ import ./access
 import ./charts { Chart }
 import ./datasets
 import ./definition { Definition }
-import ./fit { Problem }
+import ./fit { ChangedCell, Problem }
 import ./grid { Grid }
 import ./matching { Matching, Rename }
 import ./moving
@@ -40,11 +40,10 @@ data Finding {
   renamed_rows: List<Rename>,
   rows_lost: Int,
   rows_gained: Int,
-  changed_values: List<ChangedValue>,
+  changed_values: List<ChangedCell>,
   definition: Definition,
 }
 
-data ChangedValue { row: Text, column: Text, before: Text, after: Text }
 data Filter is http.Query { is_published: Bool? = none }
 
 fn review_dataset(
@@ -122,7 +121,7 @@ fn examine(chart: Chart, before: Grid, after: Grid, matches: Matching) -> Findin
   claim has_every_change(result.changed_values, chart.definition.value, before, after, matches)
 
   current = chart.definition.value
-  move = moving.plan(current, after, matches)
+  move = moving.plan(current, before, after, matches)
   Finding {
     id: chart.id.value,
     title: chart.title,
@@ -151,7 +150,7 @@ fn changed_values(
   before: Grid,
   after: Grid,
   matches: Matching,
-) -> List<ChangedValue> {
+) -> List<ChangedCell> {
   claim has_every_change(result, chart, before, after, matches)
 
   cells = chart.annotations.map(note => (copy note.row, copy note.column))
@@ -162,13 +161,13 @@ fn changed_values(
     was = before.cell(old_row, old_column) else panic("a chart fits its table")
     now = after.cell(row, column) else panic("a match is in the new table")
     if was.text == now.text { return none }
-    ChangedValue { row, column, before: was.text, after: now.text }
+    ChangedCell { row, column, before: was.text, after: now.text }
   })
 }
 
 // No value changes under a note or a claim without the editor being told, from what and to what.
 spec fn has_every_change(
-  listed: [ChangedValue],
+  listed: [ChangedCell],
   chart: Definition,
   before: Grid,
   after: Grid,
@@ -183,7 +182,7 @@ spec fn has_every_change(
 }
 
 spec fn is_told(
-  listed: [ChangedValue],
+  listed: [ChangedCell],
   old_row: Text,
   old_column: Text,
   before: Grid,
@@ -240,7 +239,7 @@ fn update_chart(user: MaybeStaff<Text>, edit tx: Tx, id: Int, seen: Approval) ->
   }
 
   // A move that has no problems is never held back.
-  claim after moving.plan(_, _, _) returned move {
+  claim after moving.plan(_, _, _, _) returned move {
     if move.problems.is_empty() { charts.save called }
   }
 
@@ -252,7 +251,7 @@ fn update_chart(user: MaybeStaff<Text>, edit tx: Tx, id: Int, seen: Approval) ->
   }
 
   matches = older.match_to(newest)
-  move = moving.plan(chart.definition.value, newest.grid, matches)
+  move = moving.plan(chart.definition.value, older.grid, newest.grid, matches)
   charts.refuse_if_any(move.problems)
   charts.save(user, edit tx, id, chart.title, newest, move.definition)
 }

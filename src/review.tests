@@ -19,8 +19,8 @@ fn examined(chart: Definition, before: Sample, after: Sample, fixes: Corrections
 }
 
 // The cells under notes and claims whose text differs, each once.
-fn plain_changes(chart: Definition, before: Sample, after: Sample) -> List<ChangedValue> {
-  var changes = List<ChangedValue>()
+fn plain_changes(chart: Definition, before: Sample, after: Sample) -> List<ChangedCell> {
+  var changes = List<ChangedCell>()
   for old_row in before.keys() {
     for old_column in before.columns {
       is_cited = chart.annotations.any(note => note.row == old_row and note.column == old_column)
@@ -29,7 +29,7 @@ fn plain_changes(chart: Definition, before: Sample, after: Sample) -> List<Chang
       column = spelled_in(after.columns, old_column) else continue
       (was, now) = (before.cell(old_row, old_column), after.cell(row, column))
       if is_cited and was != now {
-        changes.push(ChangedValue { row, column, before: was, after: now })
+        changes.push(ChangedCell { row, column, before: was, after: now })
       }
     }
   }
@@ -71,5 +71,5 @@ test "a row that's matched by hand is neither lost nor gained, and its change is
   expect found.status is :safe and found.rows_lost == 1 and found.rows_gained == 1
   expect found.renamed_rows == [Rename { from: "East", to: "Eastern", by: :hand }]
   expect found.changed_values
-    == [ChangedValue { row: "Eastern", column: "Share", before: "5", after: "6" }]
+    == [ChangedCell { row: "Eastern", column: "Share", before: "5", after: "6" }]
 }
