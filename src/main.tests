@@ -751,3 +751,28 @@ test "a row's label may change if a person matches the row, or puts the chart on
     expect editor().put("/charts/2", rewrite).status() == 200 and table_under(2) == 2
   })
 }
+
+test "a chart is held back if none of the rows that it shows has a match" {
+  no_matched_rows = `{"problem":"no_matched_rows"}`
+  with_dataset(ann => {
+    _ = upload_lines(ann, "Region,Rate; North,7.1; South,4.0")
+    add_published(`{"kind":"bar","series":["Rate"]}`)
+    add_published(`{"kind":"bar","series":["Rate"],"rows":{"except":["South"]}}`)
+    _ = add_draft(ann, `{"kind":"bar","series":["Rate"]}`)
+
+    _ = upload_lines(ann, "Region,Rate; Paris,1; Rome,2")
+    for id in [1, 3] { expect_held_back(id, [no_matched_rows]) }
+    expect_held_back(2, [`{"problem":"unmatched_row","row":"South"}`, no_matched_rows])
+    found = reviewed()
+    expect found.int_at("items.0.rows_lost") == 2 and found.int_at("items.0.rows_gained") == 2
+    expect ann.put("/charts/3", chart_body(found.json_at("items.2.definition"), 2, 1)).status()
+      == 200
+
+    _ = upload_lines(ann, "Region,Rate; Paris,1; South,2")
+    expect reviewed().text_at("items.0.status") == "safe"
+    expect_held_back(2, [no_matched_rows])
+
+    expect ann.put("/tables/1/corrections", `{"rows":{"North":"Paris"}}`).status() == 204
+    expect reviewed().text_at("items.1.status") == "safe"
+  })
+}
