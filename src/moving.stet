@@ -122,12 +122,7 @@ pub spec fn is_all_matched(chart: Definition, matches: Matching) -> Bool {
 
 // Each row that the chart names reads as it did in the chart's label and the old key's columns,
 // unless a person matched it.
-pub spec fn names_the_same_rows(
-  chart: Definition,
-  from: Grid,
-  to: Grid,
-  matches: Matching,
-) -> Bool {
+spec fn names_the_same_rows(chart: Definition, from: Grid, to: Grid, matches: Matching) -> Bool {
   every key: Text {
     every name: Text {
       if chart.names_row(key) and (chart.label == some(name) or from.key_columns.has(name)) {
@@ -146,6 +141,11 @@ spec fn reads_the_same(key: Text, name: Text, from: Grid, to: Grid, matches: Mat
   matching.is_spelling(was.text, now.text)
 }
 
+// Some row that the chart shows on its old table has a match.
+spec fn keeps_a_row(chart: Definition, from: Grid, matches: Matching) -> Bool {
+  any key, _ in from.rows { chart.rows.has(key) and matches.rows.matches.has(key) }
+}
+
 // `after` is `before` carried over to the same rows, with nothing unmatched, and it holds up on the
 // new table.
 pub spec fn is_safe_move(
@@ -158,6 +158,7 @@ pub spec fn is_safe_move(
   is_carried_over(before, after, matches)
     and is_all_matched(before, matches)
     and names_the_same_rows(before, from, to, matches)
+    and keeps_a_row(before, from, matches)
     and fit.fits(after, to)
     and fit.can_be_drawn(after, to)
 }

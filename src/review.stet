@@ -116,6 +116,11 @@ fn examine(chart: Chart, before: Grid, after: Grid, matches: Matching) -> Findin
   claim result.rows_gained
     == after.rows.keys().count(key => result.definition.rows.has(key) and matches.rows.is_new(key))
 
+  // A chart that would lose every row that it shows is never called safe.
+  claim if result.status is :safe {
+    result.rows_lost < before.rows.keys().count(key => chart.definition.value.rows.has(key))
+  }
+
   claim matches.columns.are_renames(result.renamed_columns, chart.definition.value.named_columns())
   claim matches.rows.are_renames(result.renamed_rows, chart.definition.value.named_rows())
   claim has_every_change(result.changed_values, chart.definition.value, before, after, matches)
