@@ -3,7 +3,6 @@
 ## Open questions
 - **Should row numbers be accepted under the last key's name, if no reporter ever chose that key?** We assume so, as the rule is worded, and we don't record who chose a key. So if a dataset's newest table is already keyed by row numbers, a revision with the same heading is keyed by them too, and a note can still change region. To mend such a dataset, upload with `?key=` and put its charts on that table. A dataset can also get there if its key had no heading, and a revision's row numbers have none either.
 - **Should deleting a published chart take the revision that the editor saw?** We assume not, since README.md gives that route no revision, and needing one would break its callers. So an editor who saw a draft can delete it after another has published it. Every other change to a published chart takes one.
-- **Should a chart need attention if none of its rows has a match?** We assume not, since a missing region doesn't hold a chart back.
 - **Should a column that was matched by its values need a person's word?** We assume not, and the review lists the rename. Only digits mark another period, so "January" is taken for "February" if most values are unchanged, and "1/12/21" for "11/2/21".
 - **Should a cell have a size limit?** We assume not, since a map's table may hold outlines. But a cell of megabytes that's quoted by 50 claims makes that page of the review fail with 507, until the chart or the table is deleted. So does the drawing of a note that repeats it.
 
@@ -19,7 +18,7 @@
 ## Other rules
 - An upload moves no chart. A person applies each update: an editor for a published chart, and anyone for a draft.
 - A tie isn't highest or lowest.
-- A missing region doesn't hold back a chart that never names it. The review counts the rows that the chart gains and loses.
+- A missing region doesn't hold back a chart that never names it, unless every row that the chart shows is missing. The review counts the rows that the chart gains and loses.
 - The review's changed values are those under notes and claims. They're compared as written, so 7.1 to 7.10 is a change.
 - Everyone who's signed in sees everything, and may upload, correct, change any draft and delete any table that no chart uses. Deleting the newest table undoes its upload.
 - No chart is saved unless it fits its table, so even a draft can't hold a false claim.

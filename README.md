@@ -64,9 +64,11 @@ A table may have 5 MB, 50,000 rows, 500 columns and 500,000 cells, and a name or
 ## When a key means another row
 A file can't show what a key means. So each row that a chart names, in a highlight, a note, a claim, `only` or `except`, has its old and new cells compared, in the chart's `label` column and in each of the old table's key columns. Each cell that differs in more than case, spacing and underscores is a `row_changed` problem, with its `row` and `column` as the new table names them, `before` and `after`. A row or a column that has no match is skipped, and so is a row that a correction matched.
 
-That blocks the update, for drafts too. Someone who has looked can PUT the review's `definition` with the new `table_id`.
+If none of the rows that a chart shows on its old table has a match, it has the problem `no_matched_rows`, beside any others. That's nearly always the wrong file or the wrong key. One matched row is enough to avoid it.
 
-The rule can't see:
+Both problems block the update, for drafts too. Someone who has looked can PUT the review's `definition` with the new `table_id`.
+
+`row_changed` can't see:
 - A change in any other column. If a chart on a table of ranks has no `label`, or its label is the rank, its note follows the rank to another region, and the review says `safe`.
 - A move between two rows that have the same label and key cells, such as two towns called Newport that swap ranks.
 - A change in an old key column that has no match, as when Team is dropped or renamed, and `?key=` names Opponent.
@@ -89,7 +91,7 @@ The proofs cover calls that return. They know which functions are called, and wi
 - `only` shows just the rows that it lists, and `except` all the others. If every reference has a match, a move neither hides nor reveals a matched row, and shows a new row unless the chart uses `only`.
 
 **Proved, of the review and the update**
-- The review judges each chart from its own table, with that table's corrections, to the one that was loaded as the dataset's newest. It calls a chart safe exactly when every reference has a match, no row that it names has changed as described above, every claim is true on the new table, and it can be drawn.
+- The review judges each chart from its own table, with that table's corrections, to the one that was loaded as the dataset's newest. It calls a chart safe exactly when every reference has a match, no row that it names has changed as described above, some row that it shows has a match, every claim is true on the new table, and it can be drawn.
 - An update only saves that same safe move of that chart, with its title, onto the table that the move was checked against. That's the one that was loaded as the newest, and the one that the caller named.
 - So an update never moves a note, a highlight or a claim to a row whose label differs by more than a respelling, unless a correction names its row. A row's label is its cell in the `label` column, or else its key.
 - `rows_lost` counts the rows that the chart shows and that have no match, and `rows_gained` those that it would show and that are nothing's match. The renames are just those of the rows and columns that it names. `changed_values` has every matched cell under a note or a claim whose text has changed.

@@ -8,6 +8,7 @@ import ./grid { Grid, Selection }
 pub type Problem =
   | unmatched_row(InRow)
   | unmatched_column(InColumn)
+  | no_matched_rows
   | row_changed(ChangedCell)
   | false_claim(FalseClaim)
   | row_not_shown(InRow)

@@ -15,6 +15,7 @@ pub fn plan(chart: Definition, from: Grid, to: Grid, matches: Matching) -> Move 
 
   moved = reattach(chart, matches)
   problems = unmatched_references(chart, matches)
+    + all_rows_lost(chart, from, matches)
     + changed_rows(chart, from, to, matches)
     + fit.problems(moved, to)
   Move { definition: moved, problems: without_repeats(problems) }
@@ -28,6 +29,14 @@ fn unmatched_references(chart: Definition, matches: Matching) -> List<Problem> {
   rows = chart.named_rows().filter(row => not matches.rows.matches.has(row))
   columns = chart.named_columns().filter(column => not matches.columns.matches.has(column))
   fit.unmatched(rows, columns)
+}
+
+// A table with no row in common is nearly always the wrong file, or has the wrong key.
+fn all_rows_lost(chart: Definition, from: Grid, matches: Matching) -> List<Problem> {
+  claim result.is_empty() == keeps_a_row(chart, from, matches)
+
+  has_match = from.rows.any((key, _) => chart.rows.has(key) and matches.rows.matches.has(key))
+  if has_match { [] } else { [:no_matched_rows] }
 }
 
 // A file can't show what a key means, and a rank, say, may have passed to another region. The sign

@@ -52,6 +52,7 @@ test "the review's counts and changed values are what a reader of both tables wo
     (was, now) = (before.shown_by(chart), after.shown_by(found.definition))
     expect found.rows_lost == was.count(key => spelled_in(now, key) is none)
     expect found.rows_gained == now.count(key => spelled_in(was, key) is none)
+    expect found.problems.has(:no_matched_rows) == was.all(key => spelled_in(now, key) is none)
 
     changes = plain_changes(chart, before, after)
     expect found.changed_values.size == changes.size
