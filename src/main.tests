@@ -508,6 +508,21 @@ test "a reporter can name a key that has no heading" {
   })
 }
 
+test "row numbers with no heading are refused, even if the last key had none either" {
+  with_dataset(ann => {
+    for file in [",Rate\nNorth,7.1\nSouth,4.0", ",Rate\nSouth,4.1\nNorth,7.1"] {
+      expect upload(ann, file).json_at("key_columns") == `[""]`
+    }
+
+    revised = ",Region,Rate\n0,North,7.1\n1,South,4.0"
+    expect_row_numbers_refused(upload(ann, revised))
+    expect table_count() == 2
+    expect upload(ann, revised, "?key=").json_at("key_columns") == `[""]`
+    expect_row_numbers_refused(upload(ann, revised))
+    expect upload(ann, revised, "?key=Region").json_at("key_columns") == `["Region"]`
+  })
+}
+
 fn publish_note_on(row: Str) {
   note = json.object().put("row", row).put("column", "Rate").put("text", "The mills closed here")
   add_published(
@@ -548,9 +563,7 @@ test "a stored table that's keyed by its row numbers is still shown and drawn" {
     publish_note_on("0")
     expect ann.get("/tables/1").json_at("rows.0") == `{"key":"0","cells":["0","North","7.1"]}`
     expect noted_labels() == ["North"]
-
-    // Its key's name is taken at its word. NOTES.md asks whether it should be.
-    expect upload(ann, numbered).json_at("key_columns") == `[""]`
+    expect_row_numbers_refused(upload(ann, numbered))
   })
 }
 
