@@ -523,6 +523,24 @@ test "row numbers with no heading are refused, even if the last key had none eit
   })
 }
 
+test "row numbers are only taken for the last key if both headings are the same name" {
+  // An underscore is spacing, so a key with no heading is found under that one too.
+  headings: List<Text> = ["", " ", "_", "No", "NO", "Ward"]
+  with_dataset(ann => {
+    for last in headings {
+      for heading in headings {
+        expect upload(ann, "{last},Rate\n1,7\n2,4", "?key={last.trim()}").status() == 201
+        reply = upload(ann, "Rate,{heading}\n7,2\n4,1")
+        if not last.is_blank() and heading.lower_ascii() == last.lower_ascii() {
+          expect reply.text_at("key_columns.0") == heading
+        } else {
+          expect_row_numbers_refused(reply)
+        }
+      }
+    }
+  })
+}
+
 fn publish_note_on(row: Str) {
   note = json.object().put("row", row).put("column", "Rate").put("text", "The mills closed here")
   add_published(

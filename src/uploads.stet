@@ -129,7 +129,7 @@ fn read_upload(text: Str, chosen_key: [Text], previous: Table?) -> Grid {
   claim if succeeds {
     every name in result.key_columns {
       if result.counts_rows(name) {
-        chosen_key.has(name) or (previous is some(last) and last.grid.has_key_column(name))
+        chosen_key.has(name) or (previous is some(last) and is_key_name(name, last.grid))
       }
     }
   }
@@ -148,6 +148,11 @@ fn read_upload(text: Str, chosen_key: [Text], previous: Table?) -> Grid {
   contents = sheet.keyed_by(key_columns)
   if chosen_key.is_empty() { refuse_row_numbers(contents, previous) }
   contents
+}
+
+// An empty heading isn't a name, in either table.
+spec fn is_key_name(name: Text, last: Grid) -> Bool {
+  name != "" and any column in last.key_columns { column != "" and matching.is_spelling(column, name) }
 }
 
 // A file can't show whether 1, 2, 3 are positions or real ward numbers, so the reporter has to say.
