@@ -1,7 +1,6 @@
 # Notes
 
 ## Open questions
-- **Should row numbers be accepted under the last key's name, if no reporter ever chose that key?** We assume so, as the rule is worded, and we don't record who chose a key. So if a dataset's newest table is already keyed by row numbers, a revision with the same heading is keyed by them too, and a note can still change region. To mend such a dataset, upload with `?key=` and put its charts on that table. A dataset can also get there if its key had no heading, and a revision's row numbers have none either.
 - **Should deleting a published chart take the revision that the editor saw?** We assume not, since README.md gives that route no revision, and needing one would break its callers. So an editor who saw a draft can delete it after another has published it. Every other change to a published chart takes one.
 - **Should a column that was matched by its values need a person's word?** We assume not, and the review lists the rename. Only digits mark another period, so "January" is taken for "February" if most values are unchanged, and "1/12/21" for "11/2/21".
 - **Should a cell have a size limit?** We assume not, since a map's table may hold outlines. But a cell of megabytes that's quoted by 50 claims makes that page of the review fail with 507, until the chart or the table is deleted. So does the drawing of a note that repeats it.
@@ -12,7 +11,7 @@
 3. A published chart stays on the old data while any of its claims would be false on the new.
 4. A table can't be deleted while a chart uses it.
 5. Only an editor changes what is published, and only to what they have seen.
-6. Row numbers are never taken for a key unless a reporter chose that column. The one exception is a column with the name of one of the last table's key columns.
+6. Row numbers are never taken for a key unless a reporter chose that column. The one exception is a column with the name of one of the last table's key columns, and an empty heading isn't a name.
 7. An update never moves a note, a highlight or a claim to a row with another label, unless a person matched those rows.
 
 ## Other rules

@@ -76,9 +76,9 @@ Both problems block the update, for drafts too. Someone who has looked can PUT t
 - A change in a row that a correction matched, even in an upload that came after the correction.
 
 ## Row numbers
-A column counts the rows if, in a table of n rows, its cells are exactly 1 to n, or exactly 0 to n − 1, in any order, in plain digits with no leading zeros. An upload that would be keyed by such a column gets 400 `unreadable_table`, with a `reason` that asks for `?key=`. Nothing is stored, and no other column is tried. The column is accepted if `?key=` names it, or if it has the name of one of the last table's key columns, apart from case, spacing and underscores. An empty `?key=` names a column that has no heading.
+A column counts the rows if, in a table of n rows, its cells are exactly 1 to n, or exactly 0 to n − 1, in any order, in plain digits with no leading zeros. An upload that would be keyed by such a column gets 400 `unreadable_table`, with a `reason` that asks for `?key=`. Nothing is stored, and no other column is tried. The column is accepted if `?key=` names it, or if it has the name of one of the last table's key columns, apart from case, spacing and underscores. An empty heading isn't a name, so row numbers with none are only accepted if an empty `?key=` names that column.
 
-The rule has a limit: numbers with gaps, and a key that the reporter names, are taken at their word. So is the last key's name, whoever chose it, and a stored table keeps its key. If such a key is really a position or a rank, a note follows the number and not the region, unless the chart is held back by `row_changed`.
+The rule has a limit: numbers with gaps, and a key that the reporter names, are taken at their word. So are row numbers under the last key's name, whoever chose that key, and a stored table keeps its key. If such a key is really a position or a rank, a note follows the number and not the region, unless the chart is held back by `row_changed`. To mend such a dataset, upload with `?key=` and put its charts on that table.
 
 ## How sure it is
 The proofs cover calls that return. They know which functions are called, and with what, but not which rows a SQL statement reads or writes.
@@ -106,13 +106,13 @@ The proofs cover calls that return. They know which functions are called, and wi
 
 **Proved, of the drawing:** its rows are made from the chart's own table, and are just those that the chart shows. Each has its own cells as values, a gap for a blank, a highlight only if it's named in one, and exactly the notes that name its key, with its own cell for `{value}`.
 
-**Checked on every upload,** with a proof that no way of finding the key skips the check: a column that counts the rows is only part of the key if `?key=` names it, or it has the name of one of the last table's key columns.
+**Checked on every upload,** with a proof that no way of finding the key skips the check: a column that counts the rows is only part of the key if `?key=` names it, or it has the name of one of the last table's key columns, and neither heading is empty.
 
 **Kept by the database,** and tested: a table can't be deleted while a chart uses it, and a chart can't change unless its revision rises.
 
 **Only tested**
 - *On every route, including new ones:* that a token is needed, which writes a reporter is refused, and that the others leave published charts alone. A new route that writes fails the tests until src/access.tests lists it.
 - *Against plain models, on random cases:* matching a column by a correction, a respelling or its values, finding a revision's key, which cells are listed as `row_changed`, that `changed_values` has nothing extra, and a drawing's labels and order. The whole server is compared with one too, which checks that the SQL loads and saves the right charts and tables, that the review lists the right charts, and that valid requests are accepted.
-- *By examples and generated inputs:* reading CSV and numbers, what counts as a respelling, that a respelled or corrected row gets its match, the order of a key's columns, which columns count the rows or have the last key's name, that other uploads are accepted, which other `problems` are listed, a drawing's list of series, and requests that race. So is that tokens aren't stored or logged, and that a refusal doesn't log the data that it quotes.
+- *By examples and generated inputs:* reading CSV and numbers, what counts as a respelling, that a respelled or corrected row gets its match, the order of a key's columns, which columns count the rows, that other uploads are accepted, which other `problems` are listed, a drawing's list of series, and requests that race. So is that tokens aren't stored or logged, and that a refusal doesn't log the data that it quotes.
 
 Nothing checks the words of a title or a note, so state what they rely on as a claim.

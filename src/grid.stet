@@ -43,9 +43,10 @@ pub fn Grid.counts_rows(self, column: Str) -> Bool {
   texts.has("0") or texts.has("{@rows.size}")
 }
 
-// Whether one of the key's columns has this name, or a respelling of it.
+// Whether one of the key's columns has this name, or a respelling of it. An empty heading isn't a
+// name.
 pub fn Grid.has_key_column(self, name: Str) -> Bool {
-  @key_columns.any(column => fold(column) == fold(name))
+  name != "" and @key_columns.any(column => column != "" and fold(column) == fold(name))
 }
 
 // Which of a table's rows a chart shows.

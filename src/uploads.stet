@@ -152,7 +152,8 @@ fn read_upload(text: Str, chosen_key: [Text], previous: Table?) -> Grid {
 
 // An empty heading isn't a name, in either table.
 spec fn is_key_name(name: Text, last: Grid) -> Bool {
-  name != "" and any column in last.key_columns { column != "" and matching.is_spelling(column, name) }
+  name != ""
+    and any column in last.key_columns { column != "" and matching.is_spelling(column, name) }
 }
 
 // A file can't show whether 1, 2, 3 are positions or real ward numbers, so the reporter has to say.
