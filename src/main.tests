@@ -151,6 +151,39 @@ test "a reporter may change a draft, but only an editor what is published" {
   })
 }
 
+test "a published chart is only deleted by an editor who sends its revision" {
+  with_january(ann => {
+    add_published()
+    expect editor().delete("/charts/1?revision=1").text_at("code") == "stale_revision"
+    expect editor().delete("/charts/1?revision=3").status() == 409
+    for query in ["", "?revision=", "?revision=two"] {
+      expect editor().delete("/charts/1{query}").status() == 400
+    }
+
+    for query in ["", "?revision=", "?revision=two", "?revision=1", "?revision=2"] {
+      expect ann.delete("/charts/1{query}").status() == 403
+    }
+
+    expect ann.get("/charts/1").int_at("revision") == 2
+    expect editor().delete("/charts/1?revision=2").status() == 204
+    expect editor().delete("/charts/1?revision=2").status() == 404
+  })
+}
+
+test "a draft is deleted with its own revision or none, but not with another" {
+  with_january(ann => {
+    for _ in 0..2 { _ = add_draft(ann) }
+    expect ann.delete("/charts/1?revision=5").text_at("code") == "stale_revision"
+    for query in ["?revision=", "?revision=five", "?revision=5&revision=1"] {
+      expect ann.delete("/charts/1{query}").status() == 400
+    }
+
+    expect ann.delete("/charts/1").status() == 204
+    expect ann.delete("/charts/2?revision=1").status() == 204
+    expect ann.get("/charts").int_at("items.size") == 0
+  })
+}
+
 test "a chart can't change without a new revision, even by plain SQL" {
   with_january(_ => {
     add_published()
