@@ -37,7 +37,13 @@ fn published_charts() -> Sql {
 }
 
 // A request that works for an editor in `with_revised_table`. `:id` stands for `id`.
-data Write { route: Text, id: Int = 0, body: Text = "", is_for_editors: Bool = false }
+data Write {
+  route: Text,
+  id: Int = 0,
+  query: Text = "",
+  body: Text = "",
+  is_for_editors: Bool = false,
+}
 
 fn writes(revision: Int) -> List<Write> {
   seen = json.object().put("revision", revision).finish()
@@ -54,7 +60,12 @@ fn writes(revision: Int) -> List<Write> {
     Write { route: "PUT /tables/:id/corrections", id: 1, body: `{"columns":{"Rate":"Claimants"}}` },
     Write { route: "POST /charts", body: chart_body(rate_chart, 1) },
     Write { route: "PUT /charts/:id", id: 1, body: rewrite, is_for_editors: true },
-    Write { route: "DELETE /charts/:id", id: 1, is_for_editors: true },
+    Write {
+      route: "DELETE /charts/:id",
+      id: 1,
+      query: "?revision={revision}",
+      is_for_editors: true,
+    },
     Write { route: "POST /charts/:id/update", id: 1, body: approval, is_for_editors: true },
     Write { route: "POST /charts/:id/unpublish", id: 1, body: seen, is_for_editors: true },
     Write { route: "POST /charts/:id/publish", id: 2, body: seen, is_for_editors: true },
@@ -63,7 +74,7 @@ fn writes(revision: Int) -> List<Write> {
 
 fn Write.send_as(self, client: TestClient) -> Reply {
   [method, pattern] = @route.words().list() else panic("a route is a method and a path")
-  client.call(method, pattern.replace(":id", "{@id}"), @body)
+  client.call(method, pattern.replace(":id", "{@id}") + @query, @body)
 }
 
 // Chart 1 is published and chart 2 is a draft. Both are at revision 2, on table 1, and safe to move
@@ -110,9 +121,20 @@ test "an editor who saw another revision changes nothing that's published" {
   with_revised_table(_ => {
     before = test_db.rows(published_charts())
     for write in writes(revision: 1) + writes(revision: 3) {
-      // NOTES.md asks whether deleting a chart should take its revision too.
-      if write.route == "DELETE /charts/:id" or not write.route.contains("/charts/:id") { continue }
+      if not write.route.contains("/charts/:id") { continue }
       expect write.send_as(editor()).text_at("code") == "stale_revision"
+      expect test_db.rows(published_charts()) == before
+    }
+  })
+}
+
+test "an editor who sends no revision changes nothing that's published" {
+  with_revised_table(_ => {
+    before = test_db.rows(published_charts())
+    for write in writes(revision: 2) {
+      if not write.route.contains("/charts/:id") { continue }
+      body = write.body.replace(`"revision":2,`, "").replace(`"revision":2`, "")
+      expect Write { ..write, query: "", body }.send_as(editor()).status() == 400
       expect test_db.rows(published_charts()) == before
     }
   })

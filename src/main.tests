@@ -212,6 +212,23 @@ test "an edit that races with publishing never goes out unseen" {
   })
 }
 
+test "a deletion that races with publishing never removes what was published" {
+  (query, refusal) = each(("?revision=1", 409), ("", 400))
+  with_january(ann => {
+    _ = add_draft(ann)
+    statuses = at_once(2, i => {
+      if i == 0 {
+        return editor().post("/charts/1/publish", `{"revision":1}`).status()
+      }
+
+      editor().delete("/charts/1{query}").status()
+    })
+
+    expect statuses == [200, refusal] or statuses == [404, 204]
+    expect ann.get("/charts/1").status() == statuses[0]
+  })
+}
+
 test "a table can't be deleted while a chart uses it, even by plain SQL" {
   with_january(ann => {
     _ = add_draft(ann)

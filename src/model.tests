@@ -113,6 +113,7 @@ fn Desk.change_chart(edit self, step: ChartStep, reporter: TestClient, edit rng:
   onto = if rng.below(4) == 0 { any_of(@tables.keys(), edit rng) } else { newest }
 
   var is_allowed = is_editor or not chart.is_published, is_valid = seen == chart.revision
+  var lacks_revision = false
   reply = match step {
     :rewrite => {
       chart.noted = one_of(regions, edit rng)
@@ -131,14 +132,26 @@ fn Desk.change_chart(edit self, step: ChartStep, reporter: TestClient, edit rng:
       chart.table_id = onto
       desk.update(client, id, revision: seen, table_id: onto)
     }
-    :delete => {
+    :delete if rng.below(3) == 0 => {
+      lacks_revision = chart.is_published
       is_valid = true
       client.delete("/charts/{id}")
     }
+    :delete => client.delete("/charts/{id}?revision={seen}")
   }
 
   success = if step is :delete { 204 } else { 200 }
-  expect reply.status() == if not is_allowed { 403 } else if is_valid { success } else { 409 }
+  refusal: Int? = if not is_allowed {
+    403
+  } else if lacks_revision {
+    400
+  } else if is_valid {
+    none
+  } else {
+    409
+  }
+
+  expect reply.status() == (refusal else success)
   chart.revision += 1
   if reply.status() == 200 { @charts[id] = chart }
   if reply.status() == 204 { @charts.retain((other, _) => other != id) }
@@ -217,6 +230,8 @@ test "the server agrees with a plain model of its tables and charts" {
   for step in ["rewrite", "publish", "unpublish", "update"] {
     for status in [200, 403, 409] { expect outcomes.has("chart {step} {status}") }
   }
+
+  for status in [204, 400, 403, 409] { expect outcomes.has("chart delete {status}") }
 
   for step in ["correct", "delete"] {
     for status in [204, 409] { expect outcomes.has("table {step} {status}") }
