@@ -1,7 +1,6 @@
 # Notes
 
 ## Open questions
-- **Should deleting a published chart take the revision that the editor saw?** We assume not, since README.md gives that route no revision, and needing one would break its callers. So an editor who saw a draft can delete it after another has published it. Every other change to a published chart takes one.
 - **Should a column that was matched by its values need a person's word?** We assume not, and the review lists the rename. Only digits mark another period, so "January" is taken for "February" if most values are unchanged, and "1/12/21" for "11/2/21".
 - **Should a cell have a size limit?** We assume not, since a map's table may hold outlines. But a cell of megabytes that's quoted by 50 claims makes that page of the review fail with 507, until the chart or the table is deleted. So does the drawing of a note that repeats it.
 
@@ -10,7 +9,7 @@
 2. A published chart stays on the old data while anything that it points to has no match.
 3. A published chart stays on the old data while any of its claims would be false on the new.
 4. A table can't be deleted while a chart uses it.
-5. Only an editor changes what is published, and only to what they have seen.
+5. Only an editor changes what is published, and only to what they have seen. A published chart is only deleted by an editor who has seen it as it now is.
 6. Row numbers are never taken for a key unless a reporter chose that column. The one exception is a column with the name of one of the last table's key columns, and an empty heading isn't a name.
 7. An update never moves a note, a highlight or a claim to a row with another label, unless a person matched those rows.
 
@@ -20,6 +19,7 @@
 - A missing region doesn't hold back a chart that never names it, unless every row that the chart shows is missing. The review counts the rows that the chart gains and loses.
 - The review's changed values are those under notes and claims. They're compared as written, so 7.1 to 7.10 is a change.
 - Everyone who's signed in sees everything, and may upload, correct, change any draft and delete any table that no chart uses. Deleting the newest table undoes its upload.
+- A reporter who deletes a published chart gets 403, whatever revision they send. Otherwise a `?revision=` that's empty or isn't a whole number gets 400, even for a draft.
 - No chart is saved unless it fits its table, so even a draft can't hold a false claim.
 - A chart is matched straight from its own table to the newest, whatever came between.
 - A dataset's first table is keyed by its first column. A later one is keyed by the columns with the last key's names, or else the only one that has more than half of the last table's keys. That one mustn't have the name of another of the last table's columns, and none of those may have had more than half of the keys too. If the key is unclear, or the column counts the rows as README.md describes, the upload is refused. A key of several columns is written as "North / 2026", and each of them is checked for row numbers.

@@ -41,7 +41,8 @@ Each needs a bearer token, apart from `GET /healthz`. Lists take `after` and `li
 | `GET /tables/:id/matches` | What was renamed, unmatched and added between this table and the newest |
 | `PUT /tables/:id/corrections` | Matches by hand, as in `{"rows": {"East": "Eastern"}, "columns": {"Rate": "Share", "Count": null}}`. Null means that a column is gone |
 | `POST /charts`, `PUT /charts/:id` | Saves a `title`, `table_id` and `definition`. PUT also takes the `revision` |
-| `GET /charts`, `GET /charts/:id`, `DELETE /charts/:id` | The list takes `table_id` and `is_published` |
+| `GET /charts`, `GET /charts/:id` | The list takes `table_id` and `is_published` |
+| `DELETE /charts/:id` | Takes `?revision=`. A published chart gets 400 without it, and a draft doesn't need it. Any but the chart's own gets 409 `stale_revision` |
 | `POST /charts/:id/publish`, `POST /charts/:id/unpublish` | For editors. Each takes the `revision` |
 | `GET /datasets/:id/review` | Each chart on an older table, as `safe` or `needs_attention`, with its `problems`, renames, changed values and moved `definition`. It takes `is_published` |
 | `POST /charts/:id/update` | Moves a safe chart. It takes the `revision` and the newest `table_id`, from the review |
@@ -100,7 +101,7 @@ The proofs cover calls that return. They know which functions are called, and wi
 
 **Proved, of who changes a chart**
 - A chart is only rewritten, updated or deleted after it has been read and found to be a draft, or the caller to be an editor. A rewrite saves what was sent.
-- It's only rewritten, updated, published or unpublished after its revision has been found to be the one that the caller sent. Deleting takes no revision.
+- It's only rewritten, updated, published or unpublished after its revision has been found to be the one that the caller sent. The same goes for deleting, except that a draft may be deleted with no revision.
 - A correction always goes on to the statement that raises the revisions of its table's charts.
 - The compiler lets no other code write to a chart, apart from adding a draft, and src/access.stet itself.
 

@@ -177,6 +177,13 @@ fn set_up_desk(name: Str) -> Customer {
   expect reporter.put("/tables/{older}/corrections", corrections).status() == 204
   expect desk.update(reporter, ids[3], revision: 2, table_id: newer).status() == 200
 
+  // A table can only be emptied of published charts by someone who knows their revisions.
+  spare = add_table(reporter, dataset, january, key: "Region")
+  withdrawn = reporter.post("/charts", chart_body(full_chart, spare)).int_at("id")
+  expect editor().post("/charts/{withdrawn}/publish", `{"revision":1}`).status() == 200
+  expect editor().delete("/charts/{withdrawn}?revision=2").status() == 204
+  expect reporter.delete("/tables/{spare}").status() == 204
+
   Customer {
     people: [editor(), reporter],
     refused: [

@@ -137,12 +137,31 @@ fn rewrite_chart(user: MaybeStaff<Text>, edit tx: Tx, id: Int, new: Rewrite) -> 
   save(user, edit tx, id, new.title, on, new.definition)
 }
 
-fn delete_chart(user: MaybeStaff<Text>, edit tx: Tx, id: Int) {
+// An empty `?revision=` is refused, and isn't taken for none.
+data Deletion { revision: Int? = none }
+Deletion is http.Query { null_is_none = false }
+
+// The query is read late, so that a reporter gets 403 for a published chart whatever it holds.
+fn delete_chart(user: MaybeStaff<Text>, edit tx: Tx, id: Int, query: http.Later<Deletion>) {
+  // The caller may change this chart, and has seen it as it now is. Only a draft may go unseen.
   claim before Tx.must_change(_, _) {
-    any find(_, _, found_id) returned chart { found_id == id and may_change(user, chart) }
+    any find(_, _, found_id) returned chart {
+      found_id == id
+        and may_change(user, chart)
+        and any http.Later<Deletion>.read(_) returned sent {
+          if sent.revision is some(seen) { seen == chart.revision } else { not chart.is_published }
+        }
+    }
   }
 
-  access.check_may_change(user, find(user.caller, edit tx, id).is_published)
+  chart = find(user.caller, edit tx, id)
+  access.check_may_change(user, chart.is_published)
+  if query.read().revision is some(seen) {
+    check_revision(chart, seen)
+  } else if chart.is_published {
+    fail error.bad_request("Deleting a published chart takes its ?revision=.")
+  }
+
   tx.must_change("delete from {access.charts_to_change(user)} where id = {id}")
 }
 
