@@ -160,6 +160,32 @@ def reword_headings(table_count):
     assert [item["status"] for item in page["items"]] == ["safe"] * table_count
 
 
+def publish(table, **definition):
+    definition = {"kind": "bar", "series": ["Rate"], **definition}
+    body = {"title": "Out of work", "table_id": table, "definition": definition}
+    chart = call("POST", "/charts", body, 201)["id"]
+    call("POST", f"/charts/{chart}/publish", {"revision": 1})
+    return chart
+
+
+def quote_huge_cell():
+    """The most claims that a chart may have are all about a cell that fills its file."""
+    dataset = call("POST", "/datasets", {"name": "a huge cell"}, 201)["id"]
+    tables = f"/datasets/{dataset}/tables"
+    file = "Region,Rate,Share\nNorth,7.1,50\nSouth,4.0,20"
+    claims = [{"row": "North", "column": "Share", "is": {"above": n}} for n in range(50)]
+    chart = publish(call("POST", tables, file, 201)["id"], claims=claims)
+    new = call("POST", tables, file.replace("50", "x" * 4_900_000), 201)["id"]
+
+    quote = "x" * 200 + "…"
+    [item] = call("GET", f"/datasets/{dataset}/review")["items"]
+    assert item["problems"] == [{"problem": "false_claim", **c, "value": quote} for c in claims]
+    change = {"row": "North", "column": "Share", "before": "50", "after": quote}
+    assert item["changed_values"] == [change]
+    refusal = call("POST", f"/charts/{chart}/update", {"revision": 2, "table_id": new}, 409)
+    assert refusal["code"] == "needs_attention" and refusal["problems"] == item["problems"]
+
+
 server = subprocess.Popen([os.environ["PROGRAM"]], env={**os.environ, "ADMIN_TOKEN": TOKEN})
 try:
     wait_until_up()
@@ -168,6 +194,7 @@ try:
     rename_key(key_count=15, row_count=5_000, column_count=100)
     rename_key(key_count=150, row_count=1_000, column_count=500)
     reword_headings(table_count=20)
+    quote_huge_cell()
 finally:
     server.terminate()
     server.wait(30)
