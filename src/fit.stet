@@ -3,7 +3,7 @@ import format
 import json { Json }
 import ./claims { Claim }
 import ./definition { Annotation, Definition }
-import ./grid { Grid, Selection }
+import ./grid { Grid, Quote, Selection }
 
 pub type Problem =
   | unmatched_row(InRow)
@@ -23,8 +23,8 @@ pub data InColumn { column: Text }
 pub data InCell { row: Text, column: Text }
 
 // `row` and `column` are as the new table names them.
-pub data ChangedCell { row: Text, column: Text, before: Text, after: Text }
-pub data FalseClaim { said: format.Flat<Claim>, value: Text }
+pub data ChangedCell { row: Text, column: Text, before: Quote, after: Quote }
+pub data FalseClaim { said: format.Flat<Claim>, value: Quote }
 
 // Every row and column that the chart points to is in the table, and every claim is true.
 pub spec fn fits(chart: Definition, data: Grid) -> Bool {

@@ -13,6 +13,11 @@ pub const max_name_size = 1000
 pub type Value = blank | number(Number) | words
 pub data Cell { text: Text, value: Value }
 
+// What a problem or a changed value shows of a cell. A cell has no size limit, and one reply may
+// quote it many times. There's room for an ellipsis.
+const max_quoted_chars = 200
+pub type Quote = Text where it.char_count() <= max_quoted_chars + 1
+
 // `rows` has each row's cells under its key, in the file's order.
 pub type Grid {
   pub readonly columns: List<Text>,
