@@ -2,7 +2,6 @@
 
 ## Open questions
 - **Should a column that was matched by its values need a person's word?** We assume not, and the review lists the rename. Only digits mark another period, so "January" is taken for "February" if most values are unchanged, and "1/12/21" for "11/2/21".
-- **Should a cell have a size limit?** We assume not, since a map's table may hold outlines. But a cell of megabytes that's quoted by 50 claims makes that page of the review fail with 507, until the chart or the table is deleted. So does the drawing of a note that repeats it.
 
 ## Rules that must always hold
 1. A note stays with its row's key, wherever that row has moved.
@@ -18,6 +17,7 @@
 - A tie isn't highest or lowest.
 - A missing region doesn't hold back a chart that never names it, unless every row that the chart shows is missing. The review counts the rows that the chart gains and loses.
 - The review's changed values are those under notes and claims. They're compared as written, so 7.1 to 7.10 is a change.
+- The `row` and `column` of a problem or a changed value are names, so they're never cut as a quoted cell is.
 - Everyone who's signed in sees everything, and may upload, correct, change any draft and delete any table that no chart uses. Deleting the newest table undoes its upload.
 - A reporter who deletes a published chart gets 403, whatever revision they send. Otherwise a `?revision=` that's empty or isn't a whole number gets 400, even for a draft.
 - No chart is saved unless it fits its table, so even a draft can't hold a false claim.

@@ -62,6 +62,8 @@ Only editors may change, update or delete a published chart. A chart that doesn'
 
 A table may have 5 MB, 50,000 rows, 500 columns and 500,000 cells, and a name or a key 1,000 bytes. A chart may have 500 KB, 500 annotations and 50 claims. At those sizes a request takes a few seconds, and others on its core wait for it. Send updates of such charts one at a time, since a dozen at once can get 503, with nothing saved.
 
+A cell has no size limit, and tables and drawings show it whole. A problem or a changed value quotes only its first 200 characters (code points), and then "…" if any were cut. Whole cells are compared, so `before` and `after` can look the same. A drawing repeats the cell for each `{value}` in its notes, and gets 507 past about 250 MB, which is 50 copies of a 5 MB cell. That affects no other chart, and not the review.
+
 ## When a key means another row
 A file can't show what a key means. So each row that a chart names, in a highlight, a note, a claim, `only` or `except`, has its old and new cells compared, in the chart's `label` column and in each of the old table's key columns. Each cell that differs in more than case, spacing and underscores is a `row_changed` problem, with its `row` and `column` as the new table names them, `before` and `after`. A row or a column that has no match is skipped, and so is a row that a correction matched.
 
@@ -95,7 +97,7 @@ The proofs cover calls that return. They know which functions are called, and wi
 - The review judges each chart from its own table, with that table's corrections, to the one that was loaded as the dataset's newest. It calls a chart safe exactly when every reference has a match, no row that it names has changed as described above, some row that it shows has a match, every claim is true on the new table, and it can be drawn.
 - An update only saves that same safe move of that chart, with its title, onto the table that the move was checked against. That's the one that was loaded as the newest, and the one that the caller named.
 - So an update never moves a note, a highlight or a claim to a row whose label differs by more than a respelling, unless a correction names its row. A row's label is its cell in the `label` column, or else its key.
-- `rows_lost` counts the rows that the chart shows and that have no match, and `rows_gained` those that it would show and that are nothing's match. The renames are just those of the rows and columns that it names. `changed_values` has every matched cell under a note or a claim whose text has changed.
+- `rows_lost` counts the rows that the chart shows and that have no match, and `rows_gained` those that it would show and that are nothing's match. The renames are just those of the rows and columns that it names. `changed_values` has every matched cell under a note or a claim whose text has changed, with its old and new text cut as described above.
 - Claims are judged by exact arithmetic, and two rows that a chart shows are never both highest, or both lowest.
 - A definition is only saved with a table that has every row and column that it names, and on which its claims are true.
 
@@ -108,6 +110,8 @@ The proofs cover calls that return. They know which functions are called, and wi
 **Proved, of the drawing:** its rows are made from the chart's own table, and are just those that the chart shows. Each has its own cells as values, a gap for a blank, a highlight only if it's named in one, and exactly the notes that name its key, with its own cell for `{value}`.
 
 **Checked on every upload,** with a proof that no way of finding the key skips the check: a column that counts the rows is only part of the key if `?key=` names it, or it has the name of one of the last table's key columns, and neither heading is empty.
+
+**Checked on every reply,** by a type: a cell that a problem or a changed value quotes has at most 201 characters.
 
 **Kept by the database,** and tested: a table can't be deleted while a chart uses it, and a chart can't change unless its revision rises.
 

@@ -81,7 +81,7 @@ fn false_claims(chart: Definition, data: Grid) -> List<Problem> {
   var found = List<Problem>()
   for said in chart.claims {
     if data.cell(said.row, said.column) is some(cell) and not said.holds(data, chart.rows) {
-      found.push(:false_claim(FalseClaim { said: format.Flat(said), value: cell.text }))
+      found.push(:false_claim(FalseClaim { said: format.Flat(said), value: cell.quote() }))
     }
   }
 

@@ -18,6 +18,19 @@ pub data Cell { text: Text, value: Value }
 const max_quoted_chars = 200
 pub type Quote = Text where it.char_count() <= max_quoted_chars + 1
 
+pub fn Cell.quote(self) -> Quote {
+  claim @is_quoted_by(result)
+
+  start = @text.first_chars(max_quoted_chars)
+  if start.size == @text.size { start } else { "{start}…" }
+}
+
+// A cell of up to 200 characters is quoted whole, and a longer one by its first 200 and "…".
+pub spec fn Cell.is_quoted_by(self, quote: Text) -> Bool {
+  if @text.char_count() <= 200 { return quote == @text }
+  quote.strip_suffix("…") is some(start) and start.char_count() == 200 and @text.starts_with(start)
+}
+
 // `rows` has each row's cells under its key, in the file's order.
 pub type Grid {
   pub readonly columns: List<Text>,

@@ -75,7 +75,12 @@ fn changes_in(name: Text, keys: [Text], from: Grid, to: Grid, matches: Matching)
     if row.by is :hand { return none }
     (was, now) = (from.rows[key][old_at], to.rows[row.to][new_at])
     if was.text == now.text or grid.fold(was.text) == grid.fold(now.text) { return none }
-    Problem.row_changed(ChangedCell { row: row.to, column, before: was.text, after: now.text })
+    Problem.row_changed(ChangedCell {
+      row: row.to,
+      column,
+      before: was.quote(),
+      after: now.quote(),
+    })
   })
 }
 

@@ -160,14 +160,28 @@ fn changed_values(
 
   cells = chart.annotations.map(note => (copy note.row, copy note.column))
     + chart.claims.map(said => (copy said.row, copy said.column))
-  Set.of(cells).keys().filter_map(((old_row, old_column)) => {
-    row = try matches.rows.target(old_row)
-    column = try matches.columns.target(old_column)
-    was = before.cell(old_row, old_column) else panic("a chart fits its table")
-    now = after.cell(row, column) else panic("a match is in the new table")
-    if was.text == now.text { return none }
-    ChangedCell { row, column, before: was.text, after: now.text }
-  })
+  Set.of(cells).keys().filter_map(((row, column)) => change_in(row, column, before, after, matches))
+}
+
+fn change_in(
+  old_row: Text,
+  old_column: Text,
+  before: Grid,
+  after: Grid,
+  matches: Matching,
+) -> ChangedCell? {
+  claim if result is some(change) {
+    is_told([change], old_row, old_column, before, after, matches)
+  } else {
+    is_told([], old_row, old_column, before, after, matches)
+  }
+
+  row = try matches.rows.target(old_row)
+  column = try matches.columns.target(old_column)
+  was = before.cell(old_row, old_column) else panic("a chart fits its table")
+  now = after.cell(row, column) else panic("a match is in the new table")
+  if was.text == now.text { return none }
+  ChangedCell { row, column, before: was.quote(), after: now.quote() }
 }
 
 // No value changes under a note or a claim without the editor being told, from what and to what.
@@ -201,8 +215,8 @@ spec fn is_told(
   was.text == now.text or any change in listed {
     change.row == row
       and change.column == column
-      and change.before == was.text
-      and change.after == now.text
+      and was.is_quoted_by(change.before)
+      and now.is_quoted_by(change.after)
   }
 }
 

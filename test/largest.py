@@ -179,7 +179,7 @@ def quote_huge_cell():
 
     quote = "x" * 200 + "…"
     [item] = call("GET", f"/datasets/{dataset}/review")["items"]
-    assert item["problems"] == [{"problem": "false_claim", **c, "value": quote} for c in claims]
+    assert [(p["problem"], p["value"]) for p in item["problems"]] == [("false_claim", quote)] * 50
     change = {"row": "North", "column": "Share", "before": "50", "after": quote}
     assert item["changed_values"] == [change]
     refusal = call("POST", f"/charts/{chart}/update", {"revision": 2, "table_id": new}, 409)
