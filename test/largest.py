@@ -186,6 +186,24 @@ def quote_huge_cell():
     assert refusal["code"] == "needs_attention" and refusal["problems"] == item["problems"]
 
 
+def relabel(row_count, label):
+    """A chart names as many rows as it can, with 500 notes on the first, and every label changes."""
+    dataset = call("POST", "/datasets", {"name": f"{row_count} labels"}, 201)["id"]
+    tables = f"/datasets/{dataset}/tables"
+    keys = [f"r{at}" for at in range(row_count)]
+    old, new = (
+        call("POST", tables, as_csv(["key", "Rate", "Name"], ([k, "1", name] for k in keys)), 201)
+        for name in [f"{label}a", f"{label}b"]
+    )
+    notes = [{"row": "r0", "column": "Name", "text": "{value}"}] * 500
+    chart = publish(old["id"], label="Name", rows={"only": keys}, annotations=notes)
+
+    [item] = call("GET", f"/datasets/{dataset}/review")["items"]
+    assert [(p["problem"], p["row"]) for p in item["problems"]] == [("row_changed", k) for k in keys]
+    call("POST", f"/charts/{chart}/update", {"revision": 2, "table_id": new["id"]}, 409)
+    call("DELETE", f"/charts/{chart}?revision=2", expect=204)
+
+
 server = subprocess.Popen([os.environ["PROGRAM"]], env={**os.environ, "ADMIN_TOKEN": TOKEN})
 try:
     wait_until_up()
@@ -195,6 +213,8 @@ try:
     rename_key(key_count=150, row_count=1_000, column_count=500)
     reword_headings(table_count=20)
     quote_huge_cell()
+    relabel(row_count=45_000, label="x" * 100)
+    relabel(row_count=1, label="É" * 2_450_000)
 finally:
     server.terminate()
     server.wait(30)
