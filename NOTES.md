@@ -1,7 +1,7 @@
 # Notes
 
 ## Open questions
-- **Should a column that was matched by its values need a person's word?** We assume not, and the review lists the rename. Only digits mark another period, so "January" is taken for "February" if most values are unchanged, and "1/12/21" for "11/2/21".
+- **Should a chart's `row_changed` problems stop at some number?** We assume not, since each such cell is to be listed. But each repeats its row's key and its column's name, so hundreds of thousands of them, with names near 1,000 bytes, can still make a page of the review fail with 507. README.md gives that limit.
 
 ## Rules that must always hold
 1. A note stays with its row's key, wherever that row has moved.

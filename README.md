@@ -78,6 +78,11 @@ Both problems block the update, for drafts too. Someone who has looked can PUT t
 - A change in a row that the chart shows but doesn't name.
 - A change in a row that a correction matched, even in an upload that came after the correction.
 
+Every changed cell is listed, and a page of the review gets 507 past about 250 MB. That takes hundreds of thousands of changed cells in named rows, with keys or headings near 1,000 bytes. Ask for a smaller `limit` then. One chart only comes near that alone if its key has hundreds of columns, and its update is then refused with 500.
+
+## Renamed columns
+A column whose name is gone is matched by its values if most of them are unchanged, and that needs no one's word. Only different digits mark another period, so January can be taken for February, and "1/12/21" for "11/2/21". The review lists the match in `renamed_columns`, and a correction to null rejects it.
+
 ## Row numbers
 A column counts the rows if, in a table of n rows, its cells are exactly 1 to n, or exactly 0 to n − 1, in any order, in plain digits with no leading zeros. An upload that would be keyed by such a column gets 400 `unreadable_table`, with a `reason` that asks for `?key=`. Nothing is stored, and no other column is tried. The column is accepted if `?key=` names it, or if it has the name of one of the last table's key columns, apart from case, spacing and underscores. An empty heading isn't a name, so row numbers with none are only accepted if an empty `?key=` names that column.
 
