@@ -1,7 +1,7 @@
 # Notes
 
 ## Open questions
-- **Should a chart's `row_changed` problems stop at some number?** We assume not, since each such cell is to be listed. But each repeats its row's key and its column's name, so hundreds of thousands of them, with names near 1,000 bytes, can still make a page of the review fail with 507. README.md gives that limit.
+- **Should a note hold its chart back when its cell has another unit, but is a word?** We assume not, since `unit_changed` goes by a column's numbers. So if a column that isn't plotted goes from `7%` and `4%` to `£7` and `€4`, which are words, a note on it moves with `safe`. The review lists the change in `changed_values`.
 
 ## Rules that must always hold
 1. A note stays with its row's key, wherever that row has moved.
@@ -11,6 +11,8 @@
 5. Only an editor changes what is published, and only to what they have seen. A published chart is only deleted by an editor who has seen it as it now is.
 6. Row numbers are never taken for a key unless a reporter chose that column. The one exception is a column with the name of one of the last table's key columns, and an empty heading isn't a name.
 7. An update never moves a note, a highlight or a claim to a row with another label, unless a person matched those rows.
+8. A stored table always reads as it did when it was uploaded, whatever options come later.
+9. An update never changes the unit of a chart's figures.
 
 ## Other rules
 - An upload moves no chart. A person applies each update: an editor for a published chart, and anyone for a draft.
@@ -29,7 +31,13 @@
 - A correction can't move a row whose key is still there. Such a row is matched by its key, so correcting it to itself doesn't clear `row_changed`. A column's correction overrides its name, and that column is then never matched automatically.
 - Corrections carry over to later uploads, even if one respells what they point to. Changing them raises the revision of each chart on that table.
 - An editor who rewrites a chart onto a new table names its rows and columns directly, so corrections don't apply.
-- A number is written plainly, as in -4.5 or 1.2e6, with up to 40 digits on each side of the point. "1,234", "4%" and "<5" are words, which can't be plotted, and which make any claim that compares with them false.
+- An empty `?separator=`, `?encoding=` or `?numbers=` is an unknown value. A `header` or `footer` of only spaces is empty.
+- The five bytes that Windows-1252 leaves undefined are read as control characters, as a browser reads them.
+- A skipped row may have stray quotes, but a quote that's never closed gets the file refused. Each row of the table itself has to be strict CSV, with a cell for every column, even a dropped one. With a `header` or a `footer`, an empty row may have any number of cells.
+- Dropped columns don't count toward the limits on columns and cells.
+- A number has up to 40 digits on each side of its decimal mark. With `plain`, it's written as in -4.5 or 1.2e6, and "1,234", "4%" and "<5" are words. Words can't be plotted, and make any claim that compares with them false.
+- A space between groups of digits, or beside a unit, is one space of any width, and not a tab or a line break. A flag is any text in square brackets that has no brackets of its own.
+- A column's unit goes by all of its rows, even those that a chart doesn't show. A drawing's values keep their sign and exponent as written.
 - An empty cell, NA, n/a, a dash and ".." are blank. Comparisons leave blanks out, and a drawing shows a gap.
 - Highest, lowest and average go by the rows that the chart shows. The average is the unweighted mean, and includes the claim's own row.
 - A chart also needs attention if a note's cell is blank, or a series has no numbers. A highlight, a note or a claim has to be on a row that the chart shows.
