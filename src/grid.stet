@@ -2,6 +2,7 @@
 import csv
 import unicode
 import ./number { Number }
+import ./readings { Reading }
 
 pub const max_columns = 500
 pub const max_rows = 50_000
@@ -98,8 +99,8 @@ pub type Sheet { pub readonly columns: List<Text>, pub readonly lines: List<Line
 pub data Line { number: Int, cells: List<Text> }
 
 // Reads CSV whose first row names the columns. Cells are trimmed, and empty rows are skipped.
-pub fn read_sheet(text: Str) -> Sheet {
-  sheet = parse_sheet(text) catch csv.ParseError(e) {
+pub fn read_sheet(text: Str, reading: Reading = Reading {}) -> Sheet {
+  sheet = parse_sheet(text, reading) catch csv.ParseError(e) {
     fail Unreadable { reason: "The CSV is invalid: {e}" }
   }
 
@@ -115,12 +116,12 @@ pub fn read_sheet(text: Str) -> Sheet {
 
 // Reads a table that was accepted before. Its names and keys aren't checked again, since two of
 // them may have counted as different then.
-pub fn read_stored(text: Str, key_columns: [Text]) -> Grid {
-  parse_sheet(text).into_grid(key_columns)
+pub fn read_stored(text: Str, key_columns: [Text], reading: Reading) -> Grid {
+  parse_sheet(text, reading).into_grid(key_columns)
 }
 
-fn parse_sheet(text: Str) -> Sheet {
-  var reader = csv.named_reader(text, ',', max_cells: max_columns)
+fn parse_sheet(text: Str, reading: Reading) -> Sheet {
+  var reader = csv.named_reader(text, reading.separator.mark, max_cells: max_columns)
   columns = trim_all(reader.names)
   var lines = List<Line>()
   while reader.next() {

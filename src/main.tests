@@ -900,3 +900,55 @@ test "a false claim quotes 200 code points whole, and no more, however many byte
     }
   })
 }
+
+// ## Reading a publisher's file
+
+// The review of chart 1 has no problems, renames or changed values.
+fn expect_unchanged() {
+  found = reviewed()
+  expect found.text_at("items.0.status") == "safe"
+  for list in ["renamed_columns", "renamed_rows", "changed_values"] {
+    expect found.json_at("items.0.{list}") == "[]"
+  }
+}
+
+test "a table keeps its separator and encoding, and passes them on to the next upload" {
+  file = "Région;Budget\nCôte;1234.5\nNord;987"
+  in_windows = file.chars.map(c => u8(Int(c)))
+  path = "/datasets/1/tables?separator=semicolon"
+  with_dataset(ann => {
+    expect ann.call_with_bytes("POST", path, in_windows).text_at("reason").contains("?encoding=")
+    expect ann.call_with_bytes("POST", "{path}&encoding=windows-1252", in_windows).status() == 201
+    add_published(`{"kind":"bar","series":["Budget"],"highlights":[{"row":"Côte"}]}`)
+
+    expect upload(ann, file).text_at("reading.encoding") == "windows-1252"
+    expect_unchanged()
+    expect upload(ann, file.replace(";", "\t"), "?separator=tab").status() == 201
+    expect_unchanged()
+
+    expect ann.get("/tables/1").text_at("reading.separator") == "semicolon"
+    expect ann.get("/datasets/1/tables").text_at("items.0.reading.separator") == "tab"
+    expect ann.delete("/tables/3").status() == 204
+    expect upload(ann, file).text_at("reading.separator") == "semicolon"
+  })
+}
+
+test "an unknown option is refused, and nothing is stored" {
+  with_dataset(ann => {
+    for query in [
+      "separator=pipe", "separator=", "encoding=utf_8", "encoding=latin1", "encoding=",
+    ] {
+      expect upload(ann, january, "?{query}").status() == 400
+    }
+
+    expect table_count() == 0
+  })
+}
+
+test "uploads that race each take their options from the table just before their own" {
+  with_january(ann => {
+    statuses = at_once(2, i => upload(ann, january, ["", "?encoding=windows-1252"][i]).status())
+    expect statuses == [201, 201]
+    expect ann.get("/datasets/1/tables").text_at("items.0.reading.encoding") == "windows-1252"
+  })
+}

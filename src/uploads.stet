@@ -13,6 +13,7 @@ import ./access { Tables }
 import ./datasets
 import ./grid { Grid }
 import ./matching { Corrections, Matching }
+import ./readings { Options, Reading }
 import ./refusals
 import ./renames
 
@@ -33,6 +34,7 @@ pub fn add_routes(edit router: http.Router<Text>) {
 pub type Table {
   pub readonly id: Int,
   pub readonly dataset_id: Int,
+  pub readonly reading: Reading,
   pub readonly grid: Grid,
   pub readonly corrections: Corrections,
 }
@@ -46,17 +48,25 @@ data Stored is Row {
   dataset_id: Int,
   key_columns: List<Text>,
   csv: Text,
+  reading: json.AsText<Reading>,
   corrections: json.AsText<Corrections>,
 }
 
 // Fails with 404 if there's no such table.
 pub fn load(caller: SignedIn<Text>, edit tx: Tx, id: Int) -> Table {
   stored = error.found(tx.find<Stored>(access.data_tables(caller), id))
-  contents = grid.read_stored(stored.csv, stored.key_columns) catch _ {
+  reading = stored.reading.value
+  contents = grid.read_stored(stored.csv, stored.key_columns, reading) catch _ {
     panic("a stored table was read when it was uploaded")
   }
 
-  Table { id, dataset_id: stored.dataset_id, grid: contents, corrections: stored.corrections.value }
+  Table {
+    id,
+    dataset_id: stored.dataset_id,
+    reading,
+    grid: contents,
+    corrections: stored.corrections.value,
+  }
 }
 
 pub fn load_newest(caller: SignedIn<Text>, edit tx: Tx, dataset_id: Int) -> Table? {
@@ -85,8 +95,11 @@ data Summary is Json, Row {
   columns: List<Text>,
   key_columns: List<Text>,
   row_count: Int,
+  reading: json.AsText<Reading>,
   uploaded_at: Moment,
 }
+
+Summary is row_ids.Searchable { skip reading }
 
 data KeyChoice is http.Query { key: List<Text> = [] }
 
@@ -95,20 +108,24 @@ fn upload(
   edit tx: Tx,
   id: Int,
   choice: KeyChoice,
+  options: Options,
   file: http.Body,
 ) -> Created<Summary> {
   datasets.check_exists(caller, edit tx, id)
-  text = file.bytes.utf8() else fail unreadable("The file isn't in UTF-8.")
   previous = load_newest(caller, edit tx, id)
+  reading = options.applied_to(previous?.reading else Reading {})
+  text = reading.encoding.decode(file.bytes)
+    else fail unreadable("The file isn't in UTF-8. Name its encoding with ?encoding=.")
   chosen_key = renames.in_earlier_order(choice.key, earlier_keys(caller, edit tx, id))
-  contents = read_upload(text, chosen_key, previous) catch grid.Unreadable(e) {
+  contents = read_upload(text, reading, chosen_key, previous) catch grid.Unreadable(e) {
     fail unreadable(e.reason)
   }
 
   Created(row.required(tx.execute_one<Summary>("""
-    insert into {access.data_tables(caller)} (dataset_id, columns, key_columns, row_count, csv)
-    values ({id}, {contents.columns}::text[], {contents.key_columns}::text[], {contents.rows.size}, {text})
-    returning id, dataset_id, columns, key_columns, row_count, uploaded_at
+    insert into {access.data_tables(caller)} (dataset_id, columns, key_columns, row_count, csv, reading)
+    values ({id}, {contents.columns}::text[], {contents.key_columns}::text[], {contents.rows.size},
+      {text}, {json.AsText(reading)})
+    returning id, dataset_id, columns, key_columns, row_count, reading, uploaded_at
     """)))
 }
 
@@ -123,7 +140,7 @@ fn earlier_keys(caller: SignedIn<Text>, edit tx: Tx, dataset_id: Int) -> List<Li
   stored.map(key => key.key_columns)
 }
 
-fn read_upload(text: Str, chosen_key: [Text], previous: Table?) -> Grid {
+fn read_upload(text: Str, reading: Reading, chosen_key: [Text], previous: Table?) -> Grid {
   // However the key is found, row numbers are only part of it if the reporter named them, or if
   // they have the name of one of the last table's key columns.
   claim if succeeds {
@@ -134,7 +151,7 @@ fn read_upload(text: Str, chosen_key: [Text], previous: Table?) -> Grid {
     }
   }
 
-  sheet = grid.read_sheet(text)
+  sheet = grid.read_sheet(text, reading)
   key_columns = if not chosen_key.is_empty() {
     copy chosen_key
   } else if previous is some(replaced) {
@@ -189,6 +206,7 @@ data Contents is Json {
   dataset_id: Int,
   columns: List<Text>,
   key_columns: List<Text>,
+  reading: Reading,
   rows: List<KeyedRow>,
 }
 
@@ -201,6 +219,7 @@ fn show_table(caller: SignedIn<Text>, edit tx: Tx, id: Int) -> Contents {
     dataset_id: found.dataset_id,
     columns: found.grid.columns,
     key_columns: found.grid.key_columns,
+    reading: found.reading,
     rows: found.grid.rows.map((key, cells) => KeyedRow {
       key,
       cells: cells.map(cell => cell.text),
