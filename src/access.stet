@@ -69,7 +69,7 @@ pub type Tables {}
 
 Tables is tables.Shared {
   name = "data_table"
-  fixed = ["dataset_id", "columns", "key_columns", "row_count", "csv", "reading"]
+  fixed = ["dataset_id", "columns", "key_columns", "row_count", "csv", "reading", "rows_skipped"]
 }
 
 pub Tables is row_ids.Table {

@@ -60,5 +60,9 @@ pub Migrations is db.Schema {
     // An editor's approval names a revision, so no two states of a chart may share one.
     db_rules.on_update("revision_rises", "chart", "new.revision > old.revision"),
     db.step("add_reading", "alter table data_table add column reading text not null default '\{}'"),
+    db.step(
+      "add_rows_skipped",
+      "alter table data_table add column rows_skipped bigint not null default 0",
+    ),
   ]
 }

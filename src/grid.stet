@@ -94,15 +94,17 @@ pub fn fold(name: Str) -> Text {
 // Says what's wrong with a file, to the person who uploaded it.
 pub data Unreadable { reason: Text }
 
+pub fn invalid_csv(e: csv.ParseError) -> Unreadable {
+  Unreadable { reason: "The CSV is invalid: {e}" }
+}
+
 // A file whose rows have no keys yet.
 pub type Sheet { pub readonly columns: List<Text>, pub readonly lines: List<Line> }
 pub data Line { number: Int, cells: List<Text> }
 
 // Reads CSV whose first row names the columns. Cells are trimmed, and empty rows are skipped.
 pub fn read_sheet(text: Str, reading: Reading = Reading {}) -> Sheet {
-  sheet = parse_sheet(text, reading) catch csv.ParseError(e) {
-    fail Unreadable { reason: "The CSV is invalid: {e}" }
-  }
+  sheet = parse_sheet(text, reading) catch csv.ParseError(e) { fail invalid_csv(e) }
 
   var seen = Set<Text>()
   for at, name in sheet.columns {
@@ -136,6 +138,8 @@ fn parse_sheet(text: Str, reading: Reading) -> Sheet {
   if lines.is_empty() { fail Unreadable { reason: "The table has no rows." } }
   Sheet { columns, lines }
 }
+
+pub fn is_filled(cell: Text) -> Bool { not unicode.trim(cell).is_empty() }
 
 fn trim_all(cells: [Text]) -> List<Text> { cells.map(cell => copy unicode.trim(cell)) }
 

@@ -903,6 +903,8 @@ test "a false claim quotes 200 code points whole, and no more, however many byte
 
 // ## Reading a publisher's file
 
+const default_reading: Str = `{"separator":"comma","encoding":"utf-8","header":null,"footer":null}`
+
 // The review of chart 1 has no problems, renames or changed values.
 fn expect_unchanged() {
   found = reviewed()
@@ -950,5 +952,39 @@ test "uploads that race each take their options from the table just before their
     statuses = at_once(2, i => upload(ann, january, ["", "?encoding=windows-1252"][i]).status())
     expect statuses == [201, 201]
     expect ann.get("/datasets/1/tables").text_at("items.0.reading.encoding") == "windows-1252"
+  })
+}
+
+test "a header and a footer last until an upload names others, or sends an empty one" {
+  file = "Out of work; Region,Rate; North,7; South,4; Source: a survey; [p] provisional,,"
+  with_dataset(ann => {
+    expect upload_lines(ann, file, "?header=Region&footer=source").int_at("rows_skipped") == 3
+    expect upload_lines(ann, file).int_at("row_count") == 2
+    expect upload_lines(ann, file, "?footer=").text_at("reason").contains("line 5")
+
+    stored =
+      upload_lines(ann, "Region,Rate; North,7; Source: a survey", each("?header=", "?header=+"))
+    expect stored.json_at("reading.header") == "null" and stored.int_at("rows_skipped") == 1
+    expect stored.text_at("reading.footer") == "source"
+
+    shown = ann.get("/tables/1")
+    expect shown.text_at("reading.header") == "Region" and shown.int_at("rows_skipped") == 3
+    expect shown.int_at("rows.size") == 2
+    expect ann.get("/datasets/1/tables").int_at("items.2.rows_skipped") == 3
+  })
+}
+
+test "a table under a title is refused as any other is, and leaves no options behind" {
+  with_dataset(ann => {
+    repeated = upload_lines(ann, "Title; ; Region,Rate; North,1; north,2", "?header=Region")
+    expect repeated.status() == 400 and repeated.text_at("reason").starts_with("Line 5 ")
+    damaged = upload_lines(ann, `"Two; lines"; Region,Rate; North,1"`, "?header=Region")
+    expect damaged.text_at("reason").contains("line 4")
+    expect_row_numbers_refused(
+      upload_lines(ann, "Title; Rank,Region; 1,North; 2,South", "?header=Rank")
+    )
+
+    expect table_count() == 0
+    expect upload_lines(ann, "Area,Rate; North,1").json_at("reading") == default_reading
   })
 }

@@ -1,6 +1,7 @@
 // How a publisher writes its files. Each table keeps the reading that it was uploaded with.
 import csv
 import json { Json }
+import unicode
 import server/http
 
 pub table Separator | mark: csv.Separator {
@@ -22,15 +23,38 @@ Encoding is http.Query {
 }
 
 // The defaults are also how a table is read that was stored before there were options.
-pub data Reading { separator: Separator = :comma, encoding: Encoding = :utf_8 }
-pub Reading is Json
+pub data Reading {
+  separator: Separator = :comma,
+  encoding: Encoding = :utf_8,
+  header: Text? = none,
+  footer: Text? = none,
+}
+
+pub Reading is Json { writes_null = true }
+
+pub fn Reading.skips_rows(self) -> Bool { @header is not none or @footer is not none }
 
 // What an upload says about its file. An empty value isn't taken for one that's left out.
-pub data Options { separator: Separator? = none, encoding: Encoding? = none }
+pub data Options {
+  separator: Separator? = none,
+  encoding: Encoding? = none,
+  header: Text? = none,
+  footer: Text? = none,
+}
+
 pub Options is http.Query { null_is_none = false }
 
 pub fn Options.applied_to(self, last: Reading) -> Reading {
-  Reading { separator: @separator else last.separator, encoding: @encoding else last.encoding }
+  Reading {
+    separator: @separator else last.separator,
+    encoding: @encoding else last.encoding,
+    header: if @header is some(sent) { unless_empty(sent) } else { last.header },
+    footer: if @footer is some(sent) { unless_empty(sent) } else { last.footer },
+  }
+}
+
+fn unless_empty(text: Str) -> Text? {
+  if unicode.trim(text).is_empty() { none } else { text }
 }
 
 // Windows-1252 is Latin-1, apart from the bytes 0x80 to 0x9f. Five of those are undefined, and are

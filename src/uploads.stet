@@ -11,6 +11,7 @@ import server/row_ids { Id }
 import server/verbs { Verbs }
 import ./access { Tables }
 import ./datasets
+import ./excerpts
 import ./grid { Grid }
 import ./matching { Corrections, Matching }
 import ./readings { Options, Reading }
@@ -35,6 +36,7 @@ pub type Table {
   pub readonly id: Int,
   pub readonly dataset_id: Int,
   pub readonly reading: Reading,
+  pub readonly rows_skipped: Int,
   pub readonly grid: Grid,
   pub readonly corrections: Corrections,
 }
@@ -49,6 +51,7 @@ data Stored is Row {
   key_columns: List<Text>,
   csv: Text,
   reading: json.AsText<Reading>,
+  rows_skipped: Int,
   corrections: json.AsText<Corrections>,
 }
 
@@ -64,6 +67,7 @@ pub fn load(caller: SignedIn<Text>, edit tx: Tx, id: Int) -> Table {
     id,
     dataset_id: stored.dataset_id,
     reading,
+    rows_skipped: stored.rows_skipped,
     grid: contents,
     corrections: stored.corrections.value,
   }
@@ -96,6 +100,7 @@ data Summary is Json, Row {
   key_columns: List<Text>,
   row_count: Int,
   reading: json.AsText<Reading>,
+  rows_skipped: Int,
   uploaded_at: Moment,
 }
 
@@ -117,15 +122,17 @@ fn upload(
   text = reading.encoding.decode(file.bytes)
     else fail unreadable("The file isn't in UTF-8. Name its encoding with ?encoding=.")
   chosen_key = renames.in_earlier_order(choice.key, earlier_keys(caller, edit tx, id))
-  contents = read_upload(text, reading, chosen_key, previous) catch grid.Unreadable(e) {
+  excerpt = excerpts.cut(text, reading) catch grid.Unreadable(e) { fail unreadable(e.reason) }
+  contents = read_upload(excerpt.text, reading, chosen_key, previous) catch grid.Unreadable(e) {
     fail unreadable(e.reason)
   }
 
   Created(row.required(tx.execute_one<Summary>("""
-    insert into {access.data_tables(caller)} (dataset_id, columns, key_columns, row_count, csv, reading)
+    insert into {access.data_tables(caller)}
+      (dataset_id, columns, key_columns, row_count, csv, reading, rows_skipped)
     values ({id}, {contents.columns}::text[], {contents.key_columns}::text[], {contents.rows.size},
-      {text}, {json.AsText(reading)})
-    returning id, dataset_id, columns, key_columns, row_count, reading, uploaded_at
+      {excerpt.text}, {json.AsText(reading)}, {excerpt.rows_skipped})
+    returning id, dataset_id, columns, key_columns, row_count, reading, rows_skipped, uploaded_at
     """)))
 }
 
@@ -207,6 +214,7 @@ data Contents is Json {
   columns: List<Text>,
   key_columns: List<Text>,
   reading: Reading,
+  rows_skipped: Int,
   rows: List<KeyedRow>,
 }
 
@@ -220,6 +228,7 @@ fn show_table(caller: SignedIn<Text>, edit tx: Tx, id: Int) -> Contents {
     columns: found.grid.columns,
     key_columns: found.grid.key_columns,
     reading: found.reading,
+    rows_skipped: found.rows_skipped,
     rows: found.grid.rows.map((key, cells) => KeyedRow {
       key,
       cells: cells.map(cell => cell.text),

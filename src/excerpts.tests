@@ -1,0 +1,56 @@
+import random
+import ./readings { Separator }
+import ./samples { one_of }
+
+const published: Reading = Reading { header: "in work", footer: "source" }
+
+// Bars end the file's lines. Returns the excerpt in the same way, and the number of skipped rows.
+fn cut_lines(lines: Str, reading: Reading = published) -> (Text, Int) {
+  excerpt = cut(lines.replace("|", "\n"), reading)
+  (excerpt.text.replace("\n", "|"), excerpt.rows_skipped)
+}
+
+test "the headings are the first row with that cell, in any spelling" {
+  expect cut_lines("In work, by area||,,|Area, IN_WORK |In work,1", Reading { header: "area" })
+    == ("|||Area, IN_WORK |In work,1", 1)
+  expect cut_lines("Who is in work|Area, IN_WORK |In work,1") == ("|Area, IN_WORK |In work,1", 1)
+  expect cut_lines("\u{feff}In work|1") == ("\u{feff}In work|1", 0)
+  expect cut_lines(each("", "Area,Inwork|North,1")) fails Unreadable { .. }
+  expect cut_lines("Area,|North,1", Reading { header: "_" }) fails Unreadable { .. }
+}
+
+test "the table ends at the first row below the headings that has just the footer" {
+  expect cut_lines("Source: A|In work,B|Source Valley,1|A source,|, SOURCES|,|1,2|Source")
+    == ("|In work,B|Source Valley,1|A source,|", 4)
+  expect cut_lines("|Étude|North|étude 2", Reading { footer: "ÉTUDE" }) == ("|Étude|North|", 1)
+  expect cut_lines("In work|1|Sourc") == ("In work|1|Sourc", 0)
+}
+
+test "a skipped row may have stray quotes, but none that's never closed" {
+  expect cut_lines(`"Jobs" by area, "2026"|In work|1|Source: the "Jobs" survey|A 5" bar`)
+    == ("|In work|1|", 3)
+  expect cut_lines(each(`"Jobs|In work|1`, `In work|1|Source|"Jobs`)) fails Unreadable { .. }
+}
+
+test "whatever is written around a table is skipped, and its lines keep their numbers" (seed: u64) {
+  prose: List<Text> = ["", " ", "Jobs", "1", `a "b"`, "\"x\nIn work\n\"", "\"a,;\tb\"", "Source"]
+  var rng = random.new(seed)
+  for separator in Separator.all {
+    (mark, ending) = ("{Char(separator.mark)}", one_of(["\n", "\r\n"], edit rng))
+    rows = List.filled_by(rng.below(8), _ => {
+      List.filled_by(1 + rng.below(3), _ => one_of(prose, edit rng))
+    })
+
+    (lines, split) = (rows.map(cells => cells.join(mark) + ending), rng.below(rows.size + 1))
+    above = lines[..split].join("")
+    body = "Area{mark}In work{ending}\"North\nSource\"{mark}{ending}"
+    file = "{above}{body}Source: a survey{ending}{lines[split..].join("")}"
+    excerpt = cut(file, Reading { ..published, separator })
+    expect excerpt.text == "\n".repeat(above.count("\n")) + body
+    expect excerpt.rows_skipped == 1 + rows.count(cells => cells.any(cell => not cell.is_blank()))
+  }
+}
+
+test "no text makes it panic" (above: Text, below: Text) {
+  _ = cut("{above}\nIn work\n1\nSource\n{below}", published) catch Unreadable(_) { return }
+}
