@@ -98,8 +98,13 @@ pub fn invalid_csv(e: csv.ParseError) -> Unreadable {
   Unreadable { reason: "The CSV is invalid: {e}" }
 }
 
-// A file whose rows have no keys yet.
-pub type Sheet { pub readonly columns: List<Text>, pub readonly lines: List<Line> }
+// A file whose rows have no keys yet. `places` has each column's position in the file.
+pub type Sheet {
+  pub readonly columns: List<Text>,
+  places: List<Int>,
+  pub readonly lines: List<Line>,
+}
+
 pub data Line { number: Int, cells: List<Text> }
 
 // Reads CSV whose first row names the columns. Cells are trimmed, and empty rows are skipped.
@@ -109,7 +114,8 @@ pub fn read_sheet(text: Str, reading: Reading = Reading {}) -> Sheet {
   var seen = Set<Text>()
   for at, name in sheet.columns {
     if name.size > max_name_size or not seen.add(fold(name)) {
-      fail Unreadable { reason: "Column {at + 1} has a repeated name, or one that's too long." }
+      place = sheet.places[at] + 1
+      fail Unreadable { reason: "Column {place} has a repeated name, or one that's too long." }
     }
   }
 
@@ -123,12 +129,23 @@ pub fn read_stored(text: Str, key_columns: [Text], reading: Reading) -> Grid {
 }
 
 fn parse_sheet(text: Str, reading: Reading) -> Sheet {
-  var reader = csv.named_reader(text, reading.separator.mark, max_cells: max_columns)
-  columns = trim_all(reader.names)
+  var reader = read_headings(text, reading)
+  headings = if reading.skips_rows() { reader.row[..] } else { reader.names[..] }
+  width = headings.size
+  places = kept_places(text, reading, headings)
+  if places.size > max_columns {
+    fail csv.ParseError { line: reader.line, kind: :too_many_cells }
+  }
+
+  columns = trimmed_at(places, headings)
   var lines = List<Line>()
   while reader.next() {
-    cells = trim_all(reader.row)
-    if cells.all(cell => cell.is_empty()) { continue }
+    if not reader.row.any(is_filled) { continue }
+    if reader.row.size != width {
+      fail csv.ParseError { line: reader.line, kind: :wrong_cell_count }
+    }
+
+    cells = trimmed_at(places, reader.row)
     lines.push(Line { number: reader.line, cells })
     if lines.size > max_rows or lines.size * columns.size > max_cells {
       fail Unreadable { reason: "A table may have {max_rows} rows and {max_cells} cells at most." }
@@ -136,12 +153,47 @@ fn parse_sheet(text: Str, reading: Reading) -> Sheet {
   }
 
   if lines.is_empty() { fail Unreadable { reason: "The table has no rows." } }
-  Sheet { columns, lines }
+  Sheet { columns, places, lines }
+}
+
+// Returns a reader that's past the headings. A named reader would count the columns that are to be
+// dropped, and take two headings of spaces for a repeat.
+fn read_headings(text: Str, reading: Reading) -> csv.Reader {
+  separator = reading.separator.mark
+  if not reading.skips_rows() {
+    return csv.named_reader(text, separator, max_cells: max_columns)
+  }
+
+  var reader = csv.reader(text, separator)
+  _ = reader.next()
+  reader
+}
+
+// With a header, the columns that have no heading and no filled cells are dropped.
+fn kept_places(text: Str, reading: Reading, headings: [Text]) -> List<Int> {
+  var is_kept = headings.map(heading => reading.header is none or is_filled(heading))
+  if is_kept.has(false) {
+    var reader = read_headings(text, reading)
+    while reader.next() {
+      for at, cell in reader.row.first_items(is_kept.size) {
+        if is_filled(cell) { is_kept[at] = true }
+      }
+    }
+  }
+
+  var places = List<Int>()
+  for at, kept in is_kept {
+    if kept { places.push(at) }
+  }
+
+  places
 }
 
 pub fn is_filled(cell: Text) -> Bool { not unicode.trim(cell).is_empty() }
 
-fn trim_all(cells: [Text]) -> List<Text> { cells.map(cell => copy unicode.trim(cell)) }
+fn trimmed_at(places: [Int], cells: [Text]) -> List<Text> {
+  places.map(at => copy unicode.trim(cells[at]))
+}
 
 // Fails unless those columns give each row a key of its own.
 pub fn Sheet.keyed_by(take self, key_columns: [Text]) -> Grid {

@@ -79,3 +79,36 @@ test "row numbers are plain digits, and spaces and empty lines don't hide them" 
 }
 
 test "no text makes it panic" (text: Text) { _ = refusal("Region,Rate\n{text}") }
+
+// ## Files with a header
+
+const with_header: Reading = Reading { header: "Region" }
+
+fn refusal_with_header(text: Str) -> Text {
+  _ = read_sheet(text, with_header) catch e { return e.reason }
+  "accepted"
+}
+
+test "a column is dropped if it has no heading and no filled cells" {
+  sheet = read_sheet(", ,Region,,Rate, \n,,North,,, \n ,\n,,South,p,,\n", with_header)
+  expect sheet.columns == ["Region", "", "Rate"]
+  expect sheet.lines
+    == [Line { number: 2, cells: ["North", "", ""] }, Line { number: 4, cells: ["South", "p", ""] }]
+}
+
+test "no column is dropped without a header" {
+  reading = each(Reading {}, Reading { footer: "Source" })
+  expect read_sheet("Region,Rate,\nNorth,1,", reading).columns == ["Region", "Rate", ""]
+}
+
+test "a dropped column doesn't count toward the limits" {
+  names = List.filled_by(max_columns, at => "c{at}").join(",")
+  expect read_sheet("{names},,\n{names},,", with_header).columns.size == max_columns
+  expect refusal_with_header("{names},,\n{names},,x").contains("too many cells, on line 1")
+}
+
+test "a refusal counts the columns that are dropped" {
+  expect refusal_with_header(",,Region,REGION\n,,a,b").starts_with("Column 4 has a repeated name")
+  expect refusal_with_header(each("Region,Rate,\nNorth,1", "Region,Rate,\nNorth,1,000,"))
+    == refusal("Region,Rate\nNorth")
+}
