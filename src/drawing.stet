@@ -20,7 +20,7 @@ data Drawing is Json {
 
 data Series { column: Text, is_highlighted: Bool }
 
-// `values` has one item for each series, which is the cell as it was written, or none for a gap.
+// `values` has one item for each series, which is the cell as a plain number, or none for a gap.
 data DrawnRow {
   key: Text,
   label: Text,
@@ -77,11 +77,7 @@ fn draw_rows(chart: Definition, columns: [Text], data: Grid) -> List<DrawnRow> {
     DrawnRow {
       key,
       label: if label_at is some(at) { cells[at].text } else { key },
-      values: positions.map(at => if cells[at].value is :blank {
-        none
-      } else {
-        some(cells[at].text)
-      }),
+      values: positions.map(at => data.drawn(cells[at])),
       is_highlighted: highlights.has(:row(key)),
       notes: if annotations.get(key) is some(notes) {
         notes.map(note => fill_in(note, cells, data))
@@ -106,12 +102,7 @@ fn position_of(column: Str, data: Grid) -> Int {
 // Each value is the row's own cell in that series, or a gap if that's blank.
 spec fn has_own_values(row: DrawnRow, columns: [Text], data: Grid) -> Bool {
   row.values.size == columns.size and every at, column in columns {
-    data.cell(row.key, column) is some(cell)
-      and if cell.value is :blank {
-        row.values[at] is none
-      } else {
-        row.values[at] == some(cell.text)
-      }
+    data.cell(row.key, column) is some(cell) and row.values[at] == data.drawn(cell)
   }
 }
 

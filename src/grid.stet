@@ -1,6 +1,7 @@
 // The contents of a table. Rows are found by key, and columns by name, and never by position.
 import csv
 import unicode
+import ./notation { Notation }
 import ./number { Number }
 import ./readings { Reading }
 
@@ -37,6 +38,7 @@ pub type Grid {
   pub readonly columns: List<Text>,
   pub readonly key_columns: List<Text>,
   pub readonly rows: Map<Text, List<Cell>>,
+  pub readonly numbers: Notation,
 } where every _, cells in rows { cells.size == columns.size }
 
 // Returns none if there's no such row or column.
@@ -48,6 +50,18 @@ pub fn Grid.cell(self, row: Str, column: Str) -> read Cell? {
 
   cells = try @rows.get(row)
   cells.get(try @columns.find(column))
+}
+
+// What a drawing has for one of the table's cells: a number's plain form, or none for a blank.
+pub fn Grid.drawn(self, cell: Cell) -> Text? {
+  claim (result is none) == (cell.value is :blank)
+  claim if result is some(text) and @numbers is :plain { text == cell.text }
+
+  match cell.value {
+    :blank => none
+    :number(_) => @numbers.rewrite(cell.text) else panic("it was read as a number")
+    :words => cell.text
+  }
 }
 
 // Whether a column of n cells holds just 1 to n, or 0 to n - 1, in any order. Such numbers may only
@@ -103,6 +117,7 @@ pub type Sheet {
   pub readonly columns: List<Text>,
   places: List<Int>,
   pub readonly lines: List<Line>,
+  numbers: Notation,
 }
 
 pub data Line { number: Int, cells: List<Text> }
@@ -153,7 +168,7 @@ fn parse_sheet(text: Str, reading: Reading) -> Sheet {
   }
 
   if lines.is_empty() { fail Unreadable { reason: "The table has no rows." } }
-  Sheet { columns, places, lines }
+  Sheet { columns, places, lines, numbers: reading.numbers }
 }
 
 // Returns a reader that's past the headings. A named reader would count the columns that are to be
@@ -219,10 +234,11 @@ fn Sheet.into_grid(take self, key_columns: [Text]) -> Grid {
   positions = @positions_of(key_columns)
   var rows = Map<Text, List<Cell>>()
   for line in take @lines {
-    rows[line.key(positions)] = line.cells.map(text => Cell { text, value: read_value(text) })
+    rows[line.key(positions)] =
+      line.cells.map(text => Cell { text, value: read_value(text, @numbers) })
   }
 
-  Grid { columns: @columns, key_columns: copy key_columns, rows }
+  Grid { columns: @columns, key_columns: copy key_columns, rows, numbers: @numbers }
 }
 
 fn Sheet.positions_of(self, key_columns: [Text]) -> List<Int> {
@@ -239,9 +255,12 @@ fn Sheet.positions_of(self, key_columns: [Text]) -> List<Int> {
 // A row's key is its cells in the key's columns, joined as in "North / 2026".
 fn Line.key(self, positions: [Int]) -> Text { positions.map(at => copy @cells[at]).join(" / ") }
 
-fn read_value(text: Str) -> Value {
-  if number.read(text) is some(figure) { return :number(figure) }
-  match text.lower_ascii() {
+fn read_value(text: Str, numbers: Notation) -> Value {
+  if numbers.rewrite(text) is some(plain) and number.read(plain) is some(figure) {
+    return :number(figure)
+  }
+
+  match numbers.without_flags(text).lower_ascii() {
     "" | "na" | "n/a" | "-" | "–" | "—" | ".." => :blank
     else => :words
   }

@@ -20,9 +20,13 @@ test "a key may span several columns" {
 }
 
 test "a cell is blank, a number or words" {
-  expect read_value(each("", "NA", "n/a", "-", "–", "..")) is :blank
-  expect read_value(each("0", "-1.5")) is :number(_)
-  expect read_value(each("<5", "1,234", "North")) is :words
+  expect read_value(each("", "NA", "n/a", "-", "–", ".."), :plain) is :blank
+  expect read_value(each("0", "-1.5"), :plain) is :number(_)
+  expect read_value(each("<5", "1,234", "North", "5%", "[x]"), :plain) is :words
+}
+
+test "a cell is blank if it is without its flags" {
+  expect read_value(each("", "[x]", "NA [x]", "– [x] [y]"), each(Notation.point, :comma)) is :blank
 }
 
 expect fold(" Jobless_Rate  (%)") == "jobless rate (%)"

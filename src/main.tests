@@ -903,7 +903,8 @@ test "a false claim quotes 200 code points whole, and no more, however many byte
 
 // ## Reading a publisher's file
 
-const default_reading: Str = `{"separator":"comma","encoding":"utf-8","header":null,"footer":null}`
+const default_reading: Str =
+  `{"separator":"comma","encoding":"utf-8","header":null,"footer":null,"numbers":"plain"}`
 
 // The review of chart 1 has no problems, renames or changed values.
 fn expect_unchanged() {
@@ -939,6 +940,7 @@ test "an unknown option is refused, and nothing is stored" {
   with_dataset(ann => {
     for query in [
       "separator=pipe", "separator=", "encoding=utf_8", "encoding=latin1", "encoding=",
+      "numbers=german", "numbers=",
     ] {
       expect upload(ann, january, "?{query}").status() == 400
     }
@@ -986,5 +988,51 @@ test "a table under a title is refused as any other is, and leaves no options be
 
     expect table_count() == 0
     expect upload_lines(ann, "Area,Rate; North,1").json_at("reading") == default_reading
+  })
+}
+
+test "a table's numbers read as they did when it was uploaded, whatever options come later" {
+  file = "Region,Rate; North,1.250; South,900"
+  with_dataset(ann => {
+    _ = upload_lines(ann, file)
+    add_published(
+      `{"kind":"bar","series":["Rate"],"claims":[{"row":"South","column":"Rate","is":"highest"}]}`
+    )
+    _ = upload_lines(ann, file, "?numbers=comma")
+    expect_held_back(1, [
+      `{"problem":"false_claim","row":"South","column":"Rate","is":"highest","value":"900"}`,
+    ])
+    expect ann.post("/charts", chart_body(`{"kind":"bar","series":["Rate"]}`, 2)).status() == 201
+
+    for _ in 0..2 {
+      expect ann.get("/charts/1/drawing").json_at("rows.0.values") == `["1.250"]`
+      expect ann.get("/charts/2/drawing").json_at("rows.0.values") == `["1250"]`
+      scenarios.kill()
+      scenarios.start([])
+    }
+
+    expect ann.delete("/charts/2").status() == 204 and ann.delete("/tables/2").status() == 204
+    expect upload_lines(ann, file).text_at("reading.numbers") == "plain"
+    expect_unchanged()
+  })
+}
+
+test "a table that was stored before there were options has the defaults" {
+  with_dataset(ann => {
+    with db.Pool = db.new_pool(), db.Db = test_db.of_scene() {
+      _ = db.execute("""
+        insert into data_table (dataset_id, columns, key_columns, row_count, csv)
+        values (1, array['Region', 'Rate', ''], array['Region'], 1, {"Region,Rate,\nNorth,5%,"})
+        """)
+    }
+
+    expect upload(ann, january, "?header=Region&numbers=point").status() == 201
+    for (reply, at) in [(ann.get("/tables/1"), ""), (ann.get("/datasets/1/tables"), "items.1.")] {
+      expect reply.json_at("{at}reading") == default_reading
+      expect reply.int_at("{at}rows_skipped") == 0 and reply.int_at("{at}columns.size") == 3
+    }
+
+    refused = add_draft(ann, `{"kind":"bar","series":["Rate"]}`)
+    expect refused.text_at("problems.0.problem") == "not_a_number"
   })
 }

@@ -3,6 +3,7 @@ import csv
 import json { Json }
 import unicode
 import server/http
+import ./notation { Notation }
 
 pub table Separator | mark: csv.Separator {
   comma             | ','
@@ -28,6 +29,7 @@ pub data Reading {
   encoding: Encoding = :utf_8,
   header: Text? = none,
   footer: Text? = none,
+  numbers: Notation = :plain,
 }
 
 pub Reading is Json { writes_null = true }
@@ -40,6 +42,7 @@ pub data Options {
   encoding: Encoding? = none,
   header: Text? = none,
   footer: Text? = none,
+  numbers: Notation? = none,
 }
 
 pub Options is http.Query { null_is_none = false }
@@ -50,6 +53,7 @@ pub fn Options.applied_to(self, last: Reading) -> Reading {
     encoding: @encoding else last.encoding,
     header: if @header is some(sent) { unless_empty(sent) } else { last.header },
     footer: if @footer is some(sent) { unless_empty(sent) } else { last.footer },
+    numbers: @numbers else last.numbers,
   }
 }
 
