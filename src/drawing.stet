@@ -6,6 +6,7 @@ import server/verbs { Verbs }
 import ./charts
 import ./definition { Annotation, Definition, Kind }
 import ./grid { Cell, Grid }
+import ./notation { Unit }
 import ./uploads
 
 pub fn add_routes(edit router: http.Router<Text>) { router.query("GET /charts/:id/drawing", draw) }
@@ -18,7 +19,8 @@ data Drawing is Json {
   rows: List<DrawnRow>,
 }
 
-data Series { column: Text, is_highlighted: Bool }
+data Series { column: Text, unit: Unit?, is_highlighted: Bool }
+Series is Json { writes_null = true }
 
 // `values` has one item for each series, which is the cell as a plain number, or none for a gap.
 data DrawnRow {
@@ -53,6 +55,7 @@ fn draw(caller: SignedIn<Text>, edit tx: Tx, id: Int) -> Drawing {
     table_id: on.id,
     series: columns.map(column => Series {
       column,
+      unit: on.grid.unit(column),
       is_highlighted: chart.highlights.has(:column(column)),
     }),
     rows: draw_rows(chart, columns, on.grid),

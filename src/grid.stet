@@ -1,7 +1,7 @@
 // The contents of a table. Rows are found by key, and columns by name, and never by position.
 import csv
 import unicode
-import ./notation { Notation }
+import ./notation { Notation, Unit }
 import ./number { Number }
 import ./readings { Reading }
 
@@ -13,7 +13,9 @@ pub const max_cells = 500_000
 pub const max_name_size = 1000
 
 pub type Value = blank | number(Number) | words
-pub data Cell { text: Text, value: Value }
+
+// Only a number has a `unit`.
+pub data Cell { text: Text, value: Value, unit: Unit? = none }
 
 // What a problem or a changed value shows of a cell. A cell has no size limit, and one reply may
 // quote it many times. There's room for an ellipsis.
@@ -33,13 +35,14 @@ pub spec fn Cell.is_quoted_by(self, quote: Text) -> Bool {
   quote.strip_suffix("…") is some(start) and start.char_count() == 200 and @text.starts_with(start)
 }
 
-// `rows` has each row's cells under its key, in the file's order.
+// `rows` has each row's cells under its key, in the file's order. `units` has each column's.
 pub type Grid {
   pub readonly columns: List<Text>,
   pub readonly key_columns: List<Text>,
   pub readonly rows: Map<Text, List<Cell>>,
   pub readonly numbers: Notation,
-} where every _, cells in rows { cells.size == columns.size }
+  pub readonly units: List<Unit?>,
+} where units.size == columns.size and every _, cells in rows { cells.size == columns.size }
 
 // Returns none if there's no such row or column.
 pub fn Grid.cell(self, row: Str, column: Str) -> read Cell? {
@@ -52,6 +55,9 @@ pub fn Grid.cell(self, row: Str, column: Str) -> read Cell? {
   cells.get(try @columns.find(column))
 }
 
+// The unit that any of the column's numbers has.
+pub fn Grid.unit(self, column: Str) -> Unit? { @units[try @columns.find(column)] }
+
 // What a drawing has for one of the table's cells: a number's plain form, or none for a blank.
 pub fn Grid.drawn(self, cell: Cell) -> Text? {
   claim (result is none) == (cell.value is :blank)
@@ -59,7 +65,7 @@ pub fn Grid.drawn(self, cell: Cell) -> Text? {
 
   match cell.value {
     :blank => none
-    :number(_) => @numbers.rewrite(cell.text) else panic("it was read as a number")
+    :number(_) => @numbers.rewrite(cell.text)?.plain else panic("it was read as a number")
     :words => cell.text
   }
 }
@@ -234,11 +240,23 @@ fn Sheet.into_grid(take self, key_columns: [Text]) -> Grid {
   positions = @positions_of(key_columns)
   var rows = Map<Text, List<Cell>>()
   for line in take @lines {
-    rows[line.key(positions)] =
-      line.cells.map(text => Cell { text, value: read_value(text, @numbers) })
+    rows[line.key(positions)] = line.cells.map(text => read_cell(text, @numbers))
   }
 
-  Grid { columns: @columns, key_columns: copy key_columns, rows, numbers: @numbers }
+  var units = List<Unit?>()
+  for at in 0..@columns.size { units.push(settle_unit(edit rows, at)) }
+  Grid { columns: @columns, key_columns: copy key_columns, rows, numbers: @numbers, units }
+}
+
+// Returns the column's unit. If its numbers have several, those that have one become words.
+fn settle_unit(edit rows: Map<Text, List<Cell>>, at: Size) -> Unit? {
+  found = Set.of(rows.filter_map((_, cells) => cells[at].unit)).keys()
+  if found is [only] { return only }
+  for _, edit cells in rows {
+    if cells[at].unit is not none { cells[at] = Cell { text: cells[at].text, value: :words } }
+  }
+
+  none
 }
 
 fn Sheet.positions_of(self, key_columns: [Text]) -> List<Int> {
@@ -255,13 +273,13 @@ fn Sheet.positions_of(self, key_columns: [Text]) -> List<Int> {
 // A row's key is its cells in the key's columns, joined as in "North / 2026".
 fn Line.key(self, positions: [Int]) -> Text { positions.map(at => copy @cells[at]).join(" / ") }
 
-fn read_value(text: Str, numbers: Notation) -> Value {
-  if numbers.rewrite(text) is some(plain) and number.read(plain) is some(figure) {
-    return :number(figure)
+fn read_cell(text: Str, numbers: Notation) -> Cell {
+  if numbers.rewrite(text) is some(written) and number.read(written.plain) is some(figure) {
+    return Cell { text, value: :number(figure), unit: written.unit }
   }
 
   match numbers.without_flags(text).lower_ascii() {
-    "" | "na" | "n/a" | "-" | "–" | "—" | ".." => :blank
-    else => :words
+    "" | "na" | "n/a" | "-" | "–" | "—" | ".." => Cell { text, value: :blank }
+    else => Cell { text, value: :words }
   }
 }

@@ -20,13 +20,40 @@ test "a key may span several columns" {
 }
 
 test "a cell is blank, a number or words" {
-  expect read_value(each("", "NA", "n/a", "-", "–", ".."), :plain) is :blank
-  expect read_value(each("0", "-1.5"), :plain) is :number(_)
-  expect read_value(each("<5", "1,234", "North", "5%", "[x]"), :plain) is :words
+  expect read_cell(each("", "NA", "n/a", "-", "–", ".."), :plain).value is :blank
+  expect read_cell(each("0", "-1.5"), :plain).value is :number(_)
+  expect read_cell(each("<5", "1,234", "North", "5%", "[x]"), :plain).value is :words
 }
 
 test "a cell is blank if it is without its flags" {
-  expect read_value(each("", "[x]", "NA [x]", "– [x] [y]"), each(Notation.point, :comma)) is :blank
+  expect read_cell(each("", "[x]", "NA [x]", "– [x] [y]"), each(Notation.point, :comma)).value
+    is :blank
+}
+
+test "a column has the one unit that its numbers have, and cells with different ones are words" {
+  // This tries every column of three of these. Each has the unit that it would have alone.
+  choices: List<(Text, Unit?)> = [
+    ("1", none),
+    ("2%", :percent),
+    ("£3", :pound),
+    ("<4%", none),
+    ("[x]", none),
+  ]
+  for code in 0..choices.size.pow(3) {
+    column = List.filled_by(3, at => choices[code / choices.size.pow(at) % choices.size])
+    file = "Region,Pay,Rate\na,$1,{column[0].0}\nb,$1,{column[1].0}\nc,$1,{column[2].0}"
+    grid = read_sheet(file, Reading { numbers: :point }).keyed_by(["Region"])
+
+    units = column.filter_map(cell => cell.1)
+    is_mixed = units.has(:percent) and units.has(:pound)
+    expect grid.unit("Rate") == if is_mixed or units.is_empty() { none } else { some(units[0]) }
+    expect grid.unit("Pay") == :dollar
+    for at, cells in grid.rows.values() {
+      (text, unit) = column[at]
+      expect cells[2].text == text
+      expect (cells[2].value is :words) == (text == "<4%" or (is_mixed and unit is not none))
+    }
+  }
 }
 
 expect fold(" Jobless_Rate  (%)") == "jobless rate (%)"

@@ -479,7 +479,7 @@ test "a drawing has the chart's rows, labels and gaps" {
       `
     _ = ann.post("/charts", chart_body(chart, table_id: 2))
     drawn = ann.get("/charts/1/drawing")
-    expect drawn.json_at("series.1") == `{"column":"Men","is_highlighted":true}`
+    expect drawn.json_at("series.1") == `{"column":"Men","unit":null,"is_highlighted":true}`
     expect drawn.int_at("rows.size") == 2
     expect drawn.json_at("rows.0")
       == `{"key":"N","label":"North","values":["3",null],"is_highlighted":false,"notes":[]}`
@@ -493,7 +493,7 @@ test "a series that's named twice is drawn once" {
     drawn = ann.get("/charts/1/drawing")
     expect drawn.text_at("title") == "Out of work" and drawn.text_at("kind") == "map"
     expect drawn.json_at("series")
-      == `[{"column":"Rate","is_highlighted":false},{"column":"Claimants","is_highlighted":false}]`
+      == `[{"column":"Rate","unit":null,"is_highlighted":false},{"column":"Claimants","unit":null,"is_highlighted":false}]`
     expect drawn.json_at("rows.0.values") == `["4.4","19500"]`
   })
 }
@@ -915,14 +915,128 @@ fn expect_unchanged() {
   }
 }
 
+// The units of chart 1's series, and then each row's values.
+fn drawn_figures() -> List<Text> {
+  drawn = editor().get("/charts/1/drawing")
+  units = List.filled_by(drawn.int_at("series.size"), at => drawn.json_at("series.{at}.unit"))
+  ["[{units.join(",")}]"]
+    + List.filled_by(drawn.int_at("rows.size"), at => drawn.json_at("rows.{at}.values"))
+}
+
+const released: Str = """
+  Table 1: Out of work
+  Released in March,,,,
+
+  Region,Rate,Claimants,,
+  North,7.1%,"41,000",,
+  South,4.0% [p],900,,
+  East,[x],"12,500",,
+  Source: statistics office
+  [p] provisional,[x] not available
+  """
+
+// Runs a scene in which that file is table 1, and chart 1 is published on it.
+fn with_release(scene: fn(TestClient)) {
+  with_dataset(ann => {
+    expect upload(ann, released, "?header=Region&footer=source&numbers=point").status() == 201
+    add_published(`
+      {"kind":"bar","series":["Rate","Claimants"],
+      "annotations":[{"row":"South","column":"Rate","text":"At {value}"}],
+      "claims":[{"row":"North","column":"Rate","is":"highest"},
+      {"row":"North","column":"Claimants","is":"highest"}]}
+      `)
+    scene(ann)
+  })
+}
+
+test "a publisher's file is shown as it was written, and drawn as plain numbers with units" {
+  with_release(ann => {
+    (listed, shown) = (ann.get("/datasets/1/tables"), ann.get("/tables/1"))
+    expect listed.json_at("items.0.columns") == `["Region","Rate","Claimants"]`
+    expect listed.int_at("items.0.row_count") == 3 and listed.int_at("items.0.rows_skipped") == 4
+    expect shown.json_at("reading")
+      == `{"separator":"comma","encoding":"utf-8","header":"Region","footer":"source","numbers":"point"}`
+    expect shown.json_at("rows.0.cells") == `["North","7.1%","41,000"]`
+    expect shown.json_at("rows.2.cells") == `["East","[x]","12,500"]`
+
+    expect drawn_figures() == [`["%",null]`, `["7.1","41000"]`, `["4.0","900"]`, `[null,"12500"]`]
+    expect ann.get("/charts/1/drawing").text_at("rows.1.notes.0.text") == "At 4.0% [p]"
+  })
+}
+
+test "a revision is read as the last file was, apart from the options that it names" {
+  revised = """
+    Table 1: Out of work
+    Region,Rate,Claimants
+    Source Valley,1.0%,100
+    South,4.1%,"41,000.5"
+    North,7.4%,"41,000"
+    East,5%,"12,500"
+    """
+  with_release(ann => {
+    stored = upload(ann, revised)
+    expect stored.json_at("reading") == ann.get("/tables/1").json_at("reading")
+    expect stored.int_at("row_count") == 4 and stored.int_at("rows_skipped") == 1
+    expect_held_back(1, [
+      `{"problem":"false_claim","row":"North","column":"Claimants","is":"highest","value":"41,000"}`,
+    ])
+
+    renamed = revised.replace("Region", "Area")
+    refused = upload(ann, renamed)
+    expect refused.status() == 400 and refused.text_at("code") == "unreadable_table"
+    expect refused.text_at("reason").contains("?header=")
+    expect upload(ann, renamed, "?header=area").json_at("key_columns") == `["Area"]`
+
+    bare = upload_lines(ann, "Zone,Rate; North,7%; South,4%; East,5%", "?header=")
+    expect bare.json_at("reading")
+      == `{"separator":"comma","encoding":"utf-8","header":null,"footer":"source","numbers":"point"}`
+  })
+}
+
+test "a cell that's alone in its column is a number, a blank or a word, as the options say" {
+  // A cell that can't be plotted has the chart's problem in place of its value.
+  (word, blank) = ("not_a_number", "empty_series")
+  cases: List<(Str, List<Str>, Str)> = [
+    ("point", ["1,234"], "1234"),
+    ("point", ["1 234.5"], "1234.5"),
+    ("point", ["-£1,000"], "-1000"),
+    ("point", ["5 % [p] [r]"], "5"),
+    ("point", ["1.2e6"], "1.2e6"),
+    ("point", ["NA [x]"], blank),
+    ("point", ["1,23", "12,34,567", "0,123", "1,234 567", "£5%", "<5", "[p] 5"], word),
+    ("comma", ["1,234"], "1.234"),
+    ("comma", ["1.234"], "1234"),
+    ("comma", ["7.1"], word),
+    ("plain", ["1,234", "5%", "[x]"], word),
+  ]
+  with_dataset(ann => {
+    for (numbers, cells, expected) in cases {
+      for cell in cells {
+        id = upload(ann, "Region,Rate\nNorth,\"{cell}\"", "?numbers={numbers}").int_at("id")
+        added = ann.post("/charts", chart_body(`{"kind":"bar","series":["Rate"]}`, id))
+        expect expected
+          == if added.status() == 201 {
+            ann.get("/charts/{added.int_at("id")}/drawing").text_at("rows.0.values.0")
+          } else {
+            added.text_at("problems.0.problem")
+          }
+      }
+    }
+  })
+}
+
 test "a table keeps its separator and encoding, and passes them on to the next upload" {
-  file = "Région;Budget\nCôte;1234.5\nNord;987"
-  in_windows = file.chars.map(c => u8(Int(c)))
-  path = "/datasets/1/tables?separator=semicolon"
+  file = "Région;Budget\nCôte;1.234,50 €\nNord;987,5 €\nSud;-12 000 €"
+  in_windows = file.chars.map(c => u8(if c == '€' { 0x80 } else { Int(c) }))
+  path = "/datasets/1/tables?separator=semicolon&numbers=comma"
   with_dataset(ann => {
     expect ann.call_with_bytes("POST", path, in_windows).text_at("reason").contains("?encoding=")
     expect ann.call_with_bytes("POST", "{path}&encoding=windows-1252", in_windows).status() == 201
-    add_published(`{"kind":"bar","series":["Budget"],"highlights":[{"row":"Côte"}]}`)
+    add_published(`
+      {"kind":"bar","series":["Budget"],
+      "claims":[{"row":"Côte","column":"Budget","is":{"equals":1234.5}}]}
+      `)
+    expect drawn_figures() == [`["€"]`, `["1234.50"]`, `["987.5"]`, `["-12000"]`]
 
     expect upload(ann, file).text_at("reading.encoding") == "windows-1252"
     expect_unchanged()

@@ -2,7 +2,7 @@ import ./number
 
 // The cell as it would be drawn, or none if it isn't a number.
 fn drawn(cell: Str, numbers: Notation = :point) -> Text? {
-  text = try numbers.rewrite(cell)
+  text = try numbers.rewrite(cell)?.plain
   if number.read(text) is none { none } else { text }
 }
 
@@ -27,8 +27,20 @@ test "flags are only ignored at a cell's end" {
     is none
 }
 
-test "a plain number has no grouping or flags" {
-  expect drawn(each("1,234", "1 234", "5 [p]"), :plain) is none
+test "one unit may come before or after the digits, and after the sign" {
+  (unit, gap) = (each(Unit.all), each("", " ", "\u{a0}", "\u{202f}"))
+  cell = each("-{unit.symbol}{gap}1 000.5", "-1,000.5{gap}{unit.symbol} [p] [r]")
+  expect Notation.point.rewrite(cell) == Rewritten { plain: "-1000.5", unit }
+  expect json.encode(unit) == json.quote(unit.symbol)
+}
+
+test "a unit anywhere else makes a word" {
+  expect drawn(each("£5%", "££5", "5%%", "£-5", "£ +5", "- £5", "1£000", "5 [p]%")) is none
+  expect drawn(each("%", "-£", "5  %", "£  5", "5\t%", "¥5", "£5m")) is none
+}
+
+test "a plain number has no grouping, unit or flags" {
+  expect drawn(each("1,234", "1 234", "5%", "5 [p]"), :plain) is none
 }
 
 test "a number that's plain reads the same with its decimal mark" {
