@@ -57,6 +57,13 @@ pub fn Definition.named_columns(self) -> List<Text> {
     + @claims.map(said => said.column)
 }
 
+// The columns that are plotted, annotated or the subject of a claim.
+pub fn Definition.measured_columns(self) -> List<Text> {
+  claim every name: Text { result.has(name) == @measures_column(name) }
+
+  @series + @annotations.map(note => note.column) + @claims.map(said => said.column)
+}
+
 // ## What a definition points to
 
 pub spec fn Definition.marks_row(self, key: Text) -> Bool {
@@ -75,6 +82,12 @@ pub spec fn Definition.names_column(self, name: Text) -> Bool {
   @series.has(name)
     or (@label is some(label) and label == name)
     or (any highlight in @highlights { highlight is :column(marked) and marked == name })
+    or (any note in @annotations { note.column == name })
+    or (any said in @claims { said.column == name })
+}
+
+pub spec fn Definition.measures_column(self, name: Text) -> Bool {
+  @series.has(name)
     or (any note in @annotations { note.column == name })
     or (any said in @claims { said.column == name })
 }

@@ -4,12 +4,14 @@ import json { Json }
 import ./claims { Claim }
 import ./definition { Annotation, Definition }
 import ./grid { Grid, Quote, Selection }
+import ./notation { Unit }
 
 pub type Problem =
   | unmatched_row(InRow)
   | unmatched_column(InColumn)
   | no_matched_rows
   | row_changed(ChangedCell)
+  | unit_changed(ChangedUnit)
   | false_claim(FalseClaim)
   | row_not_shown(InRow)
   | no_value(InCell)
@@ -24,6 +26,9 @@ pub data InCell { row: Text, column: Text }
 
 // `row` and `column` are as the new table names them.
 pub data ChangedCell { row: Text, column: Text, before: Quote, after: Quote }
+pub data ChangedUnit { column: Text, before: Unit?, after: Unit? }
+pub ChangedUnit is Json { writes_null = true }
+
 pub data FalseClaim { said: format.Flat<Claim>, value: Quote }
 
 // Every row and column that the chart points to is in the table, and every claim is true.

@@ -58,6 +58,11 @@ pub fn Grid.cell(self, row: Str, column: Str) -> read Cell? {
 // The unit that any of the column's numbers has.
 pub fn Grid.unit(self, column: Str) -> Unit? { @units[try @columns.find(column)] }
 
+pub fn Grid.has_numbers(self, column: Str) -> Bool {
+  at = @columns.find(column) else return false
+  @rows.any((_, cells) => cells[at].value is :number(_))
+}
+
 // What a drawing has for one of the table's cells: a number's plain form, or none for a blank.
 pub fn Grid.drawn(self, cell: Cell) -> Text? {
   claim (result is none) == (cell.value is :blank)

@@ -1150,3 +1150,53 @@ test "a table that was stored before there were options has the defaults" {
     expect refused.text_at("problems.0.problem") == "not_a_number"
   })
 }
+
+// ## Units
+
+test "a chart is held back, even as a draft, when its figures have another unit" {
+  chart = `
+    {"kind":"bar","series":["Rate"],"annotations":[{"row":"North","column":"Rate","text":"At {value}%"}]}
+    `
+  with_dataset(ann => {
+    _ = upload_lines(ann, "Region,Rate,Pay; North,7.1,5; South,4.0,6")
+    add_published(chart)
+    _ = add_draft(ann, chart)
+    _ = upload_lines(ann, "Region,Rate,Pay; North,7.1%,£5; South,4.0,£6", "?numbers=point")
+    for id in 1..=2 {
+      expect_held_back(id, [`{"problem":"unit_changed","column":"Rate","before":null,"after":"%"}`])
+    }
+
+    expect editor().put("/charts/1", chart_body(chart, table_id: 2, revision: 2)).status() == 200
+    expect ann.delete("/charts/2").status() == 204
+    _ = upload_lines(ann, "Region,Rate; North,0.071; South,0.04")
+    expect reviewed().json_at("items.0.problems")
+      == `[{"problem":"unit_changed","column":"Rate","before":"%","after":null}]`
+    _ = upload_lines(ann, "Region,Rate; North,£7; South,€4")
+    expect reviewed().json_at("items.0.problems")
+      == `[{"problem":"not_a_number","row":"North","column":"Rate"}]`
+  })
+}
+
+test "a column is matched by its numbers whatever their unit, and no correction clears a change" {
+  revised = `Region,Wage; North,"41,000"; South,900; East,"12,500"`
+  renamed = `[{"from":"Pay","to":"Wage","by":"values"}]`
+  problem = `{"problem":"unit_changed","column":"Wage","before":null,"after":"£"}`
+  with_dataset(ann => {
+    _ = upload_lines(ann, "Region,Pay; North,41000; South,900; East,12500")
+    add_published(
+      `{"kind":"bar","series":["Pay"],"annotations":[{"row":"North","column":"Pay","text":"Most"}]}`
+    )
+    _ = upload_lines(ann, revised, "?numbers=point")
+    found = reviewed()
+    expect found.text_at("items.0.status") == "safe"
+    expect found.json_at("items.0.renamed_columns") == renamed
+    expect found.json_at("items.0.changed_values")
+      == `[{"row":"North","column":"Wage","before":"41000","after":"41,000"}]`
+
+    _ = upload_lines(ann, revised.replace("900", "£900"))
+    expect reviewed().json_at("items.0.renamed_columns") == renamed
+    expect_held_back(1, [problem])
+    expect ann.put("/tables/1/corrections", `{"columns":{"Pay":"Wage"}}`).status() == 204
+    expect_held_back(1, [problem])
+  })
+}

@@ -1,7 +1,7 @@
 // Moves a chart's references to a new table, and decides whether it's safe there.
 import ./claims { Claim }
 import ./definition { Annotation, Definition, Highlight }
-import ./fit { ChangedCell, Problem }
+import ./fit { ChangedCell, ChangedUnit, Problem }
 import ./grid { Grid, Selection }
 import ./matching { Corrections, Matching, Pairs }
 
@@ -17,6 +17,7 @@ pub fn plan(chart: Definition, from: Grid, to: Grid, matches: Matching) -> Move 
   problems = unmatched_references(chart, matches)
     + all_rows_lost(chart, from, matches)
     + changed_rows(chart, from, to, matches)
+    + changed_units(chart, from, to, matches)
     + fit.problems(moved, to)
   Move { definition: moved, problems: without_repeats(problems) }
 }
@@ -82,6 +83,23 @@ fn changes_in(name: Text, keys: [Text], from: Grid, to: Grid, matches: Matching)
       after: now.quote(),
     })
   })
+}
+
+// A chart's words take its units for granted, as "{value}%" does. A correction only says which
+// column is which, so it makes no difference here.
+fn changed_units(chart: Definition, from: Grid, to: Grid, matches: Matching) -> List<Problem> {
+  claim result.is_empty() == keeps_its_units(chart, from, to, matches)
+
+  Set.of(chart.measured_columns()).keys().filter_map(name => unit_change(name, from, to, matches))
+}
+
+fn unit_change(name: Text, from: Grid, to: Grid, matches: Matching) -> Problem? {
+  claim (result is none) == has_the_same_unit(name, from, to, matches)
+
+  column = try matches.columns.target(name)
+  (before, after) = (from.unit(name), to.unit(column))
+  if before == after or not from.has_numbers(name) or not to.has_numbers(column) { return none }
+  :unit_changed(ChangedUnit { column, before, after })
 }
 
 fn without_repeats(problems: [Problem]) -> List<Problem> { Set.of(problems).keys() }
@@ -155,6 +173,19 @@ spec fn reads_the_same(key: Text, name: Text, from: Grid, to: Grid, matches: Mat
   matching.is_spelling(was.text, now.text)
 }
 
+// Each column that the chart plots, or has a note or a claim on, has the unit that it had, if it
+// has numbers in both tables.
+spec fn keeps_its_units(chart: Definition, from: Grid, to: Grid, matches: Matching) -> Bool {
+  every name: Text {
+    if chart.measures_column(name) { has_the_same_unit(name, from, to, matches) }
+  }
+}
+
+spec fn has_the_same_unit(name: Text, from: Grid, to: Grid, matches: Matching) -> Bool {
+  column = matches.columns.target(name) else return true
+  if from.has_numbers(name) and to.has_numbers(column) { from.unit(name) == to.unit(column) }
+}
+
 // Some row that the chart shows on its old table has a match.
 spec fn keeps_a_row(chart: Definition, from: Grid, matches: Matching) -> Bool {
   any key, _ in from.rows { chart.rows.has(key) and matches.rows.matches.has(key) }
@@ -172,6 +203,7 @@ pub spec fn is_safe_move(
   is_carried_over(before, after, matches)
     and is_all_matched(before, matches)
     and names_the_same_rows(before, from, to, matches)
+    and keeps_its_units(before, from, to, matches)
     and keeps_a_row(before, from, matches)
     and fit.fits(after, to)
     and fit.can_be_drawn(after, to)

@@ -1,6 +1,8 @@
 import json
 import random { Rng }
-import ./samples { one_of, some_of }
+import ./notation { Unit }
+import ./readings { Reading }
+import ./samples { Sample, one_of, some_of }
 
 const old_lines: Str = "Region,Rate|North,7|South,4|East,5|All,9"
 
@@ -117,6 +119,57 @@ test "each named row's changed label or key cell is listed once, and no other ce
 
     move = plan(chart_naming(keys, label, edit rng), from, to, matching.between(from, to, fixes))
     found = move.problems.filter(problem => problem is :row_changed(_))
+    expect found.size == expected.size and Set.of(found) == Set.of(expected)
+    listed += found.size
+  }
+
+  expect listed > 0
+}
+
+// ## Units
+
+// The unit of a column of "1", "2%", "£3" and other cells, or none if it has no numbers.
+fn plain_unit(data: Sample, column: Str) -> Unit?? {
+  cells = data.keys().map(key => data.cell(key, column))
+  match (cells.has("2%"), cells.has("£3")) {
+    (true, false) => some(some(Unit.percent))
+    (false, true) => some(some(Unit.pound))
+    else => if cells.has("1") { some(none) } else { none }
+  }
+}
+
+fn with_units(data: Sample) -> Grid {
+  grid.read_sheet(data.csv(), Reading { numbers: :point }).keyed_by(["Area"])
+}
+
+test "each changed unit under a series, a note or a claim is listed once, and no other" (
+  seed: u64,
+) {
+  var rng = random.new(seed), listed = 0
+  for _ in 0..100 {
+    values = some_of(["1", "2%", "£3", "[x]", "<4%"], 2, edit rng)
+    before = samples.first_table(["Rate", "Count", "Total"], values, edit rng)
+    revised = some_of(["1", "2%", "£3", "[x]", "<4%"], 2, edit rng)
+    after = samples.first_table(["Rate", "COUNT", "Share"], revised, edit rng)
+    chart = samples.chart_on(before, edit rng)
+    fixes = Corrections { columns: Map.of_pairs([("Total", some("Share"))]) }
+
+    (from, to) = (with_units(before), with_units(after))
+    matches = matching.between(from, to, fixes)
+    var expected = List<Problem>()
+    for name in before.columns {
+      is_measured = chart.series.has(name)
+        or chart.annotations.any(note => note.column == name)
+        or chart.claims.any(said => said.column == name)
+      column = matches.columns.target(name) else continue
+      was = plain_unit(before, name) else continue
+      now = plain_unit(after, column) else continue
+      if is_measured and was != now {
+        expected.push(:unit_changed(ChangedUnit { column, before: was, after: now }))
+      }
+    }
+
+    found = plan(chart, from, to, matches).problems.filter(problem => problem is :unit_changed(_))
     expect found.size == expected.size and Set.of(found) == Set.of(expected)
     listed += found.size
   }
