@@ -12,7 +12,49 @@ with scenarios, Keys, keys.KeyChecks = desk.test_keys()
 const regions: List<Text> = ["North", "South", "East"]
 
 // It has one column of figures. They have two values at most, so only a correction can rename it.
-data Table { dataset: Int, column: Text, rates: Map<Text, Int>, renamed_to: Text? = none }
+data Table {
+  dataset: Int,
+  column: Text,
+  rates: Map<Text, Int>,
+  options: Map<Text, Text>,
+  unit: Text,
+  renamed_to: Text? = none,
+}
+
+// Each option's values, with its default first.
+const choices: List<(Text, List<Text>)> = [
+  ("separator", ["comma", "semicolon", "tab"]),
+  ("encoding", ["utf-8", "windows-1252"]),
+  ("header", ["", "region"]),
+  ("footer", ["", "source"]),
+  ("numbers", ["plain", "point", "comma"]),
+]
+
+// A rate is in thousands, so it's grouped if the options allow that.
+fn Table.cell(self, region: Str) -> Text {
+  grouping = match @options["numbers"] {
+    "point" => ","
+    "comma" => "."
+    else => ""
+  }
+
+  "{@rates[region]}{grouping}000{@unit}"
+}
+
+// It has a title and a source line if the options would skip them.
+fn Table.file(self) -> Text {
+  mark = match @options["separator"] {
+    "comma" => ","
+    "semicolon" => ";"
+    else => "\t"
+  }
+
+  var lines: List<Text> = ["Region{mark}{@column}"]
+  for region, _ in @rates { lines.push("{region}{mark}\"{@cell(region)}\"") }
+  if @options["header"] != "" { lines.insert(0, "Out of work") }
+  if @options["footer"] != "" { lines.push("Source: a survey") }
+  lines.join("\n")
+}
 
 // It plots its table's column, has a note on one region, and claims that North is the highest.
 data Chart { table_id: Int, noted: Text, revision: Int = 1, is_published: Bool = false }
@@ -32,7 +74,9 @@ fn Desk.newest_beside(self, table_id: Int) -> Int {
 
 fn Desk.is_safe(self, chart: Chart) -> Bool {
   (older, newest) = (@tables[chart.table_id], @tables[@newest_beside(chart.table_id)])
-  (older.renamed_to else older.column) == newest.column and newest.can_hold(chart.noted)
+  (older.renamed_to else older.column) == newest.column
+    and older.unit == newest.unit
+    and newest.can_hold(chart.noted)
 }
 
 const template: Str = `
@@ -62,9 +106,19 @@ fn Desk.upload(edit self, client: TestClient, edit rng: Rng) -> Int {
   }
 
   (dataset, column) = (any_of([1, 1, 2], edit rng), one_of(["Rate", "Rate", "Share"], edit rng))
-  file = (["Region,{column}"] + rates.map((region, rate) => "{region},{rate}")).join("\n")
-  reply = client.post("/datasets/{dataset}/tables", file, :text)
-  @tables[reply.int_at("id")] = Table { dataset, column, rates }
+  var options = @tables.values().last_where(other => other.dataset == dataset)?.options
+    else Map.of(choices, ((name, values)) => (copy name, copy values[0]))
+  var query = List<Text>()
+  for (name, values) in choices {
+    if rng.below(3) > 0 { continue }
+    options[name] = one_of(values, edit rng)
+    query.push("{name}={options[name]}")
+  }
+
+  unit = if options["numbers"] != "plain" and rng.below(4) == 0 { "%" } else { "" }
+  added = Table { dataset, column, rates, options, unit }
+  reply = client.post("/datasets/{dataset}/tables?{query.join("&")}", added.file(), :text)
+  @tables[reply.int_at("id")] = added
   201
 }
 
@@ -170,15 +224,31 @@ fn Desk.expect_same_charts(self) {
     expect listed.json_at("items.{at}.is_published") == "{chart.is_published}"
 
     drawn = editor().get("/charts/{id}/drawing")
-    rates = @tables[chart.table_id].rates
+    on = @tables[chart.table_id]
+    rates = on.rates
+    expect drawn.json_at("series.0.unit") == if on.unit == "" { "null" } else { `"%"` }
     expect drawn.int_at("table_id") == chart.table_id and drawn.int_at("rows.size") == rates.size
     for place, region in rates.keys() {
       expect drawn.text_at("rows.{place}.key") == region
+      expect drawn.text_at("rows.{place}.values.0") == "{rates[region]}000"
       expect drawn.int_at("rows.{place}.notes.size") == if region == chart.noted { 1 } else { 0 }
       if region == chart.noted {
-        expect drawn.text_at("rows.{place}.notes.0.text") == "{rates[region]}"
+        expect drawn.text_at("rows.{place}.notes.0.text") == on.cell(region)
       }
     }
+  }
+}
+
+fn Desk.expect_same_tables(self, dataset: Int) {
+  newest_first = @tables.values().filter(own => own.dataset == dataset).reversed()
+  listed = editor().get("/datasets/{dataset}/tables")
+  for at, own in newest_first.first_items(20) {
+    for name, value in own.options {
+      expect listed.json_at("items.{at}.reading.{name}")
+        == if value == "" { "null" } else { json.quote(value) }
+    }
+
+    expect listed.int_at("items.{at}.rows_skipped") == own.file().lines().size - 1 - own.rates.size
   }
 }
 
@@ -218,6 +288,8 @@ fn compare_with_model(seed: u64, edit outcomes: Set<Text>) {
       model.expect_same_charts()
       for dataset in 1..=2 { model.expect_same_review(dataset) }
     }
+
+    for dataset in 1..=2 { model.expect_same_tables(dataset) }
   })
 }
 
