@@ -18,8 +18,10 @@ MAX_SECONDS = 15
 
 
 def call(method, path, body=None, expect=200):
-    is_csv = isinstance(body, str)
-    data = None if body is None else (body if is_csv else json.dumps(body)).encode()
+    is_csv = isinstance(body, (str, bytes))
+    data = body if is_csv or body is None else json.dumps(body)
+    if isinstance(data, str):
+        data = data.encode()
     headers = {
         "authorization": f"Bearer {TOKEN}",
         "content-type": "text/csv" if is_csv else "application/json",
@@ -204,6 +206,46 @@ def relabel(row_count, label):
     call("DELETE", f"/charts/{chart}?revision=2", expect=204)
 
 
+def read_as_published():
+    """The most rows and cells, with units and flags, beside rows and columns that don't count."""
+    dataset = call("POST", "/datasets", {"name": "as published"}, 201)["id"]
+    tables = f"/datasets/{dataset}/tables"
+    names = ["Rate", *(f"Pay {letter}" for letter in "abcdefgh")]
+    rows = [f"r{at}" + f";{1 + at % 9}.{at % 1000:03}€[]" * 9 + ";;" for at in range(50_000)]
+
+    def file(rows):
+        lines = ["Title", ";".join(["Area", *names, "", ""]), *rows, "Source: a survey"]
+        return "\n".join(lines).encode("cp1252")
+
+    query = "?separator=semicolon&encoding=windows-1252&header=Area&footer=Source&numbers=comma"
+    old = call("POST", tables + query, file(rows), 201)
+    assert (old["row_count"], len(old["columns"]), old["rows_skipped"]) == (50_000, 10, 2), old
+    call("POST", tables, file(rows + ["extra" + ";" * 11]), 400)
+    chart = publish(old["id"], series=names)
+    drawn = call("GET", f"/charts/{chart}/drawing")
+    assert drawn["series"][0]["unit"] == "€" and drawn["rows"][-1]["values"] == ["5999"] * 9
+
+    new = call("POST", tables, file([row.replace("€", "£") for row in rows]), 201)["id"]
+    [item] = call("GET", f"/datasets/{dataset}/review")["items"]
+    assert [(p["problem"], p["column"]) for p in item["problems"]] == [
+        ("unit_changed", name) for name in names
+    ]
+    call("POST", f"/charts/{chart}/update", {"revision": 2, "table_id": new}, 409)
+
+
+def fill_with(name, template, filler):
+    """A chart is moved between two files of 5 MB, nearly all of which is one thing repeated."""
+    dataset = call("POST", "/datasets", {"name": name}, 201)["id"]
+    tables = f"/datasets/{dataset}/tables"
+    room = (5_000_000 - len(template)) // template.count("*") // len(filler)
+    file = template.replace("*", filler * room).encode("cp1252")
+    query = "?encoding=windows-1252&header=Area&footer=Source&numbers=point"
+    chart = publish(call("POST", tables + query, file, 201)["id"])
+    new = call("POST", tables, file, 201)["id"]
+    call("POST", f"/charts/{chart}/update", {"revision": 2, "table_id": new})
+    assert call("GET", f"/charts/{chart}/drawing")["rows"][0]["values"] == ["7"]
+
+
 server = subprocess.Popen([os.environ["PROGRAM"]], env={**os.environ, "ADMIN_TOKEN": TOKEN})
 try:
     wait_until_up()
@@ -215,6 +257,15 @@ try:
     quote_huge_cell()
     relabel(row_count=45_000, label="x" * 100)
     relabel(row_count=1, label="É" * 2_450_000)
+    read_as_published()
+    fill_with("a wide title", "*\nArea,Rate\nNorth,7", ",")
+    fill_with("a wordy title", "*\nArea,Rate\nNorth,7", "É,")
+    fill_with("many titles", "*Area,Rate\nNorth,7", "a\n")
+    fill_with("many notes", "Area,Rate\nNorth,7\nSource\n*", 'a"\n')
+    fill_with("dropped columns", "Area,Rate*\nNorth,7*", ",")
+    fill_with("many flags", "Area,Rate\nNorth,7*", "[]")
+    fill_with("many groups", "Area,Rate,Note\nNorth,7,1*1", " ")
+    fill_with("three bytes for each", "Area,Rate,Note\nNorth,7,*", "€")
 finally:
     server.terminate()
     server.wait(30)
