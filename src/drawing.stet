@@ -45,6 +45,13 @@ fn draw(caller: SignedIn<Text>, edit tx: Tx, id: Int) -> Drawing {
     }
   }
 
+  // Each series has the unit of its own column in that table.
+  claim if succeeds {
+    any uploads.load(_, _, _) returned own {
+      own.id == result.table_id and every series in result.series { series.unit == own.grid.unit(series.column) }
+    }
+  }
+
   stored = charts.find(caller, edit tx, id)
   on = uploads.load(caller, edit tx, stored.table_id)
   chart = stored.definition.value

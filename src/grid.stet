@@ -242,6 +242,8 @@ pub fn Sheet.keyed_by(take self, key_columns: [Text]) -> Grid {
 }
 
 fn Sheet.into_grid(take self, key_columns: [Text]) -> Grid {
+  claim if succeeds { result.key_columns == key_columns }
+
   positions = @positions_of(key_columns)
   var rows = Map<Text, List<Cell>>()
   for line in take @lines {

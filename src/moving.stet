@@ -304,6 +304,28 @@ pub proof fn a_mark_keeps_its_label(
   }
 }
 
+// An update never changes the unit of a chart's figures: those of a series, one that a claim is
+// about, or one under a note.
+pub proof fn figures_keep_their_unit(
+  before: Definition,
+  after: Definition,
+  from: Grid,
+  to: Grid,
+  matches: Matching,
+) {
+  require fit.fits(before, from) and fit.can_be_drawn(before, from)
+  require is_safe_move(before, after, from, to, matches)
+  claim every at, name in before.series { from.unit(name) == to.unit(after.series[at]) }
+  claim every at, said in before.claims { from.unit(said.column) == to.unit(after.claims[at].column) }
+  claim every at, note in before.annotations {
+    moved = after.annotations[at]
+    if from.cell(note.row, note.column)?.value is some(:number(_))
+        and to.cell(moved.row, moved.column)?.value is some(:number(_)) {
+      from.unit(note.column) == to.unit(moved.column)
+    }
+  }
+}
+
 // An update never hides a row that the chart showed, or shows one that it left out. A row that's
 // new is shown unless the chart lists its rows with `only`.
 pub proof fn a_move_shows_the_same_rows(

@@ -158,6 +158,9 @@ fn read_upload(text: Str, reading: Reading, chosen_key: [Text], previous: Table?
     }
   }
 
+  // The same text, key and reading give the same table when it's loaded.
+  claim if succeeds { identical(result, grid.read_stored(text, result.key_columns, reading)) }
+
   sheet = grid.read_sheet(text, reading)
   key_columns = if not chosen_key.is_empty() {
     copy chosen_key
@@ -183,6 +186,12 @@ spec fn is_key_name(name: Text, last: Grid) -> Bool {
 // A file can't show whether 1, 2, 3 are positions or real ward numbers, so the reporter has to say.
 // This isn't a rule of Grid, since a table that's already stored keeps whatever key it has.
 fn refuse_row_numbers(contents: Grid, previous: Table?) {
+  claim if succeeds {
+    every name in contents.key_columns {
+      if contents.counts_rows(name) { previous is some(last) and is_key_name(name, last.grid) }
+    }
+  }
+
   for name in contents.key_columns {
     if previous is some(last) and last.grid.has_key_column(name) { continue }
     if contents.counts_rows(name) {
