@@ -35,8 +35,8 @@ Each needs a bearer token, apart from `GET /healthz`. Lists take `after` and `li
 | `POST /accounts` | An editor adds a `name` with the `role` of `reporter` or `editor` |
 | `POST /accounts/:id/token` | An editor gets the account a new token, which ends its last. `ADMIN_TOKEN` is only ended by changing that setting, which doesn't end a token that account 1 got here |
 | `POST /datasets`, `GET /datasets`, `DELETE /datasets/:id` | Adds one by `name`, lists them, or deletes an empty one |
-| `POST /datasets/:id/tables` | Uploads CSV in UTF-8. `?key=` names the key column, and may be repeated. Columns that an earlier key had keep their order |
-| `GET /datasets/:id/tables`, `GET /tables/:id` | Lists tables, newest first, or shows one's rows |
+| `POST /datasets/:id/tables` | Uploads CSV, with the options under "Reading a publisher's file". `?key=` names the key column, and may be repeated. Columns that an earlier key had keep their order |
+| `GET /datasets/:id/tables`, `GET /tables/:id` | Lists tables, newest first, or shows one's rows as they were written. Each has its `reading` and `rows_skipped` |
 | `DELETE /tables/:id` | Deletes a table, or gives 409 with the `chart_ids` that use it |
 | `GET /tables/:id/matches` | What was renamed, unmatched and added between this table and the newest |
 | `PUT /tables/:id/corrections` | Matches by hand, as in `{"rows": {"East": "Eastern"}, "columns": {"Rate": "Share", "Count": null}}`. Null means that a column is gone |
@@ -46,7 +46,7 @@ Each needs a bearer token, apart from `GET /healthz`. Lists take `after` and `li
 | `POST /charts/:id/publish`, `POST /charts/:id/unpublish` | For editors. Each takes the `revision` |
 | `GET /datasets/:id/review` | Each chart on an older table, as `safe` or `needs_attention`, with its `problems`, renames, changed values and moved `definition`. It takes `is_published` |
 | `POST /charts/:id/update` | Moves a safe chart. It takes the `revision` and the newest `table_id`, from the review |
-| `GET /charts/:id/drawing` | The chart's rows, with their labels, values, highlights and notes |
+| `GET /charts/:id/drawing` | The chart's rows, with their labels, values, highlights and notes, and the `unit` of each series |
 
 Only editors may change, update or delete a published chart. A chart that doesn't fit a table gets 409, with `problems`. To mend one, correct the matches, upload a better table, or edit the review's `definition` and PUT it with the new `table_id`.
 
@@ -62,7 +62,49 @@ Only editors may change, update or delete a published chart. A chart that doesn'
 
 A table may have 5 MB, 50,000 rows, 500 columns and 500,000 cells, and a name or a key 1,000 bytes. A chart may have 500 KB, 500 annotations and 50 claims. At those sizes a request takes a few seconds, and others on its core wait for it. Send updates of such charts one at a time, since a dozen at once can get 503, with nothing saved.
 
-A cell has no size limit, and tables and drawings show it whole. A problem or a changed value quotes only its first 200 characters (code points), and then "…" if any were cut. Whole cells are compared, so `before` and `after` can look the same. A drawing repeats the cell for each `{value}` in its notes, and gets 507 past about 250 MB, which is 50 copies of a 5 MB cell. That affects no other chart, and not the review.
+A cell has no size limit, and tables and drawings show it whole. A problem or a changed value quotes only its first 200 characters (code points), and then "…" if any were cut. Whole cells are compared, so `before` and `after` can look the same. A drawing repeats the cell for each `{value}` in its notes, and gets 507 past about 250 MB, which is 50 copies of a 5 MB cell, or a third as many if it came in Windows-1252 and tripled in size. That affects no other chart, and not the review.
+
+## Reading a publisher's file
+Say once how a dataset's files are written. An option that's left out is taken from the dataset's newest table, and a stored table always keeps its own.
+
+    api /datasets --json '{"name": "Claimants"}'
+    api '/datasets/2/tables?header=Region&footer=source&numbers=point' \
+      -H 'Content-Type: text/csv' --data-binary @- <<'END'
+    Table 1: Out of work
+    Region,Rate,Claimants,,
+    North,7.1%,"41,000",,
+    South,4.0% [p],900,,
+    East,[x],"12,500",,
+    Source: statistics office
+    [p] provisional,[x] not available
+    END
+
+That stores three rows and three columns, with `rows_skipped` 3, and the next revision needs no options.
+
+| Option | Its values |
+|-|-|
+| `separator` | `comma` (the default), `semicolon` or `tab` |
+| `encoding` | `utf-8` (the default) or `windows-1252`. A file that's valid UTF-8 is read as that either way |
+| `header` | One heading. The headings are the first row with that cell, apart from case, spacing and underscores, and without one the upload gets 400. Rows above are skipped, and columns with no heading and no filled cells are dropped |
+| `footer` | Some text. The table ends at the first row below the headings whose only filled cell starts with it, apart from case. That row and all below are skipped. With no such row, nothing is |
+| `numbers` | `plain` (the default), or the decimal mark, `point` or `comma` |
+
+An empty `header` or `footer` means none, and an unknown value gets 400. Skipped rows aren't stored, and only count toward the 5 MB, which is on the file as sent. `rows_skipped` leaves out empty ones. Refusals give the file's own line numbers.
+
+With `point` or `comma`, a number may also have:
+- Its whole part in groups of three, by the other mark throughout or by spaces. The first group has one to three digits, and doesn't start with 0.
+- One of `%`, `£`, `$` and `€` before or after its digits, with or without a space. A sign comes first, as in `-£1,000`.
+- Flags in square brackets at its end, which are ignored. So `5.2 [p]` is 5.2, and `[x]` is blank.
+
+A column's unit is the one that any of its numbers has, or null. If they have different units, the cells with a unit are words. Claims and matching by values use the numbers, whatever their units, and a claim's own figure is plain. A drawing's `values` have a decimal point, and no grouping, unit or flags. Keys, labels, `{value}` and quoted cells stay as written.
+
+A chart has a `unit_changed` problem for each matched column that it plots, or has a note or a claim on, if that has numbers in both tables and its unit differs. It gives the new table's `column`, with `before` and `after`. That blocks the update, for drafts too, and no correction clears it. Someone who has looked can PUT the definition with the new `table_id`.
+
+The limits:
+- `1.250` is read as the options say: 1.25 with `plain` or `point`, and 1250 with `comma`. If only the option changes, the cell is written as it was, so it isn't among the `changed_values`.
+- Units in headings aren't seen. "Pay (£)" can be matched to "Pay ($)" by its values or by a correction, and neither has a unit.
+- A flagged blank may hide the highest value. Comparisons leave it out, so another row can be called highest.
+- Words have no unit. A note on a column that isn't plotted can go from `7%` to `£7` with `safe`, if either cell is a word. The review lists it in `changed_values`.
 
 ## When a key means another row
 A file can't show what a key means. So each row that a chart names, in a highlight, a note, a claim, `only` or `except`, has its old and new cells compared, in the chart's `label` column and in each of the old table's key columns. Each cell that differs in more than case, spacing and underscores is a `row_changed` problem, with its `row` and `column` as the new table names them, `before` and `after`. A row or a column that has no match is skipped, and so is a row that a correction matched.
@@ -99,9 +141,10 @@ The proofs cover calls that return. They know which functions are called, and wi
 - `only` shows just the rows that it lists, and `except` all the others. If every reference has a match, a move neither hides nor reveals a matched row, and shows a new row unless the chart uses `only`.
 
 **Proved, of the review and the update**
-- The review judges each chart from its own table, with that table's corrections, to the one that was loaded as the dataset's newest. It calls a chart safe exactly when every reference has a match, no row that it names has changed as described above, some row that it shows has a match, every claim is true on the new table, and it can be drawn.
+- The review judges each chart from its own table, with that table's corrections, to the one that was loaded as the dataset's newest. It calls a chart safe exactly when every reference has a match, no row that it names has changed as described above, no unit has changed as described above, some row that it shows has a match, every claim is true on the new table, and it can be drawn.
 - An update only saves that same safe move of that chart, with its title, onto the table that the move was checked against. That's the one that was loaded as the newest, and the one that the caller named.
 - So an update never moves a note, a highlight or a claim to a row whose label differs by more than a respelling, unless a correction names its row. A row's label is its cell in the `label` column, or else its key.
+- Nor does an update change the unit of a series, of a column that a claim is about, or of a column where a note goes from one number to another. That's for a chart that could be drawn on its old table. Finding a column's unit is only tested.
 - `rows_lost` counts the rows that the chart shows and that have no match, and `rows_gained` those that it would show and that are nothing's match. The renames are just those of the rows and columns that it names. `changed_values` has every matched cell under a note or a claim whose text has changed, with its old and new text cut as described above.
 - Claims are judged by exact arithmetic, and two rows that a chart shows are never both highest, or both lowest.
 - A definition is only saved with a table that has every row and column that it names, and on which its claims are true.
@@ -112,7 +155,9 @@ The proofs cover calls that return. They know which functions are called, and wi
 - A correction always goes on to the statement that raises the revisions of its table's charts.
 - The compiler lets no other code write to a chart, apart from adding a draft, and src/access.stet itself.
 
-**Proved, of the drawing:** its rows are made from the chart's own table, and are just those that the chart shows. Each has its own cells as values, a gap for a blank, a highlight only if it's named in one, and exactly the notes that name its key, with its own cell for `{value}`.
+**Proved, of the drawing:** its rows are made from the chart's own table, and are just those that the chart shows. Each has values made from its own cells, a gap for a blank, a highlight only if it's named in one, and exactly the notes that name its key, with its own cell for `{value}`. Each series has its own column's unit. With `plain`, a value is its cell as written. How other numbers are rewritten is only tested.
+
+**Proved, of an upload:** reading its text again, with the same key and options, gives the same table. That those are what's saved and loaded is only tested.
 
 **Checked on every upload,** with a proof that no way of finding the key skips the check: a column that counts the rows is only part of the key if `?key=` names it, or it has the name of one of the last table's key columns, and neither heading is empty.
 
@@ -122,7 +167,7 @@ The proofs cover calls that return. They know which functions are called, and wi
 
 **Only tested**
 - *On every route, including new ones:* that a token is needed, which writes a reporter is refused, and that the others leave published charts alone. A new route that writes fails the tests until src/access.tests lists it.
-- *Against plain models, on random cases:* matching a column by a correction, a respelling or its values, finding a revision's key, which cells are listed as `row_changed`, that `changed_values` has nothing extra, and a drawing's labels and order. The whole server is compared with one too, which checks that the SQL loads and saves the right charts and tables, that the review lists the right charts, and that valid requests are accepted.
-- *By examples and generated inputs:* reading CSV and numbers, what counts as a respelling, that a respelled or corrected row gets its match, the order of a key's columns, which columns count the rows, that other uploads are accepted, which other `problems` are listed, a drawing's list of series, and requests that race. So is that tokens aren't stored or logged, and that a refusal doesn't log the data that it quotes.
+- *Against plain models, on random cases:* matching a column by a correction, a respelling or its values, finding a revision's key, which cells are listed as `row_changed` and which columns as `unit_changed`, that `changed_values` has nothing extra, and a drawing's labels and order. The whole server is compared with one too, which checks that the SQL loads and saves the right charts and tables, that each table keeps its options and passes them on, that the review lists the right charts, and that valid requests are accepted.
+- *By examples and generated inputs:* reading CSV, Windows-1252 and numbers, which rows are skipped and which columns dropped, a column's unit, what counts as a respelling, that a respelled or corrected row gets its match, the order of a key's columns, which columns count the rows, that other uploads are accepted, which other `problems` are listed, a drawing's list of series, and requests that race. So is that tokens aren't stored or logged, and that a refusal doesn't log the data that it quotes.
 
 Nothing checks the words of a title or a note, so state what they rely on as a claim.
