@@ -48,7 +48,8 @@ fn draw(caller: SignedIn<Text>, edit tx: Tx, id: Int) -> Drawing {
   // Each series has the unit of its own column in that table.
   claim if succeeds {
     any uploads.load(_, _, _) returned own {
-      own.id == result.table_id and every series in result.series { series.unit == own.grid.unit(series.column) }
+      own.id == result.table_id
+        and every series in result.series { series.unit == own.grid.unit(series.column) }
     }
   }
 

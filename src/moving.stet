@@ -316,7 +316,10 @@ pub proof fn figures_keep_their_unit(
   require fit.fits(before, from) and fit.can_be_drawn(before, from)
   require is_safe_move(before, after, from, to, matches)
   claim every at, name in before.series { from.unit(name) == to.unit(after.series[at]) }
-  claim every at, said in before.claims { from.unit(said.column) == to.unit(after.claims[at].column) }
+  claim every at, said in before.claims {
+    from.unit(said.column) == to.unit(after.claims[at].column)
+  }
+
   claim every at, note in before.annotations {
     moved = after.annotations[at]
     if from.cell(note.row, note.column)?.value is some(:number(_))

@@ -159,7 +159,9 @@ fn read_upload(text: Str, reading: Reading, chosen_key: [Text], previous: Table?
   }
 
   // The same text, key and reading give the same table when it's loaded.
-  claim if succeeds { identical(result, grid.read_stored(text, result.key_columns, reading)) }
+  claim if succeeds {
+    identical(result, grid.read_stored(text, result.key_columns, reading))
+  }
 
   sheet = grid.read_sheet(text, reading)
   key_columns = if not chosen_key.is_empty() {
