@@ -54,3 +54,8 @@ test "whatever is written around a table is skipped, and its lines keep their nu
 test "no text makes it panic" (above: Text, below: Text) {
   _ = cut("{above}\nIn work\n1\nSource\n{below}", published) catch Unreadable(_) { return }
 }
+
+test "a byte-order mark doesn't hide a quoted heading, or split a quoted title" {
+  expect cut_lines("\u{feff}\"In work\",\"Area\"|1,North").1 == 0
+  expect cut_lines("\u{feff}\"Jobs,In work,|by area\"|In work|1") == ("||In work|1", 1)
+}
