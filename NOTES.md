@@ -1,7 +1,7 @@
 # Notes
 
 ## Open questions
-- **Should a note hold its chart back when its cell has another unit, but is a word?** We assume not, since `unit_changed` goes by a column's numbers. So if a column that isn't plotted goes from `7%` and `4%` to `£7` and `€4`, which are words, a note on it moves with `safe`. The review lists the change in `changed_values`.
+- **Should a dataset's update move a safe draft that the caller didn't list, or that has changed since their review?** We assume not. Rule 5 keeps such a chart back if it's published, and a draft's own update takes its revision too. So the call takes each chart's `id` and `revision`, and with only a `table_id` it moves nothing.
 
 ## Rules that must always hold
 1. A note stays with its row's key, wherever that row has moved.
@@ -13,9 +13,14 @@
 7. An update never moves a note, a highlight or a claim to a row with another label, unless a person matched those rows.
 8. A stored table always reads as it did when it was uploaded, whatever options come later.
 9. An update never changes the unit of a chart's figures.
+10. A chart that a dataset's update moves ends up just as its own update would have left it, and no other chart changes.
+11. The charts that one call moves are saved together, or not at all.
 
 ## Other rules
-- An upload moves no chart. A person applies each update: an editor for a published chart, and anyone for a draft.
+- An upload moves no chart. A person applies each update: an editor for a published chart, and anyone for a draft. So a reporter's update of a dataset moves only drafts.
+- A dataset's update gives `needs_attention` for a chart with problems, even if it couldn't have moved for another reason too.
+- A dataset with no tables has no newest one, so its update gets 409 `stale_table`.
+- A dataset's update ignores a listed id that isn't one of its charts on an older table. If an id is listed twice, the last counts.
 - A tie isn't highest or lowest.
 - A missing region doesn't hold back a chart that never names it, unless every row that the chart shows is missing. The review counts the rows that the chart gains and loses.
 - The review's changed values are those under notes and claims. They're compared as written, so 7.1 to 7.10 is a change.
