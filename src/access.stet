@@ -102,8 +102,12 @@ pub fn raise_revisions(edit tx: Tx, table_id: Int) {
   tx.execute("update {Charts.rows()} set revision = revision + 1 where table_id = {table_id}")
 }
 
+pub fn may_change(user: MaybeStaff<Text>, is_published: Bool) -> Bool {
+  not is_published or user.staff is not none
+}
+
 pub fn check_may_change(user: MaybeStaff<Text>, is_published: Bool) {
-  if is_published and user.staff is none {
+  if not may_change(user, is_published) {
     fail error.forbidden("Only an editor may change a published chart.")
   }
 }

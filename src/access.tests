@@ -49,6 +49,7 @@ fn writes(revision: Int) -> List<Write> {
   seen = json.object().put("revision", revision).finish()
   approval = json.object().put("revision", revision).put("table_id", 3).finish()
   rewrite = chart_body(rate_chart.replace("bar", "line"), 1, revision: revision)
+  batch = desk.approval(table_id: 3, [(1, revision), (2, revision)])
   account = `{"name":"bo","role":"editor"}`
   [
     Write { route: "POST /accounts", body: account, is_for_editors: true },
@@ -56,6 +57,7 @@ fn writes(revision: Int) -> List<Write> {
     Write { route: "POST /datasets", body: `{"name":"Fares"}` },
     Write { route: "DELETE /datasets/:id", id: 2 },
     Write { route: "POST /datasets/:id/tables", id: 1, body: february },
+    Write { route: "POST /datasets/:id/update", id: 1, body: batch },
     Write { route: "DELETE /tables/:id", id: 2 },
     Write { route: "PUT /tables/:id/corrections", id: 1, body: `{"columns":{"Rate":"Claimants"}}` },
     Write { route: "POST /charts", body: chart_body(rate_chart, 1) },
@@ -176,6 +178,10 @@ fn set_up_desk(name: Str) -> Customer {
   corrections = `{"rows":{"East":"Eastern"},"columns":{"Rate":"Jobless rate"}}`
   expect reporter.put("/tables/{older}/corrections", corrections).status() == 204
   expect desk.update(reporter, ids[3], revision: 2, table_id: newer).status() == 200
+
+  // These two are published, so the reporter moves neither.
+  batch = desk.approval(newer, [(ids[0], 3), (ids[1], 4)])
+  expect reporter.post("/datasets/{dataset}/update", batch).status() == 200
 
   // A table can only be emptied of published charts by someone who knows their revisions.
   spare = add_table(reporter, dataset, january, key: "Region")

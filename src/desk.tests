@@ -41,6 +41,11 @@ pub fn upload(client: TestClient, file: Str, query: Str = "") -> Reply {
   client.with_header("content-type", "text/csv").post("/datasets/1/tables{query}", file)
 }
 
+// Uploads a file in which "; " ends each line.
+pub fn upload_lines(client: TestClient, lines: Str, query: Str = "") -> Reply {
+  upload(client, lines.replace("; ", "\n"), query)
+}
+
 // Runs a scene in which dataset 1 has no tables. It's given a reporter.
 pub fn with_dataset(scene: fn(TestClient)) {
   with_server(() => {
@@ -92,6 +97,24 @@ pub const february: Str = """
 pub fn update(client: TestClient, chart_id: Int, revision: Int = 2, table_id: Int = 2) -> Reply {
   body = json.object().put("revision", revision).put("table_id", table_id).finish()
   client.post("/charts/{chart_id}/update", body)
+}
+
+// The body of a dataset's update. Each chart is an id and a revision.
+pub fn approval(table_id: Int, charts: [(Int, Int)]) -> Text {
+  json.object().put("table_id", table_id).raw("charts", versions(charts)).finish()
+}
+
+pub fn versions(charts: [(Int, Int)]) -> Text {
+  items =
+    charts.map(((id, revision)) => json.object().put("id", id).put("revision", revision).finish())
+  "[{items.join(",")}]"
+}
+
+// The reply to a dataset's update. Each chart in `left` is an id and a reason.
+pub fn report(table_id: Int, updated: [(Int, Int)], left: [(Int, Text)]) -> Text {
+  items = left.map(((id, reason)) => json.object().put("id", id).put("reason", reason).finish())
+  moved = json.object().put("table_id", table_id).raw("updated", versions(updated))
+  moved.raw("left", "[{items.join(",")}]").finish()
 }
 
 pub fn reviewed(query: Str = "") -> Reply { editor().get("/datasets/1/review{query}") }

@@ -10,6 +10,7 @@ import server/db { Db, Tx }
 import server/http
 import ./access { Role }
 import ./accounts
+import ./batch
 import ./charts
 import ./database
 import ./datasets
@@ -20,7 +21,12 @@ import ./review
 import ./uploads
 
 // A chart is only changed by the functions whose claims say who may do that, and to what.
-claim never uses charts.save except [charts.rewrite_chart, review.update_chart]
+claim never uses charts.save except [
+  charts.rewrite_chart,
+  review.update_chart,
+  batch.update_dataset,
+]
+
 claim never uses access.charts_to_change except [charts.insert, charts.save, charts.delete_chart]
 claim never uses access.charts_for_editor except [charts.set_published]
 
@@ -32,6 +38,7 @@ fn add_routes(edit router: http.Router<Text>) {
   drawing.add_routes(edit router)
   matches.add_routes(edit router)
   review.add_routes(edit router)
+  batch.add_routes(edit router)
   router.health("/healthz", () => true)
 }
 

@@ -8,7 +8,7 @@ import server/scenarios { Reply, TestClient, anonymous, as_user }
 import server/test_db
 import ./desk {
   add_draft, add_published, add_reporter, chart_body, editor, february, january, rate_chart,
-  reviewed, table_under, update, upload, with_dataset, with_january, with_server,
+  reviewed, table_under, update, upload, upload_lines, with_dataset, with_january, with_server,
 }
 
 with scenarios, Keys, KeyChecks = desk.test_keys()
@@ -737,11 +737,6 @@ test "a revision whose key is reworded isn't keyed by another column that has th
 }
 
 // ## Keys that now mean other rows
-
-// Uploads a file in which "; " ends each line.
-fn upload_lines(client: TestClient, lines: Str, query: Str = "") -> Reply {
-  upload(client, lines.replace("; ", "\n"), query)
-}
 
 fn row_changed(row: Str, column: Str, before: Str, after: Str) -> Text {
   problem = json.object().put("problem", "row_changed").put("row", row).put("column", column)

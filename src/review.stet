@@ -1,11 +1,12 @@
 // The editor's view of the charts that are still on old data, and the update that moves one.
 import error
 import json { Json }
+import sql
 import server/db { Tx }
 import server/http { MaybeStaff, SignedIn }
 import server/owned
 import server/verbs { Verbs }
-import ./access
+import ./access { Charts }
 import ./charts { Chart }
 import ./datasets
 import ./definition { Definition }
@@ -68,10 +69,7 @@ fn review_dataset(
   newest = uploads.load_newest(caller, edit tx, id)
     else return Review { table_id: none, items: [], next: none }
 
-  var behind = access.charts(caller).where("""
-    table_id in (select older.id from {access.data_tables(caller)} older
-      where older.dataset_id = {id} and older.id < {newest.id})
-    """)
+  var behind = charts_behind(caller, id, newest.id)
   if filter.is_published is some(state) { behind = behind.where("is_published = {state}") }
   var wanted = paging.page()
   wanted.limit = min(wanted.limit, charts_per_page(caller, edit tx, id))
@@ -85,6 +83,14 @@ fn review_dataset(
   }
 
   Review { table_id: newest.id, items, next: page.next }
+}
+
+// The dataset's charts that are on a table from before its newest.
+pub fn charts_behind(caller: SignedIn<Text>, dataset_id: Int, newest_id: Int) -> sql.Rows<Charts> {
+  access.charts(caller).where("""
+    table_id in (select older.id from {access.data_tables(caller)} older
+      where older.dataset_id = {dataset_id} and older.id < {newest_id})
+    """)
 }
 
 // The work that one page may take, in units of about a microsecond.
@@ -265,12 +271,14 @@ fn update_chart(user: MaybeStaff<Text>, edit tx: Tx, id: Int, seen: Approval) ->
   chart = charts.find_to_change(user, edit tx, id, seen.revision)
   older = uploads.load(user.caller, edit tx, chart.table_id)
   newest = uploads.load_replacement(user.caller, edit tx, older)
-  if newest.id != seen.table_id {
-    fail error.conflict("That isn't the newest table. Review the chart again.", code: "stale_table")
-  }
+  if newest.id != seen.table_id { fail stale_table() }
 
   matches = older.match_to(newest)
   move = moving.plan(chart.definition.value, older.grid, newest.grid, matches)
   charts.refuse_if_any(move.problems)
   charts.save(user, edit tx, id, chart.title, newest, move.definition)
+}
+
+pub fn stale_table() -> error.Error {
+  error.conflict("That isn't the newest table. Review the chart again.", code: "stale_table")
 }

@@ -1,0 +1,104 @@
+// Updates a dataset's safe charts in one transaction, so that readers see them all move at once.
+import json { Json }
+import sql { Row }
+import server/db { Tx }
+import server/http { MaybeStaff }
+import server/verbs { Verbs }
+import ./access
+import ./charts
+import ./datasets
+import ./matching { Matching }
+import ./moving
+import ./review
+import ./uploads { Table }
+
+pub fn add_routes(edit router: http.Router<Text>) {
+  router.change("POST /datasets/:id/update", update_dataset)
+}
+
+data Version { id: Int, revision: Int }
+
+// The newest table and the charts to move, as the review showed them. A table's id alone wouldn't
+// do, since a chart may have been corrected, rewritten or published since then.
+data Approval is Json { table_id: Int, charts: List<Version> = [] }
+
+type Reason = needs_attention | needs_editor | not_reviewed | stale_revision
+type Outcome = updated(revision: Int) | left(Reason)
+
+data Left { id: Int, reason: Reason }
+data Report is Json { table_id: Int, updated: List<Version> = [], left: List<Left> = [] }
+
+// A chart without its definition. Those may be large, so they're read one at a time.
+data Entry is Row { id: Int, table_id: Int }
+
+fn update_dataset(user: MaybeStaff<Text>, edit tx: Tx, id: Int, seen: Approval) -> Report {
+  datasets.check_exists(user.caller, edit tx, id)
+  newest = uploads.load_newest(user.caller, edit tx, id) else fail review.stale_table()
+  if newest.id != seen.table_id { fail review.stale_table() }
+
+  behind = tx.all<Entry>(
+    "select id, table_id from {review.charts_behind(user.caller, id, newest.id)} order by id"
+  )
+  revisions = Map.of(seen.charts, chart => (chart.id, chart.revision))
+  outcomes = update_each(user, edit tx, behind, revisions, newest)
+
+  var report = Report { table_id: newest.id }
+  for entry in behind {
+    match outcomes[entry.id] {
+      :updated(revision) => report.updated.push(Version { id: entry.id, revision })
+      :left(reason) => report.left.push(Left { id: entry.id, reason })
+    }
+  }
+
+  report
+}
+
+// `revisions` and the result are by chart id.
+fn update_each(
+  user: MaybeStaff<Text>,
+  edit tx: Tx,
+  behind: [Entry],
+  revisions: Map<Int, Int>,
+  newest: Table,
+) -> Map<Int, Outcome> {
+  queue = behind.sorted_by(entry => entry.table_id)
+  var outcomes = Map<Int, Outcome>()
+  for group in queue.chunks_by(entry => entry.table_id) {
+    older = uploads.load(user.caller, edit tx, group[0].table_id)
+    matches = older.match_to(newest)
+    for entry in group {
+      seen = revisions.get(entry.id)
+      outcomes[entry.id] = update_one(user, edit tx, entry.id, seen, older, newest, matches)
+    }
+  }
+
+  outcomes
+}
+
+fn update_one(
+  user: MaybeStaff<Text>,
+  edit tx: Tx,
+  id: Int,
+  revision_seen: Int?,
+  older: Table,
+  newest: Table,
+  matches: Matching,
+) -> Outcome {
+  chart = charts.find(user.caller, edit tx, id)
+  if chart.table_id != older.id { panic("it was on that table earlier in this transaction") }
+
+  move = moving.plan(chart.definition.value, older.grid, newest.grid, matches)
+  if not move.problems.is_empty() { return :left(:needs_attention) }
+  if refusal(user, chart.is_published, chart.revision, revision_seen) is some(reason) {
+    return :left(reason)
+  }
+
+  :updated(charts.save(user, edit tx, id, chart.title, newest, move.definition).revision)
+}
+
+// Why this caller can't move a chart, even if it's safe.
+fn refusal(user: MaybeStaff<Text>, is_published: Bool, revision: Int, seen: Int?) -> Reason? {
+  if not access.may_change(user, is_published) { return :needs_editor }
+  approved = seen else return :not_reviewed
+  if approved != revision { :stale_revision } else { none }
+}

@@ -1,0 +1,199 @@
+import keys
+import server/scenarios { Reply, TestClient, anonymous }
+import ./desk {
+  add_draft, add_published, approval, chart_body, editor, february, january, rate_chart, report,
+  reviewed, table_under, upload, upload_lines, with_dataset, with_january,
+}
+
+with scenarios, Keys, keys.KeyChecks = desk.test_keys()
+
+// Reads every page of the review, and approves all of its charts, whether or not they're safe.
+fn approve_all() -> Text {
+  var page = reviewed(), seen = List<(Int, Int)>()
+  loop {
+    for at in 0..page.int_at("items.size") {
+      seen.push((page.int_at("items.{at}.id"), page.int_at("items.{at}.revision")))
+    }
+
+    if not page.body.contains(`"next":`) { return approval(page.int_at("table_id"), seen) }
+    page = reviewed("?after={page.text_at("next")}")
+  }
+}
+
+fn send(client: TestClient, body: Str) -> Reply { client.post("/datasets/1/update", body) }
+
+fn update_all(client: TestClient = editor()) -> Text {
+  reply = send(client, approve_all())
+  expect reply.status() == 200
+  reply.body
+}
+
+fn shown(id: Int) -> Reply { editor().get("/charts/{id}") }
+fn drawn(id: Int) -> Reply { editor().get("/charts/{id}/drawing") }
+
+const plain_chart: Str = `{"kind":"bar","series":["Rate"]}`
+const east_chart: Str = `{"kind":"bar","series":["Rate"],"highlights":[{"row":"East"}]}`
+
+fn noted_chart(row: Str) -> Text {
+  `{"kind":"bar","series":["Rate"],"annotations":[{"row":"ROW","column":"Rate","text":"At {value}"}]}`.replace(
+    "ROW",
+    row,
+  )
+}
+
+// ## Which charts move
+
+test "safe charts move together from any older table, and one with a problem stays" {
+  with_dataset(ann => {
+    _ = upload_lines(ann, "Region,Rate; North,7.1; South,4.0; East,5.2")
+    add_published(noted_chart("North"))
+    add_published(
+      `{"kind":"bar","series":["Rate"],"claims":[{"row":"South","column":"Rate","is":"lowest"}]}`
+    )
+    _ = add_draft(ann, east_chart)
+    _ = upload_lines(ann, "Region,Rate; East,3.9; north,7.4; South,4.0")
+
+    expect update_all()
+      == `{"table_id":2,"updated":[{"id":1,"revision":3},{"id":3,"revision":2}],`
+        + `"left":[{"id":2,"reason":"needs_attention"}]}`
+    expect shown(1).json_at("is_published") == "true"
+      and shown(3).json_at("is_published") == "false"
+    expect drawn(1).text_at("rows.1.key") == "north"
+    expect drawn(1).text_at("rows.1.notes.0.text") == "At 7.4"
+    expect shown(2).int_at("revision") == 2
+    expect drawn(2).text_at("rows.0.key") == "North"
+      and drawn(2).text_at("rows.0.values.0") == "7.1"
+
+    expect update_all() == report(2, [], [(2, "needs_attention")])
+    _ = upload_lines(ann, "Region,Rate; North,7.4; South,3.0; East,3.9")
+    expect update_all() == report(3, [(1, 4), (2, 3), (3, 3)], [])
+    for id in 1..=2 { expect ann.delete("/tables/{id}").status() == 204 }
+    expect update_all() == report(3, [], [])
+  })
+}
+
+test "a chart whose row is unmatched moves once that's corrected" {
+  with_dataset(ann => {
+    _ = upload_lines(ann, "Region,Rate; North,7; East,5")
+    add_published(east_chart)
+    _ = upload_lines(ann, "Region,Rate; North,7; Eastern,5")
+    expect update_all() == report(2, [], [(1, "needs_attention")])
+
+    expect ann.put("/tables/1/corrections", `{"rows":{"East":"Eastern"}}`).status() == 204
+    expect update_all() == report(2, [(1, 4)], [])
+    expect shown(1).text_at("definition.highlights.0.row") == "Eastern"
+  })
+}
+
+test "a reporter moves drafts, but none with another unit, on the newest table or elsewhere" {
+  with_dataset(ann => {
+    _ = upload_lines(ann, "Region,Rate,Pay; North,7,5; South,4,6")
+    for column in ["Rate", "Pay"] { _ = add_draft(ann, plain_chart.replace("Rate", column)) }
+    _ = ann.post("/datasets", `{"name":"Rents"}`)
+    for _ in 0..2 { _ = ann.post("/datasets/2/tables", january, :text) }
+    _ = upload_lines(ann, "Region,Rate,Pay; North,7%,5; South,4%,6", "?numbers=point")
+    expect ann.post("/charts", chart_body(plain_chart, table_id: 4)).int_at("id") == 3
+    expect ann.post("/charts", chart_body(plain_chart, table_id: 2)).int_at("id") == 4
+
+    expect update_all(ann) == report(4, [(2, 2)], [(1, "needs_attention")])
+
+    // It makes no difference if they're listed.
+    expect send(ann, approval(4, [(3, 1), (4, 1), (99, 1)])).body
+      == report(4, [], [(1, "needs_attention")])
+    expect shown(3).int_at("revision") == 1
+    expect shown(4).int_at("revision") == 1 and table_under(4) == 2
+  })
+}
+
+test "one call moves 100 charts on a table of 400 rows, and each note keeps its row" {
+  set_time_limit(120s)
+  heading = "Region,Rate,a,b,c,d,e,f,g,h"
+  rows = List.filled_by(400, at => "r{at},{at}.5,1,2,3,4,5,6,7,8")
+  with_dataset(ann => {
+    _ = upload(ann, "{heading}\n{rows.join("\n")}")
+    for at in 0..100 { add_published(noted_chart("r{at * 4}")) }
+    _ = upload(ann, "{heading}\n{rows.reversed().join("\n")}")
+
+    expect update_all() == report(2, List.filled_by(100, at => (at + 1, 3)), [])
+    expect reviewed().int_at("items.size") == 0
+    for at in 0..100 {
+      (drawing, row) = (drawn(at + 1), "rows.{399 - at * 4}")
+      expect drawing.text_at("{row}.key") == "r{at * 4}"
+      expect drawing.text_at("{row}.notes.0.text") == "At {at * 4}.5"
+    }
+  })
+}
+
+test "nothing moves without a token, the dataset, and its newest table" {
+  with_january(ann => {
+    _ = add_draft(ann)
+    _ = upload(ann, february)
+    for name in ["Rents", "Fares"] {
+      _ = ann.post("/datasets", json.object().put("name", name).finish())
+    }
+
+    expect ann.post("/datasets/2/tables", january, :text).int_at("id") == 3
+
+    for table_id in [1, 3, 99] {
+      refused = send(editor(), approval(table_id, [(1, 1)]))
+      expect refused.status() == 409 and refused.text_at("code") == "stale_table"
+    }
+
+    valid = approval(2, [(1, 1)])
+    expect send(editor(), `{"charts":[{"id":1,"revision":1}]}`).status() == 400
+    expect send(editor(), `{"table_id":2,"charts":[{"id":1}]}`).status() == 400
+    expect send(anonymous(), valid).status() == 401
+    expect editor().post("/datasets/3/update", valid).text_at("code") == "stale_table"
+    expect editor().post("/datasets/4/update", valid).status() == 404
+    expect table_under(1) == 1 and shown(1).int_at("revision") == 1
+  })
+}
+
+// ## Who moves them
+
+test "a reporter's call leaves published charts for an editor" {
+  with_january(ann => {
+    add_published()
+    add_published(rate_chart.replace("East", "Islands"))
+    _ = add_draft(ann)
+    _ = upload(ann, february)
+
+    expect update_all(ann) == report(2, [(3, 2)], [(1, "needs_editor"), (2, "needs_attention")])
+    expect table_under(1) == 1 and shown(1).int_at("revision") == 2
+    expect update_all() == report(2, [(1, 3)], [(2, "needs_attention")])
+  })
+}
+
+test "a chart that was published, rewritten or added after the review stays, and the rest move" {
+  with_january(ann => {
+    for _ in 0..3 { _ = add_draft(ann) }
+    _ = upload(ann, february)
+    seen = approve_all()
+    expect editor().post("/charts/1/publish", `{"revision":1}`).status() == 200
+    expect ann.put("/charts/2", chart_body(plain_chart, 1, revision: 1)).status() == 200
+    add_published()
+    add_published(rate_chart.replace("East", "Islands"))
+
+    expect send(editor(), seen).body == report(
+      2,
+      [(3, 2)],
+      [(1, "stale_revision"), (2, "stale_revision"), (4, "not_reviewed"), (5, "needs_attention")],
+    )
+    for id in [1, 2, 4, 5] {
+      expect table_under(id) == 1 and shown(id).int_at("revision") == 2
+    }
+  })
+}
+
+test "a reporter's correction after the review never changes what the editor approved" {
+  with_january(ann => {
+    add_published()
+    _ = upload_lines(ann, "Region,Rate,Share; North,7,9; East,5,1")
+    seen = approve_all()
+    expect ann.put("/tables/1/corrections", `{"columns":{"Rate":"Share"}}`).status() == 204
+
+    expect send(editor(), seen).body == report(2, [], [(1, "stale_revision")])
+    expect send(editor(), `{"table_id":2}`).body == report(2, [], [(1, "not_reviewed")])
+    expect table_under(1) == 1
+  })
+}
