@@ -124,6 +124,28 @@ test "one call moves 100 charts on a table of 400 rows, and each note keeps its 
   })
 }
 
+test "each chart ends up just as its own update leaves its twin" {
+  with_january(ann => {
+    for _ in 0..2 { add_published() }
+    _ = upload(ann, "Region,Rate,Share\nNorth,1,7\nEast,2,5")
+    for _ in 0..2 { _ = ann.post("/charts", chart_body(east_chart, table_id: 2)) }
+    _ = upload(ann, february.replace("East", "Eastern"), "?key=Area")
+
+    // The two older tables have different matches.
+    for (id, column) in [(1, "Jobless rate"), (2, "Claimants")] {
+      fixes = `{"rows":{"East":"Eastern"},"columns":{"Rate":"COLUMN"}}`.replace("COLUMN", column)
+      expect ann.put("/tables/{id}/corrections", fixes).status() == 204
+    }
+
+    expect desk.update(editor(), 2, revision: 3, table_id: 3).status() == 200
+    expect desk.update(editor(), 4, revision: 2, table_id: 3).status() == 200
+    expect update_all() == report(3, [(1, 4), (3, 3)], [])
+    for id in [1, 3] {
+      expect shown(id).body.cut(',').1 == shown(id + 1).body.cut(',').1  // All but the id.
+    }
+  })
+}
+
 test "nothing moves without a token, the dataset, and its newest table" {
   with_january(ann => {
     _ = add_draft(ann)

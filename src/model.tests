@@ -212,6 +212,55 @@ fn Desk.change_chart(edit self, step: ChartStep, reporter: TestClient, edit rng:
   reply.status()
 }
 
+// The ids of the dataset's charts that aren't on its newest table.
+fn Desk.behind(self, dataset: Int) -> List<Int> {
+  @charts.keys().filter(id => {
+    on = @charts[id].table_id
+    @tables[on].dataset == dataset and @newest_beside(on) != on
+  })
+}
+
+// It lists most of the charts, even those of the other dataset, and mostly at their own revisions.
+// It returns what became of each chart, or else the status.
+fn Desk.update_dataset(edit self, reporter: TestClient, edit rng: Rng) -> List<Text> {
+  table_id = any_of(@tables.keys(), edit rng)
+  (dataset, newest) = (@tables[table_id].dataset, @newest_beside(table_id))
+  onto = if rng.below(6) == 0 { any_of(@tables.keys(), edit rng) } else { newest }
+  is_editor = rng.below(2) > 0
+  var seen = List<(Int, Int)>()
+  for id, chart in @charts {
+    if rng.below(4) == 0 { continue }
+    seen.push((id, if rng.below(4) == 0 { chart.revision - 1 } else { chart.revision }))
+  }
+
+  client = if is_editor { editor() } else { reporter }
+  reply = client.post("/datasets/{dataset}/update", desk.approval(onto, seen))
+  if onto != newest {
+    expect reply.status() == 409
+    return ["409"]
+  }
+
+  var updated = List<(Int, Int)>(), left = List<(Int, Text)>()
+  for id in @behind(dataset) {
+    chart = @charts[id]
+    if not @is_safe(chart) {
+      left.push((id, "needs_attention"))
+    } else if chart.is_published and not is_editor {
+      left.push((id, "needs_editor"))
+    } else if seen.has((id, chart.revision)) {
+      @charts[id] = Chart { ..chart, table_id: newest, revision: chart.revision + 1 }
+      updated.push((id, chart.revision + 1))
+    } else {
+      left.push(
+        (id, if seen.any(listed => listed.0 == id) { "stale_revision" } else { "not_reviewed" })
+      )
+    }
+  }
+
+  expect reply.status() == 200 and reply.body == desk.report(newest, updated, left)
+  updated.map(_ => Text("updated")) + left.map(((_, reason)) => copy reason)
+}
+
 // ## Comparing
 
 fn Desk.expect_same_charts(self) {
@@ -253,11 +302,7 @@ fn Desk.expect_same_tables(self, dataset: Int) {
 }
 
 fn Desk.expect_same_review(self, dataset: Int) {
-  behind = @charts.keys().filter(id => {
-    on = @charts[id].table_id
-    @tables[on].dataset == dataset and @newest_beside(on) != on
-  })
-
+  behind = @behind(dataset)
   found = editor().get("/datasets/{dataset}/review")
   expect found.int_at("items.size") == behind.size
   for at, id in behind.sorted_by(id => @charts[id].table_id) {
@@ -276,10 +321,12 @@ fn compare_with_model(seed: u64, edit outcomes: Set<Text>) {
   var rng = random.new(seed), model = Desk {}
   with_dataset(ann => {
     expect ann.post("/datasets", `{"name":"Rents"}`).int_at("id") == 2
-    for _ in 0..150 {
+    for _ in 0..170 {
       if model.charts.is_empty() or rng.below(5) < 2 {
         step = TableStep.all[rng.below(TableStep.all.size)]
         outcomes.add("table {step.name} {model.use_table(step, ann, edit rng)}")
+      } else if rng.below(6) == 0 {
+        for outcome in model.update_dataset(ann, edit rng) { outcomes.add("dataset {outcome}") }
       } else {
         step = chart_steps[rng.below(chart_steps.size)]
         outcomes.add("chart {step.name} {model.change_chart(step, ann, edit rng)}")
@@ -304,6 +351,12 @@ test "the server agrees with a plain model of its tables and charts" {
   }
 
   for status in [204, 400, 403, 409] { expect outcomes.has("chart delete {status}") }
+
+  for outcome in [
+    "updated", "needs_attention", "needs_editor", "not_reviewed", "stale_revision", "409",
+  ] {
+    expect outcomes.has("dataset {outcome}")
+  }
 
   for step in ["correct", "delete"] {
     for status in [204, 409] { expect outcomes.has("table {step} {status}") }
