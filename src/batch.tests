@@ -1,5 +1,8 @@
 import keys
+import tasks
+import server/db
 import server/scenarios { Reply, TestClient, anonymous }
+import server/test_db
 import ./desk {
   add_draft, add_published, approval, chart_body, editor, february, january, rate_chart, report,
   reviewed, table_under, upload, upload_lines, with_dataset, with_january,
@@ -217,5 +220,121 @@ test "a reporter's correction after the review never changes what the editor app
     expect send(editor(), seen).body == report(2, [], [(1, "stale_revision")])
     expect send(editor(), `{"table_id":2}`).body == report(2, [], [(1, "not_reviewed")])
     expect table_under(1) == 1
+  })
+}
+
+// ## Failures and races
+
+// Charts 1 and 2 are published, and chart 3 is a draft. All are safe to move to table 2. The scene
+// is given a reporter, and the body that approves them.
+fn with_three_charts(scene: fn(TestClient, Text)) {
+  with_january(ann => {
+    for _ in 0..2 { add_published() }
+    _ = add_draft(ann)
+    _ = upload(ann, february)
+    scene(ann, approve_all())
+  })
+}
+
+const all_moved: Text = report(2, [(1, 3), (2, 3), (3, 2)], [])
+
+// Reads them in one request, so they're from one moment.
+fn tables_under_charts() -> List<Int> {
+  listed = editor().get("/charts")
+  List.filled_by(listed.int_at("items.size"), at => listed.int_at("items.{at}.table_id"))
+}
+
+test "if the last chart can't be saved, none is" {
+  with_three_charts((_, seen) => {
+    before = editor().get("/charts").body
+    with db.Pool = db.new_pool(), db.Db = test_db.of_scene() {
+      _ = db.execute("alter table chart add check (id <> 3 or table_id = 1)")
+    }
+
+    expect send(editor(), seen).status() == 400  // as for any row that fails a check
+    expect editor().get("/charts").body == before
+  })
+}
+
+test "whatever fails, all of the charts move or none does, and a retry gets the first reply" {
+  with_three_charts((_, seen) => {
+    retrying = editor().with_header("idempotency-key", "k")
+    reply = simulate(() => send(retrying, seen))
+    on = tables_under_charts()
+    expect on == [2, 2, 2] or (on == [1, 1, 1] and reply.end is not :status(200))
+
+    expect send(retrying, seen).body == all_moved and tables_under_charts() == [2, 2, 2]
+  })
+}
+
+// Sends the requests together. The test is run again for other orders of the server's tasks.
+fn at_once(count: Size, request: concurrent fn(Int) -> Text) -> List<Text> {
+  simulate(only: [], () => tasks.map_index(count, i => request(i)))
+}
+
+test "two calls at once move each chart once, and a reader never sees only some of them moved" {
+  with_three_charts((_, seen) => {
+    replies = at_once(3, i => {
+      if i < 2 { return send(editor(), seen).body }
+      for _ in 0..10 { expect Set.of(tables_under_charts()).size == 1 }
+      ""
+    })
+
+    expect replies[..2].sorted() == [all_moved, report(2, [], [])].sorted()
+  })
+}
+
+test "an upload that races with the call never puts unseen figures under a chart" {
+  with_three_charts((ann, seen) => {
+    replies = at_once(2, i => {
+      if i == 0 {
+        send(editor(), seen).body
+      } else {
+        upload(ann, february.replace("7.4", "9.9")).body
+      }
+    })
+
+    expect reviewed().int_at("table_id") == 3
+    if replies[0] == all_moved {
+      expect tables_under_charts() == [2, 2, 2]
+    } else {
+      expect replies[0].contains("stale_table") and tables_under_charts() == [1, 1, 1]
+    }
+  })
+}
+
+test "a correction that races with the call never changes what the editor approved" {
+  with_three_charts((ann, seen) => {
+    replies = at_once(2, i => {
+      if i == 0 { return send(editor(), seen).body }
+      ann.put("/tables/1/corrections", `{"columns":{"Rate":"Claimants"}}`).body
+    })
+
+    expect replies[1] == ""
+    if replies[0] == all_moved {
+      for id in 1..=3 {
+        expect shown(id).text_at("definition.series.0") == "Jobless rate"
+      }
+    } else {
+      expect replies[0] == report(2, [], List.filled_by(3, at => (at + 1, Text("stale_revision"))))
+      expect tables_under_charts() == [1, 1, 1]
+    }
+  })
+}
+
+test "a draft that's published as a reporter's call moves it never goes out unseen" {
+  with_three_charts((ann, seen) => {
+    replies = at_once(2, i => {
+      if i == 0 {
+        send(ann, seen).body
+      } else {
+        editor().post("/charts/3/publish", `{"revision":1}`).body
+      }
+    })
+
+    is_published = shown(3).json_at("is_published") == "true"
+    expect tables_under_charts() == [1, 1, if is_published { 1 } else { 2 }]
+    expect replies[0].contains(`{"id":3,"reason":"needs_editor"}`) == is_published
+    expect replies[1].contains("stale_revision") == not is_published
   })
 }
