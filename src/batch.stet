@@ -12,8 +12,15 @@ import ./moving
 import ./review
 import ./uploads { Table }
 
+// A call takes on no more charts after `working_time`, so that it can still save those that it has
+// moved.
+const working_time = 10s
+
 pub fn add_routes(edit router: http.Router<Text>) {
-  router.change("POST /datasets/:id/update", update_dataset)
+  // This leaves time for a transaction that conflicts with another to be run again.
+  router.with(http.Options { time_limit: working_time * 6 }, group => {
+    group.change("POST /datasets/:id/update", update_dataset)
+  })
 }
 
 data Version { id: Int, revision: Int }
@@ -22,29 +29,30 @@ data Version { id: Int, revision: Int }
 // do, since a chart may have been corrected, rewritten or published since then.
 data Approval is Json { table_id: Int, charts: List<Version> = [] }
 
-type Reason = needs_attention | needs_editor | not_reviewed | stale_revision
+type Reason = needs_attention | needs_editor | not_reviewed | stale_revision | limit_reached
 type Outcome = updated(revision: Int) | left(Reason)
 
 data Left { id: Int, reason: Reason }
 data Report is Json { table_id: Int, updated: List<Version> = [], left: List<Left> = [] }
 
 // A chart without its definition. Those may be large, so they're read one at a time.
-data Entry is Row { id: Int, table_id: Int }
+data Entry is Row { id: Int, table_id: Int, is_published: Bool, revision: Int }
 
 fn update_dataset(user: MaybeStaff<Text>, edit tx: Tx, id: Int, seen: Approval) -> Report {
   datasets.check_exists(user.caller, edit tx, id)
   newest = uploads.load_newest(user.caller, edit tx, id) else fail review.stale_table()
   if newest.id != seen.table_id { fail review.stale_table() }
 
-  behind = tx.all<Entry>(
-    "select id, table_id from {review.charts_behind(user.caller, id, newest.id)} order by id"
-  )
+  behind = tx.all<Entry>("""
+    select id, table_id, is_published, revision
+    from {review.charts_behind(user.caller, id, newest.id)} order by id
+    """)
   revisions = Map.of(seen.charts, chart => (chart.id, chart.revision))
   outcomes = update_each(user, edit tx, behind, revisions, newest)
 
   var report = Report { table_id: newest.id }
   for entry in behind {
-    match outcomes[entry.id] {
+    match outcomes.get(entry.id) else :left(:limit_reached) {
       :updated(revision) => report.updated.push(Version { id: entry.id, revision })
       :left(reason) => report.left.push(Left { id: entry.id, reason })
     }
@@ -53,7 +61,8 @@ fn update_dataset(user: MaybeStaff<Text>, edit tx: Tx, id: Int, seen: Approval) 
   report
 }
 
-// `revisions` and the result are by chart id.
+// `revisions` and the result are by chart id. The result leaves out those that there was no time
+// for.
 fn update_each(
   user: MaybeStaff<Text>,
   edit tx: Tx,
@@ -61,7 +70,14 @@ fn update_each(
   revisions: Map<Int, Int>,
   newest: Table,
 ) -> Map<Int, Outcome> {
-  queue = behind.sorted_by(entry => entry.table_id)
+  stop_at = Clock.monotonic() + working_time
+
+  // The charts that can't move come last, or on large tables they could use up every call's time.
+  queue = behind.sorted_by(entry => {
+    reason = refusal(user, entry.is_published, entry.revision, revisions.get(entry.id))
+    (reason is not none, entry.table_id)
+  })
+
   var outcomes = Map<Int, Outcome>()
   for group in queue.chunks_by(entry => entry.table_id) {
     older = uploads.load(user.caller, edit tx, group[0].table_id)
@@ -69,6 +85,7 @@ fn update_each(
     for entry in group {
       seen = revisions.get(entry.id)
       outcomes[entry.id] = update_one(user, edit tx, entry.id, seen, older, newest, matches)
+      if Clock.monotonic() >= stop_at { return outcomes }
     }
   }
 

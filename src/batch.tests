@@ -1,7 +1,7 @@
 import keys
 import tasks
 import server/db
-import server/scenarios { Reply, TestClient, anonymous }
+import server/scenarios { Reply, TestClient, anonymous, set_peer }
 import server/test_db
 import ./desk {
   add_draft, add_published, approval, chart_body, editor, february, january, rate_chart, report,
@@ -220,6 +220,38 @@ test "a reporter's correction after the review never changes what the editor app
     expect send(editor(), seen).body == report(2, [], [(1, "stale_revision")])
     expect send(editor(), `{"table_id":2}`).body == report(2, [], [(1, "not_reviewed")])
     expect table_under(1) == 1
+  })
+}
+
+// ## The limit
+
+test "a call that runs out of time saves what it has moved, and the next goes on from there" {
+  with_january(ann => {
+    for _ in 0..10 { _ = add_draft(ann, rate_chart.replace("East", "Islands")) }
+    for _ in 0..10 { _ = add_draft(ann) }
+    _ = upload(ann, february)
+    safe = List.filled_by(10, at => (at + 11, 1))
+
+    set_peer("sql", :slow(500ms))
+    reply = send(editor(), approval(2, safe))
+    count = reply.int_at("updated.size")
+    expect 0 < count < 10
+
+    // The safe charts came first, though the others are older.
+    moved = List.filled_by(count, at => (at + 11, 2))
+    untried = List.filled_by(20, at => at + 1).filter(id => not moved.has((id, 2)))
+    expect reply.body == report(2, moved, untried.map(id => (id, Text("limit_reached"))))
+
+    set_peer("sql", :ok)
+    for id in 1..=20 {
+      expect table_under(id) == if untried.has(id) { 1 } else { 2 }
+    }
+
+    expect send(editor(), approval(2, safe)).body == report(
+      2,
+      safe[count..].map(((id, _)) => (id, 2)),
+      List.filled_by(10, at => (at + 1, Text("needs_attention"))),
+    )
   })
 }
 
