@@ -1,52 +1,12 @@
 #!/usr/bin/env python3
 """Runs the largest tables and charts that are allowed through the built server."""
 import contextlib
-import json
-import os
 import random
 import signal
-import subprocess
 import threading
 import time
-import urllib.error
-import urllib.request
 
-TOKEN = "a token for the largest tables"
-
-# README.md promises a few seconds. This leaves room for a slow machine.
-MAX_SECONDS = 15
-
-
-def call(method, path, body=None, expect=200):
-    is_csv = isinstance(body, (str, bytes))
-    data = body if is_csv or body is None else json.dumps(body)
-    if isinstance(data, str):
-        data = data.encode()
-    headers = {
-        "authorization": f"Bearer {TOKEN}",
-        "content-type": "text/csv" if is_csv else "application/json",
-    }
-    request = urllib.request.Request(os.environ["URL"] + path, data, headers, method=method)
-    started = time.monotonic()
-    try:
-        reply = urllib.request.urlopen(request, timeout=60)
-    except urllib.error.HTTPError as refusal:
-        reply = refusal
-    text = reply.read()
-    seconds = time.monotonic() - started
-    print(f"{seconds:6.2f} s  {method} {path[:60]}")
-    assert reply.status == expect, (reply.status, text[:500])
-    assert seconds < MAX_SECONDS, "that holds up its core for too long"
-    return json.loads(text) if text else None
-
-
-def wait_until_up():
-    for _ in range(300):
-        try:
-            return urllib.request.urlopen(os.environ["URL"] + "/healthz", timeout=5)
-        except OSError:
-            time.sleep(0.1)
-    raise SystemExit("the server didn't start")
+from served import as_csv, call, chart_on, running
 
 
 @contextlib.contextmanager
@@ -65,26 +25,6 @@ def held_up():
         yield
     finally:
         holder.join()
-
-
-def as_csv(header, rows):
-    return "\n".join(",".join(cells) for cells in [header, *rows])
-
-
-def chart_on(table, columns, row_count):
-    return {
-        "title": "Everything",
-        "table_id": table,
-        "definition": {
-            "kind": "line",
-            "series": columns,
-            "annotations": [
-                {"row": f"r{at}", "column": columns[0], "text": "{value}"}
-                for at in range(row_count - 500, row_count)
-            ],
-            "claims": [{"row": "r0", "column": columns[-1], "is": "above_average"}] * 50,
-        },
-    }
 
 
 def replace_table(row_count, column_count, chart_count):
@@ -246,9 +186,7 @@ def fill_with(name, template, filler):
     assert call("GET", f"/charts/{chart}/drawing")["rows"][0]["values"] == ["7"]
 
 
-server = subprocess.Popen([os.environ["PROGRAM"]], env={**os.environ, "ADMIN_TOKEN": TOKEN})
-try:
-    wait_until_up()
+with running() as server:
     replace_table(row_count=50_000, column_count=10, chart_count=3)
     replace_table(row_count=1_000, column_count=500, chart_count=1)
     rename_key(key_count=15, row_count=5_000, column_count=100)
@@ -266,6 +204,3 @@ try:
     fill_with("many flags", "Area,Rate\nNorth,7*", "[]")
     fill_with("many groups", "Area,Rate,Note\nNorth,7,1*1", " ")
     fill_with("three bytes for each", "Area,Rate,Note\nNorth,7,*", "€")
-finally:
-    server.terminate()
-    server.wait(30)
