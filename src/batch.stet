@@ -14,7 +14,7 @@ import ./uploads { Table }
 
 // A call takes on no more charts after `working_time`, so that it can still save those that it has
 // moved.
-const working_time = 10s
+pub const working_time = 10s
 
 pub fn add_routes(edit router: http.Router<Text>) {
   // This leaves time for a transaction that conflicts with another to be run again.

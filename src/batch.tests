@@ -370,3 +370,27 @@ test "a draft that's published as a reporter's call moves it never goes out unse
     expect replies[1].contains("stale_revision") == not is_published
   })
 }
+
+test "a call that takes seconds isn't beaten every time by other people's writes" {
+  set_time_limit(120s)
+  with_january(ann => {
+    for _ in 0..15 { _ = add_draft(ann) }
+    _ = upload(ann, february)
+    seen = approve_all()
+    other =
+      ann.post("/charts", chart_body(plain_chart.replace("Rate", "Claimants"), 2)).int_at("id")
+
+    set_peer("sql", :slow(100ms))
+    replies = tasks.map_index(2, i => {
+      if i == 0 { return send(editor(), seen).body }
+      for revision in 1..=60 {
+        body = json.object().put("revision", revision).finish()
+        expect editor().post("/charts/{other}/publish", body).status() == 200
+      }
+
+      ""
+    })
+
+    expect replies[0] == report(2, List.filled_by(15, at => (at + 1, 2)), [])
+  })
+}

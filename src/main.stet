@@ -69,6 +69,10 @@ fn main() {
 
   // A request reads and matches tables between its statements, and waits for others on its core.
   opened.idle_transaction_timeout = http_config.time_limit
+
+  // A transaction that keeps conflicting gets to run alone, but only for this long. With less, a
+  // large update of a dataset would lose to other people's writes every time.
+  opened.max_write_pause = batch.working_time + 5s
   opened.migrate<database.Migrations>()
 
   cores.each(config.core_count(port), _ => {
