@@ -39,6 +39,34 @@ data Report is Json { table_id: Int, updated: List<Version> = [], left: List<Lef
 data Entry is Row { id: Int, table_id: Int, is_published: Bool, revision: Int }
 
 fn update_dataset(user: MaybeStaff<Text>, edit tx: Tx, id: Int, seen: Approval) -> Report {
+  // The caller may change each chart that's saved, and has seen it as it now is.
+  claim before charts.save(_, _, saved_id, _, _, _) {
+    any charts.find(_, _, found_id) returned chart {
+      found_id == saved_id and charts.may_change(user, chart) and any listed in seen.charts {
+        listed.id == saved_id and listed.revision == chart.revision
+      }
+    }
+  }
+
+  // What's saved is that chart's safe move, from its own table, as in `review.update_chart`.
+  claim before charts.save(_, _, saved_id, title, on, saved) {
+    any charts.find(_, _, found_id) returned chart {
+      found_id == saved_id and title == chart.title and any uploads.load(_, _, _) returned older {
+        older.id == chart.table_id
+          and if matching.between(older.grid, on.grid, older.corrections) returns matches {
+            moving.is_safe_move(chart.definition.value, saved, older.grid, on.grid, matches)
+          }
+      }
+    }
+  }
+
+  // It goes onto the dataset's newest table, which is the one that the caller has seen.
+  claim before charts.save(_, _, _, _, on, _) {
+    on.id == seen.table_id and any uploads.load_newest(_, _, dataset_id) returned some(newest) {
+      dataset_id == id and identical(newest, on)
+    }
+  }
+
   datasets.check_exists(user.caller, edit tx, id)
   newest = uploads.load_newest(user.caller, edit tx, id) else fail review.stale_table()
   if newest.id != seen.table_id { fail review.stale_table() }
@@ -101,6 +129,25 @@ fn update_one(
   newest: Table,
   matches: Matching,
 ) -> Outcome {
+  // A chart that's left hasn't been touched, and one that's updated has been saved just once.
+  claim if succeeds {
+    charts.save.calls.size == if result is :updated(_) { 1 } else { 0 }
+  }
+
+  // A chart needs attention just if it has problems. Otherwise it moves, if the caller may change
+  // it and has seen it.
+  claim if succeeds {
+    every charts.find(_, _, _) returned chart {
+      every moving.plan(_, _, _, _) returned move {
+        (result is :left(:needs_attention)) == not move.problems.is_empty()
+          and (result is :updated(_))
+            == (move.problems.is_empty()
+              and charts.may_change(user, chart)
+              and revision_seen == some(chart.revision))
+      }
+    }
+  }
+
   chart = charts.find(user.caller, edit tx, id)
   if chart.table_id != older.id { panic("it was on that table earlier in this transaction") }
 
