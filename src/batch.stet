@@ -137,9 +137,11 @@ fn update_one(
   // A chart needs attention just if it has problems. Otherwise it moves, if the caller may change
   // it and has seen it.
   claim if succeeds {
-    every charts.find(_, _, _) returned chart {
-      every moving.plan(_, _, _, _) returned move {
-        (result is :left(:needs_attention)) == not move.problems.is_empty()
+    any charts.find(_, _, found_id) returned chart {
+      any moving.plan(planned, _, _, _) returned move {
+        found_id == id
+          and identical(planned, chart.definition.value)
+          and (result is :left(:needs_attention)) == not move.problems.is_empty()
           and (result is :updated(_))
             == (move.problems.is_empty()
               and charts.may_change(user, chart)
