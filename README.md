@@ -46,6 +46,7 @@ Each needs a bearer token, apart from `GET /healthz`. Lists take `after` and `li
 | `POST /charts/:id/publish`, `POST /charts/:id/unpublish` | For editors. Each takes the `revision` |
 | `GET /datasets/:id/review` | Each chart on an older table, as `safe` or `needs_attention`, with its `problems`, renames, changed values and moved `definition`. It takes `is_published` |
 | `POST /charts/:id/update` | Moves a safe chart. It takes the `revision` and the newest `table_id`, from the review |
+| `POST /datasets/:id/update` | Moves safe charts together, as under "Updating a dataset's charts together". It takes the newest `table_id` and the `charts`, from the review |
 | `GET /charts/:id/drawing` | The chart's rows, with their labels, values, highlights and notes, and the `unit` of each series |
 
 Only editors may change, update or delete a published chart. A chart that doesn't fit a table gets 409, with `problems`. To mend one, correct the matches, upload a better table, or edit the review's `definition` and PUT it with the new `table_id`.
@@ -63,6 +64,40 @@ Only editors may change, update or delete a published chart. A chart that doesn'
 A table may have 5 MB, 50,000 rows, 500 columns and 500,000 cells, and a name or a key 1,000 bytes. A chart may have 500 KB, 500 annotations and 50 claims. At those sizes a request takes a few seconds, and others on its core wait for it. Send updates of such charts one at a time, since a dozen at once can get 503, with nothing saved.
 
 A cell has no size limit, and tables and drawings show it whole. A problem or a changed value quotes only its first 200 characters (code points), and then "…" if any were cut. Whole cells are compared, so `before` and `after` can look the same. A drawing repeats the cell for each `{value}` in its notes, and gets 507 past about 250 MB, which is 50 copies of a 5 MB cell, or a third as many if it came in Windows-1252 and tripled in size. That affects no other chart, and not the review.
+
+## Updating a dataset's charts together
+Read every page of the review, and send back its `table_id`, with the `id` and `revision` of each chart to move. Going on from above, with jq:
+
+    printf 'Area,Jobless rate\nEast,5.0\nWest,4.4\nNorth,7.6\nSouth,4.0\n' | upload
+
+    review() {
+      after=
+      while page=$(api "/datasets/1/review?after=$after"); do
+        printf '%s\n' "$page"
+        after=$(printf '%s' "$page" | jq -er '.next | values | @uri') || break
+      done
+    }
+    review > review.json    # for a person to read
+
+    jq -s '.[0].table_id as $newest | {table_id: $newest, charts: [
+        .[] | select(.table_id == $newest) | .items[] | select(.status == "safe") | {id, revision}]}' \
+      review.json | api /datasets/1/update --json @-
+
+That replies `{"table_id":3,"updated":[{"id":1,"revision":4}],"left":[]}`. The charts in `updated` are saved together or not at all, each as its own update would leave it, whichever older table it was on. `left` has the `id` and `reason` of each of the dataset's charts that's still on an older table, listed or not. Both are in order of id. If `table_id` isn't the dataset's newest table, the call gets 409 `stale_table`, and nothing moves.
+
+| The first `reason` that fits | What it means |
+|-|-|
+| `limit_reached` | The call ran out of time before it looked at the chart |
+| `needs_attention` | The chart has problems, which the review lists |
+| `needs_editor` | It's published, and the caller is a reporter |
+| `not_reviewed` | It isn't in `charts`. Leave a chart out to keep it where it is |
+| `stale_revision` | It has been changed or corrected since that `revision`, so review it again |
+
+The limits:
+- A call works for 10 seconds, finishes the chart that it's on, and saves those that it has moved. It starts with the listed charts that the caller may move, and always gets through one. So send those of them that got `limit_reached` again.
+- On a small server, 100 charts on tables of 400 rows take about a second or less. If each is on a different table of 500 columns, they take about 6 seconds. At 50,000 rows, a call gets through about 15 older tables, or about 75 of the largest charts on one.
+- The body may have 500 KB, which is about 15,000 charts. A larger one gets 413.
+- If a call keeps conflicting with other people's writes, those wait for it, for up to 15 seconds. They only wait a fifth of the time, so on a busy desk a long call that comes soon after another can get 503, with nothing saved. Send it again a minute later.
 
 ## Reading a publisher's file
 Say once how a dataset's files are written. An option that's left out is taken from the dataset's newest table, and a stored table always keeps its own.
@@ -143,6 +178,7 @@ The proofs cover calls that return. They know which functions are called, and wi
 **Proved, of the review and the update**
 - The review judges each chart from its own table, with that table's corrections, to the one that was loaded as the dataset's newest. It calls a chart safe exactly when every reference has a match, no row that it names has changed as described above, no unit has changed as described above, some row that it shows has a match, every claim is true on the new table, and it can be drawn.
 - An update only saves that same safe move of that chart, with its title, onto the table that the move was checked against. That's the one that was loaded as the newest, and the one that the caller named.
+- A dataset's update does the same for each chart that it saves. When it looks at a chart, it finds `needs_attention` just if the move has problems, and it doesn't save a chart that it finds any reason to leave. That it looks at all of the dataset's charts, finds each one that was listed, and replies with what it did, is only tested.
 - So an update never moves a note, a highlight or a claim to a row whose label differs by more than a respelling, unless a correction names its row. A row's label is its cell in the `label` column, or else its key.
 - Nor does an update change the unit of a series, of a column that a claim is about, or of a column where a note goes from one number to another. That's for a chart that could be drawn on its old table. Finding a column's unit is only tested.
 - `rows_lost` counts the rows that the chart shows and that have no match, and `rows_gained` those that it would show and that are nothing's match. The renames are just those of the rows and columns that it names. `changed_values` has every matched cell under a note or a claim whose text has changed, with its old and new text cut as described above.
@@ -167,7 +203,7 @@ The proofs cover calls that return. They know which functions are called, and wi
 
 **Only tested**
 - *On every route, including new ones:* that a token is needed, which writes a reporter is refused, and that the others leave published charts alone. A new route that writes fails the tests until src/access.tests lists it.
-- *Against plain models, on random cases:* matching a column by a correction, a respelling or its values, finding a revision's key, which cells are listed as `row_changed` and which columns as `unit_changed`, that `changed_values` has nothing extra, and a drawing's labels and order. The whole server is compared with one too, which checks that the SQL loads and saves the right charts and tables, that each table keeps its options and passes them on, that the review lists the right charts, and that valid requests are accepted.
-- *By examples and generated inputs:* reading CSV, Windows-1252 and numbers, which rows are skipped and which columns dropped, a column's unit, what counts as a respelling, that a respelled or corrected row gets its match, the order of a key's columns, which columns count the rows, that other uploads are accepted, which other `problems` are listed, a drawing's list of series, and requests that race. So is that tokens aren't stored or logged, and that a refusal doesn't log the data that it quotes.
+- *Against plain models, on random cases:* matching a column by a correction, a respelling or its values, finding a revision's key, which cells are listed as `row_changed` and which columns as `unit_changed`, that `changed_values` has nothing extra, and a drawing's labels and order. The whole server is compared with one too, which checks that the SQL loads and saves the right charts and tables, that each table keeps its options and passes them on, that the review and a dataset's update list the right charts, and that valid requests are accepted.
+- *By examples and generated inputs:* reading CSV, Windows-1252 and numbers, which rows are skipped and which columns dropped, a column's unit, what counts as a respelling, that a respelled or corrected row gets its match, the order of a key's columns, which columns count the rows, that other uploads are accepted, which other `problems` are listed, a drawing's list of series, a dataset's update that runs out of time, that its charts are saved together whatever fails, and requests that race. So is that tokens aren't stored or logged, and that a refusal doesn't log the data that it quotes.
 
 Nothing checks the words of a title or a note, so state what they rely on as a claim.

@@ -1195,3 +1195,16 @@ test "a column is matched by its numbers whatever their unit, and no correction 
     expect_held_back(1, [problem])
   })
 }
+
+test "a note on a word doesn't hold its chart back for its unit" {
+  with_dataset(ann => {
+    _ = upload_lines(ann, "Region,Rate,Pay; North,7,7%; South,4,4%", "?numbers=point")
+    add_published(
+      `{"kind":"bar","series":["Rate"],"annotations":[{"row":"North","column":"Pay","text":"{value}"}]}`
+    )
+    _ = upload_lines(ann, "Region,Rate,Pay; North,7,£7; South,4,€4")
+    expect reviewed().json_at("items.0.changed_values")
+      == `[{"row":"North","column":"Pay","before":"7%","after":"£7"}]`
+    expect update(editor(), 1).status() == 200
+  })
+}
