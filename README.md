@@ -94,8 +94,8 @@ That replies `{"table_id":3,"updated":[{"id":1,"revision":4}],"left":[]}`. The c
 | `stale_revision` | It has been changed or corrected since that `revision`, so review it again |
 
 The limits:
-- A call works for 10 seconds, finishes the chart that it's on, and saves those that it has moved. It starts with the listed charts that the caller may move, and always gets through one. So send those of them that got `limit_reached` again.
-- On a small server, 100 charts on tables of 400 rows take about a second or less. If each is on a different table of 500 columns, they take about 6 seconds. At 50,000 rows, a call gets through about 15 older tables, or about 75 of the largest charts on one.
+- One call always does for 100 charts on tables of up to 400 rows. Past that, it stops once it has worked for 10 seconds, finishes the chart that it's on, and saves those that it has moved. It starts with the listed charts that the caller may move, and always gets through one. So send those of them that got `limit_reached` again.
+- On a small server, 100 charts on tables of 400 rows take about a second or less. If each is on a different table of 500 columns, they take 6 to 20 seconds. No call may take over 2 minutes. At 50,000 rows, a call gets through about 15 older tables, or about 75 of the largest charts on one.
 - The body may have 500 KB, which is about 15,000 charts. A larger one gets 413.
 - If a call keeps conflicting with other people's writes, those wait for it, for up to 15 seconds. They only wait a fifth of the time, so on a busy desk a long call that comes soon after another can get 503, with nothing saved. Send it again a minute later.
 

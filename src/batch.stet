@@ -16,9 +16,14 @@ import ./uploads { Table }
 // moved.
 pub const working_time = 10s
 
+// It always gets through this many charts on tables of this size, so that a slow database or a wait
+// for a lock can't split an ordinary release.
+const promised_charts = 100
+const promised_rows = 400
+
 pub fn add_routes(edit router: http.Router<Text>) {
-  // This leaves time for a transaction that conflicts with another to be run again.
-  router.with(http.Options { time_limit: working_time * 6 }, group => {
+  // This leaves time for the slowest promised job, and to run a transaction again if it conflicts.
+  router.with(http.Options { time_limit: 2m }, group => {
     group.change("POST /datasets/:id/update", update_dataset)
   })
 }
@@ -110,10 +115,12 @@ fn update_each(
   for group in queue.chunks_by(entry => entry.table_id) {
     older = uploads.load(user.caller, edit tx, group[0].table_id)
     matches = older.match_to(newest)
+    row_count = max(older.grid.rows.size, newest.grid.rows.size)
     for entry in group {
       seen = revisions.get(entry.id)
       outcomes[entry.id] = update_one(user, edit tx, entry.id, seen, older, newest, matches)
-      if Clock.monotonic() >= stop_at { return outcomes }
+      is_promised = outcomes.size < promised_charts and row_count <= promised_rows
+      if not is_promised and Clock.monotonic() >= stop_at { return outcomes }
     }
   }
 

@@ -225,11 +225,29 @@ test "a reporter's correction after the review never changes what the editor app
 
 // ## The limit
 
+// February's table, with more regions.
+fn with_rows(count: Int) -> Text {
+  february + List.filled_by(count - 4, at => "\n1,r{at},1.0").join("")
+}
+
+test "however slow the database is, a call gets through 100 charts on tables of 400 rows" {
+  set_time_limit(120s)
+  with_january(ann => {
+    for _ in 0..101 { _ = add_draft(ann) }
+    _ = upload(ann, with_rows(400))
+    seen = approve_all()
+
+    set_peer("sql", :slow(200ms))
+    expect send(editor(), seen).body
+      == report(2, List.filled_by(100, at => (at + 1, 2)), [(101, "limit_reached")])
+  })
+}
+
 test "a call that runs out of time saves what it has moved, and the next goes on from there" {
   with_january(ann => {
     for _ in 0..10 { _ = add_draft(ann, rate_chart.replace("East", "Islands")) }
     for _ in 0..10 { _ = add_draft(ann) }
-    _ = upload(ann, february)
+    _ = upload(ann, with_rows(401))
     safe = List.filled_by(10, at => (at + 11, 1))
 
     set_peer("sql", :slow(500ms))
@@ -296,6 +314,15 @@ test "whatever fails, all of the charts move or none does, and a retry gets the 
     expect on == [2, 2, 2] or (on == [1, 1, 1] and reply.end is not :status(200))
 
     expect send(retrying, seen).body == all_moved and tables_under_charts() == [2, 2, 2]
+  })
+}
+
+// A call whose connection goes silent keeps its locks for 30 s.
+test "a long wait for a lost call's locks doesn't split a small update" {
+  fault = "stalled(sql_request, {each(10..=14)})"
+  with_three_charts((_, seen) => {
+    expect simulate(replay: fault, () => send(editor(), seen)).status() == 503
+    expect send(editor(), seen).body == all_moved
   })
 }
 
