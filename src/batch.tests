@@ -306,6 +306,19 @@ test "if the last chart can't be saved, none is" {
   })
 }
 
+// A call whose connection goes silent keeps its locks for 30 s, and one that waits for them may get
+// 503. That saves nothing, so the client tries again.
+fn send_until_served(client: TestClient, body: Str) -> Reply {
+  for _ in 0..4 {
+    before = tables_under_charts()
+    reply = send(client, body)
+    if reply.status() != 503 { return reply }
+    expect tables_under_charts() == before
+  }
+
+  send(client, body)
+}
+
 test "whatever fails, all of the charts move or none does, and a retry gets the first reply" {
   with_three_charts((_, seen) => {
     retrying = editor().with_header("idempotency-key", "k")
@@ -313,16 +326,16 @@ test "whatever fails, all of the charts move or none does, and a retry gets the 
     on = tables_under_charts()
     expect on == [2, 2, 2] or (on == [1, 1, 1] and reply.end is not :status(200))
 
-    expect send(retrying, seen).body == all_moved and tables_under_charts() == [2, 2, 2]
+    expect send_until_served(retrying, seen).body == all_moved
+    expect tables_under_charts() == [2, 2, 2]
   })
 }
 
-// A call whose connection goes silent keeps its locks for 30 s.
 test "a long wait for a lost call's locks doesn't split a small update" {
   fault = "stalled(sql_request, {each(10..=14)})"
   with_three_charts((_, seen) => {
     expect simulate(replay: fault, () => send(editor(), seen)).status() == 503
-    expect send(editor(), seen).body == all_moved
+    expect send_until_served(editor(), seen).body == all_moved
   })
 }
 
