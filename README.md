@@ -97,7 +97,7 @@ The limits:
 - One call always does for 100 charts on tables of up to 400 rows. Past that, it stops once it has worked for 10 seconds, finishes the chart that it's on, and saves those that it has moved. It starts with the listed charts that the caller may move, and always gets through one. So send those of them that got `limit_reached` again.
 - On a small server, 100 charts on tables of 400 rows take about a second or less. If each is on a different table of 500 columns, they take 6 to 20 seconds. No call may take over 2 minutes. At 50,000 rows, a call gets through about 15 older tables, or about 75 of the largest charts on one.
 - The body may have 500 KB, which is about 15,000 charts. A larger one gets 413.
-- If a call keeps conflicting with other people's writes, those wait for it, for up to 15 seconds. They only wait a fifth of the time, so on a busy desk a long call that comes soon after another can get 503, with nothing saved. Send it again a minute later.
+- If a call keeps conflicting with other people's writes, those wait for it, for up to 15 seconds. They only wait a fifth of the time, so on a busy desk a call that takes longer, or a long one that comes soon after another, can get 503, with nothing saved. Send it again a minute later, or when the desk is quiet.
 
 ## Reading a publisher's file
 Say once how a dataset's files are written. An option that's left out is taken from the dataset's newest table, and a stored table always keeps its own.
