@@ -166,7 +166,11 @@ A column counts the rows if, in a table of n rows, its cells are exactly 1 to n,
 The rule has a limit: numbers with gaps, and a key that the reporter names, are taken at their word. So are row numbers under the last key's name, whoever chose that key, and a stored table keeps its key. If such a key is really a position or a rank, a note follows the number and not the region, unless the chart is held back by `row_changed`. To mend such a dataset, upload with `?key=` and put its charts on that table.
 
 ## How sure it is
-The proofs cover calls that return. They know which functions are called, and with what, but not which rows a SQL statement reads or writes.
+The proofs share these gaps:
+- They start from a table as it was read. Reading its rows, numbers and units, and what counts as a respelling, are only tested.
+- They show that a chart follows its matches, but not that a match means the same thing. A `safe` chart can still be on the wrong row or column, as under "When a key means another row" and "Renamed columns".
+- They cover what the server asks the database to load and save. That the SQL reaches the right rows is only tested.
+- They don't show that a request finishes.
 
 **Proved, of matching.** A key here is a row's text, such as "North / 2026". Which columns make up each key, and in what order, is only tested.
 - A note whose row's key is in both tables stays on that key, whatever the order of the rows and whatever corrections were made.
@@ -176,26 +180,34 @@ The proofs cover calls that return. They know which functions are called, and wi
 - `only` shows just the rows that it lists, and `except` all the others. If every reference has a match, a move neither hides nor reveals a matched row, and shows a new row unless the chart uses `only`.
 
 **Proved, of the review and the update**
-- The review judges each chart from its own table, with that table's corrections, to the one that was loaded as the dataset's newest. It calls a chart safe exactly when every reference has a match, no row that it names has changed as described above, no unit has changed as described above, some row that it shows has a match, every claim is true on the new table, and it can be drawn.
-- An update only saves that same safe move of that chart, with its title, onto the table that the move was checked against. That's the one that was loaded as the newest, and the one that the caller named.
-- A dataset's update does the same for each chart that it saves. When it looks at a chart, it finds `needs_attention` just if the move has problems, and it doesn't save a chart that it finds any reason to leave. That it looks at all of the dataset's charts, finds each one that was listed, and replies with what it did, is only tested.
+- The review compares each chart's own table with the dataset's newest, using the older table's corrections. It calls a chart safe exactly when all of these hold:
+  - Every row and column that it names has a match, and so does at least one row that it shows.
+  - It has no `row_changed` or `unit_changed` problem, as described above.
+  - Its claims are true on the new table, and it can be drawn there.
+- An update only saves a chart that's safe by that rule. It saves just that move, keeps the title, and uses the newest table, which has to be the one that the caller named.
+- A dataset's update does the same for each chart that it saves, and never saves one that it has decided to leave. That it moves every chart that it should, gives the right `reason` for the others, and reports what it did, is only tested.
 - So an update never moves a note, a highlight or a claim to a row whose label differs by more than a respelling, unless a correction names its row. A row's label is its cell in the `label` column, or else its key.
-- Nor does an update change the unit of a series, of a column that a claim is about, or of a column where a note goes from one number to another. That's for a chart that could be drawn on its old table. Finding a column's unit is only tested.
-- `rows_lost` counts the rows that the chart shows and that have no match, and `rows_gained` those that it would show and that are nothing's match. The renames are just those of the rows and columns that it names. `changed_values` has every matched cell under a note or a claim whose text has changed, with its old and new text cut as described above.
-- Claims are judged by exact arithmetic, and two rows that a chart shows are never both highest, or both lowest.
+- Nor does an update change the unit of a series, of a column that a claim is about, or of a column where a note goes from one number to another. That's for a chart that could be drawn on its old table, and for a `%`, `£`, `$` or `€` in its cells. A unit in a heading isn't seen, nor is a change from pounds to thousands of pounds.
+- `rows_lost` counts the chart's rows that have no match, and `rows_gained` the new rows that it would show. The review lists the renames of just the rows and columns that the chart names.
+- `changed_values` has every matched cell under a note or a claim whose text has changed, and quotes its old and new text.
+- Claims are judged by exact arithmetic, with blanks left out. Two rows that a chart shows are never both highest, or both lowest, in one column.
 - A definition is only saved with a table that has every row and column that it names, and on which its claims are true.
 
 **Proved, of who changes a chart**
-- A chart is only rewritten, updated or deleted after it has been read and found to be a draft, or the caller to be an editor. A rewrite saves what was sent.
-- It's only rewritten, updated, published or unpublished after its revision has been found to be the one that the caller sent. The same goes for deleting, except that a draft may be deleted with no revision.
-- A correction always goes on to the statement that raises the revisions of its table's charts.
-- The compiler lets no other code write to a chart, apart from adding a draft, and src/access.stet itself.
+- Only an editor can rewrite, update or delete a published chart. A rewrite saves what was sent.
+- A chart is only rewritten, updated, published, unpublished or deleted if the caller sent its current revision. The exception is that a draft may be deleted with no revision.
+- Saving corrections always asks the database to raise the revisions of that table's charts.
+- Apart from those and adding a draft, the compiler lets no code outside src/access.stet write to a chart.
 
-**Proved, of the drawing:** its rows are made from the chart's own table, and are just those that the chart shows. Each has values made from its own cells, a gap for a blank, a highlight only if it's named in one, and exactly the notes that name its key, with its own cell for `{value}`. Each series has its own column's unit. With `plain`, a value is its cell as written. How other numbers are rewritten is only tested.
+**Proved, of the drawing**
+- Its rows come from the chart's own table, and are just those that the chart shows.
+- A row's values come from its own cells, with a gap for a blank. With `plain`, a value is its cell as written. That each value is under the right series, and how other numbers are rewritten, are only tested.
+- A row has just the highlight and the notes that name its key, with its own cell for `{value}`.
+- Each series has its own column's unit.
 
-**Proved, of an upload:** reading its text again, with the same key and options, gives the same table. That those are what's saved and loaded is only tested.
+**Proved, of an upload:** reading its text again, with the same key and options, gives the same table. That the text, key and options are saved and loaded unchanged is only tested.
 
-**Checked on every upload,** with a proof that no way of finding the key skips the check: a column that counts the rows is only part of the key if `?key=` names it, or it has the name of one of the last table's key columns, and neither heading is empty.
+**Checked on every upload,** with a proof that no way of finding the key skips the check: a column that counts the rows is only part of the key if `?key=` names it, or if it has the name of one of the last table's key columns. An empty heading isn't a name.
 
 **Checked on every reply,** by a type: a cell that a problem or a changed value quotes has at most 201 characters.
 
