@@ -194,7 +194,8 @@ The proofs share these gaps:
 - A definition is only saved with a table that has every row and column that it names, and on which its claims are true.
 
 **Proved, of who changes a chart**
-- Only an editor can rewrite, update or delete a published chart. A rewrite saves what was sent.
+- Only an editor can rewrite, update or delete a published chart. Finding the caller's role from their token is only tested.
+- A rewrite saves what was sent.
 - A chart is only rewritten, updated, published, unpublished or deleted if the caller sent its current revision. The exception is that a draft may be deleted with no revision.
 - Saving corrections always asks the database to raise the revisions of that table's charts.
 - Apart from those and adding a draft, the compiler lets no code outside src/access.stet write to a chart.
