@@ -1,7 +1,7 @@
 # Notes
 
 ## Open questions
-- **Should a dataset's update move a safe draft that the caller didn't list, or that has changed since their review?** We assume not. Rule 5 keeps such a chart back if it's published, and a draft's own update takes its revision too. So the call takes each chart's `id` and `revision`, and with only a `table_id` it moves nothing.
+None.
 
 ## Rules that must always hold
 1. A note stays with its row's key, wherever that row has moved.
@@ -18,6 +18,7 @@
 
 ## Other rules
 - An upload moves no chart. A person applies each update: an editor for a published chart, and anyone for a draft. So a reporter's update of a dataset moves only drafts.
+- A dataset's update leaves a draft that's unlisted or has changed since the review, as it does a published chart. So with only a `table_id` it moves nothing.
 - A dataset's update gives `needs_attention` for a chart with problems, even if it couldn't have moved for another reason too.
 - A dataset with no tables has no newest one, so its update gets 409 `stale_table`.
 - A dataset's update ignores a listed id that isn't one of its charts on an older table. If an id is listed twice, the last counts.
