@@ -22,10 +22,27 @@ pub fn with_token(name: Str, token: Str) -> TestClient {
 
 pub fn editor() -> TestClient { with_token("admin", admin_token) }
 
-pub fn add_reporter(name: Str = "ann") -> TestClient {
-  body = json.object().text("name", name).text("role", "reporter").finish()
+pub fn add_account(name: Str, role: Str) -> TestClient {
+  body = json.object().text("name", name).text("role", role).finish()
   id = editor().post("/accounts", body).int_at("id")
   with_token(name, editor().post("/accounts/{id}/token", "").text_at("token"))
+}
+
+pub fn add_reporter(name: Str = "ann") -> TestClient { add_account(name, "reporter") }
+
+// Sends all of a request but its last byte, and that a second after `meanwhile` has run. Returns
+// the reply's status.
+pub fn send_held(client: TestClient, method: Str, path: Str, body: Str, meanwhile: fn()) -> Int {
+  var head = "{method} {path} HTTP/1.1\r\nhost: 127.0.0.1\r\ncontent-length: {body.size}\r\n"
+  for (name, value) in client.headers { head.add("{name}: {value}\r\n") }
+  request = "{head}\r\n{body}"
+
+  expect scenarios.write_bytes("held", request[..request.size - 1], 100ms).body == ""
+  meanwhile()
+  scenarios.wait(1s)
+  reply = scenarios.write_bytes("held", request[request.size - 1..], 5s)
+  scenarios.close("held")
+  reply.body.words().get(1)?.to_int() else panic("the reply begins with its status")
 }
 
 pub const january: Str = """

@@ -39,6 +39,19 @@ test "only editors hand out tokens, and a new token ends the last one" {
   })
 }
 
+test "an editor can't get a new token by finishing a request after theirs has been ended" {
+  with_server(() => {
+    bo = desk.add_account("bo", "editor")
+    var token = ""
+    status = desk.send_held(bo, "POST", "/accounts/2/token", "\{}", () => {
+      token = editor().post("/accounts/2/token", "").text_at("token")
+    })
+
+    expect status == 401
+    expect desk.with_token("bo", token).get("/datasets").status() == 200
+  })
+}
+
 // ## Datasets and tables
 
 test "two datasets can't share a name" {
