@@ -1,5 +1,6 @@
 // These tests ask the server for its routes, so they also cover any that are added later.
 import sql { Sql }
+import tasks
 import server/access_test { Customer }
 import server/scenarios { Reply, TestClient, anonymous, checkpoint, served_routes }
 import server/test_db
@@ -74,9 +75,14 @@ fn writes(revision: Int) -> List<Write> {
   ]
 }
 
-fn Write.send_as(self, client: TestClient) -> Reply {
+fn Write.method_and_path(self) -> (Text, Text) {
   [method, pattern] = @route.words().list() else panic("a route is a method and a path")
-  client.call(method, pattern.replace(":id", "{@id}") + @query, @body)
+  (method, pattern.replace(":id", "{@id}") + @query)
+}
+
+fn Write.send_as(self, client: TestClient) -> Reply {
+  (method, path) = @method_and_path()
+  client.call(method, path, @body)
 }
 
 // Chart 1 is published and chart 2 is a draft. Both are at revision 2, on table 1, and safe to move
@@ -139,6 +145,70 @@ test "an editor who sends no revision changes nothing that's published" {
       expect Write { ..write, query: "", body }.send_as(editor()).status() == 400
       expect test_db.rows(published_charts()) == before
     }
+  })
+}
+
+// ## Tokens that end during a request
+
+fn everything_stored() -> List<List<Text?>> {
+  test_db.rows("""
+    select account::text from account union all select dataset::text from dataset
+    union all select data_table::text from data_table union all select chart::text from chart
+    order by 1
+    """)
+}
+
+test "a write that's held open works, unless its own token is ended before it has all arrived" {
+  set_time_limit(120s)
+  all = writes(revision: 2)
+  write = all[each(0..all.size)]
+  (method, path) = write.method_and_path()
+  body = if write.body == "" { "\{}" } else { write.body }
+  with_revised_table(ann => {
+    for (id, client) in [(2, ann), (3, desk.add_account("bo", "editor"))] {
+      if id == 2 and write.is_for_editors { continue }
+      var before = everything_stored()
+      status = desk.send_held(client, method, path, body, () => {
+        expect editor().post("/accounts/{id}/token", "").status() == 201
+        before = everything_stored()
+      })
+
+      expect status == 401 and everything_stored() == before
+    }
+
+    status = desk.send_held(desk.add_account("cy", "editor"), method, path, body, () => {
+      expect editor().post("/accounts/2/token", "").status() == 201
+    })
+
+    expect status is 200..=204
+  })
+}
+
+// Each client asks for a new token for that account, all at once. Returns whether each got one that
+// works afterwards.
+fn race_for_tokens(requests: [(TestClient, Int)]) -> List<Bool> {
+  replies = simulate(only: [], () => {
+    tasks.map(requests, ((client, id)) => client.post("/accounts/{id}/token", ""))
+  })
+
+  expect replies.all(reply => reply.status() is 201 | 401)
+  replies.map(reply => {
+    reply.status() == 201
+      and with_token("holder", reply.text_at("token")).get("/datasets").status() == 200
+  })
+}
+
+test "an editor who races with the ending of their token is shut out all the same" {
+  with_server(() => {
+    bo = desk.add_account("bo", "editor")
+    expect race_for_tokens([(editor(), 2), (bo, 2), (bo, 2)]) == [true, false, false]
+  })
+}
+
+test "of two editors who end each other's tokens at once, only one succeeds" {
+  with_server(() => {
+    (bo, cy) = (desk.add_account("bo", "editor"), desk.add_account("cy", "editor"))
+    expect race_for_tokens([(bo, 3), (cy, 2)]).count(works => works) == 1
   })
 }
 
