@@ -33,7 +33,7 @@ Each needs a bearer token, apart from `GET /healthz`. Lists take `after` and `li
 | Route | What it does |
 |-|-|
 | `POST /accounts` | An editor adds a `name` with the `role` of `reporter` or `editor` |
-| `POST /accounts/:id/token` | An editor gets the account a new token, which ends its last. `ADMIN_TOKEN` is only ended by changing that setting, which doesn't end a token that account 1 got here |
+| `POST /accounts/:id/token` | An editor gets the account a new token, which ends its last, as under "Ending a token" |
 | `POST /datasets`, `GET /datasets`, `DELETE /datasets/:id` | Adds one by `name`, lists them, or deletes an empty one |
 | `POST /datasets/:id/tables` | Uploads CSV, with the options under "Reading a publisher's file". `?key=` names the key column, and may be repeated. Columns that an earlier key had keep their order |
 | `GET /datasets/:id/tables`, `GET /tables/:id` | Lists tables, newest first, or shows one's rows as they were written. Each has its `reading` and `rows_skipped` |
@@ -64,6 +64,11 @@ Only editors may change, update or delete a published chart. A chart that doesn'
 A table may have 5 MB, 50,000 rows, 500 columns and 500,000 cells, and a name or a key 1,000 bytes. A chart may have 500 KB, 500 annotations and 50 claims. At those sizes a request takes a few seconds, and others on its core wait for it. Send updates of such charts one at a time, since a dozen at once can get 503, with nothing saved.
 
 A cell has no size limit, and tables and drawings show it whole. A problem or a changed value quotes only its first 200 characters (code points), and then "…" if any were cut. Whole cells are compared, so `before` and `after` can look the same. A drawing repeats the cell for each `{value}` in its notes, and gets 507 past about 250 MB, which is 50 copies of a 5 MB cell, or a third as many if it came in Windows-1252 and tripled in size. That affects no other chart, and not the review.
+
+## Ending a token
+A write gets 401, and changes nothing, if its token was ended before all of the request had arrived. One that races with the ending either counts as coming before it, or changes nothing. So a long write that's already running may still be saved.
+
+Ending a token doesn't end those that its holder got for other accounts. An editor can add accounts, and get a token for any, including account 1. So to shut an editor out, replace those too. `ADMIN_TOKEN` is only ended by changing that setting, which doesn't end a token that account 1 got here.
 
 ## Updating a dataset's charts together
 Read every page of the review, and send back its `table_id`, with the `id` and `revision` of each chart to move. Going on from above, with jq:
@@ -210,12 +215,14 @@ The proofs share these gaps:
 
 **Checked on every upload,** with a proof that no way of finding the key skips the check: a column that counts the rows is only part of the key if `?key=` names it, or if it has the name of one of the last table's key columns. An empty heading isn't a name.
 
+**Checked on every write,** in its own transaction: the caller's token hasn't been ended. A statement can only get rows to write to from a caller who has passed that check.
+
 **Checked on every reply,** by a type: a cell that a problem or a changed value quotes has at most 201 characters.
 
 **Kept by the database,** and tested: a table can't be deleted while a chart uses it, and a chart can't change unless its revision rises.
 
 **Only tested**
-- *On every route, including new ones:* that a token is needed, which writes a reporter is refused, and that the others leave published charts alone. A new route that writes fails the tests until src/access.tests lists it.
+- *On every route, including new ones:* that a token is needed, that a write is refused if its token ends while it's arriving, which writes a reporter is refused, and that the others leave published charts alone. A new route that writes fails the tests until src/access.tests lists it.
 - *Against plain models, on random cases:* matching a column by a correction, a respelling or its values, finding a revision's key, which cells are listed as `row_changed` and which columns as `unit_changed`, that `changed_values` has nothing extra, and a drawing's labels and order. The whole server is compared with one too, which checks that the SQL loads and saves the right charts and tables, that each table keeps its options and passes them on, that the review and a dataset's update list the right charts, and that valid requests are accepted.
 - *By examples and generated inputs:* reading CSV, Windows-1252 and numbers, which rows are skipped and which columns dropped, a column's unit, what counts as a respelling, that a respelled or corrected row gets its match, the order of a key's columns, which columns count the rows, that other uploads are accepted, which other `problems` are listed, a drawing's list of series, a dataset's update that runs out of time, that its charts are saved together whatever fails, and requests that race. So is that tokens aren't stored or logged, and that a refusal doesn't log the data that it quotes.
 

@@ -163,12 +163,13 @@ test "a write that's held open works, unless its own token is ended before it ha
   all = writes(revision: 2)
   write = all[each(0..all.size)]
   (method, path) = write.method_and_path()
+  hold = each(1s, 5s)  // After 3 s, the library calls `sign_in` again.
   body = if write.body == "" { "\{}" } else { write.body }
   with_revised_table(ann => {
     for (id, client) in [(2, ann), (3, desk.add_account("bo", "editor"))] {
       if id == 2 and write.is_for_editors { continue }
       var before = everything_stored()
-      status = desk.send_held(client, method, path, body, () => {
+      status = desk.send_held(client, method, path, body, hold, () => {
         expect editor().post("/accounts/{id}/token", "").status() == 201
         before = everything_stored()
       })
@@ -176,11 +177,22 @@ test "a write that's held open works, unless its own token is ended before it ha
       expect status == 401 and everything_stored() == before
     }
 
-    status = desk.send_held(desk.add_account("cy", "editor"), method, path, body, () => {
+    status = desk.send_held(desk.add_account("cy", "editor"), method, path, body, hold, () => {
       expect editor().post("/accounts/2/token", "").status() == 201
     })
 
     expect status is 200..=204
+  })
+}
+
+test "an upload that's too large for `sign_in` to wait for is refused too, once its token ends" {
+  file = "Region,Rate\nNorth,{"7".repeat(600_000)}"
+  desk.with_dataset(ann => {
+    status = desk.send_held(ann, "POST", "/datasets/1/tables", file, each(1s, 5s), () => {
+      expect editor().post("/accounts/2/token", "").status() == 201
+    })
+
+    expect status == 401 and editor().get("/datasets/1/tables").int_at("items.size") == 0
   })
 }
 

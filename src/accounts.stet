@@ -3,12 +3,12 @@ import json { Json }
 import sql { Row }
 import server/auth
 import server/db { Tx }
-import server/http { Created, Staff }
+import server/http { Created }
 import server/row
 import server/verbs { Verbs }
-import ./access { Role }
+import ./access { Editor, Identity, Role }
 
-pub fn add_routes(edit router: http.Router<Text>) {
+pub fn add_routes(edit router: http.Router<Identity>) {
   router.change("POST /accounts", add_account)
 
   // A token is never stored, so a retry can't be sent the same one. It gets a new one.
@@ -20,7 +20,7 @@ type Name = Text where 1 <= it.char_count() <= 100
 data NewAccount is Json { name: Name, role: Role }
 data Added is Json, Row { id: Int }
 
-fn add_account(editor: Staff<Text>, edit tx: Tx, new: NewAccount) -> Created<Added> {
+fn add_account(editor: Editor, edit tx: Tx, new: NewAccount) -> Created<Added> {
   Created(row.required(tx.execute_one<Added>("""
     insert into {access.accounts_for_editor(editor)} (name, role) values ({new.name}, {new.role})
     returning *
@@ -28,7 +28,7 @@ fn add_account(editor: Staff<Text>, edit tx: Tx, new: NewAccount) -> Created<Add
 }
 
 // The account's last token stops working. `must_change` fails with 404 if no row matches.
-fn replace_token(editor: Staff<Text>, edit tx: Tx, id: Int) -> http.Response {
+fn replace_token(editor: Editor, edit tx: Tx, id: Int) -> http.Response {
   token = auth.new_token()
   tx.must_change(
     "update {access.accounts_for_editor(editor)} set token_hash = {token.hash} where id = {id}"

@@ -2,9 +2,9 @@
 import json { Json }
 import sql { Row }
 import server/db { Tx }
-import server/http { MaybeStaff }
+import server/http
 import server/verbs { Verbs }
-import ./access
+import ./access { Identity, Writer }
 import ./charts
 import ./datasets
 import ./matching { Matching }
@@ -21,7 +21,7 @@ pub const working_time = 10s
 const promised_charts = 100
 const promised_rows = 400
 
-pub fn add_routes(edit router: http.Router<Text>) {
+pub fn add_routes(edit router: http.Router<Identity>) {
   // This leaves time for the slowest promised job, and to run a transaction again if it conflicts.
   router.with(http.Options { time_limit: 2m }, group => {
     group.change("POST /datasets/:id/update", update_dataset)
@@ -43,7 +43,7 @@ data Report is Json { table_id: Int, updated: List<Version> = [], left: List<Lef
 // A chart without its definition. Those may be large, so they're read one at a time.
 data Entry is Row { id: Int, table_id: Int, is_published: Bool, revision: Int }
 
-fn update_dataset(user: MaybeStaff<Text>, edit tx: Tx, id: Int, seen: Approval) -> Report {
+fn update_dataset(user: Writer, edit tx: Tx, id: Int, seen: Approval) -> Report {
   // The caller may change each chart that's saved, and has seen it as it now is.
   claim before charts.save(_, _, saved_id, _, _, _) {
     any charts.find(_, _, found_id) returned chart {
@@ -97,7 +97,7 @@ fn update_dataset(user: MaybeStaff<Text>, edit tx: Tx, id: Int, seen: Approval) 
 // `revisions` and the result are by chart id. The result leaves out those that there was no time
 // for.
 fn update_each(
-  user: MaybeStaff<Text>,
+  user: Writer,
   edit tx: Tx,
   behind: [Entry],
   revisions: Map<Int, Int>,
@@ -128,7 +128,7 @@ fn update_each(
 }
 
 fn update_one(
-  user: MaybeStaff<Text>,
+  user: Writer,
   edit tx: Tx,
   id: Int,
   revision_seen: Int?,
@@ -170,7 +170,7 @@ fn update_one(
 }
 
 // Why this caller can't move a chart, even if it's safe.
-fn refusal(user: MaybeStaff<Text>, is_published: Bool, revision: Int, seen: Int?) -> Reason? {
+fn refusal(user: Writer, is_published: Bool, revision: Int, seen: Int?) -> Reason? {
   if not access.may_change(user, is_published) { return :needs_editor }
   approved = seen else return :not_reviewed
   if approved != revision { :stale_revision } else { none }

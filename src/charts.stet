@@ -4,18 +4,18 @@ import error
 import json { Json }
 import sql { Row }
 import server/db { Page, Tx }
-import server/http { Created, MaybeStaff, SignedIn, Staff }
+import server/http { Created }
 import server/owned
 import server/row
 import server/row_ids { Id }
 import server/verbs { Verbs }
-import ./access { Charts }
+import ./access { Charts, Editor, Identity, Reader, Writer }
 import ./definition { Definition }
 import ./fit { Problem }
 import ./refusals
 import ./uploads { Table }
 
-pub fn add_routes(edit router: http.Router<Text>) {
+pub fn add_routes(edit router: http.Router<Identity>) {
   router.change("POST /charts", add_chart)
   router.read("GET /charts", list_charts)
   router.query("GET /charts/:id", find)
@@ -38,16 +38,16 @@ pub Chart is row_ids.Searchable { skip definition }
 
 // ## Reading
 
-pub fn find(caller: SignedIn<Text>, edit tx: Tx, id: Int) -> Chart {
+pub fn find(caller: Reader, edit tx: Tx, id: Int) -> Chart {
   error.found(tx.find<Chart>(access.charts(caller), id))
 }
 
-pub spec fn may_change(user: MaybeStaff<Text>, chart: Chart) -> Bool {
+pub spec fn may_change(user: Writer, chart: Chart) -> Bool {
   not chart.is_published or user.staff is not none
 }
 
 // Fails if the caller may not change the chart, or it has changed since they saw it.
-pub fn find_to_change(user: MaybeStaff<Text>, edit tx: Tx, id: Int, revision_seen: Int) -> Chart {
+pub fn find_to_change(user: Writer, edit tx: Tx, id: Int, revision_seen: Int) -> Chart {
   chart = find(user.caller, edit tx, id)
   access.check_may_change(user, chart.is_published)
   check_revision(chart, revision_seen)
@@ -62,7 +62,7 @@ fn check_revision(chart: Chart, seen: Int) {
 
 data Filter is http.Query { table_id: Int? = none, is_published: Bool? = none }
 
-fn list_charts(caller: SignedIn<Text>, filter: Filter, paging: owned.Wanted<20>) -> Page<Chart> {
+fn list_charts(caller: Reader, filter: Filter, paging: owned.Wanted<20>) -> Page<Chart> {
   var rows = access.charts(caller)
   if filter.table_id is some(id) { rows = rows.where("table_id = {id}") }
   if filter.is_published is some(wanted) { rows = rows.where("is_published = {wanted}") }
@@ -72,7 +72,7 @@ fn list_charts(caller: SignedIn<Text>, filter: Filter, paging: owned.Wanted<20>)
 // ## Saving
 // Only `insert` and `save` write a chart's table or its definition.
 
-fn insert(user: MaybeStaff<Text>, edit tx: Tx, title: Str, on: Table, chart: Definition) -> Chart {
+fn insert(user: Writer, edit tx: Tx, title: Str, on: Table, chart: Definition) -> Chart {
   proved require fit.fits(chart, on.grid)
 
   row.required(tx.execute_one<Chart>("""
@@ -81,14 +81,7 @@ fn insert(user: MaybeStaff<Text>, edit tx: Tx, title: Str, on: Table, chart: Def
     """))
 }
 
-pub fn save(
-  user: MaybeStaff<Text>,
-  edit tx: Tx,
-  id: Int,
-  title: Str,
-  on: Table,
-  chart: Definition,
-) -> Chart {
+pub fn save(user: Writer, edit tx: Tx, id: Int, title: Str, on: Table, chart: Definition) -> Chart {
   proved require fit.fits(chart, on.grid)
 
   error.found(tx.execute_one<Chart>("""
@@ -110,7 +103,7 @@ type Title = Text where 1 <= it.char_count() <= 300
 
 data NewChart is Json { title: Title, table_id: Int, definition: Definition }
 
-fn add_chart(user: MaybeStaff<Text>, edit tx: Tx, new: NewChart) -> Created<Chart> {
+fn add_chart(user: Writer, edit tx: Tx, new: NewChart) -> Created<Chart> {
   on = uploads.load(user.caller, edit tx, new.table_id)
   refuse_if_any(fit.problems(new.definition, on.grid))
   Created(insert(user, edit tx, new.title, on, new.definition))
@@ -118,7 +111,7 @@ fn add_chart(user: MaybeStaff<Text>, edit tx: Tx, new: NewChart) -> Created<Char
 
 data Rewrite is Json { revision: Int, title: Title, table_id: Int, definition: Definition }
 
-fn rewrite_chart(user: MaybeStaff<Text>, edit tx: Tx, id: Int, new: Rewrite) -> Chart {
+fn rewrite_chart(user: Writer, edit tx: Tx, id: Int, new: Rewrite) -> Chart {
   // The caller may change this chart, and has seen it as it now is.
   claim before save(_, _, saved_id, _, _, _) {
     saved_id == id and any find(_, _, found_id) returned chart {
@@ -142,7 +135,7 @@ data Deletion { revision: Int? = none }
 Deletion is http.Query { null_is_none = false }
 
 // The query is read late, so that a reporter gets 403 for a published chart whatever it holds.
-fn delete_chart(user: MaybeStaff<Text>, edit tx: Tx, id: Int, query: http.Later<Deletion>) {
+fn delete_chart(user: Writer, edit tx: Tx, id: Int, query: http.Later<Deletion>) {
   // The caller may change this chart, and has seen it as it now is. Only a draft may go unseen.
   claim before Tx.must_change(_, _) {
     any find(_, _, found_id) returned chart {
@@ -169,25 +162,19 @@ fn delete_chart(user: MaybeStaff<Text>, edit tx: Tx, id: Int, query: http.Later<
 
 data Seen is Json { revision: Int }
 
-fn publish(editor: Staff<Text>, edit tx: Tx, id: Int, seen: Seen) -> Chart {
+fn publish(editor: Editor, edit tx: Tx, id: Int, seen: Seen) -> Chart {
   set_published(editor, edit tx, id, seen, true)
 }
 
-fn unpublish(editor: Staff<Text>, edit tx: Tx, id: Int, seen: Seen) -> Chart {
+fn unpublish(editor: Editor, edit tx: Tx, id: Int, seen: Seen) -> Chart {
   set_published(editor, edit tx, id, seen, false)
 }
 
-fn find_for_editor(editor: Staff<Text>, edit tx: Tx, id: Int) -> Chart {
+fn find_for_editor(editor: Editor, edit tx: Tx, id: Int) -> Chart {
   error.found(tx.find<Chart>(access.charts_for_editor(editor), id))
 }
 
-fn set_published(
-  editor: Staff<Text>,
-  edit tx: Tx,
-  id: Int,
-  seen: Seen,
-  is_published: Bool,
-) -> Chart {
+fn set_published(editor: Editor, edit tx: Tx, id: Int, seen: Seen, is_published: Bool) -> Chart {
   // The editor has seen the chart as it now is.
   claim before Tx.execute_one<Chart>(_, _) {
     any find_for_editor(_, _, found_id) returned chart {

@@ -30,16 +30,23 @@ pub fn add_account(name: Str, role: Str) -> TestClient {
 
 pub fn add_reporter(name: Str = "ann") -> TestClient { add_account(name, "reporter") }
 
-// Sends all of a request but its last byte, and that a second after `meanwhile` has run. Returns
+// Sends all of a request but its last byte, and that `hold` after `meanwhile` has run. Returns
 // the reply's status.
-pub fn send_held(client: TestClient, method: Str, path: Str, body: Str, meanwhile: fn()) -> Int {
+pub fn send_held(
+  client: TestClient,
+  method: Str,
+  path: Str,
+  body: Str,
+  hold: Duration,
+  meanwhile: fn(),
+) -> Int {
   var head = "{method} {path} HTTP/1.1\r\nhost: 127.0.0.1\r\ncontent-length: {body.size}\r\n"
   for (name, value) in client.headers { head.add("{name}: {value}\r\n") }
   request = "{head}\r\n{body}"
 
   expect scenarios.write_bytes("held", request[..request.size - 1], 100ms).body == ""
   meanwhile()
-  scenarios.wait(1s)
+  scenarios.wait(hold)
   reply = scenarios.write_bytes("held", request[request.size - 1..], 5s)
   scenarios.close("held")
   reply.body.words().get(1)?.to_int() else panic("the reply begins with its status")

@@ -1,15 +1,18 @@
 // A chart with its table's values filled in, for a page to draw.
 import json { Json }
 import server/db { Tx }
-import server/http { SignedIn }
+import server/http
 import server/verbs { Verbs }
+import ./access { Identity, Reader }
 import ./charts
 import ./definition { Annotation, Definition, Kind }
 import ./grid { Cell, Grid }
 import ./notation { Unit }
 import ./uploads
 
-pub fn add_routes(edit router: http.Router<Text>) { router.query("GET /charts/:id/drawing", draw) }
+pub fn add_routes(edit router: http.Router<Identity>) {
+  router.query("GET /charts/:id/drawing", draw)
+}
 
 data Drawing is Json {
   title: Text,
@@ -33,7 +36,7 @@ data DrawnRow {
 
 data Note { column: Text, text: Text }
 
-fn draw(caller: SignedIn<Text>, edit tx: Tx, id: Int) -> Drawing {
+fn draw(caller: Reader, edit tx: Tx, id: Int) -> Drawing {
   // A chart is drawn from the table that it's on, whatever has been uploaded since.
   claim before draw_rows(drawn, _, data) {
     any charts.find(_, _, found_id) returned found {

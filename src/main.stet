@@ -8,7 +8,7 @@ import system
 import server/config
 import server/db { Db, Tx }
 import server/http
-import ./access { Role }
+import ./access { Identity, Role }
 import ./accounts
 import ./batch
 import ./charts
@@ -30,7 +30,7 @@ claim never uses charts.save except [
 claim never uses access.charts_to_change except [charts.insert, charts.save, charts.delete_chart]
 claim never uses access.charts_for_editor except [charts.set_published]
 
-fn add_routes(edit router: http.Router<Text>) {
+fn add_routes(edit router: http.Router<Identity>) {
   accounts.add_routes(edit router)
   datasets.add_routes(edit router)
   uploads.add_routes(edit router)

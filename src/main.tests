@@ -43,7 +43,7 @@ test "an editor can't get a new token by finishing a request after theirs has be
   with_server(() => {
     bo = desk.add_account("bo", "editor")
     var token = ""
-    status = desk.send_held(bo, "POST", "/accounts/2/token", "\{}", () => {
+    status = desk.send_held(bo, "POST", "/accounts/2/token", "\{}", each(1s, 5s), () => {
       token = editor().post("/accounts/2/token", "").text_at("token")
     })
 

@@ -2,15 +2,15 @@
 import error
 import json { Json }
 import server/db { Tx }
-import server/http { SignedIn }
+import server/http
 import server/verbs { Verbs }
-import ./access
+import ./access { Identity, Reader, Writer }
 import ./grid
 import ./matching { Corrections, Matching, Pairs, Rename }
 import ./refusals
 import ./uploads { Table }
 
-pub fn add_routes(edit router: http.Router<Text>) {
+pub fn add_routes(edit router: http.Router<Identity>) {
   router.query("GET /tables/:id/matches", show_matches)
   router.change("PUT /tables/:id/corrections", correct)
 }
@@ -19,7 +19,7 @@ pub fn add_routes(edit router: http.Router<Text>) {
 data Comparison is Json { table_id: Int, columns: Changes, rows: Changes, corrections: Corrections }
 data Changes { renamed: List<Rename>, unmatched: List<Text>, added: List<Text> }
 
-fn show_matches(caller: SignedIn<Text>, edit tx: Tx, id: Int) -> Comparison {
+fn show_matches(caller: Reader, edit tx: Tx, id: Int) -> Comparison {
   older = uploads.load(caller, edit tx, id)
   newest = uploads.load_replacement(caller, edit tx, older)
   matches = older.match_to(newest)
@@ -40,12 +40,12 @@ fn changes(pairs: Pairs, old_names: [Text], new_names: [Text]) -> Changes {
 }
 
 // Replaces all of the table's corrections.
-fn correct(caller: SignedIn<Text>, edit tx: Tx, id: Int, corrections: Corrections) {
+fn correct(user: Writer, edit tx: Tx, id: Int, corrections: Corrections) {
   // An editor's earlier review of the table's charts lapses.
   claim if succeeds { access.raise_revisions(table_id: id) returned _ }
 
-  older = uploads.load(caller, edit tx, id)
-  newest = uploads.load_replacement(caller, edit tx, older)
+  older = uploads.load(user.caller, edit tx, id)
+  newest = uploads.load_replacement(user.caller, edit tx, older)
   matches = matching.between(older.grid, newest.grid, corrections)
   ignored = without_effect(corrections, older, matches)
   if not ignored.rows.is_empty() or not ignored.columns.is_empty() {
@@ -57,9 +57,9 @@ fn correct(caller: SignedIn<Text>, edit tx: Tx, id: Int, corrections: Correction
   }
 
   tx.must_change(
-    "update {access.data_tables(caller)} set corrections = {json.AsText(corrections)} where id = {id}"
+    "update {access.tables_to_change(user)} set corrections = {json.AsText(corrections)} where id = {id}"
   )
-  access.raise_revisions(edit tx, table_id: id)
+  access.raise_revisions(user, edit tx, table_id: id)
 }
 
 fn without_effect(corrections: Corrections, older: Table, matches: Matching) -> Corrections {

@@ -3,10 +3,10 @@ import error
 import json { Json }
 import sql
 import server/db { Tx }
-import server/http { MaybeStaff, SignedIn }
+import server/http
 import server/owned
 import server/verbs { Verbs }
-import ./access { Charts }
+import ./access { Charts, Identity, Reader, Writer }
 import ./charts { Chart }
 import ./datasets
 import ./definition { Definition }
@@ -16,7 +16,7 @@ import ./matching { Matching, Rename }
 import ./moving
 import ./uploads
 
-pub fn add_routes(edit router: http.Router<Text>) {
+pub fn add_routes(edit router: http.Router<Identity>) {
   router.query("GET /datasets/:id/review", review_dataset)
   router.change("POST /charts/:id/update", update_chart)
 }
@@ -48,7 +48,7 @@ data Finding {
 data Filter is http.Query { is_published: Bool? = none }
 
 fn review_dataset(
-  caller: SignedIn<Text>,
+  caller: Reader,
   edit tx: Tx,
   id: Int,
   filter: Filter,
@@ -86,7 +86,7 @@ fn review_dataset(
 }
 
 // The dataset's charts that are on a table from before its newest.
-pub fn charts_behind(caller: SignedIn<Text>, dataset_id: Int, newest_id: Int) -> sql.Rows<Charts> {
+pub fn charts_behind(caller: Reader, dataset_id: Int, newest_id: Int) -> sql.Rows<Charts> {
   access.charts(caller).where("""
     table_id in (select older.id from {access.data_tables(caller)} older
       where older.dataset_id = {dataset_id} and older.id < {newest_id})
@@ -98,7 +98,7 @@ const work_per_page = 3_000_000
 
 // Each chart may need another table to be read and matched, which takes over a second for the
 // largest. So a page of charts on large tables is shorter, to stay within a request's CPU limit.
-fn charts_per_page(caller: SignedIn<Text>, edit tx: Tx, dataset_id: Int) -> Int {
+fn charts_per_page(caller: Reader, edit tx: Tx, dataset_id: Int) -> Int {
   work_per_chart = tx.one<Int>("""
     select row_count * (cardinality(columns) + 10) + octet_length(csv) / 10 as work
     from {access.data_tables(caller)} where dataset_id = {dataset_id} order by work desc limit 1
@@ -231,7 +231,7 @@ spec fn is_told(
 // The chart's revision and the newest table, as the review showed them.
 data Approval is Json { revision: Int, table_id: Int }
 
-fn update_chart(user: MaybeStaff<Text>, edit tx: Tx, id: Int, seen: Approval) -> Chart {
+fn update_chart(user: Writer, edit tx: Tx, id: Int, seen: Approval) -> Chart {
   // The caller may change this chart, and has seen both it and the table that it's saved with.
   claim before charts.save(_, _, saved_id, _, on, _) {
     saved_id == id and on.id == seen.table_id and any charts.find(_, _, found_id) returned chart {

@@ -4,12 +4,12 @@ import error
 import json { Json }
 import sql { Row }
 import server/db { Page, Tx }
-import server/http { Created, SignedIn }
+import server/http { Created }
 import server/owned
 import server/row
 import server/row_ids { Id }
 import server/verbs { Verbs }
-import ./access { Tables }
+import ./access { Identity, Reader, Tables, Writer }
 import ./datasets
 import ./excerpts
 import ./grid { Grid }
@@ -20,7 +20,7 @@ import ./renames
 
 const max_file_size = 5_000_000
 
-pub fn add_routes(edit router: http.Router<Text>) {
+pub fn add_routes(edit router: http.Router<Identity>) {
   router.with(http.Options { max_body: max_file_size }, group => {
     group.change("POST /datasets/:id/tables", upload)
   })
@@ -56,7 +56,7 @@ data Stored is Row {
 }
 
 // Fails with 404 if there's no such table.
-pub fn load(caller: SignedIn<Text>, edit tx: Tx, id: Int) -> Table {
+pub fn load(caller: Reader, edit tx: Tx, id: Int) -> Table {
   stored = error.found(tx.find<Stored>(access.data_tables(caller), id))
   reading = stored.reading.value
   contents = grid.read_stored(stored.csv, stored.key_columns, reading) catch _ {
@@ -73,7 +73,7 @@ pub fn load(caller: SignedIn<Text>, edit tx: Tx, id: Int) -> Table {
   }
 }
 
-pub fn load_newest(caller: SignedIn<Text>, edit tx: Tx, dataset_id: Int) -> Table? {
+pub fn load_newest(caller: Reader, edit tx: Tx, dataset_id: Int) -> Table? {
   tables = access.data_tables(caller)
   id = try tx.one<Int>(
     "select id from {tables} where dataset_id = {dataset_id} order by id desc limit 1"
@@ -82,7 +82,7 @@ pub fn load_newest(caller: SignedIn<Text>, edit tx: Tx, dataset_id: Int) -> Tabl
 }
 
 // Returns the newest table in `older`'s dataset, and fails if that's `older` itself.
-pub fn load_replacement(caller: SignedIn<Text>, edit tx: Tx, older: Table) -> Table {
+pub fn load_replacement(caller: Reader, edit tx: Tx, older: Table) -> Table {
   newest = load_newest(caller, edit tx, older.dataset_id) else panic("it has at least `older`")
   if newest.id == older.id {
     fail error.conflict("There's no newer table.", code: "up_to_date")
@@ -109,26 +109,26 @@ Summary is row_ids.Searchable { skip reading }
 data KeyChoice is http.Query { key: List<Text> = [] }
 
 fn upload(
-  caller: SignedIn<Text>,
+  user: Writer,
   edit tx: Tx,
   id: Int,
   choice: KeyChoice,
   options: Options,
   file: http.Body,
 ) -> Created<Summary> {
-  datasets.check_exists(caller, edit tx, id)
-  previous = load_newest(caller, edit tx, id)
+  datasets.check_exists(user.caller, edit tx, id)
+  previous = load_newest(user.caller, edit tx, id)
   reading = options.applied_to(previous?.reading else Reading {})
   text = reading.encoding.decode(file.bytes)
     else fail unreadable("The file isn't in UTF-8. Name its encoding with ?encoding=.")
-  chosen_key = renames.in_earlier_order(choice.key, earlier_keys(caller, edit tx, id))
+  chosen_key = renames.in_earlier_order(choice.key, earlier_keys(user.caller, edit tx, id))
   excerpt = excerpts.cut(text, reading) catch grid.Unreadable(e) { fail unreadable(e.reason) }
   contents = read_upload(excerpt.text, reading, chosen_key, previous) catch grid.Unreadable(e) {
     fail unreadable(e.reason)
   }
 
   Created(row.required(tx.execute_one<Summary>("""
-    insert into {access.data_tables(caller)}
+    insert into {access.tables_to_change(user)}
       (dataset_id, columns, key_columns, row_count, csv, reading, rows_skipped)
     values ({id}, {contents.columns}::text[], {contents.key_columns}::text[], {contents.rows.size},
       {excerpt.text}, {json.AsText(reading)}, {excerpt.rows_skipped})
@@ -139,7 +139,7 @@ fn upload(
 data StoredKey is Row { key_columns: List<Text> }
 
 // The different keys that the dataset's tables have, newest first.
-fn earlier_keys(caller: SignedIn<Text>, edit tx: Tx, dataset_id: Int) -> List<List<Text>> {
+fn earlier_keys(caller: Reader, edit tx: Tx, dataset_id: Int) -> List<List<Text>> {
   stored = tx.all<StoredKey>("""
     select key_columns from {access.data_tables(caller)} where dataset_id = {dataset_id}
     group by key_columns order by max(id) desc
@@ -209,12 +209,7 @@ fn unreadable(reason: Str) -> error.Error {
   refusals.with_detail(refusal, "reason", Text(reason))
 }
 
-fn list_tables(
-  caller: SignedIn<Text>,
-  edit tx: Tx,
-  id: Int,
-  paging: owned.Wanted<20>,
-) -> Page<Summary> {
+fn list_tables(caller: Reader, edit tx: Tx, id: Int, paging: owned.Wanted<20>) -> Page<Summary> {
   datasets.check_exists(caller, edit tx, id)
   tx.page<Summary>(access.data_tables(caller).where("dataset_id = {id}"), "id desc", paging.page())
 }
@@ -231,7 +226,7 @@ data Contents is Json {
 
 data KeyedRow { key: Text, cells: List<Text> }
 
-fn show_table(caller: SignedIn<Text>, edit tx: Tx, id: Int) -> Contents {
+fn show_table(caller: Reader, edit tx: Tx, id: Int) -> Contents {
   found = load(caller, edit tx, id)
   Contents {
     id,
@@ -248,12 +243,13 @@ fn show_table(caller: SignedIn<Text>, edit tx: Tx, id: Int) -> Contents {
 }
 
 // The foreign key would refuse this too, but without saying why.
-fn delete_table(caller: SignedIn<Text>, edit tx: Tx, id: Int) {
-  users = tx.all<Int>("select id from {access.charts(caller)} where table_id = {id} order by id")
+fn delete_table(user: Writer, edit tx: Tx, id: Int) {
+  users =
+    tx.all<Int>("select id from {access.charts(user.caller)} where table_id = {id} order by id")
   if not users.is_empty() {
     refusal = error.conflict("Charts still use that table.", code: "table_in_use")
     fail refusals.with_detail(refusal, "chart_ids", users)
   }
 
-  tx.must_change("delete from {access.data_tables(caller)} where id = {id}")
+  tx.must_change("delete from {access.tables_to_change(user)} where id = {id}")
 }
