@@ -1221,3 +1221,37 @@ test "a note on a word doesn't hold its chart back for its unit" {
     expect update(editor(), 1).status() == 200
   })
 }
+
+// ## The order of a line
+
+fn expect_safe(chart_ids: [Int]) {
+  for id in chart_ids { expect reviewed().text_at("items.{id - 1}.status") == "safe" }
+}
+
+test "a line chart is held back, even as a draft, when its rows come in another order" {
+  (line, order_changed) = (`{"kind":"line","series":["Rate"]}`, `{"problem":"order_changed"}`)
+  with_dataset(ann => {
+    _ = upload_lines(ann, "Month,Rate; Jan,1; Feb,2; Mar,3; Apr,4")
+    add_published(line)
+    add_published(`{"kind":"line","series":["Rate"],"rows":{"only":["Mar","Feb"]}}`)
+    add_published(line.replace("line", "bar"))
+    _ = add_draft(ann, line)
+
+    _ = upload_lines(ann, "Month,Rate; Apr,4; Feb,2; Jan,1; Mar,3")
+    for id in [1, 4] { expect_held_back(id, [order_changed]) }
+    expect_safe([2, 3])
+    expect editor().post("/datasets/1/update", desk.approval(2, [(1, 2)])).body == desk.report(
+      2,
+      [],
+      [(1, "needs_attention"), (2, "not_reviewed"), (3, "not_reviewed"), (4, "needs_attention")],
+    )
+
+    _ = upload_lines(ann, "Month,Rate; feb,2; Mar,3; Apr,4; May,5")
+    expect_safe([1])
+
+    _ = upload_lines(ann, "Month,Rate; Apr,4; Mar,3; Feb,2; Jan,1")
+    for id in 1..=2 { expect_held_back(id, [order_changed]) }
+    expect editor().put("/charts/1", chart_body(line, table_id: 4, revision: 2)).status() == 200
+    expect drawn_figures() == ["[null]", `["4"]`, `["3"]`, `["2"]`, `["1"]`]
+  })
+}
