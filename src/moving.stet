@@ -352,3 +352,25 @@ pub proof fn a_move_shows_the_same_rows(
     }
   }
 }
+
+// An update never reorders a line's points: of two that are still there, the earlier one is still
+// the earlier. A drawing has its rows in the table's order.
+pub proof fn a_line_keeps_its_order(
+  before: Definition,
+  after: Definition,
+  from: Grid,
+  to: Grid,
+  matches: Matching,
+  earlier: Size,
+  later: Size,
+) {
+  require before.kind is :line and is_safe_move(before, after, from, to, matches)
+  require earlier < later < from.rows.size
+  require before.rows.has(from.rows.key_at(earlier)) and before.rows.has(from.rows.key_at(later))
+  claim if matches.rows.target(from.rows.key_at(earlier)) is some(first)
+      and matches.rows.target(from.rows.key_at(later)) is some(second) {
+    to.rows.position(first) is some(left)
+      and to.rows.position(second) is some(right)
+      and left < right
+  }
+}

@@ -176,3 +176,33 @@ test "each changed unit under a series, a note or a claim is listed once, and no
 
   expect listed > 0
 }
+
+// ## The order of a line
+
+// The move's problems of that kind, as JSON.
+fn Move.problems_called(self, name: Str) -> List<Text> {
+  @problems.map(problem => json.encode(problem)).filter(text => text.contains("\"{name}\""))
+}
+
+test "a line is held back just if two of its points would swap places, and no other kind is" (
+  seed: u64,
+) {
+  var rng = random.new(seed), verdicts = Set<Bool>()
+  for _ in 0..200 {
+    before = samples.first_table(["Rate"], ["1", ""], edit rng)
+    after = samples.revision_of(before, ["Rate"], ["1", ""], edit rng)
+    var chart = samples.chart_on(before, edit rng)
+    chart.kind = [definition.Kind.line, :line, :line, :bar, :scatter, :map][rng.below(6)]
+    fixes = samples.row_corrections(before, after, edit rng)
+    (from, to) = (before.grid(), after.grid())
+    matches = matching.between(from, to, fixes)
+
+    points = before.shown_by(chart).filter_map(key => matches.rows.target(key).map(row => copy row))
+    is_scrambled = chart.kind is :line and points != after.keys().filter(key => points.has(key))
+    expect plan(chart, from, to, matches).problems_called("order_changed")
+      == if is_scrambled { [`{"problem":"order_changed"}`] } else { [] }
+    if chart.kind is :line { verdicts.add(is_scrambled) }
+  }
+
+  expect verdicts.size == 2
+}

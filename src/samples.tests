@@ -4,6 +4,7 @@ import random { Rng }
 import ./claims { Claim }
 import ./definition { Annotation, Definition, Highlight }
 import ./grid { Grid, Selection }
+import ./matching { Corrections }
 
 // A table as plain text. Its first column is the key.
 pub data Sample { columns: List<Text>, rows: List<List<Text>> }
@@ -69,6 +70,11 @@ pub fn revision_of(before: Sample, names: [Text], values: [Text], edit rng: Rng)
   }
 
   Sample { columns, rows }
+}
+
+// Each old row is corrected to any new one, which only takes effect if neither has another match.
+pub fn row_corrections(before: Sample, after: Sample, edit rng: Rng) -> Corrections {
+  Corrections { rows: Map.of(before.keys(), key => (copy key, one_of(after.keys(), edit rng))) }
 }
 
 // A chart whose references are all in the table. Its claims may be false, and its marks hidden.
