@@ -16,6 +16,7 @@ None.
 10. A chart that a dataset's update moves ends up just as its own update would have left it, and no other chart changes.
 11. The charts that one call moves are saved together, or not at all.
 12. Once a token has been ended, no request that finishes arriving afterwards changes anything with it.
+13. An update never reorders a line's points.
 
 ## Other rules
 - An upload moves no chart. A person applies each update: an editor for a published chart, and anyone for a draft. So a reporter's update of a dataset moves only drafts.

@@ -162,6 +162,11 @@ Both problems block the update, for drafts too. Someone who has looked can PUT t
 
 Every changed cell is listed, and a page of the review gets 507 past about 250 MB. That takes hundreds of thousands of changed cells in named rows, with keys or headings near 1,000 bytes. Ask for a smaller `limit` then. One chart only comes near that alone if its key has hundreds of columns, and its update is then refused with 500.
 
+## The order of a line
+A drawing has its rows in the file's order. So a `line` chart has the problem `order_changed` if any two rows that it shows on its old table have their matches in the opposite order. New and lost rows don't count, and other kinds aren't held back. It blocks the update, for drafts too. Someone who has looked can PUT the definition with the new `table_id`.
+
+It can't see a new row in the wrong place, such as May before January, or a line that was already out of order. A bar chart of months is redrawn in the new order, with `safe`.
+
 ## Renamed columns
 A column whose name is gone is matched by its values if most of them are unchanged, and that needs no one's word. Only different digits mark another period, so January can be taken for February, and "1/12/21" for "11/2/21". The review lists the match in `renamed_columns`, and a correction to null rejects it.
 
@@ -187,12 +192,13 @@ The proofs share these gaps:
 **Proved, of the review and the update**
 - The review compares each chart's own table with the dataset's newest, using the older table's corrections. It calls a chart safe exactly when all of these hold:
   - Every row and column that it names has a match, and so does at least one row that it shows.
-  - It has no `row_changed` or `unit_changed` problem, as described above.
+  - It has no `row_changed`, `unit_changed` or `order_changed` problem, as described above.
   - Its claims are true on the new table, and it can be drawn there.
 - An update only saves a chart that's safe by that rule. It saves just that move, keeps the title, and uses the newest table, which has to be the one that the caller named.
 - A dataset's update does the same for each chart that it saves, and never saves one that it has decided to leave. That it moves every chart that it should, gives the right `reason` for the others, and reports what it did, is only tested.
 - So an update never moves a note, a highlight or a claim to a row whose label differs by more than a respelling, unless a correction names its row. A row's label is its cell in the `label` column, or else its key.
 - Nor does an update change the unit of a series, of a column that a claim is about, or of a column where a note goes from one number to another. That's for a chart that could be drawn on its old table, and for a `%`, `£`, `$` or `€` in its cells. A unit in a heading isn't seen, nor is a change from pounds to thousands of pounds.
+- Nor does it put two of a line's rows in the opposite order. That a drawing follows its table's order is only tested.
 - `rows_lost` counts the chart's rows that have no match, and `rows_gained` the new rows that it would show. The review lists the renames of just the rows and columns that the chart names.
 - `changed_values` has every matched cell under a note or a claim whose text has changed, and quotes its old and new text.
 - Claims are judged by exact arithmetic, with blanks left out. Two rows that a chart shows are never both highest, or both lowest, in one column.

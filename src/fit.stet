@@ -12,6 +12,7 @@ pub type Problem =
   | no_matched_rows
   | row_changed(ChangedCell)
   | unit_changed(ChangedUnit)
+  | order_changed
   | false_claim(FalseClaim)
   | row_not_shown(InRow)
   | no_value(InCell)

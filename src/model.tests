@@ -57,7 +57,7 @@ fn Table.file(self) -> Text {
 }
 
 // It plots its table's column, has a note on one region, and claims that North is the highest.
-data Chart { table_id: Int, noted: Text, revision: Int = 1, is_published: Bool = false }
+data Chart { table_id: Int, kind: Text, noted: Text, revision: Int = 1, is_published: Bool = false }
 
 // Both Maps are by id, oldest first.
 data Desk { tables: Map<Int, Table> = Map(), charts: Map<Int, Chart> = Map() }
@@ -74,18 +74,21 @@ fn Desk.newest_beside(self, table_id: Int) -> Int {
 
 fn Desk.is_safe(self, chart: Chart) -> Bool {
   (older, newest) = (@tables[chart.table_id], @tables[@newest_beside(chart.table_id)])
+  kept = older.rates.keys().filter(region => newest.rates.has(region))
   (older.renamed_to else older.column) == newest.column
+    and (chart.kind != "line" or kept == newest.rates.keys().filter(region => kept.has(region)))
     and older.unit == newest.unit
     and newest.can_hold(chart.noted)
 }
 
 const template: Str = `
-  {"kind":"bar","series":["COLUMN"],"claims":[{"row":"North","column":"COLUMN","is":"highest"}],
+  {"kind":"KIND","series":["COLUMN"],"claims":[{"row":"North","column":"COLUMN","is":"highest"}],
   "annotations":[{"row":"NOTED","column":"COLUMN","text":"{value}"}]}
   `
 
-fn definition(column: Str, noted: Str) -> Text {
-  template.replace("COLUMN", column).replace("NOTED", noted)
+fn Desk.definition(self, chart: Chart) -> Text {
+  column = @tables[chart.table_id].column
+  template.replace("KIND", chart.kind).replace("COLUMN", column).replace("NOTED", chart.noted)
 }
 
 fn any_of(ids: [Int], edit rng: Rng) -> Int { ids[rng.below(ids.size)] }
@@ -149,9 +152,10 @@ fn Desk.use_table(edit self, step: TableStep, client: TestClient, edit rng: Rng)
     }
     :add_chart => {
       noted = one_of(regions, edit rng)
-      reply = client.post("/charts", chart_body(definition(@tables[id].column, noted), id))
+      chart = Chart { table_id: id, kind: one_of(["bar", "bar", "line"], edit rng), noted }
+      reply = client.post("/charts", chart_body(@definition(chart), id))
       expect reply.status() == if @tables[id].can_hold(noted) { 201 } else { 409 }
-      if reply.status() == 201 { @charts[reply.int_at("id")] = Chart { table_id: id, noted } }
+      if reply.status() == 201 { @charts[reply.int_at("id")] = chart }
       reply.status()
     }
   }
@@ -173,7 +177,7 @@ fn Desk.change_chart(edit self, step: ChartStep, reporter: TestClient, edit rng:
       chart.noted = one_of(regions, edit rng)
       chart.table_id = onto
       is_valid = is_valid and @tables[onto].can_hold(chart.noted)
-      body = chart_body(definition(@tables[onto].column, chart.noted), onto, revision: seen)
+      body = chart_body(@definition(chart), onto, revision: seen)
       client.put("/charts/{id}", body)
     }
     :publish | :unpublish => {

@@ -18,6 +18,7 @@ pub fn plan(chart: Definition, from: Grid, to: Grid, matches: Matching) -> Move 
     + all_rows_lost(chart, from, matches)
     + changed_rows(chart, from, to, matches)
     + changed_units(chart, from, to, matches)
+    + changed_order(chart, from, to, matches)
     + fit.problems(moved, to)
   Move { definition: moved, problems: without_repeats(problems) }
 }
@@ -100,6 +101,36 @@ fn unit_change(name: Text, from: Grid, to: Grid, matches: Matching) -> Problem? 
   (before, after) = (from.unit(name), to.unit(column))
   if before == after or not from.has_numbers(name) or not to.has_numbers(column) { return none }
   :unit_changed(ChangedUnit { column, before, after })
+}
+
+// A line joins its points in the table's order, so a file that's sorted another way redraws it.
+fn changed_order(chart: Definition, from: Grid, to: Grid, matches: Matching) -> List<Problem> {
+  claim result.is_empty() == keeps_its_order(chart, from, to, matches)
+
+  if chart.kind is not :line { return [] }
+  new_places = from.rows.map((key, _) => {
+    if not chart.rows.has(key) { return none }
+    to.rows.position(try matches.rows.target(key)) else panic("a match is in the new table")
+  })
+
+  if is_rising(new_places) { [] } else { [:order_changed] }
+}
+
+fn is_rising(places: [Int?]) -> Bool {
+  claim result == every later in 0..places.size {
+    every earlier in 0..later {
+      if places[earlier] is some(left) and places[later] is some(right) { left < right }
+    }
+  }
+
+  var last: Int? = none
+  for place in places {
+    right = place else continue
+    if last is some(left) and left >= right { return false }
+    last = right
+  }
+
+  true
 }
 
 fn without_repeats(problems: [Problem]) -> List<Problem> { Set.of(problems).keys() }
@@ -186,6 +217,24 @@ spec fn has_the_same_unit(name: Text, from: Grid, to: Grid, matches: Matching) -
   if from.has_numbers(name) and to.has_numbers(column) { from.unit(name) == to.unit(column) }
 }
 
+// No two rows that a line shows on its old table have their matches in the opposite order.
+spec fn keeps_its_order(chart: Definition, from: Grid, to: Grid, matches: Matching) -> Bool {
+  chart.kind is not :line or every later in 0..from.rows.size {
+    every earlier in 0..later {
+      (first, second) = (from.rows.key_at(earlier), from.rows.key_at(later))
+      if chart.rows.has(first) and chart.rows.has(second) {
+        stays_before(first, second, to, matches)
+      }
+    }
+  }
+}
+
+spec fn stays_before(first: Text, second: Text, to: Grid, matches: Matching) -> Bool {
+  one = matches.rows.target(first) else return true
+  other = matches.rows.target(second) else return true
+  to.rows.position(one) is some(left) and to.rows.position(other) is some(right) and left < right
+}
+
 // Some row that the chart shows on its old table has a match.
 spec fn keeps_a_row(chart: Definition, from: Grid, matches: Matching) -> Bool {
   any key, _ in from.rows { chart.rows.has(key) and matches.rows.matches.has(key) }
@@ -204,6 +253,7 @@ pub spec fn is_safe_move(
     and is_all_matched(before, matches)
     and names_the_same_rows(before, from, to, matches)
     and keeps_its_units(before, from, to, matches)
+    and keeps_its_order(before, from, to, matches)
     and keeps_a_row(before, from, matches)
     and fit.fits(after, to)
     and fit.can_be_drawn(after, to)

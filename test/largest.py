@@ -146,6 +146,24 @@ def relabel(row_count, label):
     call("DELETE", f"/charts/{chart}?revision=2", expect=204)
 
 
+def hold_back(name, file, revised, **definition):
+    """Returns the problems of a chart on a table's revision, after its update has been refused."""
+    dataset = call("POST", "/datasets", {"name": name}, 201)["id"]
+    tables = f"/datasets/{dataset}/tables"
+    chart = publish(call("POST", tables, file, 201)["id"], **definition)
+    new = call("POST", tables, revised, 201)["id"]
+    [item] = call("GET", f"/datasets/{dataset}/review")["items"]
+    call("POST", f"/charts/{chart}/update", {"revision": 2, "table_id": new}, 409)
+    return item["problems"]
+
+
+def reorder_line():
+    """Only the last two of the most points have swapped places."""
+    rows = [[f"r{at}", f"{at}"] for at in range(50_000)]
+    file, revised = (as_csv(["key", "Rate"], r) for r in [rows, rows[:-2] + [rows[-1], rows[-2]]])
+    assert hold_back("a long line", file, revised, kind="line") == [{"problem": "order_changed"}]
+
+
 def read_as_published():
     """The most rows and cells, with units and flags, beside rows and columns that don't count."""
     dataset = call("POST", "/datasets", {"name": "as published"}, 201)["id"]
@@ -195,6 +213,7 @@ with running() as server:
     quote_huge_cell()
     relabel(row_count=45_000, label="x" * 100)
     relabel(row_count=1, label="É" * 2_450_000)
+    reorder_line()
     read_as_published()
     fill_with("a wide title", "*\nArea,Rate\nNorth,7", ",")
     fill_with("a wordy title", "*\nArea,Rate\nNorth,7", "É,")

@@ -65,7 +65,7 @@ def chart_on(table, columns, row_count):
         "title": "Everything",
         "table_id": table,
         "definition": {
-            "kind": "line",
+            "kind": "bar",
             "series": columns,
             "annotations": [
                 {"row": f"r{at % row_count}", "column": columns[0], "text": "{value}"}
