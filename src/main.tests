@@ -1255,3 +1255,47 @@ test "a line chart is held back, even as a draft, when its rows come in another 
     expect drawn_figures() == ["[null]", `["4"]`, `["3"]`, `["2"]`, `["1"]`]
   })
 }
+
+// ## Figures that a claim compared
+
+test "a chart is held back, even as a draft, when a figure that its claim compared is gone" {
+  compares = `
+    {"kind":"bar","series":["Rate"],"claims":[{"row":"North","column":"Rate","is":"highest"},
+    {"row":"East","column":"Rate","is":"below_average"}]}
+    `
+  incomplete = `{"problem":"comparison_incomplete","column":"rate","rows_missing":1}`
+  with_dataset(ann => {
+    _ = upload_lines(
+      ann,
+      "Region,Rate,Pay; North,7,1; South,4,2; East,5,3; West,,4",
+      "?numbers=point",
+    )
+    add_published(compares)
+    add_published(
+      `{"kind":"bar","series":["Rate"],"claims":[{"row":"North","column":"Rate","is":{"above":6}}]}`
+    )
+    add_published(`
+      {"kind":"bar","series":["Rate"],"rows":{"except":["South"]},
+      "claims":[{"row":"North","column":"Rate","is":"highest"}]}
+      `)
+    _ = add_draft(ann, compares)
+
+    _ = upload_lines(ann, "Region,rate,Pay; North,7,1; South,[x],2; East,5,3")
+    for id in [1, 4] { expect_held_back(id, [incomplete]) }
+    expect_safe([2, 3])
+
+    _ = upload_lines(ann, "Region,rate,Pay; North,7,1; East,5,3")
+    expect_held_back(1, [incomplete])
+    expect_safe([2])
+    expect_held_back(3, [`{"problem":"unmatched_row","row":"South"}`])
+
+    _ = upload_lines(ann, "Region,Rate,Pay; North,7,; South,4,; East,5,; Wales,6,1")
+    expect_safe([1, 2, 3, 4])
+
+    // Someone who has looked can put it on a table that lacks the figure.
+    expect editor()
+        .put("/charts/1", chart_body(compares.replace("Rate", "rate"), 3, revision: 2))
+        .status()
+      == 200
+  })
+}
