@@ -424,3 +424,23 @@ pub proof fn a_line_keeps_its_order(
       and left < right
   }
 }
+
+// An update never drops a figure that one of the chart's claims compared. The chart still shows its
+// row, with a number in the column that the claim is now about.
+pub proof fn a_comparison_keeps_its_figures(
+  before: Definition,
+  after: Definition,
+  from: Grid,
+  to: Grid,
+  matches: Matching,
+  at: Size,
+  key: Text,
+) {
+  require is_safe_move(before, after, from, to, matches) and at < before.claims.size
+  require before.claims[at].relation is :highest | :lowest | :above_average | :below_average
+  require before.rows.has(key)
+  require from.cell(key, before.claims[at].column)?.value is some(:number(_))
+  claim matches.rows.target(key) is some(row)
+    and after.rows.has(row)
+    and to.cell(row, after.claims[at].column)?.value is some(:number(_))
+}

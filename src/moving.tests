@@ -206,3 +206,45 @@ test "a line is held back just if two of its points would swap places, and no ot
 
   expect verdicts.size == 2
 }
+
+// ## Figures that a claim compared
+
+test "each column that a claim compares has a count of the figures that it lost, and no other does" (
+  seed: u64,
+) {
+  values: List<Text> = ["1", "2", "2", "2", "", "NA", "<5"]
+  compared: List<Text> = [`"highest"`, `"lowest"`, `"above_average"`, `"below_average"`]
+  relations = compared + [`{"above":1}`, `{"below":1}`, `{"equals":1}`]
+  var rng = random.new(seed), listed = 0
+  for _ in 0..200 {
+    before = samples.first_table(["Rate", "Count", "Total"], values, edit rng)
+    after = samples.revision_of(before, ["Rate", "COUNT", "Share"], values, edit rng)
+    var chart = samples.chart_on(before, edit rng), columns = Set<Text>()
+    for edit said in chart.claims {
+      relation = one_of(relations, edit rng)
+      said.relation = json.decode<Claim>(`{"row":"","column":"","is":` + relation + "}").relation
+      if compared.has(relation) { columns.add(said.column) }
+    }
+
+    (from, to) = (before.grid(), after.grid())
+    matches = matching.between(from, to, samples.row_corrections(before, after, edit rng))
+    var expected = List<Text>()
+    for name in columns {
+      column = matches.columns.target(name) else continue
+      figures = before.shown_by(chart).filter(key => before.cell(key, name) is "1" | "2")
+      kept = figures.count(key => {
+        matches.rows.target(key) is some(row) and after.cell(row, column) is not "" | "NA"
+      })
+
+      if kept == figures.size { continue }
+      problem = json.object().put("problem", "comparison_incomplete").put("column", column)
+      expected.push(problem.put("rows_missing", figures.size - kept).finish())
+    }
+
+    found = plan(chart, from, to, matches).problems_called("comparison_incomplete")
+    expect found.sorted() == expected.sorted()
+    listed += found.size
+  }
+
+  expect listed > 0
+}
