@@ -17,6 +17,7 @@ None.
 11. The charts that one call moves are saved together, or not at all.
 12. Once a token has been ended, no request that finishes arriving afterwards changes anything with it.
 13. An update never reorders a line's points.
+14. An update never drops a figure that one of the chart's claims compared.
 
 ## Other rules
 - An upload moves no chart. A person applies each update: an editor for a published chart, and anyone for a draft. So a reporter's update of a dataset moves only drafts.
@@ -25,7 +26,7 @@ None.
 - A dataset with no tables has no newest one, so its update gets 409 `stale_table`.
 - A dataset's update ignores a listed id that isn't one of its charts on an older table. If an id is listed twice, the last counts.
 - A tie isn't highest or lowest.
-- A missing region doesn't hold back a chart that never names it, unless every row that the chart shows is missing. The review counts the rows that the chart gains and loses.
+- A missing region doesn't hold back a chart that never names it, unless a claim compared its figure, or every row that the chart shows is missing. The review counts the rows that the chart gains and loses.
 - The review's changed values are those under notes and claims. They're compared as written, so 7.1 to 7.10 is a change.
 - The `row` and `column` of a problem or a changed value are names, so they're never cut as a quoted cell is.
 - Everyone who's signed in sees everything, and may upload, correct, change any draft and delete any table that no chart uses. Deleting the newest table undoes its upload.

@@ -143,7 +143,6 @@ A chart has a `unit_changed` problem for each matched column that it plots, or h
 The limits:
 - `1.250` is read as the options say: 1.25 with `plain` or `point`, and 1250 with `comma`. If only the option changes, the cell is written as it was, so it isn't among the `changed_values`.
 - Units in headings aren't seen. "Pay (£)" can be matched to "Pay ($)" by its values or by a correction, and neither has a unit.
-- A flagged blank may hide the highest value. Comparisons leave it out, so another row can be called highest.
 - Words have no unit. A note on a column that isn't plotted can go from `7%` to `£7` with `safe`, if either cell is a word. The review lists it in `changed_values`.
 
 ## When a key means another row
@@ -166,6 +165,11 @@ Every changed cell is listed, and a page of the review gets 507 past about 250 M
 A drawing has its rows in the file's order. So a `line` chart has the problem `order_changed` if any two rows that it shows on its old table have their matches in the opposite order. New and lost rows don't count, and other kinds aren't held back. It blocks the update, for drafts too. Someone who has looked can PUT the definition with the new `table_id`.
 
 It can't see a new row in the wrong place, such as May before January, or a line that was already out of order. A bar chart of months is redrawn in the new order, with `safe`.
+
+## Figures that a claim compared
+`highest`, `lowest`, `above_average` and `below_average` leave out blanks and missing rows, any of which might have made the claim false. So in each matched column that has such a claim, the review counts the rows that the chart shows on its old table that had a number there, and now have no match or are blank. If there are any, the chart has one `comparison_incomplete` problem, with the new table's `column`, and the count as `rows_missing`. It blocks the update, for drafts too. Someone who has looked can PUT the definition with the new `table_id`.
+
+It can't see a row that was already blank or missing on the old table, or a new row that's blank. Such a blank may hide the highest value. Nor does it look at a comparison that's only made in a title or a note.
 
 ## Renamed columns
 A column whose name is gone is matched by its values if most of them are unchanged, and that needs no one's word. Only different digits mark another period, so January can be taken for February, and "1/12/21" for "11/2/21". The review lists the match in `renamed_columns`, and a correction to null rejects it.
@@ -192,13 +196,14 @@ The proofs share these gaps:
 **Proved, of the review and the update**
 - The review compares each chart's own table with the dataset's newest, using the older table's corrections. It calls a chart safe exactly when all of these hold:
   - Every row and column that it names has a match, and so does at least one row that it shows.
-  - It has no `row_changed`, `unit_changed` or `order_changed` problem, as described above.
+  - It has no `row_changed`, `unit_changed`, `order_changed` or `comparison_incomplete` problem, as described above.
   - Its claims are true on the new table, and it can be drawn there.
 - An update only saves a chart that's safe by that rule. It saves just that move, keeps the title, and uses the newest table, which has to be the one that the caller named.
 - A dataset's update does the same for each chart that it saves, and never saves one that it has decided to leave. That it moves every chart that it should, gives the right `reason` for the others, and reports what it did, is only tested.
 - So an update never moves a note, a highlight or a claim to a row whose label differs by more than a respelling, unless a correction names its row. A row's label is its cell in the `label` column, or else its key.
 - Nor does an update change the unit of a series, of a column that a claim is about, or of a column where a note goes from one number to another. That's for a chart that could be drawn on its old table, and for a `%`, `£`, `$` or `€` in its cells. A unit in a heading isn't seen, nor is a change from pounds to thousands of pounds.
 - Nor does it put two of a line's rows in the opposite order. That a drawing follows its table's order is only tested.
+- Nor does it drop a figure that a claim compared. Each row that the chart showed with a number in that column is still shown, with a number.
 - `rows_lost` counts the chart's rows that have no match, and `rows_gained` the new rows that it would show. The review lists the renames of just the rows and columns that the chart names.
 - `changed_values` has every matched cell under a note or a claim whose text has changed, and quotes its old and new text.
 - Claims are judged by exact arithmetic, with blanks left out. Two rows that a chart shows are never both highest, or both lowest, in one column.
@@ -229,7 +234,7 @@ The proofs share these gaps:
 
 **Only tested**
 - *On every route, including new ones:* that a token is needed, that a write is refused if its token ends while it's arriving, which writes a reporter is refused, and that the others leave published charts alone. A new route that writes fails the tests until src/access.tests lists it.
-- *Against plain models, on random cases:* matching a column by a correction, a respelling or its values, finding a revision's key, which cells are listed as `row_changed` and which columns as `unit_changed`, that `changed_values` has nothing extra, and a drawing's labels and order. The whole server is compared with one too, which checks that the SQL loads and saves the right charts and tables, that each table keeps its options and passes them on, that the review and a dataset's update list the right charts, and that valid requests are accepted.
+- *Against plain models, on random cases:* matching a column by a correction, a respelling or its values, finding a revision's key, which cells are listed as `row_changed` and which columns as `unit_changed` or `comparison_incomplete`, the count in `rows_missing`, that `changed_values` has nothing extra, and a drawing's labels and order. The whole server is compared with one too, which checks that the SQL loads and saves the right charts and tables, that each table keeps its options and passes them on, that the review and a dataset's update list the right charts, and that valid requests are accepted.
 - *By examples and generated inputs:* reading CSV, Windows-1252 and numbers, which rows are skipped and which columns dropped, a column's unit, what counts as a respelling, that a respelled or corrected row gets its match, the order of a key's columns, which columns count the rows, that other uploads are accepted, which other `problems` are listed, a drawing's list of series, a dataset's update that runs out of time, that its charts are saved together whatever fails, and requests that race. So is that tokens aren't stored or logged, and that a refusal doesn't log the data that it quotes.
 
 Nothing checks the words of a title or a note, so state what they rely on as a claim.

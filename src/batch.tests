@@ -213,7 +213,7 @@ test "a chart that was published, rewritten or added after the review stays, and
 test "a reporter's correction after the review never changes what the editor approved" {
   with_january(ann => {
     add_published()
-    _ = upload_lines(ann, "Region,Rate,Share; North,7,9; East,5,1")
+    _ = upload_lines(ann, "Region,Rate,Share; North,7,9; East,5,1; South,4,2; West,4,3")
     seen = approve_all()
     expect ann.put("/tables/1/corrections", `{"columns":{"Rate":"Share"}}`).status() == 204
 

@@ -26,6 +26,11 @@ pub type Relation =
   | below(Figure)
   | equals(Figure)
 
+pub table compares_rows(relation: Relation) -> Bool {
+  :highest or :lowest or :above_average or :below_average => true
+  :above(_) or :below(_) or :equals(_)                    => false
+}
+
 pub data Claim { row: Text, column: Text, relation: Relation }
 pub Claim is Json { relation as "is" }
 

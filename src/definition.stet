@@ -64,6 +64,13 @@ pub fn Definition.measured_columns(self) -> List<Text> {
   @series + @annotations.map(note => note.column) + @claims.map(said => said.column)
 }
 
+// The columns in which a claim compares its row with the others.
+pub fn Definition.compared_columns(self) -> List<Text> {
+  claim every name: Text { result.has(name) == @compares_column(name) }
+
+  @claims.filter(said => claims.compares_rows(said.relation)).map(said => said.column)
+}
+
 // ## What a definition points to
 
 pub spec fn Definition.marks_row(self, key: Text) -> Bool {
@@ -90,4 +97,8 @@ pub spec fn Definition.measures_column(self, name: Text) -> Bool {
   @series.has(name)
     or (any note in @annotations { note.column == name })
     or (any said in @claims { said.column == name })
+}
+
+pub spec fn Definition.compares_column(self, name: Text) -> Bool {
+  any said in @claims { said.column == name and claims.compares_rows(said.relation) }
 }

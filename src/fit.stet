@@ -13,6 +13,7 @@ pub type Problem =
   | row_changed(ChangedCell)
   | unit_changed(ChangedUnit)
   | order_changed
+  | comparison_incomplete(MissingFigures)
   | false_claim(FalseClaim)
   | row_not_shown(InRow)
   | no_value(InCell)
@@ -29,6 +30,7 @@ pub data InCell { row: Text, column: Text }
 pub data ChangedCell { row: Text, column: Text, before: Quote, after: Quote }
 pub data ChangedUnit { column: Text, before: Unit?, after: Unit? }
 pub ChangedUnit is Json { writes_null = true }
+pub data MissingFigures { column: Text, rows_missing: Int }
 
 pub data FalseClaim { said: format.Flat<Claim>, value: Quote }
 

@@ -376,6 +376,7 @@ const rebased: Str = """
   Region,Share
   South,4.1
   Eastern,5.3
+  West,4.5
   North,7.2
   """
 
@@ -387,7 +388,7 @@ test "a reporter matches what the service couldn't, and that lasts through later
     _ = upload(ann, rebased)
     expect reviewed().int_at("items.0.problems.size") == 2
     expect ann.get("/tables/1/matches").json_at("rows")
-      == `{"renamed":[],"unmatched":["East","West","Islands"],"added":["Eastern"]}`
+      == `{"renamed":[],"unmatched":["East","Islands"],"added":["Eastern"]}`
 
     expect ann.put("/tables/1/corrections", corrections).status() == 204
     expect ann.get("/tables/1/matches").json_at("columns.renamed")
@@ -435,7 +436,7 @@ test "a reporter can reject a guess, and an editor's earlier review then lapses"
 test "a correction that races with an update never changes what the editor approved" {
   with_january(ann => {
     add_published()
-    _ = upload(ann, "Region,Rate,Share\nNorth,7,9\nEast,5,1")
+    _ = upload(ann, "Region,Rate,Share\nNorth,7,9\nEast,5,1\nSouth,4,2\nWest,4,3")
     statuses = at_once(2, i => {
       if i == 0 { return update(editor(), 1).status() }
       ann.put("/tables/1/corrections", `{"columns":{"Rate":"Share"}}`).status()
@@ -452,7 +453,7 @@ test "a correction that can't take effect is refused" {
     for sent in [
       `{"rows":{"North":"Eastern"}}`,
       `{"rows":{"East":"North"}}`,
-      `{"rows":{"East":"Eastern","West":"Eastern"}}`,
+      `{"rows":{"East":"Eastern","Islands":"Eastern"}}`,
       `{"rows":{"Atlantis":"Eastern"}}`,
       `{"columns":{"Rate":"Missing"}}`,
       `{"columns":{"Missing":null}}`,

@@ -76,6 +76,7 @@ fn Desk.is_safe(self, chart: Chart) -> Bool {
   (older, newest) = (@tables[chart.table_id], @tables[@newest_beside(chart.table_id)])
   kept = older.rates.keys().filter(region => newest.rates.has(region))
   (older.renamed_to else older.column) == newest.column
+    and kept.size == older.rates.size
     and (chart.kind != "line" or kept == newest.rates.keys().filter(region => kept.has(region)))
     and older.unit == newest.unit
     and newest.can_hold(chart.noted)

@@ -1,7 +1,7 @@
 // Moves a chart's references to a new table, and decides whether it's safe there.
 import ./claims { Claim }
 import ./definition { Annotation, Definition, Highlight }
-import ./fit { ChangedCell, ChangedUnit, Problem }
+import ./fit { ChangedCell, ChangedUnit, MissingFigures, Problem }
 import ./grid { Grid, Selection }
 import ./matching { Corrections, Matching, Pairs }
 
@@ -19,6 +19,7 @@ pub fn plan(chart: Definition, from: Grid, to: Grid, matches: Matching) -> Move 
     + changed_rows(chart, from, to, matches)
     + changed_units(chart, from, to, matches)
     + changed_order(chart, from, to, matches)
+    + incomplete_comparisons(chart, from, to, matches)
     + fit.problems(moved, to)
   Move { definition: moved, problems: without_repeats(problems) }
 }
@@ -133,6 +134,41 @@ fn is_rising(places: [Int?]) -> Bool {
   true
 }
 
+// A claim is judged without the blank and missing rows, but any of them could have made it false.
+fn incomplete_comparisons(
+  chart: Definition,
+  from: Grid,
+  to: Grid,
+  matches: Matching,
+) -> List<Problem> {
+  claim result.is_empty() == keeps_its_comparisons(chart, from, to, matches)
+
+  names = Set.of(chart.compared_columns()).keys()
+  names.filter_map(name => missing_figures(name, chart.rows, from, to, matches))
+}
+
+fn missing_figures(
+  name: Text,
+  shown: Selection,
+  from: Grid,
+  to: Grid,
+  matches: Matching,
+) -> Problem? {
+  claim (result is none) == keeps_figures(name, shown, from, to, matches)
+
+  column = try matches.columns.target(name)
+  old_at = from.columns.find(name) else panic("a match is from the old table")
+  new_at = to.columns.find(column) else panic("a match is in the new table")
+  rows_missing = from.rows.count((key, cells) => {
+    if not shown.has(key) or cells[old_at].value is not :number(_) { return false }
+    row = matches.rows.target(key) else return true
+    to.rows[row][new_at].value is :blank
+  })
+
+  if rows_missing == 0 { return none }
+  :comparison_incomplete(MissingFigures { column, rows_missing })
+}
+
 fn without_repeats(problems: [Problem]) -> List<Problem> { Set.of(problems).keys() }
 
 fn reattach(chart: Definition, matches: Matching) -> Definition {
@@ -235,6 +271,30 @@ spec fn stays_before(first: Text, second: Text, to: Grid, matches: Matching) -> 
   to.rows.position(one) is some(left) and to.rows.position(other) is some(right) and left < right
 }
 
+// Where a claim compares rows, each one that was shown with a number has a match that isn't blank.
+spec fn keeps_its_comparisons(chart: Definition, from: Grid, to: Grid, matches: Matching) -> Bool {
+  every name: Text {
+    if chart.compares_column(name) { keeps_figures(name, chart.rows, from, to, matches) }
+  }
+}
+
+spec fn keeps_figures(
+  name: Text,
+  shown: Selection,
+  from: Grid,
+  to: Grid,
+  matches: Matching,
+) -> Bool {
+  column = matches.columns.target(name) else return true
+  every key, _ in from.rows {
+    if shown.has(key) and from.cell(key, name)?.value is some(:number(_)) {
+      matches.rows.target(key) is some(row)
+        and to.cell(row, column) is some(cell)
+        and cell.value is not :blank
+    }
+  }
+}
+
 // Some row that the chart shows on its old table has a match.
 spec fn keeps_a_row(chart: Definition, from: Grid, matches: Matching) -> Bool {
   any key, _ in from.rows { chart.rows.has(key) and matches.rows.matches.has(key) }
@@ -254,6 +314,7 @@ pub spec fn is_safe_move(
     and names_the_same_rows(before, from, to, matches)
     and keeps_its_units(before, from, to, matches)
     and keeps_its_order(before, from, to, matches)
+    and keeps_its_comparisons(before, from, to, matches)
     and keeps_a_row(before, from, matches)
     and fit.fits(after, to)
     and fit.can_be_drawn(after, to)

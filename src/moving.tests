@@ -39,7 +39,8 @@ test "every kind of reference takes its new name" {
 
 test "a missing row and a false claim are both reported, and the note is kept" {
   move = move_to("Region,Rate|North,7|East,8|All,9")
-  expect move.problems is [:unmatched_row(lost), :false_claim(_)] and lost.row == "South"
+  expect move.problems is [:unmatched_row(lost), :comparison_incomplete(_), :false_claim(_)]
+    and lost.row == "South"
   expect move.definition.annotations[0].row == "South"
 }
 

@@ -64,7 +64,7 @@ test "a row that's matched by hand is neither lost nor gained, and its change is
   before = Sample { columns: ["Area", "Rate"], rows: [["East", "5"], ["West", "4"]] }
   after = Sample { columns: ["Area", "Share"], rows: [["Wales", "4"], ["Eastern", "6"]] }
   chart = json.decode<Definition>(
-    `{"kind":"bar","series":["Rate"],"claims":[{"row":"East","column":"Rate","is":"highest"}]}`
+    `{"kind":"bar","series":["Rate"],"claims":[{"row":"East","column":"Rate","is":{"above":4}}]}`
   )
   fixes = json.decode<Corrections>(`{"rows":{"East":"Eastern"},"columns":{"Rate":"Share"}}`)
 

@@ -164,6 +164,19 @@ def reorder_line():
     assert hold_back("a long line", file, revised, kind="line") == [{"problem": "order_changed"}]
 
 
+def blank_rivals():
+    """The most claims each compare a column of their own, and every other row goes blank."""
+    names = ["Rate", *(f"c{at}" for at in range(49))]
+    file, revised = (
+        as_csv(["key", *names], [["r0", *["2"] * 50], *([f"r{at}", *[cell] * 50] for at in range(1, 9_800))])
+        for cell in ["1", ""]
+    )
+    claims = [{"row": "r0", "column": name, "is": "highest"} for name in names]
+    assert hold_back("blank rivals", file, revised, claims=claims) == [
+        {"problem": "comparison_incomplete", "column": name, "rows_missing": 9_799} for name in names
+    ]
+
+
 def read_as_published():
     """The most rows and cells, with units and flags, beside rows and columns that don't count."""
     dataset = call("POST", "/datasets", {"name": "as published"}, 201)["id"]
@@ -214,6 +227,7 @@ with running() as server:
     relabel(row_count=45_000, label="x" * 100)
     relabel(row_count=1, label="É" * 2_450_000)
     reorder_line()
+    blank_rivals()
     read_as_published()
     fill_with("a wide title", "*\nArea,Rate\nNorth,7", ",")
     fill_with("a wordy title", "*\nArea,Rate\nNorth,7", "É,")
