@@ -1300,3 +1300,85 @@ test "a chart is held back, even as a draft, when a figure that its claim compar
       == 200
   })
 }
+
+// ## Corrections that a later upload contradicts
+
+const noted_rate: Str = `
+  {"kind":"bar","series":["Rate"],"annotations":[{"row":"North","column":"Rate","text":"At {value}"}]}
+  `
+
+const stale_rate: Str = `{"problem":"stale_correction","column":"Rate"}`
+
+fn correct(client: TestClient, fixes: Str) {
+  expect client.put("/tables/1/corrections", fixes).status() == 204
+}
+
+test "a chart is held back, even as a draft, when a corrected column's own name comes back" {
+  (saved_again, series) = each((`{"columns":{"Rate":"Share"}}`, "Share"), ("\{}", "rate"))
+  with_dataset(ann => {
+    _ = upload_lines(ann, "Region,Rate; North,7; South,4")
+    add_published(noted_rate)
+    _ = add_draft(ann, noted_rate)
+    _ = upload_lines(ann, "Region,Share; North,8; South,3")
+    correct(ann, `{"columns":{"Rate":"Share"}}`)
+    _ = upload_lines(ann, "Region,Share; North,9; South,3")
+    expect_safe([1, 2])
+
+    _ = upload_lines(ann, "Region,rate,Share; North,8,50; South,4,20")
+    for id in 1..=2 { expect_held_back(id, [stale_rate]) }
+    expect editor().post("/datasets/1/update", desk.approval(4, [(1, 3), (2, 2)])).body
+      == desk.report(4, [], [(1, "needs_attention"), (2, "needs_attention")])
+
+    correct(ann, saved_again)
+    expect_safe([1, 2])
+    expect update(editor(), 1, revision: 4, table_id: 4).text_at("definition.series.0") == series
+  })
+}
+
+test "a chart is held back when a corrected row has another label in a later upload" {
+  chart = `
+    {"kind":"bar","series":["Rate"],"label":"Name",
+    "annotations":[{"row":"a","column":"Rate","text":"At {value}"}]}
+    `
+  (fixes, relabeled) = (`{"rows":{"a":"x"}}`, "Code,Name,Rate; x,West,9; b,South,4")
+  stale_row = `{"problem":"stale_correction","row":"a"}`
+  with_dataset(ann => {
+    _ = upload_lines(ann, "Code,Name,Rate; a,North,7; b,South,4")
+    for label in ["Name", "Code"] { add_published(chart.replace("Name", label)) }
+    _ = upload_lines(ann, "Code,Name,Rate; x,North,7; b,South,4")
+    correct(ann, fixes)
+    _ = upload_lines(ann, "Code,Name,Rate; x,NORTH,8; b,South,4")
+    expect_safe([1, 2])
+
+    _ = upload_lines(ann, relabeled)
+    for _ in 0..2 {
+      expect_held_back(1, [stale_row])
+      expect_safe([2])
+      scenarios.kill()
+      scenarios.start([])
+    }
+
+    correct(ann, fixes)
+    expect_safe([1])
+    expect upload_lines(ann, relabeled).int_at("id") == 5
+    expect_held_back(1, [stale_row])
+    expect ann.delete("/tables/5").status() == 204
+    expect_safe([1])
+  })
+}
+
+test "a correction that an earlier version stored counts as older than the newest table" {
+  fixes = `{"columns":{"Rate":"Share"}}`
+  with_dataset(ann => {
+    _ = upload_lines(ann, "Region,Rate; North,7; South,4")
+    add_published(noted_rate)
+    _ = upload_lines(ann, "Region,Rate,Share; North,8,50; South,4,20")
+    with db.Pool = db.new_pool(), db.Db = test_db.of_scene() {
+      _ = db.execute("update data_table set corrections = {fixes} where id = 1")
+    }
+
+    expect_held_back(1, [stale_rate])
+    correct(ann, fixes)
+    expect_safe([1])
+  })
+}
