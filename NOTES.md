@@ -18,6 +18,7 @@ None.
 12. Once a token has been ended, no request that finishes arriving afterwards changes anything with it.
 13. An update never reorders a line's points.
 14. An update never drops a figure that one of the chart's claims compared.
+15. A correction that a later upload contradicts, as README.md describes, moves no chart until someone has saved it again.
 
 ## Other rules
 - An upload moves no chart. A person applies each update: an editor for a published chart, and anyone for a draft. So a reporter's update of a dataset moves only drafts.
@@ -38,7 +39,7 @@ None.
 - Names and keys match if they differ only in case, spacing or underscores. Any run of spaces is the same as any other, but "NorthEast" isn't "North East". A table with two such names or keys is refused.
 - A column whose name is gone is taken for a renamed one if more than half of its rows and of its different values, and at least three values, are unchanged, and neither column has another such match. That goes by the rows that are in both tables and weren't blank, and a value is unchanged if more than half of its rows are. Two names that both have digits, such as two years, only match that way if the digits are the same.
 - A correction can't move a row whose key is still there. Such a row is matched by its key, so correcting it to itself doesn't clear `row_changed`. A column's correction overrides its name, and that column is then never matched automatically.
-- Corrections carry over to later uploads, even if one respells what they point to. Changing them raises the revision of each chart on that table.
+- Corrections carry over to later uploads, even if one respells what they point to. Saving them raises the revision of each chart on that table, even if they're the same.
 - An editor who rewrites a chart onto a new table names its rows and columns directly, so corrections don't apply.
 - An empty `?separator=`, `?encoding=` or `?numbers=` is an unknown value. A `header` or `footer` of only spaces is empty.
 - The five bytes that Windows-1252 leaves undefined are read as control characters, as a browser reads them.

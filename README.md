@@ -157,9 +157,21 @@ Both problems block the update, for drafts too. Someone who has looked can PUT t
 - A move between two rows that have the same label and key cells, such as two towns called Newport that swap ranks.
 - A change in an old key column that has no match, as when Team is dropped or renamed, and `?key=` names Opponent.
 - A change in a row that the chart shows but doesn't name.
-- A change in a row that a correction matched, even in an upload that came after the correction.
+- A change in a row that a correction matched. After another upload, that's for `stale_correction`, below.
 
 Every changed cell is listed, and a page of the review gets 507 past about 250 MB. That takes hundreds of thousands of changed cells in named rows, with keys or headings near 1,000 bytes. Ask for a smaller `limit` then. One chart only comes near that alone if its key has hundreds of columns, and its update is then refused with 500.
+
+## Corrections and later uploads
+Corrections carry over to later uploads. But if the newest table isn't the one that was newest when they were last saved, a chart has a `stale_correction` problem for each of these that it names:
+- A column that a correction matches to another name, though the newest table has its own name. The problem has the old `column`.
+- A row that a correction matches, if its old and new cells in the chart's `label` column differ. A label column that has no match, or is one of the old table's key columns, is skipped. The problem has the old `row`.
+
+Case, spacing and underscores make no difference. It blocks the update, for drafts too. Saving the corrections again clears it, or someone who has looked can PUT the definition with the new `table_id`. Corrections that an earlier version stored count as saved before the newest table came.
+
+It can't see:
+- A corrected column that now holds another measure, if the old name hasn't come back.
+- A corrected row that now means another place, if the chart doesn't name it, has no `label` apart from its key, or the label is the same.
+- Whether the person who saved the corrections had looked at the newest table. Saving covers all of that old table's corrections.
 
 ## The order of a line
 A drawing has its rows in the file's order. So a `line` chart has the problem `order_changed` if any two rows that it shows on its old table have their matches in the opposite order. New and lost rows don't count, and other kinds aren't held back. It blocks the update, for drafts too. Someone who has looked can PUT the definition with the new `table_id`.
@@ -196,11 +208,11 @@ The proofs share these gaps:
 **Proved, of the review and the update**
 - The review compares each chart's own table with the dataset's newest, using the older table's corrections. It calls a chart safe exactly when all of these hold:
   - Every row and column that it names has a match, and so does at least one row that it shows.
-  - It has no `row_changed`, `unit_changed`, `order_changed` or `comparison_incomplete` problem, as described above.
+  - It has no `row_changed`, `unit_changed`, `stale_correction`, `order_changed` or `comparison_incomplete` problem, as described above. Recording which table was newest when corrections were saved is only tested.
   - Its claims are true on the new table, and it can be drawn there.
 - An update only saves a chart that's safe by that rule. It saves just that move, keeps the title, and uses the newest table, which has to be the one that the caller named.
 - A dataset's update does the same for each chart that it saves, and never saves one that it has decided to leave. That it moves every chart that it should, gives the right `reason` for the others, and reports what it did, is only tested.
-- So an update never moves a note, a highlight or a claim to a row whose label differs by more than a respelling, unless a correction names its row. A row's label is its cell in the `label` column, or else its key.
+- So an update never moves a note, a highlight or a claim to a row whose label differs by more than a respelling, unless a correction names its row. A row's label is its cell in the `label` column, or else its key. Even a corrected row keeps its label, if that's from a column outside the old key, and the correction was saved for another table.
 - Nor does an update change the unit of a series, of a column that a claim is about, or of a column where a note goes from one number to another. That's for a chart that could be drawn on its old table, and for a `%`, `£`, `$` or `€` in its cells. A unit in a heading isn't seen, nor is a change from pounds to thousands of pounds.
 - Nor does it put two of a line's rows in the opposite order. That a drawing follows its table's order is only tested.
 - Nor does it drop a figure that a claim compared. Each row that the chart showed with a number in that column is still shown, with a number.
@@ -234,7 +246,7 @@ The proofs share these gaps:
 
 **Only tested**
 - *On every route, including new ones:* that a token is needed, that a write is refused if its token ends while it's arriving, which writes a reporter is refused, and that the others leave published charts alone. A new route that writes fails the tests until src/access.tests lists it.
-- *Against plain models, on random cases:* matching a column by a correction, a respelling or its values, finding a revision's key, which cells are listed as `row_changed` and which columns as `unit_changed` or `comparison_incomplete`, the count in `rows_missing`, that `changed_values` has nothing extra, and a drawing's labels and order. The whole server is compared with one too, which checks that the SQL loads and saves the right charts and tables, that each table keeps its options and passes them on, that the review and a dataset's update list the right charts, and that valid requests are accepted.
+- *Against plain models, on random cases:* matching a column by a correction, a respelling or its values, finding a revision's key, which cells are listed as `row_changed` and which columns as `unit_changed` or `comparison_incomplete`, the count in `rows_missing`, which corrections are listed as stale, that `changed_values` has nothing extra, and a drawing's labels and order. The whole server is compared with one too, which checks that the SQL loads and saves the right charts and tables, that each table keeps its options and passes them on, that the review and a dataset's update list the right charts, and that valid requests are accepted.
 - *By examples and generated inputs:* reading CSV, Windows-1252 and numbers, which rows are skipped and which columns dropped, a column's unit, what counts as a respelling, that a respelled or corrected row gets its match, the order of a key's columns, which columns count the rows, that other uploads are accepted, which other `problems` are listed, a drawing's list of series, a dataset's update that runs out of time, that its charts are saved together whatever fails, and requests that race. So is that tokens aren't stored or logged, and that a refusal doesn't log the data that it quotes.
 
 Nothing checks the words of a title or a note, so state what they rely on as a claim.

@@ -58,7 +58,12 @@ fn update_dataset(user: Writer, edit tx: Tx, id: Int, seen: Approval) -> Report 
     any charts.find(_, _, found_id) returned chart {
       found_id == saved_id and title == chart.title and any uploads.load(_, _, _) returned older {
         older.id == chart.table_id
-          and if matching.between(older.grid, on.grid, older.corrections) returns matches {
+          and if matching.between(
+            older.grid,
+            on.grid,
+            older.corrections,
+            older.corrected_for == some(on.id),
+          ) returns matches {
             moving.is_safe_move(chart.definition.value, saved, older.grid, on.grid, matches)
           }
       }

@@ -64,5 +64,7 @@ pub Migrations is db.Schema {
       "add_rows_skipped",
       "alter table data_table add column rows_skipped bigint not null default 0",
     ),
+    // It has no foreign key, since that table may be deleted. Its id is never used again.
+    db.step("add_corrected_for", "alter table data_table add column corrected_for bigint"),
   ]
 }

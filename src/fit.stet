@@ -14,6 +14,7 @@ pub type Problem =
   | unit_changed(ChangedUnit)
   | order_changed
   | comparison_incomplete(MissingFigures)
+  | stale_correction(Corrected)
   | false_claim(FalseClaim)
   | row_not_shown(InRow)
   | no_value(InCell)
@@ -25,6 +26,9 @@ pub Problem is Json { tag = :member("problem") }
 pub data InRow { row: Text }
 pub data InColumn { column: Text }
 pub data InCell { row: Text, column: Text }
+
+// It has one of the two, as the old table names it.
+pub data Corrected { row: Text? = none, column: Text? = none }
 
 // `row` and `column` are as the new table names them.
 pub data ChangedCell { row: Text, column: Text, before: Quote, after: Quote }

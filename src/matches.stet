@@ -46,7 +46,7 @@ fn correct(user: Writer, edit tx: Tx, id: Int, corrections: Corrections) {
 
   older = uploads.load(user.caller, edit tx, id)
   newest = uploads.load_replacement(user.caller, edit tx, older)
-  matches = matching.between(older.grid, newest.grid, corrections)
+  matches = matching.between(older.grid, newest.grid, corrections, is_confirmed: true)
   ignored = without_effect(corrections, older, matches)
   if not ignored.rows.is_empty() or not ignored.columns.is_empty() {
     refusal = error.conflict(
@@ -56,9 +56,10 @@ fn correct(user: Writer, edit tx: Tx, id: Int, corrections: Corrections) {
     fail refusals.with_detail(refusal, "refused", ignored)
   }
 
-  tx.must_change(
-    "update {access.tables_to_change(user)} set corrections = {json.AsText(corrections)} where id = {id}"
-  )
+  tx.must_change("""
+    update {access.tables_to_change(user)}
+    set corrections = {json.AsText(corrections)}, corrected_for = {newest.id} where id = {id}
+    """)
   access.raise_revisions(user, edit tx, table_id: id)
 }
 

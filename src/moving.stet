@@ -1,7 +1,7 @@
 // Moves a chart's references to a new table, and decides whether it's safe there.
 import ./claims { Claim }
 import ./definition { Annotation, Definition, Highlight }
-import ./fit { ChangedCell, ChangedUnit, MissingFigures, Problem }
+import ./fit { ChangedCell, ChangedUnit, Corrected, MissingFigures, Problem }
 import ./grid { Grid, Selection }
 import ./matching { Corrections, Matching, Pairs }
 
@@ -20,6 +20,7 @@ pub fn plan(chart: Definition, from: Grid, to: Grid, matches: Matching) -> Move 
     + changed_units(chart, from, to, matches)
     + changed_order(chart, from, to, matches)
     + incomplete_comparisons(chart, from, to, matches)
+    + stale_corrections(chart, from, to, matches)
     + fit.problems(moved, to)
   Move { definition: moved, problems: without_repeats(problems) }
 }
@@ -169,6 +170,50 @@ fn missing_figures(
   :comparison_incomplete(MissingFigures { column, rows_missing })
 }
 
+// A correction carries over to uploads that its author hasn't seen, and one of those may contradict
+// it.
+fn stale_corrections(chart: Definition, from: Grid, to: Grid, matches: Matching) -> List<Problem> {
+  claim result.is_empty() == has_no_stale_correction(chart, from, to, matches)
+
+  if matches.is_confirmed { return [] }
+  stale_rows(chart, from, to, matches).map(row => Problem.stale_correction(Corrected { row }))
+    + stale_columns(chart, to, matches)
+      .map(column => Problem.stale_correction(Corrected { column }))
+}
+
+fn stale_rows(chart: Definition, from: Grid, to: Grid, matches: Matching) -> List<Text> {
+  claim result.is_empty() == every key: Text {
+    if chart.names_row(key) { not is_stale_row(key, chart, from, to, matches) }
+  }
+
+  label = chart.label else return []
+  column = matches.columns.target(label) else return []
+  if from.key_columns.has(label) { return [] }
+  old_at = from.columns.find(label) else panic("a match is from the old table")
+  new_at = to.columns.find(column) else panic("a match is in the new table")
+  Set.of(chart.named_rows()).keys().filter(key => {
+    matches.rows.matches.get(key) is some(row)
+      and row.by is :hand
+      and grid.fold(from.rows[key][old_at].text) != grid.fold(to.rows[row.to][new_at].text)
+  })
+}
+
+fn stale_columns(chart: Definition, to: Grid, matches: Matching) -> List<Text> {
+  claim result.is_empty() == every name: Text {
+    if chart.names_column(name) { not is_stale_column(name, to, matches) }
+  }
+
+  renamed = Set.of(chart.named_columns()).keys().filter(name => {
+    matches.columns.matches.get(name) is some(column)
+      and column.by is :hand
+      and grid.fold(column.to) != grid.fold(name)
+  })
+
+  if renamed.is_empty() { return [] }
+  spellings = Set.of(to.columns.map(name => grid.fold(name)))
+  renamed.filter(name => spellings.has(grid.fold(name)))
+}
+
 fn without_repeats(problems: [Problem]) -> List<Problem> { Set.of(problems).keys() }
 
 fn reattach(chart: Definition, matches: Matching) -> Definition {
@@ -295,6 +340,48 @@ spec fn keeps_figures(
   }
 }
 
+// Either the corrections were saved for this table, or it contradicts none that the chart relies
+// on.
+spec fn has_no_stale_correction(
+  chart: Definition,
+  from: Grid,
+  to: Grid,
+  matches: Matching,
+) -> Bool {
+  matches.is_confirmed
+    or ((every key: Text {
+      if chart.names_row(key) { not is_stale_row(key, chart, from, to, matches) }
+    })
+      and (every name: Text {
+        if chart.names_column(name) { not is_stale_column(name, to, matches) }
+      }))
+}
+
+// A correction matches the row to one with another label. A key column is expected to differ.
+spec fn is_stale_row(
+  key: Text,
+  chart: Definition,
+  from: Grid,
+  to: Grid,
+  matches: Matching,
+) -> Bool {
+  row = matches.rows.matches.get(key) else return false
+  label = chart.label else return false
+  column = matches.columns.target(label) else return false
+  if row.by is not :hand or from.key_columns.has(label) { return false }
+  was = from.cell(key, label) else return true
+  now = to.cell(row.to, column) else return true
+  not matching.is_spelling(was.text, now.text)
+}
+
+// A correction matches the column to another name, though the new table has its own.
+spec fn is_stale_column(name: Text, to: Grid, matches: Matching) -> Bool {
+  column = matches.columns.matches.get(name) else return false
+  column.by is :hand
+    and not matching.is_spelling(column.to, name)
+    and any other in to.columns { matching.is_spelling(other, name) }
+}
+
 // Some row that the chart shows on its old table has a match.
 spec fn keeps_a_row(chart: Definition, from: Grid, matches: Matching) -> Bool {
   any key, _ in from.rows { chart.rows.has(key) and matches.rows.matches.has(key) }
@@ -315,6 +402,7 @@ pub spec fn is_safe_move(
     and keeps_its_units(before, from, to, matches)
     and keeps_its_order(before, from, to, matches)
     and keeps_its_comparisons(before, from, to, matches)
+    and has_no_stale_correction(before, from, to, matches)
     and keeps_a_row(before, from, matches)
     and fit.fits(after, to)
     and fit.can_be_drawn(after, to)
@@ -377,11 +465,12 @@ pub proof fn a_note_keeps_its_row(
   from: Grid,
   to: Grid,
   fixes: Corrections,
+  is_confirmed: Bool,
   at: Size,
 ) {
   require at < chart.annotations.size
   require from.rows.has(chart.annotations[at].row) and to.rows.has(chart.annotations[at].row)
-  claim if matching.between(from, to, fixes) returns matches {
+  claim if matching.between(from, to, fixes, is_confirmed) returns matches {
     if plan(chart, from, to, matches) returns move {
       move.definition.annotations[at].row == chart.annotations[at].row
     }
@@ -395,17 +484,21 @@ spec fn label_of(key: Text, chart: Definition, data: Grid) -> Text? {
 }
 
 // An update never moves a note, a highlight or a claim to a row with another label, unless a person
-// matched those rows.
+// matched those rows. If they did that for another table, only a label that's part of the key may
+// differ.
 pub proof fn a_mark_keeps_its_label(
   before: Definition,
   after: Definition,
   from: Grid,
   to: Grid,
   fixes: Corrections,
+  is_confirmed: Bool,
   key: Text,
 ) {
-  require before.marks_row(key) and not fixes.rows.has(key)
-  claim if matching.between(from, to, fixes) returns matches {
+  require before.marks_row(key)
+  require not fixes.rows.has(key)
+    or (not is_confirmed and before.label is some(label) and not from.key_columns.has(label))
+  claim if matching.between(from, to, fixes, is_confirmed) returns matches {
     if is_safe_move(before, after, from, to, matches) {
       matches.rows.target(key) is some(row)
         and label_of(key, before, from) is some(was)

@@ -19,7 +19,7 @@ fn read(lines: Str) -> Grid {
 
 fn move_to(new_lines: Str, corrections: Str = "\{}", chart: Str = chart_json) -> Move {
   (from, to) = (read(old_lines), read(new_lines))
-  matches = matching.between(from, to, json.decode<Corrections>(corrections))
+  matches = matching.between(from, to, json.decode<Corrections>(corrections), is_confirmed: true)
   plan(json.decode<Definition>(chart), from, to, matches)
 }
 
@@ -118,7 +118,12 @@ test "each named row's changed label or key cell is listed once, and no other ce
       }
     }
 
-    move = plan(chart_naming(keys, label, edit rng), from, to, matching.between(from, to, fixes))
+    move = plan(
+      chart_naming(keys, label, edit rng),
+      from,
+      to,
+      matching.between(from, to, fixes, is_confirmed: true),
+    )
     found = move.problems.filter(problem => problem is :row_changed(_))
     expect found.size == expected.size and Set.of(found) == Set.of(expected)
     listed += found.size
@@ -156,7 +161,7 @@ test "each changed unit under a series, a note or a claim is listed once, and no
     fixes = Corrections { columns: Map.of_pairs([("Total", some("Share"))]) }
 
     (from, to) = (with_units(before), with_units(after))
-    matches = matching.between(from, to, fixes)
+    matches = matching.between(from, to, fixes, is_confirmed: true)
     var expected = List<Problem>()
     for name in before.columns {
       is_measured = chart.series.has(name)
@@ -196,7 +201,7 @@ test "a line is held back just if two of its points would swap places, and no ot
     chart.kind = [definition.Kind.line, :line, :line, :bar, :scatter, :map][rng.below(6)]
     fixes = samples.row_corrections(before, after, edit rng)
     (from, to) = (before.grid(), after.grid())
-    matches = matching.between(from, to, fixes)
+    matches = matching.between(from, to, fixes, is_confirmed: true)
 
     points = before.shown_by(chart).filter_map(key => matches.rows.target(key).map(row => copy row))
     is_scrambled = chart.kind is :line and points != after.keys().filter(key => points.has(key))
@@ -228,7 +233,12 @@ test "each column that a claim compares has a count of the figures that it lost,
     }
 
     (from, to) = (before.grid(), after.grid())
-    matches = matching.between(from, to, samples.row_corrections(before, after, edit rng))
+    matches = matching.between(
+      from,
+      to,
+      samples.row_corrections(before, after, edit rng),
+      is_confirmed: true,
+    )
     var expected = List<Text>()
     for name in columns {
       column = matches.columns.target(name) else continue

@@ -60,7 +60,10 @@ fn review_dataset(
       dataset_id == id and identical(to, newest.grid) and any uploads.load(_, _, _) returned older {
         older.id == chart.table_id
           and identical(from, older.grid)
-          and identical(matches, matching.between(from, to, older.corrections))
+          and identical(
+            matches,
+            matching.between(from, to, older.corrections, older.corrected_for == some(newest.id)),
+          )
       }
     }
   }
@@ -244,7 +247,12 @@ fn update_chart(user: Writer, edit tx: Tx, id: Int, seen: Approval) -> Chart {
     any charts.find(_, _, found_id) returned chart {
       found_id == id and title == chart.title and any uploads.load(_, _, _) returned older {
         older.id == chart.table_id
-          and if matching.between(older.grid, on.grid, older.corrections) returns matches {
+          and if matching.between(
+            older.grid,
+            on.grid,
+            older.corrections,
+            older.corrected_for == some(on.id),
+          ) returns matches {
             moving.is_safe_move(chart.definition.value, saved, older.grid, on.grid, matches)
           }
       }

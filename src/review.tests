@@ -15,7 +15,7 @@ fn examined(chart: Definition, before: Sample, after: Sample, fixes: Corrections
   }
 
   (from, to) = (before.grid(), after.grid())
-  examine(stored, from, to, matching.between(from, to, fixes))
+  examine(stored, from, to, matching.between(from, to, fixes, is_confirmed: true))
 }
 
 // The cells under notes and claims whose text differs, each once.

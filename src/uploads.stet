@@ -32,6 +32,7 @@ pub fn add_routes(edit router: http.Router<Identity>) {
 
 // ## Loading
 
+// `corrected_for` is the table that was newest when the corrections were saved, if that's known.
 pub type Table {
   pub readonly id: Int,
   pub readonly dataset_id: Int,
@@ -39,10 +40,11 @@ pub type Table {
   pub readonly rows_skipped: Int,
   pub readonly grid: Grid,
   pub readonly corrections: Corrections,
+  pub readonly corrected_for: Int?,
 }
 
 pub fn Table.match_to(self, newer: Table) -> Matching {
-  matching.between(@grid, newer.grid, @corrections)
+  matching.between(@grid, newer.grid, @corrections, is_confirmed: @corrected_for == some(newer.id))
 }
 
 data Stored is Row {
@@ -53,6 +55,7 @@ data Stored is Row {
   reading: json.AsText<Reading>,
   rows_skipped: Int,
   corrections: json.AsText<Corrections>,
+  corrected_for: Int?,
 }
 
 // Fails with 404 if there's no such table.
@@ -70,6 +73,7 @@ pub fn load(caller: Reader, edit tx: Tx, id: Int) -> Table {
     rows_skipped: stored.rows_skipped,
     grid: contents,
     corrections: stored.corrections.value,
+    corrected_for: stored.corrected_for,
   }
 }
 

@@ -6,7 +6,7 @@ import signal
 import threading
 import time
 
-from served import as_csv, call, chart_on, running
+from served import as_csv, call, chart_on, publish, running
 
 
 @contextlib.contextmanager
@@ -102,14 +102,6 @@ def reword_headings(table_count):
     assert [item["status"] for item in page["items"]] == ["safe"] * table_count
 
 
-def publish(table, **definition):
-    definition = {"kind": "bar", "series": ["Rate"], **definition}
-    body = {"title": "Out of work", "table_id": table, "definition": definition}
-    chart = call("POST", "/charts", body, 201)["id"]
-    call("POST", f"/charts/{chart}/publish", {"revision": 1})
-    return chart
-
-
 def quote_huge_cell():
     """The most claims that a chart may have are all about a cell that fills its file."""
     dataset = call("POST", "/datasets", {"name": "a huge cell"}, 201)["id"]
@@ -144,37 +136,6 @@ def relabel(row_count, label):
     assert [(p["problem"], p["row"]) for p in item["problems"]] == [("row_changed", k) for k in keys]
     call("POST", f"/charts/{chart}/update", {"revision": 2, "table_id": new["id"]}, 409)
     call("DELETE", f"/charts/{chart}?revision=2", expect=204)
-
-
-def hold_back(name, file, revised, **definition):
-    """Returns the problems of a chart on a table's revision, after its update has been refused."""
-    dataset = call("POST", "/datasets", {"name": name}, 201)["id"]
-    tables = f"/datasets/{dataset}/tables"
-    chart = publish(call("POST", tables, file, 201)["id"], **definition)
-    new = call("POST", tables, revised, 201)["id"]
-    [item] = call("GET", f"/datasets/{dataset}/review")["items"]
-    call("POST", f"/charts/{chart}/update", {"revision": 2, "table_id": new}, 409)
-    return item["problems"]
-
-
-def reorder_line():
-    """Only the last two of the most points have swapped places."""
-    rows = [[f"r{at}", f"{at}"] for at in range(50_000)]
-    file, revised = (as_csv(["key", "Rate"], r) for r in [rows, rows[:-2] + [rows[-1], rows[-2]]])
-    assert hold_back("a long line", file, revised, kind="line") == [{"problem": "order_changed"}]
-
-
-def blank_rivals():
-    """The most claims each compare a column of their own, and every other row goes blank."""
-    names = ["Rate", *(f"c{at}" for at in range(49))]
-    file, revised = (
-        as_csv(["key", *names], [["r0", *["2"] * 50], *([f"r{at}", *[cell] * 50] for at in range(1, 9_800))])
-        for cell in ["1", ""]
-    )
-    claims = [{"row": "r0", "column": name, "is": "highest"} for name in names]
-    assert hold_back("blank rivals", file, revised, claims=claims) == [
-        {"problem": "comparison_incomplete", "column": name, "rows_missing": 9_799} for name in names
-    ]
 
 
 def read_as_published():
@@ -226,8 +187,6 @@ with running() as server:
     quote_huge_cell()
     relabel(row_count=45_000, label="x" * 100)
     relabel(row_count=1, label="É" * 2_450_000)
-    reorder_line()
-    blank_rivals()
     read_as_published()
     fill_with("a wide title", "*\nArea,Rate\nNorth,7", ",")
     fill_with("a wordy title", "*\nArea,Rate\nNorth,7", "É,")

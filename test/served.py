@@ -74,3 +74,11 @@ def chart_on(table, columns, row_count):
             "claims": [{"row": "r0", "column": columns[-1], "is": "above_average"}] * 50,
         },
     }
+
+
+def publish(table, **definition):
+    definition = {"kind": "bar", "series": ["Rate"], **definition}
+    body = {"title": "Out of work", "table_id": table, "definition": definition}
+    chart = call("POST", "/charts", body, 201)["id"]
+    call("POST", f"/charts/{chart}/publish", {"revision": 1})
+    return chart
