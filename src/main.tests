@@ -1114,6 +1114,36 @@ test "a table under a title is refused as any other is, and leaves no options be
   })
 }
 
+const skipping: Str = "?header=Region&footer=source&numbers=point"
+
+test "a title or a footnote is skipped, however its quotes are paired" {
+  (file, rows_skipped, north) = each(
+    (`Region,Rate; North,7; South,4; Source: ONS; The word "jobless," as used here`, 2, "7"),
+    (`People called "jobless," by region; Region,Rate; North,"7,000"; South,4`, 1, "7000"),
+    (`"The ""real"" rate" (est.); Region,Rate; North,7; South,4`, 1, "7"),
+    (`"Table 1, by; Region; and year"; Region,Rate; North,7; South,4`, 1, "7"),
+    (`Pipes of 5" bore; Region,Rate; North,7; South,4`, 1, "7"),
+  )
+  with_dataset(ann => {
+    stored = upload_lines(ann, file, skipping)
+    expect stored.status() == 201
+    expect stored.int_at("row_count") == 2 and stored.int_at("rows_skipped") == rows_skipped
+    add_published(`{"kind":"bar","series":["Rate"],"rows":{"only":["North","South"]}}`)
+    expect drawn_figures() == ["[null]", "[\"{north}\"]", `["4"]`]
+  })
+}
+
+test "a quote that's never closed, or a stray one in the table itself, gets the file refused" {
+  (file, line) = each(
+    (`"Table 1; Region,Rate; North,7; South,4`, 1),
+    (`Region,Rate; North,7; "South"x,4; Source: ONS`, 3),
+  )
+  with_dataset(ann => {
+    refused = upload_lines(ann, file, skipping)
+    expect refused.status() == 400 and refused.text_at("reason").contains("line {line}")
+  })
+}
+
 test "a table's numbers read as they did when it was uploaded, whatever options come later" {
   file = "Region,Rate; North,1.250; South,900"
   with_dataset(ann => {
