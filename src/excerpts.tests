@@ -1,4 +1,4 @@
-import random
+import random { Rng }
 import ./readings { Separator }
 import ./samples { one_of }
 
@@ -48,6 +48,44 @@ test "whatever is written around a table is skipped, and its lines keep their nu
     excerpt = cut(file, Reading { ..published, separator })
     expect excerpt.text == "\n".repeat(above.count("\n")) + body
     expect excerpt.rows_skipped == 1 + rows.count(cells => cells.any(cell => not cell.is_blank()))
+  }
+}
+
+// Any mix of quotes, separators, spaces and letters that has a letter and an even number of quotes.
+fn paired_line(edit rng: Rng) -> Text {
+  var pieces = List.filled_by(rng.below(8), _ => one_of([",", ";", "\t", " ", "a"], edit rng))
+  pieces.push("a")
+  pieces.grow_by(2 * rng.below(4), `"`)
+  rng.shuffle(edit pieces)
+  pieces.join("")
+}
+
+test "a skipped line with an even number of quotes is one row, wherever they are" (seed: u64) {
+  var rng = random.new(seed)
+  for _ in 0..30 {
+    separator = Separator.all[rng.below(Separator.all.size)]
+    (mark, ending) = ("{Char(separator.mark)}", one_of(["\n", "\r\n"], edit rng))
+    above = List.filled_by(rng.below(3), _ => paired_line(edit rng) + ending)
+    below = List.filled_by(rng.below(3), _ => ending + paired_line(edit rng))
+    body = "Area{mark}\"In work\"{ending}\"North\nSource\"{mark}\"7{mark}000\"{ending}"
+    file = "{above.join("")}{body}Source{below.join("")}"
+    expect cut(file, Reading { ..published, separator })
+      == Excerpt { text: "\n".repeat(above.size) + body, rows_skipped: above.size + 1 + below.size }
+  }
+}
+
+test "a table's own rows are accepted or refused as they would be with nothing around them" (
+  seed: u64,
+) {
+  var rng = random.new(seed)
+  for _ in 0..30 {
+    rows = List.filled_by(1 + rng.below(8), _ => one_of([`"`, `"`, " ", "a", "\n"], edit rng))
+    body = "In work\n{rows.join("")}\n"
+    alone: grid.Sheet? = grid.read_sheet(body) catch _ { none }
+    file = "{paired_line(edit rng)}\n{body}Source\n{paired_line(edit rng)}"
+    amid: grid.Sheet? = grid.read_sheet(cut(file, published).text, published) catch _ { none }
+    expect amid.map(sheet => sheet.lines.map(line => line.cells))
+      == alone.map(sheet => sheet.lines.map(line => line.cells))
   }
 }
 
