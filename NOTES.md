@@ -43,7 +43,8 @@ None.
 - An editor who rewrites a chart onto a new table names its rows and columns directly, so corrections don't apply.
 - An empty `?separator=`, `?encoding=` or `?numbers=` is an unknown value. A `header` or `footer` of only spaces is empty.
 - The five bytes that Windows-1252 leaves undefined are read as control characters, as a browser reads them.
-- A skipped row may have stray quotes, but a quote that's never closed gets the file refused. Each row of the table itself has to be strict CSV, with a cell for every column, even a dropped one. With a `header` or a `footer`, an empty row may have any number of cells.
+- A skipped row may have stray quotes. If its first line has an even number of them, it ends with that line, and they never get the file refused. A separator between a pair of them doesn't end a cell, so `Source: "Jobs, 2026" survey` can be a footer. With an odd number, a quote that opens a cell and isn't properly closed gets the file refused.
+- Each row of the table itself has to be strict CSV, with a cell for every column, even a dropped one. With a `header` or a `footer`, an empty row may have any number of cells.
 - Dropped columns don't count toward the limits on columns and cells.
 - A number has up to 40 digits on each side of its decimal mark. With `plain`, it's written as in -4.5 or 1.2e6, and "1,234", "4%" and "<5" are words. Words can't be plotted, and make any claim that compares with them false.
 - A space between groups of digits, or beside a unit, is one space of any width, and not a tab or a line break. A flag is any text in square brackets that has no brackets of its own.

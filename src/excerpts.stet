@@ -24,9 +24,7 @@ pub fn cut(file: Str, reading: Reading) -> Excerpt {
 type Bounds { first_line: Int = 1, footer_line: Int? = none, rows_skipped: Int = 0 }
 
 fn find_table(file: Str, reading: Reading) -> Bounds {
-  // Titles and notes are prose, and may have stray quotes. The table is read strictly later.
-  leniency = csv.Leniency { quotes: :allow_stray, trim_around_quotes: true }
-  repaired = csv.repair(file, reading.separator.mark, leniency)
+  repaired = repair(file, reading.separator.mark)
   var reader = csv.reader(repaired, reading.separator.mark), bounds = Bounds {}
 
   if reading.header is some(header) {
@@ -57,6 +55,52 @@ fn find_table(file: Str, reading: Reading) -> Bounds {
   }
 
   bounds
+}
+
+// Titles and notes are prose, and may have stray quotes. This makes them strict CSV, with the same
+// line numbers. It's only for finding the table, which is read later from the file itself.
+fn repair(file: Str, separator: csv.Separator) -> Text {
+  leniency = csv.Leniency { quotes: :allow_stray, trim_around_quotes: true }
+  var repairer = csv.Repairer.new(separator, leniency, limit: file.size), repaired = List<u8>()
+  for line in file.trim_prefix("\u{feff}").split('\n') {
+    // A row that begins with an even number of quotes ends with that line, as it does in strict
+    // CSV.
+    if not repairer.is_in_quotes() and line.has('"') and line.count(`"`) % 2 == 0 {
+      repairer.add(requoted_line(line.trim_suffix("\r"), separator), edit repaired)
+    } else {
+      repairer.add(line, edit repaired)
+    }
+
+    repairer.add("\n", edit repaired)
+  }
+
+  repairer.end(edit repaired)
+  repaired.into_text() else panic("a repair only adds and drops ASCII")
+}
+
+// The line's quotes are taken in pairs, and a separator inside a pair is part of its cell.
+fn requoted_line(line: Str, separator: csv.Separator) -> Text {
+  var row = "", start = 0, is_in_pair = false
+  for at, byte in line.bytes {
+    if byte == '"' { is_in_pair = not is_in_pair }
+    if byte == separator and not is_in_pair {
+      row.add(requoted_cell(line[start..at]))
+      row.push(separator)
+      start = at + 1
+    }
+  }
+
+  row + requoted_cell(line[start..])
+}
+
+// A cell that isn't properly quoted is taken as it's written, quotes and all.
+fn requoted_cell(cell: Str) -> Text {
+  if not cell.has('"') { return cell }
+
+  trimmed = cell.trim()
+  inside = trimmed.strip_prefix(`"`)?.strip_suffix(`"`)
+  if inside is some(text) and not text.replace(`""`, "").has('"') { return trimmed }
+  "\"{cell.replace(`"`, `""`)}\""
 }
 
 fn is_footer(row: [Text], folded_footer: Str) -> Bool {

@@ -32,6 +32,12 @@ test "a skipped row may have stray quotes, but none that's never closed" {
   expect cut_lines(each(`"Jobs|In work|1`, `In work|1|Source|"Jobs`)) fails Unreadable { .. }
 }
 
+test "a separator between paired quotes doesn't make a title the headings, or hide the footer" {
+  expect cut_lines(`Who is "out, in work, or away"|In work|1|Source: "Jobs, 2026" survey`)
+    == ("|In work|1|", 2)
+  expect cut_lines(`"" , ""| "In work" |1| "Source",""|""`) == (`| "In work" |1|`, 1)
+}
+
 test "whatever is written around a table is skipped, and its lines keep their numbers" (seed: u64) {
   prose: List<Text> = ["", " ", "Jobs", "1", `a "b"`, "\"x\nIn work\n\"", "\"a,;\tb\"", "Source"]
   var rng = random.new(seed)

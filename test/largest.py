@@ -192,6 +192,8 @@ with running() as server:
     fill_with("a wordy title", "*\nArea,Rate\nNorth,7", "É,")
     fill_with("many titles", "*Area,Rate\nNorth,7", "a\n")
     fill_with("many notes", "Area,Rate\nNorth,7\nSource\n*", 'a"\n')
+    fill_with("a title of quotes", "*\nArea,Rate\nNorth,7", 'a"",')
+    fill_with("many quoted notes", "Area,Rate\nNorth,7\nSource\n*", 'a","\n')
     fill_with("dropped columns", "Area,Rate*\nNorth,7*", ",")
     fill_with("many flags", "Area,Rate\nNorth,7*", "[]")
     fill_with("many groups", "Area,Rate,Note\nNorth,7,1*1", " ")
