@@ -39,7 +39,7 @@ Each needs a bearer token, apart from `GET /healthz`. Lists take `after` and `li
 | `GET /datasets/:id/tables`, `GET /tables/:id` | Lists tables, newest first, or shows one's rows as they were written. Each has its `reading` and `rows_skipped` |
 | `DELETE /tables/:id` | Deletes a table, or gives 409 with the `chart_ids` that use it |
 | `GET /tables/:id/matches` | What was renamed, unmatched and added between this table and the newest |
-| `PUT /tables/:id/corrections` | Matches by hand, as in `{"rows": {"East": "Eastern"}, "columns": {"Rate": "Share", "Count": null}}`. Null means that a column is gone |
+| `PUT /tables/:id/corrections` | Matches by hand, as in `{"rows": {"East": "Eastern"}, "columns": {"Rate": "Share", "Count": null}}`. Null means that a column is gone. It replaces all of the table's corrections and takes no revision, so it can undo someone else's with no warning |
 | `POST /charts`, `PUT /charts/:id` | Saves a `title`, `table_id` and `definition`. PUT also takes the `revision` |
 | `GET /charts`, `GET /charts/:id` | The list takes `table_id` and `is_published` |
 | `DELETE /charts/:id` | Takes `?revision=`. A published chart gets 400 without it, and a draft doesn't need it. Any but the chart's own gets 409 `stale_revision` |
@@ -61,7 +61,7 @@ Only editors may change, update or delete a published chart. A chart that doesn'
 | `annotations` | A list of `{"row", "column", "text"}`. `{value}` in the text stands for the cell |
 | `claims` | A list of `{"row", "column", "is"}`, where `is` is `"highest"`, `"lowest"`, `"above_average"`, `"below_average"`, `{"above": n}`, `{"below": n}` or `{"equals": n}` |
 
-A table may have 5 MB, 50,000 rows, 500 columns and 500,000 cells, and a name or a key 1,000 bytes. A chart may have 500 KB, 500 annotations and 50 claims. At those sizes a request takes a few seconds, and others on its core wait for it. Send updates of such charts one at a time, since a dozen at once can get 503, with nothing saved.
+A table may have 5 MB, 50,000 rows, 500 columns and 500,000 cells, and a name or a key 1,000 bytes. A chart may have 500 KB, 500 annotations and 50 claims. At those sizes a request takes a few seconds, and others on its core wait for it. Send updates of such charts one at a time, since a dozen at once can get 503, with nothing saved. An update can take a chart past 500 KB, by giving it longer names, and a PUT of its own definition then gets 413.
 
 A cell has no size limit, and tables and drawings show it whole. A problem or a changed value quotes only its first 200 characters (code points), and then "…" if any were cut. Whole cells are compared, so `before` and `after` can look the same. A drawing repeats the cell for each `{value}` in its notes, and gets 507 past about 250 MB, which is 50 copies of a 5 MB cell, or a third as many if it came in Windows-1252 and tripled in size. That affects no other chart, and not the review.
 
@@ -100,7 +100,7 @@ That replies `{"table_id":3,"updated":[{"id":1,"revision":4}],"left":[]}`. The c
 
 The limits:
 - One call always does for 100 charts on tables of up to 400 rows. Past that, it stops once it has worked for 10 seconds, finishes the chart that it's on, and saves those that it has moved. It starts with the listed charts that the caller may move, and always gets through one. So send those of them that got `limit_reached` again.
-- On a small server, 100 charts on tables of 400 rows take about a second or less. If each is on a different table of 500 columns, they take 6 to 20 seconds. No call may take over 2 minutes. At 50,000 rows, a call gets through about 15 older tables, or about 75 of the largest charts on one.
+- On a small server, 100 charts on tables of 400 rows take about a second or less. If each is on a different table of 500 columns, they take 6 to 20 seconds, and with 4 MB tables whose columns were renamed, 22 to 55 seconds have been measured. No call may take over 2 minutes. At 50,000 rows, a call gets through about 15 older tables, or about 75 of the largest charts on one.
 - The body may have 500 KB, which is about 15,000 charts. A larger one gets 413.
 - If a call keeps conflicting with other people's writes, those wait for it, for up to 15 seconds. They only wait a fifth of the time, so on a busy desk a call that takes longer, or a long one that comes soon after another, can get 503, with nothing saved. Send it again a minute later, or when the desk is quiet.
 
@@ -142,6 +142,13 @@ A chart has a `unit_changed` problem for each matched column that it plots, or h
 
 The limits:
 - `1.250` is read as the options say: 1.25 with `plain` or `point`, and 1250 with `comma`. If only the option changes, the cell is written as it was, so it isn't among the `changed_values`.
+- An option whose name is misspelled, such as `?number=` or `?keys=`, is ignored.
+- A footer with an unquoted separator, such as `Source: ONS, 2026`, has two filled cells, so it may be read as a row. A row with no figures that starts like the footer, such as `Sources of the Nile,`, ends the table.
+- Of two tables in one file, `header` finds the first, even if it's last year's.
+- A file that was cut short is accepted if it's still CSV, so 14.5 can become 1.
+- With `windows-1252`, one byte that isn't UTF-8, even in a skipped row, has the whole file read that way. Zürich can then become `ZÃ¼rich`, which counts as one row lost and one gained.
+- Every flag is ignored, even one for a scale. `£950 [k]` is higher than `£1.2 [m]`.
+- A column's unit goes by all of its rows. If only a row that the chart leaves out keeps its `%`, there's no `unit_changed`.
 - Units in headings aren't seen. "Pay (£)" can be matched to "Pay ($)" by its values or by a correction, and neither has a unit.
 - Words have no unit. A note on a column that isn't plotted can go from `7%` to `£7` with `safe`, if either cell is a word. The review lists it in `changed_values`.
 
@@ -155,7 +162,7 @@ Both problems block the update, for drafts too. Someone who has looked can PUT t
 `row_changed` can't see:
 - A change in any other column. If a chart on a table of ranks has no `label`, or its label is the rank, its note follows the rank to another region, and the review says `safe`.
 - A move between two rows that have the same label and key cells, such as two towns called Newport that swap ranks.
-- A change in an old key column that has no match, as when Team is dropped or renamed, and `?key=` names Opponent.
+- A change in an old key column that has no match, as when Team is dropped or renamed, and `?key=` names Opponent. If From and To are both renamed, and `?key=` lists them the other way round, a note can move to the reverse route.
 - A change in a row that the chart shows but doesn't name.
 - A change in a row that a correction matched. After another upload, that's for `stale_correction`, below.
 
@@ -181,10 +188,10 @@ It can't see a new row in the wrong place, such as May before January, or a line
 ## Figures that a claim compared
 `highest`, `lowest`, `above_average` and `below_average` leave out blanks and missing rows, any of which might have made the claim false. So in each matched column that has such a claim, the review counts the rows that the chart shows on its old table that had a number there, and now have no match or are blank. If there are any, the chart has one `comparison_incomplete` problem, with the new table's `column`, and the count as `rows_missing`. It blocks the update, for drafts too. Someone who has looked can PUT the definition with the new `table_id`.
 
-It can't see a row that was already blank or missing on the old table, or a new row that's blank. Such a blank may hide the highest value. Nor does it look at a comparison that's only made in a title or a note.
+It can't see a row that was already blank or missing on the old table, or a new row that's blank. Such a blank may hide the highest value. A new row such as Total joins the comparison, and can make a claim about the average true, with only `rows_gained` to show it. Nor does it look at a comparison that's only made in a title or a note.
 
 ## Renamed columns
-A column whose name is gone is matched by its values if most of them are unchanged, and that needs no one's word. Only different digits mark another period, so January can be taken for February, and "1/12/21" for "11/2/21". The review lists the match in `renamed_columns`, and a correction to null rejects it.
+A column whose name is gone is matched by its values if most of them are unchanged, and that needs no one's word. Only different digits mark another period, so January can be taken for February, and "1/12/21" for "11/2/21". If Rate gives way to "Previous rate" and "Latest rate", it's matched to the previous one, and the chart keeps its old figures. The review lists the match in `renamed_columns`, and a correction to null rejects it.
 
 ## Row numbers
 A column counts the rows if, in a table of n rows, its cells are exactly 1 to n, or exactly 0 to n − 1, in any order, in plain digits with no leading zeros. An upload that would be keyed by such a column gets 400 `unreadable_table`, with a `reason` that asks for `?key=`. Nothing is stored, and no other column is tried. The column is accepted if `?key=` names it, or if it has the name of one of the last table's key columns, apart from case, spacing and underscores. An empty heading isn't a name, so row numbers with none are only accepted if an empty `?key=` names that column.
