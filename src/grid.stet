@@ -17,6 +17,11 @@ pub type Value = blank | number(Number) | words
 // Only a number has a `unit`.
 pub data Cell { text: Text, value: Value, unit: Unit? = none }
 
+// Whether two cells differ by a respelling at most. Folding a long one is slow, and seldom needed.
+pub fn Cell.reads_as(self, other: Cell) -> Bool {
+  @text == other.text or fold(@text) == fold(other.text)
+}
+
 // What a problem or a changed value shows of a cell. A cell has no size limit, and one reply may
 // quote it many times. There's room for an ellipsis.
 const max_quoted_chars = 200

@@ -78,7 +78,7 @@ fn changes_in(name: Text, keys: [Text], from: Grid, to: Grid, matches: Matching)
     row = try matches.rows.matches.get(key)
     if row.by is :hand { return none }
     (was, now) = (from.rows[key][old_at], to.rows[row.to][new_at])
-    if was.text == now.text or grid.fold(was.text) == grid.fold(now.text) { return none }
+    if was.reads_as(now) { return none }
     Problem.row_changed(ChangedCell {
       row: row.to,
       column,
@@ -192,9 +192,8 @@ fn stale_rows(chart: Definition, from: Grid, to: Grid, matches: Matching) -> Lis
   old_at = from.columns.find(label) else panic("a match is from the old table")
   new_at = to.columns.find(column) else panic("a match is in the new table")
   Set.of(chart.named_rows()).keys().filter(key => {
-    matches.rows.matches.get(key) is some(row)
-      and row.by is :hand
-      and grid.fold(from.rows[key][old_at].text) != grid.fold(to.rows[row.to][new_at].text)
+    row = matches.rows.matches.get(key) else return false
+    row.by is :hand and not from.rows[key][old_at].reads_as(to.rows[row.to][new_at])
   })
 }
 
