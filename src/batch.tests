@@ -358,9 +358,11 @@ test "two calls at once move each chart once, and a reader never sees only some 
 
 test "an upload that races with the call never puts unseen figures under a chart" {
   with_three_charts((ann, seen) => {
+    // The admin's token needs no lookup, so their call would always win.
+    bo = desk.add_account("bo", "editor")
     replies = at_once(2, i => {
       if i == 0 {
-        send(editor(), seen).body
+        send(bo, seen).body
       } else {
         upload(ann, february.replace("7.4", "9.9")).body
       }
