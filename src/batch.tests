@@ -361,11 +361,7 @@ test "an upload that races with the call never puts unseen figures under a chart
     // The admin's token needs no lookup, so their call would always win.
     bo = desk.add_account("bo", "editor")
     replies = at_once(2, i => {
-      if i == 0 {
-        send(bo, seen).body
-      } else {
-        upload(ann, february.replace("7.4", "9.9")).body
-      }
+      if i == 0 { send(bo, seen).body } else { upload(ann, february.replace("7.4", "9.9")).body }
     })
 
     expect reviewed().int_at("table_id") == 3
