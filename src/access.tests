@@ -300,7 +300,7 @@ test "a token is neither stored nor logged, and a refusal doesn't log what it qu
     expect with_token("bo", token).get("/datasets").status() == 200
     expect since.places_reached(token).is_empty()
 
-    expect upload(ann, "Region,Rate\nAtlantis,1\nAtlantis,2").contains("Atlantis")
+    expect upload(ann, "Region,Rate|Atlantis,1|Atlantis,2").contains("Atlantis")
     expect add_draft(ann, rate_chart.replace("East", "Atlantis")).contains("Atlantis")
     expect upload(ann, february.replace("West", "Atlantis")).status() == 201
     expect ann.put("/tables/1/corrections", `{"rows":{"North":"Atlantis"}}`).contains("Atlantis")

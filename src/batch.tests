@@ -5,7 +5,7 @@ import server/scenarios { Reply, TestClient, anonymous, set_peer }
 import server/test_db
 import ./desk {
   add_draft, add_published, approval, chart_body, editor, february, january, rate_chart, report,
-  reviewed, table_under, upload, upload_lines, with_dataset, with_january,
+  reviewed, table_under, upload, with_dataset, with_january,
 }
 
 with scenarios, Keys, keys.KeyChecks = desk.test_keys()
@@ -48,13 +48,13 @@ fn noted_chart(row: Str) -> Text {
 
 test "safe charts move together from any older table, and one with a problem stays" {
   with_dataset(ann => {
-    _ = upload_lines(ann, "Region,Rate; North,7.1; South,4.0; East,5.2")
+    _ = upload(ann, "Region,Rate|North,7.1|South,4.0|East,5.2")
     add_published(noted_chart("North"))
     add_published(
       `{"kind":"bar","series":["Rate"],"claims":[{"row":"South","column":"Rate","is":"lowest"}]}`
     )
     _ = add_draft(ann, east_chart)
-    _ = upload_lines(ann, "Region,Rate; East,3.9; north,7.4; South,4.0")
+    _ = upload(ann, "Region,Rate|East,3.9|north,7.4|South,4.0")
 
     expect update_all()
       == `{"table_id":2,"updated":[{"id":1,"revision":3},{"id":3,"revision":2}],`
@@ -68,7 +68,7 @@ test "safe charts move together from any older table, and one with a problem sta
       and drawn(2).text_at("rows.0.values.0") == "7.1"
 
     expect update_all() == report(2, [], [(2, "needs_attention")])
-    _ = upload_lines(ann, "Region,Rate; North,7.4; South,3.0; East,3.9")
+    _ = upload(ann, "Region,Rate|North,7.4|South,3.0|East,3.9")
     expect update_all() == report(3, [(1, 4), (2, 3), (3, 3)], [])
     for id in 1..=2 { expect ann.delete("/tables/{id}").status() == 204 }
     expect update_all() == report(3, [], [])
@@ -77,9 +77,9 @@ test "safe charts move together from any older table, and one with a problem sta
 
 test "a chart whose row is unmatched moves once that's corrected" {
   with_dataset(ann => {
-    _ = upload_lines(ann, "Region,Rate; North,7; East,5")
+    _ = upload(ann, "Region,Rate|North,7|East,5")
     add_published(east_chart)
-    _ = upload_lines(ann, "Region,Rate; North,7; Eastern,5")
+    _ = upload(ann, "Region,Rate|North,7|Eastern,5")
     expect update_all() == report(2, [], [(1, "needs_attention")])
 
     expect ann.put("/tables/1/corrections", `{"rows":{"East":"Eastern"}}`).status() == 204
@@ -90,11 +90,11 @@ test "a chart whose row is unmatched moves once that's corrected" {
 
 test "a reporter moves drafts, but none with another unit, on the newest table or elsewhere" {
   with_dataset(ann => {
-    _ = upload_lines(ann, "Region,Rate,Pay; North,7,5; South,4,6")
+    _ = upload(ann, "Region,Rate,Pay|North,7,5|South,4,6")
     for column in ["Rate", "Pay"] { _ = add_draft(ann, plain_chart.replace("Rate", column)) }
     _ = ann.post("/datasets", `{"name":"Rents"}`)
     for _ in 0..2 { _ = ann.post("/datasets/2/tables", january, :text) }
-    _ = upload_lines(ann, "Region,Rate,Pay; North,7%,5; South,4%,6", "?numbers=point")
+    _ = upload(ann, "Region,Rate,Pay|North,7%,5|South,4%,6", "?numbers=point")
     expect ann.post("/charts", chart_body(plain_chart, table_id: 4)).int_at("id") == 3
     expect ann.post("/charts", chart_body(plain_chart, table_id: 2)).int_at("id") == 4
 
@@ -113,9 +113,9 @@ test "one call moves 100 charts on a table of 400 rows, and each note keeps its 
   heading = "Region,Rate,a,b,c,d,e,f,g,h"
   rows = List.filled_by(400, at => "r{at},{at}.5,1,2,3,4,5,6,7,8")
   with_dataset(ann => {
-    _ = upload(ann, "{heading}\n{rows.join("\n")}")
+    _ = upload(ann, "{heading}|{rows.join("|")}")
     for at in 0..100 { add_published(noted_chart("r{at * 4}")) }
-    _ = upload(ann, "{heading}\n{rows.reversed().join("\n")}")
+    _ = upload(ann, "{heading}|{rows.reversed().join("|")}")
 
     expect update_all() == report(2, List.filled_by(100, at => (at + 1, 3)), [])
     expect reviewed().int_at("items.size") == 0
@@ -130,7 +130,7 @@ test "one call moves 100 charts on a table of 400 rows, and each note keeps its 
 test "each chart ends up just as its own update leaves its twin" {
   with_january(ann => {
     for _ in 0..2 { add_published() }
-    _ = upload(ann, "Region,Rate,Share\nNorth,1,7\nEast,2,5")
+    _ = upload(ann, "Region,Rate,Share|North,1,7|East,2,5")
     for _ in 0..2 { _ = ann.post("/charts", chart_body(east_chart, table_id: 2)) }
     _ = upload(ann, february.replace("East", "Eastern"), "?key=Area")
 
@@ -213,7 +213,7 @@ test "a chart that was published, rewritten or added after the review stays, and
 test "a reporter's correction after the review never changes what the editor approved" {
   with_january(ann => {
     add_published()
-    _ = upload_lines(ann, "Region,Rate,Share; North,7,9; East,5,1; South,4,2; West,4,3")
+    _ = upload(ann, "Region,Rate,Share|North,7,9|East,5,1|South,4,2|West,4,3")
     seen = approve_all()
     expect ann.put("/tables/1/corrections", `{"columns":{"Rate":"Share"}}`).status() == 204
 
@@ -225,16 +225,16 @@ test "a reporter's correction after the review never changes what the editor app
 
 // ## The limit
 
-// February's table, with more regions.
-fn with_rows(count: Int) -> Text {
-  february + List.filled_by(count - 4, at => "\n1,r{at},1.0").join("")
+// February's file, with more regions.
+fn longer_february(row_count: Int) -> Text {
+  february + List.filled_by(row_count - 4, at => "|1,r{at},1.0").join("")
 }
 
 test "however slow the database is, a call gets through 100 charts on tables of 400 rows" {
   set_time_limit(120s)
   with_january(ann => {
     for _ in 0..101 { _ = add_draft(ann) }
-    _ = upload(ann, with_rows(400))
+    _ = upload(ann, longer_february(400))
     seen = approve_all()
 
     set_peer("sql", :slow(200ms))
@@ -247,7 +247,7 @@ test "a call that runs out of time saves what it has moved, and the next goes on
   with_january(ann => {
     for _ in 0..10 { _ = add_draft(ann, rate_chart.replace("East", "Islands")) }
     for _ in 0..10 { _ = add_draft(ann) }
-    _ = upload(ann, with_rows(401))
+    _ = upload(ann, longer_february(401))
     safe = List.filled_by(10, at => (at + 11, 1))
 
     set_peer("sql", :slow(500ms))

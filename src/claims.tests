@@ -1,8 +1,10 @@
+import ./samples
+
 // The rows are named 0, 1, 2 and so on, and the claim is about row 0.
 fn holds_of_first(relation: Relation, cells: [Text], shown: Selection = :all) -> Bool {
-  var file = "Key,Rate\n"
-  for at, cell in cells { file.add("{at},{cell}\n") }
-  data = grid.read_sheet(file).keyed_by(["Key"])
+  var file = "Key,Rate|"
+  for at, cell in cells { file.add("{at},{cell}|") }
+  data = samples.read(file)
   Claim { row: "0", column: "Rate", relation }.holds(data, shown)
 }
 

@@ -6,6 +6,7 @@ import server/scenarios { Reply, TestClient, as_user }
 import server/test_db
 import ./database
 import ./main
+import ./samples
 
 const admin_token: Str = "the admin's token for tests"
 
@@ -62,13 +63,10 @@ pub const january: Str = """
   Islands,n/a,900
   """
 
-pub fn upload(client: TestClient, file: Str, query: Str = "") -> Reply {
+// A bar in `lines` ends a line, as a line break does.
+pub fn upload(client: TestClient, lines: Str, query: Str = "") -> Reply {
+  file = samples.file_of(lines)
   client.with_header("content-type", "text/csv").post("/datasets/1/tables{query}", file)
-}
-
-// Uploads a file in which "; " ends each line.
-pub fn upload_lines(client: TestClient, lines: Str, query: Str = "") -> Reply {
-  upload(client, lines.replace("; ", "\n"), query)
 }
 
 // Runs a scene in which dataset 1 has no tables. It's given a reporter.

@@ -4,9 +4,9 @@ import ./samples { one_of }
 
 const published: Reading = Reading { header: "in work", footer: "source" }
 
-// Bars end the file's lines. Returns the excerpt in the same way, and the number of skipped rows.
+// Returns the excerpt, with bars ending its lines too, and the number of skipped rows.
 fn cut_lines(lines: Str, reading: Reading = published) -> (Text, Int) {
-  excerpt = cut(lines.replace("|", "\n"), reading)
+  excerpt = cut(samples.file_of(lines), reading)
   (excerpt.text.replace("\n", "|"), excerpt.rows_skipped)
 }
 

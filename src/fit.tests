@@ -1,3 +1,5 @@
+import ./samples
+
 const file: Str = """
   Region,Rate,Share,Forecast
   North,7.1,40%,
@@ -8,7 +10,7 @@ const file: Str = """
 // Returns the problems, as JSON, of a bar chart of Rate with these other fields.
 fn problems_with(fields: Str, series: Str = "Rate") -> Text {
   chart = json.decode<Definition>(`{"kind":"bar","series":["` + series + `"],` + fields + "}")
-  json.encode(problems(chart, grid.read_sheet(file).keyed_by(["Region"])))
+  json.encode(problems(chart, samples.read(file)))
 }
 
 test "a chart whose references exist and whose claims are true has no problems" {

@@ -1,6 +1,4 @@
-fn read(text: Str, key_columns: [Text] = ["Region"]) -> Grid {
-  read_sheet(text).keyed_by(key_columns)
-}
+import ./samples { file_of, read }
 
 fn refusal(text: Str, key_columns: [Text] = ["Region"]) -> Text {
   _ = read(text, key_columns) catch e { return e.reason }
@@ -8,14 +6,14 @@ fn refusal(text: Str, key_columns: [Text] = ["Region"]) -> Text {
 }
 
 test "a cell is found by its row's key and its column's name" {
-  grid = read("\u{feff}Rate, Region\r\n4.5, North \r\n,\r\n7,\"South, rural\"\r\n")
+  grid = read("\u{feff}Rate, Region\r\n4.5, North \r\n,\r\n7,\"South, rural\"\r\n", ["Region"])
   expect grid.rows.keys() == ["North", "South, rural"]
   expect grid.cell("South, rural", "Rate")?.text == "7"
   expect grid.cell("West", "Rate") is none and grid.cell("North", "Count") is none
 }
 
 test "a key may span several columns" {
-  grid = read("Year,Region,Rate\n2025,North,4\n2026,North,5\n", ["Region", "Year"])
+  grid = read("Year,Region,Rate|2025,North,4|2026,North,5|", ["Region", "Year"])
   expect grid.cell("North / 2026", "Rate")?.text == "5"
 }
 
@@ -41,8 +39,8 @@ test "a column has the one unit that its numbers have, and cells with different 
   ]
   for code in 0..choices.size.pow(3) {
     column = List.filled_by(3, at => choices[code / choices.size.pow(at) % choices.size])
-    file = "Region,Pay,Rate\na,$1,{column[0].0}\nb,$1,{column[1].0}\nc,$1,{column[2].0}"
-    grid = read_sheet(file, Reading { numbers: :point }).keyed_by(["Region"])
+    file = "Region,Pay,Rate|a,$1,{column[0].0}|b,$1,{column[1].0}|c,$1,{column[2].0}"
+    grid = read(file, reading: Reading { numbers: :point })
 
     units = column.filter_map(cell => cell.1)
     is_mixed = units.has(:percent) and units.has(:pound)
@@ -69,25 +67,24 @@ test "every kind of space is the same in a name" {
 }
 
 test "a table is refused if a reference to it could be ambiguous" {
-  expect refusal("Region,Rate\nNorth,1\nnorth ,2\n") == `Line 3 repeats the key "north".`
-  expect refusal("Region,Rate\n,1\n").starts_with("Line 2 has no key")
-  expect refusal("Region,Rate,RATE\nNorth,1,2\n").starts_with("Column 3 has a repeated name")
-  expect refusal("Area,Rate\nNorth,1\n") == `There's no key column "Region".`
-  expect refusal("Region\nNorth\n", ["Region", "Region"]) == `The key has "Region" twice.`
+  expect refusal("Region,Rate|North,1|north ,2|") == `Line 3 repeats the key "north".`
+  expect refusal("Region,Rate|,1|").starts_with("Line 2 has no key")
+  expect refusal("Region,Rate,RATE|North,1,2|").starts_with("Column 3 has a repeated name")
+  expect refusal("Area,Rate|North,1|") == `There's no key column "Region".`
+  expect refusal("Region|North|", ["Region", "Region"]) == `The key has "Region" twice.`
 }
 
 test "a damaged, empty or oversized file is refused" {
-  expect refusal(each("Region,Rate\nNorth\n", "Region\n\"North\n"))
-    .starts_with("The CSV is invalid")
-  expect refusal(each("", "Region,Rate\n")) == "The table has no rows."
-  expect refusal("Region\n" + "a\n".repeat(max_rows + 1)).starts_with("A table may have")
-  expect refusal("Region\n" + "a".repeat(max_name_size + 1)).contains("too long")
+  expect refusal(each("Region,Rate|North|", "Region|\"North|")).starts_with("The CSV is invalid")
+  expect refusal(each("", "Region,Rate|")) == "The table has no rows."
+  expect refusal("Region|" + "a|".repeat(max_rows + 1)).starts_with("A table may have")
+  expect refusal("Region|" + "a".repeat(max_name_size + 1)).contains("too long")
 }
 
 // Whether a column with these cells counts its table's rows.
 fn is_counting(cells: [Text]) -> Bool {
-  var text = "Region,No\n"
-  for at, cell in cells { text.add("r{at},{cell}\n") }
+  var text = "Region,No|"
+  for at, cell in cells { text.add("r{at},{cell}|") }
   read(text).counts_rows("No")
 }
 
@@ -106,22 +103,24 @@ test "a column counts the rows if it sorts to a run from 0 or 1" {
 
 test "row numbers are plain digits, and spaces and empty lines don't hide them" {
   expect not is_counting(["1", each("02", "+2", "2.0", "2e0", "２", "00", "-0", "")])
-  expect read("Region,No\nNorth, 2 \n,\n\nSouth,\"1\"\n").counts_rows("No")
+  expect read("Region,No|North, 2 |,||South,\"1\"|").counts_rows("No")
 }
 
-test "no text makes it panic" (text: Text) { _ = refusal("Region,Rate\n{text}") }
+test "no text makes it panic" (text: Text) {
+  _ = read_sheet("Region,Rate\n{text}").keyed_by(["Region"]) catch _ { return }
+}
 
 // ## Files with a header
 
-const with_header: Reading = Reading { header: "Region" }
+const has_header: Reading = Reading { header: "Region" }
 
 fn refusal_with_header(text: Str) -> Text {
-  _ = read_sheet(text, with_header) catch e { return e.reason }
+  _ = read_sheet(file_of(text), has_header) catch e { return e.reason }
   "accepted"
 }
 
 test "a column is dropped if it has no heading and no filled cells" {
-  sheet = read_sheet(", ,Region,,Rate, \n,,North,,, \n ,\n,,South,p,,\n", with_header)
+  sheet = read_sheet(file_of(", ,Region,,Rate, |,,North,,, | ,|,,South,p,,|"), has_header)
   expect sheet.columns == ["Region", "", "Rate"]
   expect sheet.lines
     == [Line { number: 2, cells: ["North", "", ""] }, Line { number: 4, cells: ["South", "p", ""] }]
@@ -129,17 +128,17 @@ test "a column is dropped if it has no heading and no filled cells" {
 
 test "no column is dropped without a header" {
   reading = each(Reading {}, Reading { footer: "Source" })
-  expect read_sheet("Region,Rate,\nNorth,1,", reading).columns == ["Region", "Rate", ""]
+  expect read_sheet(file_of("Region,Rate,|North,1,"), reading).columns == ["Region", "Rate", ""]
 }
 
 test "a dropped column doesn't count toward the limits" {
   names = List.filled_by(max_columns, at => "c{at}").join(",")
-  expect read_sheet("{names},,\n{names},,", with_header).columns.size == max_columns
-  expect refusal_with_header("{names},,\n{names},,x").contains("too many cells, on line 1")
+  expect read_sheet(file_of("{names},,|{names},,"), has_header).columns.size == max_columns
+  expect refusal_with_header("{names},,|{names},,x").contains("too many cells, on line 1")
 }
 
 test "a refusal counts the columns that are dropped" {
-  expect refusal_with_header(",,Region,REGION\n,,a,b").starts_with("Column 4 has a repeated name")
-  expect refusal_with_header(each("Region,Rate,\nNorth,1", "Region,Rate,\nNorth,1,000,"))
-    == refusal("Region,Rate\nNorth")
+  expect refusal_with_header(",,Region,REGION|,,a,b").starts_with("Column 4 has a repeated name")
+  expect refusal_with_header(each("Region,Rate,|North,1", "Region,Rate,|North,1,000,"))
+    == refusal("Region,Rate|North")
 }

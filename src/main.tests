@@ -8,7 +8,7 @@ import server/scenarios { Reply, TestClient, anonymous, as_user }
 import server/test_db
 import ./desk {
   add_draft, add_published, add_reporter, chart_body, editor, february, january, rate_chart,
-  reviewed, table_under, update, upload, upload_lines, with_dataset, with_january, with_server,
+  reviewed, table_under, update, upload, with_dataset, with_january, with_server,
 }
 
 with scenarios, Keys, KeyChecks = desk.test_keys()
@@ -65,7 +65,7 @@ test "a table is keyed by its first column, or by those that are named" {
   with_january(ann => {
     expect ann.get("/tables/1").json_at("rows.1")
       == `{"key":"South","cells":["South","4.0","38000"]}`
-    expect upload(ann, "Year,Area\n2026,North", "?key=Area&key=Year").status() == 201
+    expect upload(ann, "Year,Area|2026,North", "?key=Area&key=Year").status() == 201
     expect ann.get("/tables/2").text_at("rows.0.key") == "North / 2026"
 
     listed = ann.get("/datasets/1/tables")
@@ -75,9 +75,9 @@ test "a table is keyed by its first column, or by those that are named" {
 
 test "a replacement is keyed like the last table, even if that column was renamed and moved" {
   with_january(ann => {
-    expect upload(ann, "Rate,region\n1,North\n2,South\n3,East").text_at("key_columns.0") == "region"
-    expect upload(ann, "Rate,Area\n1,East\n2,North\n3,Wales").text_at("key_columns.0") == "Area"
-    for unclear in ["From,To\nEast,North\nNorth,East", "Code\nE1\nN1"] {
+    expect upload(ann, "Rate,region|1,North|2,South|3,East").text_at("key_columns.0") == "region"
+    expect upload(ann, "Rate,Area|1,East|2,North|3,Wales").text_at("key_columns.0") == "Area"
+    for unclear in ["From,To|East,North|North,East", "Code|E1|N1"] {
       expect upload(ann, unclear).text_at("reason").contains("?key=")
     }
   })
@@ -85,11 +85,11 @@ test "a replacement is keyed like the last table, even if that column was rename
 
 test "a file that can't be read is refused with the reason, and isn't kept" {
   with_january(ann => {
-    refused = upload(ann, "Region,Rate\nNorth,1\nNorth,2")
+    refused = upload(ann, "Region,Rate|North,1|North,2")
     expect refused.status() == 400
     expect refused.text_at("reason") == `Line 3 repeats the key "North".`
     expect ann.call_with_bytes("POST", "/datasets/1/tables", [0xff, '\n', 'a']).status() == 400
-    expect upload(ann, "Region\nNo\u{0}rth").status() == 400
+    expect upload(ann, "Region|No\u{0}rth").status() == 400
     expect ann.post("/datasets/2/tables", january, :text).status() == 404
     expect ann.get("/datasets/1/tables").int_at("items.size") == 1
   })
@@ -107,7 +107,7 @@ test "a stored table is still read if its names or keys would now be refused as 
     }
 
     expect ann.get("/tables/1").text_at("rows.1.cells.2") == "4"
-    expect upload(ann, "Area,In work\nLe Mans,5").status() == 201
+    expect upload(ann, "Area,In work|Le Mans,5").status() == 201
     expect ann.get("/tables/1/matches").int_at("rows.unmatched.size") == 1
   })
 }
@@ -294,7 +294,7 @@ test "a chart stays on the old table while a row is missing or a claim is false"
   with_january(ann => {
     add_published(rate_chart.replace("East", "Islands"))
     add_published()
-    _ = upload(ann, february + "\n5000,Coast,9.9")
+    _ = upload(ann, february + "|5000,Coast,9.9")
 
     found = reviewed()
     expect found.text_at("items.0.problems.0.problem") == "unmatched_row"
@@ -311,7 +311,7 @@ test "a chart stays on the old table while a row is missing or a claim is false"
     expect editor().put("/charts/2", chart_body(moved, 2, revision: 2)).status() == 409
     mended = moved.replace("highest", "above_average")
     expect editor().put("/charts/2", chart_body(mended, 2, revision: 2)).status() == 200
-    _ = upload(ann, february + "\n900,Islands,3.1")
+    _ = upload(ann, february + "|900,Islands,3.1")
     expect update(editor(), 1, table_id: 3).status() == 200
   })
 }
@@ -436,7 +436,7 @@ test "a reporter can reject a guess, and an editor's earlier review then lapses"
 test "a correction that races with an update never changes what the editor approved" {
   with_january(ann => {
     add_published()
-    _ = upload(ann, "Region,Rate,Share\nNorth,7,9\nEast,5,1\nSouth,4,2\nWest,4,3")
+    _ = upload(ann, "Region,Rate,Share|North,7,9|East,5,1|South,4,2|West,4,3")
     statuses = at_once(2, i => {
       if i == 0 { return update(editor(), 1).status() }
       ann.put("/tables/1/corrections", `{"columns":{"Rate":"Share"}}`).status()
@@ -486,7 +486,7 @@ test "a note is drawn on its own row, with the old value until the chart is upda
 
 test "a drawing has the chart's rows, labels and gaps" {
   with_january(ann => {
-    _ = upload(ann, "Code,Name,Men,Women\nN,North,n/a,3\nS,South,2,1\nT,Total,2,4", "?key=Code")
+    _ = upload(ann, "Code,Name,Men,Women|N,North,n/a,3|S,South,2,1|T,Total,2,4", "?key=Code")
     chart = `
       {"kind":"line","series":["Women","Men"],"label":"Name","rows":{"except":["T"]},
       "highlights":[{"column":"Men"}]}
@@ -526,7 +526,7 @@ fn expect_row_numbers_refused(reply: Reply) {
 
 test "a first table that begins with row numbers or a rank is refused" {
   with_dataset(ann => {
-    for file in [numbered, "Rank,Region,Rate\n2,East,5.2\n1,North,7.1\n3,South,4.0"] {
+    for file in [numbered, "Rank,Region,Rate|2,East,5.2|1,North,7.1|3,South,4.0"] {
       expect_row_numbers_refused(upload(ann, file))
       expect table_count() == 0
     }
@@ -535,30 +535,30 @@ test "a first table that begins with row numbers or a rank is refused" {
 
 test "row numbers are a key if they're named, or keep the key's name, but not for their values" {
   with_dataset(ann => {
-    expect upload(ann, "Ward,Turnout\n1,61\n2,55\n3,48", "?key=Ward").status() == 201
-    revised = upload(ann, "Turnout,ward\n48,3\n62,1\n55,2")
+    expect upload(ann, "Ward,Turnout|1,61|2,55|3,48", "?key=Ward").status() == 201
+    revised = upload(ann, "Turnout,ward|48,3|62,1|55,2")
     expect revised.status() == 201 and revised.json_at("key_columns") == `["ward"]`
 
-    expect_row_numbers_refused(upload(ann, "No,Name,Turnout\n1,Quay,48\n2,Abbey,62\n3,Mill,55"))
+    expect_row_numbers_refused(upload(ann, "No,Name,Turnout|1,Quay,48|2,Abbey,62|3,Mill,55"))
     expect table_count() == 2
   })
 }
 
 test "each column of a key is checked for row numbers, and no other column is" {
   with_dataset(ann => {
-    expect upload(ann, "Region,Ward\nNorth,1\nSouth,2", "?key=Region&key=Ward").status() == 201
-    expect_row_numbers_refused(upload(ann, "Region,No\nSouth,1\nNorth,2"))
-    revised = upload(ann, "Rank,Area,WARD\n1,South,2\n2,North,1")
+    expect upload(ann, "Region,Ward|North,1|South,2", "?key=Region&key=Ward").status() == 201
+    expect_row_numbers_refused(upload(ann, "Region,No|South,1|North,2"))
+    revised = upload(ann, "Rank,Area,WARD|1,South,2|2,North,1")
     expect revised.json_at("key_columns") == `["Area","WARD"]`
   })
 }
 
 test "a first column that doesn't count the rows is the key" {
   (file, key_columns) = each(
-    ("Year,Rate\n2024,4.1\n2025,4.4", `["Year"]`),
-    (",Rate\nNorth,7.1\nSouth,4.0", `[""]`),
-    ("Code,Rate\n01,7.1\n02,4.0", `["Code"]`),
-    ("Code,Rate\n1,7.1\n2,4.0\n4,5.2", `["Code"]`),
+    ("Year,Rate|2024,4.1|2025,4.4", `["Year"]`),
+    (",Rate|North,7.1|South,4.0", `[""]`),
+    ("Code,Rate|01,7.1|02,4.0", `["Code"]`),
+    ("Code,Rate|1,7.1|2,4.0|4,5.2", `["Code"]`),
   )
   with_dataset(ann => {
     stored = upload(ann, file)
@@ -574,11 +574,11 @@ test "a reporter can name a key that has no heading" {
 
 test "row numbers with no heading are refused, even if the last key had none either" {
   with_dataset(ann => {
-    for file in [",Rate\nNorth,7.1\nSouth,4.0", ",Rate\nSouth,4.1\nNorth,7.1"] {
+    for file in [",Rate|North,7.1|South,4.0", ",Rate|South,4.1|North,7.1"] {
       expect upload(ann, file).json_at("key_columns") == `[""]`
     }
 
-    revised = ",Region,Rate\n0,North,7.1\n1,South,4.0"
+    revised = ",Region,Rate|0,North,7.1|1,South,4.0"
     expect_row_numbers_refused(upload(ann, revised))
     expect table_count() == 2
     expect upload(ann, revised, "?key=").json_at("key_columns") == `[""]`
@@ -593,8 +593,8 @@ test "row numbers are only taken for the last key if both headings are the same 
   with_dataset(ann => {
     for last in headings {
       for heading in headings {
-        expect upload(ann, "{last},Rate\n1,7\n2,4", "?key={last.trim()}").status() == 201
-        reply = upload(ann, "Rate,{heading}\n7,2\n4,1")
+        expect upload(ann, "{last},Rate|1,7|2,4", "?key={last.trim()}").status() == 201
+        reply = upload(ann, "Rate,{heading}|7,2|4,1")
         if not last.is_blank() and heading.lower_ascii() == last.lower_ascii() {
           expect reply.text_at("key_columns.0") == heading
         } else {
@@ -625,7 +625,7 @@ test "a note follows its region through numbered files, once the key has been na
   with_dataset(ann => {
     expect upload(ann, numbered, "?key=Region").status() == 201
     publish_note_on("North")
-    revised = upload(ann, ",Region,Rate\n0,East,5.2\n1,South,4.0\n2,North,7.1")
+    revised = upload(ann, ",Region,Rate|0,East,5.2|1,South,4.0|2,North,7.1")
     expect revised.status() == 201 and revised.json_at("key_columns") == `["Region"]`
     expect reviewed().text_at("items.0.status") == "safe" and update(editor(), 1).status() == 200
     expect noted_labels() == ["North"]
@@ -657,7 +657,7 @@ fn numbered_file(heading: Str, regions: Int, first: Int, edit rng: random.Rng) -
   rng.shuffle(edit lines)
   for at, edit line in lines { line = "{first + at},{line}" }
   rng.shuffle(edit lines)
-  "{heading},Region,Rate\n{lines.join("\n")}"
+  "{heading},Region,Rate|{lines.join("|")}"
 }
 
 // Uploads as a reporter would who only names the regions as the key when asked for one.
@@ -689,12 +689,12 @@ test "a note never changes region, however a revision numbers its rows" (
 
 test "a note stays on its route when a revision names the key's columns in another order" {
   with_dataset(ann => {
-    _ = upload(ann, "From,To,Trips\nLeeds,Hull,90\nHull,Leeds,40", "?key=From&key=To")
+    _ = upload(ann, "From,To,Trips|Leeds,Hull,90|Hull,Leeds,40", "?key=From&key=To")
     add_published(`
       {"kind":"bar","series":["Trips"],
       "annotations":[{"row":"Leeds / Hull","column":"Trips","text":"{value} to Hull"}]}
       `)
-    _ = upload(ann, "To,From,Trips\nHull,Leeds,91\nLeeds,Hull,40", "?key=To&key=From")
+    _ = upload(ann, "To,From,Trips|Hull,Leeds,91|Leeds,Hull,40", "?key=To&key=From")
     expect update(editor(), 1).status() == 200
     drawn = ann.get("/charts/1/drawing")
     expect drawn.text_at("rows.0.key") == "Leeds / Hull"
@@ -714,7 +714,7 @@ fn routes_file(from: Str, to: Str, edit rng: random.Rng) -> Text {
   rng.shuffle(edit rows)
   rng.shuffle(edit order)
   rows.insert(0, [from, to, "Code", "Trips"])
-  rows.map(cells => order.map(at => copy cells[at]).join(",")).join("\n")
+  rows.map(cells => order.map(at => copy cells[at]).join(",")).join("|")
 }
 
 test "a note never changes route, whatever order each revision's key is named in" (seed: u64) {
@@ -743,8 +743,8 @@ test "a note never changes route, whatever order each revision's key is named in
 
 test "a revision whose key is reworded isn't keyed by another column that has the old keys" {
   with_dataset(ann => {
-    _ = upload(ann, "Team,Opponent,Goals\nLeeds,Hull,3\nHull,Leeds,0")
-    refused = upload(ann, "Club,Opponent,Goals\nLeeds United,Hull,3\nHull City,Leeds,0")
+    _ = upload(ann, "Team,Opponent,Goals|Leeds,Hull,3|Hull,Leeds,0")
+    refused = upload(ann, "Club,Opponent,Goals|Leeds United,Hull,3|Hull City,Leeds,0")
     expect refused.status() == 400 and refused.text_at("reason").contains("?key=")
     expect table_count() == 1
   })
@@ -775,49 +775,49 @@ test "a chart is held back, even as a draft, when a rank that it names passes to
     "annotations":[{"row":"1","column":"Rate","text":"The mills closed here"}]}
     `
   with_dataset(ann => {
-    _ = upload_lines(ann, "Rank,Region,Rate; 1,North,7.1; 2,East,5.2; 3,South,4.0; Total,All,5.4")
+    _ = upload(ann, "Rank,Region,Rate|1,North,7.1|2,East,5.2|3,South,4.0|Total,All,5.4")
     add_published(chart)
     _ = add_draft(ann, chart)
-    _ = upload_lines(ann, "Rank,Region,Rate; 1,East,7.1; 2,North,5.2; 3,South,4.0; Total,All,5.4")
+    _ = upload(ann, "Rank,Region,Rate|1,East,7.1|2,North,5.2|3,South,4.0|Total,All,5.4")
     for id in 1..=2 {
       expect_held_back(id, [row_changed("1", "Region", "North", "East")])
     }
 
     expect noted_labels() == ["North"]
 
-    _ = upload_lines(ann, "Rank,Region,Rate; 1,NORTH,7.1; 2,South,5.2; 3,East,4.0; Total,All,5.4")
+    _ = upload(ann, "Rank,Region,Rate|1,NORTH,7.1|2,South,5.2|3,East,4.0|Total,All,5.4")
     expect reviewed().text_at("items.0.status") == "safe"
     expect update(editor(), 1, table_id: 3).status() == 200 and noted_labels() == ["NORTH"]
   })
 }
 
 test "a chart is held back when another column with the same values becomes the key" {
-  games = "Team,Opponent,Goals; Leeds,Hull,2; Hull,York,1; York,Leeds,0"
+  games = "Team,Opponent,Goals|Leeds,Hull,2|Hull,York,1|York,Leeds,0"
   with_dataset(ann => {
-    _ = upload_lines(ann, games)
+    _ = upload(ann, games)
     add_published(`
       {"kind":"bar","series":["Goals"],"annotations":[{"row":"Leeds","column":"Goals","text":"Won"}]}
       `)
-    _ = upload_lines(ann, games, "?key=Opponent")
+    _ = upload(ann, games, "?key=Opponent")
     expect_held_back(1, [row_changed("Leeds", "Team", "Leeds", "York")])
   })
 }
 
 test "a chart is held back when a key that it names is made of other parts" {
-  (routes, key) = ("From,To,Rate; Leeds / Bradford,Hull,5; York,Hull,2", "Leeds / Bradford / Hull")
+  (routes, key) = ("From,To,Rate|Leeds / Bradford,Hull,5|York,Hull,2", "Leeds / Bradford / Hull")
   with_dataset(ann => {
-    _ = upload_lines(ann, routes, "?key=From&key=To")
+    _ = upload(ann, routes, "?key=From&key=To")
     add_published(`
       {"kind":"bar","series":["Rate"],
       "annotations":[{"row":"Leeds / Bradford / Hull","column":"Rate","text":"Busiest"}]}
       `)
-    _ = upload_lines(ann, "From,To,Rate; Leeds,Bradford / Hull,9; York,Hull,2")
+    _ = upload(ann, "From,To,Rate|Leeds,Bradford / Hull,9|York,Hull,2")
     expect_held_back(1, [
       row_changed(key, "From", "Leeds / Bradford", "Leeds"),
       row_changed(key, "To", "Hull", "Bradford / Hull"),
     ])
 
-    _ = upload_lines(ann, routes.replace("5", "6"))
+    _ = upload(ann, routes.replace("5", "6"))
     expect reviewed().text_at("items.0.status") == "safe"
   })
 }
@@ -825,10 +825,10 @@ test "a chart is held back when a key that it names is made of other parts" {
 test "a row's label may change if a person matches the row, or puts the chart on the new table" {
   chart = `{"kind":"bar","series":["Rate"],"label":"Name","highlights":[{"row":"N"}]}`
   with_dataset(ann => {
-    _ = upload_lines(ann, "Code,Name,Rate; N,North,7.1; S,South,4.0")
+    _ = upload(ann, "Code,Name,Rate|N,North,7.1|S,South,4.0")
     add_published(chart)
     add_published(chart.replace(`"N"`, `"S"`))
-    _ = upload_lines(ann, "Code,Name,Rate; N1,Northern,7.1; S,Southern,4.0")
+    _ = upload(ann, "Code,Name,Rate|N1,Northern,7.1|S,Southern,4.0")
     expect_held_back(1, [`{"problem":"unmatched_row","row":"N"}`])
     expect_held_back(2, [row_changed("S", "Name", "South", "Southern")])
 
@@ -845,12 +845,12 @@ test "a row's label may change if a person matches the row, or puts the chart on
 test "a chart is held back if none of the rows that it shows has a match" {
   no_matched_rows = `{"problem":"no_matched_rows"}`
   with_dataset(ann => {
-    _ = upload_lines(ann, "Region,Rate; North,7.1; South,4.0")
+    _ = upload(ann, "Region,Rate|North,7.1|South,4.0")
     add_published(`{"kind":"bar","series":["Rate"]}`)
     add_published(`{"kind":"bar","series":["Rate"],"rows":{"except":["South"]}}`)
     _ = add_draft(ann, `{"kind":"bar","series":["Rate"]}`)
 
-    _ = upload_lines(ann, "Region,Rate; Paris,1; Rome,2")
+    _ = upload(ann, "Region,Rate|Paris,1|Rome,2")
     for id in [1, 3] { expect_held_back(id, [no_matched_rows]) }
     expect_held_back(2, [`{"problem":"unmatched_row","row":"South"}`, no_matched_rows])
     found = reviewed()
@@ -858,7 +858,7 @@ test "a chart is held back if none of the rows that it shows has a match" {
     expect ann.put("/charts/3", chart_body(found.json_at("items.2.definition"), 2, 1)).status()
       == 200
 
-    _ = upload_lines(ann, "Region,Rate; Paris,1; South,2")
+    _ = upload(ann, "Region,Rate|Paris,1|South,2")
     expect reviewed().text_at("items.0.status") == "safe"
     expect_held_back(2, [no_matched_rows])
 
@@ -876,9 +876,9 @@ test "a long cell is quoted up to its 200th character, but is compared and shown
     `
   (long, quote) = ("x".repeat(299), "x".repeat(200) + "…")
   with_dataset(ann => {
-    _ = upload_lines(ann, "Code,Name,Rate,Remark; N,{long}a,7.1,{long}a")
+    _ = upload(ann, "Code,Name,Rate,Remark|N,{long}a,7.1,{long}a")
     add_published(chart)
-    _ = upload_lines(ann, "Code,Name,Rate,Remark; N,{long}b,7.1,{long}b")
+    _ = upload(ann, "Code,Name,Rate,Remark|N,{long}b,7.1,{long}b")
     expect_held_back(1, [row_changed("N", "Name", quote, quote)])
     found = reviewed()
     expect found.int_at("items.0.changed_values.size") == 1
@@ -896,11 +896,11 @@ test "a false claim quotes 200 code points whole, and no more, however many byte
   chart =
     `{"kind":"bar","series":["Rate"],"claims":[{"row":"N","column":"Share","is":{"above":0}}]}`
   with_dataset(ann => {
-    _ = upload_lines(ann, "Code,Rate,Share; N,7.1,50")
+    _ = upload(ann, "Code,Rate,Share|N,7.1,50")
     add_published(chart)
     for cell in ["x", "é", "😀"].map(letter => letter.repeat(200)) + ["e\u{301}".repeat(100)] {
       for (more, ending) in [("", ""), ("z", "…")] {
-        table_id = upload_lines(ann, "Code,Rate,Share; N,7.1,{cell}{more}").int_at("id")
+        table_id = upload(ann, "Code,Rate,Share|N,7.1,{cell}{more}").int_at("id")
         expect reviewed().text_at("items.0.problems.0.value") == "{cell}{ending}"
         expect reviewed().text_at("items.0.changed_values.0.after") == "{cell}{ending}"
         refused = ann.post("/charts", chart_body(chart, table_id))
@@ -996,7 +996,7 @@ test "a revision is read as the last file was, apart from the options that it na
     expect refused.text_at("reason").contains("?header=")
     expect upload(ann, renamed, "?header=area").json_at("key_columns") == `["Area"]`
 
-    bare = upload_lines(ann, "Zone,Rate; North,7%; South,4%; East,5%", "?header=")
+    bare = upload(ann, "Zone,Rate|North,7%|South,4%|East,5%", "?header=")
     expect bare.json_at("reading")
       == `{"separator":"comma","encoding":"utf-8","header":null,"footer":"source","numbers":"point"}`
   })
@@ -1021,7 +1021,7 @@ test "a cell that's alone in its column is a number, a blank or a word, as the o
   with_dataset(ann => {
     for (numbers, cells, expected) in cases {
       for cell in cells {
-        id = upload(ann, "Region,Rate\nNorth,\"{cell}\"", "?numbers={numbers}").int_at("id")
+        id = upload(ann, "Region,Rate|North,\"{cell}\"", "?numbers={numbers}").int_at("id")
         added = ann.post("/charts", chart_body(`{"kind":"bar","series":["Rate"]}`, id))
         expect expected
           == if added.status() == 201 {
@@ -1081,14 +1081,13 @@ test "uploads that race each take their options from the table just before their
 }
 
 test "a header and a footer last until an upload names others, or sends an empty one" {
-  file = "Out of work; Region,Rate; North,7; South,4; Source: a survey; [p] provisional,,"
+  file = "Out of work|Region,Rate|North,7|South,4|Source: a survey|[p] provisional,,"
   with_dataset(ann => {
-    expect upload_lines(ann, file, "?header=Region&footer=source").int_at("rows_skipped") == 3
-    expect upload_lines(ann, file).int_at("row_count") == 2
-    expect upload_lines(ann, file, "?footer=").text_at("reason").contains("line 5")
+    expect upload(ann, file, "?header=Region&footer=source").int_at("rows_skipped") == 3
+    expect upload(ann, file).int_at("row_count") == 2
+    expect upload(ann, file, "?footer=").text_at("reason").contains("line 5")
 
-    stored =
-      upload_lines(ann, "Region,Rate; North,7; Source: a survey", each("?header=", "?header=+"))
+    stored = upload(ann, "Region,Rate|North,7|Source: a survey", each("?header=", "?header=+"))
     expect stored.json_at("reading.header") == "null" and stored.int_at("rows_skipped") == 1
     expect stored.text_at("reading.footer") == "source"
 
@@ -1101,16 +1100,14 @@ test "a header and a footer last until an upload names others, or sends an empty
 
 test "a table under a title is refused as any other is, and leaves no options behind" {
   with_dataset(ann => {
-    repeated = upload_lines(ann, "Title; ; Region,Rate; North,1; north,2", "?header=Region")
+    repeated = upload(ann, "Title||Region,Rate|North,1|north,2", "?header=Region")
     expect repeated.status() == 400 and repeated.text_at("reason").starts_with("Line 5 ")
-    damaged = upload_lines(ann, `"Two; lines"; Region,Rate; North,1"`, "?header=Region")
+    damaged = upload(ann, `"Two|lines"|Region,Rate|North,1"`, "?header=Region")
     expect damaged.text_at("reason").contains("line 4")
-    expect_row_numbers_refused(
-      upload_lines(ann, "Title; Rank,Region; 1,North; 2,South", "?header=Rank")
-    )
+    expect_row_numbers_refused(upload(ann, "Title|Rank,Region|1,North|2,South", "?header=Rank"))
 
     expect table_count() == 0
-    expect upload_lines(ann, "Area,Rate; North,1").json_at("reading") == default_reading
+    expect upload(ann, "Area,Rate|North,1").json_at("reading") == default_reading
   })
 }
 
@@ -1118,14 +1115,14 @@ const skipping: Str = "?header=Region&footer=source&numbers=point"
 
 test "a title or a footnote is skipped, however its quotes are paired" {
   (file, rows_skipped, north) = each(
-    (`Region,Rate; North,7; South,4; Source: ONS; The word "jobless," as used here`, 2, "7"),
-    (`People called "jobless," by region; Region,Rate; North,"7,000"; South,4`, 1, "7000"),
-    (`"The ""real"" rate" (est.); Region,Rate; North,7; South,4`, 1, "7"),
-    (`"Table 1, by; Region; and year"; Region,Rate; North,7; South,4`, 1, "7"),
-    (`Pipes of 5" bore; Region,Rate; North,7; South,4`, 1, "7"),
+    (`Region,Rate|North,7|South,4|Source: ONS|The word "jobless," as used here`, 2, "7"),
+    (`People called "jobless," by region|Region,Rate|North,"7,000"|South,4`, 1, "7000"),
+    (`"The ""real"" rate" (est.)|Region,Rate|North,7|South,4`, 1, "7"),
+    (`"Table 1, by|Region|and year"|Region,Rate|North,7|South,4`, 1, "7"),
+    (`Pipes of 5" bore|Region,Rate|North,7|South,4`, 1, "7"),
   )
   with_dataset(ann => {
-    stored = upload_lines(ann, file, skipping)
+    stored = upload(ann, file, skipping)
     expect stored.status() == 201
     expect stored.int_at("row_count") == 2 and stored.int_at("rows_skipped") == rows_skipped
     add_published(`{"kind":"bar","series":["Rate"],"rows":{"only":["North","South"]}}`)
@@ -1135,23 +1132,23 @@ test "a title or a footnote is skipped, however its quotes are paired" {
 
 test "a quote that's never closed, or a stray one in the table itself, gets the file refused" {
   (file, line) = each(
-    (`"Table 1; Region,Rate; North,7; South,4`, 1),
-    (`Region,Rate; North,7; "South"x,4; Source: ONS`, 3),
+    (`"Table 1|Region,Rate|North,7|South,4`, 1),
+    (`Region,Rate|North,7|"South"x,4|Source: ONS`, 3),
   )
   with_dataset(ann => {
-    refused = upload_lines(ann, file, skipping)
+    refused = upload(ann, file, skipping)
     expect refused.status() == 400 and refused.text_at("reason").contains("line {line}")
   })
 }
 
 test "a table's numbers read as they did when it was uploaded, whatever options come later" {
-  file = "Region,Rate; North,1.250; South,900"
+  file = "Region,Rate|North,1.250|South,900"
   with_dataset(ann => {
-    _ = upload_lines(ann, file)
+    _ = upload(ann, file)
     add_published(
       `{"kind":"bar","series":["Rate"],"claims":[{"row":"South","column":"Rate","is":"highest"}]}`
     )
-    _ = upload_lines(ann, file, "?numbers=comma")
+    _ = upload(ann, file, "?numbers=comma")
     expect_held_back(1, [
       `{"problem":"false_claim","row":"South","column":"Rate","is":"highest","value":"900"}`,
     ])
@@ -1165,7 +1162,7 @@ test "a table's numbers read as they did when it was uploaded, whatever options 
     }
 
     expect ann.delete("/charts/2").status() == 204 and ann.delete("/tables/2").status() == 204
-    expect upload_lines(ann, file).text_at("reading.numbers") == "plain"
+    expect upload(ann, file).text_at("reading.numbers") == "plain"
     expect_unchanged()
   })
 }
@@ -1197,42 +1194,42 @@ test "a chart is held back, even as a draft, when its figures have another unit"
     {"kind":"bar","series":["Rate"],"annotations":[{"row":"North","column":"Rate","text":"At {value}%"}]}
     `
   with_dataset(ann => {
-    _ = upload_lines(ann, "Region,Rate,Pay; North,7.1,5; South,4.0,6")
+    _ = upload(ann, "Region,Rate,Pay|North,7.1,5|South,4.0,6")
     add_published(chart)
     _ = add_draft(ann, chart)
-    _ = upload_lines(ann, "Region,Rate,Pay; North,7.1%,£5; South,4.0,£6", "?numbers=point")
+    _ = upload(ann, "Region,Rate,Pay|North,7.1%,£5|South,4.0,£6", "?numbers=point")
     for id in 1..=2 {
       expect_held_back(id, [`{"problem":"unit_changed","column":"Rate","before":null,"after":"%"}`])
     }
 
     expect editor().put("/charts/1", chart_body(chart, table_id: 2, revision: 2)).status() == 200
     expect ann.delete("/charts/2").status() == 204
-    _ = upload_lines(ann, "Region,Rate; North,0.071; South,0.04")
+    _ = upload(ann, "Region,Rate|North,0.071|South,0.04")
     expect reviewed().json_at("items.0.problems")
       == `[{"problem":"unit_changed","column":"Rate","before":"%","after":null}]`
-    _ = upload_lines(ann, "Region,Rate; North,£7; South,€4")
+    _ = upload(ann, "Region,Rate|North,£7|South,€4")
     expect reviewed().json_at("items.0.problems")
       == `[{"problem":"not_a_number","row":"North","column":"Rate"}]`
   })
 }
 
 test "a column is matched by its numbers whatever their unit, and no correction clears a change" {
-  revised = `Region,Wage; North,"41,000"; South,900; East,"12,500"`
+  revised = `Region,Wage|North,"41,000"|South,900|East,"12,500"`
   renamed = `[{"from":"Pay","to":"Wage","by":"values"}]`
   problem = `{"problem":"unit_changed","column":"Wage","before":null,"after":"£"}`
   with_dataset(ann => {
-    _ = upload_lines(ann, "Region,Pay; North,41000; South,900; East,12500")
+    _ = upload(ann, "Region,Pay|North,41000|South,900|East,12500")
     add_published(
       `{"kind":"bar","series":["Pay"],"annotations":[{"row":"North","column":"Pay","text":"Most"}]}`
     )
-    _ = upload_lines(ann, revised, "?numbers=point")
+    _ = upload(ann, revised, "?numbers=point")
     found = reviewed()
     expect found.text_at("items.0.status") == "safe"
     expect found.json_at("items.0.renamed_columns") == renamed
     expect found.json_at("items.0.changed_values")
       == `[{"row":"North","column":"Wage","before":"41000","after":"41,000"}]`
 
-    _ = upload_lines(ann, revised.replace("900", "£900"))
+    _ = upload(ann, revised.replace("900", "£900"))
     expect reviewed().json_at("items.0.renamed_columns") == renamed
     expect_held_back(1, [problem])
     expect ann.put("/tables/1/corrections", `{"columns":{"Pay":"Wage"}}`).status() == 204
@@ -1242,11 +1239,11 @@ test "a column is matched by its numbers whatever their unit, and no correction 
 
 test "a note on a word doesn't hold its chart back for its unit" {
   with_dataset(ann => {
-    _ = upload_lines(ann, "Region,Rate,Pay; North,7,7%; South,4,4%", "?numbers=point")
+    _ = upload(ann, "Region,Rate,Pay|North,7,7%|South,4,4%", "?numbers=point")
     add_published(
       `{"kind":"bar","series":["Rate"],"annotations":[{"row":"North","column":"Pay","text":"{value}"}]}`
     )
-    _ = upload_lines(ann, "Region,Rate,Pay; North,7,£7; South,4,€4")
+    _ = upload(ann, "Region,Rate,Pay|North,7,£7|South,4,€4")
     expect reviewed().json_at("items.0.changed_values")
       == `[{"row":"North","column":"Pay","before":"7%","after":"£7"}]`
     expect update(editor(), 1).status() == 200
@@ -1262,13 +1259,13 @@ fn expect_safe(chart_ids: [Int]) {
 test "a line chart is held back, even as a draft, when its rows come in another order" {
   (line, order_changed) = (`{"kind":"line","series":["Rate"]}`, `{"problem":"order_changed"}`)
   with_dataset(ann => {
-    _ = upload_lines(ann, "Month,Rate; Jan,1; Feb,2; Mar,3; Apr,4")
+    _ = upload(ann, "Month,Rate|Jan,1|Feb,2|Mar,3|Apr,4")
     add_published(line)
     add_published(`{"kind":"line","series":["Rate"],"rows":{"only":["Mar","Feb"]}}`)
     add_published(line.replace("line", "bar"))
     _ = add_draft(ann, line)
 
-    _ = upload_lines(ann, "Month,Rate; Apr,4; Feb,2; Jan,1; Mar,3")
+    _ = upload(ann, "Month,Rate|Apr,4|Feb,2|Jan,1|Mar,3")
     for id in [1, 4] { expect_held_back(id, [order_changed]) }
     expect_safe([2, 3])
     expect editor().post("/datasets/1/update", desk.approval(2, [(1, 2)])).body == desk.report(
@@ -1277,10 +1274,10 @@ test "a line chart is held back, even as a draft, when its rows come in another 
       [(1, "needs_attention"), (2, "not_reviewed"), (3, "not_reviewed"), (4, "needs_attention")],
     )
 
-    _ = upload_lines(ann, "Month,Rate; feb,2; Mar,3; Apr,4; May,5")
+    _ = upload(ann, "Month,Rate|feb,2|Mar,3|Apr,4|May,5")
     expect_safe([1])
 
-    _ = upload_lines(ann, "Month,Rate; Apr,4; Mar,3; Feb,2; Jan,1")
+    _ = upload(ann, "Month,Rate|Apr,4|Mar,3|Feb,2|Jan,1")
     for id in 1..=2 { expect_held_back(id, [order_changed]) }
     expect editor().put("/charts/1", chart_body(line, table_id: 4, revision: 2)).status() == 200
     expect drawn_figures() == ["[null]", `["4"]`, `["3"]`, `["2"]`, `["1"]`]
@@ -1296,11 +1293,7 @@ test "a chart is held back, even as a draft, when a figure that its claim compar
     `
   incomplete = `{"problem":"comparison_incomplete","column":"rate","rows_missing":1}`
   with_dataset(ann => {
-    _ = upload_lines(
-      ann,
-      "Region,Rate,Pay; North,7,1; South,4,2; East,5,3; West,,4",
-      "?numbers=point",
-    )
+    _ = upload(ann, "Region,Rate,Pay|North,7,1|South,4,2|East,5,3|West,,4", "?numbers=point")
     add_published(compares)
     add_published(
       `{"kind":"bar","series":["Rate"],"claims":[{"row":"North","column":"Rate","is":{"above":6}}]}`
@@ -1311,16 +1304,16 @@ test "a chart is held back, even as a draft, when a figure that its claim compar
       `)
     _ = add_draft(ann, compares)
 
-    _ = upload_lines(ann, "Region,rate,Pay; North,7,1; South,[x],2; East,5,3")
+    _ = upload(ann, "Region,rate,Pay|North,7,1|South,[x],2|East,5,3")
     for id in [1, 4] { expect_held_back(id, [incomplete]) }
     expect_safe([2, 3])
 
-    _ = upload_lines(ann, "Region,rate,Pay; North,7,1; East,5,3")
+    _ = upload(ann, "Region,rate,Pay|North,7,1|East,5,3")
     expect_held_back(1, [incomplete])
     expect_safe([2])
     expect_held_back(3, [`{"problem":"unmatched_row","row":"South"}`])
 
-    _ = upload_lines(ann, "Region,Rate,Pay; North,7,; South,4,; East,5,; Wales,6,1")
+    _ = upload(ann, "Region,Rate,Pay|North,7,|South,4,|East,5,|Wales,6,1")
     expect_safe([1, 2, 3, 4])
 
     // Someone who has looked can put it on a table that lacks the figure.
@@ -1346,15 +1339,15 @@ fn correct(client: TestClient, fixes: Str) {
 test "a chart is held back, even as a draft, when a corrected column's own name comes back" {
   (saved_again, series) = each((`{"columns":{"Rate":"Share"}}`, "Share"), ("\{}", "rate"))
   with_dataset(ann => {
-    _ = upload_lines(ann, "Region,Rate; North,7; South,4")
+    _ = upload(ann, "Region,Rate|North,7|South,4")
     add_published(noted_rate)
     _ = add_draft(ann, noted_rate)
-    _ = upload_lines(ann, "Region,Share; North,8; South,3")
+    _ = upload(ann, "Region,Share|North,8|South,3")
     correct(ann, `{"columns":{"Rate":"Share"}}`)
-    _ = upload_lines(ann, "Region,Share; North,9; South,3")
+    _ = upload(ann, "Region,Share|North,9|South,3")
     expect_safe([1, 2])
 
-    _ = upload_lines(ann, "Region,rate,Share; North,8,50; South,4,20")
+    _ = upload(ann, "Region,rate,Share|North,8,50|South,4,20")
     for id in 1..=2 { expect_held_back(id, [stale_rate]) }
     expect editor().post("/datasets/1/update", desk.approval(4, [(1, 3), (2, 2)])).body
       == desk.report(4, [], [(1, "needs_attention"), (2, "needs_attention")])
@@ -1370,17 +1363,17 @@ test "a chart is held back when a corrected row has another label in a later upl
     {"kind":"bar","series":["Rate"],"label":"Name",
     "annotations":[{"row":"a","column":"Rate","text":"At {value}"}]}
     `
-  (fixes, relabeled) = (`{"rows":{"a":"x"}}`, "Code,Name,Rate; x,West,9; b,South,4")
+  (fixes, relabeled) = (`{"rows":{"a":"x"}}`, "Code,Name,Rate|x,West,9|b,South,4")
   stale_row = `{"problem":"stale_correction","row":"a"}`
   with_dataset(ann => {
-    _ = upload_lines(ann, "Code,Name,Rate; a,North,7; b,South,4")
+    _ = upload(ann, "Code,Name,Rate|a,North,7|b,South,4")
     for label in ["Name", "Code"] { add_published(chart.replace("Name", label)) }
-    _ = upload_lines(ann, "Code,Name,Rate; x,North,7; b,South,4")
+    _ = upload(ann, "Code,Name,Rate|x,North,7|b,South,4")
     correct(ann, fixes)
-    _ = upload_lines(ann, "Code,Name,Rate; x,NORTH,8; b,South,4")
+    _ = upload(ann, "Code,Name,Rate|x,NORTH,8|b,South,4")
     expect_safe([1, 2])
 
-    _ = upload_lines(ann, relabeled)
+    _ = upload(ann, relabeled)
     for _ in 0..2 {
       expect_held_back(1, [stale_row])
       expect_safe([2])
@@ -1390,7 +1383,7 @@ test "a chart is held back when a corrected row has another label in a later upl
 
     correct(ann, fixes)
     expect_safe([1])
-    expect upload_lines(ann, relabeled).int_at("id") == 5
+    expect upload(ann, relabeled).int_at("id") == 5
     expect_held_back(1, [stale_row])
     expect ann.delete("/tables/5").status() == 204
     expect_safe([1])
@@ -1400,9 +1393,9 @@ test "a chart is held back when a corrected row has another label in a later upl
 test "a correction that an earlier version stored counts as older than the newest table" {
   fixes = `{"columns":{"Rate":"Share"}}`
   with_dataset(ann => {
-    _ = upload_lines(ann, "Region,Rate; North,7; South,4")
+    _ = upload(ann, "Region,Rate|North,7|South,4")
     add_published(noted_rate)
-    _ = upload_lines(ann, "Region,Rate,Share; North,8,50; South,4,20")
+    _ = upload(ann, "Region,Rate,Share|North,8,50|South,4,20")
     with db.Pool = db.new_pool(), db.Db = test_db.of_scene() {
       _ = db.execute("update data_table set corrections = {fixes} where id = 1")
     }

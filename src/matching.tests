@@ -1,12 +1,5 @@
 import random { Rng }
-import ./samples { Sample, one_of, spelled_in }
-
-// Each table's lines are separated by bars, and its first column is the key.
-fn read(lines: Str) -> Grid {
-  sheet = grid.read_sheet(lines.replace("|", "\n"))
-  key = copy sheet.columns[..1]
-  sheet.keyed_by(key)
-}
+import ./samples { Sample, one_of, read, spelled_in }
 
 fn matched(before: Str, after: Str, corrections: Str = "\{}") -> Matching {
   between(read(before), read(after), json.decode<Corrections>(corrections), is_confirmed: true)
@@ -206,7 +199,7 @@ test "respelling the new table changes no match, whatever corrections were made"
     before = samples.first_table(names, cells, edit rng)
     after = samples.revision_of(before, names, cells, edit rng)
     fixes = Corrections {
-      rows: Map.of(before.keys(), key => (copy key, one_of(after.keys(), edit rng))),
+      rows: samples.row_corrections(before, after, edit rng).rows,
       columns: random_fixes(before, names, edit rng),
     }
 

@@ -2,7 +2,7 @@ import json
 import random { Rng }
 import ./notation { Unit }
 import ./readings { Reading }
-import ./samples { Sample, one_of, some_of }
+import ./samples { Sample, one_of, read, some_of }
 
 const old_lines: Str = "Region,Rate|North,7|South,4|East,5|All,9"
 
@@ -13,12 +13,8 @@ const chart_json: Str = `
   "claims":[{"row":"North","column":"Rate","is":"highest"}]}
   `
 
-fn read(lines: Str) -> Grid {
-  grid.read_sheet(lines.replace("|", "\n")).keyed_by(["Region"])
-}
-
 fn move_to(new_lines: Str, corrections: Str = "\{}", chart: Str = chart_json) -> Move {
-  (from, to) = (read(old_lines), read(new_lines))
+  (from, to) = (read(old_lines), read(new_lines, ["Region"]))
   matches = matching.between(from, to, json.decode<Corrections>(corrections), is_confirmed: true)
   plan(json.decode<Definition>(chart), from, to, matches)
 }
@@ -77,7 +73,7 @@ fn routes(columns: [Text], edit rng: Rng) -> Grid {
     lines[plain(cells[..key_size].join(" / "))] = cells.join(",")
   }
 
-  grid.read_sheet(([columns.join(",")] + lines.values()).join("\n")).keyed_by(columns[..key_size])
+  read(([columns.join(",")] + lines.values()).join("|"), columns[..key_size])
 }
 
 fn plain(text: Str) -> Text { text.lower_ascii().replace("_", " ") }
@@ -144,9 +140,7 @@ fn plain_unit(data: Sample, column: Str) -> Unit?? {
   }
 }
 
-fn with_units(data: Sample) -> Grid {
-  grid.read_sheet(data.csv(), Reading { numbers: :point }).keyed_by(["Area"])
-}
+const has_units: Reading = Reading { numbers: :point }
 
 test "each changed unit under a series, a note or a claim is listed once, and no other" (
   seed: u64,
@@ -160,7 +154,7 @@ test "each changed unit under a series, a note or a claim is listed once, and no
     chart = samples.chart_on(before, edit rng)
     fixes = Corrections { columns: Map.of_pairs([("Total", some("Share"))]) }
 
-    (from, to) = (with_units(before), with_units(after))
+    (from, to) = (before.grid(has_units), after.grid(has_units))
     matches = matching.between(from, to, fixes, is_confirmed: true)
     var expected = List<Problem>()
     for name in before.columns {

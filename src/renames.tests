@@ -30,7 +30,7 @@ test "a key is found as the model says, whether it has one column or two" (seed:
     rows = List.filled_by(1 + rng.below(12), _ => columns.map(_ => one_of(values, edit rng)))
     after = Sample { columns, rows }
 
-    previous = grid.read_sheet(before.csv()).keyed_by(key_columns)
+    previous = samples.read(before.csv(), key_columns)
     found = find_key(previous, grid.read_sheet(after.csv()))
     expected = key_columns.filter_map(name => plain_key(name, before, after))
     if expected.size < key_columns.size {

@@ -1,10 +1,26 @@
-// Small random tables for the tests that compare the code with a plain model. Their names and cells
-// come from short lists, so that ties, blanks and near misses are common.
+// Tables and charts for tests, with no server. desk.tests has what the scenes share.
 import random { Rng }
 import ./claims { Claim }
 import ./definition { Annotation, Definition, Highlight }
 import ./grid { Grid, Selection }
 import ./matching { Corrections }
+import ./readings { Reading }
+
+// ## Tables that a test writes out
+
+// In any test, a bar ends a line of a file.
+pub fn file_of(lines: Str) -> Text { lines.replace("|", "\n") }
+
+// The table is keyed by its first column, unless `key` names others.
+pub fn read(lines: Str, key: [Text] = [], reading: Reading = Reading {}) -> Grid {
+  sheet = grid.read_sheet(file_of(lines), reading)
+  key_columns = if key.is_empty() { copy sheet.columns[..1] } else { copy key }
+  sheet.keyed_by(key_columns)
+}
+
+// ## Random tables and charts
+// These are for the tests that compare the code with a plain model. Their names and cells come from
+// short lists, so that ties, blanks and near misses are common.
 
 // A table as plain text. Its first column is the key.
 pub data Sample { columns: List<Text>, rows: List<List<Text>> }
@@ -13,7 +29,7 @@ pub fn Sample.csv(self) -> Text {
   ([@columns] + @rows).map(cells => cells.join(",")).join("\n")
 }
 
-pub fn Sample.grid(self) -> Grid { grid.read_sheet(@csv()).keyed_by(@columns[..1]) }
+pub fn Sample.grid(self, reading: Reading = Reading {}) -> Grid { read(@csv(), reading: reading) }
 pub fn Sample.keys(self) -> List<Text> { @rows.map(cells => cells[0]) }
 
 pub fn Sample.cell(self, key: Str, column: Str) -> Text {
