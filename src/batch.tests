@@ -4,8 +4,8 @@ import server/db
 import server/scenarios { Reply, TestClient, anonymous, set_peer }
 import server/test_db
 import ./desk {
-  add_draft, add_published, approval, chart_body, editor, february, january, rate_chart, report,
-  reviewed, table_under, upload, with_dataset, with_january,
+  add_draft, add_published, approval, chart_body, editor, february, january, noted_chart,
+  plain_chart, rate_chart, report, reviewed, table_under, upload, with_dataset, with_january,
 }
 
 with scenarios, Keys, keys.KeyChecks = desk.test_keys()
@@ -34,15 +34,7 @@ fn update_all(client: TestClient = editor()) -> Text {
 fn shown(id: Int) -> Reply { editor().get("/charts/{id}") }
 fn drawn(id: Int) -> Reply { editor().get("/charts/{id}/drawing") }
 
-const plain_chart: Str = `{"kind":"bar","series":["Rate"]}`
 const east_chart: Str = `{"kind":"bar","series":["Rate"],"highlights":[{"row":"East"}]}`
-
-fn noted_chart(row: Str) -> Text {
-  `{"kind":"bar","series":["Rate"],"annotations":[{"row":"ROW","column":"Rate","text":"At {value}"}]}`.replace(
-    "ROW",
-    row,
-  )
-}
 
 // ## Which charts move
 

@@ -86,6 +86,23 @@ pub fn with_january(scene: fn(TestClient)) {
   })
 }
 
+pub const plain_chart: Str = `{"kind":"bar","series":["Rate"]}`
+
+// A bar chart with one note, which reads "At {value}". That's on the series, unless `column` is
+// another.
+pub fn noted_chart(
+  row: Str,
+  series: Str = "Rate",
+  column: Text? = none,
+  label: Text? = none,
+) -> Text {
+  note = json.object().put("row", row).put("column", column else series).put("text", `At {value}`)
+  var chart = json.object().put("kind", "bar").raw("series", "[{json.quote(series)}]")
+  if label is some(name) { chart = chart.put("label", name) }
+  chart.raw("annotations", "[{note.finish()}]").finish()
+}
+
+// It has a highlight, a note and a claim, and fits January's table.
 pub const rate_chart: Str = `
   {"kind":"bar","series":["Rate"],"highlights":[{"row":"East"}],
   "annotations":[{"row":"North","column":"Rate","text":"North leads, at {value}%"}],

@@ -7,8 +7,9 @@ import server/db { Schema }
 import server/scenarios { Reply, TestClient, anonymous, as_user }
 import server/test_db
 import ./desk {
-  add_draft, add_published, add_reporter, chart_body, editor, february, january, rate_chart,
-  reviewed, table_under, update, upload, with_dataset, with_january, with_server,
+  add_draft, add_published, add_reporter, chart_body, editor, february, january, noted_chart,
+  plain_chart, rate_chart, reviewed, table_under, update, upload, with_dataset, with_january,
+  with_server,
 }
 
 with scenarios, Keys, KeyChecks = desk.test_keys()
@@ -605,13 +606,6 @@ test "row numbers are only taken for the last key if both headings are the same 
   })
 }
 
-fn publish_note_on(row: Str) {
-  note = json.object().put("row", row).put("column", "Rate").put("text", "The mills closed here")
-  add_published(
-    `{"kind":"bar","series":["Rate"],"label":"Region","annotations":[` + note.finish() + "]}"
-  )
-}
-
 // The labels of the rows on which chart 1 has a note.
 fn noted_labels() -> List<Text> {
   drawn = editor().get("/charts/1/drawing")
@@ -624,7 +618,7 @@ fn noted_labels() -> List<Text> {
 test "a note follows its region through numbered files, once the key has been named" {
   with_dataset(ann => {
     expect upload(ann, numbered, "?key=Region").status() == 201
-    publish_note_on("North")
+    add_published(noted_chart("North", label: "Region"))
     revised = upload(ann, ",Region,Rate|0,East,5.2|1,South,4.0|2,North,7.1")
     expect revised.status() == 201 and revised.json_at("key_columns") == `["Region"]`
     expect reviewed().text_at("items.0.status") == "safe" and update(editor(), 1).status() == 200
@@ -642,7 +636,7 @@ test "a stored table that's keyed by its row numbers is still shown and drawn" {
         """)
     }
 
-    publish_note_on("0")
+    add_published(noted_chart("0", label: "Region"))
     expect ann.get("/tables/1").json_at("rows.0") == `{"key":"0","cells":["0","North","7.1"]}`
     expect noted_labels() == ["North"]
     expect_row_numbers_refused(upload(ann, numbered))
@@ -678,7 +672,7 @@ test "a note never changes region, however a revision numbers its rows" (
   with_dataset(ann => {
     upload_until_accepted(ann, before, query)
     stored = ann.get("/tables/1")
-    publish_note_on(stored.text_at("rows.0.key"))
+    add_published(noted_chart(stored.text_at("rows.0.key"), label: "Region"))
     upload_until_accepted(ann, after)
     _ = update(editor(), 1)
     expect noted_labels() == [stored.text_at("rows.0.cells.1")]
@@ -690,15 +684,12 @@ test "a note never changes region, however a revision numbers its rows" (
 test "a note stays on its route when a revision names the key's columns in another order" {
   with_dataset(ann => {
     _ = upload(ann, "From,To,Trips|Leeds,Hull,90|Hull,Leeds,40", "?key=From&key=To")
-    add_published(`
-      {"kind":"bar","series":["Trips"],
-      "annotations":[{"row":"Leeds / Hull","column":"Trips","text":"{value} to Hull"}]}
-      `)
+    add_published(noted_chart("Leeds / Hull", series: "Trips"))
     _ = upload(ann, "To,From,Trips|Hull,Leeds,91|Leeds,Hull,40", "?key=To&key=From")
     expect update(editor(), 1).status() == 200
     drawn = ann.get("/charts/1/drawing")
     expect drawn.text_at("rows.0.key") == "Leeds / Hull"
-    expect drawn.text_at("rows.0.notes.0.text") == "91 to Hull"
+    expect drawn.text_at("rows.0.notes.0.text") == "At 91"
   })
 }
 
@@ -795,9 +786,7 @@ test "a chart is held back when another column with the same values becomes the 
   games = "Team,Opponent,Goals|Leeds,Hull,2|Hull,York,1|York,Leeds,0"
   with_dataset(ann => {
     _ = upload(ann, games)
-    add_published(`
-      {"kind":"bar","series":["Goals"],"annotations":[{"row":"Leeds","column":"Goals","text":"Won"}]}
-      `)
+    add_published(noted_chart("Leeds", series: "Goals"))
     _ = upload(ann, games, "?key=Opponent")
     expect_held_back(1, [row_changed("Leeds", "Team", "Leeds", "York")])
   })
@@ -807,10 +796,7 @@ test "a chart is held back when a key that it names is made of other parts" {
   (routes, key) = ("From,To,Rate|Leeds / Bradford,Hull,5|York,Hull,2", "Leeds / Bradford / Hull")
   with_dataset(ann => {
     _ = upload(ann, routes, "?key=From&key=To")
-    add_published(`
-      {"kind":"bar","series":["Rate"],
-      "annotations":[{"row":"Leeds / Bradford / Hull","column":"Rate","text":"Busiest"}]}
-      `)
+    add_published(noted_chart(key))
     _ = upload(ann, "From,To,Rate|Leeds,Bradford / Hull,9|York,Hull,2")
     expect_held_back(1, [
       row_changed(key, "From", "Leeds / Bradford", "Leeds"),
@@ -846,9 +832,9 @@ test "a chart is held back if none of the rows that it shows has a match" {
   no_matched_rows = `{"problem":"no_matched_rows"}`
   with_dataset(ann => {
     _ = upload(ann, "Region,Rate|North,7.1|South,4.0")
-    add_published(`{"kind":"bar","series":["Rate"]}`)
+    add_published(plain_chart)
     add_published(`{"kind":"bar","series":["Rate"],"rows":{"except":["South"]}}`)
-    _ = add_draft(ann, `{"kind":"bar","series":["Rate"]}`)
+    _ = add_draft(ann, plain_chart)
 
     _ = upload(ann, "Region,Rate|Paris,1|Rome,2")
     for id in [1, 3] { expect_held_back(id, [no_matched_rows]) }
@@ -870,10 +856,7 @@ test "a chart is held back if none of the rows that it shows has a match" {
 // ## Long cells
 
 test "a long cell is quoted up to its 200th character, but is compared and shown whole" {
-  chart = `
-    {"kind":"bar","series":["Rate"],"label":"Name",
-    "annotations":[{"row":"N","column":"Remark","text":"{value}"}]}
-    `
+  chart = noted_chart("N", column: "Remark", label: "Name")
   (long, quote) = ("x".repeat(299), "x".repeat(200) + "…")
   with_dataset(ann => {
     _ = upload(ann, "Code,Name,Rate,Remark|N,{long}a,7.1,{long}a")
@@ -887,7 +870,7 @@ test "a long cell is quoted up to its 200th character, but is compared and shown
 
     drawn = ann.get("/charts/1/drawing")
     expect drawn.text_at("rows.0.label") == "{long}a"
-    expect drawn.text_at("rows.0.notes.0.text") == "{long}a"
+    expect drawn.text_at("rows.0.notes.0.text") == "At {long}a"
     expect ann.get("/tables/2").text_at("rows.0.cells.3") == "{long}b"
   })
 }
@@ -1022,7 +1005,7 @@ test "a cell that's alone in its column is a number, a blank or a word, as the o
     for (numbers, cells, expected) in cases {
       for cell in cells {
         id = upload(ann, "Region,Rate|North,\"{cell}\"", "?numbers={numbers}").int_at("id")
-        added = ann.post("/charts", chart_body(`{"kind":"bar","series":["Rate"]}`, id))
+        added = ann.post("/charts", chart_body(plain_chart, id))
         expect expected
           == if added.status() == 201 {
             ann.get("/charts/{added.int_at("id")}/drawing").text_at("rows.0.values.0")
@@ -1152,7 +1135,7 @@ test "a table's numbers read as they did when it was uploaded, whatever options 
     expect_held_back(1, [
       `{"problem":"false_claim","row":"South","column":"Rate","is":"highest","value":"900"}`,
     ])
-    expect ann.post("/charts", chart_body(`{"kind":"bar","series":["Rate"]}`, 2)).status() == 201
+    expect ann.post("/charts", chart_body(plain_chart, 2)).status() == 201
 
     for _ in 0..2 {
       expect ann.get("/charts/1/drawing").json_at("rows.0.values") == `["1.250"]`
@@ -1182,7 +1165,7 @@ test "a table that was stored before there were options has the defaults" {
       expect reply.int_at("{at}rows_skipped") == 0 and reply.int_at("{at}columns.size") == 3
     }
 
-    refused = add_draft(ann, `{"kind":"bar","series":["Rate"]}`)
+    refused = add_draft(ann, plain_chart)
     expect refused.text_at("problems.0.problem") == "not_a_number"
   })
 }
@@ -1190,9 +1173,7 @@ test "a table that was stored before there were options has the defaults" {
 // ## Units
 
 test "a chart is held back, even as a draft, when its figures have another unit" {
-  chart = `
-    {"kind":"bar","series":["Rate"],"annotations":[{"row":"North","column":"Rate","text":"At {value}%"}]}
-    `
+  chart = noted_chart("North")
   with_dataset(ann => {
     _ = upload(ann, "Region,Rate,Pay|North,7.1,5|South,4.0,6")
     add_published(chart)
@@ -1219,9 +1200,7 @@ test "a column is matched by its numbers whatever their unit, and no correction 
   problem = `{"problem":"unit_changed","column":"Wage","before":null,"after":"£"}`
   with_dataset(ann => {
     _ = upload(ann, "Region,Pay|North,41000|South,900|East,12500")
-    add_published(
-      `{"kind":"bar","series":["Pay"],"annotations":[{"row":"North","column":"Pay","text":"Most"}]}`
-    )
+    add_published(noted_chart("North", series: "Pay"))
     _ = upload(ann, revised, "?numbers=point")
     found = reviewed()
     expect found.text_at("items.0.status") == "safe"
@@ -1240,9 +1219,7 @@ test "a column is matched by its numbers whatever their unit, and no correction 
 test "a note on a word doesn't hold its chart back for its unit" {
   with_dataset(ann => {
     _ = upload(ann, "Region,Rate,Pay|North,7,7%|South,4,4%", "?numbers=point")
-    add_published(
-      `{"kind":"bar","series":["Rate"],"annotations":[{"row":"North","column":"Pay","text":"{value}"}]}`
-    )
+    add_published(noted_chart("North", column: "Pay"))
     _ = upload(ann, "Region,Rate,Pay|North,7,£7|South,4,€4")
     expect reviewed().json_at("items.0.changed_values")
       == `[{"row":"North","column":"Pay","before":"7%","after":"£7"}]`
@@ -1326,10 +1303,6 @@ test "a chart is held back, even as a draft, when a figure that its claim compar
 
 // ## Corrections that a later upload contradicts
 
-const noted_rate: Str = `
-  {"kind":"bar","series":["Rate"],"annotations":[{"row":"North","column":"Rate","text":"At {value}"}]}
-  `
-
 const stale_rate: Str = `{"problem":"stale_correction","column":"Rate"}`
 
 fn correct(client: TestClient, fixes: Str) {
@@ -1340,8 +1313,8 @@ test "a chart is held back, even as a draft, when a corrected column's own name 
   (saved_again, series) = each((`{"columns":{"Rate":"Share"}}`, "Share"), ("\{}", "rate"))
   with_dataset(ann => {
     _ = upload(ann, "Region,Rate|North,7|South,4")
-    add_published(noted_rate)
-    _ = add_draft(ann, noted_rate)
+    add_published(noted_chart("North"))
+    _ = add_draft(ann, noted_chart("North"))
     _ = upload(ann, "Region,Share|North,8|South,3")
     correct(ann, `{"columns":{"Rate":"Share"}}`)
     _ = upload(ann, "Region,Share|North,9|South,3")
@@ -1359,15 +1332,11 @@ test "a chart is held back, even as a draft, when a corrected column's own name 
 }
 
 test "a chart is held back when a corrected row has another label in a later upload" {
-  chart = `
-    {"kind":"bar","series":["Rate"],"label":"Name",
-    "annotations":[{"row":"a","column":"Rate","text":"At {value}"}]}
-    `
   (fixes, relabeled) = (`{"rows":{"a":"x"}}`, "Code,Name,Rate|x,West,9|b,South,4")
   stale_row = `{"problem":"stale_correction","row":"a"}`
   with_dataset(ann => {
     _ = upload(ann, "Code,Name,Rate|a,North,7|b,South,4")
-    for label in ["Name", "Code"] { add_published(chart.replace("Name", label)) }
+    for label in ["Name", "Code"] { add_published(noted_chart("a", label: label)) }
     _ = upload(ann, "Code,Name,Rate|x,North,7|b,South,4")
     correct(ann, fixes)
     _ = upload(ann, "Code,Name,Rate|x,NORTH,8|b,South,4")
@@ -1394,7 +1363,7 @@ test "a correction that an earlier version stored counts as older than the newes
   fixes = `{"columns":{"Rate":"Share"}}`
   with_dataset(ann => {
     _ = upload(ann, "Region,Rate|North,7|South,4")
-    add_published(noted_rate)
+    add_published(noted_chart("North"))
     _ = upload(ann, "Region,Rate,Share|North,8,50|South,4,20")
     with db.Pool = db.new_pool(), db.Db = test_db.of_scene() {
       _ = db.execute("update data_table set corrections = {fixes} where id = 1")
