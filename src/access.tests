@@ -5,8 +5,8 @@ import server/access_test { Customer }
 import server/scenarios { Reply, TestClient, anonymous, checkpoint, served_routes }
 import server/test_db
 import ./desk {
-  add_draft, add_published, add_reporter, chart_body, editor, february, january, rate_chart, upload,
-  with_january, with_server, with_token,
+  add_draft, add_published, add_reporter, bearer, chart_body, editor, february, january, rate_chart,
+  upload, with_january, with_server,
 }
 
 with scenarios, Keys, KeyChecks = desk.test_keys()
@@ -20,7 +20,7 @@ test "only the health check answers without a token that's in force" {
     routes = served_routes().filter(((_, pattern)) => pattern != "/healthz")
     expect routes.size >= 20 and anonymous().get("/healthz").status() == 200
     for (method, pattern) in routes {
-      for stranger in [anonymous(), with_token("forger", "a token that nobody issued"), ann] {
+      for stranger in [anonymous(), bearer("forger", "a token that nobody issued"), ann] {
         expect stranger.call(method, pattern.replace(":id", "1"), "").status() == 401
       }
     }
@@ -206,7 +206,7 @@ fn race_for_tokens(requests: [(TestClient, Int)]) -> List<Bool> {
   expect replies.all(reply => reply.status() is 201 | 401)
   replies.map(reply => {
     reply.status() == 201
-      and with_token("holder", reply.text_at("token")).get("/datasets").status() == 200
+      and bearer("holder", reply.text_at("token")).get("/datasets").status() == 200
   })
 }
 
@@ -297,7 +297,7 @@ test "a token is neither stored nor logged, and a refusal doesn't log what it qu
   with_january(ann => {
     since = checkpoint()
     token = editor().post("/accounts/1/token", "").text_at("token")
-    expect with_token("bo", token).get("/datasets").status() == 200
+    expect bearer("bo", token).get("/datasets").status() == 200
     expect since.places_reached(token).is_empty()
 
     expect upload(ann, "Region,Rate|Atlantis,1|Atlantis,2").contains("Atlantis")

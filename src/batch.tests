@@ -4,8 +4,9 @@ import server/db
 import server/scenarios { Reply, TestClient, anonymous, set_peer }
 import server/test_db
 import ./desk {
-  add_draft, add_published, approval, chart_body, editor, february, january, noted_chart,
-  plain_chart, rate_chart, report, reviewed, table_under, upload, with_dataset, with_january,
+  add_draft, add_published, approval, at_once, chart_body, drawing_of, editor, february, january,
+  noted_chart, plain_chart, rate_chart, report, reviewed, shown, table_under, upload, with_dataset,
+  with_january,
 }
 
 with scenarios, Keys, keys.KeyChecks = desk.test_keys()
@@ -31,9 +32,6 @@ fn update_all(client: TestClient = editor()) -> Text {
   reply.body
 }
 
-fn shown(id: Int) -> Reply { editor().get("/charts/{id}") }
-fn drawn(id: Int) -> Reply { editor().get("/charts/{id}/drawing") }
-
 const east_chart: Str = `{"kind":"bar","series":["Rate"],"highlights":[{"row":"East"}]}`
 
 // ## Which charts move
@@ -53,11 +51,11 @@ test "safe charts move together from any older table, and one with a problem sta
         + `"left":[{"id":2,"reason":"needs_attention"}]}`
     expect shown(1).json_at("is_published") == "true"
       and shown(3).json_at("is_published") == "false"
-    expect drawn(1).text_at("rows.1.key") == "north"
-    expect drawn(1).text_at("rows.1.notes.0.text") == "At 7.4"
+    expect drawing_of(1).text_at("rows.1.key") == "north"
+    expect drawing_of(1).text_at("rows.1.notes.0.text") == "At 7.4"
     expect shown(2).int_at("revision") == 2
-    expect drawn(2).text_at("rows.0.key") == "North"
-      and drawn(2).text_at("rows.0.values.0") == "7.1"
+    expect drawing_of(2).text_at("rows.0.key") == "North"
+      and drawing_of(2).text_at("rows.0.values.0") == "7.1"
 
     expect update_all() == report(2, [], [(2, "needs_attention")])
     _ = upload(ann, "Region,Rate|North,7.4|South,3.0|East,3.9")
@@ -112,7 +110,7 @@ test "one call moves 100 charts on a table of 400 rows, and each note keeps its 
     expect update_all() == report(2, List.filled_by(100, at => (at + 1, 3)), [])
     expect reviewed().int_at("items.size") == 0
     for at in 0..100 {
-      (drawing, row) = (drawn(at + 1), "rows.{399 - at * 4}")
+      (drawing, row) = (drawing_of(at + 1), "rows.{399 - at * 4}")
       expect drawing.text_at("{row}.key") == "r{at * 4}"
       expect drawing.text_at("{row}.notes.0.text") == "At {at * 4}.5"
     }
@@ -329,11 +327,6 @@ test "a long wait for a lost call's locks doesn't split a small update" {
     expect simulate(replay: fault, () => send(editor(), seen)).status() == 503
     expect send_until_served(editor(), seen).body == all_moved
   })
-}
-
-// Sends the requests together. The test is run again for other orders of the server's tasks.
-fn at_once(count: Size, request: concurrent fn(Int) -> Text) -> List<Text> {
-  simulate(only: [], () => tasks.map_index(count, i => request(i)))
 }
 
 test "two calls at once move each chart once, and a reader never sees only some of them moved" {

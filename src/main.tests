@@ -1,23 +1,18 @@
 // These tests run the real server beside an empty database, on a simulated network and clock.
 import error
-import json
 import random
 import tasks
 import server/db { Schema }
 import server/scenarios { Reply, TestClient, anonymous, as_user }
 import server/test_db
 import ./desk {
-  add_draft, add_published, add_reporter, chart_body, editor, february, january, noted_chart,
-  plain_chart, rate_chart, reviewed, table_under, update, upload, with_dataset, with_january,
-  with_server,
+  add_draft, add_published, add_reporter, at_once, chart_body, correct, drawn_figures, editor,
+  expect_held_back, expect_row_numbers_refused, expect_safe, february, insert_old_table, january,
+  noted_chart, noted_labels, plain_chart, rate_chart, reviewed, row_changed, table_count,
+  table_under, update, upload, with_dataset, with_january, with_server,
 }
 
 with scenarios, Keys, KeyChecks = desk.test_keys()
-
-// Sends the requests together. The test is run again for other orders of the server's tasks.
-fn at_once(count: Size, send: concurrent fn(Int) -> Int) -> List<Int> {
-  simulate(only: [], () => tasks.map_index(count, i => send(i)))
-}
 
 // ## Accounts
 
@@ -49,7 +44,7 @@ test "an editor can't get a new token by finishing a request after theirs has be
     })
 
     expect status == 401
-    expect desk.with_token("bo", token).get("/datasets").status() == 200
+    expect desk.bearer("bo", token).get("/datasets").status() == 200
   })
 }
 
@@ -97,16 +92,10 @@ test "a file that can't be read is refused with the reason, and isn't kept" {
 }
 
 test "a stored table is still read if its names or keys would now be refused as repeats" {
-  file = "Area,In work,In\u{202f}work\nLe Mans,1,2\nLe\u{202f}Mans,3,4"
+  file = "Area,In work,In\u{202f}work|Le Mans,1,2|Le\u{202f}Mans,3,4"
   with_dataset(ann => {
     expect upload(ann, file).status() == 400
-    with db.Pool = db.new_pool(), db.Db = test_db.of_scene() {
-      _ = db.execute("""
-        insert into data_table (dataset_id, columns, key_columns, row_count, csv)
-        values (1, array['Area', 'In work', {"In\u{202f}work"}], array['Area'], 2, {file})
-        """)
-    }
-
+    insert_old_table(file)
     expect ann.get("/tables/1").text_at("rows.1.cells.2") == "4"
     expect upload(ann, "Area,In work|Le Mans,5").status() == 201
     expect ann.get("/tables/1/matches").int_at("rows.unmatched.size") == 1
@@ -515,15 +504,7 @@ test "a series that's named twice is drawn once" {
 
 // ## Row numbers
 
-const numbered: Str = ",Region,Rate\n0,North,7.1\n1,South,4.0\n2,East,5.2"
-
-fn table_count() -> Int { editor().get("/datasets/1/tables").int_at("items.size") }
-
-fn expect_row_numbers_refused(reply: Reply) {
-  expect reply.status() == 400 and reply.text_at("code") == "unreadable_table"
-  expect reply.text_at("reason").contains("looks like row numbers")
-  expect reply.text_at("reason").contains("?key=")
-}
+const numbered: Str = ",Region,Rate|0,North,7.1|1,South,4.0|2,East,5.2"
 
 test "a first table that begins with row numbers or a rank is refused" {
   with_dataset(ann => {
@@ -606,15 +587,6 @@ test "row numbers are only taken for the last key if both headings are the same 
   })
 }
 
-// The labels of the rows on which chart 1 has a note.
-fn noted_labels() -> List<Text> {
-  drawn = editor().get("/charts/1/drawing")
-  List
-    .filled_by(drawn.int_at("rows.size"), at => "rows.{at}")
-    .filter(row => drawn.int_at("{row}.notes.size") > 0)
-    .map(row => drawn.text_at("{row}.label"))
-}
-
 test "a note follows its region through numbered files, once the key has been named" {
   with_dataset(ann => {
     expect upload(ann, numbered, "?key=Region").status() == 201
@@ -629,13 +601,7 @@ test "a note follows its region through numbered files, once the key has been na
 
 test "a stored table that's keyed by its row numbers is still shown and drawn" {
   with_dataset(ann => {
-    with db.Pool = db.new_pool(), db.Db = test_db.of_scene() {
-      _ = db.execute("""
-        insert into data_table (dataset_id, columns, key_columns, row_count, csv)
-        values (1, array['', 'Region', 'Rate'], array[''], 3, {numbered})
-        """)
-    }
-
+    insert_old_table(numbered)
     add_published(noted_chart("0", label: "Region"))
     expect ann.get("/tables/1").json_at("rows.0") == `{"key":"0","cells":["0","North","7.1"]}`
     expect noted_labels() == ["North"]
@@ -742,23 +708,6 @@ test "a revision whose key is reworded isn't keyed by another column that has th
 }
 
 // ## Keys that now mean other rows
-
-fn row_changed(row: Str, column: Str, before: Str, after: Str) -> Text {
-  problem = json.object().put("problem", "row_changed").put("row", row).put("column", column)
-  problem.put("before", before).put("after", after).finish()
-}
-
-// The review has just those problems for the chart, and its update is refused with them.
-fn expect_held_back(chart_id: Int, problems: [Text]) {
-  (found, item) = (reviewed(), "items.{chart_id - 1}")
-  expect found.text_at("{item}.status") == "needs_attention"
-  expect found.json_at("{item}.problems") == "[{problems.join(",")}]"
-
-  refused = update(editor(), chart_id, found.int_at("{item}.revision"), found.int_at("table_id"))
-  expect refused.status() == 409 and refused.text_at("code") == "needs_attention"
-  expect refused.json_at("problems") == found.json_at("{item}.problems")
-  expect table_under(chart_id) == 1
-}
 
 test "a chart is held back, even as a draft, when a rank that it names passes to another region" {
   chart = `
@@ -905,14 +854,6 @@ fn expect_unchanged() {
   for list in ["renamed_columns", "renamed_rows", "changed_values"] {
     expect found.json_at("items.0.{list}") == "[]"
   }
-}
-
-// The units of chart 1's series, and then each row's values.
-fn drawn_figures() -> List<Text> {
-  drawn = editor().get("/charts/1/drawing")
-  units = List.filled_by(drawn.int_at("series.size"), at => drawn.json_at("series.{at}.unit"))
-  ["[{units.join(",")}]"]
-    + List.filled_by(drawn.int_at("rows.size"), at => drawn.json_at("rows.{at}.values"))
 }
 
 const released: Str = """
@@ -1152,13 +1093,7 @@ test "a table's numbers read as they did when it was uploaded, whatever options 
 
 test "a table that was stored before there were options has the defaults" {
   with_dataset(ann => {
-    with db.Pool = db.new_pool(), db.Db = test_db.of_scene() {
-      _ = db.execute("""
-        insert into data_table (dataset_id, columns, key_columns, row_count, csv)
-        values (1, array['Region', 'Rate', ''], array['Region'], 1, {"Region,Rate,\nNorth,5%,"})
-        """)
-    }
-
+    insert_old_table("Region,Rate,|North,5%,")
     expect upload(ann, january, "?header=Region&numbers=point").status() == 201
     for (reply, at) in [(ann.get("/tables/1"), ""), (ann.get("/datasets/1/tables"), "items.1.")] {
       expect reply.json_at("{at}reading") == default_reading
@@ -1228,10 +1163,6 @@ test "a note on a word doesn't hold its chart back for its unit" {
 }
 
 // ## The order of a line
-
-fn expect_safe(chart_ids: [Int]) {
-  for id in chart_ids { expect reviewed().text_at("items.{id - 1}.status") == "safe" }
-}
 
 test "a line chart is held back, even as a draft, when its rows come in another order" {
   (line, order_changed) = (`{"kind":"line","series":["Rate"]}`, `{"problem":"order_changed"}`)
@@ -1304,10 +1235,6 @@ test "a chart is held back, even as a draft, when a figure that its claim compar
 // ## Corrections that a later upload contradicts
 
 const stale_rate: Str = `{"problem":"stale_correction","column":"Rate"}`
-
-fn correct(client: TestClient, fixes: Str) {
-  expect client.put("/tables/1/corrections", fixes).status() == 204
-}
 
 test "a chart is held back, even as a draft, when a corrected column's own name comes back" {
   (saved_again, series) = each((`{"columns":{"Rate":"Share"}}`, "Share"), ("\{}", "rate"))
