@@ -139,6 +139,17 @@ test "each chart ends up just as its own update leaves its twin" {
   })
 }
 
+test "if a chart is listed twice, the last counts" {
+  with_dataset(ann => {
+    _ = upload(ann, "Region,Rate|North,7")
+    add_published(plain_chart)
+    _ = upload(ann, "Region,Rate|North,8")
+    expect send(editor(), approval(2, [(1, 2), (1, 1)])).body
+      == report(2, [], [(1, "stale_revision")])
+    expect send(editor(), approval(2, [(1, 1), (1, 2)])).body == report(2, [(1, 3)], [])
+  })
+}
+
 test "nothing moves without a token, the dataset, and its newest table" {
   with_january(ann => {
     _ = add_draft(ann)

@@ -6,10 +6,10 @@ import server/db { Schema }
 import server/scenarios { Reply, TestClient, anonymous, as_user }
 import server/test_db
 import ./desk {
-  add_draft, add_published, add_reporter, at_once, chart_body, correct, drawn_figures, editor,
-  expect_held_back, expect_row_numbers_refused, expect_safe, february, insert_old_table, january,
-  noted_chart, noted_labels, plain_chart, rate_chart, reviewed, row_changed, table_count,
-  table_under, update, upload, with_dataset, with_january, with_server,
+  add_account, add_draft, add_published, add_reporter, at_once, bearer, chart_body, correct,
+  drawing_of, drawn_figures, editor, expect_held_back, expect_row_numbers_refused, expect_safe,
+  february, insert_old_table, january, noted_chart, noted_labels, plain_chart, rate_chart, reviewed,
+  row_changed, table_count, table_under, update, upload, with_dataset, with_january, with_server,
 }
 
 with scenarios, Keys, KeyChecks = desk.test_keys()
@@ -37,14 +37,26 @@ test "only editors hand out tokens, and a new token ends the last one" {
 
 test "an editor can't get a new token by finishing a request after theirs has been ended" {
   with_server(() => {
-    bo = desk.add_account("bo", "editor")
+    bo = add_account("bo", "editor")
     var token = ""
     status = desk.send_held(bo, "POST", "/accounts/2/token", "\{}", each(1s, 5s), () => {
       token = editor().post("/accounts/2/token", "").text_at("token")
     })
 
     expect status == 401
-    expect desk.bearer("bo", token).get("/datasets").status() == 200
+    expect bearer("bo", token).get("/datasets").status() == 200
+  })
+}
+
+test "ending an editor's token doesn't end one that they got for account 1, or the admin's own" {
+  with_server(() => {
+    bo = add_account("bo", "editor")
+    borrowed = bearer("bo as admin", bo.post("/accounts/1/token", "").text_at("token"))
+    expect editor().post("/accounts/2/token", "").status() == 201
+    expect bo.get("/datasets").status() == 401 and borrowed.get("/datasets").status() == 200
+
+    expect editor().post("/accounts/1/token", "").status() == 201
+    expect borrowed.get("/datasets").status() == 401 and editor().get("/datasets").status() == 200
   })
 }
 
@@ -306,6 +318,29 @@ test "a chart stays on the old table while a row is missing or a claim is false"
   })
 }
 
+test "a chart's problems are listed in a fixed order" {
+  with_dataset(ann => {
+    _ = upload(ann, "Code,Name,Rate|a,North,7|b,South,4|c,East,5|d,West,3")
+    add_published(`
+      {"kind":"line","series":["Rate"],"label":"Name",
+      "highlights":[{"row":"b"},{"row":"c"},{"row":"d"}],
+      "claims":[{"row":"a","column":"Rate","is":"highest"}]}
+      `)
+    _ = upload(ann, "Code,Name,Rate|a,North,7|b,South,4|x,East,5|d,West,3")
+    correct(ann, `{"rows":{"c":"x"}}`)
+    _ = upload(ann, "Code,Name,Rate|b,Wales,9%|a,North,7%|x,Fens,5%", "?numbers=point")
+    expect_held_back(1, [
+      `{"problem":"unmatched_row","row":"d"}`,
+      row_changed("b", "Name", "South", "Wales"),
+      `{"problem":"unit_changed","column":"Rate","before":null,"after":"%"}`,
+      `{"problem":"order_changed"}`,
+      `{"problem":"comparison_incomplete","column":"Rate","rows_missing":1}`,
+      `{"problem":"stale_correction","row":"c"}`,
+      `{"problem":"false_claim","row":"a","column":"Rate","is":"highest","value":"7%"}`,
+    ])
+  })
+}
+
 test "an update is refused if the table that was reviewed has been replaced" {
   with_january(ann => {
     add_published()
@@ -434,6 +469,21 @@ test "a correction that races with an update never changes what the editor appro
 
     expect statuses[1] == 204 and (statuses[0], table_under(1)) is (200, 2) | (409, 1)
     expect ann.get("/charts/1").text_at("definition.series.0") == "Rate"
+  })
+}
+
+test "saving corrections replaces the earlier ones, and the newest table has no matches to show" {
+  with_dataset(ann => {
+    _ = upload(ann, "Region,Rate|East,5|West,4")
+    _ = upload(ann, "Region,Rate|Eastern,5|Western,4")
+    correct(ann, `{"rows":{"East":"Eastern"}}`)
+    correct(ann, `{"rows":{"West":"Western"}}`)
+    expect ann.get("/tables/1/matches").json_at("rows")
+      == `{"renamed":[{"from":"West","to":"Western","by":"hand"}],`
+        + `"unmatched":["East"],"added":["Eastern"]}`
+
+    refused = ann.get("/tables/2/matches")
+    expect refused.status() == 409 and refused.text_at("code") == "up_to_date"
   })
 }
 
@@ -996,6 +1046,21 @@ test "an unknown option is refused, and nothing is stored" {
   })
 }
 
+test "a misspelled option is ignored, and a cell that's only read another way hasn't changed" {
+  file = "Region,Rate|North,1.250"
+  with_dataset(ann => {
+    _ = upload(ann, file)
+    add_published(noted_chart("North"))
+    expect upload(ann, file, "?number=comma").text_at("reading.numbers") == "plain"
+    _ = upload(ann, file, "?numbers=comma")
+    expect_unchanged()
+
+    expect update(editor(), 1, table_id: 3).status() == 200
+    expect drawn_figures() == ["[null]", `["1250"]`]
+    expect drawing_of(1).text_at("rows.0.notes.0.text") == "At 1.250"
+  })
+}
+
 test "uploads that race each take their options from the table just before their own" {
   with_january(ann => {
     statuses = at_once(2, i => upload(ann, january, ["", "?encoding=windows-1252"][i]).status())
@@ -1019,6 +1084,17 @@ test "a header and a footer last until an upload names others, or sends an empty
     expect shown.text_at("reading.header") == "Region" and shown.int_at("rows_skipped") == 3
     expect shown.int_at("rows.size") == 2
     expect ann.get("/datasets/1/tables").int_at("items.2.rows_skipped") == 3
+  })
+}
+
+test "a footer with a separator is read as a row, and a row that looks like one ends the table" {
+  (file, row_count, rows_skipped) = each(
+    ("Region,Rate|North,7|Source: ONS, 2026", 2, 0),
+    ("Region,Rate|North,7|Sources of the Nile,|South,9", 1, 2),
+  )
+  with_dataset(ann => {
+    stored = upload(ann, file, "?footer=source")
+    expect stored.int_at("row_count") == row_count and stored.int_at("rows_skipped") == rows_skipped
   })
 }
 
