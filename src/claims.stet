@@ -1,8 +1,9 @@
 // What a chart's words say about its figures, such as that a region's rate is the highest.
 import big
 import json { Json }
-import ./grid { Grid, Selection, Value }
+import ./grid { Grid, Value }
 import ./number { Number }
+import ./selection { Selection }
 
 // A number that's printed as it was written.
 pub type Figure { written: Text, pub readonly number: Number }

@@ -1,4 +1,5 @@
 import ./samples
+import ./selection { Selection }
 
 // The rows are named 0, 1, 2 and so on, and the claim is about row 0.
 fn holds_of_first(relation: Relation, cells: [Text], shown: Selection = :all) -> Bool {

@@ -1,7 +1,8 @@
 // What a chart draws and says. It names rows by key and columns by name.
 import json { Json }
 import ./claims { Claim }
-import ./grid { Selection }
+import ./grid
+import ./selection { Selection }
 
 pub type Kind = bar | line | scatter | map
 pub type Highlight = row(Text) | column(Text)

@@ -3,6 +3,7 @@ import csv
 import unicode
 import ./grid { Unreadable }
 import ./readings { Reading }
+import ./spelling { fold }
 
 // `text` has the file's lines from the headings to the end of the table. The lines above are left
 // empty, so that each keeps its number. Only this is stored, so a table's rows are never looked for
@@ -28,13 +29,13 @@ fn find_table(file: Str, reading: Reading) -> Bounds {
   var reader = csv.reader(repaired, reading.separator.mark), bounds = Bounds {}
 
   if reading.header is some(header) {
-    heading = grid.fold(header)
+    heading = fold(header)
     loop {
       if not reader.next() {
         fail Unreadable { reason: "No row has the heading \"{header}\". Name one with ?header=." }
       }
 
-      if reader.row.any(cell => grid.is_filled(cell) and grid.fold(cell) == heading) { break }
+      if reader.row.any(cell => grid.is_filled(cell) and fold(cell) == heading) { break }
       if reader.row.any(grid.is_filled) { bounds.rows_skipped += 1 }
     }
 

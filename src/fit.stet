@@ -3,8 +3,10 @@ import format
 import json { Json }
 import ./claims { Claim }
 import ./definition { Annotation, Definition }
-import ./grid { Grid, Quote, Selection }
+import ./grid { Grid }
 import ./notation { Unit }
+import ./quotes { Quote, quote }
+import ./selection { Selection }
 
 pub type Problem =
   | unmatched_row(InRow)
@@ -93,7 +95,7 @@ fn false_claims(chart: Definition, data: Grid) -> List<Problem> {
   var found = List<Problem>()
   for said in chart.claims {
     if data.cell(said.row, said.column) is some(cell) and not said.holds(data, chart.rows) {
-      found.push(:false_claim(FalseClaim { said: format.Flat(said), value: cell.quote() }))
+      found.push(:false_claim(FalseClaim { said: format.Flat(said), value: quote(cell) }))
     }
   }
 

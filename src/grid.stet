@@ -4,6 +4,7 @@ import unicode
 import ./notation { Notation, Unit }
 import ./number { Number }
 import ./readings { Reading }
+import ./spelling { fold }
 
 pub const max_columns = 500
 pub const max_rows = 50_000
@@ -20,24 +21,6 @@ pub data Cell { text: Text, value: Value, unit: Unit? = none }
 // Whether two cells differ by a respelling at most. Folding a long one is slow, and seldom needed.
 pub fn Cell.reads_as(self, other: Cell) -> Bool {
   @text == other.text or fold(@text) == fold(other.text)
-}
-
-// What a problem or a changed value shows of a cell. A cell has no size limit, and one reply may
-// quote it many times. There's room for an ellipsis.
-const max_quoted_chars = 200
-pub type Quote = Text where it.char_count() <= max_quoted_chars + 1
-
-pub fn Cell.quote(self) -> Quote {
-  claim @is_quoted_by(result)
-
-  start = @text.first_chars(max_quoted_chars)
-  if start.size == @text.size { start } else { "{start}…" }
-}
-
-// A cell of up to 200 characters is quoted whole, and a longer one by its first 200 and "…".
-pub spec fn Cell.is_quoted_by(self, quote: Text) -> Bool {
-  if @text.char_count() <= 200 { return quote == @text }
-  quote.strip_suffix("…") is some(start) and start.char_count() == 200 and @text.starts_with(start)
 }
 
 // `rows` has each row's cells under its key, in the file's order. `units` has each column's.
@@ -96,29 +79,6 @@ pub fn Grid.counts_rows(self, column: Str) -> Bool {
 // name.
 pub fn Grid.has_key_column(self, name: Str) -> Bool {
   name != "" and @key_columns.any(column => column != "" and fold(column) == fold(name))
-}
-
-// Which of a table's rows a chart shows.
-pub type Selection = all | only(Set<Text>) | except(Set<Text>)
-
-pub fn Selection.has(self, key: Str) -> Bool {
-  // The claims about charts call this, so it needs its own.
-  claim result
-    == not ((self is :only(listed) and not listed.has(key))
-      or (self is :except(hidden) and hidden.has(key)))
-
-  match self {
-    :all => true
-    :only(keys) => keys.has(key)
-    :except(keys) => not keys.has(key)
-  }
-}
-
-// Two names or keys are taken for the same one if they differ only in case, in spacing, or in
-// whether underscores stand for spaces.
-pub fn fold(name: Str) -> Text {
-  spaced = unicode.name_key(name).replace("_", " ")
-  unicode.words(spaced).join(" ")
 }
 
 // Says what's wrong with a file, to the person who uploaded it.

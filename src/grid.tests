@@ -54,18 +54,6 @@ test "a column has the one unit that its numbers have, and cells with different 
   }
 }
 
-expect fold(" Jobless_Rate  (%)") == "jobless rate (%)"
-expect fold("ÎLE\u{a0}de France") == fold("I\u{302}le de france")
-expect fold("Change (%)") != fold("Change ($)")
-
-test "every kind of space is the same in a name" {
-  for code in 0..0x10000 {
-    if Char.of(u32(code)) is some(space) and space.is_space() {
-      expect fold("Taux{space}(%)") == "taux (%)"
-    }
-  }
-}
-
 test "a table is refused if a reference to it could be ambiguous" {
   expect refusal("Region,Rate|North,1|north ,2|") == `Line 3 repeats the key "north".`
   expect refusal("Region,Rate|,1|").starts_with("Line 2 has no key")

@@ -5,10 +5,10 @@ import server/db { Tx }
 import server/http
 import server/verbs { Verbs }
 import ./access { Identity, Reader, Writer }
-import ./grid
 import ./matching { Corrections, Matching, Pairs, Rename }
 import ./refusals
 import ./uploads { Table }
+import ./spelling { fold }
 
 pub fn add_routes(edit router: http.Router<Identity>) {
   router.query("GET /tables/:id/matches", show_matches)
@@ -74,5 +74,5 @@ fn without_effect(corrections: Corrections, older: Table, matches: Matching) -> 
 
 // None stands for no match.
 fn leads_to(pairs: Pairs, from: Str, to: Text?) -> Bool {
-  pairs.target(from).map(name => grid.fold(name)) == to.map(name => grid.fold(name))
+  pairs.target(from).map(name => fold(name)) == to.map(name => fold(name))
 }

@@ -2,6 +2,7 @@
 import json { Json }
 import ./grid { Grid }
 import ./renames { SharedRow }
+import ./spelling { fold, is_spelling }
 
 // A row's name is its key.
 pub type Basis = name | values | hand
@@ -77,12 +78,6 @@ spec fn Pairs.adds_to(self, earlier: Pairs, old_names: [Text], new_names: [Text]
 
 spec fn Pairs.links(self, old_names: [Text], new_names: [Text]) -> Bool {
   every name, found in @matches { old_names.has(name) and new_names.has(found.to) }
-}
-
-pub spec fn is_spelling(name: Str, of: Str) -> Bool {
-  if grid.fold(name) returns one {
-    if grid.fold(of) returns other { one == other }
-  }
 }
 
 // A correction may be older than the table, so it points to a name however that's now spelled.
@@ -202,13 +197,11 @@ fn offer_respellings(edit pairs: Pairs, old_names: [Text], new_names: [Text]) {
 
   spellings = by_folded(new_names)
   for name in old_names {
-    if spellings.get(grid.fold(name)) is some(to) { pairs.offer(name, to, :name) }
+    if spellings.get(fold(name)) is some(to) { pairs.offer(name, to, :name) }
   }
 }
 
-fn by_folded(names: [Text]) -> Map<Text, Text> {
-  Map.of(names, name => (grid.fold(name), copy name))
-}
+fn by_folded(names: [Text]) -> Map<Text, Text> { Map.of(names, name => (fold(name), copy name)) }
 
 fn offer_corrections(
   edit pairs: Pairs,
@@ -224,7 +217,7 @@ fn offer_corrections(
 
   spellings = by_folded(new_keys)
   for from, said in corrections {
-    if before.rows.has(from) and spellings.get(grid.fold(said)) is some(to) {
+    if before.rows.has(from) and spellings.get(fold(said)) is some(to) {
       pairs.offer(from, to, :hand)
     }
   }
@@ -269,7 +262,7 @@ fn corrected_columns(before: Grid, after: Grid, corrections: Map<Text, Text?>) -
   for from, correction in corrections {
     if correction is some(said)
         and before.columns.has(from)
-        and spellings.get(grid.fold(said)) is some(to) {
+        and spellings.get(fold(said)) is some(to) {
       pairs.offer(from, to, :hand)
     }
   }

@@ -2,8 +2,11 @@
 import ./claims { Claim }
 import ./definition { Annotation, Definition, Highlight }
 import ./fit { ChangedCell, ChangedUnit, Corrected, MissingFigures, Problem }
-import ./grid { Grid, Selection }
+import ./grid { Grid }
 import ./matching { Corrections, Matching, Pairs }
+import ./spelling { fold, is_spelling }
+import ./quotes { quote }
+import ./selection { Selection }
 
 // The chart is safe to update if there are no problems. Otherwise `definition` is a start for
 // mending it by hand, in which what's unmatched has its old name, so that no note is dropped.
@@ -79,12 +82,7 @@ fn changes_in(name: Text, keys: [Text], from: Grid, to: Grid, matches: Matching)
     if row.by is :hand { return none }
     (was, now) = (from.rows[key][old_at], to.rows[row.to][new_at])
     if was.reads_as(now) { return none }
-    Problem.row_changed(ChangedCell {
-      row: row.to,
-      column,
-      before: was.quote(),
-      after: now.quote(),
-    })
+    Problem.row_changed(ChangedCell { row: row.to, column, before: quote(was), after: quote(now) })
   })
 }
 
@@ -205,12 +203,12 @@ fn stale_columns(chart: Definition, to: Grid, matches: Matching) -> List<Text> {
   renamed = Set.of(chart.named_columns()).keys().filter(name => {
     matches.columns.matches.get(name) is some(column)
       and column.by is :hand
-      and grid.fold(column.to) != grid.fold(name)
+      and fold(column.to) != fold(name)
   })
 
   if renamed.is_empty() { return [] }
-  spellings = Set.of(to.columns.map(name => grid.fold(name)))
-  renamed.filter(name => spellings.has(grid.fold(name)))
+  spellings = Set.of(to.columns.map(name => fold(name)))
+  renamed.filter(name => spellings.has(fold(name)))
 }
 
 fn without_repeats(problems: [Problem]) -> List<Problem> { Set.of(problems).keys() }
@@ -281,7 +279,7 @@ spec fn reads_the_same(key: Text, name: Text, from: Grid, to: Grid, matches: Mat
   if row.by is :hand { return true }
   was = from.cell(key, name) else return false
   now = to.cell(row.to, column) else return false
-  matching.is_spelling(was.text, now.text)
+  is_spelling(was.text, now.text)
 }
 
 // Each column that the chart plots, or has a note or a claim on, has the unit that it had, if it
@@ -370,15 +368,15 @@ spec fn is_stale_row(
   if row.by is not :hand or from.key_columns.has(label) { return false }
   was = from.cell(key, label) else return true
   now = to.cell(row.to, column) else return true
-  not matching.is_spelling(was.text, now.text)
+  not is_spelling(was.text, now.text)
 }
 
 // A correction matches the column to another name, though the new table has its own.
 spec fn is_stale_column(name: Text, to: Grid, matches: Matching) -> Bool {
   column = matches.columns.matches.get(name) else return false
   column.by is :hand
-    and not matching.is_spelling(column.to, name)
-    and any other in to.columns { matching.is_spelling(other, name) }
+    and not is_spelling(column.to, name)
+    and any other in to.columns { is_spelling(other, name) }
 }
 
 // Some row that the chart shows on its old table has a match.
@@ -502,7 +500,7 @@ pub proof fn a_mark_keeps_its_label(
       matches.rows.target(key) is some(row)
         and label_of(key, before, from) is some(was)
         and label_of(row, after, to) is some(now)
-        and matching.is_spelling(was, now)
+        and is_spelling(was, now)
     }
   }
 }

@@ -2,6 +2,7 @@
 // chart, and no guess only asks a reporter, so any doubt means no match.
 import ./grid { Cell, Grid, Sheet }
 import ./number { Number }
+import ./spelling { fold }
 
 // Fewer different values than this could agree by chance, as in two columns of yes and no.
 const least_evidence = 3
@@ -66,7 +67,7 @@ fn code_of(cell: Cell, edit known: Map<Content, Int>) -> Int {
   content: Content = match cell.value {
     :blank => return blank
     :number(figure) => :number(figure)
-    :words => :words(grid.fold(cell.text))
+    :words => :words(fold(cell.text))
   }
 
   next = known.size
@@ -110,15 +111,14 @@ pub fn find_key(previous: Grid, sheet: Sheet) -> List<Text>? {
   // Each of the key's columns is found, and its values only count if its name is gone.
   claim if result is some(key) {
     key.size == previous.key_columns.size and every at, name in previous.key_columns {
-      sheet.columns.has(key[at])
-        and if sheet.columns.has(name) { grid.fold(key[at]) == grid.fold(name) }
+      sheet.columns.has(key[at]) and if sheet.columns.has(name) { fold(key[at]) == fold(name) }
     }
   }
 
   // None of the last table's other columns is taken for it.
   claim if result is some(key) {
     every at, name in previous.key_columns {
-      if previous.columns.has(key[at]) { grid.fold(key[at]) == grid.fold(name) }
+      if previous.columns.has(key[at]) { fold(key[at]) == fold(name) }
     }
   }
 
@@ -127,11 +127,11 @@ pub fn find_key(previous: Grid, sheet: Sheet) -> List<Text>? {
     invariant found.size == done and every at, earlier in previous.key_columns[..done] {
       sheet.columns.has(found[at])
         and if sheet.columns.has(earlier) or previous.columns.has(found[at]) {
-          grid.fold(found[at]) == grid.fold(earlier)
+          fold(found[at]) == fold(earlier)
         }
     }
 
-    if sheet.columns.first_where(column => grid.fold(column) == grid.fold(name)) is some(column) {
+    if sheet.columns.first_where(column => fold(column) == fold(name)) is some(column) {
       found.push(column)
     } else {
       known = values.take() else values_of(previous, sheet)
@@ -150,10 +150,10 @@ type Values { before: List<Set<Text>>, after: List<Set<Text>> }
 fn values_of(previous: Grid, sheet: Sheet) -> Values {
   Values {
     before: List.filled_by(previous.columns.size, at => {
-      Set.of(previous.rows.map((_, cells) => grid.fold(cells[at].text)))
+      Set.of(previous.rows.map((_, cells) => fold(cells[at].text)))
     }),
     after: List.filled_by(sheet.columns.size, at => {
-      Set.of(sheet.lines.map(line => grid.fold(line.cells[at])))
+      Set.of(sheet.lines.map(line => fold(line.cells[at])))
     }),
   }
 }
@@ -176,7 +176,7 @@ fn holder_of(name: Str, previous: Grid, sheet: Sheet, values: Values) -> Text? {
   }
 
   [holder] = holders else return none
-  if previous.columns.any(column => grid.fold(column) == grid.fold(holder)) { none } else { holder }
+  if previous.columns.any(column => fold(column) == fold(holder)) { none } else { holder }
 }
 
 fn has_most(values: Set<Text>, wanted: Set<Text>) -> Bool {
@@ -189,9 +189,8 @@ fn has_most(values: Set<Text>, wanted: Set<Text>) -> Bool {
 pub fn in_earlier_order(chosen: [Text], earlier: [List<Text>]) -> List<Text> {
   claim is_permutation(result, chosen)
 
-  folded = chosen.map(name => grid.fold(name))
-  alike =
-    earlier.filter(key => key.size == chosen.size).map(key => key.map(name => grid.fold(name)))
+  folded = chosen.map(name => fold(name))
+  alike = earlier.filter(key => key.size == chosen.size).map(key => key.map(name => fold(name)))
   closest = alike.max_by(key => key.count(name => folded.has(name))) else return copy chosen
 
   kept = folded.map(name => closest.find(name))

@@ -14,6 +14,7 @@ import ./fit { ChangedCell, Problem }
 import ./grid { Grid }
 import ./matching { Matching, Rename }
 import ./moving
+import ./quotes { is_quote_of, quote }
 import ./uploads
 
 pub fn add_routes(edit router: http.Router<Identity>) {
@@ -190,7 +191,7 @@ fn change_in(
   was = before.cell(old_row, old_column) else panic("a chart fits its table")
   now = after.cell(row, column) else panic("a match is in the new table")
   if was.text == now.text { return none }
-  ChangedCell { row, column, before: was.quote(), after: now.quote() }
+  ChangedCell { row, column, before: quote(was), after: quote(now) }
 }
 
 // No value changes under a note or a claim without the editor being told, from what and to what.
@@ -224,8 +225,8 @@ spec fn is_told(
   was.text == now.text or any change in listed {
     change.row == row
       and change.column == column
-      and was.is_quoted_by(change.before)
-      and now.is_quoted_by(change.after)
+      and is_quote_of(change.before, was)
+      and is_quote_of(change.after, now)
   }
 }
 

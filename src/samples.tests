@@ -2,9 +2,10 @@
 import random { Rng }
 import ./claims { Claim }
 import ./definition { Annotation, Definition, Highlight }
-import ./grid { Grid, Selection }
+import ./grid { Grid }
 import ./matching { Corrections }
 import ./readings { Reading }
+import ./selection { Selection }
 
 // ## Tables that a test writes out
 

@@ -17,6 +17,7 @@ import ./matching { Corrections, Matching }
 import ./readings { Options, Reading }
 import ./refusals
 import ./renames
+import ./spelling { is_spelling }
 
 const max_file_size = 5_000_000
 
@@ -185,8 +186,7 @@ fn read_upload(text: Str, reading: Reading, chosen_key: [Text], previous: Table?
 
 // An empty heading isn't a name, in either table.
 spec fn is_key_name(name: Text, last: Grid) -> Bool {
-  name != ""
-    and any column in last.key_columns { column != "" and matching.is_spelling(column, name) }
+  name != "" and any column in last.key_columns { column != "" and is_spelling(column, name) }
 }
 
 // A file can't show whether 1, 2, 3 are positions or real ward numbers, so the reporter has to say.
