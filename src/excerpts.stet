@@ -1,8 +1,8 @@
 // Cuts a table out of a file that has titles above it and notes below.
 import csv
 import unicode
-import ./grid { Unreadable }
 import ./readings { Reading }
+import ./sheets { Unreadable }
 import ./spelling { fold }
 
 // `text` has the file's lines from the headings to the end of the table. The lines above are left
@@ -13,7 +13,7 @@ pub data Excerpt { text: Text, rows_skipped: Int }
 pub fn cut(file: Str, reading: Reading) -> Excerpt {
   if not reading.skips_rows() { return Excerpt { text: file, rows_skipped: 0 } }
 
-  bounds = find_table(file, reading) catch csv.ParseError(e) { fail grid.invalid_csv(e) }
+  bounds = find_table(file, reading) catch csv.ParseError(e) { fail sheets.invalid_csv(e) }
   start = start_of_line(file, bounds.first_line)
   end = if bounds.footer_line is some(line) { start_of_line(file, line) } else { file.size }
   Excerpt {
@@ -35,8 +35,8 @@ fn find_table(file: Str, reading: Reading) -> Bounds {
         fail Unreadable { reason: "No row has the heading \"{header}\". Name one with ?header=." }
       }
 
-      if reader.row.any(cell => grid.is_filled(cell) and fold(cell) == heading) { break }
-      if reader.row.any(grid.is_filled) { bounds.rows_skipped += 1 }
+      if reader.row.any(cell => sheets.is_filled(cell) and fold(cell) == heading) { break }
+      if reader.row.any(sheets.is_filled) { bounds.rows_skipped += 1 }
     }
 
     bounds.first_line = reader.line
@@ -50,7 +50,7 @@ fn find_table(file: Str, reading: Reading) -> Bounds {
       bounds.footer_line = reader.line
     }
 
-    if bounds.footer_line is not none and reader.row.any(grid.is_filled) {
+    if bounds.footer_line is not none and reader.row.any(sheets.is_filled) {
       bounds.rows_skipped += 1
     }
   }
@@ -105,7 +105,7 @@ fn requoted_cell(cell: Str) -> Text {
 }
 
 fn is_footer(row: [Text], folded_footer: Str) -> Bool {
-  row.count(grid.is_filled) == 1
+  row.count(sheets.is_filled) == 1
     and row.any(cell => unicode.fold_simple(unicode.trim(cell)).starts_with(folded_footer))
 }
 

@@ -87,9 +87,9 @@ test "a table's own rows are accepted or refused as they would be with nothing a
   for _ in 0..30 {
     rows = List.filled_by(1 + rng.below(8), _ => one_of([`"`, `"`, " ", "a", "\n"], edit rng))
     body = "In work\n{rows.join("")}\n"
-    alone: grid.Sheet? = grid.read_sheet(body) catch _ { none }
+    alone: sheets.Sheet? = sheets.read_sheet(body) catch _ { none }
     file = "{paired_line(edit rng)}\n{body}Source\n{paired_line(edit rng)}"
-    amid: grid.Sheet? = grid.read_sheet(cut(file, published).text, published) catch _ { none }
+    amid: sheets.Sheet? = sheets.read_sheet(cut(file, published).text, published) catch _ { none }
     expect amid.map(sheet => sheet.lines.map(line => line.cells))
       == alone.map(sheet => sheet.lines.map(line => line.cells))
   }

@@ -1,7 +1,8 @@
 // Recognizes a renamed column by what it holds. A wrong guess would put another measure under a
 // chart, and no guess only asks a reporter, so any doubt means no match.
-import ./grid { Cell, Grid, Sheet }
+import ./grid { Cell, Grid }
 import ./number { Number }
+import ./sheets { Sheet }
 import ./spelling { fold }
 
 // Fewer different values than this could agree by chance, as in two columns of yes and no.

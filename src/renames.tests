@@ -31,7 +31,7 @@ test "a key is found as the model says, whether it has one column or two" (seed:
     after = Sample { columns, rows }
 
     previous = samples.read(before.csv(), key_columns)
-    found = find_key(previous, grid.read_sheet(after.csv()))
+    found = find_key(previous, sheets.read_sheet(after.csv()))
     expected = key_columns.filter_map(name => plain_key(name, before, after))
     if expected.size < key_columns.size {
       expect found is none
@@ -81,7 +81,7 @@ test "a revision is keyed by its teams or refused, and never by their opponents"
       ]),
     }
 
-    if find_key(before.grid(), grid.read_sheet(after.csv())) is some(key) {
+    if find_key(before.grid(), sheets.read_sheet(after.csv())) is some(key) {
       expect key == ["Club"]
       accepted += 1
     }

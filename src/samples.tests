@@ -6,6 +6,7 @@ import ./grid { Grid }
 import ./matching { Corrections }
 import ./readings { Reading }
 import ./selection { Selection }
+import ./sheets
 
 // ## Tables that a test writes out
 
@@ -14,7 +15,7 @@ pub fn file_of(lines: Str) -> Text { lines.replace("|", "\n") }
 
 // The table is keyed by its first column, unless `key` names others.
 pub fn read(lines: Str, key: [Text] = [], reading: Reading = Reading {}) -> Grid {
-  sheet = grid.read_sheet(file_of(lines), reading)
+  sheet = sheets.read_sheet(file_of(lines), reading)
   key_columns = if key.is_empty() { copy sheet.columns[..1] } else { copy key }
   sheet.keyed_by(key_columns)
 }

@@ -17,6 +17,7 @@ import ./matching { Corrections, Matching }
 import ./readings { Options, Reading }
 import ./refusals
 import ./renames
+import ./sheets
 import ./spelling { is_spelling }
 
 const max_file_size = 5_000_000
@@ -63,7 +64,7 @@ data Stored is Row {
 pub fn load(caller: Reader, edit tx: Tx, id: Int) -> Table {
   stored = error.found(tx.find<Stored>(access.data_tables(caller), id))
   reading = stored.reading.value
-  contents = grid.read_stored(stored.csv, stored.key_columns, reading) catch _ {
+  contents = sheets.read_stored(stored.csv, stored.key_columns, reading) catch _ {
     panic("a stored table was read when it was uploaded")
   }
 
@@ -127,8 +128,8 @@ fn upload(
   text = reading.encoding.decode(file.bytes)
     else fail unreadable("The file isn't in UTF-8. Name its encoding with ?encoding=.")
   chosen_key = renames.in_earlier_order(choice.key, earlier_keys(user.caller, edit tx, id))
-  excerpt = excerpts.cut(text, reading) catch grid.Unreadable(e) { fail unreadable(e.reason) }
-  contents = read_upload(excerpt.text, reading, chosen_key, previous) catch grid.Unreadable(e) {
+  excerpt = excerpts.cut(text, reading) catch sheets.Unreadable(e) { fail unreadable(e.reason) }
+  contents = read_upload(excerpt.text, reading, chosen_key, previous) catch sheets.Unreadable(e) {
     fail unreadable(e.reason)
   }
 
@@ -165,14 +166,14 @@ fn read_upload(text: Str, reading: Reading, chosen_key: [Text], previous: Table?
 
   // The same text, key and reading give the same table when it's loaded.
   claim if succeeds {
-    identical(result, grid.read_stored(text, result.key_columns, reading))
+    identical(result, sheets.read_stored(text, result.key_columns, reading))
   }
 
-  sheet = grid.read_sheet(text, reading)
+  sheet = sheets.read_sheet(text, reading)
   key_columns = if not chosen_key.is_empty() {
     copy chosen_key
   } else if previous is some(replaced) {
-    renames.find_key(replaced.grid, sheet) else fail grid.Unreadable {
+    renames.find_key(replaced.grid, sheet) else fail sheets.Unreadable {
       reason: "It's unclear which column is the key. Name it with ?key=.",
     }
   } else {
@@ -201,7 +202,7 @@ fn refuse_row_numbers(contents: Grid, previous: Table?) {
   for name in contents.key_columns {
     if previous is some(last) and last.grid.has_key_column(name) { continue }
     if contents.counts_rows(name) {
-      fail grid.Unreadable {
+      fail sheets.Unreadable {
         reason: "The column \"{name}\" looks like row numbers. Name the key with ?key=.",
       }
     }
