@@ -60,24 +60,6 @@ pub fn Grid.drawn(self, cell: Cell) -> Text? {
   }
 }
 
-// Whether a column of n cells holds just 1 to n, or 0 to n - 1, in any order. Such numbers may only
-// be positions or ranks, which pass to other rows when the table is revised.
-pub fn Grid.counts_rows(self, column: Str) -> Bool {
-  at = @columns.find(column) else panic("it's one of the table's columns")
-  texts = Set.of(@rows.map((_, cells) => copy cells[at].text))
-  for number in 1..@rows.size {
-    if not texts.has("{number}") { return false }
-  }
-
-  texts.has("0") or texts.has("{@rows.size}")
-}
-
-// Whether one of the key's columns has this name, or a respelling of it. An empty heading isn't a
-// name.
-pub fn Grid.has_key_column(self, name: Str) -> Bool {
-  name != "" and @key_columns.any(column => column != "" and fold(column) == fold(name))
-}
-
 // ## Reading its cells
 
 // Each of `written` is a row's key, and its cells as the file has them.

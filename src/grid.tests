@@ -49,28 +49,3 @@ test "a column has the one unit that its numbers have, and cells with different 
     }
   }
 }
-
-// Whether a column with these cells counts its table's rows.
-fn is_counting(cells: [Text]) -> Bool {
-  var text = "Region,No|"
-  for at, cell in cells { text.add("r{at},{cell}|") }
-  read(text).counts_rows("No")
-}
-
-test "a column counts the rows if it sorts to a run from 0 or 1" {
-  // This tries every column of up to four cells, each from 0 to 5.
-  for size in 1..=4 {
-    for code in 0..6.pow(size) {
-      numbers = List.filled_by(size, at => code / 6.pow(at) % 6)
-      is_run = [0, 1].any(first => numbers.sorted() == List.filled_by(size, at => first + at))
-      expect is_counting(numbers.map(n => "{n}")) == is_run
-    }
-  }
-
-  expect is_counting(List.filled_by(120, at => "{120 - at}"))
-}
-
-test "row numbers are plain digits, and spaces and empty lines don't hide them" {
-  expect not is_counting(["1", each("02", "+2", "2.0", "2e0", "２", "00", "-0", "")])
-  expect read("Region,No|North, 2 |,||South,\"1\"|").counts_rows("No")
-}

@@ -1,6 +1,5 @@
 // These tests run the real server beside an empty database, on a simulated network and clock.
 import error
-import random
 import tasks
 import server/db { Schema }
 import server/scenarios { Reply, TestClient, anonymous, as_user }
@@ -66,28 +65,6 @@ test "two datasets can't share a name" {
   with_server(() => {
     expect editor().post("/datasets", `{"name":"Jobs"}`).text_at("name") == "Jobs"
     expect editor().post("/datasets", `{"name":"Jobs"}`).text_at("code") == "name_taken"
-  })
-}
-
-test "a table is keyed by its first column, or by those that are named" {
-  with_january(ann => {
-    expect ann.get("/tables/1").json_at("rows.1")
-      == `{"key":"South","cells":["South","4.0","38000"]}`
-    expect upload(ann, "Year,Area|2026,North", "?key=Area&key=Year").status() == 201
-    expect ann.get("/tables/2").text_at("rows.0.key") == "North / 2026"
-
-    listed = ann.get("/datasets/1/tables")
-    expect listed.int_at("items.0.id") == 2 and listed.int_at("items.1.row_count") == 5
-  })
-}
-
-test "a replacement is keyed like the last table, even if that column was renamed and moved" {
-  with_january(ann => {
-    expect upload(ann, "Rate,region|1,North|2,South|3,East").text_at("key_columns.0") == "region"
-    expect upload(ann, "Rate,Area|1,East|2,North|3,Wales").text_at("key_columns.0") == "Area"
-    for unclear in ["From,To|East,North|North,East", "Code|E1|N1"] {
-      expect upload(ann, unclear).text_at("reason").contains("?key=")
-    }
   })
 }
 
@@ -549,211 +526,6 @@ test "a series that's named twice is drawn once" {
     expect drawn.json_at("series")
       == `[{"column":"Rate","unit":null,"is_highlighted":false},{"column":"Claimants","unit":null,"is_highlighted":false}]`
     expect drawn.json_at("rows.0.values") == `["4.4","19500"]`
-  })
-}
-
-// ## Row numbers
-
-const numbered: Str = ",Region,Rate|0,North,7.1|1,South,4.0|2,East,5.2"
-
-test "a first table that begins with row numbers or a rank is refused" {
-  with_dataset(ann => {
-    for file in [numbered, "Rank,Region,Rate|2,East,5.2|1,North,7.1|3,South,4.0"] {
-      expect_row_numbers_refused(upload(ann, file))
-      expect table_count() == 0
-    }
-  })
-}
-
-test "row numbers are a key if they're named, or keep the key's name, but not for their values" {
-  with_dataset(ann => {
-    expect upload(ann, "Ward,Turnout|1,61|2,55|3,48", "?key=Ward").status() == 201
-    revised = upload(ann, "Turnout,ward|48,3|62,1|55,2")
-    expect revised.status() == 201 and revised.json_at("key_columns") == `["ward"]`
-
-    expect_row_numbers_refused(upload(ann, "No,Name,Turnout|1,Quay,48|2,Abbey,62|3,Mill,55"))
-    expect table_count() == 2
-  })
-}
-
-test "each column of a key is checked for row numbers, and no other column is" {
-  with_dataset(ann => {
-    expect upload(ann, "Region,Ward|North,1|South,2", "?key=Region&key=Ward").status() == 201
-    expect_row_numbers_refused(upload(ann, "Region,No|South,1|North,2"))
-    revised = upload(ann, "Rank,Area,WARD|1,South,2|2,North,1")
-    expect revised.json_at("key_columns") == `["Area","WARD"]`
-  })
-}
-
-test "a first column that doesn't count the rows is the key" {
-  (file, key_columns) = each(
-    ("Year,Rate|2024,4.1|2025,4.4", `["Year"]`),
-    (",Rate|North,7.1|South,4.0", `[""]`),
-    ("Code,Rate|01,7.1|02,4.0", `["Code"]`),
-    ("Code,Rate|1,7.1|2,4.0|4,5.2", `["Code"]`),
-  )
-  with_dataset(ann => {
-    stored = upload(ann, file)
-    expect stored.status() == 201 and stored.json_at("key_columns") == key_columns
-  })
-}
-
-test "a reporter can name a key that has no heading" {
-  with_dataset(ann => {
-    expect upload(ann, numbered, "?key=").json_at("key_columns") == `[""]`
-  })
-}
-
-test "row numbers with no heading are refused, even if the last key had none either" {
-  with_dataset(ann => {
-    for file in [",Rate|North,7.1|South,4.0", ",Rate|South,4.1|North,7.1"] {
-      expect upload(ann, file).json_at("key_columns") == `[""]`
-    }
-
-    revised = ",Region,Rate|0,North,7.1|1,South,4.0"
-    expect_row_numbers_refused(upload(ann, revised))
-    expect table_count() == 2
-    expect upload(ann, revised, "?key=").json_at("key_columns") == `[""]`
-    expect_row_numbers_refused(upload(ann, revised))
-    expect upload(ann, revised, "?key=Region").json_at("key_columns") == `["Region"]`
-  })
-}
-
-test "row numbers are only taken for the last key if both headings are the same name" {
-  // An underscore is spacing, so a key with no heading is found under that one too.
-  headings: List<Text> = ["", " ", "_", "No", "NO", "Ward"]
-  with_dataset(ann => {
-    for last in headings {
-      for heading in headings {
-        expect upload(ann, "{last},Rate|1,7|2,4", "?key={last.trim()}").status() == 201
-        reply = upload(ann, "Rate,{heading}|7,2|4,1")
-        if not last.is_blank() and heading.lower_ascii() == last.lower_ascii() {
-          expect reply.text_at("key_columns.0") == heading
-        } else {
-          expect_row_numbers_refused(reply)
-        }
-      }
-    }
-  })
-}
-
-test "a note follows its region through numbered files, once the key has been named" {
-  with_dataset(ann => {
-    expect upload(ann, numbered, "?key=Region").status() == 201
-    add_published(noted_chart("North", label: "Region"))
-    revised = upload(ann, ",Region,Rate|0,East,5.2|1,South,4.0|2,North,7.1")
-    expect revised.status() == 201 and revised.json_at("key_columns") == `["Region"]`
-    expect reviewed().text_at("items.0.status") == "safe" and update(editor(), 1).status() == 200
-    expect noted_labels() == ["North"]
-    expect ann.get("/charts/1/drawing").text_at("rows.2.label") == "North"
-  })
-}
-
-test "a stored table that's keyed by its row numbers is still shown and drawn" {
-  with_dataset(ann => {
-    insert_old_table(numbered)
-    add_published(noted_chart("0", label: "Region"))
-    expect ann.get("/tables/1").json_at("rows.0") == `{"key":"0","cells":["0","North","7.1"]}`
-    expect noted_labels() == ["North"]
-    expect_row_numbers_refused(upload(ann, numbered))
-  })
-}
-
-type RegionCount = Int where 2 <= it <= 12
-
-// A file of regions in a random order, whose first column numbers them in another.
-fn numbered_file(heading: Str, regions: Int, first: Int, edit rng: random.Rng) -> Text {
-  var lines = List.filled_by(regions, at => "Region {at},{at}.5")
-  rng.shuffle(edit lines)
-  for at, edit line in lines { line = "{first + at},{line}" }
-  rng.shuffle(edit lines)
-  "{heading},Region,Rate|{lines.join("|")}"
-}
-
-// Uploads as a reporter would who only names the regions as the key when asked for one.
-fn upload_until_accepted(client: TestClient, file: Str, query: Str = "") {
-  if upload(client, file, query).status() == 201 { return }
-  expect upload(client, file, "?key=Region").status() == 201
-}
-
-test "a note never changes region, however a revision numbers its rows" (
-  regions: RegionCount,
-  seed: u64,
-) {
-  // The first file's numbers are either positions too, or real wards that the reporter names.
-  (heading, query) = each(("", ""), ("No", ""), ("Ward", "?key=Ward"))
-  var rng = random.new(seed)
-  before = numbered_file(heading, regions, first: rng.below(2), edit rng)
-  after = numbered_file(["", "No"][rng.below(2)], regions, first: rng.below(2), edit rng)
-  with_dataset(ann => {
-    upload_until_accepted(ann, before, query)
-    stored = ann.get("/tables/1")
-    add_published(noted_chart(stored.text_at("rows.0.key"), label: "Region"))
-    upload_until_accepted(ann, after)
-    _ = update(editor(), 1)
-    expect noted_labels() == [stored.text_at("rows.0.cells.1")]
-  })
-}
-
-// ## Keys
-
-test "a note stays on its route when a revision names the key's columns in another order" {
-  with_dataset(ann => {
-    _ = upload(ann, "From,To,Trips|Leeds,Hull,90|Hull,Leeds,40", "?key=From&key=To")
-    add_published(noted_chart("Leeds / Hull", series: "Trips"))
-    _ = upload(ann, "To,From,Trips|Hull,Leeds,91|Leeds,Hull,40", "?key=To&key=From")
-    expect update(editor(), 1).status() == 200
-    drawn = ann.get("/charts/1/drawing")
-    expect drawn.text_at("rows.0.key") == "Leeds / Hull"
-    expect drawn.text_at("rows.0.notes.0.text") == "At 91"
-  })
-}
-
-// Every route between three towns, with its own number of trips. The rows and columns are shuffled.
-fn routes_file(from: Str, to: Str, edit rng: random.Rng) -> Text {
-  var rows = List<List<Text>>(), order: List<Int> = [0, 1, 2, 3]
-  for start in 1..=3 {
-    for end in 1..=3 {
-      rows.push(["Town {start}", "Town {end}", "r{start}{end}", "{start}{end}"])
-    }
-  }
-
-  rng.shuffle(edit rows)
-  rng.shuffle(edit order)
-  rows.insert(0, [from, to, "Code", "Trips"])
-  rows.map(cells => order.map(at => copy cells[at]).join(",")).join("|")
-}
-
-test "a note never changes route, whatever order each revision's key is named in" (seed: u64) {
-  var rng = random.new(seed)
-  with_dataset(ann => {
-    _ = upload(ann, routes_file("From", "To", edit rng), "?key=From&key=To")
-    add_published(`
-      {"kind":"bar","series":["Trips"],
-      "annotations":[{"row":"Town 1 / Town 2","column":"Trips","text":"{value}"}],
-      "rows":{"only":["Town 1 / Town 2"]}}
-      `)
-
-    // A revision may rename one of the two columns, or follow a table that has another key.
-    for _ in 0..3 {
-      (from, to) = [("From", "To"), ("FROM", "to"), ("Origin", "To"), ("From", "End")][rng.below(4)]
-      file = routes_file(from, to, edit rng)
-      if rng.below(3) == 0 { expect upload(ann, file, "?key=Code").status() == 201 }
-      query = if rng.below(2) == 0 { "?key={from}&key={to}" } else { "?key={to}&key={from}" }
-      newest = upload(ann, file, query).int_at("id")
-      revision = ann.get("/charts/1").int_at("revision")
-      expect update(editor(), 1, revision, newest).status() == 200
-      expect ann.get("/charts/1/drawing").text_at("rows.0.notes.0.text") == "12"
-    }
-  })
-}
-
-test "a revision whose key is reworded isn't keyed by another column that has the old keys" {
-  with_dataset(ann => {
-    _ = upload(ann, "Team,Opponent,Goals|Leeds,Hull,3|Hull,Leeds,0")
-    refused = upload(ann, "Club,Opponent,Goals|Leeds United,Hull,3|Hull City,Leeds,0")
-    expect refused.status() == 400 and refused.text_at("reason").contains("?key=")
-    expect table_count() == 1
   })
 }
 

@@ -13,12 +13,11 @@ import ./access { Identity, Reader, Tables, Writer }
 import ./datasets
 import ./excerpts
 import ./grid { Grid }
+import ./keying
 import ./matching { Corrections, Matching }
 import ./readings { Options, Reading }
 import ./refusals
-import ./renames
-import ./sheets
-import ./spelling { is_spelling }
+import ./sheets { Unreadable }
 
 const max_file_size = 5_000_000
 
@@ -127,9 +126,11 @@ fn upload(
   reading = options.applied_to(previous?.reading else Reading {})
   text = reading.encoding.decode(file.bytes)
     else fail unreadable("The file isn't in UTF-8. Name its encoding with ?encoding=.")
-  chosen_key = renames.in_earlier_order(choice.key, earlier_keys(user.caller, edit tx, id))
-  excerpt = excerpts.cut(text, reading) catch sheets.Unreadable(e) { fail unreadable(e.reason) }
-  contents = read_upload(excerpt.text, reading, chosen_key, previous) catch sheets.Unreadable(e) {
+  earlier = earlier_keys(user.caller, edit tx, id)
+  (excerpt, contents) = {
+    found = excerpts.cut(text, reading)
+    (found, keying.read_upload(found.text, reading, choice.key, earlier, previous?.grid))
+  } catch Unreadable(e) {
     fail unreadable(e.reason)
   }
 
@@ -151,62 +152,6 @@ fn earlier_keys(caller: Reader, edit tx: Tx, dataset_id: Int) -> List<List<Text>
     group by key_columns order by max(id) desc
     """)
   stored.map(key => key.key_columns)
-}
-
-fn read_upload(text: Str, reading: Reading, chosen_key: [Text], previous: Table?) -> Grid {
-  // However the key is found, row numbers are only part of it if the reporter named them, or if
-  // they have the name of one of the last table's key columns.
-  claim if succeeds {
-    every name in result.key_columns {
-      if result.counts_rows(name) {
-        chosen_key.has(name) or (previous is some(last) and is_key_name(name, last.grid))
-      }
-    }
-  }
-
-  // The same text, key and reading give the same table when it's loaded.
-  claim if succeeds {
-    identical(result, sheets.read_stored(text, result.key_columns, reading))
-  }
-
-  sheet = sheets.read_sheet(text, reading)
-  key_columns = if not chosen_key.is_empty() {
-    copy chosen_key
-  } else if previous is some(replaced) {
-    renames.find_key(replaced.grid, sheet) else fail sheets.Unreadable {
-      reason: "It's unclear which column is the key. Name it with ?key=.",
-    }
-  } else {
-    copy sheet.columns[..1]
-  }
-
-  contents = sheet.keyed_by(key_columns)
-  if chosen_key.is_empty() { refuse_row_numbers(contents, previous) }
-  contents
-}
-
-// An empty heading isn't a name, in either table.
-spec fn is_key_name(name: Text, last: Grid) -> Bool {
-  name != "" and any column in last.key_columns { column != "" and is_spelling(column, name) }
-}
-
-// A file can't show whether 1, 2, 3 are positions or real ward numbers, so the reporter has to say.
-// This isn't a rule of Grid, since a table that's already stored keeps whatever key it has.
-fn refuse_row_numbers(contents: Grid, previous: Table?) {
-  claim if succeeds {
-    every name in contents.key_columns {
-      if contents.counts_rows(name) { previous is some(last) and is_key_name(name, last.grid) }
-    }
-  }
-
-  for name in contents.key_columns {
-    if previous is some(last) and last.grid.has_key_column(name) { continue }
-    if contents.counts_rows(name) {
-      fail sheets.Unreadable {
-        reason: "The column \"{name}\" looks like row numbers. Name the key with ?key=.",
-      }
-    }
-  }
 }
 
 fn unreadable(reason: Str) -> error.Error {
