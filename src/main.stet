@@ -12,10 +12,10 @@ import ./access { Identity, Role }
 import ./accounts
 import ./batch
 import ./charts
+import ./corrections
 import ./database
 import ./datasets
 import ./drawing
-import ./matches
 import ./refusals
 import ./review
 import ./uploads
@@ -36,7 +36,7 @@ fn add_routes(edit router: http.Router<Identity>) {
   uploads.add_routes(edit router)
   charts.add_routes(edit router)
   drawing.add_routes(edit router)
-  matches.add_routes(edit router)
+  corrections.add_routes(edit router)
   review.add_routes(edit router)
   batch.add_routes(edit router)
   router.health("/healthz", () => true)

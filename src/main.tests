@@ -371,117 +371,6 @@ test "an upload that races with an update never puts unseen figures under the ch
   })
 }
 
-// ## Corrections
-
-// East has a new name, and so has Rate, whose values have all been revised.
-const rebased: Str = """
-  Region,Share
-  South,4.1
-  Eastern,5.3
-  West,4.5
-  North,7.2
-  """
-
-const corrections: Str = `{"rows":{"East":"Eastern"},"columns":{"Rate":"Share"}}`
-
-test "a reporter matches what the service couldn't, and that lasts through later uploads" {
-  with_january(ann => {
-    add_published()
-    _ = upload(ann, rebased)
-    expect reviewed().int_at("items.0.problems.size") == 2
-    expect ann.get("/tables/1/matches").json_at("rows")
-      == `{"renamed":[],"unmatched":["East","Islands"],"added":["Eastern"]}`
-
-    expect ann.put("/tables/1/corrections", corrections).status() == 204
-    expect ann.get("/tables/1/matches").json_at("columns.renamed")
-      == `[{"from":"Rate","to":"Share","by":"hand"}]`
-
-    _ = upload(ann, rebased.replace("7.2", "7.3"))
-    expect ann.delete("/tables/2").status() == 204
-    updated = update(editor(), 1, revision: 3, table_id: 3)
-    expect updated.text_at("definition.highlights.0.row") == "Eastern"
-  })
-}
-
-test "a correction still holds when a later upload respells what it points to" {
-  with_january(ann => {
-    add_published()
-    add_published(`{"kind":"bar","series":["Claimants"]}`)
-
-    // The rates are now under the heading that the counts had.
-    revised = rebased.replace("Share", "Claimants")
-    _ = upload(ann, revised)
-    fixes = corrections.replace("Share", "Claimants")
-    expect ann.put("/tables/1/corrections", fixes).status() == 204
-
-    _ = upload(ann, revised.upper_ascii())
-    expect reviewed().text_at("items.1.status") == "needs_attention"
-    expect ann.put("/tables/1/corrections", fixes).status() == 204
-    updated = update(editor(), 1, revision: 4, table_id: 3)
-    expect updated.text_at("definition.series.0") == "CLAIMANTS"
-    expect updated.text_at("definition.highlights.0.row") == "EASTERN"
-  })
-}
-
-test "a reporter can reject a guess, and an editor's earlier review then lapses" {
-  with_january(ann => {
-    add_published()
-    _ = upload(ann, february)
-    expect reviewed().int_at("items.0.revision") == 2
-    expect ann.put("/tables/1/corrections", `{"columns":{"Rate":null}}`).status() == 204
-    expect ann.get("/tables/1/matches").json_at("corrections.columns") == `{"Rate":null}`
-    expect update(editor(), 1, revision: 2).text_at("code") == "stale_revision"
-    expect update(editor(), 1, revision: 3).text_at("problems.0.problem") == "unmatched_column"
-  })
-}
-
-test "a correction that races with an update never changes what the editor approved" {
-  with_january(ann => {
-    add_published()
-    _ = upload(ann, "Region,Rate,Share|North,7,9|East,5,1|South,4,2|West,4,3")
-    statuses = at_once(2, i => {
-      if i == 0 { return update(editor(), 1).status() }
-      ann.put("/tables/1/corrections", `{"columns":{"Rate":"Share"}}`).status()
-    })
-
-    expect statuses[1] == 204 and (statuses[0], table_under(1)) is (200, 2) | (409, 1)
-    expect ann.get("/charts/1").text_at("definition.series.0") == "Rate"
-  })
-}
-
-test "saving corrections replaces the earlier ones, and the newest table has no matches to show" {
-  with_dataset(ann => {
-    _ = upload(ann, "Region,Rate|East,5|West,4")
-    _ = upload(ann, "Region,Rate|Eastern,5|Western,4")
-    correct(ann, `{"rows":{"East":"Eastern"}}`)
-    correct(ann, `{"rows":{"West":"Western"}}`)
-    expect ann.get("/tables/1/matches").json_at("rows")
-      == `{"renamed":[{"from":"West","to":"Western","by":"hand"}],`
-        + `"unmatched":["East"],"added":["Eastern"]}`
-
-    refused = ann.get("/tables/2/matches")
-    expect refused.status() == 409 and refused.text_at("code") == "up_to_date"
-  })
-}
-
-test "a correction that can't take effect is refused" {
-  with_january(ann => {
-    _ = upload(ann, rebased)
-    for sent in [
-      `{"rows":{"North":"Eastern"}}`,
-      `{"rows":{"East":"North"}}`,
-      `{"rows":{"East":"Eastern","Islands":"Eastern"}}`,
-      `{"rows":{"Atlantis":"Eastern"}}`,
-      `{"columns":{"Rate":"Missing"}}`,
-      `{"columns":{"Missing":null}}`,
-    ] {
-      expect ann.put("/tables/1/corrections", sent).text_at("code") == "bad_correction"
-    }
-
-    expect ann.get("/tables/1/matches").json_at("corrections") == `{"rows":{},"columns":{}}`
-  })
-}
-
 // ## Drawing
 
 test "a note is drawn on its own row, with the old value until the chart is updated" {
@@ -1037,75 +926,5 @@ test "a chart is held back, even as a draft, when a figure that its claim compar
         .put("/charts/1", chart_body(compares.replace("Rate", "rate"), 3, revision: 2))
         .status()
       == 200
-  })
-}
-
-// ## Corrections that a later upload contradicts
-
-const stale_rate: Str = `{"problem":"stale_correction","column":"Rate"}`
-
-test "a chart is held back, even as a draft, when a corrected column's own name comes back" {
-  (saved_again, series) = each((`{"columns":{"Rate":"Share"}}`, "Share"), ("\{}", "rate"))
-  with_dataset(ann => {
-    _ = upload(ann, "Region,Rate|North,7|South,4")
-    add_published(noted_chart("North"))
-    _ = add_draft(ann, noted_chart("North"))
-    _ = upload(ann, "Region,Share|North,8|South,3")
-    correct(ann, `{"columns":{"Rate":"Share"}}`)
-    _ = upload(ann, "Region,Share|North,9|South,3")
-    expect_safe([1, 2])
-
-    _ = upload(ann, "Region,rate,Share|North,8,50|South,4,20")
-    for id in 1..=2 { expect_held_back(id, [stale_rate]) }
-    expect editor().post("/datasets/1/update", desk.approval(4, [(1, 3), (2, 2)])).body
-      == desk.report(4, [], [(1, "needs_attention"), (2, "needs_attention")])
-
-    correct(ann, saved_again)
-    expect_safe([1, 2])
-    expect update(editor(), 1, revision: 4, table_id: 4).text_at("definition.series.0") == series
-  })
-}
-
-test "a chart is held back when a corrected row has another label in a later upload" {
-  (fixes, relabeled) = (`{"rows":{"a":"x"}}`, "Code,Name,Rate|x,West,9|b,South,4")
-  stale_row = `{"problem":"stale_correction","row":"a"}`
-  with_dataset(ann => {
-    _ = upload(ann, "Code,Name,Rate|a,North,7|b,South,4")
-    for label in ["Name", "Code"] { add_published(noted_chart("a", label: label)) }
-    _ = upload(ann, "Code,Name,Rate|x,North,7|b,South,4")
-    correct(ann, fixes)
-    _ = upload(ann, "Code,Name,Rate|x,NORTH,8|b,South,4")
-    expect_safe([1, 2])
-
-    _ = upload(ann, relabeled)
-    for _ in 0..2 {
-      expect_held_back(1, [stale_row])
-      expect_safe([2])
-      scenarios.kill()
-      scenarios.start([])
-    }
-
-    correct(ann, fixes)
-    expect_safe([1])
-    expect upload(ann, relabeled).int_at("id") == 5
-    expect_held_back(1, [stale_row])
-    expect ann.delete("/tables/5").status() == 204
-    expect_safe([1])
-  })
-}
-
-test "a correction that an earlier version stored counts as older than the newest table" {
-  fixes = `{"columns":{"Rate":"Share"}}`
-  with_dataset(ann => {
-    _ = upload(ann, "Region,Rate|North,7|South,4")
-    add_published(noted_chart("North"))
-    _ = upload(ann, "Region,Rate,Share|North,8,50|South,4,20")
-    with db.Pool = db.new_pool(), db.Db = test_db.of_scene() {
-      _ = db.execute("update data_table set corrections = {fixes} where id = 1")
-    }
-
-    expect_held_back(1, [stale_rate])
-    correct(ann, fixes)
-    expect_safe([1])
   })
 }

@@ -1,4 +1,5 @@
-// Shows how an old table matches its dataset's newest, and lets a reporter correct that.
+// The routes that show how an old table matches its dataset's newest, and let a reporter correct
+// that. matching.stet finds the matches.
 import error
 import json { Json }
 import server/db { Tx }
@@ -12,12 +13,18 @@ import ./spelling { fold }
 
 pub fn add_routes(edit router: http.Router<Identity>) {
   router.query("GET /tables/:id/matches", show_matches)
-  router.change("PUT /tables/:id/corrections", correct)
+  router.change("PUT /tables/:id/corrections", save_corrections)
 }
 
 // `table_id` is the newest table. A row or column that kept its name isn't listed.
-data Comparison is Json { table_id: Int, columns: Changes, rows: Changes, corrections: Corrections }
-data Changes { renamed: List<Rename>, unmatched: List<Text>, added: List<Text> }
+data Comparison is Json {
+  table_id: Int,
+  columns: Differences,
+  rows: Differences,
+  corrections: Corrections,
+}
+
+data Differences { renamed: List<Rename>, unmatched: List<Text>, added: List<Text> }
 
 fn show_matches(caller: Reader, edit tx: Tx, id: Int) -> Comparison {
   older = uploads.load(caller, edit tx, id)
@@ -25,14 +32,14 @@ fn show_matches(caller: Reader, edit tx: Tx, id: Int) -> Comparison {
   matches = older.match_to(newest)
   Comparison {
     table_id: newest.id,
-    columns: changes(matches.columns, older.grid.columns, newest.grid.columns),
-    rows: changes(matches.rows, older.grid.rows.keys(), newest.grid.rows.keys()),
+    columns: differences(matches.columns, older.grid.columns, newest.grid.columns),
+    rows: differences(matches.rows, older.grid.rows.keys(), newest.grid.rows.keys()),
     corrections: older.corrections,
   }
 }
 
-fn changes(pairs: Pairs, old_names: [Text], new_names: [Text]) -> Changes {
-  Changes {
+fn differences(pairs: Pairs, old_names: [Text], new_names: [Text]) -> Differences {
+  Differences {
     renamed: pairs.renames_among(old_names),
     unmatched: old_names.filter(name => pairs.target(name) is none),
     added: new_names.filter(name => pairs.is_new(name)),
@@ -40,7 +47,7 @@ fn changes(pairs: Pairs, old_names: [Text], new_names: [Text]) -> Changes {
 }
 
 // Replaces all of the table's corrections.
-fn correct(user: Writer, edit tx: Tx, id: Int, corrections: Corrections) {
+fn save_corrections(user: Writer, edit tx: Tx, id: Int, corrections: Corrections) {
   // An editor's earlier review of the table's charts lapses.
   claim if succeeds { access.raise_revisions(table_id: id) returned _ }
 
