@@ -10,7 +10,6 @@ import server/db { Db, Tx }
 import server/http
 import ./access { Identity, Role }
 import ./accounts
-import ./batch
 import ./charts
 import ./corrections
 import ./database
@@ -18,13 +17,14 @@ import ./datasets
 import ./drawing
 import ./refusals
 import ./review
+import ./updates
 import ./uploads
 
 // A chart is only changed by the functions whose claims say who may do that, and to what.
 claim never uses charts.save except [
   charts.rewrite_chart,
-  review.update_chart,
-  batch.update_dataset,
+  updates.update_chart,
+  updates.update_dataset,
 ]
 
 claim never uses access.charts_to_change except [charts.insert, charts.save, charts.delete_chart]
@@ -38,7 +38,7 @@ fn add_routes(edit router: http.Router<Identity>) {
   drawing.add_routes(edit router)
   corrections.add_routes(edit router)
   review.add_routes(edit router)
-  batch.add_routes(edit router)
+  updates.add_routes(edit router)
   router.health("/healthz", () => true)
 }
 
@@ -72,7 +72,7 @@ fn main() {
 
   // A transaction that keeps conflicting gets to run alone, but only for this long. With less, a
   // large update of a dataset would lose to other people's writes every time.
-  opened.max_write_pause = batch.working_time + 5s
+  opened.max_write_pause = updates.working_time + 5s
   opened.migrate<database.Migrations>()
 
   cores.each(config.core_count(port), _ => {

@@ -246,55 +246,6 @@ test "when a table is deleted as a chart is put on it, only one of those happens
 
 // ## Replacing a table
 
-test "an editor sees that a chart is safe, and updates it" {
-  with_january(ann => {
-    add_published()
-    expect reviewed().int_at("items.size") == 0
-      and update(editor(), 1).text_at("code") == "up_to_date"
-    expect upload(ann, february).status() == 201 and table_under(1) == 1
-
-    found = reviewed()
-    expect found.int_at("table_id") == 2 and found.text_at("items.0.status") == "safe"
-    expect found.json_at("items.0.renamed_columns")
-      == `[{"from":"Rate","to":"Jobless rate","by":"values"}]`
-    expect found.json_at("items.0.changed_values")
-      == `[{"row":"North","column":"Jobless rate","before":"7.1","after":"7.4"}]`
-    expect found.int_at("items.0.rows_lost") == 1 and found.int_at("items.0.rows_gained") == 0
-
-    expect update(ann, 1).status() == 403
-    updated = update(editor(), 1)
-    expect updated.json_at("definition") == found.json_at("items.0.definition")
-    expect updated.json_at("is_published") == "true" and table_under(1) == 2
-    expect reviewed().int_at("items.size") == 0 and ann.delete("/tables/1").status() == 204
-  })
-}
-
-test "a chart stays on the old table while a row is missing or a claim is false" {
-  with_january(ann => {
-    add_published(rate_chart.replace("East", "Islands"))
-    add_published()
-    _ = upload(ann, february + "|5000,Coast,9.9")
-
-    found = reviewed()
-    expect found.text_at("items.0.problems.0.problem") == "unmatched_row"
-    expect found.text_at("items.1.problems.0.problem") == "false_claim"
-    for id in 1..=2 {
-      expect found.text_at("items.{id - 1}.status") == "needs_attention"
-      refused = update(editor(), id)
-      expect refused.status() == 409 and table_under(id) == 1
-      expect refused.json_at("problems") == found.json_at("items.{id - 1}.problems")
-    }
-
-    // It's mended by new words, which are checked too, or by a corrected table.
-    moved = found.json_at("items.1.definition")
-    expect editor().put("/charts/2", chart_body(moved, 2, revision: 2)).status() == 409
-    mended = moved.replace("highest", "above_average")
-    expect editor().put("/charts/2", chart_body(mended, 2, revision: 2)).status() == 200
-    _ = upload(ann, february + "|900,Islands,3.1")
-    expect update(editor(), 1, table_id: 3).status() == 200
-  })
-}
-
 test "a chart's problems are listed in a fixed order" {
   with_dataset(ann => {
     _ = upload(ann, "Code,Name,Rate|a,North,7|b,South,4|c,East,5|d,West,3")
@@ -318,16 +269,6 @@ test "a chart's problems are listed in a fixed order" {
   })
 }
 
-test "an update is refused if the table that was reviewed has been replaced" {
-  with_january(ann => {
-    add_published()
-    for _ in 0..2 { _ = upload(ann, february) }
-    expect update(editor(), 1, table_id: 2).text_at("code") == "stale_table"
-    expect ann.delete("/tables/3").status() == 204
-    expect update(editor(), 1, table_id: 2).status() == 200
-  })
-}
-
 test "the review is paged and filtered, and keeps to its own dataset" {
   with_january(ann => {
     add_published()
@@ -342,32 +283,6 @@ test "the review is paged and filtered, and keeps to its own dataset" {
     expect reviewed("?is_published=true").int_at("items.size") == 1
     expect reviewed("?after={reviewed("?limit=1").text_at("next")}").int_at("items.0.id") == 2
     expect update(ann, 2, revision: 1, table_id: 3).status() == 200
-  })
-}
-
-test "two updates and a deletion at once leave the chart on a table that exists" {
-  with_january(ann => {
-    add_published()
-    _ = upload(ann, february)
-    statuses = at_once(3, i => {
-      if i < 2 { update(editor(), 1).status() } else { ann.delete("/tables/2").status() }
-    })
-
-    expect statuses == [200, 409, 409] or statuses == [409, 200, 409] or statuses == [409, 409, 204]
-    expect table_under(1) == if statuses[2] == 204 { 1 } else { 2 }
-  })
-}
-
-test "an upload that races with an update never puts unseen figures under the chart" {
-  with_january(ann => {
-    add_published()
-    _ = upload(ann, february)
-    statuses = at_once(2, i => {
-      if i == 0 { return update(editor(), 1).status() }
-      upload(ann, february.replace("7.4", "9.9")).status()
-    })
-
-    expect statuses[1] == 201 and (statuses[0], table_under(1)) is (200, 2) | (409, 1)
   })
 }
 

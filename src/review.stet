@@ -1,12 +1,11 @@
-// The editor's view of the charts that are still on old data, and the update that moves one.
-import error
+// The editor's view of the charts that are still on old data, and whether each is safe to update.
 import json { Json }
 import sql
 import server/db { Tx }
 import server/http
 import server/owned
 import server/verbs { Verbs }
-import ./access { Charts, Identity, Reader, Writer }
+import ./access { Charts, Identity, Reader }
 import ./charts { Chart }
 import ./datasets
 import ./definition { Definition }
@@ -19,10 +18,7 @@ import ./uploads
 
 pub fn add_routes(edit router: http.Router<Identity>) {
   router.query("GET /datasets/:id/review", review_dataset)
-  router.change("POST /charts/:id/update", update_chart)
 }
-
-// ## Reviewing
 
 // `table_id` is the dataset's newest table.
 data Review is Json { table_id: Int?, items: List<Finding>, next: Text? }
@@ -228,66 +224,4 @@ spec fn is_told(
       and is_quote_of(change.before, was)
       and is_quote_of(change.after, now)
   }
-}
-
-// ## Updating
-
-// The chart's revision and the newest table, as the review showed them.
-data Approval is Json { revision: Int, table_id: Int }
-
-fn update_chart(user: Writer, edit tx: Tx, id: Int, seen: Approval) -> Chart {
-  // The caller may change this chart, and has seen both it and the table that it's saved with.
-  claim before charts.save(_, _, saved_id, _, on, _) {
-    saved_id == id and on.id == seen.table_id and any charts.find(_, _, found_id) returned chart {
-      found_id == id and charts.may_change(user, chart) and chart.revision == seen.revision
-    }
-  }
-
-  // What's saved is this chart's safe move, from its own table to the one that it's saved with.
-  claim before charts.save(_, _, _, title, on, saved) {
-    any charts.find(_, _, found_id) returned chart {
-      found_id == id and title == chart.title and any uploads.load(_, _, _) returned older {
-        older.id == chart.table_id
-          and if matching.between(
-            older.grid,
-            on.grid,
-            older.corrections,
-            older.corrected_for == some(on.id),
-          ) returns matches {
-            moving.is_safe_move(chart.definition.value, saved, older.grid, on.grid, matches)
-          }
-      }
-    }
-  }
-
-  // That table is the newest of the old one's dataset.
-  claim before charts.save(_, _, _, _, on, _) {
-    any charts.find(_, _, _) returned chart {
-      any uploads.load(_, _, _) returned older {
-        older.id == chart.table_id
-          and any uploads.load_newest(_, _, dataset_id) returned some(newest) {
-            dataset_id == older.dataset_id and identical(newest, on)
-          }
-      }
-    }
-  }
-
-  // A move that has no problems is never held back.
-  claim after moving.plan(_, _, _, _) returned move {
-    if move.problems.is_empty() { charts.save called }
-  }
-
-  chart = charts.find_to_change(user, edit tx, id, seen.revision)
-  older = uploads.load(user.caller, edit tx, chart.table_id)
-  newest = uploads.load_replacement(user.caller, edit tx, older)
-  if newest.id != seen.table_id { fail stale_table() }
-
-  matches = older.match_to(newest)
-  move = moving.plan(chart.definition.value, older.grid, newest.grid, matches)
-  charts.refuse_if_any(move.problems)
-  charts.save(user, edit tx, id, chart.title, newest, move.definition)
-}
-
-pub fn stale_table() -> error.Error {
-  error.conflict("That isn't the newest table. Review the chart again.", code: "stale_table")
 }

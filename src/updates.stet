@@ -1,16 +1,92 @@
-// Updates a dataset's safe charts in one transaction, so that readers see them all move at once.
+// Moves charts to their dataset's newest table, one at a time or together, once a person has seen
+// the review.
+import error
 import json { Json }
 import sql { Row }
 import server/db { Tx }
 import server/http
 import server/verbs { Verbs }
 import ./access { Identity, Writer }
-import ./charts
+import ./charts { Chart }
 import ./datasets
 import ./matching { Matching }
 import ./moving
 import ./review
 import ./uploads { Table }
+
+pub fn add_routes(edit router: http.Router<Identity>) {
+  router.change("POST /charts/:id/update", update_chart)
+
+  // This leaves time for the slowest promised job, and to run a transaction again if it conflicts.
+  router.with(http.Options { time_limit: 2m }, group => {
+    group.change("POST /datasets/:id/update", update_dataset)
+  })
+}
+
+// ## One chart
+
+// The chart's revision and the newest table, as the review showed them.
+data ChartApproval is Json { revision: Int, table_id: Int }
+
+fn update_chart(user: Writer, edit tx: Tx, id: Int, seen: ChartApproval) -> Chart {
+  // The caller may change this chart, and has seen both it and the table that it's saved with.
+  claim before charts.save(_, _, saved_id, _, on, _) {
+    saved_id == id and on.id == seen.table_id and any charts.find(_, _, found_id) returned chart {
+      found_id == id and charts.may_change(user, chart) and chart.revision == seen.revision
+    }
+  }
+
+  // What's saved is this chart's safe move, from its own table to the one that it's saved with.
+  claim before charts.save(_, _, _, title, on, saved) {
+    any charts.find(_, _, found_id) returned chart {
+      found_id == id and title == chart.title and any uploads.load(_, _, _) returned older {
+        older.id == chart.table_id
+          and if matching.between(
+            older.grid,
+            on.grid,
+            older.corrections,
+            older.corrected_for == some(on.id),
+          ) returns matches {
+            moving.is_safe_move(chart.definition.value, saved, older.grid, on.grid, matches)
+          }
+      }
+    }
+  }
+
+  // That table is the newest of the old one's dataset.
+  claim before charts.save(_, _, _, _, on, _) {
+    any charts.find(_, _, _) returned chart {
+      any uploads.load(_, _, _) returned older {
+        older.id == chart.table_id
+          and any uploads.load_newest(_, _, dataset_id) returned some(newest) {
+            dataset_id == older.dataset_id and identical(newest, on)
+          }
+      }
+    }
+  }
+
+  // A move that has no problems is never held back.
+  claim after moving.plan(_, _, _, _) returned move {
+    if move.problems.is_empty() { charts.save called }
+  }
+
+  chart = charts.find_to_change(user, edit tx, id, seen.revision)
+  older = uploads.load(user.caller, edit tx, chart.table_id)
+  newest = uploads.load_replacement(user.caller, edit tx, older)
+  if newest.id != seen.table_id { fail stale_table() }
+
+  matches = older.match_to(newest)
+  move = moving.plan(chart.definition.value, older.grid, newest.grid, matches)
+  charts.refuse_if_any(move.problems)
+  charts.save(user, edit tx, id, chart.title, newest, move.definition)
+}
+
+fn stale_table() -> error.Error {
+  error.conflict("That isn't the newest table. Review the chart again.", code: "stale_table")
+}
+
+// ## A dataset's charts
+// They're saved in one transaction, so that readers see them all move at once.
 
 // A call takes on no more charts after `working_time`, so that it can still save those that it has
 // moved.
@@ -21,18 +97,11 @@ pub const working_time = 10s
 const promised_charts = 100
 const promised_rows = 400
 
-pub fn add_routes(edit router: http.Router<Identity>) {
-  // This leaves time for the slowest promised job, and to run a transaction again if it conflicts.
-  router.with(http.Options { time_limit: 2m }, group => {
-    group.change("POST /datasets/:id/update", update_dataset)
-  })
-}
-
 data Version { id: Int, revision: Int }
 
 // The newest table and the charts to move, as the review showed them. A table's id alone wouldn't
 // do, since a chart may have been corrected, rewritten or published since then.
-data Approval is Json { table_id: Int, charts: List<Version> = [] }
+data DatasetApproval is Json { table_id: Int, charts: List<Version> = [] }
 
 type Reason = needs_attention | needs_editor | not_reviewed | stale_revision | limit_reached
 type Outcome = updated(revision: Int) | left(Reason)
@@ -43,7 +112,7 @@ data Report is Json { table_id: Int, updated: List<Version> = [], left: List<Lef
 // A chart without its definition. Those may be large, so they're read one at a time.
 data Entry is Row { id: Int, table_id: Int, is_published: Bool, revision: Int }
 
-fn update_dataset(user: Writer, edit tx: Tx, id: Int, seen: Approval) -> Report {
+fn update_dataset(user: Writer, edit tx: Tx, id: Int, seen: DatasetApproval) -> Report {
   // The caller may change each chart that's saved, and has seen it as it now is.
   claim before charts.save(_, _, saved_id, _, _, _) {
     any charts.find(_, _, found_id) returned chart {
@@ -53,7 +122,7 @@ fn update_dataset(user: Writer, edit tx: Tx, id: Int, seen: Approval) -> Report 
     }
   }
 
-  // What's saved is that chart's safe move, from its own table, as in `review.update_chart`.
+  // What's saved is that chart's safe move, from its own table, as in `update_chart`.
   claim before charts.save(_, _, saved_id, title, on, saved) {
     any charts.find(_, _, found_id) returned chart {
       found_id == saved_id and title == chart.title and any uploads.load(_, _, _) returned older {
@@ -78,8 +147,8 @@ fn update_dataset(user: Writer, edit tx: Tx, id: Int, seen: Approval) -> Report 
   }
 
   datasets.check_exists(user.caller, edit tx, id)
-  newest = uploads.load_newest(user.caller, edit tx, id) else fail review.stale_table()
-  if newest.id != seen.table_id { fail review.stale_table() }
+  newest = uploads.load_newest(user.caller, edit tx, id) else fail stale_table()
+  if newest.id != seen.table_id { fail stale_table() }
 
   behind = tx.all<Entry>("""
     select id, table_id, is_published, revision

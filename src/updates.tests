@@ -4,12 +4,101 @@ import server/db
 import server/scenarios { Reply, TestClient, anonymous, set_peer }
 import server/test_db
 import ./desk {
-  add_draft, add_published, approval, at_once, chart_body, drawing_of, editor, february, january,
-  noted_chart, plain_chart, rate_chart, report, reviewed, shown, table_under, upload, with_dataset,
-  with_january,
+  add_account, add_draft, add_published, approval, at_once, chart_body, drawing_of, editor,
+  february, january, noted_chart, plain_chart, rate_chart, report, reviewed, shown, table_under,
+  update, upload, with_dataset, with_january,
 }
 
 with scenarios, Keys, keys.KeyChecks = desk.test_keys()
+
+// ## One chart
+
+test "an editor sees that a chart is safe, and updates it" {
+  with_january(ann => {
+    add_published()
+    expect reviewed().int_at("items.size") == 0
+      and update(editor(), 1).text_at("code") == "up_to_date"
+    expect upload(ann, february).status() == 201 and table_under(1) == 1
+
+    found = reviewed()
+    expect found.int_at("table_id") == 2 and found.text_at("items.0.status") == "safe"
+    expect found.json_at("items.0.renamed_columns")
+      == `[{"from":"Rate","to":"Jobless rate","by":"values"}]`
+    expect found.json_at("items.0.changed_values")
+      == `[{"row":"North","column":"Jobless rate","before":"7.1","after":"7.4"}]`
+    expect found.int_at("items.0.rows_lost") == 1 and found.int_at("items.0.rows_gained") == 0
+
+    expect update(ann, 1).status() == 403
+    updated = update(editor(), 1)
+    expect updated.json_at("definition") == found.json_at("items.0.definition")
+    expect updated.json_at("is_published") == "true" and table_under(1) == 2
+    expect reviewed().int_at("items.size") == 0 and ann.delete("/tables/1").status() == 204
+  })
+}
+
+test "a chart stays on the old table while a row is missing or a claim is false" {
+  with_january(ann => {
+    add_published(rate_chart.replace("East", "Islands"))
+    add_published()
+    _ = upload(ann, february + "|5000,Coast,9.9")
+
+    found = reviewed()
+    expect found.text_at("items.0.problems.0.problem") == "unmatched_row"
+    expect found.text_at("items.1.problems.0.problem") == "false_claim"
+    for id in 1..=2 {
+      expect found.text_at("items.{id - 1}.status") == "needs_attention"
+      refused = update(editor(), id)
+      expect refused.status() == 409 and table_under(id) == 1
+      expect refused.json_at("problems") == found.json_at("items.{id - 1}.problems")
+    }
+
+    // It's mended by new words, which are checked too, or by a corrected table.
+    moved = found.json_at("items.1.definition")
+    expect editor().put("/charts/2", chart_body(moved, 2, revision: 2)).status() == 409
+    mended = moved.replace("highest", "above_average")
+    expect editor().put("/charts/2", chart_body(mended, 2, revision: 2)).status() == 200
+    _ = upload(ann, february + "|900,Islands,3.1")
+    expect update(editor(), 1, table_id: 3).status() == 200
+  })
+}
+
+test "an update is refused if the table that was reviewed has been replaced" {
+  with_january(ann => {
+    add_published()
+    for _ in 0..2 { _ = upload(ann, february) }
+    expect update(editor(), 1, table_id: 2).text_at("code") == "stale_table"
+    expect ann.delete("/tables/3").status() == 204
+    expect update(editor(), 1, table_id: 2).status() == 200
+  })
+}
+
+test "two updates and a deletion at once leave the chart on a table that exists" {
+  with_january(ann => {
+    add_published()
+    _ = upload(ann, february)
+    statuses = at_once(3, i => {
+      if i < 2 { update(editor(), 1).status() } else { ann.delete("/tables/2").status() }
+    })
+
+    expect statuses == [200, 409, 409] or statuses == [409, 200, 409] or statuses == [409, 409, 204]
+    expect table_under(1) == if statuses[2] == 204 { 1 } else { 2 }
+  })
+}
+
+test "an upload that races with an update never puts unseen figures under the chart" {
+  with_january(ann => {
+    add_published()
+    _ = upload(ann, february)
+    statuses = at_once(2, i => {
+      if i == 0 { return update(editor(), 1).status() }
+      upload(ann, february.replace("7.4", "9.9")).status()
+    })
+
+    expect statuses[1] == 201 and (statuses[0], table_under(1)) is (200, 2) | (409, 1)
+  })
+}
+
+// ## A dataset's charts
 
 // Reads every page of the review, and approves all of its charts, whether or not they're safe.
 fn approve_all() -> Text {
@@ -33,8 +122,6 @@ fn update_all(client: TestClient = editor()) -> Text {
 }
 
 const east_chart: Str = `{"kind":"bar","series":["Rate"],"highlights":[{"row":"East"}]}`
-
-// ## Which charts move
 
 test "safe charts move together from any older table, and one with a problem stays" {
   with_dataset(ann => {
@@ -130,8 +217,8 @@ test "each chart ends up just as its own update leaves its twin" {
       expect ann.put("/tables/{id}/corrections", fixes).status() == 204
     }
 
-    expect desk.update(editor(), 2, revision: 3, table_id: 3).status() == 200
-    expect desk.update(editor(), 4, revision: 2, table_id: 3).status() == 200
+    expect update(editor(), 2, revision: 3, table_id: 3).status() == 200
+    expect update(editor(), 4, revision: 2, table_id: 3).status() == 200
     expect update_all() == report(3, [(1, 4), (3, 3)], [])
     for id in [1, 3] {
       expect shown(id).body.cut(',').1 == shown(id + 1).body.cut(',').1  // All but the id.
@@ -175,7 +262,7 @@ test "nothing moves without a token, the dataset, and its newest table" {
   })
 }
 
-// ## Who moves them
+// ## Who moves a dataset's charts
 
 test "a reporter's call leaves published charts for an editor" {
   with_january(ann => {
@@ -224,7 +311,7 @@ test "a reporter's correction after the review never changes what the editor app
   })
 }
 
-// ## The limit
+// ## The time limit on a dataset's update
 
 // February's file, with more regions.
 fn longer_february(row_count: Int) -> Text {
@@ -274,7 +361,7 @@ test "a call that runs out of time saves what it has moved, and the next goes on
   })
 }
 
-// ## Failures and races
+// ## Failures and races in a dataset's update
 
 // Charts 1 and 2 are published, and chart 3 is a draft. All are safe to move to table 2. The scene
 // is given a reporter, and the body that approves them.
@@ -355,7 +442,7 @@ test "two calls at once move each chart once, and a reader never sees only some 
 test "an upload that races with the call never puts unseen figures under a chart" {
   with_three_charts((ann, seen) => {
     // The admin's token needs no lookup, so their call would always win.
-    bo = desk.add_account("bo", "editor")
+    bo = add_account("bo", "editor")
     replies = at_once(2, i => {
       if i == 0 { send(bo, seen).body } else { upload(ann, february.replace("7.4", "9.9")).body }
     })
