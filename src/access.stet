@@ -68,14 +68,15 @@ pub Writer is verbs.Caller<Identity> {
   }
 }
 
-pub check Editor { staff: Staff<Identity> }
+pub check Editor { pub readonly caller: Reader, staff: Staff<Identity> }
 
 pub Editor is verbs.Caller<Identity> {
   checks = ["token in force"]
 
   fn admit(take by: Staff<Identity>, _: (), edit tx: Tx) -> Editor {
-    check_token(http.caller_of_staff(by), edit tx)
-    Editor { staff: by }
+    caller = http.caller_of_staff(by)
+    check_token(caller, edit tx)
+    Editor { caller, staff: by }
   }
 }
 

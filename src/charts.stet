@@ -170,20 +170,14 @@ fn unpublish(editor: Editor, edit tx: Tx, id: Int, seen: Seen) -> Chart {
   set_published(editor, edit tx, id, seen, false)
 }
 
-fn find_for_editor(editor: Editor, edit tx: Tx, id: Int) -> Chart {
-  error.found(tx.find<Chart>(access.charts_for_editor(editor), id))
-}
-
 fn set_published(editor: Editor, edit tx: Tx, id: Int, seen: Seen, is_published: Bool) -> Chart {
   // The editor has seen the chart as it now is.
   claim before Tx.execute_one<Chart>(_, _) {
-    any find_for_editor(_, _, found_id) returned chart {
-      found_id == id and chart.revision == seen.revision
-    }
+    any find(_, _, found_id) returned chart { found_id == id and chart.revision == seen.revision }
   }
 
+  check_revision(find(editor.caller, edit tx, id), seen.revision)
   rows = access.charts_for_editor(editor)
-  check_revision(find_for_editor(editor, edit tx, id), seen.revision)
   row.required(tx.execute_one<Chart>("""
     update {rows} set is_published = {is_published}, revision = revision + 1
     where id = {id} returning *

@@ -194,11 +194,11 @@ fn show_table(caller: Reader, edit tx: Tx, id: Int) -> Contents {
 
 // The foreign key would refuse this too, but without saying why.
 fn delete_table(user: Writer, edit tx: Tx, id: Int) {
-  users =
+  chart_ids =
     tx.all<Int>("select id from {access.charts(user.caller)} where table_id = {id} order by id")
-  if not users.is_empty() {
+  if not chart_ids.is_empty() {
     refusal = error.conflict("Charts still use that table.", code: "table_in_use")
-    fail refusals.with_detail(refusal, "chart_ids", users)
+    fail refusals.with_detail(refusal, "chart_ids", chart_ids)
   }
 
   tx.must_change("delete from {access.tables_to_change(user)} where id = {id}")
