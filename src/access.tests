@@ -1,15 +1,18 @@
-// These tests ask the server for its routes, so they also cover any that are added later.
+// Tokens and roles. The tests that ask the server for its routes also cover any that are added
+// later.
 import sql { Sql }
 import tasks
 import server/access_test { Customer }
 import server/scenarios { Reply, TestClient, anonymous, checkpoint, served_routes }
 import server/test_db
 import ./desk {
-  add_draft, add_published, add_reporter, bearer, chart_body, editor, february, january, rate_chart,
-  upload, with_january, with_server,
+  add_account, add_draft, add_published, add_reporter, bearer, chart_body, editor, february,
+  january, rate_chart, send_held, upload, with_dataset, with_january, with_server,
 }
 
 with scenarios, Keys, KeyChecks = desk.test_keys()
+
+// ## Tokens
 
 test "only the health check answers without a token that's in force" {
   with_january(ann => {
@@ -24,6 +27,30 @@ test "only the health check answers without a token that's in force" {
         expect stranger.call(method, pattern.replace(":id", "1"), "").status() == 401
       }
     }
+  })
+}
+
+test "only editors hand out tokens, and a new token ends the last one" {
+  with_server(() => {
+    ann = add_reporter()
+    expect anonymous().post("/datasets", `{"name":"Jobs"}`).status() == 401
+    expect ann.post("/datasets", `{"name":"Jobs"}`).status() == 201
+    expect ann.post("/accounts", `{"name":"me","role":"editor"}`).status() == 403
+    expect ann.post("/accounts/2/token", "").status() == 403
+    expect editor().post("/accounts/2/token", "").status() == 201
+    expect ann.post("/datasets", `{"name":"Rents"}`).status() == 401
+  })
+}
+
+test "ending an editor's token doesn't end one that they got for account 1, or the admin's own" {
+  with_server(() => {
+    bo = add_account("bo", "editor")
+    borrowed = bearer("bo as admin", bo.post("/accounts/1/token", "").text_at("token"))
+    expect editor().post("/accounts/2/token", "").status() == 201
+    expect bo.get("/datasets").status() == 401 and borrowed.get("/datasets").status() == 200
+
+    expect editor().post("/accounts/1/token", "").status() == 201
+    expect borrowed.get("/datasets").status() == 401 and editor().get("/datasets").status() == 200
   })
 }
 
@@ -166,10 +193,10 @@ test "a write that's held open works, unless its own token is ended before it ha
   hold = each(1s, 5s)  // After 3 s, the library calls `sign_in` again.
   body = if write.body == "" { "\{}" } else { write.body }
   with_revised_table(ann => {
-    for (id, client) in [(2, ann), (3, desk.add_account("bo", "editor"))] {
+    for (id, client) in [(2, ann), (3, add_account("bo", "editor"))] {
       if id == 2 and write.is_for_editors { continue }
       var before = everything_stored()
-      status = desk.send_held(client, method, path, body, hold, () => {
+      status = send_held(client, method, path, body, hold, () => {
         expect editor().post("/accounts/{id}/token", "").status() == 201
         before = everything_stored()
       })
@@ -177,7 +204,7 @@ test "a write that's held open works, unless its own token is ended before it ha
       expect status == 401 and everything_stored() == before
     }
 
-    status = desk.send_held(desk.add_account("cy", "editor"), method, path, body, hold, () => {
+    status = send_held(add_account("cy", "editor"), method, path, body, hold, () => {
       expect editor().post("/accounts/2/token", "").status() == 201
     })
 
@@ -187,12 +214,25 @@ test "a write that's held open works, unless its own token is ended before it ha
 
 test "an upload that's too large for `sign_in` to wait for is refused too, once its token ends" {
   file = "Region,Rate\nNorth,{"7".repeat(600_000)}"
-  desk.with_dataset(ann => {
-    status = desk.send_held(ann, "POST", "/datasets/1/tables", file, each(1s, 5s), () => {
+  with_dataset(ann => {
+    status = send_held(ann, "POST", "/datasets/1/tables", file, each(1s, 5s), () => {
       expect editor().post("/accounts/2/token", "").status() == 201
     })
 
     expect status == 401 and editor().get("/datasets/1/tables").int_at("items.size") == 0
+  })
+}
+
+test "an editor can't get a new token by finishing a request after theirs has been ended" {
+  with_server(() => {
+    bo = add_account("bo", "editor")
+    var token = ""
+    status = send_held(bo, "POST", "/accounts/2/token", "\{}", each(1s, 5s), () => {
+      token = editor().post("/accounts/2/token", "").text_at("token")
+    })
+
+    expect status == 401
+    expect bearer("bo", token).get("/datasets").status() == 200
   })
 }
 
@@ -212,14 +252,14 @@ fn race_for_tokens(requests: [(TestClient, Int)]) -> List<Bool> {
 
 test "an editor who races with the ending of their token is shut out all the same" {
   with_server(() => {
-    bo = desk.add_account("bo", "editor")
+    bo = add_account("bo", "editor")
     expect race_for_tokens([(editor(), 2), (bo, 2), (bo, 2)]) == [true, false, false]
   })
 }
 
 test "of two editors who end each other's tokens at once, only one succeeds" {
   with_server(() => {
-    (bo, cy) = (desk.add_account("bo", "editor"), desk.add_account("cy", "editor"))
+    (bo, cy) = (add_account("bo", "editor"), add_account("cy", "editor"))
     expect race_for_tokens([(bo, 3), (cy, 2)]).count(works => works) == 1
   })
 }

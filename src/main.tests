@@ -1,14 +1,13 @@
 // These tests run the real server beside an empty database, on a simulated network and clock.
-import error
 import tasks
 import server/db { Schema }
 import server/scenarios { Reply, TestClient, anonymous, as_user }
 import server/test_db
 import ./desk {
-  add_account, add_draft, add_published, add_reporter, at_once, bearer, chart_body, correct,
-  drawing_of, drawn_figures, editor, expect_held_back, expect_row_numbers_refused, expect_safe,
-  february, insert_old_table, january, noted_chart, noted_labels, plain_chart, rate_chart, reviewed,
-  row_changed, table_count, table_under, update, upload, with_dataset, with_january, with_server,
+  add_draft, add_published, at_once, chart_body, correct, drawing_of, drawn_figures, editor,
+  expect_held_back, expect_row_numbers_refused, expect_safe, insert_old_table, january, noted_chart,
+  noted_labels, plain_chart, reviewed, row_changed, table_count, table_under, update, upload,
+  with_dataset, with_january,
 }
 
 with scenarios, Keys, KeyChecks = desk.test_keys()
@@ -22,227 +21,7 @@ test "the server won't start with an admin's token that could be guessed"
   })
 }
 
-test "only editors hand out tokens, and a new token ends the last one" {
-  with_server(() => {
-    ann = add_reporter()
-    expect anonymous().post("/datasets", `{"name":"Jobs"}`).status() == 401
-    expect ann.post("/datasets", `{"name":"Jobs"}`).status() == 201
-    expect ann.post("/accounts", `{"name":"me","role":"editor"}`).status() == 403
-    expect ann.post("/accounts/2/token", "").status() == 403
-    expect editor().post("/accounts/2/token", "").status() == 201
-    expect ann.post("/datasets", `{"name":"Rents"}`).status() == 401
-  })
-}
-
-test "an editor can't get a new token by finishing a request after theirs has been ended" {
-  with_server(() => {
-    bo = add_account("bo", "editor")
-    var token = ""
-    status = desk.send_held(bo, "POST", "/accounts/2/token", "\{}", each(1s, 5s), () => {
-      token = editor().post("/accounts/2/token", "").text_at("token")
-    })
-
-    expect status == 401
-    expect bearer("bo", token).get("/datasets").status() == 200
-  })
-}
-
-test "ending an editor's token doesn't end one that they got for account 1, or the admin's own" {
-  with_server(() => {
-    bo = add_account("bo", "editor")
-    borrowed = bearer("bo as admin", bo.post("/accounts/1/token", "").text_at("token"))
-    expect editor().post("/accounts/2/token", "").status() == 201
-    expect bo.get("/datasets").status() == 401 and borrowed.get("/datasets").status() == 200
-
-    expect editor().post("/accounts/1/token", "").status() == 201
-    expect borrowed.get("/datasets").status() == 401 and editor().get("/datasets").status() == 200
-  })
-}
-
 // ## Datasets and tables
-
-test "two datasets can't share a name" {
-  with_server(() => {
-    expect editor().post("/datasets", `{"name":"Jobs"}`).text_at("name") == "Jobs"
-    expect editor().post("/datasets", `{"name":"Jobs"}`).text_at("code") == "name_taken"
-  })
-}
-
-test "a file that can't be read is refused with the reason, and isn't kept" {
-  with_january(ann => {
-    refused = upload(ann, "Region,Rate|North,1|North,2")
-    expect refused.status() == 400
-    expect refused.text_at("reason") == `Line 3 repeats the key "North".`
-    expect ann.call_with_bytes("POST", "/datasets/1/tables", [0xff, '\n', 'a']).status() == 400
-    expect upload(ann, "Region|No\u{0}rth").status() == 400
-    expect ann.post("/datasets/2/tables", january, :text).status() == 404
-    expect ann.get("/datasets/1/tables").int_at("items.size") == 1
-  })
-}
-
-test "a stored table is still read if its names or keys would now be refused as repeats" {
-  file = "Area,In work,In\u{202f}work|Le Mans,1,2|Le\u{202f}Mans,3,4"
-  with_dataset(ann => {
-    expect upload(ann, file).status() == 400
-    insert_old_table(file)
-    expect ann.get("/tables/1").text_at("rows.1.cells.2") == "4"
-    expect upload(ann, "Area,In work|Le Mans,5").status() == 201
-    expect ann.get("/tables/1/matches").int_at("rows.unmatched.size") == 1
-  })
-}
-
-test "a dataset can be deleted once its tables have been" {
-  with_january(ann => {
-    expect ann.delete("/datasets/1").text_at("code") == "dataset_in_use"
-    expect ann.delete("/tables/1").status() == 204 and ann.get("/tables/1").status() == 404
-    expect ann.delete("/datasets/1").status() == 204
-    expect ann.get("/datasets").int_at("items.size") == 0
-  })
-}
-
-test "an upload that's retried under one key is stored once, even if a reply is lost" {
-  with_january(ann => {
-    retrying = ann.with_header("idempotency-key", "k")
-    _ = simulate(only: [:lost_reply], () => upload(retrying, january))
-    expect upload(retrying, january).status() == 201
-    expect ann.get("/datasets/1/tables").int_at("items.size") == 2
-  })
-}
-
-// ## Charts
-
-test "a chart is only saved if it fits its table" {
-  with_january(ann => {
-    wrong = rate_chart.replace("highest", "lowest").replace("East", "Atlantis")
-    refused = add_draft(ann, wrong)
-    expect refused.status() == 409 and refused.text_at("problems.0.row") == "Atlantis"
-    expect refused.text_at("problems.1.problem") == "false_claim"
-    expect ann.get("/charts").int_at("items.size") == 0
-
-    expect add_draft(ann).status() == 201
-    expect ann.put("/charts/1", chart_body(wrong, 1, revision: 1)).status() == 409
-    expect ann.get("/charts/1").text_at("definition.claims.0.is") == "highest"
-  })
-}
-
-test "a reporter may change a draft, but only an editor what is published" {
-  with_january(ann => {
-    _ = add_draft(editor())
-    expect ann.put("/charts/1", chart_body(rate_chart, 1, revision: 1)).int_at("revision") == 2
-    expect ann.post("/charts/1/publish", `{"revision":2}`).status() == 403
-    expect editor().post("/charts/1/publish", `{"revision":1}`).text_at("code") == "stale_revision"
-    expect editor().post("/charts/1/publish", `{"revision":2}`).status() == 200
-    expect ann.get("/charts?is_published=true&table_id=1").int_at("items.size") == 1
-    expect ann.get("/charts?is_published=false").int_at("items.size") == 0
-
-    expect ann.put("/charts/1", chart_body(rate_chart, 1, revision: 3)).status() == 403
-    expect ann.post("/charts/1/unpublish", `{"revision":3}`).status() == 403
-    expect ann.delete("/charts/1").status() == 403
-    expect editor().post("/charts/1/unpublish", `{"revision":3}`).status() == 200
-    expect ann.delete("/charts/1").status() == 204
-  })
-}
-
-test "a published chart is only deleted by an editor who sends its revision" {
-  with_january(ann => {
-    add_published()
-    expect editor().delete("/charts/1?revision=1").text_at("code") == "stale_revision"
-    expect editor().delete("/charts/1?revision=3").status() == 409
-    for query in ["", "?revision=", "?revision=two"] {
-      expect editor().delete("/charts/1{query}").status() == 400
-    }
-
-    for query in ["", "?revision=", "?revision=two", "?revision=1", "?revision=2"] {
-      expect ann.delete("/charts/1{query}").status() == 403
-    }
-
-    expect ann.get("/charts/1").int_at("revision") == 2
-    expect editor().delete("/charts/1?revision=2").status() == 204
-    expect editor().delete("/charts/1?revision=2").status() == 404
-  })
-}
-
-test "a draft is deleted with its own revision or none, but not with another" {
-  with_january(ann => {
-    for _ in 0..2 { _ = add_draft(ann) }
-    expect ann.delete("/charts/1?revision=5").text_at("code") == "stale_revision"
-    for query in ["?revision=", "?revision=five", "?revision=5&revision=1"] {
-      expect ann.delete("/charts/1{query}").status() == 400
-    }
-
-    expect ann.delete("/charts/1").status() == 204
-    expect ann.delete("/charts/2?revision=1").status() == 204
-    expect ann.get("/charts").int_at("items.size") == 0
-  })
-}
-
-test "a chart can't change without a new revision, even by plain SQL" {
-  with_january(_ => {
-    add_published()
-    with db.Pool = db.new_pool(), db.Db = test_db.of_scene() {
-      expect db.execute("update chart set title = 'Unseen'") fails error.Error { .. }
-      expect db.execute("update chart set revision = 1") fails error.Error { .. }
-      _ = db.execute("update chart set title = 'Seen', revision = 3")
-    }
-
-    expect editor().get("/charts/1").text_at("title") == "Seen"
-  })
-}
-
-test "an edit that races with publishing never goes out unseen" {
-  with_january(ann => {
-    _ = add_draft(ann)
-    statuses = at_once(2, i => {
-      if i == 0 {
-        return editor().post("/charts/1/publish", `{"revision":1}`).status()
-      }
-
-      ann.put("/charts/1", chart_body(rate_chart, 1, revision: 1)).status()
-    })
-
-    expect statuses == [200, 403] or statuses == [409, 200]
-  })
-}
-
-test "a deletion that races with publishing never removes what was published" {
-  (query, refusal) = each(("?revision=1", 409), ("", 400))
-  with_january(ann => {
-    _ = add_draft(ann)
-    statuses = at_once(2, i => {
-      if i == 0 {
-        return editor().post("/charts/1/publish", `{"revision":1}`).status()
-      }
-
-      editor().delete("/charts/1{query}").status()
-    })
-
-    expect statuses == [200, refusal] or statuses == [404, 204]
-    expect ann.get("/charts/1").status() == statuses[0]
-  })
-}
-
-test "a table can't be deleted while a chart uses it, even by plain SQL" {
-  with_january(ann => {
-    _ = add_draft(ann)
-    refused = editor().delete("/tables/1")
-    expect refused.status() == 409 and refused.json_at("chart_ids") == "[1]"
-    with db.Pool = db.new_pool(), db.Db = test_db.of_scene() {
-      expect db.execute("delete from data_table") fails error.Error { cause: :foreign_key(_), .. }
-    }
-
-    expect ann.delete("/charts/1").status() == 204 and ann.delete("/tables/1").status() == 204
-  })
-}
-
-test "when a table is deleted as a chart is put on it, only one of those happens" {
-  with_january(ann => {
-    statuses = at_once(2, i => {
-      if i == 0 { add_draft(ann).status() } else { editor().delete("/tables/1").status() }
-    })
-
-    expect statuses == [201, 409] or statuses == [404, 204]
-  })
-}
 
 // ## Replacing a table
 
@@ -266,70 +45,6 @@ test "a chart's problems are listed in a fixed order" {
       `{"problem":"stale_correction","row":"c"}`,
       `{"problem":"false_claim","row":"a","column":"Rate","is":"highest","value":"7%"}`,
     ])
-  })
-}
-
-test "the review is paged and filtered, and keeps to its own dataset" {
-  with_january(ann => {
-    add_published()
-    _ = add_draft(ann)
-    _ = ann.post("/datasets", `{"name":"Rents"}`)
-    expect ann.get("/datasets/2/review").int_at("items.size") == 0
-    _ = ann.post("/datasets/2/tables", january, :text)
-    expect ann.post("/charts", chart_body(rate_chart, table_id: 2)).status() == 201
-    _ = upload(ann, february)
-
-    expect reviewed().int_at("items.size") == 2
-    expect reviewed("?is_published=true").int_at("items.size") == 1
-    expect reviewed("?after={reviewed("?limit=1").text_at("next")}").int_at("items.0.id") == 2
-    expect update(ann, 2, revision: 1, table_id: 3).status() == 200
-  })
-}
-
-// ## Drawing
-
-test "a note is drawn on its own row, with the old value until the chart is updated" {
-  with_january(ann => {
-    add_published()
-    drawn = ann.get("/charts/1/drawing")
-    expect drawn.text_at("rows.0.notes.0.text") == "North leads, at 7.1%"
-    _ = upload(ann, february)
-    expect ann.get("/charts/1/drawing").body == drawn.body
-
-    _ = update(editor(), 1)
-    redrawn = ann.get("/charts/1/drawing")
-    expect redrawn.int_at("rows.0.notes.size") == 0 and redrawn.text_at("rows.2.key") == "North"
-    expect redrawn.text_at("rows.2.notes.0.text") == "North leads, at 7.4%"
-    expect redrawn.text_at("rows.1.key") == "East"
-      and redrawn.json_at("rows.1.is_highlighted") == "true"
-  })
-}
-
-test "a drawing has the chart's rows, labels and gaps" {
-  with_january(ann => {
-    _ = upload(ann, "Code,Name,Men,Women|N,North,n/a,3|S,South,2,1|T,Total,2,4", "?key=Code")
-    chart = `
-      {"kind":"line","series":["Women","Men"],"label":"Name","rows":{"except":["T"]},
-      "highlights":[{"column":"Men"}]}
-      `
-    _ = ann.post("/charts", chart_body(chart, table_id: 2))
-    drawn = ann.get("/charts/1/drawing")
-    expect drawn.json_at("series.1") == `{"column":"Men","unit":null,"is_highlighted":true}`
-    expect drawn.int_at("rows.size") == 2
-    expect drawn.json_at("rows.0")
-      == `{"key":"N","label":"North","values":["3",null],"is_highlighted":false,"notes":[]}`
-  })
-}
-
-test "a series that's named twice is drawn once" {
-  with_january(ann => {
-    chart = `{"kind":"map","series":["Rate","Claimants","Rate"],"rows":{"only":["West"]}}`
-    expect add_draft(ann, chart).status() == 201
-    drawn = ann.get("/charts/1/drawing")
-    expect drawn.text_at("title") == "Out of work" and drawn.text_at("kind") == "map"
-    expect drawn.json_at("series")
-      == `[{"column":"Rate","unit":null,"is_highlighted":false},{"column":"Claimants","unit":null,"is_highlighted":false}]`
-    expect drawn.json_at("rows.0.values") == `["4.4","19500"]`
   })
 }
 

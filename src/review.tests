@@ -1,8 +1,16 @@
+import keys
 import random
 import server/row_ids { Id }
+import server/scenarios
 import ./access { Charts }
+import ./desk {
+  add_draft, add_published, chart_body, february, january, rate_chart, reviewed, update, upload,
+  with_january,
+}
 import ./matching { Corrections }
 import ./samples { Sample, spelled_in }
+
+with scenarios, Keys, keys.KeyChecks = desk.test_keys()
 
 fn examined(chart: Definition, before: Sample, after: Sample, fixes: Corrections) -> Finding {
   stored = Chart {
@@ -73,4 +81,21 @@ test "a row that's matched by hand is neither lost nor gained, and its change is
   expect found.renamed_rows == [Rename { from: "East", to: "Eastern", by: :hand }]
   expect found.changed_values
     == [ChangedCell { row: "Eastern", column: "Share", before: "5", after: "6" }]
+}
+
+test "the review is paged and filtered, and keeps to its own dataset" {
+  with_january(ann => {
+    add_published()
+    _ = add_draft(ann)
+    _ = ann.post("/datasets", `{"name":"Rents"}`)
+    expect ann.get("/datasets/2/review").int_at("items.size") == 0
+    _ = ann.post("/datasets/2/tables", january, :text)
+    expect ann.post("/charts", chart_body(rate_chart, table_id: 2)).status() == 201
+    _ = upload(ann, february)
+
+    expect reviewed().int_at("items.size") == 2
+    expect reviewed("?is_published=true").int_at("items.size") == 1
+    expect reviewed("?after={reviewed("?limit=1").text_at("next")}").int_at("items.0.id") == 2
+    expect update(ann, 2, revision: 1, table_id: 3).status() == 200
+  })
 }
