@@ -1,6 +1,11 @@
+import keys
 import random { Rng }
+import server/scenarios
+import ./desk { add_published, drawn_figures, upload, with_dataset }
 import ./readings { Separator }
 import ./samples { one_of }
+
+with scenarios, Keys, keys.KeyChecks = desk.test_keys()
 
 const published: Reading = Reading { header: "in work", footer: "source" }
 
@@ -102,4 +107,47 @@ test "no text makes it panic" (above: Text, below: Text) {
 test "a byte-order mark doesn't hide a quoted heading, or split a quoted title" {
   expect cut_lines("\u{feff}\"In work\",\"Area\"|1,North").1 == 0
   expect cut_lines("\u{feff}\"Jobs,In work,|by area\"|In work|1") == ("||In work|1", 1)
+}
+
+// ## Uploads
+
+test "a footer with a separator is read as a row, and a row that looks like one ends the table" {
+  (file, row_count, rows_skipped) = each(
+    ("Region,Rate|North,7|Source: ONS, 2026", 2, 0),
+    ("Region,Rate|North,7|Sources of the Nile,|South,9", 1, 2),
+  )
+  with_dataset(ann => {
+    stored = upload(ann, file, "?footer=source")
+    expect stored.int_at("row_count") == row_count and stored.int_at("rows_skipped") == rows_skipped
+  })
+}
+
+const skipping: Str = "?header=Region&footer=source&numbers=point"
+
+test "a title or a footnote is skipped, however its quotes are paired" {
+  (file, rows_skipped, north) = each(
+    (`Region,Rate|North,7|South,4|Source: ONS|The word "jobless," as used here`, 2, "7"),
+    (`People called "jobless," by region|Region,Rate|North,"7,000"|South,4`, 1, "7000"),
+    (`"The ""real"" rate" (est.)|Region,Rate|North,7|South,4`, 1, "7"),
+    (`"Table 1, by|Region|and year"|Region,Rate|North,7|South,4`, 1, "7"),
+    (`Pipes of 5" bore|Region,Rate|North,7|South,4`, 1, "7"),
+  )
+  with_dataset(ann => {
+    stored = upload(ann, file, skipping)
+    expect stored.status() == 201
+    expect stored.int_at("row_count") == 2 and stored.int_at("rows_skipped") == rows_skipped
+    add_published(`{"kind":"bar","series":["Rate"],"rows":{"only":["North","South"]}}`)
+    expect drawn_figures() == ["[null]", "[\"{north}\"]", `["4"]`]
+  })
+}
+
+test "a quote that's never closed, or a stray one in the table itself, gets the file refused" {
+  (file, line) = each(
+    (`"Table 1|Region,Rate|North,7|South,4`, 1),
+    (`Region,Rate|North,7|"South"x,4|Source: ONS`, 3),
+  )
+  with_dataset(ann => {
+    refused = upload(ann, file, skipping)
+    expect refused.status() == 400 and refused.text_at("reason").contains("line {line}")
+  })
 }

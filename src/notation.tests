@@ -1,4 +1,9 @@
+import keys
+import server/scenarios
+import ./desk { chart_body, plain_chart, upload, with_dataset }
 import ./number
+
+with scenarios, Keys, keys.KeyChecks = desk.test_keys()
 
 // The cell as it would be drawn, or none if it isn't a number.
 fn drawn(cell: Str, numbers: Notation = :point) -> Text? {
@@ -67,3 +72,35 @@ test "a number reads back, however it's grouped and flagged" (whole: Int, fracti
 }
 
 test "no text makes it panic" (text: Text, numbers: Notation) { _ = numbers.rewrite(text) }
+
+test "a cell that's alone in its column is a number, a blank or a word, as the options say" {
+  // A cell that can't be plotted has the chart's problem in place of its value.
+  (word, blank) = ("not_a_number", "empty_series")
+  cases: List<(Str, List<Str>, Str)> = [
+    ("point", ["1,234"], "1234"),
+    ("point", ["1 234.5"], "1234.5"),
+    ("point", ["-£1,000"], "-1000"),
+    ("point", ["5 % [p] [r]"], "5"),
+    ("point", ["1.2e6"], "1.2e6"),
+    ("point", ["NA [x]"], blank),
+    ("point", ["1,23", "12,34,567", "0,123", "1,234 567", "£5%", "<5", "[p] 5"], word),
+    ("comma", ["1,234"], "1.234"),
+    ("comma", ["1.234"], "1234"),
+    ("comma", ["7.1"], word),
+    ("plain", ["1,234", "5%", "[x]"], word),
+  ]
+  with_dataset(ann => {
+    for (numbers, cells, expected) in cases {
+      for cell in cells {
+        id = upload(ann, "Region,Rate|North,\"{cell}\"", "?numbers={numbers}").int_at("id")
+        added = ann.post("/charts", chart_body(plain_chart, id))
+        expect expected
+          == if added.status() == 201 {
+            ann.get("/charts/{added.int_at("id")}/drawing").text_at("rows.0.values.0")
+          } else {
+            added.text_at("problems.0.problem")
+          }
+      }
+    }
+  })
+}
