@@ -29,7 +29,7 @@ data Differences { renamed: List<Rename>, unmatched: List<Text>, added: List<Tex
 fn show_matches(caller: Reader, edit tx: Tx, id: Int) -> Comparison {
   older = uploads.load(caller, edit tx, id)
   newest = uploads.load_replacement(caller, edit tx, older)
-  matches = older.match_to(newest)
+  matches = older.replaced_by(newest).matches
   Comparison {
     table_id: newest.id,
     columns: differences(matches.columns, older.grid.columns, newest.grid.columns),
@@ -53,7 +53,7 @@ fn save_corrections(user: Writer, edit tx: Tx, id: Int, corrections: Corrections
 
   older = uploads.load(user.caller, edit tx, id)
   newest = uploads.load_replacement(user.caller, edit tx, older)
-  matches = matching.between(older.grid, newest.grid, corrections, is_confirmed: true)
+  matches = matching.between(older.grid, newest.grid, corrections)
   ignored = without_effect(corrections, older, matches)
   if not ignored.rows.is_empty() or not ignored.columns.is_empty() {
     refusal = error.conflict(

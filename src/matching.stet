@@ -115,20 +115,9 @@ spec fn Pairs.keeps_names(self, before: Grid, after: Grid, corrections: Map<Text
 // gone, whatever seems to match it.
 pub data Corrections is Json { rows: Map<Text, Text> = Map(), columns: Map<Text, Text?> = Map() }
 
-// `is_confirmed` says that the corrections were saved for this new table, and not for another.
-pub type Matching {
-  pub readonly rows: Pairs,
-  pub readonly columns: Pairs,
-  pub readonly is_confirmed: Bool,
-}
+pub type Matching { pub readonly rows: Pairs, pub readonly columns: Pairs }
 
-pub fn between(
-  before: Grid,
-  after: Grid,
-  corrections: Corrections,
-  is_confirmed: Bool,
-) -> Matching {
-  claim result.is_confirmed == is_confirmed
+pub fn between(before: Grid, after: Grid, corrections: Corrections) -> Matching {
   claim every key: Text {
     if before.rows.has(key) and after.rows.has(key) { result.rows.target(key) == some(key) }
   }
@@ -145,7 +134,7 @@ pub fn between(
 
   rows = match_rows(before, after, corrections.rows)
   columns = match_columns(before, after, corrections.columns, rows)
-  Matching { rows, columns, is_confirmed }
+  Matching { rows, columns }
 }
 
 // Keys come before corrections, so that nobody can move a note off a row that's still there.

@@ -2,7 +2,7 @@ import random { Rng }
 import ./samples { Sample, one_of, read, spelled_in }
 
 fn matched(before: Str, after: Str, corrections: Str = "\{}") -> Matching {
-  between(read(before), read(after), json.decode<Corrections>(corrections), is_confirmed: true)
+  between(read(before), read(after), json.decode<Corrections>(corrections))
 }
 
 fn Pairs.summary(self) -> Text {
@@ -173,12 +173,7 @@ test "columns are matched as the model says, in any order of rows and columns" (
     before = samples.first_table(["Rate", "Count", "Total", "Seats 2024"], cells, edit rng)
     after = samples.revision_of(before, new_names, cells, edit rng)
     fixes = random_fixes(before, new_names, edit rng)
-    found = between(
-      before.grid(),
-      after.grid(),
-      Corrections { columns: fixes },
-      is_confirmed: true,
-    ).columns.matches
+    found = between(before.grid(), after.grid(), Corrections { columns: fixes }).columns.matches
     expect found == plain_columns(before, after, fixes)
     bases.extend(found.map((_, each_match) => each_match.by))
   }
@@ -203,8 +198,8 @@ test "respelling the new table changes no match, whatever corrections were made"
       columns: random_fixes(before, names, edit rng),
     }
 
-    found = between(before.grid(), after.grid(), fixes, is_confirmed: true)
-    respelled = between(before.grid(), read(after.csv().upper_ascii()), fixes, is_confirmed: true)
+    found = between(before.grid(), after.grid(), fixes)
+    respelled = between(before.grid(), read(after.csv().upper_ascii()), fixes)
     expect respelled.rows.matches == found.rows.in_capitals()
     expect respelled.columns.matches == found.columns.in_capitals()
   }

@@ -14,9 +14,9 @@ const chart_json: Str = `
   `
 
 fn move_to(new_lines: Str, corrections: Str = "\{}", chart: Str = chart_json) -> Move {
-  (from, to) = (read(old_lines), read(new_lines, ["Region"]))
-  matches = matching.between(from, to, json.decode<Corrections>(corrections), is_confirmed: true)
-  plan(json.decode<Definition>(chart), from, to, matches)
+  (before, after) = (read(old_lines), read(new_lines, ["Region"]))
+  tables = samples.side_by_side(before, after, json.decode<Corrections>(corrections))
+  plan(json.decode<Definition>(chart), tables)
 }
 
 test "every kind of reference takes its new name" {
@@ -114,12 +114,7 @@ test "each named row's changed label or key cell is listed once, and no other ce
       }
     }
 
-    move = plan(
-      chart_naming(keys, label, edit rng),
-      from,
-      to,
-      matching.between(from, to, fixes, is_confirmed: true),
-    )
+    move = plan(chart_naming(keys, label, edit rng), samples.side_by_side(from, to, fixes))
     found = move.problems.filter(problem => problem is :row_changed(_))
     expect found.size == expected.size and Set.of(found) == Set.of(expected)
     listed += found.size
@@ -154,14 +149,13 @@ test "each changed unit under a series, a note or a claim is listed once, and no
     chart = samples.chart_on(before, edit rng)
     fixes = Corrections { columns: Map.of_pairs([("Total", some("Share"))]) }
 
-    (from, to) = (before.grid(has_units), after.grid(has_units))
-    matches = matching.between(from, to, fixes, is_confirmed: true)
+    tables = samples.side_by_side(before.grid(has_units), after.grid(has_units), fixes)
     var expected = List<Problem>()
     for name in before.columns {
       is_measured = chart.series.has(name)
         or chart.annotations.any(note => note.column == name)
         or chart.claims.any(said => said.column == name)
-      column = matches.columns.target(name) else continue
+      column = tables.matches.columns.target(name) else continue
       was = plain_unit(before, name) else continue
       now = plain_unit(after, column) else continue
       if is_measured and was != now {
@@ -169,7 +163,7 @@ test "each changed unit under a series, a note or a claim is listed once, and no
       }
     }
 
-    found = plan(chart, from, to, matches).problems.filter(problem => problem is :unit_changed(_))
+    found = plan(chart, tables).problems.filter(problem => problem is :unit_changed(_))
     expect found.size == expected.size and Set.of(found) == Set.of(expected)
     listed += found.size
   }
@@ -194,12 +188,12 @@ test "a line is held back just if two of its points would swap places, and no ot
     var chart = samples.chart_on(before, edit rng)
     chart.kind = [definition.Kind.line, :line, :line, :bar, :scatter, :map][rng.below(6)]
     fixes = samples.row_corrections(before, after, edit rng)
-    (from, to) = (before.grid(), after.grid())
-    matches = matching.between(from, to, fixes, is_confirmed: true)
+    tables = samples.side_by_side(before.grid(), after.grid(), fixes)
 
-    points = before.shown_by(chart).filter_map(key => matches.rows.target(key).map(row => copy row))
+    points =
+      before.shown_by(chart).filter_map(key => tables.matches.rows.target(key).map(row => copy row))
     is_scrambled = chart.kind is :line and points != after.keys().filter(key => points.has(key))
-    expect plan(chart, from, to, matches).problems_called("order_changed")
+    expect plan(chart, tables).problems_called("order_changed")
       == if is_scrambled { [`{"problem":"order_changed"}`] } else { [] }
     if chart.kind is :line { verdicts.add(is_scrambled) }
   }
@@ -226,19 +220,17 @@ test "each column that a claim compares has a count of the figures that it lost,
       if compared.has(relation) { columns.add(said.column) }
     }
 
-    (from, to) = (before.grid(), after.grid())
-    matches = matching.between(
-      from,
-      to,
+    tables = samples.side_by_side(
+      before.grid(),
+      after.grid(),
       samples.row_corrections(before, after, edit rng),
-      is_confirmed: true,
     )
     var expected = List<Text>()
     for name in columns {
-      column = matches.columns.target(name) else continue
+      column = tables.matches.columns.target(name) else continue
       figures = before.shown_by(chart).filter(key => before.cell(key, name) is "1" | "2")
       kept = figures.count(key => {
-        matches.rows.target(key) is some(row) and after.cell(row, column) is not "" | "NA"
+        tables.matches.rows.target(key) is some(row) and after.cell(row, column) is not "" | "NA"
       })
 
       if kept == figures.size { continue }
@@ -246,7 +238,7 @@ test "each column that a claim compares has a count of the figures that it lost,
       expected.push(problem.put("rows_missing", figures.size - kept).finish())
     }
 
-    found = plan(chart, from, to, matches).problems_called("comparison_incomplete")
+    found = plan(chart, tables).problems_called("comparison_incomplete")
     expect found.sorted() == expected.sorted()
     listed += found.size
   }

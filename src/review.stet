@@ -10,10 +10,10 @@ import ./charts { Chart }
 import ./datasets
 import ./definition { Definition }
 import ./fit { ChangedCell, Problem }
-import ./grid { Grid }
-import ./matching { Matching, Rename }
+import ./matching { Rename }
 import ./moving
 import ./quotes { is_quote_of, quote }
+import ./replacement { Replacement }
 import ./uploads
 
 pub fn add_routes(edit router: http.Router<Identity>) {
@@ -52,15 +52,17 @@ fn review_dataset(
   paging: owned.Wanted<20>,
 ) -> Review {
   // Each chart is judged as its update would be, from its own table to the dataset's newest.
-  claim before examine(chart, from, to, matches) {
+  claim before examine(chart, tables) {
     any uploads.load_newest(_, _, dataset_id) returned some(newest) {
-      dataset_id == id and identical(to, newest.grid) and any uploads.load(_, _, _) returned older {
+      dataset_id == id and any uploads.load(_, _, _) returned older {
         older.id == chart.table_id
-          and identical(from, older.grid)
+          and identical(tables.before, older.grid)
+          and identical(tables.after, newest.grid)
           and identical(
-            matches,
-            matching.between(from, to, older.corrections, older.corrected_for == some(newest.id)),
+            tables.matches,
+            matching.between(older.grid, newest.grid, older.corrections),
           )
+          and tables.is_corrected_for_new_table == (older.corrected_for == some(newest.id))
       }
     }
   }
@@ -78,8 +80,8 @@ fn review_dataset(
   var items = List<Finding>()
   for group in page.items.chunks_by(chart => chart.table_id) {
     older = uploads.load(caller, edit tx, group[0].table_id)
-    matches = older.match_to(newest)
-    for chart in group { items.push(examine(chart, older.grid, newest.grid, matches)) }
+    tables = older.replaced_by(newest)
+    for chart in group { items.push(examine(chart, tables)) }
   }
 
   Review { table_id: newest.id, items, next: page.next }
@@ -107,32 +109,35 @@ fn charts_per_page(caller: Reader, edit tx: Tx, dataset_id: Int) -> Int {
   max(1, work_per_page / work_per_chart)
 }
 
-fn examine(chart: Chart, before: Grid, after: Grid, matches: Matching) -> Finding {
+fn examine(chart: Chart, tables: Replacement) -> Finding {
   // The editor is shown this chart's move, and the revision that approves it.
-  claim moving.is_carried_over(chart.definition.value, result.definition, matches)
+  claim moving.is_carried_over(chart.definition.value, result.definition, tables.matches)
   claim result.id == chart.id.value and result.revision == chart.revision
 
   claim (result.status is :safe) == result.problems.is_empty()
   claim (result.status is :safe)
-    == moving.is_safe_move(chart.definition.value, result.definition, before, after, matches)
+    == moving.is_safe_move(chart.definition.value, result.definition, tables)
 
   // The rows that the chart shows and that have no match, and those that it would newly show.
-  claim result.rows_lost == before.rows.keys()
-    .count(key => chart.definition.value.rows.has(key) and matches.rows.target(key) is none)
-  claim result.rows_gained
-    == after.rows.keys().count(key => result.definition.rows.has(key) and matches.rows.is_new(key))
+  claim result.rows_lost == tables.before.rows.keys()
+    .count(key => chart.definition.value.rows.has(key) and tables.matches.rows.target(key) is none)
+  claim result.rows_gained == tables.after.rows.keys()
+    .count(key => result.definition.rows.has(key) and tables.matches.rows.is_new(key))
 
   // A chart that would lose every row that it shows is never called safe.
   claim if result.status is :safe {
-    result.rows_lost < before.rows.keys().count(key => chart.definition.value.rows.has(key))
+    result.rows_lost < tables.before.rows.keys().count(key => chart.definition.value.rows.has(key))
   }
 
-  claim matches.columns.are_renames(result.renamed_columns, chart.definition.value.named_columns())
-  claim matches.rows.are_renames(result.renamed_rows, chart.definition.value.named_rows())
-  claim has_every_change(result.changed_values, chart.definition.value, before, after, matches)
+  claim tables.matches.columns.are_renames(
+    result.renamed_columns,
+    chart.definition.value.named_columns(),
+  )
+  claim tables.matches.rows.are_renames(result.renamed_rows, chart.definition.value.named_rows())
+  claim has_every_change(result.changed_values, chart.definition.value, tables)
 
   current = chart.definition.value
-  move = moving.plan(current, before, after, matches)
+  move = moving.plan(current, tables)
   Finding {
     id: chart.id.value,
     title: chart.title,
@@ -141,83 +146,60 @@ fn examine(chart: Chart, before: Grid, after: Grid, matches: Matching) -> Findin
     on_table_id: chart.table_id,
     status: if move.problems.is_empty() { :safe } else { :needs_attention },
     problems: move.problems,
-    renamed_columns: matches.columns.renames_among(current.named_columns()),
-    renamed_rows: matches.rows.renames_among(current.named_rows()),
-    rows_lost: before.rows.count(
-      (key, _) => current.rows.has(key) and not matches.rows.matches.has(key)
+    renamed_columns: tables.matches.columns.renames_among(current.named_columns()),
+    renamed_rows: tables.matches.rows.renames_among(current.named_rows()),
+    rows_lost: tables.before.rows.count(
+      (key, _) => current.rows.has(key) and not tables.matches.rows.matches.has(key)
     ),
-    rows_gained: after.rows.count(
-      (key, _) => move.definition.rows.has(key) and matches.rows.is_new(key)
+    rows_gained: tables.after.rows.count(
+      (key, _) => move.definition.rows.has(key) and tables.matches.rows.is_new(key)
     ),
-    changed_values: changed_values(current, before, after, matches),
+    changed_values: changed_values(current, tables),
     definition: move.definition,
   }
 }
 
 // The cells that notes and claims are about, and that now read differently. A note's own words may
 // have gone stale with them, which only a person can tell.
-fn changed_values(
-  chart: Definition,
-  before: Grid,
-  after: Grid,
-  matches: Matching,
-) -> List<ChangedCell> {
-  claim has_every_change(result, chart, before, after, matches)
+fn changed_values(chart: Definition, tables: Replacement) -> List<ChangedCell> {
+  claim has_every_change(result, chart, tables)
 
   cells = chart.annotations.map(note => (copy note.row, copy note.column))
     + chart.claims.map(said => (copy said.row, copy said.column))
-  Set.of(cells).keys().filter_map(((row, column)) => change_in(row, column, before, after, matches))
+  Set.of(cells).keys().filter_map(((row, column)) => changed_value(row, column, tables))
 }
 
-fn change_in(
-  old_row: Text,
-  old_column: Text,
-  before: Grid,
-  after: Grid,
-  matches: Matching,
-) -> ChangedCell? {
+fn changed_value(old_row: Text, old_column: Text, tables: Replacement) -> ChangedCell? {
   claim if result is some(change) {
-    is_told([change], old_row, old_column, before, after, matches)
+    is_told([change], old_row, old_column, tables)
   } else {
-    is_told([], old_row, old_column, before, after, matches)
+    is_told([], old_row, old_column, tables)
   }
 
-  row = try matches.rows.target(old_row)
-  column = try matches.columns.target(old_column)
-  was = before.cell(old_row, old_column) else panic("a chart fits its table")
-  now = after.cell(row, column) else panic("a match is in the new table")
+  row = try tables.matches.rows.target(old_row)
+  column = try tables.matches.columns.target(old_column)
+  was = tables.before.cell(old_row, old_column) else panic("a chart fits its table")
+  now = tables.after.cell(row, column) else panic("a match is in the new table")
   if was.text == now.text { return none }
   ChangedCell { row, column, before: quote(was), after: quote(now) }
 }
 
 // No value changes under a note or a claim without the editor being told, from what and to what.
-spec fn has_every_change(
-  listed: [ChangedCell],
-  chart: Definition,
-  before: Grid,
-  after: Grid,
-  matches: Matching,
-) -> Bool {
-  (every note in chart.annotations {
-    is_told(listed, note.row, note.column, before, after, matches)
-  })
-    and (every said in chart.claims {
-      is_told(listed, said.row, said.column, before, after, matches)
-    })
+spec fn has_every_change(listed: [ChangedCell], chart: Definition, tables: Replacement) -> Bool {
+  (every note in chart.annotations { is_told(listed, note.row, note.column, tables) })
+    and (every said in chart.claims { is_told(listed, said.row, said.column, tables) })
 }
 
 spec fn is_told(
   listed: [ChangedCell],
   old_row: Text,
   old_column: Text,
-  before: Grid,
-  after: Grid,
-  matches: Matching,
+  tables: Replacement,
 ) -> Bool {
-  row = matches.rows.target(old_row) else return true
-  column = matches.columns.target(old_column) else return true
-  was = before.cell(old_row, old_column) else return false
-  now = after.cell(row, column) else return false
+  row = tables.matches.rows.target(old_row) else return true
+  column = tables.matches.columns.target(old_column) else return true
+  was = tables.before.cell(old_row, old_column) else return false
+  now = tables.after.cell(row, column) else return false
   was.text == now.text or any change in listed {
     change.row == row
       and change.column == column

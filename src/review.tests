@@ -22,8 +22,7 @@ fn examined(chart: Definition, before: Sample, after: Sample, fixes: Corrections
     definition: json.AsText(chart),
   }
 
-  (from, to) = (before.grid(), after.grid())
-  examine(stored, from, to, matching.between(from, to, fixes, is_confirmed: true))
+  examine(stored, samples.side_by_side(before.grid(), after.grid(), fixes))
 }
 
 // The cells under notes and claims whose text differs, each once.

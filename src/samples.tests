@@ -5,6 +5,7 @@ import ./definition { Annotation, Definition, Highlight }
 import ./grid { Grid }
 import ./matching { Corrections }
 import ./readings { Reading }
+import ./replacement { Replacement }
 import ./selection { Selection }
 import ./sheets
 
@@ -18,6 +19,14 @@ pub fn read(lines: Str, key: [Text] = [], reading: Reading = Reading {}) -> Grid
   sheet = sheets.read_sheet(file_of(lines), reading)
   key_columns = if key.is_empty() { copy sheet.columns[..1] } else { copy key }
   sheet.keyed_by(key_columns)
+}
+
+// The corrections count as saved for the new table, so none is stale.
+pub fn side_by_side(before: Grid, after: Grid, fixes: Corrections) -> Replacement {
+  from before, after
+
+  matches = matching.between(before, after, fixes)
+  Replacement { before, after, matches, is_corrected_for_new_table: true }
 }
 
 // ## Random tables and charts

@@ -9,8 +9,10 @@ import server/verbs { Verbs }
 import ./access { Identity, Writer }
 import ./charts { Chart }
 import ./datasets
-import ./matching { Matching }
+import ./definition { Definition }
+import ./matching
 import ./moving
+import ./replacement { Replacement }
 import ./review
 import ./uploads { Table }
 
@@ -21,6 +23,22 @@ pub fn add_routes(edit router: http.Router<Identity>) {
   router.with(http.Options { time_limit: 2m }, group => {
     group.change("POST /datasets/:id/update", update_dataset)
   })
+}
+
+// `saved` is the chart's safe move between those tables, with the older one's corrections.
+spec fn is_safe_update(chart: Chart, saved: Definition, older: Table, newest: Table) -> Bool {
+  if matching.between(older.grid, newest.grid, older.corrections) returns matches {
+    moving.is_safe_move(chart.definition.value, saved, Replacement {
+      before: older.grid,
+      after: newest.grid,
+      matches,
+      is_corrected_for_new_table: older.corrected_for == some(newest.id),
+    })
+  }
+}
+
+fn stale_table() -> error.Error {
+  error.conflict("That isn't the newest table. Review the chart again.", code: "stale_table")
 }
 
 // ## One chart
@@ -40,15 +58,7 @@ fn update_chart(user: Writer, edit tx: Tx, id: Int, seen: ChartApproval) -> Char
   claim before charts.save(_, _, _, title, on, saved) {
     any charts.find(_, _, found_id) returned chart {
       found_id == id and title == chart.title and any uploads.load(_, _, _) returned older {
-        older.id == chart.table_id
-          and if matching.between(
-            older.grid,
-            on.grid,
-            older.corrections,
-            older.corrected_for == some(on.id),
-          ) returns matches {
-            moving.is_safe_move(chart.definition.value, saved, older.grid, on.grid, matches)
-          }
+        older.id == chart.table_id and is_safe_update(chart, saved, older, on)
       }
     }
   }
@@ -66,7 +76,7 @@ fn update_chart(user: Writer, edit tx: Tx, id: Int, seen: ChartApproval) -> Char
   }
 
   // A move that has no problems is never held back.
-  claim after moving.plan(_, _, _, _) returned move {
+  claim after moving.plan(_, _) returned move {
     if move.problems.is_empty() { charts.save called }
   }
 
@@ -75,14 +85,9 @@ fn update_chart(user: Writer, edit tx: Tx, id: Int, seen: ChartApproval) -> Char
   newest = uploads.load_replacement(user.caller, edit tx, older)
   if newest.id != seen.table_id { fail stale_table() }
 
-  matches = older.match_to(newest)
-  move = moving.plan(chart.definition.value, older.grid, newest.grid, matches)
+  move = moving.plan(chart.definition.value, older.replaced_by(newest))
   charts.refuse_if_any(move.problems)
   charts.save(user, edit tx, id, chart.title, newest, move.definition)
-}
-
-fn stale_table() -> error.Error {
-  error.conflict("That isn't the newest table. Review the chart again.", code: "stale_table")
 }
 
 // ## A dataset's charts
@@ -126,15 +131,7 @@ fn update_dataset(user: Writer, edit tx: Tx, id: Int, seen: DatasetApproval) -> 
   claim before charts.save(_, _, saved_id, title, on, saved) {
     any charts.find(_, _, found_id) returned chart {
       found_id == saved_id and title == chart.title and any uploads.load(_, _, _) returned older {
-        older.id == chart.table_id
-          and if matching.between(
-            older.grid,
-            on.grid,
-            older.corrections,
-            older.corrected_for == some(on.id),
-          ) returns matches {
-            moving.is_safe_move(chart.definition.value, saved, older.grid, on.grid, matches)
-          }
+        older.id == chart.table_id and is_safe_update(chart, saved, older, on)
       }
     }
   }
@@ -188,11 +185,11 @@ fn update_each(
   var outcomes = Map<Int, Outcome>()
   for group in queue.chunks_by(entry => entry.table_id) {
     older = uploads.load(user.caller, edit tx, group[0].table_id)
-    matches = older.match_to(newest)
+    tables = older.replaced_by(newest)
     row_count = max(older.grid.rows.size, newest.grid.rows.size)
     for entry in group {
       seen = revisions.get(entry.id)
-      outcomes[entry.id] = update_one(user, edit tx, entry.id, seen, older, newest, matches)
+      outcomes[entry.id] = update_one(user, edit tx, entry.id, seen, older, newest, tables)
       is_promised = outcomes.size < promised_charts and row_count <= promised_rows
       if not is_promised and Clock.monotonic() >= stop_at { return outcomes }
     }
@@ -208,8 +205,10 @@ fn update_one(
   revision_seen: Int?,
   older: Table,
   newest: Table,
-  matches: Matching,
+  tables: Replacement,
 ) -> Outcome {
+  proved require identical(tables.after, newest.grid)
+
   // A chart that's left hasn't been touched, and one that's updated has been saved just once.
   claim if succeeds {
     charts.save.calls.size == if result is :updated(_) { 1 } else { 0 }
@@ -219,7 +218,7 @@ fn update_one(
   // it and has seen it.
   claim if succeeds {
     any charts.find(_, _, found_id) returned chart {
-      any moving.plan(planned, _, _, _) returned move {
+      any moving.plan(planned, _) returned move {
         found_id == id
           and identical(planned, chart.definition.value)
           and (result is :left(:needs_attention)) == not move.problems.is_empty()
@@ -234,7 +233,7 @@ fn update_one(
   chart = charts.find(user.caller, edit tx, id)
   if chart.table_id != older.id { panic("it was on that table earlier in this transaction") }
 
-  move = moving.plan(chart.definition.value, older.grid, newest.grid, matches)
+  move = moving.plan(chart.definition.value, tables)
   if not move.problems.is_empty() { return :left(:needs_attention) }
   if refusal(user, chart.is_published, chart.revision, revision_seen) is some(reason) {
     return :left(reason)

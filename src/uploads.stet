@@ -14,9 +14,10 @@ import ./datasets
 import ./excerpts
 import ./grid { Grid }
 import ./keying
-import ./matching { Corrections, Matching }
+import ./matching { Corrections }
 import ./readings { Options, Reading }
 import ./refusals
+import ./replacement { Replacement }
 import ./sheets { Unreadable }
 
 const max_file_size = 5_000_000
@@ -44,8 +45,13 @@ pub type Table {
   pub readonly corrected_for: Int?,
 }
 
-pub fn Table.match_to(self, newer: Table) -> Matching {
-  matching.between(@grid, newer.grid, @corrections, is_confirmed: @corrected_for == some(newer.id))
+pub fn Table.replaced_by(self, newer: Table) -> Replacement {
+  Replacement {
+    before: @grid,
+    after: newer.grid,
+    matches: matching.between(@grid, newer.grid, @corrections),
+    is_corrected_for_new_table: @corrected_for == some(newer.id),
+  }
 }
 
 data Stored is Row {
