@@ -4,9 +4,8 @@ import server/db { Schema }
 import server/scenarios { Reply, TestClient, anonymous, as_user }
 import server/test_db
 import ./desk {
-  add_draft, add_published, chart_body, correct, drawn_figures, editor, expect_held_back,
-  expect_safe, noted_chart, noted_labels, plain_chart, reviewed, row_changed, table_under, update,
-  upload, with_dataset,
+  add_draft, add_published, chart_body, correct, editor, expect_held_back, noted_chart,
+  noted_labels, plain_chart, reviewed, row_changed, table_under, update, upload, with_dataset,
 }
 
 with scenarios, Keys, KeyChecks = desk.test_keys()
@@ -135,132 +134,5 @@ test "a chart is held back if none of the rows that it shows has a match" {
 
     expect ann.put("/tables/1/corrections", `{"rows":{"North":"Paris"}}`).status() == 204
     expect reviewed().text_at("items.1.status") == "safe"
-  })
-}
-
-// ## Units
-
-test "a chart is held back, even as a draft, when its figures have another unit" {
-  chart = noted_chart("North")
-  with_dataset(ann => {
-    _ = upload(ann, "Region,Rate,Pay|North,7.1,5|South,4.0,6")
-    add_published(chart)
-    _ = add_draft(ann, chart)
-    _ = upload(ann, "Region,Rate,Pay|North,7.1%,£5|South,4.0,£6", "?numbers=point")
-    for id in 1..=2 {
-      expect_held_back(id, [`{"problem":"unit_changed","column":"Rate","before":null,"after":"%"}`])
-    }
-
-    expect editor().put("/charts/1", chart_body(chart, table_id: 2, revision: 2)).status() == 200
-    expect ann.delete("/charts/2").status() == 204
-    _ = upload(ann, "Region,Rate|North,0.071|South,0.04")
-    expect reviewed().json_at("items.0.problems")
-      == `[{"problem":"unit_changed","column":"Rate","before":"%","after":null}]`
-    _ = upload(ann, "Region,Rate|North,£7|South,€4")
-    expect reviewed().json_at("items.0.problems")
-      == `[{"problem":"not_a_number","row":"North","column":"Rate"}]`
-  })
-}
-
-test "a column is matched by its numbers whatever their unit, and no correction clears a change" {
-  revised = `Region,Wage|North,"41,000"|South,900|East,"12,500"`
-  renamed = `[{"from":"Pay","to":"Wage","by":"values"}]`
-  problem = `{"problem":"unit_changed","column":"Wage","before":null,"after":"£"}`
-  with_dataset(ann => {
-    _ = upload(ann, "Region,Pay|North,41000|South,900|East,12500")
-    add_published(noted_chart("North", series: "Pay"))
-    _ = upload(ann, revised, "?numbers=point")
-    found = reviewed()
-    expect found.text_at("items.0.status") == "safe"
-    expect found.json_at("items.0.renamed_columns") == renamed
-    expect found.json_at("items.0.changed_values")
-      == `[{"row":"North","column":"Wage","before":"41000","after":"41,000"}]`
-
-    _ = upload(ann, revised.replace("900", "£900"))
-    expect reviewed().json_at("items.0.renamed_columns") == renamed
-    expect_held_back(1, [problem])
-    expect ann.put("/tables/1/corrections", `{"columns":{"Pay":"Wage"}}`).status() == 204
-    expect_held_back(1, [problem])
-  })
-}
-
-test "a note on a word doesn't hold its chart back for its unit" {
-  with_dataset(ann => {
-    _ = upload(ann, "Region,Rate,Pay|North,7,7%|South,4,4%", "?numbers=point")
-    add_published(noted_chart("North", column: "Pay"))
-    _ = upload(ann, "Region,Rate,Pay|North,7,£7|South,4,€4")
-    expect reviewed().json_at("items.0.changed_values")
-      == `[{"row":"North","column":"Pay","before":"7%","after":"£7"}]`
-    expect update(editor(), 1).status() == 200
-  })
-}
-
-// ## The order of a line
-
-test "a line chart is held back, even as a draft, when its rows come in another order" {
-  (line, order_changed) = (`{"kind":"line","series":["Rate"]}`, `{"problem":"order_changed"}`)
-  with_dataset(ann => {
-    _ = upload(ann, "Month,Rate|Jan,1|Feb,2|Mar,3|Apr,4")
-    add_published(line)
-    add_published(`{"kind":"line","series":["Rate"],"rows":{"only":["Mar","Feb"]}}`)
-    add_published(line.replace("line", "bar"))
-    _ = add_draft(ann, line)
-
-    _ = upload(ann, "Month,Rate|Apr,4|Feb,2|Jan,1|Mar,3")
-    for id in [1, 4] { expect_held_back(id, [order_changed]) }
-    expect_safe([2, 3])
-    expect editor().post("/datasets/1/update", desk.approval(2, [(1, 2)])).body == desk.report(
-      2,
-      [],
-      [(1, "needs_attention"), (2, "not_reviewed"), (3, "not_reviewed"), (4, "needs_attention")],
-    )
-
-    _ = upload(ann, "Month,Rate|feb,2|Mar,3|Apr,4|May,5")
-    expect_safe([1])
-
-    _ = upload(ann, "Month,Rate|Apr,4|Mar,3|Feb,2|Jan,1")
-    for id in 1..=2 { expect_held_back(id, [order_changed]) }
-    expect editor().put("/charts/1", chart_body(line, table_id: 4, revision: 2)).status() == 200
-    expect drawn_figures() == ["[null]", `["4"]`, `["3"]`, `["2"]`, `["1"]`]
-  })
-}
-
-// ## Figures that a claim compared
-
-test "a chart is held back, even as a draft, when a figure that its claim compared is gone" {
-  compares = `
-    {"kind":"bar","series":["Rate"],"claims":[{"row":"North","column":"Rate","is":"highest"},
-    {"row":"East","column":"Rate","is":"below_average"}]}
-    `
-  incomplete = `{"problem":"comparison_incomplete","column":"rate","rows_missing":1}`
-  with_dataset(ann => {
-    _ = upload(ann, "Region,Rate,Pay|North,7,1|South,4,2|East,5,3|West,,4", "?numbers=point")
-    add_published(compares)
-    add_published(
-      `{"kind":"bar","series":["Rate"],"claims":[{"row":"North","column":"Rate","is":{"above":6}}]}`
-    )
-    add_published(`
-      {"kind":"bar","series":["Rate"],"rows":{"except":["South"]},
-      "claims":[{"row":"North","column":"Rate","is":"highest"}]}
-      `)
-    _ = add_draft(ann, compares)
-
-    _ = upload(ann, "Region,rate,Pay|North,7,1|South,[x],2|East,5,3")
-    for id in [1, 4] { expect_held_back(id, [incomplete]) }
-    expect_safe([2, 3])
-
-    _ = upload(ann, "Region,rate,Pay|North,7,1|East,5,3")
-    expect_held_back(1, [incomplete])
-    expect_safe([2])
-    expect_held_back(3, [`{"problem":"unmatched_row","row":"South"}`])
-
-    _ = upload(ann, "Region,Rate,Pay|North,7,|South,4,|East,5,|Wales,6,1")
-    expect_safe([1, 2, 3, 4])
-
-    // Someone who has looked can put it on a table that lacks the figure.
-    expect editor()
-        .put("/charts/1", chart_body(compares.replace("Rate", "rate"), 3, revision: 2))
-        .status()
-      == 200
   })
 }

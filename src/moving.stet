@@ -1,13 +1,16 @@
 // Moves a chart's references to a new table, and decides whether it's safe there.
+import ./checks/comparisons
+import ./checks/line_order
+import ./checks/units
 import ./claims { Claim }
 import ./definition { Annotation, Definition, Highlight }
-import ./fit { ChangedCell, ChangedUnit, Corrected, MissingFigures, Problem }
+import ./fit { ChangedCell, Corrected, Problem }
 import ./grid { Grid }
 import ./matching { Corrections, Matching, Pairs }
-import ./spelling { fold, is_spelling }
 import ./quotes { quote }
-import ./selection { Selection }
 import ./replacement { Replacement }
+import ./selection { Selection }
+import ./spelling { fold, is_spelling }
 
 // The chart is safe to update if there are no problems. Otherwise `definition` is a start for
 // mending it by hand, in which what's unmatched has its old name, so that no note is dropped.
@@ -21,9 +24,9 @@ pub fn plan(chart: Definition, tables: Replacement) -> Move {
   problems = unmatched_references(chart, tables.matches)
     + all_rows_lost(chart, tables)
     + changed_rows(chart, tables)
-    + changed_units(chart, tables)
-    + changed_order(chart, tables)
-    + incomplete_comparisons(chart, tables)
+    + units.problems(chart, tables)
+    + line_order.problems(chart, tables)
+    + comparisons.problems(chart, tables)
     + stale_corrections(chart, tables)
     + fit.problems(moved, tables.after)
   Move { definition: moved, problems: without_repeats(problems) }
@@ -90,81 +93,6 @@ fn relabeled_cells(name: Text, keys: [Text], tables: Replacement) -> List<Proble
   }
 
   found
-}
-
-// A chart's words take its units for granted, as "{value}%" does. A correction only says which
-// column is which, so it makes no difference here.
-fn changed_units(chart: Definition, tables: Replacement) -> List<Problem> {
-  claim result.is_empty() == keeps_its_units(chart, tables)
-
-  Set.of(chart.measured_columns()).keys().filter_map(name => unit_change(name, tables))
-}
-
-fn unit_change(name: Text, tables: Replacement) -> Problem? {
-  claim (result is none) == has_the_same_unit(name, tables)
-
-  column = try tables.matches.columns.target(name)
-  (before, after) = (tables.before.unit(name), tables.after.unit(column))
-  if before == after
-      or not tables.before.has_numbers(name)
-      or not tables.after.has_numbers(column) {
-    return none
-  }
-
-  :unit_changed(ChangedUnit { column, before, after })
-}
-
-// A line joins its points in the table's order, so a file that's sorted another way redraws it.
-fn changed_order(chart: Definition, tables: Replacement) -> List<Problem> {
-  claim result.is_empty() == keeps_its_order(chart, tables)
-
-  if chart.kind is not :line { return [] }
-  new_places = tables.before.rows.map((key, _) => {
-    if not chart.rows.has(key) { return none }
-    tables.after.rows.position(try tables.matches.rows.target(key))
-      else panic("a match is in the new table")
-  })
-
-  if is_rising(new_places) { [] } else { [:order_changed] }
-}
-
-fn is_rising(places: [Int?]) -> Bool {
-  claim result == every later in 0..places.size {
-    every earlier in 0..later {
-      if places[earlier] is some(left) and places[later] is some(right) { left < right }
-    }
-  }
-
-  var last: Int? = none
-  for place in places {
-    right = place else continue
-    if last is some(left) and left >= right { return false }
-    last = right
-  }
-
-  true
-}
-
-// A claim is judged without the blank and missing rows, but any of them could have made it false.
-fn incomplete_comparisons(chart: Definition, tables: Replacement) -> List<Problem> {
-  claim result.is_empty() == keeps_its_comparisons(chart, tables)
-
-  names = Set.of(chart.compared_columns()).keys()
-  names.filter_map(name => missing_figures(name, chart.rows, tables))
-}
-
-fn missing_figures(name: Text, shown: Selection, tables: Replacement) -> Problem? {
-  claim (result is none) == keeps_figures(name, shown, tables)
-
-  (column, old_at, new_at) = try tables.matched_column(name)
-  rows_missing = tables.before.rows.count((key, cells) => {
-    if not shown.has(key) or cells[old_at].value is not :number(_) { return false }
-    row = tables.matches.rows.target(key) else return true
-    tables.after.rows[row][new_at].value is :blank
-  })
-
-  if rows_missing == 0 { return none }
-  :comparison_incomplete(MissingFigures { column, rows_missing })
 }
 
 // A correction carries over to uploads that its author hasn't seen, and one of those may contradict
@@ -280,57 +208,6 @@ spec fn reads_the_same(key: Text, name: Text, tables: Replacement) -> Bool {
   is_spelling(was.text, now.text)
 }
 
-// Each column that the chart plots, or has a note or a claim on, has the unit that it had, if it
-// has numbers in both tables.
-spec fn keeps_its_units(chart: Definition, tables: Replacement) -> Bool {
-  every name: Text {
-    if chart.measures_column(name) { has_the_same_unit(name, tables) }
-  }
-}
-
-spec fn has_the_same_unit(name: Text, tables: Replacement) -> Bool {
-  column = tables.matches.columns.target(name) else return true
-  if tables.before.has_numbers(name) and tables.after.has_numbers(column) {
-    tables.before.unit(name) == tables.after.unit(column)
-  }
-}
-
-// No two rows that a line shows on its old table have their matches in the opposite order.
-spec fn keeps_its_order(chart: Definition, tables: Replacement) -> Bool {
-  chart.kind is not :line or every later in 0..tables.before.rows.size {
-    every earlier in 0..later {
-      (first, second) = (tables.before.rows.key_at(earlier), tables.before.rows.key_at(later))
-      if chart.rows.has(first) and chart.rows.has(second) { stays_before(first, second, tables) }
-    }
-  }
-}
-
-spec fn stays_before(first: Text, second: Text, tables: Replacement) -> Bool {
-  one = tables.matches.rows.target(first) else return true
-  other = tables.matches.rows.target(second) else return true
-  tables.after.rows.position(one) is some(left)
-    and tables.after.rows.position(other) is some(right)
-    and left < right
-}
-
-// Where a claim compares rows, each one that was shown with a number has a match that isn't blank.
-spec fn keeps_its_comparisons(chart: Definition, tables: Replacement) -> Bool {
-  every name: Text {
-    if chart.compares_column(name) { keeps_figures(name, chart.rows, tables) }
-  }
-}
-
-spec fn keeps_figures(name: Text, shown: Selection, tables: Replacement) -> Bool {
-  column = tables.matches.columns.target(name) else return true
-  every key, _ in tables.before.rows {
-    if shown.has(key) and tables.before.cell(key, name)?.value is some(:number(_)) {
-      tables.matches.rows.target(key) is some(row)
-        and tables.after.cell(row, column) is some(cell)
-        and cell.value is not :blank
-    }
-  }
-}
-
 // Either the corrections were saved for this table, or it contradicts none that the chart relies
 // on.
 spec fn has_no_stale_correction(chart: Definition, tables: Replacement) -> Bool {
@@ -373,9 +250,9 @@ pub spec fn is_safe_move(chart: Definition, moved: Definition, tables: Replaceme
   is_carried_over(chart, moved, tables.matches)
     and is_all_matched(chart, tables.matches)
     and names_the_same_rows(chart, tables)
-    and keeps_its_units(chart, tables)
-    and keeps_its_order(chart, tables)
-    and keeps_its_comparisons(chart, tables)
+    and units.keeps_its_units(chart, tables)
+    and line_order.keeps_its_order(chart, tables)
+    and comparisons.keeps_its_comparisons(chart, tables)
     and has_no_stale_correction(chart, tables)
     and keeps_a_row(chart, tables)
     and fit.fits(moved, tables.after)
@@ -481,28 +358,6 @@ pub proof fn a_mark_keeps_its_label(
   }
 }
 
-// An update never changes the unit of a chart's figures: those of a series, one that a claim is
-// about, or one under a note.
-pub proof fn figures_keep_their_unit(chart: Definition, moved: Definition, tables: Replacement) {
-  require fit.fits(chart, tables.before) and fit.can_be_drawn(chart, tables.before)
-  require is_safe_move(chart, moved, tables)
-  claim every at, name in chart.series {
-    tables.before.unit(name) == tables.after.unit(moved.series[at])
-  }
-
-  claim every at, said in chart.claims {
-    tables.before.unit(said.column) == tables.after.unit(moved.claims[at].column)
-  }
-
-  claim every at, note in chart.annotations {
-    now = moved.annotations[at]
-    if tables.before.cell(note.row, note.column)?.value is some(:number(_))
-        and tables.after.cell(now.row, now.column)?.value is some(:number(_)) {
-      tables.before.unit(note.column) == tables.after.unit(now.column)
-    }
-  }
-}
-
 // An update never hides a row that the chart showed, or shows one that it left out. A row that's
 // new is shown unless the chart lists its rows with `only`.
 pub proof fn a_move_shows_the_same_rows(chart: Definition, tables: Replacement) {
@@ -520,43 +375,4 @@ pub proof fn a_move_shows_the_same_rows(chart: Definition, tables: Replacement) 
       }
     }
   }
-}
-
-// An update never reorders a line's points: of two that are still there, the earlier one is still
-// the earlier. A drawing has its rows in the table's order.
-pub proof fn a_line_keeps_its_order(
-  chart: Definition,
-  moved: Definition,
-  tables: Replacement,
-  earlier: Size,
-  later: Size,
-) {
-  require chart.kind is :line and is_safe_move(chart, moved, tables)
-  require earlier < later < tables.before.rows.size
-  require chart.rows.has(tables.before.rows.key_at(earlier))
-    and chart.rows.has(tables.before.rows.key_at(later))
-  claim if tables.matches.rows.target(tables.before.rows.key_at(earlier)) is some(first)
-      and tables.matches.rows.target(tables.before.rows.key_at(later)) is some(second) {
-    tables.after.rows.position(first) is some(left)
-      and tables.after.rows.position(second) is some(right)
-      and left < right
-  }
-}
-
-// An update never drops a figure that one of the chart's claims compared. The chart still shows its
-// row, with a number in the column that the claim is now about.
-pub proof fn a_comparison_keeps_its_figures(
-  chart: Definition,
-  moved: Definition,
-  tables: Replacement,
-  at: Size,
-  key: Text,
-) {
-  require is_safe_move(chart, moved, tables) and at < chart.claims.size
-  require chart.claims[at].relation is :highest | :lowest | :above_average | :below_average
-  require chart.rows.has(key)
-  require tables.before.cell(key, chart.claims[at].column)?.value is some(:number(_))
-  claim tables.matches.rows.target(key) is some(row)
-    and moved.rows.has(row)
-    and tables.after.cell(row, moved.claims[at].column)?.value is some(:number(_))
 }

@@ -1,8 +1,6 @@
 import json
 import random { Rng }
-import ./notation { Unit }
-import ./readings { Reading }
-import ./samples { Sample, one_of, read, some_of }
+import ./samples { one_of, read, some_of }
 
 const old_lines: Str = "Region,Rate|North,7|South,4|East,5|All,9"
 
@@ -117,129 +115,6 @@ test "each named row's changed label or key cell is listed once, and no other ce
     move = plan(chart_naming(keys, label, edit rng), samples.side_by_side(from, to, fixes))
     found = move.problems.filter(problem => problem is :row_changed(_))
     expect found.size == expected.size and Set.of(found) == Set.of(expected)
-    listed += found.size
-  }
-
-  expect listed > 0
-}
-
-// ## Units
-
-// The unit of a column of "1", "2%", "£3" and other cells, or none if it has no numbers.
-fn plain_unit(data: Sample, column: Str) -> Unit?? {
-  cells = data.keys().map(key => data.cell(key, column))
-  match (cells.has("2%"), cells.has("£3")) {
-    (true, false) => some(some(Unit.percent))
-    (false, true) => some(some(Unit.pound))
-    else => if cells.has("1") { some(none) } else { none }
-  }
-}
-
-const has_units: Reading = Reading { numbers: :point }
-
-test "each changed unit under a series, a note or a claim is listed once, and no other" (
-  seed: u64,
-) {
-  var rng = random.new(seed), listed = 0
-  for _ in 0..100 {
-    values = some_of(["1", "2%", "£3", "[x]", "<4%"], 2, edit rng)
-    before = samples.first_table(["Rate", "Count", "Total"], values, edit rng)
-    revised = some_of(["1", "2%", "£3", "[x]", "<4%"], 2, edit rng)
-    after = samples.first_table(["Rate", "COUNT", "Share"], revised, edit rng)
-    chart = samples.chart_on(before, edit rng)
-    fixes = Corrections { columns: Map.of_pairs([("Total", some("Share"))]) }
-
-    tables = samples.side_by_side(before.grid(has_units), after.grid(has_units), fixes)
-    var expected = List<Problem>()
-    for name in before.columns {
-      is_measured = chart.series.has(name)
-        or chart.annotations.any(note => note.column == name)
-        or chart.claims.any(said => said.column == name)
-      column = tables.matches.columns.target(name) else continue
-      was = plain_unit(before, name) else continue
-      now = plain_unit(after, column) else continue
-      if is_measured and was != now {
-        expected.push(:unit_changed(ChangedUnit { column, before: was, after: now }))
-      }
-    }
-
-    found = plan(chart, tables).problems.filter(problem => problem is :unit_changed(_))
-    expect found.size == expected.size and Set.of(found) == Set.of(expected)
-    listed += found.size
-  }
-
-  expect listed > 0
-}
-
-// ## The order of a line
-
-// The move's problems of that kind, as JSON.
-fn Move.problems_called(self, name: Str) -> List<Text> {
-  @problems.map(problem => json.encode(problem)).filter(text => text.contains("\"{name}\""))
-}
-
-test "a line is held back just if two of its points would swap places, and no other kind is" (
-  seed: u64,
-) {
-  var rng = random.new(seed), verdicts = Set<Bool>()
-  for _ in 0..200 {
-    before = samples.first_table(["Rate"], ["1", ""], edit rng)
-    after = samples.revision_of(before, ["Rate"], ["1", ""], edit rng)
-    var chart = samples.chart_on(before, edit rng)
-    chart.kind = [definition.Kind.line, :line, :line, :bar, :scatter, :map][rng.below(6)]
-    fixes = samples.row_corrections(before, after, edit rng)
-    tables = samples.side_by_side(before.grid(), after.grid(), fixes)
-
-    points =
-      before.shown_by(chart).filter_map(key => tables.matches.rows.target(key).map(row => copy row))
-    is_scrambled = chart.kind is :line and points != after.keys().filter(key => points.has(key))
-    expect plan(chart, tables).problems_called("order_changed")
-      == if is_scrambled { [`{"problem":"order_changed"}`] } else { [] }
-    if chart.kind is :line { verdicts.add(is_scrambled) }
-  }
-
-  expect verdicts.size == 2
-}
-
-// ## Figures that a claim compared
-
-test "each column that a claim compares has a count of the figures that it lost, and no other does" (
-  seed: u64,
-) {
-  values: List<Text> = ["1", "2", "2", "2", "", "NA", "<5"]
-  compared: List<Text> = [`"highest"`, `"lowest"`, `"above_average"`, `"below_average"`]
-  relations = compared + [`{"above":1}`, `{"below":1}`, `{"equals":1}`]
-  var rng = random.new(seed), listed = 0
-  for _ in 0..200 {
-    before = samples.first_table(["Rate", "Count", "Total"], values, edit rng)
-    after = samples.revision_of(before, ["Rate", "COUNT", "Share"], values, edit rng)
-    var chart = samples.chart_on(before, edit rng), columns = Set<Text>()
-    for edit said in chart.claims {
-      relation = one_of(relations, edit rng)
-      said.relation = json.decode<Claim>(`{"row":"","column":"","is":` + relation + "}").relation
-      if compared.has(relation) { columns.add(said.column) }
-    }
-
-    tables = samples.side_by_side(
-      before.grid(),
-      after.grid(),
-      samples.row_corrections(before, after, edit rng),
-    )
-    var expected = List<Text>()
-    for name in columns {
-      column = tables.matches.columns.target(name) else continue
-      figures = before.shown_by(chart).filter(key => before.cell(key, name) is "1" | "2")
-      kept = figures.count(key => {
-        tables.matches.rows.target(key) is some(row) and after.cell(row, column) is not "" | "NA"
-      })
-
-      if kept == figures.size { continue }
-      problem = json.object().put("problem", "comparison_incomplete").put("column", column)
-      expected.push(problem.put("rows_missing", figures.size - kept).finish())
-    }
-
-    found = plan(chart, tables).problems_called("comparison_incomplete")
-    expect found.sorted() == expected.sorted()
     listed += found.size
   }
 

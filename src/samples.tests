@@ -1,7 +1,9 @@
 // Tables and charts for tests, with no server. desk.tests has what the scenes share.
+import json
 import random { Rng }
 import ./claims { Claim }
 import ./definition { Annotation, Definition, Highlight }
+import ./fit { Problem }
 import ./grid { Grid }
 import ./matching { Corrections }
 import ./readings { Reading }
@@ -27,6 +29,11 @@ pub fn side_by_side(before: Grid, after: Grid, fixes: Corrections) -> Replacemen
 
   matches = matching.between(before, after, fixes)
   Replacement { before, after, matches, is_corrected_for_new_table: true }
+}
+
+// Those of the problems that are of that kind, as JSON.
+pub fn problems_called(name: Str, problems: [Problem]) -> List<Text> {
+  problems.map(problem => json.encode(problem)).filter(text => text.contains("\"{name}\""))
 }
 
 // ## Random tables and charts
