@@ -1,16 +1,16 @@
 // Moves a chart's references to a new table, and decides whether it's safe there.
 import ./checks/comparisons
+import ./checks/labels
 import ./checks/line_order
+import ./checks/lost_rows
+import ./checks/stale_corrections
 import ./checks/units
 import ./claims { Claim }
 import ./definition { Annotation, Definition, Highlight }
-import ./fit { ChangedCell, Corrected, Problem }
-import ./grid { Grid }
+import ./fit { Problem }
 import ./matching { Corrections, Matching, Pairs }
-import ./quotes { quote }
 import ./replacement { Replacement }
 import ./selection { Selection }
-import ./spelling { fold, is_spelling }
 
 // The chart is safe to update if there are no problems. Otherwise `definition` is a start for
 // mending it by hand, in which what's unmatched has its old name, so that no note is dropped.
@@ -22,12 +22,12 @@ pub fn plan(chart: Definition, tables: Replacement) -> Move {
 
   moved = reattach(chart, tables.matches)
   problems = unmatched_references(chart, tables.matches)
-    + all_rows_lost(chart, tables)
-    + changed_rows(chart, tables)
+    + lost_rows.problems(chart, tables)
+    + labels.problems(chart, tables)
     + units.problems(chart, tables)
     + line_order.problems(chart, tables)
     + comparisons.problems(chart, tables)
-    + stale_corrections(chart, tables)
+    + stale_corrections.problems(chart, tables)
     + fit.problems(moved, tables.after)
   Move { definition: moved, problems: without_repeats(problems) }
 }
@@ -40,100 +40,6 @@ fn unmatched_references(chart: Definition, matches: Matching) -> List<Problem> {
   rows = chart.named_rows().filter(row => not matches.rows.matches.has(row))
   columns = chart.named_columns().filter(column => not matches.columns.matches.has(column))
   fit.unmatched(rows, columns)
-}
-
-// A table with no row in common is nearly always the wrong file, or has the wrong key.
-fn all_rows_lost(chart: Definition, tables: Replacement) -> List<Problem> {
-  claim result.is_empty() == keeps_a_row(chart, tables)
-
-  has_match =
-    tables.before.rows.any((key, _) => chart.rows.has(key) and tables.matches.rows.matches.has(key))
-  if has_match { [] } else { [:no_matched_rows] }
-}
-
-// A file can't show what a key means, and a rank, say, may have passed to another region. The sign
-// of that is a change in the row's label, or in one of the cells that its key was made of.
-fn changed_rows(chart: Definition, tables: Replacement) -> List<Problem> {
-  claim result.is_empty() == names_the_same_rows(chart, tables)
-
-  var columns = Set.of(tables.before.key_columns)
-  if chart.label is some(name) { columns.add(name) }
-  keys = Set.of(chart.named_rows()).keys()
-  prove every key: Text { keys.has(key) == chart.names_row(key) }
-  prove every name: Text {
-    columns.has(name) == (chart.label == some(name) or tables.before.key_columns.has(name))
-  }
-
-  var found = List<Problem>()
-  for name in columns {
-    invariant found.is_empty() == every done in columns {
-      _rest.has(done) or every key in keys { reads_the_same(key, done, tables) }
-    }
-
-    found.append(relabeled_cells(name, keys, tables))
-  }
-
-  found
-}
-
-fn relabeled_cells(name: Text, keys: [Text], tables: Replacement) -> List<Problem> {
-  claim result.is_empty() == every key in keys { reads_the_same(key, name, tables) }
-
-  (column, old_at, new_at) = tables.matched_column(name) else return []
-  var found = List<Problem>()
-  for at, key in keys {
-    invariant found.is_empty() == every done in keys[..at] { reads_the_same(done, name, tables) }
-
-    row = tables.matches.rows.matches.get(key) else continue
-    if row.by is :hand { continue }
-    (was, now) = (tables.before.rows[key][old_at], tables.after.rows[row.to][new_at])
-    if was.reads_as(now) { continue }
-    cell = ChangedCell { row: row.to, column, before: quote(was), after: quote(now) }
-    found.push(:row_changed(cell))
-  }
-
-  found
-}
-
-// A correction carries over to uploads that its author hasn't seen, and one of those may contradict
-// it.
-fn stale_corrections(chart: Definition, tables: Replacement) -> List<Problem> {
-  claim result.is_empty() == has_no_stale_correction(chart, tables)
-
-  if tables.is_corrected_for_new_table { return [] }
-  stale_rows(chart, tables).map(row => Problem.stale_correction(Corrected { row }))
-    + stale_columns(chart, tables).map(column => Problem.stale_correction(Corrected { column }))
-}
-
-fn stale_rows(chart: Definition, tables: Replacement) -> List<Text> {
-  claim result.is_empty() == every key: Text {
-    if chart.names_row(key) { not is_stale_row(key, chart, tables) }
-  }
-
-  label = chart.label else return []
-  (_, old_at, new_at) = tables.matched_column(label) else return []
-  if tables.before.key_columns.has(label) { return [] }
-  Set.of(chart.named_rows()).keys().filter(key => {
-    row = tables.matches.rows.matches.get(key) else return false
-    row.by is :hand
-      and not tables.before.rows[key][old_at].reads_as(tables.after.rows[row.to][new_at])
-  })
-}
-
-fn stale_columns(chart: Definition, tables: Replacement) -> List<Text> {
-  claim result.is_empty() == every name: Text {
-    if chart.names_column(name) { not is_stale_column(name, tables) }
-  }
-
-  renamed = Set.of(chart.named_columns()).keys().filter(name => {
-    tables.matches.columns.matches.get(name) is some(column)
-      and column.by is :hand
-      and fold(column.to) != fold(name)
-  })
-
-  if renamed.is_empty() { return [] }
-  spellings = Set.of(tables.after.columns.map(name => fold(name)))
-  renamed.filter(name => spellings.has(fold(name)))
 }
 
 fn without_repeats(problems: [Problem]) -> List<Problem> { Set.of(problems).keys() }
@@ -186,75 +92,17 @@ pub spec fn is_all_matched(chart: Definition, matches: Matching) -> Bool {
     })
 }
 
-// Each row that the chart names reads as it did in the chart's label and the old key's columns,
-// unless a person matched it.
-spec fn names_the_same_rows(chart: Definition, tables: Replacement) -> Bool {
-  every key: Text {
-    every name: Text {
-      if chart.names_row(key)
-          and (chart.label == some(name) or tables.before.key_columns.has(name)) {
-        reads_the_same(key, name, tables)
-      }
-    }
-  }
-}
-
-spec fn reads_the_same(key: Text, name: Text, tables: Replacement) -> Bool {
-  row = tables.matches.rows.matches.get(key) else return true
-  column = tables.matches.columns.target(name) else return true
-  if row.by is :hand { return true }
-  was = tables.before.cell(key, name) else return false
-  now = tables.after.cell(row.to, column) else return false
-  is_spelling(was.text, now.text)
-}
-
-// Either the corrections were saved for this table, or it contradicts none that the chart relies
-// on.
-spec fn has_no_stale_correction(chart: Definition, tables: Replacement) -> Bool {
-  tables.is_corrected_for_new_table
-    or ((every key: Text {
-      if chart.names_row(key) { not is_stale_row(key, chart, tables) }
-    })
-      and (every name: Text {
-        if chart.names_column(name) { not is_stale_column(name, tables) }
-      }))
-}
-
-// A correction matches the row to one with another label. A key column is expected to differ.
-spec fn is_stale_row(key: Text, chart: Definition, tables: Replacement) -> Bool {
-  row = tables.matches.rows.matches.get(key) else return false
-  label = chart.label else return false
-  column = tables.matches.columns.target(label) else return false
-  if row.by is not :hand or tables.before.key_columns.has(label) { return false }
-  was = tables.before.cell(key, label) else return true
-  now = tables.after.cell(row.to, column) else return true
-  not is_spelling(was.text, now.text)
-}
-
-// A correction matches the column to another name, though the new table has its own.
-spec fn is_stale_column(name: Text, tables: Replacement) -> Bool {
-  column = tables.matches.columns.matches.get(name) else return false
-  column.by is :hand
-    and not is_spelling(column.to, name)
-    and any other in tables.after.columns { is_spelling(other, name) }
-}
-
-// Some row that the chart shows on its old table has a match.
-spec fn keeps_a_row(chart: Definition, tables: Replacement) -> Bool {
-  any key, _ in tables.before.rows { chart.rows.has(key) and tables.matches.rows.matches.has(key) }
-}
-
 // `moved` is `chart` carried over to the same rows, with nothing unmatched, and it holds up on the
 // new table.
 pub spec fn is_safe_move(chart: Definition, moved: Definition, tables: Replacement) -> Bool {
   is_carried_over(chart, moved, tables.matches)
     and is_all_matched(chart, tables.matches)
-    and names_the_same_rows(chart, tables)
+    and labels.names_the_same_rows(chart, tables)
     and units.keeps_its_units(chart, tables)
     and line_order.keeps_its_order(chart, tables)
     and comparisons.keeps_its_comparisons(chart, tables)
-    and has_no_stale_correction(chart, tables)
-    and keeps_a_row(chart, tables)
+    and stale_corrections.has_no_stale_correction(chart, tables)
+    and lost_rows.keeps_a_row(chart, tables)
     and fit.fits(moved, tables.after)
     and fit.can_be_drawn(moved, tables.after)
 }
@@ -323,37 +171,6 @@ pub proof fn a_note_keeps_its_row(
   claim if matching.between(tables.before, tables.after, fixes) returns matches {
     if plan(chart, Replacement { ..tables, matches }) returns move {
       move.definition.annotations[at].row == chart.annotations[at].row
-    }
-  }
-}
-
-// What a reader sees beside a row.
-spec fn label_of(key: Text, chart: Definition, data: Grid) -> Text? {
-  column = chart.label else return key
-  data.cell(key, column)?.text
-}
-
-// An update never moves a note, a highlight or a claim to a row with another label, unless a person
-// matched those rows. If they did that for another table, only a label that's part of the key may
-// differ.
-pub proof fn a_mark_keeps_its_label(
-  chart: Definition,
-  moved: Definition,
-  tables: Replacement,
-  fixes: Corrections,
-  key: Text,
-) {
-  require chart.marks_row(key)
-  require not fixes.rows.has(key)
-    or (not tables.is_corrected_for_new_table
-      and chart.label is some(label)
-      and not tables.before.key_columns.has(label))
-  claim if matching.between(tables.before, tables.after, fixes) returns matches {
-    if is_safe_move(chart, moved, Replacement { ..tables, matches }) {
-      matches.rows.target(key) is some(row)
-        and label_of(key, chart, tables.before) is some(was)
-        and label_of(row, moved, tables.after) is some(now)
-        and is_spelling(was, now)
     }
   }
 }

@@ -1,6 +1,11 @@
 import json
-import random { Rng }
-import ./samples { one_of, read, some_of }
+import keys
+import random
+import server/scenarios
+import ./desk { add_published, correct, expect_held_back, row_changed, upload, with_dataset }
+import ./samples { read }
+
+with scenarios, Keys, keys.KeyChecks = desk.test_keys()
 
 const old_lines: Str = "Region,Rate|North,7|South,4|East,5|All,9"
 
@@ -59,64 +64,25 @@ test "the verdict goes by the figures, in any order" (rates: [u8?; 4], seed: u64
   expect move.definition == json.decode<Definition>(chart_json)
 }
 
-// ## Keys that now mean other rows
-
-// A table of routes, keyed by either end or both. One key often has other cells in two of these.
-fn routes(columns: [Text], edit rng: Rng) -> Grid {
-  places: List<Text> = ["a", "A", "b", "a / b", "b / a", "c d", "C_D"]
-  key_size = 1 + rng.below(2)
-  var lines = Map<Text, Text>()
-  for _ in 0..12 {
-    cells = columns.map(_ => one_of(places, edit rng))
-    lines[plain(cells[..key_size].join(" / "))] = cells.join(",")
-  }
-
-  read(([columns.join(",")] + lines.values()).join("|"), columns[..key_size])
-}
-
-fn plain(text: Str) -> Text { text.lower_ascii().replace("_", " ") }
-
-fn chart_naming(keys: [Text], label: Text?, edit rng: Rng) -> Definition {
-  var chart = Definition { kind: :bar, series: ["Name"], label }
-  match rng.below(5) {
-    0 => chart.rows = :only(Set.of(keys))
-    1 => chart.rows = :except(Set.of(keys))
-    2 => chart.highlights = keys.map(key => Highlight.row(key))
-    3 => chart.annotations = keys.map(row => Annotation { row, column: "Name", text: "" })
-    else => chart.claims = keys.map(row => Claim { row, column: "Name", relation: :highest })
-  }
-
-  chart
-}
-
-test "each named row's changed label or key cell is listed once, and no other cell" (seed: u64) {
-  var rng = random.new(seed), listed = 0
-  for _ in 0..100 {
-    from = routes(["From", "To", "Name"], edit rng)
-    to = routes(some_of(["FROM", "To"], 4, edit rng) + ["name"], edit rng)
-    keys = List.filled_by(4, _ => one_of(from.rows.keys(), edit rng))
-    label: Text? = if rng.below(3) > 0 { one_of(from.columns, edit rng) } else { none }
-    fixes = Corrections { rows: Map.of_pairs([(keys[0], one_of(to.rows.keys(), edit rng))]) }
-
-    // A correction only matches a row whose key is gone, so this needn't look at it.
-    var expected = List<Problem>()
-    for key, was in from.rows {
-      row = to.rows.keys().first_where(other => plain(other) == plain(key)) else continue
-      for at, name in from.columns {
-        new_at = to.columns.find_where(other => plain(other) == plain(name)) else continue
-        (column, before, after) = (to.columns[new_at], was[at].text, to.rows[row][new_at].text)
-        is_compared = keys.has(key) and (label == some(name) or from.key_columns.has(name))
-        if is_compared and plain(before) != plain(after) {
-          expected.push(:row_changed(ChangedCell { row, column, before, after }))
-        }
-      }
-    }
-
-    move = plan(chart_naming(keys, label, edit rng), samples.side_by_side(from, to, fixes))
-    found = move.problems.filter(problem => problem is :row_changed(_))
-    expect found.size == expected.size and Set.of(found) == Set.of(expected)
-    listed += found.size
-  }
-
-  expect listed > 0
+test "a chart's problems are listed in a fixed order" {
+  with_dataset(ann => {
+    _ = upload(ann, "Code,Name,Rate|a,North,7|b,South,4|c,East,5|d,West,3")
+    add_published(`
+      {"kind":"line","series":["Rate"],"label":"Name",
+      "highlights":[{"row":"b"},{"row":"c"},{"row":"d"}],
+      "claims":[{"row":"a","column":"Rate","is":"highest"}]}
+      `)
+    _ = upload(ann, "Code,Name,Rate|a,North,7|b,South,4|x,East,5|d,West,3")
+    correct(ann, `{"rows":{"c":"x"}}`)
+    _ = upload(ann, "Code,Name,Rate|b,Wales,9%|a,North,7%|x,Fens,5%", "?numbers=point")
+    expect_held_back(1, [
+      `{"problem":"unmatched_row","row":"d"}`,
+      row_changed("b", "Name", "South", "Wales"),
+      `{"problem":"unit_changed","column":"Rate","before":null,"after":"%"}`,
+      `{"problem":"order_changed"}`,
+      `{"problem":"comparison_incomplete","column":"Rate","rows_missing":1}`,
+      `{"problem":"stale_correction","row":"c"}`,
+      `{"problem":"false_claim","row":"a","column":"Rate","is":"highest","value":"7%"}`,
+    ])
+  })
 }
