@@ -8,8 +8,8 @@ import server/verbs { Verbs }
 import ./access { Identity, Reader, Writer }
 import ./matching { Corrections, Matching, Pairs, Rename }
 import ./refusals
-import ./uploads { Table }
 import ./spelling { fold }
+import ./uploads { Table }
 
 pub fn add_routes(edit router: http.Router<Identity>) {
   router.query("GET /tables/:id/matches", show_matches)

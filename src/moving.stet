@@ -1,27 +1,26 @@
-// Moves a chart's references to a new table, and decides whether it's safe there.
+// Plans a chart's move to a new table, and decides whether it's safe there. Each check on what has
+// changed between the tables has a file in checks/, with its spec and its proofs.
 import ./checks/comparisons
 import ./checks/labels
 import ./checks/line_order
 import ./checks/lost_rows
 import ./checks/stale_corrections
 import ./checks/units
-import ./claims { Claim }
-import ./definition { Annotation, Definition, Highlight }
+import ./definition { Definition }
 import ./fit { Problem }
-import ./matching { Corrections, Matching, Pairs }
+import ./references
 import ./replacement { Replacement }
-import ./selection { Selection }
 
 // The chart is safe to update if there are no problems. Otherwise `definition` is a start for
 // mending it by hand, in which what's unmatched has its old name, so that no note is dropped.
 pub data Move { definition: Definition, problems: List<Problem> }
 
 pub fn plan(chart: Definition, tables: Replacement) -> Move {
-  claim is_carried_over(chart, result.definition, tables.matches)
+  claim references.is_carried_over(chart, result.definition, tables.matches)
   claim result.problems.is_empty() == is_safe_move(chart, result.definition, tables)
 
-  moved = reattach(chart, tables.matches)
-  problems = unmatched_references(chart, tables.matches)
+  moved = references.reattach(chart, tables.matches)
+  problems = references.unmatched(chart, tables.matches)
     + lost_rows.problems(chart, tables)
     + labels.problems(chart, tables)
     + units.problems(chart, tables)
@@ -32,71 +31,13 @@ pub fn plan(chart: Definition, tables: Replacement) -> Move {
   Move { definition: moved, problems: without_repeats(problems) }
 }
 
-// This can't be left to `fit.problems`, since an unmatched name may be in the new table with
-// another meaning.
-fn unmatched_references(chart: Definition, matches: Matching) -> List<Problem> {
-  claim result.is_empty() == is_all_matched(chart, matches)
-
-  rows = chart.named_rows().filter(row => not matches.rows.matches.has(row))
-  columns = chart.named_columns().filter(column => not matches.columns.matches.has(column))
-  fit.unmatched(rows, columns)
-}
-
 fn without_repeats(problems: [Problem]) -> List<Problem> { Set.of(problems).keys() }
-
-fn reattach(chart: Definition, matches: Matching) -> Definition {
-  claim is_carried_over(chart, result, matches)
-
-  Definition {
-    kind: chart.kind,
-    series: chart.series.map(column => new_name(column, matches.columns)),
-    label: chart.label.map(column => new_name(column, matches.columns)),
-    rows: reattach_selection(chart.rows, matches.rows),
-    highlights: chart.highlights.map(highlight => match highlight {
-      :row(key) => Highlight.row(new_name(key, matches.rows))
-      :column(name) => Highlight.column(new_name(name, matches.columns))
-    }),
-    annotations: chart.annotations.map(note => Annotation {
-      row: new_name(note.row, matches.rows),
-      column: new_name(note.column, matches.columns),
-      text: note.text,
-    }),
-    claims: chart.claims.map(said => Claim {
-      row: new_name(said.row, matches.rows),
-      column: new_name(said.column, matches.columns),
-      relation: said.relation,
-    }),
-  }
-}
-
-fn reattach_selection(shown: Selection, rows: Pairs) -> Selection {
-  claim is_same_selection(shown, result, rows)
-
-  match shown {
-    :all => :all
-    :only(keys) => :only(Set.of(keys.map(key => new_name(key, rows))))
-    :except(keys) => :except(Set.of(keys.map(key => new_name(key, rows))))
-  }
-}
-
-fn new_name(name: Text, pairs: Pairs) -> Text { pairs.target(name) else name }
-
-// ## What a move has to do
-
-pub spec fn is_all_matched(chart: Definition, matches: Matching) -> Bool {
-  (every key: Text {
-    if chart.names_row(key) { matches.rows.matches.has(key) }
-  })
-    and (every name: Text {
-      if chart.names_column(name) { matches.columns.matches.has(name) }
-    })
-}
 
 // `moved` is `chart` carried over to the same rows, with nothing unmatched, and it holds up on the
 // new table.
 pub spec fn is_safe_move(chart: Definition, moved: Definition, tables: Replacement) -> Bool {
-  is_carried_over(chart, moved, tables.matches)
-    and is_all_matched(chart, tables.matches)
+  references.is_carried_over(chart, moved, tables.matches)
+    and references.is_all_matched(chart, tables.matches)
     and labels.names_the_same_rows(chart, tables)
     and units.keeps_its_units(chart, tables)
     and line_order.keeps_its_order(chart, tables)
@@ -105,91 +46,4 @@ pub spec fn is_safe_move(chart: Definition, moved: Definition, tables: Replaceme
     and lost_rows.keeps_a_row(chart, tables)
     and fit.fits(moved, tables.after)
     and fit.can_be_drawn(moved, tables.after)
-}
-
-spec fn follows(was: Text, now: Text, pairs: Pairs) -> Bool {
-  if pairs.matches.get(was) is some(found) { now == found.to } else { now == was }
-}
-
-spec fn is_same_selection(shown: Selection, moved: Selection, rows: Pairs) -> Bool {
-  match shown {
-    :all => moved is :all
-    :only(was) => moved is :only(now) and has_same_rows(was, now, rows)
-    :except(was) => moved is :except(now) and has_same_rows(was, now, rows)
-  }
-}
-
-spec fn has_same_rows(was: Set<Text>, now: Set<Text>, rows: Pairs) -> Bool {
-  every key: Text {
-    now.has(key) == any earlier in was { follows(earlier, key, rows) }
-  }
-}
-
-// Nothing is lost or reworded, and each reference points to its match.
-pub spec fn is_carried_over(chart: Definition, moved: Definition, matches: Matching) -> Bool {
-  moved.kind == chart.kind
-    and is_same_selection(chart.rows, moved.rows, matches.rows)
-    and (if chart.label is some(was) {
-      moved.label is some(now) and follows(was, now, matches.columns)
-    } else {
-      moved.label is none
-    })
-    and moved.series.size == chart.series.size
-    and moved.highlights.size == chart.highlights.size
-    and moved.annotations.size == chart.annotations.size
-    and moved.claims.size == chart.claims.size
-    and (every at, name in chart.series { follows(name, moved.series[at], matches.columns) })
-    and (every at, highlight in chart.highlights {
-      match highlight {
-        :row(was) => moved.highlights[at] is :row(now) and follows(was, now, matches.rows)
-        :column(was) => moved.highlights[at] is :column(now) and follows(was, now, matches.columns)
-      }
-    })
-    and (every at, note in chart.annotations {
-      follows(note.row, moved.annotations[at].row, matches.rows)
-        and follows(note.column, moved.annotations[at].column, matches.columns)
-        and moved.annotations[at].text == note.text
-    })
-    and (every at, said in chart.claims {
-      follows(said.row, moved.claims[at].row, matches.rows)
-        and follows(said.column, moved.claims[at].column, matches.columns)
-        and moved.claims[at].relation == said.relation
-    })
-}
-
-// A note about a region that's in both tables is still about that region, whatever the order of the
-// rows and whatever corrections were made.
-pub proof fn a_note_keeps_its_row(
-  chart: Definition,
-  tables: Replacement,
-  fixes: Corrections,
-  at: Size,
-) {
-  require at < chart.annotations.size
-  require tables.before.rows.has(chart.annotations[at].row)
-  require tables.after.rows.has(chart.annotations[at].row)
-  claim if matching.between(tables.before, tables.after, fixes) returns matches {
-    if plan(chart, Replacement { ..tables, matches }) returns move {
-      move.definition.annotations[at].row == chart.annotations[at].row
-    }
-  }
-}
-
-// An update never hides a row that the chart showed, or shows one that it left out. A row that's
-// new is shown unless the chart lists its rows with `only`.
-pub proof fn a_move_shows_the_same_rows(chart: Definition, tables: Replacement) {
-  require is_all_matched(chart, tables.matches)
-  claim if plan(chart, tables) returns move {
-    every key, found in tables.matches.rows.matches {
-      move.definition.rows.has(found.to) == chart.rows.has(key)
-    }
-  }
-
-  claim if plan(chart, tables) returns move {
-    every key: Text {
-      if tables.matches.rows.is_new(key) {
-        move.definition.rows.has(key) == (chart.rows is not :only(_))
-      }
-    }
-  }
 }

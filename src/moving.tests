@@ -3,6 +3,7 @@ import keys
 import random
 import server/scenarios
 import ./desk { add_published, correct, expect_held_back, row_changed, upload, with_dataset }
+import ./matching { Corrections }
 import ./samples { read }
 
 with scenarios, Keys, keys.KeyChecks = desk.test_keys()

@@ -13,6 +13,7 @@ import ./fit { ChangedCell, Problem }
 import ./matching { Rename }
 import ./moving
 import ./quotes { is_quote_of, quote }
+import ./references
 import ./replacement { Replacement }
 import ./uploads
 
@@ -111,7 +112,7 @@ fn charts_per_page(caller: Reader, edit tx: Tx, dataset_id: Int) -> Int {
 
 fn examine(chart: Chart, tables: Replacement) -> Finding {
   // The editor is shown this chart's move, and the revision that approves it.
-  claim moving.is_carried_over(chart.definition.value, result.definition, tables.matches)
+  claim references.is_carried_over(chart.definition.value, result.definition, tables.matches)
   claim result.id == chart.id.value and result.revision == chart.revision
 
   claim (result.status is :safe) == result.problems.is_empty()
