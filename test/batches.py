@@ -1,6 +1,6 @@
 #!/usr/bin/env python3
 """Runs large updates of a whole dataset through the built server."""
-from served import MAX_SECONDS, as_csv, call, chart_on, running
+from served import MAX_SECONDS, Dataset, as_csv, call, chart_on, running
 
 # README.md gives a call 10 seconds, and then it finishes the chart that it's on.
 MAX_CALL_SECONDS = 10 + MAX_SECONDS
@@ -9,20 +9,19 @@ MAX_CALL_SECONDS = 10 + MAX_SECONDS
 def prepare(row_count, column_count, table_count, charts_per_table):
     """Leaves the largest charts on older tables, and returns their update's path and body."""
     name = f"{table_count} tables of {row_count} by {column_count}"
-    dataset = call("POST", "/datasets", {"name": name}, 201)["id"]
-    tables = f"/datasets/{dataset}/tables"
+    dataset = Dataset(name)
     names = [f"column {at}" for at in range(1, column_count)]
     rows = [[f"r{at}", *(f"{at * n % 9973}.25" for n in range(1, column_count))] for at in range(row_count)]
     rows[0][-1] = "10000"
 
     file, charts = as_csv(["key", *names], rows), []
     for _ in range(table_count):
-        old = call("POST", tables, file, 201)["id"]
+        old = dataset.upload(file)["id"]
         for _ in range(charts_per_table):
             chart = call("POST", "/charts", chart_on(old, names, row_count), 201)
             charts.append({"id": chart["id"], "revision": 1})
-    new = call("POST", tables, as_csv(["key", *names], reversed(rows)), 201)["id"]
-    return f"/datasets/{dataset}/update", {"table_id": new, "charts": charts}
+    new = dataset.upload(as_csv(["key", *names], reversed(rows)))["id"]
+    return f"{dataset.path}/update", {"table_id": new, "charts": charts}
 
 
 def moved(charts):

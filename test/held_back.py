@@ -1,19 +1,18 @@
 #!/usr/bin/env python3
 """Has the built server hold back the largest charts, for their order, figures or corrections."""
-from served import as_csv, call, publish, running
+from served import Dataset, as_csv, call, publish, running
 
 
 def hold_back(name, file, revised, corrections=None, **definition):
     """Returns a chart's problems on a revision. Any corrections are for an earlier upload of it."""
-    dataset = call("POST", "/datasets", {"name": name}, 201)["id"]
-    tables = f"/datasets/{dataset}/tables"
-    old = call("POST", tables, file, 201)["id"]
+    dataset = Dataset(name)
+    old = dataset.upload(file)["id"]
     chart = publish(old, **definition)
     if corrections:
-        call("POST", tables, revised, 201)
+        dataset.upload(revised)
         call("PUT", f"/tables/{old}/corrections", corrections, 204)
-    new = call("POST", tables, revised, 201)["id"]
-    [item] = call("GET", f"/datasets/{dataset}/review")["items"]
+    new = dataset.upload(revised)["id"]
+    [item] = dataset.review()["items"]
     seen = {"revision": item["revision"], "table_id": new}
     assert call("POST", f"/charts/{chart}/update", seen, 409)["problems"] == item["problems"]
     return item["problems"]

@@ -6,7 +6,7 @@ import signal
 import threading
 import time
 
-from served import as_csv, call, chart_on, publish, running
+from served import Dataset, as_csv, call, chart_on, publish, running
 
 
 @contextlib.contextmanager
@@ -30,8 +30,7 @@ def held_up():
 def replace_table(row_count, column_count, chart_count):
     """Each chart starts on a table of its own. The last table renames and reorders everything."""
     rng = random.Random(1)
-    dataset = call("POST", "/datasets", {"name": f"{row_count} rows"}, 201)["id"]
-    tables = f"/datasets/{dataset}/tables"
+    dataset = Dataset(f"{row_count} rows")
     old_names = [f"old {at}" for at in range(1, column_count)]
     new_names = [f"new {at}" for at in range(1, column_count)]
     rows = [
@@ -40,25 +39,25 @@ def replace_table(row_count, column_count, chart_count):
     rows[0][-1] = "10000"
 
     numbered = ([str(at), *row[1:]] for at, row in enumerate(rows))
-    refusal = call("POST", tables, as_csv(["", *old_names], numbered), 400)
+    refusal = dataset.upload(as_csv(["", *old_names], numbered), expect=400)
     assert "looks like row numbers" in refusal["reason"], refusal
 
     for _ in range(chart_count):
-        old = call("POST", tables, as_csv(["key", *old_names], rows), 201)["id"]
+        old = dataset.upload(as_csv(["key", *old_names], rows))["id"]
         chart = call("POST", "/charts", chart_on(old, old_names, row_count), 201)["id"]
     call("POST", f"/charts/{chart}/publish", {"revision": 1})
-    call("POST", tables, as_csv(["key", *old_names], rows + [["extra", *rows[0][1:]]]), 400)
+    dataset.upload(as_csv(["key", *old_names], rows + [["extra", *rows[0][1:]]]), expect=400)
 
     last = rows[-1]
     rng.shuffle(rows)
-    new = call("POST", tables, as_csv([*new_names, "id"], (r[1:] + r[:1] for r in rows)), 201)["id"]
+    new = dataset.upload(as_csv([*new_names, "id"], (r[1:] + r[:1] for r in rows)))["id"]
     assert len(call("GET", f"/tables/{new}")["rows"]) == row_count
     assert len(call("GET", f"/tables/{old}/matches")["columns"]["renamed"]) == column_count
     call("PUT", f"/tables/{old}/corrections", {"columns": {"key": "id"}}, 204)
 
     statuses, query = [], ""
     while True:
-        page = call("GET", f"/datasets/{dataset}/review{query}")
+        page = dataset.review(query)
         assert row_count < 50_000 or len(page["items"]) <= 2, "a page of these has to be short"
         statuses += [item["status"] for item in page["items"]]
         if "next" not in page:
@@ -75,44 +74,41 @@ def replace_table(row_count, column_count, chart_count):
 
 def rename_key(key_count, row_count, column_count):
     """Each of the key's columns has to be found by its values."""
-    dataset = call("POST", "/datasets", {"name": f"{key_count} key columns"}, 201)["id"]
-    tables = f"/datasets/{dataset}/tables"
+    dataset = Dataset(f"{key_count} key columns")
     old_names, new_names = ([f"{word}{at}" for at in range(column_count)] for word in "ab")
     rows = [[f"r{at}", *(f"{n}" for n in range(1, column_count))] for at in range(row_count)]
     query = "&".join(f"key={name}" for name in old_names[:key_count])
-    call("POST", f"{tables}?{query}", as_csv(old_names, rows), 201)
-    assert call("POST", tables, as_csv(new_names, rows), 201)["key_columns"] == new_names[:key_count]
+    dataset.upload(as_csv(old_names, rows), f"?{query}")
+    assert dataset.upload(as_csv(new_names, rows))["key_columns"] == new_names[:key_count]
 
 
 def reword_headings(table_count):
     """A full page of charts, each on its own table of the longest headings, which all change."""
-    dataset = call("POST", "/datasets", {"name": "a survey"}, 201)["id"]
-    tables = f"/datasets/{dataset}/tables"
+    dataset = Dataset("a survey")
     old_names, new_names = (
         [f"{word} {at} ".ljust(1000, "?") for at in range(499)] for word in ["Ask", "Say"]
     )
     rows = [[f"r{at}", *[f"{at}"] * 499] for at in range(3)]
     for _ in range(table_count):
-        old = call("POST", tables, as_csv(["key", *old_names], rows), 201)["id"]
+        old = dataset.upload(as_csv(["key", *old_names], rows))["id"]
         definition = {"kind": "bar", "series": old_names[:1]}
         call("POST", "/charts", {"title": "Asked", "table_id": old, "definition": definition}, 201)
-    call("POST", tables, as_csv(["key", *new_names], rows), 201)
+    dataset.upload(as_csv(["key", *new_names], rows))
 
-    page = call("GET", f"/datasets/{dataset}/review")
+    page = dataset.review()
     assert [item["status"] for item in page["items"]] == ["safe"] * table_count
 
 
 def quote_huge_cell():
     """The most claims that a chart may have are all about a cell that fills its file."""
-    dataset = call("POST", "/datasets", {"name": "a huge cell"}, 201)["id"]
-    tables = f"/datasets/{dataset}/tables"
+    dataset = Dataset("a huge cell")
     file = "Region,Rate,Share\nNorth,7.1,50\nSouth,4.0,20"
     claims = [{"row": "North", "column": "Share", "is": {"above": n}} for n in range(50)]
-    chart = publish(call("POST", tables, file, 201)["id"], claims=claims)
-    new = call("POST", tables, file.replace("50", "x" * 4_900_000), 201)["id"]
+    chart = publish(dataset.upload(file)["id"], claims=claims)
+    new = dataset.upload(file.replace("50", "x" * 4_900_000))["id"]
 
     quote = "x" * 200 + "…"
-    [item] = call("GET", f"/datasets/{dataset}/review")["items"]
+    [item] = dataset.review()["items"]
     assert [(p["problem"], p["value"]) for p in item["problems"]] == [("false_claim", quote)] * 50
     change = {"row": "North", "column": "Share", "before": "50", "after": quote}
     assert item["changed_values"] == [change]
@@ -122,17 +118,16 @@ def quote_huge_cell():
 
 def relabel(row_count, label):
     """A chart names as many rows as it can, with 500 notes on the first, and every label changes."""
-    dataset = call("POST", "/datasets", {"name": f"{row_count} labels"}, 201)["id"]
-    tables = f"/datasets/{dataset}/tables"
+    dataset = Dataset(f"{row_count} labels")
     keys = [f"r{at}" for at in range(row_count)]
     old, new = (
-        call("POST", tables, as_csv(["key", "Rate", "Name"], ([k, "1", name] for k in keys)), 201)
+        dataset.upload(as_csv(["key", "Rate", "Name"], ([k, "1", name] for k in keys)))
         for name in [f"{label}a", f"{label}b"]
     )
     notes = [{"row": "r0", "column": "Name", "text": "{value}"}] * 500
     chart = publish(old["id"], label="Name", rows={"only": keys}, annotations=notes)
 
-    [item] = call("GET", f"/datasets/{dataset}/review")["items"]
+    [item] = dataset.review()["items"]
     assert [(p["problem"], p["row"]) for p in item["problems"]] == [("row_changed", k) for k in keys]
     call("POST", f"/charts/{chart}/update", {"revision": 2, "table_id": new["id"]}, 409)
     call("DELETE", f"/charts/{chart}?revision=2", expect=204)
@@ -140,8 +135,7 @@ def relabel(row_count, label):
 
 def read_as_published():
     """The most rows and cells, with units and flags, beside rows and columns that don't count."""
-    dataset = call("POST", "/datasets", {"name": "as published"}, 201)["id"]
-    tables = f"/datasets/{dataset}/tables"
+    dataset = Dataset("as published")
     names = ["Rate", *(f"Pay {letter}" for letter in "abcdefgh")]
     rows = [f"r{at}" + f";{1 + at % 9}.{at % 1000:03}€[]" * 9 + ";;" for at in range(50_000)]
 
@@ -150,15 +144,15 @@ def read_as_published():
         return "\n".join(lines).encode("cp1252")
 
     query = "?separator=semicolon&encoding=windows-1252&header=Area&footer=Source&numbers=comma"
-    old = call("POST", tables + query, file(rows), 201)
+    old = dataset.upload(file(rows), query)
     assert (old["row_count"], len(old["columns"]), old["rows_skipped"]) == (50_000, 10, 2), old
-    call("POST", tables, file(rows + ["extra" + ";" * 11]), 400)
+    dataset.upload(file(rows + ["extra" + ";" * 11]), expect=400)
     chart = publish(old["id"], series=names)
     drawn = call("GET", f"/charts/{chart}/drawing")
     assert drawn["series"][0]["unit"] == "€" and drawn["rows"][-1]["values"] == ["5999"] * 9
 
-    new = call("POST", tables, file([row.replace("€", "£") for row in rows]), 201)["id"]
-    [item] = call("GET", f"/datasets/{dataset}/review")["items"]
+    new = dataset.upload(file([row.replace("€", "£") for row in rows]))["id"]
+    [item] = dataset.review()["items"]
     assert [(p["problem"], p["column"]) for p in item["problems"]] == [
         ("unit_changed", name) for name in names
     ]
@@ -167,13 +161,12 @@ def read_as_published():
 
 def fill_with(name, template, filler):
     """A chart is moved between two files of 5 MB, nearly all of which is one thing repeated."""
-    dataset = call("POST", "/datasets", {"name": name}, 201)["id"]
-    tables = f"/datasets/{dataset}/tables"
+    dataset = Dataset(name)
     room = (5_000_000 - len(template)) // template.count("*") // len(filler)
     file = template.replace("*", filler * room).encode("cp1252")
     query = "?encoding=windows-1252&header=Area&footer=Source&numbers=point"
-    chart = publish(call("POST", tables + query, file, 201)["id"])
-    new = call("POST", tables, file, 201)["id"]
+    chart = publish(dataset.upload(file, query)["id"])
+    new = dataset.upload(file)["id"]
     call("POST", f"/charts/{chart}/update", {"revision": 2, "table_id": new})
     assert call("GET", f"/charts/{chart}/drawing")["rows"][0]["values"] == ["7"]
 

@@ -1,4 +1,4 @@
-"""What the scripts share: the built server, calls to it, and the largest chart."""
+"""What the scripts share: the built server, calls to it, a dataset, and the largest chart."""
 import contextlib
 import json
 import os
@@ -54,6 +54,19 @@ def running():
     finally:
         server.terminate()
         server.wait(30)
+
+
+class Dataset:
+    """Adds a dataset with that name, and makes the calls under its path."""
+
+    def __init__(self, name):
+        self.path = f"/datasets/{call('POST', '/datasets', {'name': name}, 201)['id']}"
+
+    def upload(self, file, query="", expect=201):
+        return call("POST", f"{self.path}/tables{query}", file, expect)
+
+    def review(self, query=""):
+        return call("GET", f"{self.path}/review{query}")
 
 
 def as_csv(header, rows):
