@@ -40,10 +40,10 @@ None.
 **Numbers and blanks**
 - A number has up to 40 digits on each side of its decimal mark. With `plain`, it's written as in -4.5 or 1.2e6, and "1,234", "4%" and "<5" are words. A drawing's values keep their sign and exponent as written.
 - A space between groups of digits, or beside a unit, is one space of any width, and not a tab or a line break. A flag is any text in square brackets that has no brackets of its own.
-- An empty cell, NA, n/a, a dash and ".." are blank. A drawing shows a gap for one.
+- An empty cell, NA, n/a, a dash and ".." are blank. Comparisons leave blanks out, and a drawing shows a gap.
 
 **Keys**
-- A dataset's first table is keyed by its first column. A later one is keyed by the columns with the last key's names, or else the only one that has more than half of the last table's keys. That one mustn't have the name of another of the last table's columns, and none of those may have had more than half of the keys too. If the key is unclear, the upload is refused.
+- Without `?key=`, a dataset's later table is keyed by the columns with the last key's names, or else the only one that has more than half of the last table's keys. That one mustn't have the name of another of the last table's columns, and none of those may have had more than half of the keys too. If the key is unclear, the upload is refused.
 - A key of several columns is written as "North / 2026", and each of them is checked for row numbers.
 - The columns that `?key=` names keep the places that they had in the dataset's earlier key of that many columns. If there are several, that's the one that shares the most names, and then the newest. New names fill the other places in the order given, so a reporter who renames two of them has to list those in their old order.
 
@@ -58,12 +58,10 @@ None.
 - Saving corrections raises the revision of each chart on that table, even if they're the same.
 - An editor who rewrites a chart onto a new table names its rows and columns directly, so corrections don't apply.
 
-**Charts and their claims**
-- No chart is saved unless it fits its table, so even a draft can't hold a false claim. A highlight, a note or a claim has to be on a row that the chart shows, a note's cell can't be blank, and a series needs numbers and can't have words.
+**Claims**
 - Highest, lowest and average go by the rows that the chart shows. A tie isn't highest or lowest, and words make any claim that compares with them false. The average is the unweighted mean, and includes the claim's own row.
 
 **The review and updates**
-- An upload moves no chart. A person applies each update.
 - A page of the review has up to 20 charts, and fewer if the tables are large.
 - The review's changed values are compared as written, so 7.1 to 7.10 is a change. The `row` and `column` of a problem or a changed value are names, so they're never cut as a quoted cell is.
 - A dataset's update ignores a listed id that isn't one of its charts on an older table, and if an id is listed twice, the last counts. It moves nothing if it has only a `table_id`, and gets 409 `stale_table` if the dataset has no tables.
